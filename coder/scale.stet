@@ -1,0 +1,43 @@
+// The square-root scale on which a pool's count is sent.
+//
+// A count of n has a counting noise of √n, so finer steps than that would only send noise. Each
+// level stands for a range of counts. Those below 16 have a level each, and the ranges then start
+// at 16, 20, 25, 30, 36, 42, 49…, which are the quarter squares.
+
+// This holds the sum of the largest sweep, which has 2^16 bins of 32 bits each.
+pub type Count = Int where 0 <= it < 1 << 48
+
+// The level of the largest Count.
+pub const top_level = (1 << 25) + 7
+
+pub type Level = Int where 0 <= it <= top_level
+
+const first_rounded = 16
+
+// Level 16 starts at 8² / 4, so the two parts of the scale meet.
+const root_offset = 8
+
+pub fn level_of(count: Count) -> Level {
+  claim lowest(result) <= count <= highest(result)
+
+  if count < first_rounded { count } else { (4 * count + 3).isqrt() + root_offset }
+}
+
+pub fn lowest(level: Level) -> Count {
+  root = level - root_offset
+  if level < first_rounded { level } else { root * root / 4 }
+}
+
+pub fn highest(level: Level) -> Count {
+  claim result >= lowest(level)
+
+  root = level + 1 - root_offset
+  if level < first_rounded { level } else { root * root / 4 - 1 }
+}
+
+// Whichever count of a level's range is decoded, it's within the counting noise of the true one.
+pub proof fn rounding_is_within_noise(count: Count, decoded: Count) {
+  require lowest(level_of(count)) <= decoded <= highest(level_of(count))
+  claim (decoded - count) * (decoded - count) <= count
+  claim if count < 16 { decoded == count }
+}
