@@ -2,6 +2,11 @@
 
 pub module
 
+import ./coder/detector
 import ./coder/scale
 
+pub type Extent = detector.Extent
+
 pub type Count = scale.Count
+pub type Detector = detector.Detector
+pub type BadDetector = detector.BadDetector

@@ -1,0 +1,73 @@
+// The layout of an instrument's bins, which the spacecraft and the ground both have to know.
+
+import crc
+
+// A bin's number, and so the number of a pool, fits in 16 bits.
+pub const max_bins = 1 << 16
+
+pub type Extent = Int where 1 <= it <= max_bins
+pub type Coordinate = Int where 0 <= it < max_bins
+
+pub type Detector {
+  pub readonly energies: Extent,
+  pub readonly azimuths: Extent,
+  pub readonly elevations: Extent,
+  pub readonly is_dead: List<Bool>,
+  // A CRC-32 of the fields above. It starts each packet's checksum, so a packet is refused if it's
+  // decoded for some other layout.
+  pub readonly fingerprint: u32,
+} where is_dead.size == energies * azimuths * elevations, is_dead.size <= max_bins
+
+pub type BadDetector = empty_axis | too_many_bins | no_such_bin(Int) | no_live_bins
+
+BadDetector is Shown {
+  fn text(self) -> Text {
+    match self {
+      :empty_axis => "a detector needs at least one energy, one azimuth and one elevation"
+      :too_many_bins => "a detector can have at most {max_bins} bins"
+      :no_such_bin(bin) => "bin {bin} is listed as dead, but the detector has no such bin"
+      :no_live_bins => "every bin of the detector is dead"
+    }
+  }
+}
+
+// `dead` has the numbers of the dead bins, in any order. For an instrument with only one angle,
+// pass 1 for the other.
+pub fn Detector.new(energies: Int, azimuths: Int, elevations: Int, dead: [Int] = []) -> Detector
+    fails BadDetector {
+  claim if succeeds {
+    every bin in 0..result.is_dead.size { result.is_dead[bin] == dead.has(bin) }
+  }
+
+  if energies < 1 or azimuths < 1 or elevations < 1 { fail :empty_axis }
+  if energies > max_bins or azimuths > max_bins or elevations > max_bins { fail :too_many_bins }
+  bins = energies * azimuths * elevations
+  if bins > max_bins { fail :too_many_bins }
+
+  var is_dead = List.filled(bins, false)
+  for bin in dead {
+    if not (0 <= bin < bins) { fail :no_such_bin(bin) }
+    is_dead[bin] = true
+  }
+
+  if not is_dead.has(false) { fail :no_live_bins }
+
+  var layout = List<u8>()
+  for extent in [energies, azimuths, elevations] { layout.put_be32(u32(extent)) }
+  for flag in is_dead {
+    layout.push(if flag { 1 } else { 0 })
+  }
+
+  Detector { energies, azimuths, elevations, is_dead, fingerprint: crc.crc32(0, layout) }
+}
+
+// The number of counts in a sweep, including those of dead bins.
+pub fn Detector.bins(self) -> Size { @is_dead.size }
+
+// Returns a bin's position in a sweep. The elevation changes fastest, and the energy slowest.
+pub fn Detector.bin(self, energy: Int, azimuth: Int, elevation: Int) -> Size {
+  require 0 <= energy < @energies, 0 <= azimuth < @azimuths, 0 <= elevation < @elevations
+  claim result < @is_dead.size
+
+  (energy * @azimuths + azimuth) * @elevations + elevation
+}
