@@ -1,0 +1,33 @@
+import ./scale { level_of }
+
+test "small counts stay exact, and the rounded ones make up the total" {
+  // The last two levels stand for 100 to 109, and 400 to 419.
+  levels: List<Level> = [0, 7, level_of(100), level_of(400)]
+  expect share_total(507, levels) == [0, 7, 100, 400]
+  expect share_total(521, levels) == [0, 7, 104, 410]
+  expect share_total(535, levels) == [0, 7, 109, 419]
+  expect share_total(506, levels) is none and share_total(536, levels) is none
+  expect share_total(10, [3, 7]) == [3, 7]
+}
+
+fn spread_over(size: Size, count: Count, phase: Size) -> List<Int> {
+  var counts = List.filled(size, 0)
+  spread(count, List.filled_by(size, bin => Size(bin)), phase, edit counts)
+  counts
+}
+
+test "a pool's bins differ by at most one" (last: u8, count: Count, phase: Size) {
+  size = Int(last) + 1
+  counts = spread_over(size, count, phase)
+  expect counts.sum() == count
+  expect counts.all(each => each == count / size or each == count / size + 1)
+}
+
+test "a thin background doesn't pile up at one energy or angle" {
+  counts = spread_over(4096, 512, each(0, 512, 1001))
+  for (place, extent) in [(1, 8), (8, 16), (128, 32)] {
+    var sums = List.filled(extent, 0)
+    for bin, count in counts { sums[bin / place % extent] += count }
+    expect sums.all(sum => (sum - 512 / extent).abs() <= 2)
+  }
+}
