@@ -2,11 +2,20 @@
 
 pub module
 
-import ./coder/detector
+import ./coder/decoder
+import ./coder/detector as layout
+import ./coder/packet as framing
 import ./coder/scale
 
-pub type Extent = detector.Extent
-
 pub type Count = scale.Count
-pub type Detector = detector.Detector
-pub type BadDetector = detector.BadDetector
+pub type Detector = layout.Detector
+pub type Extent = layout.Extent
+pub type BadDetector = layout.BadDetector
+pub type BadPacket = framing.BadPacket
+pub type Pool = decoder.Pool
+pub type Sweep = decoder.Sweep
+
+// Rebuilds a sweep. The packet has to be just the bytes that the encoder wrote, without padding.
+pub fn decode(detector: Detector, packet: [u8]) -> Sweep fails BadPacket {
+  decoder.decode(detector, packet)
+}

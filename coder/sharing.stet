@@ -50,12 +50,22 @@ fn slack(level: Level) -> Count { highest(level) - lowest(level) }
 // doesn't build up when sweeps are added together.
 pub fn spread(count: Count, bins: [Size], phase: Size, edit counts: [Int]) {
   require bins.size > 0
+  claim counts.sum() == (old counts).sum() + count
+  claim every bin in 0..counts.size { counts[bin] >= (old counts)[bin] }
+  claim every bin in 0..counts.size { bins.has(bin) or counts[bin] == (old counts)[bin] }
 
-  for bin in bins { counts[bin] += count / bins.size }
+  share = count / bins.size
+  for done, bin in bins {
+    invariant counts.sum() == (old counts).sum() + done * share
+
+    counts[bin] += share
+  }
 
   stride = scattering_stride(bins.size)
   var at = phase % bins.size
-  for _ in 0..count % bins.size {
+  for done in 0..count % bins.size {
+    invariant counts.sum() == (old counts).sum() + bins.size * share + done
+
     counts[bins[at]] += 1
     at = (at + stride) % bins.size
   }

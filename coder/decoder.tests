@@ -1,0 +1,41 @@
+import ./helpers { packet_of }
+
+// A total of 12, 3 in dead bins, and a cut at energy 1 between pools of 2 and 10.
+const two_pools = "101100 100011  1 00 0  0 100010  0 101010"
+
+test "a packet, worked by hand" {
+  detector = Detector(3, 1, 2, [2, 3])
+  sweep = decode(detector, packet_of(detector, two_pools))
+  expect sweep.total == 12 and sweep.dead_total == 3
+  expect sweep.counts == [1, 1, 0, 0, 5, 5]
+  expect sweep.pools == [Pool { bins: [0, 1], count: 2 }, Pool { bins: [4, 5], count: 10 }]
+}
+
+test "a packet that's cut short or has a flipped bit is refused" {
+  detector = Detector(3, 1, 2, [2, 3])
+  packet = packet_of(detector, two_pools)
+  for size in 0..packet.size { expect decode(detector, packet[..size]) fails :bad_checksum }
+  for bit in 0..8 * packet.size {
+    var damaged = copy packet
+    damaged[bit / 8] ^= u8(1) << (bit % 8)
+    expect decode(detector, damaged) fails :bad_checksum
+  }
+}
+
+test "a packet is refused if the ground has other dead bins than the spacecraft" {
+  packet = packet_of(Detector(3, 1, 2, [2, 3]), two_pools)
+  expect decode(Detector(3, 1, 2, [2]), packet) fails :bad_checksum
+}
+
+test "a packet that no encoder could write is refused" {
+  detector = Detector(3, 1, 2, [2, 3])
+  fields = each(
+    "101101 100011  1 00 0  0 100010  0 101010",  // The pools don't reach the total.
+    "101100 100011  1 00 0  0 100010",  // A pool is missing.
+    "101100 100011  0 101100  0 100000",  // There's a pool too many.
+    "101100 100011  1 00 0  0 100010  1 00  0 100000  0 101010",  // A pool has only dead bins.
+    "101100 100011  0 000000000000000000000 100000000000000000000000000",  // There's no such level.
+  )
+
+  expect decode(detector, packet_of(detector, fields)) fails :malformed
+}
