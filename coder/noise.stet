@@ -1,0 +1,39 @@
+// Tells a real difference between bins from counting noise.
+//
+// Only the encoder uses this, so a ground computer whose floats differ decodes the same counts.
+
+import ./detector { max_bins }
+import ./scale { Count }
+
+pub type BinCount = Int where 0 <= it <= max_bins
+
+// Some live bins, and the sum of their counts.
+pub data Tally { bins: BinCount = 0, count: Count = 0 }
+
+pub fn Tally.add(edit self, other: Tally) {
+  @bins += other.bins
+  @count += other.count
+}
+
+pub fn Tally.without(self, part: Tally) -> Tally {
+  Tally { bins: @bins - part.bins, count: @count - part.count }
+}
+
+// Measures how far a part of a pool is from its fair share of the counts, by the likelihood ratio
+// (the G statistic). It's about the square of that distance in standard deviations, but stays
+// meaningful for bins that expect less than one count.
+pub fn significance(part: Tally, pool: Tally) -> F64 {
+  require 0 < part.bins < pool.bins
+
+  rate = F64(pool.count) / F64(pool.bins)
+  2.0 * (log_ratio(part, rate) + log_ratio(pool.without(part), rate))
+}
+
+fn log_ratio(part: Tally, rate: F64) -> F64 {
+  if part.count == 0 { return 0.0 }
+  F64(part.count) * (F64(part.count) / (rate * F64(part.bins))).ln()
+}
+
+// The significance that a split of a pool has to exceed. The best of n tries reaches about 2 ln n
+// by chance alone, so without that term every large pool would seem to hide a beam.
+pub fn noise_limit(bins: BinCount, sigmas: F64) -> F64 { sigmas * sigmas + 2.0 * F64(bins).ln() }

@@ -1,0 +1,20 @@
+fn score(part_bins: BinCount, part_count: Count, bins: BinCount, count: Count) -> Text {
+  significance(Tally { bins: part_bins, count: part_count }, Tally { bins, count }).to_fixed(2)
+}
+
+test score {
+  1, 50, 2, 100      => "0.00"
+  1, 0, 2, 0         => "0.00"
+  // These are 3 standard deviations either side of 5,000.
+  1, 5150, 2, 10_000 => "9.00"
+  1, 4850, 2, 10_000 => "9.00"
+  // A single count is no surprise, though it's 32 standard deviations above what its bin expects.
+  1, 1, 1024, 1      => "13.86"
+  1, 3, 1024, 3      => "41.59"
+}
+
+test "one stray count is noise, in a pool of any size" (bins: BinCount) {
+  if bins < 2 { return }
+  stray = significance(Tally { bins: 1, count: 1 }, Tally { bins, count: 1 })
+  expect stray < noise_limit(bins, 1.0)
+}
