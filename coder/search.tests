@@ -1,0 +1,43 @@
+fn first_offer(detector: Detector, counts: [u32], room: Int = 1000) -> Offer? {
+  var search = Search(detector, 3.0)
+  (region, _) = search.start(counts)
+  search.best_offer(counts, region, room)
+}
+
+test "a step is cut at its edge, along any axis" {
+  axis = each(0..3)
+  place = [25, 5, 1][axis]
+  counts = List.filled_by(125, bin => if bin / place % 5 < 3 { u32(10) } else { 30 })
+  offer = try first_offer(Detector(5, 5, 5), counts)
+  expect offer.split == :cut(axis, 3) and offer.inside == Tally { bins: 75, count: 750 }
+}
+
+test "a difference within noise isn't offered" {
+  expect first_offer(Detector(2, 1, 1), [100, 145]) is none
+  expect first_offer(Detector(2, 1, 1), [100, 155]) is not none
+}
+
+test "a dead bin is neither a dip nor a peak" {
+  expect first_offer(Detector(4, 1, 1, [0]), [each(u32(0), 9999), 500, 500, 500]) is none
+}
+
+test "a split is offered only if it fits" {
+  // It takes 1 + 2 bits, and pools of 7 and 9 bits replace one of 9.
+  expect first_offer(Detector(2, 1, 1), [0, 400], 10)?.bits == 10
+  expect first_offer(Detector(2, 1, 1), [0, 400], 9) is none
+}
+
+test "each part of a split is searched by itself" {
+  counts: List<u32> = [0, 0, 900, 900, 100, 100, 100, 100]
+  var search = Search(Detector(2, 2, 2), 3.0)
+  (region, _) = search.start(counts)
+  (inside, rest) = search.divide(region, Offer {
+    split: :cut(0, 1),
+    inside: Tally { bins: 4, count: 1800 },
+    significance: 1.0,
+    bits: 1,
+  })
+
+  expect search.best_offer(counts, inside, 1000)?.split == :cut(1, 1)
+  expect search.best_offer(counts, rest, 1000) is none
+}
