@@ -4,6 +4,7 @@ pub module
 
 import ./coder/decoder
 import ./coder/detector as layout
+import ./coder/encoder
 import ./coder/packet as framing
 import ./coder/scale
 
@@ -12,8 +13,13 @@ pub type Detector = layout.Detector
 pub type Extent = layout.Extent
 pub type BadDetector = layout.BadDetector
 pub type BadPacket = framing.BadPacket
+pub type Encoder = encoder.Encoder
+pub type BadInput = encoder.BadInput
 pub type Pool = decoder.Pool
 pub type Sweep = decoder.Sweep
+
+// Any sweep fits in a packet of this many bytes.
+pub const min_allowance = encoder.min_allowance
 
 // Rebuilds a sweep. The packet has to be just the bytes that the encoder wrote, without padding.
 pub fn decode(detector: Detector, packet: [u8]) -> Sweep fails BadPacket {
