@@ -1,0 +1,99 @@
+import random
+import ./decoder { decode }
+import ./plain { PlainPool, code_bits, first_pool, leaf_bits }
+
+// Encodes a sweep, and checks every rule against the plain version.
+fn expect_rules_hold(detector: Detector, counts: [u32], allowance: Size) {
+  var encoder = Encoder(detector, allowance), packet = List.filled(allowance, u8(255))
+  size = encoder.encode(counts, edit packet)
+  sweep = decode(detector, packet[..size])
+
+  first = first_pool(detector, counts)
+  expect sweep.total == first.count() and sweep.counts.sum() == first.count()
+  expect sweep.dead_total == counts.sum(count => Int(count)) - first.count()
+  for bin, count in sweep.counts {
+    expect if detector.is_dead[bin] { count == 0 } else { count >= 0 }
+  }
+
+  fixed_bits = code_bits(sweep.total) + code_bits(sweep.dead_total) + leaf_bits(sweep.total) + 32
+  (pools, room) = replay(encoder, first, 8 * allowance - fixed_bits)
+  expect size == allowance - room / 8
+
+  // The ground finds the pools that the spacecraft made, and each count is within its noise.
+  expect sweep.pools.size == pools.size
+  for pool in pools {
+    bins = pool.bins.map(bin => bin.number)
+    decoded = bins.sum(bin => sweep.counts[bin])
+    expect sweep.pools.any(each => each.bins == bins and each.count == decoded)
+    expect (decoded - pool.count()).pow(2) <= pool.count()
+  }
+}
+
+// Takes the encoder's splits in its order, and expects each to be the best of all that fit. That
+// allows either side of a tie. Returns the pools that are left, and the bits.
+fn replay(encoder: Encoder, first: PlainPool, budget: Int) -> (List<PlainPool>, Int) {
+  // The plain formula subtracts numbers some 20 times the total, so it's only this exact.
+  rounding = 1e-13 * F64(first.count())
+
+  var pools = Map.of_pairs([(0, first)]), choices = Map.of_pairs([(0, first.available())])
+  var room = budget
+  for child in 1..encoder.node_count by 2 {
+    parent =
+      encoder.nodes.find_where(node => node.is_split and node.next == child) else panic("no parent")
+    split = encoder.nodes[parent].offer?.split
+    taken = choices[parent].first_where(choice => split == choice.split)
+      else panic("the split wasn't available")
+    expect taken.added_bits() <= room
+
+    limit = taken.significance() + rounding
+    for _, others in choices {
+      expect others.all(other => other.added_bits() > room or other.significance() <= limit)
+    }
+
+    room -= taken.added_bits()
+    for side, pool in [copy taken.inside, copy taken.rest] {
+      pools[child + side] = pool
+      choices[child + side] = pool.available()
+    }
+
+    _ = pools.swap_remove(parent)
+    _ = choices.swap_remove(parent)
+  }
+
+  for _, others in choices { expect others.all(other => other.added_bits() > room) }
+  (pools.values(), room)
+}
+
+test "every rule holds for any counts" (counts: [u32; 12], dead: [Bool; 11], extra: u8) {
+  dead_bins = List.filled_by(11, bin => bin).filter(bin => dead[bin])
+  expect_rules_hold(Detector(2, 3, 2, dead_bins), counts, min_allowance + extra)
+}
+
+test "every rule holds for patchy sweeps of any shape and brightness" (seed: u32) {
+  var rng = random.new(seed)
+  shape = [rng.between(1, 7), rng.between(1, 4), rng.between(1, 4)]
+  bins = shape[0] * shape[1] * shape[2]
+  dead = List.filled_by(rng.below(bins), _ => rng.below(bins))
+
+  // Runs of bins share a rate, and a few stand out.
+  brightest = 1 << rng.between(1, 31)
+  var rate = 0
+  counts = List.filled_by(bins, _ => {
+    if rng.chance(0.2) { rate = rng.below(brightest) >> rng.below(8) }
+    u32(if rng.chance(0.05) { rng.below(brightest) } else { rate + rng.below(rate.isqrt() + 2) })
+  })
+
+  detector = Detector(shape[0], shape[1], shape[2], dead)
+  expect_rules_hold(detector, counts, min_allowance + rng.below(1 << rng.below(8)))
+}
+
+// As the allowance grows a byte at a time, the best split often doesn't fit and a lesser one does.
+test "every rule holds at every allowance" {
+  counts = List.filled_by(24, bin => u32(bin * 7 % 24).pow(4))
+  expect_rules_hold(Detector(4, 3, 2, [5]), counts, each(min_allowance..90))
+}
+
+test "every rule holds when many splits tie" {
+  counts = List.filled_by(32, bin => u32(bin / 4 % 2 * 200))
+  expect_rules_hold(Detector(8, 2, 2), counts, each(min_allowance, 60))
+}
