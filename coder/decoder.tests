@@ -11,6 +11,13 @@ test "a packet, worked by hand" {
   expect sweep.pools == [Pool { bins: [0, 1], count: 2 }, Pool { bins: [4, 5], count: 10 }]
 }
 
+test "a window's bins are left out of the pool around it" {
+  detector = Detector(4, 1, 1)
+  sweep = decode(detector, packet_of(detector, "101100 100000  1 11 00 0 10  0 101001  0 100011"))
+  expect sweep.counts == [1, 1, 9, 1]
+  expect sweep.pools == [Pool { bins: [2], count: 9 }, Pool { bins: [0, 1, 3], count: 3 }]
+}
+
 test "a packet that's cut short or has a flipped bit is refused" {
   detector = Detector(3, 1, 2, [2, 3])
   packet = packet_of(detector, two_pools)

@@ -13,6 +13,17 @@ test "a cut divides a block in two" {
   expect bins_in(block.rest(:cut(1, 1)), detector) == [2, 3, 4, 5, 8, 9, 10, 11]
 }
 
+test "a window stops at the edges of its block, which stays whole" {
+  detector = Detector(7, 3, 1)
+  block = whole(detector)
+  near = Split.window(Window { center: [1, 0, 0], energy_reach: 2, direction_reach: 1 })
+  expect bins_in(block.inside(near), detector) == [0, 1, 3, 4, 6, 7, 9, 10]
+  expect block.rest(near) == block
+
+  line = Split.window(Window { center: [0, 2, 0], energy_reach: every_energy, direction_reach: 0 })
+  expect bins_in(block.inside(line), detector) == [2, 5, 8, 11, 14, 17, 20]
+}
+
 fn expect_reads_back(block: Block, split: Split) {
   var writer = Writer {}, packet = [u8(0); 16]
   block.write_split(split, edit writer, edit packet)
@@ -32,9 +43,14 @@ test "every cut reads back, and takes the bits that were budgeted" {
   }
 }
 
-test "a cut outside its block is refused" {
-  detector = Detector(4, 1, 1)
-  packet = packet_of(detector, each("00 11", "01"))
+test "every window reads back" (energy_reach: EnergyReach, direction_reach: Reach) {
+  center: [Coordinate; 3] = [each(3, 8), each(5, 6), each(1, 3)]
+  expect_reads_back(sample, :window(Window { center, energy_reach, direction_reach }))
+}
+
+test "a split outside its block is refused" {
+  detector = Detector(4, 1, 3)
+  packet = packet_of(detector, each("00 11", "01", "11 00 0 00 11"))
   var reader = Reader(packet, detector.fingerprint)
   expect whole(detector).read_split(edit reader) fails :malformed
 }
