@@ -2,7 +2,7 @@
 // calls none of the encoder's code.
 
 import ./detector { Detector }
-import ./split { Split }
+import ./split { Split, Window }
 
 pub data Bin { number: Int, place: [Int; 3], count: Int }
 
@@ -31,7 +31,9 @@ pub fn PlainPool.count(self) -> Int { @bins.sum(bin => bin.count) }
 
 // The splits that have live bins on both sides, and show more than noise at 3 sigmas.
 pub fn PlainPool.available(self) -> List<Choice> {
-  @cuts().filter(choice => {
+  highest = @bins.max_by(bin => (bin.count, -bin.number)) else panic("a pool has bins")
+  lowest = @bins.min_by(bin => (bin.count, bin.number)) else panic("a pool has bins")
+  (@cuts() + @windows(highest.place) + @windows(lowest.place)).filter(choice => {
     if choice.inside.bins.is_empty() or choice.rest.bins.is_empty() { return false }
     choice.significance() > 9.0 + 2.0 * F64(@bins.size).ln()
   })
@@ -51,6 +53,31 @@ fn PlainPool.cuts(self) -> List<Choice> {
   }
 
   choices
+}
+
+fn PlainPool.windows(self, center: [Int; 3]) -> List<Choice> {
+  split_bits = 5 + [0, 1, 2].sum(axis => bits_to_choose(@high[axis] - @low[axis] + 1))
+  var choices = List<Choice>()
+  for energy_reach, energies in [0, 1, 2, 1_000_000] {
+    for direction_reach in 0..2 {
+      var inside = copy self
+      for axis, reach in [energies, direction_reach, direction_reach] {
+        inside.low[axis] = max(@low[axis], center[axis] - reach)
+        inside.high[axis] = min(@high[axis], center[axis] + reach)
+      }
+
+      inside.bins = @bins.filter(bin => inside.surrounds(bin))
+      rest = PlainPool { ..self, bins: @bins.filter(bin => not inside.surrounds(bin)) }
+      window = Window { center: [center[0], center[1], center[2]], energy_reach, direction_reach }
+      choices.push(Choice { split: :window(window), inside, rest, split_bits })
+    }
+  }
+
+  choices
+}
+
+fn PlainPool.surrounds(self, bin: Bin) -> Bool {
+  [0, 1, 2].all(axis => @low[axis] <= bin.place[axis] <= @high[axis])
 }
 
 // Twice the gain in Poisson log-likelihood from giving each side a rate of its own.

@@ -12,6 +12,22 @@ test "a step is cut at its edge, along any axis" {
   expect offer.split == :cut(axis, 3) and offer.inside == Tally { bins: 75, count: 750 }
 }
 
+test "one high or low bin is lifted out of a large pool" {
+  detector = Detector(16, 16, 16)
+  var counts = List.filled(detector.bins(), u32(50))
+  counts[detector.bin(7, 9, 4)] = each(0, 110)
+  offer = try first_offer(detector, counts)
+  expect offer.split == :window(Window { center: [7, 9, 4], energy_reach: 0, direction_reach: 0 })
+}
+
+test "a beam that's faint at each energy is found by all of them together" {
+  detector = Detector(16, 16, 16)
+  var counts = List.filled(detector.bins(), u32(50))
+  for energy in 0..16 { counts[detector.bin(energy, 9, 4)] = 65 }
+  offer = try first_offer(detector, counts)
+  expect offer.split == :window(Window { center: [0, 9, 4], energy_reach: 3, direction_reach: 0 })
+}
+
 test "a difference within noise isn't offered" {
   expect first_offer(Detector(2, 1, 1), [100, 145]) is none
   expect first_offer(Detector(2, 1, 1), [100, 155]) is not none
