@@ -1,0 +1,60 @@
+// What a scientist would ask of whole sweeps with real counting noise.
+
+import arrays
+import flyby { Encoder, Sweep }
+
+fn sent(detector: Detector, counts: [u32], allowance: Size) -> Sweep {
+  var encoder = Encoder(detector, allowance), packet = List.filled(allowance, u8(0))
+  size = encoder.encode(counts, edit packet)
+  flyby.decode(detector, packet[..size])
+}
+
+test "pure noise stays in one pool in at least 95 sweeps of 100, whatever the room" {
+  detector = Detector(each(2, 16), 4, 4)
+  rates = List.filled(detector.bins(), each(0.02, 1.0, 20.0, 1e6))
+  var rng = random.new(1), whole_sweeps = 0
+  for _ in 0..200 {
+    if sent(detector, observe(rates, edit rng), 1000).pools.size == 1 { whole_sweeps += 1 }
+  }
+
+  expect whole_sweeps >= 190
+}
+
+test "a beam of one bin stays in that bin, in a small packet" (seed: u32) {
+  detector = Detector(32, 16, 8)
+  var rng = random.new(seed), rates = List.filled(detector.bins(), 10.0)
+  beam = rng.below(detector.bins())
+  rates[beam] = 120.0
+  counts = observe(rates, edit rng)
+  sweep = sent(detector, counts, flyby.min_allowance)
+  expect (sweep.counts[beam] - counts[beam]).pow(2) <= counts[beam]
+  expect sweep.pools.any(pool => pool.bins == [beam])
+}
+
+test "a beam beside a bright plasma stays in its bin" {
+  detector = Detector(32, 16, 8)
+  var rng = random.new(each(0..5)), rates = plasma(detector, 200.0)
+  beam = detector.bin(26, 13, 4)
+  rates[beam] += 90.0
+  expect sent(detector, observe(rates, edit rng), 256).pools.any(pool => pool.bins == [beam])
+}
+
+// The mean squared distance from the true rates, where counting noise alone gives 1.
+fn distance(counts: [Int], rates: [F64]) -> F64 {
+  var sum = 0.0
+  for bin, rate in rates { sum += (F64(counts[bin]) - rate).powi(2) / rate }
+  sum / F64(rates.size)
+}
+
+test "a larger packet comes closer to the plasma, until it's closer than the raw counts" {
+  detector = Detector(32, 16, 8)
+  var rng = random.new(1)
+  rates = plasma(detector, 50.0)
+  counts = observe(rates, edit rng)
+  [small, medium, large] = arrays.map([64, 112, 1024], allowance => {
+    distance(sent(detector, counts, allowance).counts, rates)
+  })
+
+  expect small > medium and medium > large
+  expect large < distance(counts.map(count => Int(count)), rates)
+}
