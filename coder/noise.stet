@@ -34,6 +34,18 @@ fn log_ratio(part: Tally, rate: F64) -> F64 {
   F64(part.count) * (F64(part.count) / (rate * F64(part.bins))).ln()
 }
 
+// A quick test that rules out most splits without taking a logarithm. Apart from rounding, it's
+// false only if the significance is at most `limit`.
+//
+// A side that expects e counts and has n adds at most (n - e)² / min(e, (n + e) / 2) to it.
+pub inline fn may_exceed(part: Tally, pool: Tally, limit: F64) -> Bool {
+  expected = F64(pool.count) * F64(part.bins) / F64(pool.bins)
+  excess = F64(part.count) - expected
+  part_scale = expected + 0.5 * min(excess, 0.0)
+  rest_scale = F64(pool.count) - expected - 0.5 * max(excess, 0.0)
+  excess * excess * (part_scale + rest_scale) > limit * part_scale * rest_scale
+}
+
 // The significance that a split of a pool has to exceed. The best of n tries reaches about 2 ln n
 // by chance alone, so without that term every large pool would seem to hide a beam.
 pub fn noise_limit(bins: BinCount, sigmas: F64) -> F64 { sigmas * sigmas + 2.0 * F64(bins).ln() }

@@ -18,3 +18,14 @@ test "one stray count is noise, in a pool of any size" (bins: BinCount) {
   stray = significance(Tally { bins: 1, count: 1 }, Tally { bins, count: 1 })
   expect stray < noise_limit(bins, 1.0)
 }
+
+test "the quick test never rules out a split that would win" (part: Tally, rest: Tally) {
+  if part.bins == 0 or rest.bins == 0 { return }
+  pool = Tally {
+    bins: BinCount.of(part.bins + rest.bins) else return,
+    count: Count.of(part.count + rest.count) else return,
+  }
+
+  just_below = significance(part, pool) * (1.0 - 1e-9) - 1e-14 * F64(pool.count)
+  expect just_below <= 0.0 or may_exceed(part, pool, just_below)
+}

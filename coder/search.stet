@@ -2,7 +2,7 @@
 
 import arrays
 import ./detector { Coordinate, Detector }
-import ./noise { Tally, noise_limit, significance }
+import ./noise { Tally, may_exceed, noise_limit, significance }
 import ./packet { number_bits }
 import ./scale { Count, level_of }
 import ./split { Block, Split, Window, every_energy, whole }
@@ -150,9 +150,9 @@ fn Search.locate(self, counts: [u32], region: Region, extreme: Extreme) -> [Coor
 
 type Contest { region: Region, room: Int, to_beat: F64, best: Offer? = none }
 
-fn Contest.enter(edit self, split: Split, inside: Tally) {
+inline fn Contest.enter(edit self, split: Split, inside: Tally) {
   pool = @region.tally
-  if not (0 < inside.bins < pool.bins) { return }
+  if not (0 < inside.bins < pool.bins and may_exceed(inside, pool, @to_beat)) { return }
   score = significance(inside, pool)
   if score <= @to_beat { return }
 
