@@ -23,5 +23,19 @@ pub const min_allowance = encoder.min_allowance
 
 // Rebuilds a sweep. The packet has to be just the bytes that the encoder wrote, without padding.
 pub fn decode(detector: Detector, packet: [u8]) -> Sweep fails BadPacket {
+  claim never panics
+  claim terminates
+  claim if succeeds { result.counts.size == detector.bins() }
+  claim if succeeds { result.counts.sum() == result.total }
+  claim if succeeds {
+    every count in result.counts { count >= 0 }
+  }
+
+  claim if succeeds {
+    every bin, is_dead in detector.is_dead {
+      if is_dead { result.counts[bin] == 0 }
+    }
+  }
+
   decoder.decode(detector, packet)
 }

@@ -27,18 +27,6 @@ pub data Sweep {
 }
 
 pub fn decode(detector: Detector, packet: [u8]) -> Sweep fails BadPacket {
-  claim if succeeds { result.counts.size == detector.bins() }
-  claim if succeeds { result.counts.sum() == result.total }
-  claim if succeeds {
-    every count in result.counts { count >= 0 }
-  }
-
-  claim if succeeds {
-    every bin, is_dead in detector.is_dead {
-      if is_dead { result.counts[bin] == 0 }
-    }
-  }
-
   var reader = Reader(packet, detector.fingerprint)
   total = reader.get_number()
   dead_total = reader.get_number()
@@ -49,6 +37,7 @@ pub fn decode(detector: Detector, packet: [u8]) -> Sweep fails BadPacket {
   var counts = List.filled(detector.bins(), 0), pools = List<Pool>()
   for at, bins in take groups {
     invariant counts.sum() == shares[..at].sum()
+    invariant every count in counts { 0 <= count <= shares[..at].sum() }
 
     spread(shares[at], bins, total, edit counts)
     pools.push(Pool { bins, count: shares[at] })
@@ -63,7 +52,7 @@ fn read_tree(detector: Detector, edit reader: Reader) -> (List<List<Size>>, List
   claim if succeeds { result.0.size == result.1.size }
   claim if succeeds {
     every bins in result.0 {
-      every bin in bins { is_live(detector, bin) }
+      bins.size > 0 and every bin in bins { is_live(detector, bin) }
     }
   }
 
@@ -71,6 +60,7 @@ fn read_tree(detector: Detector, edit reader: Reader) -> (List<List<Size>>, List
   var is_taken = copy detector.is_dead
   var unread: List<Block> = [whole(detector)]
   while unread.pop() is some(block) {
+    invariant every each in unread { each.is_part_of(detector) }
     invariant every bin, is_dead in detector.is_dead {
       if is_dead { is_taken[bin] }
     }

@@ -1,3 +1,4 @@
+import crc
 import ./helpers { packet_of }
 
 // A total of 12, 3 in dead bins, and a cut at energy 1 between pools of 2 and 10.
@@ -45,4 +46,25 @@ test "a packet that no encoder could write is refused" {
   )
 
   expect decode(detector, packet_of(detector, fields)) fails :malformed
+}
+
+// Damage that comes with a good checksum reaches the rest of the decoder.
+test "any fields are refused, or give a sweep that keeps the rules" (flips: List<u8>, tail: [u8]) {
+  detector = Detector(3, 3, 2, [2, 3, 17])
+  window_then_cut = "1 11 01 1 10 01 0  1 00  0 100011  0 01001000  0 100101"
+  packet = packet_of(detector, "000100101001 100011 {window_then_cut}")
+  expect decode(detector, packet).counts.sum() == 265
+
+  var fields = copy packet[..packet.size - 4]
+  for flip in flips.first_items(3) { fields[flip / 8 % fields.size] ^= u8(1) << (flip % 8) }
+  fields.extend(tail.first_items(flips.size / 4))
+  fields.put_be32(crc.crc32(detector.fingerprint, fields))
+  sweep = decode(detector, fields) catch e {
+    expect e == :malformed
+    return
+  }
+
+  expect sweep.counts.sum() == sweep.total and sweep.counts.all(count => count >= 0)
+  expect sweep.pools.flat_map(pool => pool.bins).sorted()
+    == List.filled_by(18, bin => Size(bin)).filter(bin => not detector.is_dead[bin])
 }

@@ -50,13 +50,17 @@ fn slack(level: Level) -> Count { highest(level) - lowest(level) }
 // doesn't build up when sweeps are added together.
 pub fn spread(count: Count, bins: [Size], phase: Size, edit counts: [Int]) {
   require bins.size > 0
+  proved require every bin in bins { bin < counts.size }
+  proved require every each in counts { 0 <= each < 1 << 48 }
+  claim never panics
   claim counts.sum() == (old counts).sum() + count
-  claim every bin in 0..counts.size { counts[bin] >= (old counts)[bin] }
+  claim every bin in 0..counts.size { 0 <= counts[bin] - (old counts)[bin] <= count }
   claim every bin in 0..counts.size { bins.has(bin) or counts[bin] == (old counts)[bin] }
 
   share = count / bins.size
   for done, bin in bins {
     invariant counts.sum() == (old counts).sum() + done * share
+    invariant every i in 0..counts.size { counts[i] <= (old counts)[i] + done * share }
 
     counts[bin] += share
   }
@@ -65,6 +69,7 @@ pub fn spread(count: Count, bins: [Size], phase: Size, edit counts: [Int]) {
   var at = phase % bins.size
   for done in 0..count % bins.size {
     invariant counts.sum() == (old counts).sum() + bins.size * share + done
+    invariant every i in 0..counts.size { counts[i] <= (old counts)[i] + bins.size * share + done }
 
     counts[bins[at]] += 1
     at = (at + stride) % bins.size

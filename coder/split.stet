@@ -29,6 +29,12 @@ pub fn whole(detector: Detector) -> Block {
   }
 }
 
+pub spec fn Block.is_part_of(self, detector: Detector) -> Bool {
+  @spans[0].end <= detector.energies
+    and @spans[1].end <= detector.azimuths
+    and @spans[2].end <= detector.elevations
+}
+
 // Calls `visit` with the number of each bin in the block, in rising order.
 pub inline fn Block.each_bin(self, detector: Detector, visit: fn(Size)) {
   for energy in @spans[0].start..@spans[0].end {
@@ -59,6 +65,16 @@ fn Window.reach(self, axis: Axis) -> Int {
   if @energy_reach == every_energy { max_bins } else { @energy_reach }
 }
 
+// Whether the split lies in the block.
+pub spec fn Block.allows(self, split: Split) -> Bool {
+  match split {
+    :cut(axis, at) => @spans[axis].start < at < @spans[axis].end
+    :window(window) => every axis in 0..3 {
+      @spans[axis].start <= window.center[axis] < @spans[axis].end
+    }
+  }
+}
+
 const kind_bits = 2
 const window_kind = 3
 const energy_reach_bits = 2
@@ -66,6 +82,10 @@ const direction_reach_bits = 1
 
 // The block that has the first part of a split.
 pub fn Block.inside(self, split: Split) -> Block {
+  claim if @allows(split) {
+    every axis in 0..3 { result.spans[axis].end <= @spans[axis].end }
+  }
+
   var inside = self
   match split {
     :cut(axis, at) => inside.spans[axis].end = at
@@ -121,6 +141,8 @@ pub fn Block.write_split(self, split: Split, edit writer: Writer, edit packet: [
 }
 
 pub fn Block.read_split(self, edit reader: Reader) -> Split fails BadPacket {
+  claim if succeeds { @allows(result) }
+
   kind = reader.get(kind_bits)
   if kind == window_kind {
     :window(@read_window(edit reader))
