@@ -70,6 +70,11 @@ pub fn Encoder.encode(edit self, counts: [u32], edit packet: [u8]) -> Size fails
   claim never allocates
   claim if succeeds { result <= packet.size }
 
+  // No sweep is refused for what it counted.
+  claim succeeds
+    == (counts.size == old @search.detector.bins()
+      and min_allowance <= packet.size <= old @max_allowance)
+
   if counts.size != @search.detector.bins() { fail :wrong_number_of_counts }
   if packet.size < min_allowance { fail :allowance_too_small }
   if packet.size > @max_allowance { fail :allowance_too_large }

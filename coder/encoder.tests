@@ -97,3 +97,9 @@ test "every rule holds when many splits tie" {
   counts = List.filled_by(32, bin => u32(bin / 4 % 2 * 200))
   expect_rules_hold(Detector(8, 2, 2), counts, each(min_allowance, 60))
 }
+
+// No sweep is likely to be all cheapest splits, so this checks what the node list's size rests on.
+test "there are nodes enough for a packet of the cheapest pools and splits" {
+  cheapest = 1 + whole(Detector(2, 1, 1)).split_bits(:cut(0, 1)) + leaf_bits(0)
+  expect Encoder(Detector(16, 16, 16), 100).nodes.size >= 2 * (800 / cheapest) - 1
+}

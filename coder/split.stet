@@ -66,7 +66,7 @@ fn Window.reach(self, axis: Axis) -> Int {
 }
 
 // Whether the split lies in the block.
-pub spec fn Block.allows(self, split: Split) -> Bool {
+pub fn Block.allows(self, split: Split) -> Bool {
   match split {
     :cut(axis, at) => @spans[axis].start < at < @spans[axis].end
     :window(window) => every axis in 0..3 {
@@ -82,9 +82,8 @@ const direction_reach_bits = 1
 
 // The block that has the first part of a split.
 pub fn Block.inside(self, split: Split) -> Block {
-  claim if @allows(split) {
-    every axis in 0..3 { result.spans[axis].end <= @spans[axis].end }
-  }
+  require @allows(split)
+  claim every axis in 0..3 { result.spans[axis].end <= @spans[axis].end }
 
   var inside = self
   match split {
@@ -102,6 +101,8 @@ pub fn Block.inside(self, split: Split) -> Block {
 
 // The block that has the rest.
 pub fn Block.rest(self, split: Split) -> Block {
+  require @allows(split)
+
   var rest = self
   match split {
     :cut(axis, at) => rest.spans[axis].start = at

@@ -1,0 +1,29 @@
+// Sends the largest detector's sweep through the built package, with from the least room to more
+// than it can use. Every count is random, so the deepest tree has a pool for nearly every bin.
+
+import flyby { Detector, Encoder }
+import random
+
+fn main() {
+  var rng = random.new(1)
+  counts = List.filled_by(65_536, _ => u32.wrap(rng.next()))
+  detector = Detector(64, 64, 16, [77])
+  var encoder = Encoder(detector, 1 << 20), packet = List.filled(1 << 20, u8(0))
+  for allowance in [flyby.min_allowance, 8192, 1 << 20] {
+    size = encoder.encode(counts, edit packet[..allowance])
+    sweep = flyby.decode(detector, packet[..size])
+    if sweep.dead_total != counts[77] or sweep.counts[77] != 0 { panic("the dead bin is wrong") }
+    if sweep.counts.sum() != counts.sum(count => Int(count)) - counts[77] {
+      panic("the total is wrong")
+    }
+
+    for pool in sweep.pools {
+      counted = pool.bins.sum(bin => Int(counts[bin]))
+      decoded = pool.bins.sum(bin => sweep.counts[bin])
+      if (decoded - counted).pow(2) > counted { panic("a pool is off by more than its noise") }
+    }
+
+    // A split of this sweep takes under 10 bytes.
+    if size < allowance - 10 and sweep.pools.size < 65_000 { panic("the packet has room to spare") }
+  }
+}
