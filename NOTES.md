@@ -19,3 +19,13 @@
    bins that differ only by noise stay pooled.
 5. Rounding never moves a pool's count by more than its counting noise, which is its square root.
 6. A damaged packet is refused, and never crashes the decoder.
+
+## Other rules
+- Azimuth doesn't wrap around, so a beam across the first and last azimuths takes two splits.
+- Every live bin is taken to have the same exposure. Calibrate after decoding.
+- If bins tie for a pool's highest or lowest count, the windows are around the first of them.
+- Either of two equally significant splits may be taken first, but a build always makes the same choice.
+- A packet is shorter than its allowance once no more available splits fit. It isn't padded.
+- A decoded bin can be a little over 2^32 - 1, if its pool's count was rounded up.
+- A detector with no live bins is refused.
+- A sweep that's refused leaves the buffer as it was.

@@ -1,3 +1,85 @@
 # flyby
 
-Fits a sweep of a spacecraft's particle counts into one packet. SPEC.md describes it.
+Fits a sweep of a spacecraft's particle counts, in thousands of energy and direction bins, into one
+packet. Bins that differ only by counting noise are pooled, narrow beams stay sharp, and the total
+arrives exactly.
+
+Add it to a Stet project with `stet add PATH_TO_THIS_FOLDER space/flyby`.
+
+```stet
+import space/flyby { Detector, Encoder }
+
+fn main() {
+  // Both ends know the layout: 32 energies, 16 azimuths, 8 elevations, and two dead bins.
+  detector = Detector(32, 16, 8, dead: [40, 41])
+
+  var counts = List.filled(detector.bins(), u32(3))
+  beam = detector.bin(20, 5, 2)
+  counts[beam] = 900
+  counts[40] = 7
+  counts[41] = 0
+
+  // On the spacecraft. The buffer's size is the allowance. Reuse the encoder for every sweep.
+  var encoder = Encoder(detector, max_allowance: 256), packet = [u8(0); 256]
+  size = encoder.encode(counts, edit packet)
+
+  // On the ground.
+  sweep = flyby.decode(detector, packet[..size])
+  Console.print("{size} bytes, total {sweep.total}, beam {sweep.counts[beam]}")
+}
+```
+
+It prints `13 bytes, total 13179, beam 914`. For a picture of a plasma and a beam, before and after
+they're sent, build the demo with `stet build demo/main.stet -o tmp/demo`, and run `tmp/demo`.
+
+| Call | What it does |
+|-|-|
+| `Detector(energies, azimuths, elevations, dead)` | Describes up to 65,536 bins. `bin(…)` gives a bin's position in a sweep. |
+| `Encoder(detector, max_allowance, sigmas)` | Sets aside all the memory that encoding needs. A higher `sigmas` (3 by default) pools more. |
+| `encoder.encode(counts, edit packet)` | Writes a packet and returns its size. The buffer may differ for each sweep, from `min_allowance` (33 bytes) to `max_allowance`. |
+| `decode(detector, packet)` | Returns a `Sweep`. It needs just the bytes that were written, and fails if they're damaged or were made for another layout. |
+
+A `Sweep` has the exact `total` of the live bins, the exact `dead_total` of what dead bins reported,
+the approximate `counts`, and the `pools`, which say which bins were merged. Within a pool, a
+difference of one count between bins means nothing.
+
+## How it works
+All the live bins start in one pool. A pool can be split by a cut across any axis, or by lifting out
+a window around its highest or lowest bin. A window is 1, 3, 5 or all energies long, and 1 or 3 bins
+wide in both angles. A split of n bins is available if its likelihood ratio, G, exceeds
+sigmas² + 2 ln n. The encoder keeps taking the available split with the highest G that still fits.
+
+Each pool's count is sent exactly if it's below 16, and otherwise as a range about √count wide. The
+decoder picks a count in each range so that they add up to the exact total, and spreads it evenly
+over the pool. The format is at the top of decoder.stet, split.stet and packet.stet, in coder/.
+
+## Speed
+These are from demo/bench.stet, for a bright plasma, on one core of an x86-64 server.
+
+| Bins | Packet | Encoding | Decoding |
+|-|-|-|-|
+| 32 × 16 × 8 | 512 bytes | 0.7 ms | 0.04 ms |
+| 32 × 32 × 16 | 2 KB | 3 ms | 0.2 ms |
+| 64 × 64 × 16 | 8 KB | 13 ms | 1 ms |
+
+At worst, encoding takes time in proportion to the bins times the splits, and the allowance limits
+the splits. Random counts with an unlimited allowance took 0.6 s for 64 × 64 × 16 bins, and 25 s for
+65,536 bins along one axis.
+
+## What's proved
+- Whenever a packet is decoded, its counts are nonnegative and add up to the total that it carries,
+  and every bin that was listed as dead has 0.
+- No packet can make the decoder panic or loop forever.
+- Encoding never allocates memory, and no sweep is refused for what it counted.
+- A count's range on the square-root scale holds the count, and nothing further from it than its
+  square root. The count that the decoder picks for a pool is in the range that it was given.
+
+## What's only tested, or checked at run time
+- That the packet carries the sweep's true totals, pools and ranges, and that the decoder accepts
+  every packet that the encoder writes.
+- That the encoder finishes without a panic, and that its tree fits the allowance. Every write is
+  checked against the buffer at run time, so a mistake there would panic and not overrun.
+- That the most significant available split that fits is taken first. On generated sweeps, each split
+  is compared with all the choices that a slow, plain version lists.
+- That pure noise stays in one pool in at least 95 sweeps of 100, and that beams stay in their bins.
+- That a damaged packet is refused, by its CRC-32.
