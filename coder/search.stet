@@ -1,6 +1,5 @@
 // Keeps track of which pool each bin is in, and finds a pool's most significant split.
 
-import arrays
 import ./detector { Coordinate, Detector }
 import ./noise { Tally, may_exceed, noise_limit, significance }
 import ./packet { number_bits }
@@ -37,7 +36,11 @@ pub fn Search.new(take detector: Detector, sigmas: F64) -> Search {
     labels: List.filled(detector.bins(), dead_label),
     direction_bins: List.filled(directions, u32(0)),
     direction_counts: List.filled(directions, u64(0)),
-    profiles: arrays.map(whole(detector).spans, span => List.filled(span.size(), Tally {})),
+    profiles: [
+      List.filled(detector.energies, Tally {}),
+      List.filled(detector.azimuths, Tally {}),
+      List.filled(detector.elevations, Tally {}),
+    ],
     detector,
   }
 }

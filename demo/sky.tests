@@ -1,6 +1,5 @@
 // What a scientist would ask of whole sweeps with real counting noise.
 
-import arrays
 import flyby { Encoder, Sweep }
 
 fn sent(detector: Detector, counts: [u32], allowance: Size) -> Sweep {
@@ -51,10 +50,9 @@ test "a larger packet comes closer to the plasma, until it's closer than the raw
   var rng = random.new(1)
   rates = plasma(detector, 50.0)
   counts = observe(rates, edit rng)
-  [small, medium, large] = arrays.map([64, 112, 1024], allowance => {
-    distance(sent(detector, counts, allowance).counts, rates)
-  })
-
+  small = distance(sent(detector, counts, 64).counts, rates)
+  medium = distance(sent(detector, counts, 112).counts, rates)
+  large = distance(sent(detector, counts, 1024).counts, rates)
   expect small > medium and medium > large
   expect large < distance(counts.map(count => Int(count)), rates)
 }
