@@ -52,3 +52,40 @@ test "a refused sweep leaves the buffer alone" {
   expect craft.encode([1, 2], edit packet) fails :allowance_too_large
   expect packet.all(byte => byte == 9)
 }
+
+// A sweep of 32 energies, 16 azimuths and 8 elevations.
+fn sky(count_at: fn(Int, Int, Int) -> u32) -> List<u32> {
+  List.filled_by(4096, bin => count_at(bin / 128, bin / 8 % 16, bin % 8))
+}
+
+// The bins of such a sweep that pass a test.
+fn bins_where(is_in: fn(Int, Int, Int) -> Bool) -> List<Size> {
+  List.filled_by(4096, bin => Size(bin)).filter(bin => is_in(bin / 128, bin / 8 % 16, bin % 8))
+}
+
+fn sent(counts: [u32], allowance: Size = 512, dead: [Int] = []) -> Sweep {
+  detector = Detector(32, 16, 8, dead)
+  decode(detector, encoded(detector, counts, allowance))
+}
+
+// Expects one pool to be the feature, and one other to have the rest.
+fn expect_lifted(sweep: Sweep, feature: [Size], counted: Int, within: Int) {
+  expect sweep.pools.size == 2 and sweep.pools.any(pool => pool.bins == feature)
+  expect (feature.sum(bin => sweep.counts[bin]) - counted).abs() <= within
+  expect sweep.counts.sum() == sweep.total
+}
+
+fn is_in_beam(energy: Int, azimuth: Int, elevation: Int) -> Bool {
+  15 <= energy <= 17 and 7 <= azimuth <= 9 and 3 <= elevation <= 5
+}
+
+test "a beam arrives, with or without a stray count elsewhere" {
+  (stray, total) = each((u32(10), 41_150), (u32(22), 41_162))
+  layout = Detector(32, 16, 8)
+  var counts = sky((e, a, l) => if is_in_beam(e, a, l) { 17 } else { 10 })
+  counts[layout.bin(16, 8, 4)] = 18
+  counts[layout.bin(3, 2, 1)] = stray
+  sweep = sent(counts)
+  expect sweep.total == total
+  expect_lifted(sweep, bins_where(is_in_beam), 460, within: 21)
+}

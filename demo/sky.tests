@@ -56,3 +56,21 @@ test "a larger packet comes closer to the plasma, until it's closer than the raw
   expect small > medium and medium > large
   expect large < distance(counts.map(count => Int(count)), rates)
 }
+
+// Expects a feature on a background of 10 to keep most of its contrast, in each of 20 sweeps.
+fn expect_arrives(mean: F64, is_in: fn(Int, Int, Int) -> Bool) {
+  detector = Detector(32, 16, 8)
+  feature = List.filled_by(4096, bin => bin).filter(bin => is_in(bin / 128, bin / 8 % 16, bin % 8))
+  var rng = random.new(1), rates = List.filled(4096, 10.0)
+  for bin in feature { rates[bin] = mean }
+  for _ in 0..20 {
+    counts = observe(rates, edit rng)
+    sweep = sent(detector, counts, 512)
+    expect 2 * feature.sum(bin => sweep.counts[bin] - 10)
+      > feature.sum(bin => Int(counts[bin]) - 10)
+  }
+}
+
+test "a beam arrives though none of its bins stands out alone" {
+  expect_arrives(16.0, (e, a, l) => 15 <= e <= 17 and 7 <= a <= 9 and 3 <= l <= 5)
+}
