@@ -43,15 +43,15 @@ fn replay(encoder: Encoder, first: PlainPool, budget: Int) -> (List<PlainPool>, 
     split = encoder.nodes[parent].offer?.split
     taken = choices[parent].first_where(choice => split == choice.split)
       else panic("the split wasn't available")
-    expect taken.added_bits() <= room
+    expect taken.added_bits <= room
 
-    limit = taken.significance() + rounding
+    limit = taken.significance + rounding
     for _, others in choices {
-      expect others.all(other => other.added_bits() > room or other.significance() <= limit)
+      expect others.all(other => other.added_bits > room or other.significance <= limit)
     }
 
-    room -= taken.added_bits()
-    for side, pool in [copy taken.inside, copy taken.rest] {
+    room -= taken.added_bits
+    for side, pool in pools[parent].divide(taken.split) {
       pools[child + side] = pool
       choices[child + side] = pool.available()
     }
@@ -60,7 +60,7 @@ fn replay(encoder: Encoder, first: PlainPool, budget: Int) -> (List<PlainPool>, 
     _ = choices.swap_remove(parent)
   }
 
-  for _, others in choices { expect others.all(other => other.added_bits() > room) }
+  for _, others in choices { expect others.all(other => other.added_bits > room) }
   (pools.values(), room)
 }
 

@@ -9,7 +9,9 @@ pub data Bin { number: Int, place: [Int; 3], count: Int }
 // `low` and `high` are the corners of the pool's block, and both are in it.
 pub data PlainPool { bins: List<Bin>, low: [Int; 3], high: [Int; 3] }
 
-pub data Choice { split: Split, inside: PlainPool, rest: PlainPool, split_bits: Int }
+// `significance` is twice the gain in Poisson log-likelihood from giving each side a rate of its
+// own.
+pub data Choice { split: Split, significance: F64, added_bits: Int }
 
 pub fn first_pool(detector: Detector, counts: [u32]) -> PlainPool {
   var bins = List<Bin>(), number = 0
@@ -31,69 +33,92 @@ pub fn PlainPool.count(self) -> Int { @bins.sum(bin => bin.count) }
 
 // The splits that have live bins on both sides, and show more than noise at 3 sigmas.
 pub fn PlainPool.available(self) -> List<Choice> {
-  highest = @bins.max_by(bin => (bin.count, -bin.number)) else panic("a pool has bins")
-  lowest = @bins.min_by(bin => (bin.count, bin.number)) else panic("a pool has bins")
-  (@cuts() + @windows(highest.place) + @windows(lowest.place)).filter(choice => {
-    if choice.inside.bins.is_empty() or choice.rest.bins.is_empty() { return false }
-    choice.significance() > 9.0 + 2.0 * F64(@bins.size).ln()
+  total = @count()
+  (@cuts() + @windows()).filter_map(split => {
+    (low, high) = @corners(split)
+    var bins = 0, count = 0
+    for bin in @bins {
+      if bin.is_between(low, high) { (bins, count) = (bins + 1, count + bin.count) }
+    }
+
+    if bins == 0 or bins == @bins.size { return none }
+    apart = log_likelihood(count, bins) + log_likelihood(total - count, @bins.size - bins)
+    significance = 2.0 * (apart - log_likelihood(total, @bins.size))
+    if significance <= 9.0 + 2.0 * F64(@bins.size).ln() { return none }
+
+    pool_bits = leaf_bits(count) + leaf_bits(total - count) - leaf_bits(total)
+    Choice { split, significance, added_bits: 1 + @split_bits(split) + pool_bits }
   })
 }
 
-fn PlainPool.cuts(self) -> List<Choice> {
-  var choices = List<Choice>()
+// Returns the inside of a split, and the rest.
+pub fn PlainPool.divide(self, split: Split) -> [PlainPool; 2] {
+  (low, high) = @corners(split)
+  inside = PlainPool { bins: @bins.filter(bin => bin.is_between(low, high)), low, high }
+  var rest = PlainPool { ..self, bins: @bins.filter(bin => not bin.is_between(low, high)) }
+  if split is :cut(axis, at) { rest.low[axis] = at }
+  [inside, rest]
+}
+
+fn PlainPool.cuts(self) -> List<Split> {
+  var splits = List<Split>()
   for axis in 0..3 {
-    for at in @low[axis] + 1..=@high[axis] {
-      var inside = PlainPool { ..self, bins: @bins.filter(bin => bin.place[axis] < at) }
-      var rest = PlainPool { ..self, bins: @bins.filter(bin => bin.place[axis] >= at) }
-      inside.high[axis] = at - 1
-      rest.low[axis] = at
-      split_bits = 2 + bits_to_choose(@high[axis] - @low[axis])
-      choices.push(Choice { split: :cut(axis, at), inside, rest, split_bits })
-    }
+    for at in @low[axis] + 1..=@high[axis] { splits.push(:cut(axis, at)) }
   }
 
-  choices
+  splits
 }
 
-fn PlainPool.windows(self, center: [Int; 3]) -> List<Choice> {
-  split_bits = 5 + [0, 1, 2].sum(axis => bits_to_choose(@high[axis] - @low[axis] + 1))
-  var choices = List<Choice>()
-  for energy_reach, energies in [0, 1, 2, 1_000_000] {
-    for direction_reach in 0..2 {
-      var inside = copy self
-      for axis, reach in [energies, direction_reach, direction_reach] {
-        inside.low[axis] = max(@low[axis], center[axis] - reach)
-        inside.high[axis] = min(@high[axis], center[axis] + reach)
+fn PlainPool.windows(self) -> List<Split> {
+  var splits = List<Split>()
+  for energy in @low[0]..=@high[0] {
+    for azimuth in @low[1]..=@high[1] {
+      for elevation in @low[2]..=@high[2] {
+        for energy_reach in 0..4 {
+          for direction_reach in 0..2 {
+            window = Window { center: [energy, azimuth, elevation], energy_reach, direction_reach }
+            splits.push(:window(window))
+          }
+        }
       }
-
-      inside.bins = @bins.filter(bin => inside.surrounds(bin))
-      rest = PlainPool { ..self, bins: @bins.filter(bin => not inside.surrounds(bin)) }
-      window = Window { center: [center[0], center[1], center[2]], energy_reach, direction_reach }
-      choices.push(Choice { split: :window(window), inside, rest, split_bits })
     }
   }
 
-  choices
+  splits
 }
 
-fn PlainPool.surrounds(self, bin: Bin) -> Bool {
-  [0, 1, 2].all(axis => @low[axis] <= bin.place[axis] <= @high[axis])
+// The lowest and highest corners of a split's inside.
+fn PlainPool.corners(self, split: Split) -> ([Int; 3], [Int; 3]) {
+  var low = @low, high = @high
+  match split {
+    :cut(axis, at) => high[axis] = at - 1
+    :window(window) => {
+      energies = [0, 1, 2, 1_000_000][window.energy_reach]
+      for axis, reach in [energies, window.direction_reach, window.direction_reach] {
+        low[axis] = max(@low[axis], window.center[axis] - reach)
+        high[axis] = min(@high[axis], window.center[axis] + reach)
+      }
+    }
+  }
+
+  (low, high)
 }
 
-// Twice the gain in Poisson log-likelihood from giving each side a rate of its own.
-pub fn Choice.significance(self) -> F64 {
-  together = log_likelihood(@inside.count() + @rest.count(), @inside.bins.size + @rest.bins.size)
-  inside = log_likelihood(@inside.count(), @inside.bins.size)
-  2.0 * (inside + log_likelihood(@rest.count(), @rest.bins.size) - together)
+fn Bin.is_between(self, low: [Int; 3], high: [Int; 3]) -> Bool {
+  low[0] <= @place[0] <= high[0]
+    and low[1] <= @place[1] <= high[1]
+    and low[2] <= @place[2] <= high[2]
+}
+
+fn PlainPool.split_bits(self, split: Split) -> Int {
+  match split {
+    :cut(axis, _) => 2 + bits_to_choose(@high[axis] - @low[axis])
+    :window(_) => 5 + [0, 1, 2].sum(axis => bits_to_choose(@high[axis] - @low[axis] + 1))
+  }
 }
 
 fn log_likelihood(count: Int, bins: Int) -> F64 {
   if count == 0 { 0.0 } else { F64(count) * (F64(count) / F64(bins)).ln() }
-}
-
-pub fn Choice.added_bits(self) -> Int {
-  before = leaf_bits(@inside.count() + @rest.count())
-  1 + @split_bits + leaf_bits(@inside.count()) + leaf_bits(@rest.count()) - before
 }
 
 pub fn leaf_bits(count: Int) -> Int { 1 + code_bits(level(count)) }
