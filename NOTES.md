@@ -7,8 +7,8 @@
   sharing the reading among live bins would invent particles.
 - **Which "exact totals" are sent?** Those two, for each sweep. Sums over one energy or one direction
   are approximate, since pools may span both.
-- **Which splits are "available"?** A cut across any axis at any place, or a small window around a
-  pool's highest or lowest bin, if the difference that it shows exceeds counting noise. With cuts
+- **Which splits are "available"?** A cut across any axis at any place, or a small window around
+  any bin, if the difference that it shows exceeds counting noise. With cuts
   alone, a narrow beam in a large pool is diluted until it looks like noise.
 
 ## Rules that must always hold
@@ -23,7 +23,6 @@
 ## Other rules
 - Azimuth doesn't wrap around, so a beam across the first and last azimuths takes two splits.
 - Every live bin is taken to have the same exposure. Calibrate after decoding.
-- If bins tie for a pool's highest or lowest count, the windows are around the first of them.
 - Either of two equally significant splits may be taken first, but a build always makes the same choice.
 - A packet is shorter than its allowance once no more available splits fit. It isn't padded.
 - A decoded bin can be a little over 2^32 - 1, if its pool's count was rounded up.

@@ -45,7 +45,7 @@ difference of one count between bins means nothing.
 
 ## How it works
 All the live bins start in one pool. A pool can be split by a cut across any axis, or by lifting out
-a window around its highest or lowest bin. A window is 1, 3, 5 or all energies long, and 1 or 3 bins
+a window around any bin. A window is 1, 3, 5 or all energies long, and 1 or 3 bins
 wide in both angles. A split of n bins is available if its likelihood ratio, G, exceeds
 sigmas² + 2 ln n. The encoder keeps taking the available split with the highest G that still fits.
 
