@@ -89,3 +89,35 @@ test "a beam arrives, with or without a stray count elsewhere" {
   expect sweep.total == total
   expect_lifted(sweep, bins_where(is_in_beam), 460, within: 21)
 }
+
+test "a line at one energy arrives, even in the smallest packet" {
+  sweep = sent(sky((e, _, _) => if e == 16 { 17 } else { 10 }), each(512, min_allowance))
+  expect sweep.total == 41_856
+  expect_lifted(sweep, bins_where((e, _, _) => e == 16), 2176, within: 46)
+}
+
+test "a dark azimuth arrives" {
+  sweep = sent(sky((_, a, _) => if a == 8 { 8 } else { 10 }))
+  expect sweep.total == 40_448
+  expect_lifted(sweep, bins_where((_, a, _) => a == 8), 2048, within: 45)
+}
+
+test "a ring at one energy and one elevation arrives" {
+  sweep = sent(sky((e, _, l) => if e == 16 and l == 4 { 22 } else { 10 }))
+  expect sweep.total == 41_152
+  expect_lifted(sweep, bins_where((e, _, l) => e == 16 and l == 4), 352, within: 18)
+}
+
+test "a line arrives across a dead azimuth" {
+  dead = bins_where((_, a, _) => a == 11).map(bin => Int(bin))
+  counts = sky((e, a, _) => if a == 11 { 500 } else if e == 16 { 17 } else { 10 })
+  sweep = sent(counts, dead: dead)
+  expect sweep.total == 39_240 and sweep.dead_total == 128_000
+  expect_lifted(sweep, bins_where((e, a, _) => e == 16 and a != 11), 2040, within: 45)
+  expect dead.all(bin => sweep.counts[bin] == 0)
+}
+
+test "a line within noise stays pooled" {
+  sweep = sent(sky((e, _, _) => if e == 16 { 101 } else { 100 }))
+  expect sweep.total == 409_728 and sweep.pools.size == 1
+}

@@ -74,3 +74,7 @@ fn expect_arrives(mean: F64, is_in: fn(Int, Int, Int) -> Bool) {
 test "a beam arrives though none of its bins stands out alone" {
   expect_arrives(16.0, (e, a, l) => 15 <= e <= 17 and 7 <= a <= 9 and 3 <= l <= 5)
 }
+
+test "a line at one energy arrives through counting noise" {
+  expect_arrives(15.0, (e, _, _) => e == 16)
+}
