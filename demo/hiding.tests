@@ -9,7 +9,13 @@ import ./sky { observe }
 const all = 999
 
 fn shapes() -> List<[Int; 3]> {
-  [1, 3, 5, all].flat_map(energies => [1, 3].map(width => [energies, width, width]))
+  [1, 3, 5, all].flat_map(energies => {
+    [1, 3, all].flat_map(azimuths => [1, 3, all].map(elevations => [
+      energies,
+      azimuths,
+      elevations,
+    ]))
+  })
 }
 
 fn places(detector: Detector) -> List<[Int; 3]> {
@@ -74,9 +80,9 @@ fn faint_boxes(detector: Detector, edit rng: Rng) -> List<F64> {
   rates
 }
 
-test "no pool hides a box, wherever it lies" (seed: u32) {
+test "no pool hides a box of any listed shape, wherever it lies" (seed: u32) {
   var rng = random.new(seed)
-  layout = Detector(rng.between(1, 8), rng.between(1, 5), rng.between(1, 5))
+  layout = Detector(rng.between(1, 8), rng.between(1, 6), rng.between(1, 6))
   dead = List.filled_by(rng.below(layout.bins()) / 2, _ => rng.below(layout.bins()))
   detector = Detector(layout.energies, layout.azimuths, layout.elevations, dead)
   counts = observe(faint_boxes(detector, edit rng), edit rng)
