@@ -45,9 +45,22 @@ difference of one count between bins means nothing.
 
 ## How it works
 All the live bins start in one pool. A pool can be split by a cut across any axis, or by lifting out
-a window around any bin. A window is 1, 3, 5 or all energies long, and 1 or 3 bins
-wide in both angles. A split of n bins is available if its likelihood ratio, G, exceeds
+a window that's brighter or darker than the rest of it. A window is a box, centered on any bin (even
+a dead one), with any combination of these sizes:
+
+| Axis | A window's size |
+|-|-|
+| Energy | 1, 3, 5 or all |
+| Azimuth | 1, 3 or all |
+| Elevation | 1, 3 or all |
+
+"All" means all that the pool spans. A window stops at the pool's edges, and only the pool's own live
+bins count. A split of n bins is available if its likelihood ratio, G, exceeds the noise limit,
 sigmas² + 2 ln n. The encoder keeps taking the available split with the highest G that still fits.
+
+So while the packet has room, no pool hides a beam, a line or a ring of those shapes. **A faint
+feature of another shape can still be pooled,** and so can one across the first and last azimuths,
+since a window doesn't wrap around.
 
 Each pool's count is sent exactly if it's below 16, and otherwise as a range about √count wide. The
 decoder picks a count in each range so that they add up to the exact total, and spreads it evenly

@@ -14,7 +14,7 @@ test "a packet, worked by hand" {
 
 test "a window's bins are left out of the pool around it" {
   detector = Detector(4, 1, 1)
-  sweep = decode(detector, packet_of(detector, "101100 100000  1 11 00 0 10  0 101001  0 100011"))
+  sweep = decode(detector, packet_of(detector, "101100 100000  1 11 00 10  0 101001  0 100011"))
   expect sweep.counts == [1, 1, 9, 1]
   expect sweep.pools == [Pool { bins: [2], count: 9 }, Pool { bins: [0, 1, 3], count: 3 }]
 }
@@ -51,7 +51,7 @@ test "a packet that no encoder could write is refused" {
 // Damage that comes with a good checksum reaches the rest of the decoder.
 test "any fields are refused, or give a sweep that keeps the rules" (flips: List<u8>, tail: [u8]) {
   detector = Detector(3, 3, 2, [2, 3, 17])
-  window_then_cut = "1 11 01 1 10 01 0  1 00  0 100011  0 01001000  0 100101"
+  window_then_cut = "1 11 01 10 01 01 1  1 00  0 100011  0 01001000  0 100101"
   packet = packet_of(detector, "000100101001 100011 {window_then_cut}")
   expect decode(detector, packet).counts.sum() == 265
 

@@ -2,7 +2,7 @@
 // calls none of the encoder's code.
 
 import ./detector { Detector }
-import ./split { Split, Window }
+import ./split { Cover, Split }
 
 pub data Bin { number: Int, place: [Int; 3], count: Int }
 
@@ -71,15 +71,10 @@ fn PlainPool.cuts(self) -> List<Split> {
 
 fn PlainPool.windows(self) -> List<Split> {
   var splits = List<Split>()
-  for energy in @low[0]..=@high[0] {
-    for azimuth in @low[1]..=@high[1] {
-      for elevation in @low[2]..=@high[2] {
-        for energy_reach in 0..4 {
-          for direction_reach in 0..2 {
-            window = Window { center: [energy, azimuth, elevation], energy_reach, direction_reach }
-            splits.push(:window(window))
-          }
-        }
+  for energies in @covers(0, [1, 3, 5]) {
+    for azimuths in @covers(1, [1, 3]) {
+      for elevations in @covers(2, [1, 3]) {
+        splits.push(:window([energies, azimuths, elevations]))
       }
     }
   }
@@ -87,17 +82,24 @@ fn PlainPool.windows(self) -> List<Split> {
   splits
 }
 
+fn PlainPool.covers(self, axis: Int, lengths: [Int]) -> List<Cover> {
+  var covers: List<Cover> = [:all]
+  for length in lengths {
+    for center in @low[axis]..=@high[axis] { covers.push(:around(center, length / 2)) }
+  }
+
+  covers
+}
+
 // The lowest and highest corners of a split's inside.
 fn PlainPool.corners(self, split: Split) -> ([Int; 3], [Int; 3]) {
   var low = @low, high = @high
   match split {
     :cut(axis, at) => high[axis] = at - 1
-    :window(window) => {
-      energies = [0, 1, 2, 1_000_000][window.energy_reach]
-      for axis, reach in [energies, window.direction_reach, window.direction_reach] {
-        low[axis] = max(@low[axis], window.center[axis] - reach)
-        high[axis] = min(@high[axis], window.center[axis] + reach)
-      }
+    :window(covers) => for axis, cover in covers {
+      :around(center, reach) = cover else continue
+      low[axis] = max(@low[axis], center - reach)
+      high[axis] = min(@high[axis], center + reach)
     }
   }
 
@@ -113,7 +115,11 @@ fn Bin.is_between(self, low: [Int; 3], high: [Int; 3]) -> Bool {
 fn PlainPool.split_bits(self, split: Split) -> Int {
   match split {
     :cut(axis, _) => 2 + bits_to_choose(@high[axis] - @low[axis])
-    :window(_) => 5 + [0, 1, 2].sum(axis => bits_to_choose(@high[axis] - @low[axis] + 1))
+    :window(covers) => 2 + [0, 1, 2].sum(axis => {
+      size = @high[axis] - @low[axis] + 1
+      reach_bits = if size == 1 { 0 } else if size == 2 { 1 } else { 2 }
+      reach_bits + if covers[axis] is :all { 0 } else { bits_to_choose(size) }
+    })
   }
 }
 

@@ -4,7 +4,7 @@ import ./detector { Detector }
 import ./noise { Tally, may_exceed, noise_limit, significance }
 import ./packet { number_bits }
 import ./scale { Count, level_of }
-import ./split { Block, Split, Window, every_energy, whole }
+import ./split { Block, Split, whole }
 import ./sums { Sums }
 
 // A pool while it's being encoded. Its bins are those with its label, which are all in its block.
@@ -91,19 +91,14 @@ pub fn Search.best_offer(edit self, counts: [u32], region: Region, room: Int) ->
     }
   }
 
-  [energies, azimuths, elevations] = block.spans
-  for energy_reach in 0..=every_energy {
-    for direction_reach in 0..=1 {
-      for energy in energies.start..energies.end {
-        for azimuth in azimuths.start..azimuths.end {
-          for elevation in elevations.start..elevations.end {
-            window = Window { center: [energy, azimuth, elevation], energy_reach, direction_reach }
-            contest.enter(:window(window), @sums.tally(block.inside(:window(window))))
-          }
-        }
-      }
-    }
-  }
+  block.each_cover(0, energies => {
+    block.each_cover(1, azimuths => {
+      block.each_cover(2, elevations => {
+        window = Split.window([energies, azimuths, elevations])
+        contest.enter(window, @sums.tally(block.inside(window)))
+      })
+    })
+  })
 
   contest.best
 }

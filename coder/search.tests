@@ -17,7 +17,7 @@ test "one high or low bin is lifted out of a large pool" {
   var counts = List.filled(detector.bins(), u32(50))
   counts[detector.bin(7, 9, 4)] = each(0, 110)
   offer = try first_offer(detector, counts)
-  expect offer.split == :window(Window { center: [7, 9, 4], energy_reach: 0, direction_reach: 0 })
+  expect offer.split == :window([:around(7, 0), :around(9, 0), :around(4, 0)])
 }
 
 test "a beam that's faint at each energy is found by all of them together" {
@@ -25,7 +25,7 @@ test "a beam that's faint at each energy is found by all of them together" {
   var counts = List.filled(detector.bins(), u32(50))
   for energy in 0..16 { counts[detector.bin(energy, 9, 4)] = 65 }
   offer = try first_offer(detector, counts)
-  expect offer.split == :window(Window { center: [0, 9, 4], energy_reach: 3, direction_reach: 0 })
+  expect offer.split == :window([:all, :around(9, 0), :around(4, 0)])
 }
 
 test "a difference within noise isn't offered" {

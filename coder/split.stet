@@ -3,8 +3,9 @@
 // A split starts with two bits. 0, 1 and 2 mean a cut across energy, azimuth or elevation. The next
 // field is the cut's distance from the start of the block, less one, in just enough bits.
 //
-// 3 means a window. Two bits give its reach in energy and one its reach in direction. Its center
-// follows, as a distance from the start of the block along each axis, each in just enough bits.
+// 3 means a window, and its cover of each axis follows. That's a reach and then a center, as a
+// distance from the start of the block, each in just enough bits. One more than the axis's longest
+// reach means all of the axis, and has no center.
 
 import ./detector { Coordinate, Detector, Extent, max_bins }
 import ./packet { BadPacket, Reader, Writer, choice_bits }
@@ -46,39 +47,48 @@ pub inline fn Block.each_bin(self, detector: Detector, visit: fn(Size)) {
 }
 
 // A cut's coordinate is the first that's above it.
-pub type Split = cut(Axis, Coordinate) | window(Window)
+//
+// A window is a box that's lifted out of a block, which stays whole around it. So one split can
+// keep a beam or a line that would take several cuts to reach, none of which would show much by
+// itself.
+pub type Split = cut(Axis, Coordinate) | window([Cover; 3])
 
-// A small box that's lifted out of a block, which stays whole around it. So one split can keep a
-// beam that would take six cuts to reach, none of which would show much by itself.
-pub data Window { center: [Coordinate; 3], energy_reach: EnergyReach, direction_reach: Reach }
+// What a window has of one axis of its block.
+pub type Cover = all | around(Coordinate, Reach)
 
 // How many bins a window has on each side of its center, if the block has them.
-pub type Reach = Int where 0 <= it <= 1
+pub type Reach = Int where 0 <= it <= 2
 
-// The same, except that 3 means all of the block's energies.
-pub type EnergyReach = Int where 0 <= it <= every_energy
+// How many reaches a window can have along an axis, counting from 0. Those that would cover the
+// whole axis from any center are left out.
+pub fn Block.reaches(self, axis: Axis) -> Int {
+  min(if axis == 0 { 3 } else { 2 }, @spans[axis].size() - 1)
+}
 
-pub const every_energy = 3
-
-fn Window.reach(self, axis: Axis) -> Int {
-  if axis > 0 { return @direction_reach }
-  if @energy_reach == every_energy { max_bins } else { @energy_reach }
+// Calls `visit` with each cover that a window can have of an axis. `:all` is first, so that it wins
+// a tie, since it takes the fewest bits.
+pub inline fn Block.each_cover(self, axis: Axis, visit: fn(Cover)) {
+  visit(:all)
+  for reach in 0..@reaches(axis) {
+    for center in @spans[axis].start..@spans[axis].end { visit(:around(center, reach)) }
+  }
 }
 
 // Whether the split lies in the block.
 pub fn Block.allows(self, split: Split) -> Bool {
   match split {
     :cut(axis, at) => @spans[axis].start < at < @spans[axis].end
-    :window(window) => every axis in 0..3 {
-      @spans[axis].start <= window.center[axis] < @spans[axis].end
-    }
+    :window(covers) => every axis in 0..3 { @allows_cover(axis, covers[axis]) }
   }
+}
+
+fn Block.allows_cover(self, axis: Axis, cover: Cover) -> Bool {
+  :around(center, reach) = cover else return true
+  @spans[axis].start <= center < @spans[axis].end and reach < @reaches(axis)
 }
 
 const kind_bits = 2
 const window_kind = 3
-const energy_reach_bits = 2
-const direction_reach_bits = 1
 
 // The block that has the first part of a split.
 pub fn Block.inside(self, split: Split) -> Block {
@@ -88,15 +98,15 @@ pub fn Block.inside(self, split: Split) -> Block {
   var inside = self
   match split {
     :cut(axis, at) => inside.spans[axis].end = at
-    :window(window) => for axis, span in @spans {
-      inside.spans[axis] = Span {
-        start: max(span.start, window.center[axis] - window.reach(axis)),
-        end: min(span.end, window.center[axis] + window.reach(axis) + 1),
-      }
-    }
+    :window(covers) => for axis, span in @spans { inside.spans[axis] = span.part(covers[axis]) }
   }
 
   inside
+}
+
+pub fn Span.part(self, cover: Cover) -> Span {
+  :around(center, reach) = cover else return self
+  Span { start: max(@start, center - reach), end: min(@end, center + reach + 1) }
 }
 
 // The block that has the rest.
@@ -116,9 +126,14 @@ pub fn Block.rest(self, split: Split) -> Block {
 pub fn Block.split_bits(self, split: Split) -> Int {
   match split {
     :cut(axis, _) => kind_bits + choice_bits(@spans[axis].size() - 1)
-    :window(_) => {
-      center_bits = @spans.sum(span => Int(choice_bits(span.size())))
-      kind_bits + energy_reach_bits + direction_reach_bits + center_bits
+    :window(covers) => {
+      var bits = kind_bits
+      for axis, span in @spans {
+        bits += choice_bits(@reaches(axis) + 1)
+        if covers[axis] is not :all { bits += choice_bits(span.size()) }
+      }
+
+      bits
     }
   }
 }
@@ -130,13 +145,20 @@ pub fn Block.write_split(self, split: Split, edit writer: Writer, edit packet: [
       writer.put(edit packet, axis, kind_bits)
       writer.put(edit packet, at - span.start - 1, choice_bits(span.size() - 1))
     }
-    :window(window) => {
+    :window(covers) => {
       writer.put(edit packet, window_kind, kind_bits)
-      writer.put(edit packet, window.energy_reach, energy_reach_bits)
-      writer.put(edit packet, window.direction_reach, direction_reach_bits)
-      for axis, span in @spans {
-        writer.put(edit packet, window.center[axis] - span.start, choice_bits(span.size()))
-      }
+      for axis in 0..3 { @write_cover(axis, covers[axis], edit writer, edit packet) }
+    }
+  }
+}
+
+fn Block.write_cover(self, axis: Axis, cover: Cover, edit writer: Writer, edit packet: [u8]) {
+  (span, reaches) = (@spans[axis], @reaches(axis))
+  match cover {
+    :all => writer.put(edit packet, reaches, choice_bits(reaches + 1))
+    :around(center, reach) => {
+      writer.put(edit packet, reach, choice_bits(reaches + 1))
+      writer.put(edit packet, center - span.start, choice_bits(span.size()))
     }
   }
 }
@@ -146,7 +168,7 @@ pub fn Block.read_split(self, edit reader: Reader) -> Split fails BadPacket {
 
   kind = reader.get(kind_bits)
   if kind == window_kind {
-    :window(@read_window(edit reader))
+    :window([@read_cover(0, edit reader), @read_cover(1, edit reader), @read_cover(2, edit reader)])
   } else {
     @read_cut(kind, edit reader)
   }
@@ -160,15 +182,15 @@ fn Block.read_cut(self, axis: Axis, edit reader: Reader) -> Split fails BadPacke
   :cut(axis, at)
 }
 
-fn Block.read_window(self, edit reader: Reader) -> Window fails BadPacket {
-  energy_reach = reader.get(energy_reach_bits)
-  direction_reach = reader.get(direction_reach_bits)
-  var center: [Coordinate; 3] = [0; 3]
-  for axis, span in @spans {
-    at = span.start + reader.get(choice_bits(span.size()))
-    if at >= span.end { fail :malformed }
-    center[axis] = at
-  }
+fn Block.read_cover(self, axis: Axis, edit reader: Reader) -> Cover fails BadPacket {
+  claim if succeeds { @allows_cover(axis, result) }
 
-  Window { center, energy_reach, direction_reach }
+  (span, reaches) = (@spans[axis], @reaches(axis))
+  reach = reader.get(choice_bits(reaches + 1))
+  if reach > reaches { fail :malformed }
+  if reach == reaches { return :all }
+
+  center = span.start + reader.get(choice_bits(span.size()))
+  if center >= span.end { fail :malformed }
+  :around(center, reach)
 }

@@ -16,11 +16,11 @@ test "a cut divides a block in two" {
 test "a window stops at the edges of its block, which stays whole" {
   detector = Detector(7, 3, 1)
   block = whole(detector)
-  near = Split.window(Window { center: [1, 0, 0], energy_reach: 2, direction_reach: 1 })
+  near = Split.window([:around(1, 2), :around(0, 1), :all])
   expect bins_in(block.inside(near), detector) == [0, 1, 3, 4, 6, 7, 9, 10]
   expect block.rest(near) == block
 
-  line = Split.window(Window { center: [0, 2, 0], energy_reach: every_energy, direction_reach: 0 })
+  line = Split.window([:all, :around(2, 0), :all])
   expect bins_in(block.inside(line), detector) == [2, 5, 8, 11, 14, 17, 20]
 }
 
@@ -43,14 +43,22 @@ test "every cut reads back, and takes the bits that were budgeted" {
   }
 }
 
-test "every window reads back" (energy_reach: EnergyReach, direction_reach: Reach) {
-  center: [Coordinate; 3] = [each(3, 8), each(5, 6), each(1, 3)]
-  expect_reads_back(sample, :window(Window { center, energy_reach, direction_reach }))
+test "every window reads back" {
+  block = each(sample, whole(Detector(3, 1, 5)))
+  block.each_cover(0, energies => {
+    block.each_cover(1, azimuths => {
+      block.each_cover(2, elevations => expect_reads_back(block, :window([
+        energies,
+        azimuths,
+        elevations,
+      ])))
+    })
+  })
 }
 
 test "a split outside its block is refused" {
   detector = Detector(4, 1, 3)
-  packet = packet_of(detector, each("00 11", "01", "11 00 0 00 11"))
+  packet = packet_of(detector, each("00 11", "01", "11 00 00  00 11", "11 00 00  11 00"))
   var reader = Reader(packet, detector.fingerprint)
   expect whole(detector).read_split(edit reader) fails :malformed
 }
