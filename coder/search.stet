@@ -1,11 +1,13 @@
 // Keeps track of which pool each bin is in, and finds a pool's most significant split.
 
+import hint
 import ./detector { Detector }
+import ./losers { Losers }
 import ./noise { Tally, may_exceed, noise_limit, significance }
 import ./packet { number_bits }
 import ./scale { Count, level_of }
-import ./split { Block, Split, whole }
-import ./sums { Sums }
+import ./split { Block, Cover, Split, whole }
+import ./sums { PackedTally, Row, Sums, pack_bin, unpack }
 
 // A pool while it's being encoded. Its bins are those with its label, which are all in its block.
 pub data Region { label: u32, block: Block, tally: Tally }
@@ -23,8 +25,9 @@ pub type Search {
   sigmas: F64,
   labels: List<u32>,
   next_label: u32 = 0,
-  // Those of the region that was last searched.
+  // These two are for the region that's being searched.
   sums: Sums,
+  losers: Losers,
 }
 
 pub fn Search.new(take detector: Detector, sigmas: F64) -> Search {
@@ -32,6 +35,7 @@ pub fn Search.new(take detector: Detector, sigmas: F64) -> Search {
     sigmas,
     labels: List.filled(detector.bins(), dead_label),
     sums: Sums(detector),
+    losers: Losers(detector.bins()),
     detector,
   }
 }
@@ -79,37 +83,62 @@ pub fn Search.divide(edit self, region: Region, offer: Offer) -> (Region, Region
 // Returns the most significant of the region's splits that exceed noise and fit in `room` bits.
 pub fn Search.best_offer(edit self, counts: [u32], region: Region, room: Int) -> Offer? {
   if region.tally.bins < 2 or region.tally.count == 0 { return none }
-  block = region.block
-  @sums.fill(@detector, block, bin => {
-    if @labels[bin] == region.label { Tally { bins: 1, count: counts[bin] } } else { Tally {} }
-  })
+
+  // Multiplying avoids a branch, which a pool with holes would make hard to predict.
+  @sums.fill(
+    @detector,
+    region.block,
+    bin => pack_bin(counts[bin]) * u64(@labels[bin] == region.label),
+  )
 
   var contest = Contest { region, room, to_beat: noise_limit(region.tally.bins, @sigmas) }
-  for axis, span in block.spans {
-    for at in span.start + 1..span.end {
-      contest.enter(:cut(axis, at), @sums.tally(block.inside(:cut(axis, at))))
-    }
-  }
-
-  block.each_cover(0, energies => {
-    block.each_cover(1, azimuths => {
-      block.each_cover(2, elevations => {
-        window = Split.window([energies, azimuths, elevations])
-        contest.enter(window, @sums.tally(block.inside(window)))
-      })
-    })
+  @sums.each_cut((axis, at, below) => {
+    if contest.better_score(below) is some(score) { contest.enter(:cut(axis, at), below, score) }
   })
 
+  @losers.clear(region.tally.bins)
+  @sums.each_row(row => try_row(row, edit @losers, edit contest))
   contest.best
+}
+
+inline fn try_row(row: Row, edit losers: Losers, edit contest: Contest) {
+  if not losers.has(row.total) { try_window(row, :all, row.total, edit losers, edit contest) }
+  for reach in 0..contest.region.block.reaches(row.axis) {
+    row.each_center(reach, (center, inside) => {
+      if losers.has(inside) { return }
+      hint.cold_path()
+      try_window(row, :around(center, reach), inside, edit losers, edit contest)
+    })
+  }
+}
+
+inline fn try_window(
+  row: Row,
+  cover: Cover,
+  inside: PackedTally,
+  edit losers: Losers,
+  edit contest: Contest,
+) {
+  if contest.better_score(unpack(inside)) is some(score) {
+    contest.enter(row.window(cover), unpack(inside), score)
+  } else {
+    losers.add(inside)
+  }
 }
 
 type Contest { region: Region, room: Int, to_beat: F64, best: Offer? = none }
 
-inline fn Contest.enter(edit self, split: Split, inside: Tally) {
+// The significance of a split with this inside, if it's the highest so far.
+inline fn Contest.better_score(self, inside: Tally) -> F64? {
   pool = @region.tally
-  if not (0 < inside.bins < pool.bins and may_exceed(inside, pool, @to_beat)) { return }
+  if not (0 < inside.bins < pool.bins and may_exceed(inside, pool, @to_beat)) { return none }
   score = significance(inside, pool)
-  if score <= @to_beat { return }
+  if score > @to_beat { score } else { none }
+}
+
+// Makes a split with a better score the best, if it fits.
+fn Contest.enter(edit self, split: Split, inside: Tally, score: F64) {
+  pool = @region.tally
 
   // A bit that marks the split, the split, and two pools take the place of one pool.
   new_pools = pool_bits(inside.count) + pool_bits(pool.count - inside.count)

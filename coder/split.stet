@@ -57,7 +57,9 @@ pub type Split = cut(Axis, Coordinate) | window([Cover; 3])
 pub type Cover = all | around(Coordinate, Reach)
 
 // How many bins a window has on each side of its center, if the block has them.
-pub type Reach = Int where 0 <= it <= 2
+pub type Reach = Int where 0 <= it <= longest_reach
+
+pub const longest_reach = 2
 
 // How many reaches a window can have along an axis, counting from 0. Those that would cover the
 // whole axis from any center are left out.

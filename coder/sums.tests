@@ -10,20 +10,65 @@ fn part_of(block: Block, edit rng: Rng) -> Block {
   part
 }
 
-test "a box's tally is that of its bins, whatever was summed before" (seed: u32) {
+fn tally_of(box: Block, detector: Detector, tallies: [PackedTally]) -> Tally {
+  var sum = Tally {}
+  box.each_bin(detector, bin => sum.add(unpack(tallies[bin])))
+  sum
+}
+
+// Each split that the table lists, if it has any of the pool's bins.
+fn Sums.listed(edit self) -> List<(Split, Tally)> {
+  block = @block
+  var splits = List<(Split, Tally)>()
+  @each_cut((axis, at, below) => splits.push((:cut(axis, at), below)))
+  @each_row(row => {
+    splits.push((row.window(:all), unpack(row.total)))
+    for reach in 0..block.reaches(row.axis) {
+      row.each_center(reach, (center, inside) => {
+        splits.push((row.window(:around(center, reach)), unpack(inside)))
+      })
+    }
+  })
+
+  splits.filter(((_, tally)) => tally.bins > 0)
+}
+
+fn all_splits(block: Block) -> List<Split> {
+  var splits = List<Split>()
+  for axis, span in block.spans {
+    for at in span.start + 1..span.end { splits.push(:cut(axis, at)) }
+  }
+
+  block.each_cover(0, energies => {
+    block.each_cover(1, azimuths => {
+      block.each_cover(2, elevations => splits.push(:window([energies, azimuths, elevations])))
+    })
+  })
+
+  splits
+}
+
+test "every split is listed with its bins' tally, whatever was summed before" (seed: u32) {
   var rng = random.new(seed)
   detector = Detector(rng.between(1, 9), rng.between(1, 9), rng.between(1, 9))
   tallies = List.filled_by(detector.bins(), _ => {
-    if rng.chance(0.7) { Tally { bins: 1, count: rng.below(1 << 32) } } else { Tally {} }
+    if rng.chance(0.7) { pack_bin(u32.wrap(rng.next())) } else { 0 }
   })
 
   var sums = Sums(detector)
   for block in [whole(detector), part_of(whole(detector), edit rng)] {
     sums.fill(detector, block, bin => tallies[bin])
-    for box in [block, part_of(block, edit rng), part_of(block, edit rng)] {
-      var expected = Tally {}
-      box.each_bin(detector, bin => expected.add(tallies[bin]))
-      expect sums.tally(box) == expected
-    }
+    expected = all_splits(block)
+      .map(split => (split, tally_of(block.inside(split), detector, tallies)))
+      .filter(((_, tally)) => tally.bins > 0)
+    expect Map.of_pairs(sums.listed()) == Map.of_pairs(expected)
   }
+}
+
+test "the largest tally that a split can have fits in a word" {
+  detector = Detector(65_536, 1, 1)
+  var sums = Sums(detector), last = Tally {}
+  sums.fill(detector, whole(detector), _ => pack_bin(u32.max_value()))
+  sums.each_cut((_, _, below) => { last = below })
+  expect last == Tally { bins: 65_535, count: 65_535 * 0xffff_ffff }
 }

@@ -1,0 +1,29 @@
+// Remembers which tallies can't beat a pool's best split so far, so that nearly all of its windows
+// are ruled out by a lookup.
+//
+// For a given number of bins, the significance is convex in the count. So a count that lies between
+// two that lost loses too, and stays a loser, since the significance to beat only rises.
+
+import ./noise { BinCount }
+import ./sums { PackedTally, unpack }
+
+// It starts out empty.
+data Range { least: PackedTally = u64.max_value(), most: PackedTally = 0 }
+
+// There's a range for each number of bins.
+pub type Losers { ranges: List<Range> }
+
+pub fn Losers.new(bins: BinCount) -> Losers { Losers { ranges: List.filled(bins + 1, Range {}) } }
+
+// Starts afresh, for a pool of this many bins.
+pub fn Losers.clear(edit self, bins: BinCount) { @ranges[..=bins].fill(Range {}) }
+
+pub inline fn Losers.has(self, tally: PackedTally) -> Bool {
+  range = @ranges[unpack(tally).bins]
+  range.least <= tally <= range.most
+}
+
+pub inline fn Losers.add(edit self, tally: PackedTally) {
+  edit range = @ranges[unpack(tally).bins]
+  range = Range { least: min(range.least, tally), most: max(range.most, tally) }
+}
