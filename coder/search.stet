@@ -6,7 +6,7 @@ import ./losers { Losers }
 import ./noise { Tally, may_exceed, noise_limit, significance }
 import ./packet { number_bits }
 import ./scale { Count, level_of }
-import ./split { Block, Cover, Split, whole }
+import ./split { Block, Cover, Split, max_split_bits, whole }
 import ./sums { PackedTally, Row, Sums, pack_bin, unpack }
 
 // A pool while it's being encoded. Its bins are those with its label, which are all in its block.
@@ -91,7 +91,7 @@ pub fn Search.best_offer(edit self, counts: [u32], region: Region, room: Int) ->
     bin => pack_bin(counts[bin]) * u64(@labels[bin] == region.label),
   )
 
-  var contest = Contest { region, room, to_beat: noise_limit(region.tally.bins, @sigmas) }
+  var contest = Contest(region, room, noise_limit(region.tally.bins, @sigmas))
   @sums.each_cut((axis, at, below) => {
     if contest.better_score(below) is some(score) { contest.enter(:cut(axis, at), below, score) }
   })
@@ -102,8 +102,13 @@ pub fn Search.best_offer(edit self, counts: [u32], region: Region, room: Int) ->
 }
 
 inline fn try_row(row: Row, edit losers: Losers, edit contest: Contest) {
+  if not contest.may_fit(row, :all) { return }
   if not losers.has(row.total) { try_window(row, :all, row.total, edit losers, edit contest) }
-  for reach in 0..contest.region.block.reaches(row.axis) {
+
+  // The row's other windows all take the same bits.
+  block = contest.region.block
+  if not contest.may_fit(row, :around(block.spans[row.axis].start, 0)) { return }
+  for reach in 0..block.reaches(row.axis) {
     row.each_center(reach, (center, inside) => {
       if losers.has(inside) { return }
       hint.cold_path()
@@ -126,7 +131,35 @@ inline fn try_window(
   }
 }
 
-type Contest { region: Region, room: Int, to_beat: F64, best: Offer? = none }
+type Contest {
+  region: Region,
+  room: Int,
+  // The most that the room can leave for the split itself, however the count is divided.
+  split_room: Int,
+  to_beat: F64,
+  best: Offer? = none,
+}
+
+fn Contest.new(region: Region, room: Int, to_beat: F64) -> Contest {
+  Contest { region, room, split_room: room - least_overhead(region.tally.count), to_beat }
+}
+
+// What a split adds besides its own bits: a bit that marks it, and two pools in the place of one.
+fn overhead(count: Count, inside: Count) -> Int {
+  1 + pool_bits(inside) + pool_bits(count - inside) - pool_bits(count)
+}
+
+// One of the two pools has at least half of the count.
+fn least_overhead(count: Count) -> Int {
+  1 + pool_bits(0) + pool_bits(count / 2) - pool_bits(count)
+}
+
+// False only if the window can't fit, whatever it holds. As the packet fills, most pools are
+// searched again, and a window that doesn't fit would be scored without ever raising the score to
+// beat.
+inline fn Contest.may_fit(self, row: Row, cover: Cover) -> Bool {
+  @split_room >= max_split_bits or @region.block.split_bits(row.window(cover)) <= @split_room
+}
 
 // The significance of a split with this inside, if it's the highest so far.
 inline fn Contest.better_score(self, inside: Tally) -> F64? {
@@ -138,11 +171,7 @@ inline fn Contest.better_score(self, inside: Tally) -> F64? {
 
 // Makes a split with a better score the best, if it fits.
 fn Contest.enter(edit self, split: Split, inside: Tally, score: F64) {
-  pool = @region.tally
-
-  // A bit that marks the split, the split, and two pools take the place of one pool.
-  new_pools = pool_bits(inside.count) + pool_bits(pool.count - inside.count)
-  bits = 1 + @region.block.split_bits(split) + new_pools - pool_bits(pool.count)
+  bits = @region.block.split_bits(split) + overhead(@region.tally.count, inside.count)
   if bits > @room { return }
 
   @to_beat = score

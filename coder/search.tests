@@ -57,3 +57,16 @@ test "each part of a split is searched by itself" {
   expect search.best_offer(counts, inside, 1000)?.split == :cut(1, 1)
   expect search.best_offer(counts, rest, 1000) is none
 }
+
+test "no split adds less than the least overhead" (count: Count, inside: Count) {
+  part = inside % (count + 1)
+  expect overhead(count, each(0, part, count / 2, count)) >= least_overhead(count)
+}
+
+test "a window is offered down to the last bit that it needs" {
+  detector = Detector(8, 4, 4)
+  var counts = List.filled(detector.bins(), u32(0))
+  for energy in each(3, 0)..each(4, 8) { counts[detector.bin(energy, 2, 1)] = 3 }
+  offer = try first_offer(detector, counts)
+  expect offer.split is :window(_) and first_offer(detector, counts, offer.bits) == offer
+}

@@ -64,7 +64,8 @@ pub const longest_reach = 2
 // How many reaches a window can have along an axis, counting from 0. Those that would cover the
 // whole axis from any center are left out.
 pub fn Block.reaches(self, axis: Axis) -> Int {
-  min(if axis == 0 { 3 } else { 2 }, @spans[axis].size() - 1)
+  longest = if axis == 0 { longest_reach } else { 1 }
+  min(longest + 1, @spans[axis].size() - 1)
 }
 
 // Calls `visit` with each cover that a window can have of an axis. `:all` is first, so that it wins
@@ -91,6 +92,9 @@ fn Block.allows_cover(self, axis: Axis, cover: Cover) -> Bool {
 
 const kind_bits = 2
 const window_kind = 3
+
+// No split takes more than this, since a reach has at most 2 bits and a center 16.
+pub const max_split_bits = kind_bits + 3 * (2 + 16)
 
 // The block that has the first part of a split.
 pub fn Block.inside(self, split: Split) -> Block {
