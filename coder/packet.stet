@@ -81,6 +81,9 @@ pub fn Reader.new(packet: [u8], fingerprint: u32) -> Reader fails BadPacket {
   Reader { fields: bits.reader(packet[..end]) }
 }
 
+// The bits that haven't been read.
+pub spec fn Reader.remaining(self) -> Int { @fields.remaining() }
+
 pub fn Reader.get(edit self, width: Width) -> Int fails BadPacket {
   claim if succeeds { 0 <= result < 1 << width }
 

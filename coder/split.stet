@@ -171,6 +171,7 @@ fn Block.write_cover(self, axis: Axis, cover: Cover, edit writer: Writer, edit p
 
 pub fn Block.read_split(self, edit reader: Reader) -> Split fails BadPacket {
   claim if succeeds { @allows(result) }
+  claim reader.remaining() <= old reader.remaining()
 
   kind = reader.get(kind_bits)
   if kind == window_kind {
@@ -190,6 +191,7 @@ fn Block.read_cut(self, axis: Axis, edit reader: Reader) -> Split fails BadPacke
 
 fn Block.read_cover(self, axis: Axis, edit reader: Reader) -> Cover fails BadPacket {
   claim if succeeds { @allows_cover(axis, result) }
+  claim reader.remaining() <= old reader.remaining()
 
   (span, reaches) = (@spans[axis], @reaches(axis))
   reach = reader.get(choice_bits(reaches + 1))
