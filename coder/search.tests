@@ -70,3 +70,14 @@ test "a window is offered down to the last bit that it needs" {
   offer = try first_offer(detector, counts)
   expect offer.split is :window(_) and first_offer(detector, counts, offer.bits) == offer
 }
+
+test "a window that doesn't fit doesn't rule out a fainter one that does" {
+  detector = Detector(1024, 1, 1)
+  var counts = List.filled(1024, u32(1000))
+  counts[500] = 4000
+  counts[600] = 1500
+  brighter = try first_offer(detector, counts)
+  fainter = try first_offer(detector, counts, brighter.bits - 1)
+  expect brighter.split == :window([:around(500, 0), :all, :all])
+  expect fainter.split == :window([:around(600, 0), :all, :all])
+}
