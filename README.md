@@ -67,17 +67,18 @@ decoder picks a count in each range so that they add up to the exact total, and 
 over the pool. The format is at the top of decoder.stet, split.stet and packet.stet, in coder/.
 
 ## Speed
-These are from demo/bench.stet, for a bright plasma, on one core of an x86-64 server.
+These are from demo/bench.stet, on one core of an x86-64 server. Spikes are a hard case, in which a
+tenth of the bins are bright and the rest are empty.
 
-| Bins | Packet | Encoding | Decoding |
-|-|-|-|-|
-| 32 × 16 × 8 | 512 bytes | 0.7 ms | 0.04 ms |
-| 32 × 32 × 16 | 2 KB | 3 ms | 0.2 ms |
-| 64 × 64 × 16 | 8 KB | 13 ms | 1 ms |
+| Bins | Packet | Encoding a bright plasma | Encoding spikes | Decoding |
+|-|-|-|-|-|
+| 32 × 16 × 8 | 512 bytes | 2.3 ms | 7 ms | 0.03 ms |
+| 32 × 32 × 16 | 2 KB | 13 ms | 120 ms | 0.2 ms |
+| 64 × 64 × 16 | 8 KB | 50 ms | 650 ms | 1 ms |
 
-At worst, encoding takes time in proportion to the bins times the splits, and the allowance limits
-the splits. Random counts with an unlimited allowance took 0.6 s for 64 × 64 × 16 bins, and 25 s for
-65,536 bins along one axis.
+Lifting a window out of a pool means searching the whole pool again. So at worst, encoding takes time
+in proportion to the bins times the splits, and the allowance limits the splits. Random counts with
+an unlimited allowance took 18 s for 64 × 64 × 16 bins, and 20 s for 65,536 bins along one axis.
 
 ## What's proved
 - Whenever a packet is decoded, its counts are nonnegative and add up to the total that it carries,
@@ -94,5 +95,9 @@ the splits. Random counts with an unlimited allowance took 0.6 s for 64 × 64 ×
   checked against the buffer at run time, so a mistake there would panic and not overrun.
 - That the most significant available split that fits is taken first. On generated sweeps, each split
   is compared with all the choices that a slow, plain version lists.
-- That pure noise stays in one pool in at least 95 sweeps of 100, and that beams stay in their bins.
+- That no pool hides a box of the listed shapes while there's room. On generated sweeps, every such
+  box is tried in every decoded pool.
+- That pure noise stays in one pool in at least 95 sweeps of 100, with the default `sigmas`. NOTES.md
+  has one extreme kind of detector for which it's 94.
+- That beams, lines and rings stay in their bins.
 - That a damaged packet is refused, by its CRC-32.
