@@ -1,6 +1,5 @@
 // Keeps track of which pool each bin is in, and finds a pool's most significant split.
 
-import hint
 import ./detector { Detector }
 import ./losers { Losers }
 import ./noise { Tally, may_exceed, noise_limit, significance }
@@ -111,7 +110,6 @@ inline fn try_row(row: Row, edit losers: Losers, edit contest: Contest) {
   for reach in 0..block.reaches(row.axis) {
     row.each_center(reach, (center, inside) => {
       if losers.has(inside) { return }
-      hint.cold_path()
       try_window(row, :around(center, reach), inside, edit losers, edit contest)
     })
   }
