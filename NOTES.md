@@ -1,12 +1,12 @@
 # Notes
 
 ## Open questions about the spec
-- **Should the noise limit rise for a large detector that's mostly dead?** The limit counts only live
-  bins, but windows are centered on dead ones too. With 64 × 64 × 16 bins, 80 to 90% of them dead at
-  scattered places, and the worst means (near 4.7 and 7.1 counts a bin), pure noise stays in one pool
-  in only about 94 sweeps of 100. Rules 7 and 8 can't both hold there, and the owner has fixed the
-  limit, so rule 8 gives way. A higher `sigmas` restores it. The worst that was measured for 32 × 16 × 8
-  bins is 96 with none dead, and just over 95 with most dead.
+- **Should the noise limit rise for a large detector that's mostly dead?** The limit counts only
+  live bins, but windows are centered on dead ones too. With 64 × 64 × 16 bins, 80 to 90% of them
+  dead at scattered places, and the worst means (near 4.7 and 7.1 counts a bin), pure noise stays in
+  one pool in only about 94 sweeps of 100. Rules 7 and 8 can't both hold there, and the owner has
+  fixed the limit, so rule 8 gives way. A higher `sigmas` restores it. The worst that was measured
+  for 32 × 16 × 8 bins is 96 with none dead, and just over 95 with most dead.
 
 ## Rules that must always hold
 1. The decoded counts are nonnegative whole numbers that add up to the sweep's exact total.
@@ -18,7 +18,7 @@
 6. A damaged packet is refused, and never crashes the decoder.
 7. While the packet has room for it, no pool is left hiding a box, of the shapes that README.md
    lists, that stands out from the rest of that pool by more than the noise limit.
-8. Pure noise stays in one pool in at least 95 sweeps of 100.
+8. With the default `sigmas`, pure noise stays in one pool in at least 95 sweeps of 100.
 
 ## Other rules
 - A dead bin's reading doesn't affect the distribution.

@@ -67,8 +67,8 @@ decoder picks a count in each range so that they add up to the exact total, and 
 over the pool. The format is at the top of decoder.stet, split.stet and packet.stet, in coder/.
 
 ## Speed
-These are from demo/bench.stet, on one core of an x86-64 server. Spikes are a hard case, in which a
-tenth of the bins are bright and the rest are empty.
+These are from demo/bench.stet, on one core of a shared x86-64 server, where some runs took half as
+long again. Spikes are a hard case, in which a tenth of the bins are bright and the rest are empty.
 
 | Bins | Packet | Encoding a bright plasma | Encoding spikes | Decoding |
 |-|-|-|-|-|
@@ -78,7 +78,7 @@ tenth of the bins are bright and the rest are empty.
 
 Lifting a window out of a pool means searching the whole pool again. So at worst, encoding takes time
 in proportion to the bins times the splits, and the allowance limits the splits. Random counts with
-an unlimited allowance took 18 s for 64 × 64 × 16 bins, and 20 s for 65,536 bins along one axis.
+an unlimited allowance took 18 to 24 s for 65,536 bins, whether 64 × 64 × 16 or along one axis.
 
 ## What's proved
 - Whenever a packet is decoded, its counts are nonnegative and add up to the total that it carries,
