@@ -1,10 +1,18 @@
 import random
+import /demo/boxes { faint_boxes }
+import /demo/sky { observe, plasma }
 import ./decoder { decode }
 import ./plain { PlainPool, code_bits, first_pool, leaf_bits }
 
-// Encodes a sweep, and checks every rule against the plain version.
 fn expect_rules_hold(detector: Detector, counts: [u32], allowance: Size) {
-  var encoder = Encoder(detector, allowance), packet = List.filled(allowance, u8(255))
+  var encoder = Encoder(detector, allowance)
+  expect_rules_hold_for(edit encoder, counts, allowance)
+}
+
+// Encodes a sweep, and checks every rule against the plain version.
+fn expect_rules_hold_for(edit encoder: Encoder, counts: [u32], allowance: Size) {
+  detector = copy encoder.search.detector
+  var packet = List.filled(allowance, u8(255))
   size = encoder.encode(counts, edit packet)
   sweep = decode(detector, packet[..size])
 
@@ -96,6 +104,32 @@ test "every rule holds at every allowance" {
 test "every rule holds when many splits tie" {
   counts = List.filled_by(32, bin => u32(bin / 4 % 2 * 200))
   expect_rules_hold(Detector(8, 2, 2), counts, each(min_allowance, 60))
+}
+
+// One encoder takes several sweeps, as it would in flight, so that stale scratch data would show.
+test "every rule holds for noisy boxes on a detector of a real size" {
+  set_time_limit(120s)
+  var rng = random.new(each(0..10))
+  detector = Detector(32, 16, 8, List.filled_by(rng.below(2) * 400, _ => rng.below(4096)))
+  var encoder = Encoder(detector, 512)
+  for allowance in [512, 512, 512, min_allowance] {
+    rates = faint_boxes(detector, rng.between(2, 6), edit rng)
+    expect_rules_hold_for(edit encoder, observe(rates, edit rng), allowance)
+  }
+}
+
+test "every rule holds for a bright plasma that fills a real packet" {
+  set_time_limit(120s)
+  var rng = random.new(1)
+  detector = Detector(32, 16, 8, [40, 41, 2000])
+  expect_rules_hold(detector, observe(plasma(detector, 5000.0), edit rng), 512)
+}
+
+test "every rule holds on the largest detector, and on flat and long ones" {
+  set_time_limit(120s)
+  var rng = random.new(1)
+  detector = each(Detector(64, 64, 16), Detector(1, 256, 256, [77]), Detector(1024, 1, 1))
+  expect_rules_hold(detector, observe(faint_boxes(detector, 4, edit rng), edit rng), 512)
 }
 
 // No sweep is likely to be all cheapest splits, so this checks what the node list's size rests on.

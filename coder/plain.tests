@@ -33,12 +33,16 @@ pub fn PlainPool.count(self) -> Int { @bins.sum(bin => bin.count) }
 
 // The splits that have live bins on both sides, and show more than noise at 3 sigmas.
 pub fn PlainPool.available(self) -> List<Choice> {
-  total = @count()
+  (total, grid) = (@count(), @grid())
   (@cuts() + @windows()).filter_map(split => {
     (low, high) = @corners(split)
     var bins = 0, count = 0
-    for bin in @bins {
-      if bin.is_between(low, high) { (bins, count) = (bins + 1, count + bin.count) }
+    for plane in grid[low[0]..=high[0]] {
+      for row in plane[low[1]..=high[1]] {
+        for cell in row[low[2]..=high[2]] {
+          if cell is some(counted) { (bins, count) = (bins + 1, count + counted) }
+        }
+      }
     }
 
     if bins == 0 or bins == @bins.size { return none }
@@ -49,6 +53,14 @@ pub fn PlainPool.available(self) -> List<Choice> {
     pool_bits = leaf_bits(count) + leaf_bits(total - count) - leaf_bits(total)
     Choice { split, significance, added_bits: 1 + @split_bits(split) + pool_bits }
   })
+}
+
+// The pool's counts by energy, azimuth and elevation, with none where a bin isn't in the pool.
+fn PlainPool.grid(self) -> List<List<List<Int?>>> {
+  row = List<Int?>.filled(@high[2] + 1, none)
+  var grid = List.filled(@high[0] + 1, List.filled(@high[1] + 1, row))
+  for bin in @bins { grid[bin.place[0]][bin.place[1]][bin.place[2]] = bin.count }
+  grid
 }
 
 // Returns the inside of a split, and the rest.
