@@ -45,6 +45,23 @@ test "bad settings are refused" {
   expect Encoder(detector, Int.max_value()) succeeds
 }
 
+test "a split is taken only if it stands out by more than sigmas" {
+  // Cutting 100 from 155 has a G of 11.96, and the limit for two bins is sigmas² + 1.39.
+  (sigmas, pools) = each((0.0, 2), (3.2, 2), (3.3, 1), (F64.max_value(), 1))
+  detector = Detector(2, 1, 1)
+  var craft = Encoder(detector, 40, sigmas), packet = [u8(0); 40]
+  size = craft.encode([100, 155], edit packet)
+  expect decode(detector, packet[..size]).pools.size == pools
+}
+
+test "a lower sigmas keeps what the default pools" {
+  detector = Detector(2, 1, 1)
+  var craft = Encoder(detector, 40, sigmas: 2.0), packet = [u8(0); 40]
+  size = craft.encode([100, 145], edit packet)
+  expect decode(detector, packet[..size]).pools.size == 2
+  expect decode(detector, encoded(detector, [100, 145], 40)).pools.size == 1
+}
+
 test "a refused sweep leaves the buffer alone" {
   var craft = Encoder(Detector(2, 1, 1), 40), packet = [u8(9); 41]
   expect craft.encode([1, 2, 3], edit packet[..40]) fails :wrong_number_of_counts

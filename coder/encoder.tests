@@ -10,7 +10,7 @@ fn expect_rules_hold(detector: Detector, counts: [u32], allowance: Size) {
 }
 
 // Encodes a sweep, and checks every rule against the plain version.
-fn expect_rules_hold_for(edit encoder: Encoder, counts: [u32], allowance: Size) {
+fn expect_rules_hold_for(edit encoder: Encoder, counts: [u32], allowance: Size, sigmas: F64 = 3.0) {
   detector = copy encoder.search.detector
   var packet = List.filled(allowance, u8(255))
   size = encoder.encode(counts, edit packet)
@@ -24,7 +24,7 @@ fn expect_rules_hold_for(edit encoder: Encoder, counts: [u32], allowance: Size) 
   }
 
   fixed_bits = code_bits(sweep.total) + code_bits(sweep.dead_total) + leaf_bits(sweep.total) + 32
-  (pools, room) = replay(encoder, first, 8 * allowance - fixed_bits)
+  (pools, room) = replay(encoder, sigmas, first, 8 * allowance - fixed_bits)
   expect size == allowance - room / 8
 
   // The ground finds the pools that the spacecraft made, and each count is within its noise.
@@ -39,11 +39,11 @@ fn expect_rules_hold_for(edit encoder: Encoder, counts: [u32], allowance: Size) 
 
 // Takes the encoder's splits in its order, and expects each to be the best of all that fit. That
 // allows either side of a tie. Returns the pools that are left, and the bits.
-fn replay(encoder: Encoder, first: PlainPool, budget: Int) -> (List<PlainPool>, Int) {
+fn replay(encoder: Encoder, sigmas: F64, first: PlainPool, budget: Int) -> (List<PlainPool>, Int) {
   // The plain formula subtracts numbers some 20 times the total, so it's only this exact.
   rounding = 1e-13 * F64(first.count())
 
-  var pools = Map.of_pairs([(0, first)]), choices = Map.of_pairs([(0, first.available())])
+  var pools = Map.of_pairs([(0, first)]), choices = Map.of_pairs([(0, first.available(sigmas))])
   var room = budget
   for child in 1..encoder.node_count by 2 {
     parent =
@@ -61,7 +61,7 @@ fn replay(encoder: Encoder, first: PlainPool, budget: Int) -> (List<PlainPool>, 
     room -= taken.added_bits
     for side, pool in pools[parent].divide(taken.split) {
       pools[child + side] = pool
-      choices[child + side] = pool.available()
+      choices[child + side] = pool.available(sigmas)
     }
 
     _ = pools.swap_remove(parent)
@@ -93,6 +93,16 @@ test "every rule holds for patchy sweeps of any shape and brightness" (seed: u32
 
   detector = Detector(shape[0], shape[1], shape[2], dead)
   expect_rules_hold(detector, counts, min_allowance + rng.below(1 << rng.below(8)))
+}
+
+test "every rule holds at any sigmas" (seed: u32) {
+  var rng = random.new(seed)
+  detector = Detector(6, 4, 3, [rng.below(72)])
+  counts = observe(faint_boxes(detector, 4, edit rng), edit rng)
+  for sigmas in [0.0, 0.5, 2.0, 4.5, 8.0] {
+    var encoder = Encoder(detector, 200, sigmas)
+    expect_rules_hold_for(edit encoder, counts, 200, sigmas)
+  }
 }
 
 // As the allowance grows a byte at a time, the best split often doesn't fit and a lesser one does.

@@ -31,8 +31,8 @@ pub fn first_pool(detector: Detector, counts: [u32]) -> PlainPool {
 
 pub fn PlainPool.count(self) -> Int { @bins.sum(bin => bin.count) }
 
-// The splits that have live bins on both sides, and show more than noise at 3 sigmas.
-pub fn PlainPool.available(self) -> List<Choice> {
+// The splits that have live bins on both sides, and show more than noise.
+pub fn PlainPool.available(self, sigmas: F64) -> List<Choice> {
   (total, grid) = (@count(), @grid())
   (@cuts() + @windows()).filter_map(split => {
     (low, high) = @corners(split)
@@ -48,7 +48,7 @@ pub fn PlainPool.available(self) -> List<Choice> {
     if bins == 0 or bins == @bins.size { return none }
     apart = log_likelihood(count, bins) + log_likelihood(total - count, @bins.size - bins)
     significance = 2.0 * (apart - log_likelihood(total, @bins.size))
-    if significance <= 9.0 + 2.0 * F64(@bins.size).ln() { return none }
+    if significance <= sigmas.powi(2) + 2.0 * F64(@bins.size).ln() { return none }
 
     pool_bits = leaf_bits(count) + leaf_bits(total - count) - leaf_bits(total)
     Choice { split, significance, added_bits: 1 + @split_bits(split) + pool_bits }
