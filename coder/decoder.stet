@@ -52,7 +52,7 @@ fn read_tree(detector: Detector, edit reader: Reader) -> (List<List<Size>>, List
   claim if succeeds { result.0.size == result.1.size }
   claim if succeeds {
     every bins in result.0 {
-      bins.size > 0 and every bin in bins { is_live(detector, bin) }
+      bins.size > 0 and every bin in bins { detector.is_live(bin) }
     }
   }
 
@@ -81,22 +81,28 @@ fn read_tree(detector: Detector, edit reader: Reader) -> (List<List<Size>>, List
 }
 
 fn take_bins(detector: Detector, block: Block, edit is_taken: [Bool]) -> List<Size> {
+  proved require block.is_part_of(detector) and is_taken.size == detector.bins()
   claim every bin in result { bin < is_taken.size and not (old is_taken)[bin] }
   claim every bin in 0..is_taken.size {
-    if (old is_taken)[bin] { is_taken[bin] }
+    is_taken[bin] == ((old is_taken)[bin] or block.has(detector, bin))
   }
 
   var bins = List<Size>()
-  block.each_bin(detector, bin => {
+  for bin in block.bins(detector) {
+    invariant _rest.block == block and identical(_rest.detector, detector)
+    invariant every each in bins { each < _rest.position() and not (old is_taken)[each] }
+    invariant every each in 0..is_taken.size {
+      is_taken[each]
+        == ((old is_taken)[each] or each < _rest.position() and block.has(detector, each))
+    }
+
+    decreases detector.bins() - _rest.position()
+
     if not is_taken[bin] {
       is_taken[bin] = true
       bins.push(bin)
     }
-  })
+  }
 
   bins
-}
-
-spec fn is_live(detector: Detector, bin: Int) -> Bool {
-  0 <= bin < detector.is_dead.size and not detector.is_dead[bin]
 }

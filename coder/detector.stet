@@ -67,7 +67,97 @@ pub fn Detector.bins(self) -> Size { @is_dead.size }
 // Returns a bin's position in a sweep. The elevation changes fastest, and the energy slowest.
 pub fn Detector.bin(self, energy: Int, azimuth: Int, elevation: Int) -> Size {
   require 0 <= energy < @energies, 0 <= azimuth < @azimuths, 0 <= elevation < @elevations
-  claim result < @is_dead.size
+  claim result < @is_dead.size and result == @number(energy, azimuth, elevation)
 
   (energy * @azimuths + azimuth) * @elevations + elevation
+}
+
+pub spec fn Detector.is_live(self, bin: Int) -> Bool { 0 <= bin < @bins() and not @is_dead[bin] }
+
+// What `bin` returns, for any coordinates.
+pub spec fn Detector.number(self, energy: Int, azimuth: Int, elevation: Int) -> Int {
+  (energy * @azimuths + azimuth) * @elevations + elevation
+}
+
+// A bin's energy, azimuth or elevation, for an axis of 0, 1 or 2.
+pub spec fn Detector.coordinate(self, bin: Int, axis: Int) -> Int {
+  opaque
+
+  row = bin / @elevations
+  if axis == 0 { row / @azimuths } else if axis == 1 { row % @azimuths } else { bin % @elevations }
+}
+
+// Every bin lies in the detector.
+pub proof fn bins_have_places(detector: Detector) {
+  claim every bin in 0..detector.bins() {
+    0 <= detector.coordinate(bin, 0) < detector.energies
+      and 0 <= detector.coordinate(bin, 1) < detector.azimuths
+      and 0 <= detector.coordinate(bin, 2) < detector.elevations
+  } by {
+    bin_has_place(detector, bin)
+  }
+}
+
+// Each place has one bin, and their numbers rise as the coordinates do.
+pub proof fn place_has_bin(detector: Detector, energy: Int, azimuth: Int, elevation: Int) {
+  spec number = detector.number(energy, azimuth, elevation)
+
+  require 0 <= energy < detector.energies
+  require 0 <= azimuth < detector.azimuths
+  require 0 <= elevation < detector.elevations
+
+  claim 0 <= number < detector.bins()
+  claim every bin in 0..detector.bins() {
+    (bin == number) == detector.is_at(bin, energy, azimuth, elevation)
+      and (bin < number) == detector.is_before(bin, energy, azimuth, elevation)
+  } by {
+    bin_has_place(detector, bin)
+    (e, a, l) =
+      (detector.coordinate(bin, 0), detector.coordinate(bin, 1), detector.coordinate(bin, 2))
+    rows_rise(e, a, energy, azimuth, detector.azimuths)
+    rows_rise(
+      e * detector.azimuths + a,
+      l,
+      energy * detector.azimuths + azimuth,
+      elevation,
+      detector.elevations,
+    )
+  }
+}
+
+pub spec fn Detector.is_at(self, bin: Int, energy: Int, azimuth: Int, elevation: Int) -> Bool {
+  @coordinate(bin, 0) == energy
+    and @coordinate(bin, 1) == azimuth
+    and @coordinate(bin, 2) == elevation
+}
+
+pub spec fn Detector.is_before(self, bin: Int, energy: Int, azimuth: Int, elevation: Int) -> Bool {
+  if @coordinate(bin, 0) != energy { return @coordinate(bin, 0) < energy }
+  if @coordinate(bin, 1) != azimuth { return @coordinate(bin, 1) < azimuth }
+  @coordinate(bin, 2) < elevation
+}
+
+proof fn bin_has_place(detector: Detector, bin: Int) {
+  spec energy = detector.coordinate(bin, 0)
+  spec azimuth = detector.coordinate(bin, 1)
+  spec elevation = detector.coordinate(bin, 2)
+
+  require 0 <= bin < detector.bins()
+
+  claim 0 <= energy < detector.energies
+  claim 0 <= azimuth < detector.azimuths
+  claim 0 <= elevation < detector.elevations
+  claim bin == detector.number(energy, azimuth, elevation)
+
+  unfold detector.coordinate(bin, 0)
+  unfold detector.coordinate(bin, 1)
+  unfold detector.coordinate(bin, 2)
+  prove bin / detector.elevations < detector.energies * detector.azimuths
+  prove bin / detector.elevations == energy * detector.azimuths + azimuth
+}
+
+proof fn rows_rise(row: Int, column: Int, other_row: Int, other_column: Int, width: Int) {
+  require 0 <= column < width, 0 <= other_column < width
+  claim if row < other_row { row * width + column < other_row * width + other_column }
+  claim if row > other_row { row * width + column > other_row * width + other_column }
 }

@@ -66,9 +66,9 @@ pub fn Search.divide(edit self, region: Region, offer: Offer) -> (Region, Region
   }
 
   @next_label += 1
-  inside.block.each_bin(@detector, bin => {
+  for bin in inside.block.bins(@detector) {
     @labels[bin] = if @labels[bin] == region.label { inside.label } else { @labels[bin] }
-  })
+  }
 
   rest = Region {
     label: region.label,

@@ -7,7 +7,7 @@
 // distance from the start of the block, each in just enough bits. One more than the axis's longest
 // reach means all of the axis, and has no center.
 
-import ./detector { Coordinate, Detector, Extent, max_bins }
+import ./detector { Coordinate, Detector, Extent, max_bins, place_has_bin }
 import ./packet { BadPacket, Reader, Writer, choice_bits }
 
 // Energy is 0, azimuth is 1 and elevation is 2.
@@ -30,19 +30,79 @@ pub fn whole(detector: Detector) -> Block {
   }
 }
 
-pub spec fn Block.is_part_of(self, detector: Detector) -> Bool {
+pub fn Block.is_part_of(self, detector: Detector) -> Bool {
   @spans[0].end <= detector.energies
     and @spans[1].end <= detector.azimuths
     and @spans[2].end <= detector.elevations
 }
 
-// Calls `visit` with the number of each bin in the block, in rising order.
-pub inline fn Block.each_bin(self, detector: Detector, visit: fn(Size)) {
-  for energy in @spans[0].start..@spans[0].end {
-    for azimuth in @spans[1].start..@spans[1].end {
-      row = detector.bin(energy, azimuth, 0)
-      for elevation in @spans[2].start..@spans[2].end { visit(row + elevation) }
+pub spec fn Span.has(self, coordinate: Int) -> Bool { @start <= coordinate < @end }
+
+pub spec fn Block.has(self, detector: Detector, bin: Int) -> Bool {
+  @spans[0].has(detector.coordinate(bin, 0))
+    and @spans[1].has(detector.coordinate(bin, 1))
+    and @spans[2].has(detector.coordinate(bin, 2))
+}
+
+// Yields the number of each bin in the block, in rising order.
+pub fn Block.bins(self, detector: Detector) -> Bins {
+  require @is_part_of(detector)
+  claim result.block == self and identical(result.detector, detector)
+  claim every bin in 0..result.position() { not @has(detector, bin) }
+
+  [energies, azimuths, elevations] = @spans
+  proof place_has_bin(detector, energies.start, azimuths.start, elevations.start)
+  Bins {
+    block: self,
+    detector,
+    energy: energies.start,
+    azimuth: azimuths.start,
+    elevation: elevations.start,
+  }
+}
+
+pub type Bins {
+  pub readonly block: Block,
+  pub readonly detector: read Detector,
+  // The place of the next bin. The energy is past the block's once there are no more.
+  energy: Int,
+  azimuth: Int,
+  elevation: Int,
+}
+  claim @block.is_part_of(@detector) and @block.spans[0].start <= @energy <= @block.spans[0].end
+  claim @block.spans[1].has(@azimuth) and @block.spans[2].has(@elevation)
+
+// The block's bins below this number have been yielded, and no others.
+pub spec fn Bins.position(self) -> Int {
+  claim 0 <= result <= @detector.bins()
+
+  if @energy == @block.spans[0].end { return @detector.bins() }
+  @detector.number(@energy, @azimuth, @elevation)
+}
+
+pub Bins is Iterator {
+  inline fn next(edit self) -> Size? {
+    spec from = (old self).position()
+
+    claim @block == old @block and identical(@detector, old @detector)
+    claim (result is none) == (from == @detector.bins())
+    claim if result is some(bin) {
+      bin == from
+        and bin < @position()
+        and @block.has(@detector, bin)
+        and every other in bin + 1..@position() { not @block.has(@detector, other) }
     }
+
+    [energies, azimuths, elevations] = @block.spans
+    if @energy == energies.end { return none }
+    proof place_has_bin(@detector, @energy, @azimuth, @elevation)
+    bin = @detector.bin(@energy, @azimuth, @elevation)
+
+    @elevation += 1
+    if @elevation == elevations.end { (@azimuth, @elevation) = (@azimuth + 1, elevations.start) }
+    if @azimuth == azimuths.end { (@energy, @azimuth) = (@energy + 1, azimuths.start) }
+    proof if @energy < energies.end { place_has_bin(@detector, @energy, @azimuth, @elevation) }
+    bin
   }
 }
 
@@ -99,7 +159,9 @@ pub const max_split_bits = kind_bits + 3 * (2 + 16)
 // The block that has the first part of a split.
 pub fn Block.inside(self, split: Split) -> Block {
   require @allows(split)
-  claim every axis in 0..3 { result.spans[axis].end <= @spans[axis].end }
+  claim every axis in 0..3 {
+    @spans[axis].start <= result.spans[axis].start and result.spans[axis].end <= @spans[axis].end
+  }
 
   var inside = self
   match split {

@@ -1,10 +1,6 @@
 import ./helpers { packet_of }
 
-fn bins_in(block: Block, detector: Detector) -> List<Int> {
-  var bins = List<Int>()
-  block.each_bin(detector, bin => bins.push(bin))
-  bins
-}
+fn bins_in(block: Block, detector: Detector) -> List<Size> { block.bins(detector).list() }
 
 test "a cut divides a block in two" {
   detector = Detector(2, 3, 2)

@@ -12,7 +12,7 @@ fn part_of(block: Block, edit rng: Rng) -> Block {
 
 fn tally_of(box: Block, detector: Detector, tallies: [PackedTally]) -> Tally {
   var sum = Tally {}
-  box.each_bin(detector, bin => sum.add(unpack(tallies[bin])))
+  for bin in box.bins(detector) { sum.add(unpack(tallies[bin])) }
   sum
 }
 
