@@ -37,5 +37,22 @@ pub fn decode(detector: Detector, packet: [u8]) -> Sweep fails BadPacket {
     }
   }
 
+  // Each live bin is in exactly one pool, and a dead bin is in none.
+  claim if succeeds {
+    every bin, is_dead in detector.is_dead {
+      result.pools.count(pool => pool.bins.has(bin)) == if is_dead { 0 } else { 1 }
+    }
+  }
+
+  // A pool lists some bins, each once and in order, and its count is the sum of theirs.
+  claim if succeeds {
+    every pool in result.pools {
+      pool.bins.size > 0
+        and (every bin in pool.bins { bin < detector.bins() })
+        and (every at in 1..pool.bins.size { pool.bins[at - 1] < pool.bins[at] })
+        and pool.count == pool.bins.sum(bin => result.counts[bin])
+    }
+  }
+
   decoder.decode(detector, packet)
 }

@@ -6,11 +6,11 @@
 //   0, and the level of its count   a pool, of the live bins in the block that no earlier pool has
 //   1, and a split                  followed by the node for the inside, and then that for the rest
 
-import ./detector { Detector }
+import ./detector { Detector, bins_have_places }
 import ./packet { BadPacket, Reader }
-import ./scale { Count, Level }
-import ./sharing { share_total, spread }
-import ./split { Block, whole }
+import ./scale { Count, Level, highest, lowest }
+import ./sharing { is_rising, share_total, spread, sum_over }
+import ./split { Block, split_covers_block, whole }
 
 // Live bins that were merged, in rising order, and their combined count. The count divided by the
 // number of bins is the best estimate for each of them.
@@ -32,41 +32,103 @@ pub fn decode(detector: Detector, packet: [u8]) -> Sweep fails BadPacket {
   dead_total = reader.get_number()
   (groups, levels) = read_tree(detector, edit reader)
   reader.finish()
-  shares = share_total(total, levels) else fail :malformed
+  (counts, pools) = fill_pools(detector, total, groups, levels) else fail :malformed
+  Sweep { total, dead_total, counts, pools }
+}
 
+// Returns each bin's count and the pools, or none if the total is out of the levels' reach.
+fn fill_pools(
+  detector: Detector,
+  total: Count,
+  take groups: List<List<Size>>,
+  levels: [Level],
+) -> (List<Int>, List<Pool>)? {
+  proved require groups.size == levels.size and are_apart(detector, groups)
+  claim (result is not none) == (levels.sum(lowest) <= total <= levels.sum(highest))
+  claim if result is some((counts, pools)) {
+    counts.size == detector.bins()
+      and counts.sum() == total
+      and (every count in counts { count >= 0 })
+      and (every bin in 0..counts.size { detector.is_live(bin) or counts[bin] == 0 })
+      and pools.size == levels.size
+      and every at, pool in pools {
+        pool.bins == (old groups)[at]
+          and pool.count == pool.bins.sum(bin => counts[bin])
+          and lowest(levels[at]) <= pool.count <= highest(levels[at])
+      }
+  }
+
+  shares = try share_total(total, levels)
   var counts = List.filled(detector.bins(), 0), pools = List<Pool>()
   for at, bins in take groups {
     invariant counts.sum() == shares[..at].sum()
     invariant every count in counts { 0 <= count <= shares[..at].sum() }
+    invariant every bin in 0..counts.size { detector.is_live(bin) or counts[bin] == 0 }
+    invariant pools.size == at
+    invariant every i in 0..at {
+      pools[i].bins == (old groups)[i] and pools[i].count == shares[i]
+    }
 
+    invariant every i, group in old groups {
+      sum_over(group, counts) == if i < at { shares[i] } else { 0 }
+    }
+
+    spec before = counts
     spread(shares[at], bins, total, edit counts)
+    prove every i, group in old groups {
+      i == at or sum_over(group, counts) == sum_over(group, before)
+    } by {
+      if i != at {
+        sum_same(group, bin => counts.get(bin) else 0, bin => before.get(bin) else 0)
+      }
+    }
+
     pools.push(Pool { bins, count: shares[at] })
   }
 
-  Sweep { total, dead_total, counts, pools }
+  (counts, pools)
 }
 
 // Returns each pool's bins, and its level.
 fn read_tree(detector: Detector, edit reader: Reader) -> (List<List<Size>>, List<Level>)
     fails BadPacket {
-  claim if succeeds { result.0.size == result.1.size }
   claim if succeeds {
-    every bins in result.0 {
-      bins.size > 0 and every bin in bins { detector.is_live(bin) }
+    result.0.size == result.1.size and are_apart(detector, result.0)
+  }
+
+  claim if succeeds {
+    every bin in 0..detector.bins() {
+      result.0.count(bins => bins.has(bin)) == if detector.is_dead[bin] { 0 } else { 1 }
     }
   }
 
   var groups = List<List<Size>>(), levels = List<Level>()
   var is_taken = copy detector.is_dead
   var unread: List<Block> = [whole(detector)]
+  proof bins_have_places(detector)
   while unread.pop() is some(block) {
     invariant every each in unread { each.is_part_of(detector) }
+    invariant is_taken.size == detector.bins() and are_apart(detector, groups)
+    invariant every bins in groups {
+      every bin in bins { is_taken[bin] }
+    }
+
     invariant every bin, is_dead in detector.is_dead {
       if is_dead { is_taken[bin] }
     }
 
+    invariant every bin in 0..is_taken.size {
+      groups.count(bins => bins.has(bin))
+        == if is_taken[bin] and not detector.is_dead[bin] { 1 } else { 0 }
+    }
+
+    invariant every bin in 0..is_taken.size {
+      is_taken[bin] or unread.count(each => each.has(detector, bin)) > 0
+    }
+
     if reader.get(1) == 1 {
       split = block.read_split(edit reader)
+      proof split_covers_block(detector, block, split)
       unread.push(block.rest(split))
       unread.push(block.inside(split))
     } else {
@@ -82,7 +144,11 @@ fn read_tree(detector: Detector, edit reader: Reader) -> (List<List<Size>>, List
 
 fn take_bins(detector: Detector, block: Block, edit is_taken: [Bool]) -> List<Size> {
   proved require block.is_part_of(detector) and is_taken.size == detector.bins()
-  claim every bin in result { bin < is_taken.size and not (old is_taken)[bin] }
+  claim is_rising(result) and every bin in result { bin < is_taken.size }
+  claim every bin in 0..is_taken.size {
+    result.has(bin) == (block.has(detector, bin) and not (old is_taken)[bin])
+  }
+
   claim every bin in 0..is_taken.size {
     is_taken[bin] == ((old is_taken)[bin] or block.has(detector, bin))
   }
@@ -90,7 +156,11 @@ fn take_bins(detector: Detector, block: Block, edit is_taken: [Bool]) -> List<Si
   var bins = List<Size>()
   for bin in block.bins(detector) {
     invariant _rest.block == block and identical(_rest.detector, detector)
-    invariant every each in bins { each < _rest.position() and not (old is_taken)[each] }
+    invariant is_rising(bins) and every each in bins { each < _rest.position() }
+    invariant every each in 0..is_taken.size {
+      bins.has(each) == (is_taken[each] and not (old is_taken)[each])
+    }
+
     invariant every each in 0..is_taken.size {
       is_taken[each]
         == ((old is_taken)[each] or each < _rest.position() and block.has(detector, each))
@@ -105,4 +175,16 @@ fn take_bins(detector: Detector, block: Block, edit is_taken: [Bool]) -> List<Si
   }
 
   bins
+}
+
+// Each group has some live bins, in rising order, and no two groups share one.
+spec fn are_apart(detector: Detector, groups: [List<Size>]) -> Bool {
+  (every bins in groups {
+    bins.size > 0 and is_rising(bins) and every bin in bins { detector.is_live(bin) }
+  })
+    and every j in 0..groups.size {
+      every i in 0..j {
+        every bin in groups[i] { not groups[j].has(bin) }
+      }
+    }
 }

@@ -50,10 +50,11 @@ fn slack(level: Level) -> Count { highest(level) - lowest(level) }
 // doesn't build up when sweeps are added together.
 pub fn spread(count: Count, bins: [Size], phase: Size, edit counts: [Int]) {
   require bins.size > 0
-  proved require every bin in bins { bin < counts.size }
+  proved require is_rising(bins) and every bin in bins { bin < counts.size }
   proved require every each in counts { 0 <= each < 1 << 48 }
   claim never panics
   claim counts.sum() == (old counts).sum() + count
+  claim sum_over(bins, counts) == sum_over(bins, old counts) + count
   claim every bin in 0..counts.size { 0 <= counts[bin] - (old counts)[bin] <= count }
   claim every bin in 0..counts.size { bins.has(bin) or counts[bin] == (old counts)[bin] }
 
@@ -61,7 +62,9 @@ pub fn spread(count: Count, bins: [Size], phase: Size, edit counts: [Int]) {
   for done, bin in bins {
     invariant counts.sum() == (old counts).sum() + done * share
     invariant every i in 0..counts.size { counts[i] <= (old counts)[i] + done * share }
+    invariant sum_over(bins, counts) == sum_over(bins, old counts) + done * share
 
+    proof adds_to_sum(bins, done, counts, share)
     counts[bin] += share
   }
 
@@ -70,7 +73,9 @@ pub fn spread(count: Count, bins: [Size], phase: Size, edit counts: [Int]) {
   for done in 0..count % bins.size {
     invariant counts.sum() == (old counts).sum() + bins.size * share + done
     invariant every i in 0..counts.size { counts[i] <= (old counts)[i] + bins.size * share + done }
+    invariant sum_over(bins, counts) == sum_over(bins, old counts) + bins.size * share + done
 
+    proof adds_to_sum(bins, at, counts, 1)
     counts[bins[at]] += 1
     at = (at + stride) % bins.size
   }
@@ -82,4 +87,22 @@ fn scattering_stride(size: Size) -> Size {
   var stride = size * 55 / 89
   while stride < size and stride.gcd(size) != 1 { stride += 1 }
   stride
+}
+
+pub spec fn is_rising(bins: [Int]) -> Bool {
+  every j in 0..bins.size {
+    every i in 0..j { bins[i] < bins[j] }
+  }
+}
+
+// The sum of these bins' counts.
+pub spec fn sum_over(bins: [Int], counts: [Int]) -> Int { bins.sum(bin => counts.get(bin) else 0) }
+
+proof fn adds_to_sum(bins: [Int], at: Int, counts: [Int], more: Int) {
+  require is_rising(bins), 0 <= at < bins.size, 0 <= bins[at] < counts.size
+  claim sum_over(bins, counts.with_item_at(bins[at], counts[bins[at]] + more))
+    == sum_over(bins, counts) + more
+
+  after = counts.with_item_at(bins[at], counts[bins[at]] + more)
+  sum_differs_at(bins, at, bin => after.get(bin) else 0, bin => counts.get(bin) else 0)
 }

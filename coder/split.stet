@@ -190,6 +190,15 @@ pub fn Block.rest(self, split: Split) -> Block {
   rest
 }
 
+// Between them, the two blocks of a split have all of the block's bins, and no others.
+pub proof fn split_covers_block(detector: Detector, block: Block, split: Split) {
+  require block.allows(split)
+  claim every bin: Int {
+    block.has(detector, bin)
+      == (block.inside(split).has(detector, bin) or block.rest(split).has(detector, bin))
+  }
+}
+
 // The bits that `write_split` takes.
 pub fn Block.split_bits(self, split: Split) -> Int {
   match split {
