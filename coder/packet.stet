@@ -3,8 +3,10 @@
 // A packet is its fields, then zeros up to a whole byte, and then a big-endian CRC-32 of those
 // bytes that starts from the detector's fingerprint.
 
+part proofs/packet
+
 import crc
-import cursor/bits
+import cursor/bits { bit_at, number_at }
 import ./scale { Count }
 
 pub const checksum_bytes = 4
@@ -34,6 +36,9 @@ BadPacket is Shown {
 
 // The bits that `put_number` takes.
 pub fn number_bits(number: Count) -> Int {
+  claim result == number_code(number).size
+  claim shortest_number <= result <= 2 * widest_field - shortest_number
+
   2 * (number + number_offset).bit_width() - shortest_number
 }
 
@@ -42,6 +47,48 @@ pub fn choice_bits(choices: Int) -> Width {
   require 1 <= choices <= 1 << widest_field
 
   (choices - 1).bit_width()
+}
+
+// A number's lowest `width` bits, highest first.
+pub spec fn field(value: Int, width: Int) -> [Int] {
+  decreases width
+  claim result.size == max(width, 0)
+
+  if width <= 0 { [] } else { field(value / 2, width - 1) + [value % 2] }
+}
+
+pub spec fn number_code(number: Count) -> [Int] {
+  width = (number + number_offset).bit_width()
+  field(0, width - shortest_number) + field(number + number_offset, width)
+}
+
+// The first `count` bits of some bytes.
+spec fn first_bits(bytes: [u8], count: Int) -> [Int] {
+  opaque
+
+  claim result.size == max(count, 0)
+  claim every at in 0..count { result[at] == bit_at(bytes, at) }
+
+  range_list(0, count).map(at => bit_at(bytes, at))
+}
+
+// The zeros that follow some fields.
+pub spec fn padding(fields: [Int]) -> [Int] { field(0, 7 - (fields.size + 7) % 8) }
+
+pub spec fn has_checksum(packet: [u8], fingerprint: u32) -> Bool {
+  end = packet.size - checksum_bytes
+  end >= 0 and packet.load_be32(end) == crc.crc32(fingerprint, packet[..end])
+}
+
+// The bits before the checksum.
+pub spec fn payload(packet: [u8]) -> [Int] {
+  end = max(packet.size - checksum_bytes, 0)
+  first_bits(packet[..end], 8 * end)
+}
+
+// Whether the packet is these fields, their padding and their checksum.
+pub spec fn is_packet_of(packet: [u8], fields: [Int], fingerprint: u32) -> Bool {
+  has_checksum(packet, fingerprint) and payload(packet) == fields + padding(fields)
 }
 
 // Writes into the caller's buffer, which has to have room. `position` counts bits.
@@ -70,29 +117,74 @@ pub fn Writer.seal(self, edit packet: [u8], fingerprint: u32) -> Size {
   end + checksum_bytes
 }
 
-pub type Reader { fields: bits.Reader }
+// `position` counts bits.
+pub type Reader { fields: [u8], position: Size = 0 } where position <= 8 * fields.size
 
 pub fn Reader.new(packet: [u8], fingerprint: u32) -> Reader fails BadPacket {
+  claim succeeds == has_checksum(packet, fingerprint)
+  claim if succeeds { result.unread() == payload(packet) }
+
   end = packet.size - checksum_bytes
   if end < 0 or packet.load_be32(end) != crc.crc32(fingerprint, packet[..end]) {
     fail :bad_checksum
   }
 
-  Reader { fields: bits.reader(packet[..end]) }
+  Reader { fields: packet[..end] }
 }
 
 // The bits that haven't been read.
-pub spec fn Reader.remaining(self) -> Int { @fields.remaining() }
+pub spec fn Reader.unread(self) -> [Int] {
+  opaque
+
+  claim result.size == @remaining()
+
+  first_bits(@fields, 8 * @fields.size)[@position..]
+}
+
+pub spec fn Reader.remaining(self) -> Int { 8 * @fields.size - @position }
+
+// Whether an earlier reader became this one by reading these bits.
+pub spec fn Reader.has_read(self, earlier: Reader, bits: [Int]) -> Bool {
+  earlier.unread() == bits + @unread()
+}
 
 pub fn Reader.get(edit self, width: Width) -> Int fails BadPacket {
-  claim if succeeds { 0 <= result < 1 << width }
+  claim succeeds == (width <= old @remaining())
+  claim if succeeds {
+    0 <= result < 1 << width and @has_read(old self, field(result, width))
+  }
 
-  @fields.unsigned(width) catch _ { fail :malformed }
+  claim every value in 0..1 << width {
+    if field(value, width).is_prefix_of(old @unread()) { succeeds and result == value }
+  } by {
+    fields_differ(value, number_at(@fields, old @position, width), width)
+  }
+
+  proof number_is_field(@fields, @position, width)
+  var cursor = bits.reader(@fields)
+  cursor.skip(@position) catch _ { never }
+  value = cursor.unsigned(width) catch _ { fail :malformed }
+  @position += width
+  value
 }
 
 pub fn Reader.get_number(edit self) -> Count fails BadPacket {
-  zeros = @fields.unary() catch _ { fail :malformed }
-  if zeros > widest_field - shortest_number { fail :malformed }
+  claim @remaining() <= old @remaining()
+  claim every number: Count {
+    if number_code(number).is_prefix_of(old @unread()) {
+      succeeds and result == number and @has_read(old self, number_code(number))
+    }
+  } by {
+    number_code_parts(number)
+  }
+
+  var zeros = 0
+  while @get(1) == 0 {
+    invariant 0 <= zeros <= widest_field - shortest_number and @has_read(old self, field(0, zeros))
+
+    zeros += 1
+    if zeros > widest_field - shortest_number { fail :malformed }
+  }
 
   // The number's top bit has been read already, as the end of the zeros.
   width = zeros + shortest_number - 1
@@ -101,5 +193,10 @@ pub fn Reader.get_number(edit self) -> Count fails BadPacket {
 
 // Checks that only the padding is left.
 pub fn Reader.finish(edit self) fails BadPacket {
-  if @fields.align() != 0 or @fields.remaining() > 0 { fail :malformed }
+  claim every width in 0..8 {
+    if old @unread() == field(0, width) { succeeds }
+  }
+
+  left = 8 * @fields.size - @position
+  if left >= 8 or @get(left) != 0 { fail :malformed }
 }
