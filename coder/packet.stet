@@ -143,6 +143,8 @@ pub spec fn Reader.unread(self) -> [Int] {
 
 pub spec fn Reader.remaining(self) -> Int { 8 * @fields.size - @position }
 
+pub spec fn Reader.starts_with(self, bits: [Int]) -> Bool { bits.is_prefix_of(@unread()) }
+
 // Whether an earlier reader became this one by reading these bits.
 pub spec fn Reader.has_read(self, earlier: Reader, bits: [Int]) -> Bool {
   earlier.unread() == bits + @unread()
@@ -155,7 +157,7 @@ pub fn Reader.get(edit self, width: Width) -> Int fails BadPacket {
   }
 
   claim every value in 0..1 << width {
-    if field(value, width).is_prefix_of(old @unread()) { succeeds and result == value }
+    if (old self).starts_with(field(value, width)) { succeeds and result == value }
   } by {
     fields_differ(value, number_at(@fields, old @position, width), width)
   }
@@ -171,7 +173,7 @@ pub fn Reader.get(edit self, width: Width) -> Int fails BadPacket {
 pub fn Reader.get_number(edit self) -> Count fails BadPacket {
   claim @remaining() <= old @remaining()
   claim every number: Count {
-    if number_code(number).is_prefix_of(old @unread()) {
+    if (old self).starts_with(number_code(number)) {
       succeeds and result == number and @has_read(old self, number_code(number))
     }
   } by {

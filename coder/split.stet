@@ -8,7 +8,7 @@
 // reach means all of the axis, and has no center.
 
 import ./detector { Coordinate, Detector, Extent, max_bins, place_has_bin }
-import ./packet { BadPacket, Reader, Writer, choice_bits }
+import ./packet { BadPacket, Reader, Writer, choice_bits, field }
 
 // Energy is 0, azimuth is 1 and elevation is 2.
 pub type Axis = Int where 0 <= it < 3
@@ -199,8 +199,36 @@ pub proof fn split_covers_block(detector: Detector, block: Block, split: Split) 
   }
 }
 
+// A split's bits, as the top of this file describes them.
+pub spec fn Block.split_code(self, split: Split) -> [Int] {
+  require @allows(split)
+
+  match split {
+    :cut(axis, at) => field(axis, kind_bits) + @cut_code(axis, at)
+    :window(covers) => field(window_kind, kind_bits)
+      + @cover_code(0, covers[0])
+      + @cover_code(1, covers[1])
+      + @cover_code(2, covers[2])
+  }
+}
+
+spec fn Block.cut_code(self, axis: Axis, at: Coordinate) -> [Int] {
+  require @allows(:cut(axis, at))
+
+  field(at - @spans[axis].start - 1, choice_bits(@spans[axis].size() - 1))
+}
+
+spec fn Block.cover_code(self, axis: Axis, cover: Cover) -> [Int] {
+  (span, reaches) = (@spans[axis], @reaches(axis))
+  :around(center, reach) = cover else return field(reaches, choice_bits(reaches + 1))
+  field(reach, choice_bits(reaches + 1)) + field(center - span.start, choice_bits(span.size()))
+}
+
 // The bits that `write_split` takes.
 pub fn Block.split_bits(self, split: Split) -> Int {
+  claim kind_bits <= result <= max_split_bits
+  claim if @allows(split) { result == @split_code(split).size }
+
   match split {
     :cut(axis, _) => kind_bits + choice_bits(@spans[axis].size() - 1)
     :window(covers) => {
@@ -243,6 +271,11 @@ fn Block.write_cover(self, axis: Axis, cover: Cover, edit writer: Writer, edit p
 pub fn Block.read_split(self, edit reader: Reader) -> Split fails BadPacket {
   claim if succeeds { @allows(result) }
   claim reader.remaining() <= old reader.remaining()
+  claim every split: Split {
+    if @allows(split) and (old reader).starts_with(@split_code(split)) {
+      succeeds and result == split and reader.has_read(old reader, @split_code(split))
+    }
+  }
 
   kind = reader.get(kind_bits)
   if kind == window_kind {
@@ -253,6 +286,12 @@ pub fn Block.read_split(self, edit reader: Reader) -> Split fails BadPacket {
 }
 
 fn Block.read_cut(self, axis: Axis, edit reader: Reader) -> Split fails BadPacket {
+  claim every at: Coordinate {
+    if @allows(:cut(axis, at)) and (old reader).starts_with(@cut_code(axis, at)) {
+      succeeds and result == :cut(axis, at) and reader.has_read(old reader, @cut_code(axis, at))
+    }
+  }
+
   span = @spans[axis]
   if span.size() == 1 { fail :malformed }
   at = span.start + 1 + reader.get(choice_bits(span.size() - 1))
@@ -263,6 +302,11 @@ fn Block.read_cut(self, axis: Axis, edit reader: Reader) -> Split fails BadPacke
 fn Block.read_cover(self, axis: Axis, edit reader: Reader) -> Cover fails BadPacket {
   claim if succeeds { @allows_cover(axis, result) }
   claim reader.remaining() <= old reader.remaining()
+  claim every cover: Cover {
+    if @allows_cover(axis, cover) and (old reader).starts_with(@cover_code(axis, cover)) {
+      succeeds and result == cover and reader.has_read(old reader, @cover_code(axis, cover))
+    }
+  }
 
   (span, reaches) = (@spans[axis], @reaches(axis))
   reach = reader.get(choice_bits(reaches + 1))
