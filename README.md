@@ -64,7 +64,7 @@ since a window doesn't wrap around.
 
 Each pool's count is sent exactly if it's below 16, and otherwise as a range about √count wide. The
 decoder picks a count in each range so that they add up to the exact total, and spreads it evenly
-over the pool. The format is at the top of decoder.stet, split.stet and packet.stet, in coder/.
+over the pool. The format is at the top of message.stet, split.stet and packet.stet, in coder/.
 
 ## Speed
 These are from demo/bench.stet, on one core of a shared x86-64 server, where some runs took half as

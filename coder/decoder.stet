@@ -1,15 +1,13 @@
 // Rebuilds a sweep from its packet, on the ground.
-//
-// A packet's fields are the sweep's total, the dead bins' total, and then a tree that starts with
-// the whole detector as its block. Each node is either
-//
-//   0, and the level of its count   a pool, of the live bins in the block that no earlier pool has
-//   1, and a split                  followed by the node for the inside, and then that for the rest
+
+part proofs/decoder
 
 import ./detector { Detector, bins_have_places }
-import ./packet { BadPacket, Reader }
+import ./lists { filter_twice, is_rising, rising_is_filter, sum_over }
+import ./message { Entry, Message, entry_code, is_tree, pools_of, tree_code }
+import ./packet { BadPacket, Reader, padding }
 import ./scale { Count, Level, highest, lowest }
-import ./sharing { is_rising, share_total, spread, sum_over }
+import ./sharing { share_total, spread }
 import ./split { Block, split_covers_block, whole }
 
 // Live bins that were merged, in rising order, and their combined count. The count divided by the
@@ -26,11 +24,41 @@ pub data Sweep {
   pools: List<Pool>,
 }
 
+// Whether the sweep has the message's totals and pools, each with a count in its level's range.
+pub spec fn agrees_with(sweep: Sweep, message: Message) -> Bool {
+  sent = pools_of(message.tree)
+  sweep.total == message.total
+    and sweep.dead_total == message.dead_total
+    and sweep.pools.size == sent.size
+    and every at, pool in sweep.pools {
+      pool.bins == sent[at].bins and lowest(sent[at].level) <= pool.count <= highest(sent[at].level)
+    }
+}
+
 pub fn decode(detector: Detector, packet: [u8]) -> Sweep fails BadPacket {
+  claim every message: Message {
+    if message.is_sent_as(detector, packet) { succeeds and agrees_with(result, message) }
+  }
+
   var reader = Reader(packet, detector.fingerprint)
   total = reader.get_number()
   dead_total = reader.get_number()
+  prove every message: Message {
+    if message.is_sent_as(detector, packet) {
+      total == message.total
+        and dead_total == message.dead_total
+        and reader.unread() == tree_code(message.tree) + padding(message.code())
+        and is_next(detector, reader, message.tree)
+    }
+  }
+
   (groups, levels) = read_tree(detector, edit reader)
+  prove every message: Message {
+    if message.is_sent_as(detector, packet) {
+      are_pools_of(message.tree, groups, levels) and reader.unread() == padding(message.code())
+    }
+  }
+
   reader.finish()
   (counts, pools) = fill_pools(detector, total, groups, levels) else fail :malformed
   Sweep { total, dead_total, counts, pools }
@@ -102,6 +130,15 @@ fn read_tree(detector: Detector, edit reader: Reader) -> (List<List<Size>>, List
     }
   }
 
+  claim every message: Message {
+    if is_next(detector, old reader, message.tree) {
+      succeeds
+        and are_pools_of(message.tree, result.0, result.1)
+        and reader.has_read(old reader, tree_code(message.tree))
+    }
+  }
+
+  spec var done = 0
   var groups = List<List<Size>>(), levels = List<Level>()
   var is_taken = copy detector.is_dead
   var unread: List<Block> = [whole(detector)]
@@ -126,6 +163,24 @@ fn read_tree(detector: Detector, edit reader: Reader) -> (List<List<Size>>, List
       is_taken[bin] or unread.count(each => each.has(detector, bin)) > 0
     }
 
+    invariant every message: Message {
+      if is_next(detector, old reader, message.tree) {
+        has_reached(detector, message.tree, done, unread, free_bins(is_taken))
+          and are_pools_of(message.tree[..done], groups, levels)
+          and reader.has_read(old reader, tree_code(message.tree[..done]))
+      }
+    }
+
+    prove every message: Message {
+      if is_next(detector, old reader, message.tree) {
+        is_step(detector, message.tree, done, block, unread, free_bins(is_taken))
+          and reader.starts_with(entry_code(message.tree[done]))
+      }
+    } by {
+      takes_step(detector, message.tree, done, block, unread, free_bins(is_taken))
+    }
+
+    spec done += 1
     if reader.get(1) == 1 {
       split = block.read_split(edit reader)
       proof split_covers_block(detector, block, split)
@@ -144,6 +199,8 @@ fn read_tree(detector: Detector, edit reader: Reader) -> (List<List<Size>>, List
 
 fn take_bins(detector: Detector, block: Block, edit is_taken: [Bool]) -> List<Size> {
   proved require block.is_part_of(detector) and is_taken.size == detector.bins()
+  claim result == block.within(detector, free_bins(old is_taken))
+  claim free_bins(is_taken) == block.outside(detector, free_bins(old is_taken))
   claim is_rising(result) and every bin in result { bin < is_taken.size }
   claim every bin in 0..is_taken.size {
     result.has(bin) == (block.has(detector, bin) and not (old is_taken)[bin])
@@ -174,17 +231,6 @@ fn take_bins(detector: Detector, block: Block, edit is_taken: [Bool]) -> List<Si
     }
   }
 
+  proof takes_free_bins(detector, block, old is_taken, is_taken, bins)
   bins
-}
-
-// Each group has some live bins, in rising order, and no two groups share one.
-spec fn are_apart(detector: Detector, groups: [List<Size>]) -> Bool {
-  (every bins in groups {
-    bins.size > 0 and is_rising(bins) and every bin in bins { detector.is_live(bin) }
-  })
-    and every j in 0..groups.size {
-      every i in 0..j {
-        every bin in groups[i] { not groups[j].has(bin) }
-      }
-    }
 }

@@ -74,6 +74,10 @@ pub fn Detector.bin(self, energy: Int, azimuth: Int, elevation: Int) -> Size {
 
 pub spec fn Detector.is_live(self, bin: Int) -> Bool { 0 <= bin < @bins() and not @is_dead[bin] }
 
+pub spec fn Detector.live_bins(self) -> [Int] {
+  range_list(0, @bins()).filter(bin => @is_live(bin))
+}
+
 // What `bin` returns, for any coordinates.
 pub spec fn Detector.number(self, energy: Int, azimuth: Int, elevation: Int) -> Int {
   (energy * @azimuths + azimuth) * @elevations + elevation

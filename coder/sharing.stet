@@ -1,5 +1,6 @@
 // Shares a sweep's exact total among its pools, and a pool's count among its bins.
 
+import ./lists { adds_to_sum, is_rising, sum_over }
 import ./scale { Count, Level, highest, lowest }
 
 // Chooses a count in each level's range, so that they add up to the total. Each goes the same
@@ -87,22 +88,4 @@ fn scattering_stride(size: Size) -> Size {
   var stride = size * 55 / 89
   while stride < size and stride.gcd(size) != 1 { stride += 1 }
   stride
-}
-
-pub spec fn is_rising(bins: [Int]) -> Bool {
-  every j in 0..bins.size {
-    every i in 0..j { bins[i] < bins[j] }
-  }
-}
-
-// The sum of these bins' counts.
-pub spec fn sum_over(bins: [Int], counts: [Int]) -> Int { bins.sum(bin => counts.get(bin) else 0) }
-
-proof fn adds_to_sum(bins: [Int], at: Int, counts: [Int], more: Int) {
-  require is_rising(bins), 0 <= at < bins.size, 0 <= bins[at] < counts.size
-  claim sum_over(bins, counts.with_item_at(bins[at], counts[bins[at]] + more))
-    == sum_over(bins, counts) + more
-
-  after = counts.with_item_at(bins[at], counts[bins[at]] + more)
-  sum_differs_at(bins, at, bin => after.get(bin) else 0, bin => counts.get(bin) else 0)
 }

@@ -44,6 +44,14 @@ pub spec fn Block.has(self, detector: Detector, bin: Int) -> Bool {
     and @spans[2].has(detector.coordinate(bin, 2))
 }
 
+pub spec fn Block.within(self, detector: Detector, bins: [Int]) -> [Int] {
+  bins.filter(bin => @has(detector, bin))
+}
+
+pub spec fn Block.outside(self, detector: Detector, bins: [Int]) -> [Int] {
+  bins.filter(bin => not @has(detector, bin))
+}
+
 // Yields the number of each bin in the block, in rising order.
 pub fn Block.bins(self, detector: Detector) -> Bins {
   require @is_part_of(detector)
