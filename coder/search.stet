@@ -6,7 +6,7 @@ import ./noise { Tally, may_exceed, noise_limit, significance }
 import ./packet { number_bits }
 import ./scale { Count, level_of }
 import ./split { Block, Cover, Split, max_split_bits, whole }
-import ./sums { PackedTally, Row, Sums, pack_bin, unpack }
+import ./sums { PackedTally, Row, Sums, Weights, pack_bin, unpack }
 
 // A pool while it's being encoded. Its bins are those with its label, which are all in its block.
 pub data Region { label: u32, block: Block, tally: Tally }
@@ -28,6 +28,7 @@ pub type Search {
   sums: Sums,
   losers: Losers,
 }
+  claim @labels.size == @detector.bins() and @sums.has_room_for(@detector)
 
 pub fn Search.new(take detector: Detector, sigmas: F64) -> Search {
   Search {
@@ -79,14 +80,23 @@ pub fn Search.divide(edit self, region: Region, offer: Offer) -> (Region, Region
   (inside, rest)
 }
 
+spec fn Search.weights(self, counts: [u32], label: u32) -> Weights {
+  of_bin = range_list(0, min(counts.size, @labels.size))
+    .map(bin => if @labels[bin] == label { Int(pack_bin(counts[bin])) } else { 0 })
+  Weights { detector: @detector, of_bin }
+}
+
 // Returns the most significant of the region's splits that exceed noise and fit in `room` bits.
 pub fn Search.best_offer(edit self, counts: [u32], region: Region, room: Int) -> Offer? {
+  require counts.size == @labels.size and region.block.is_part_of(@detector)
+
   if region.tally.bins < 2 or region.tally.count == 0 { return none }
 
   // Multiplying avoids a branch, which a pool with holes would make hard to predict.
   @sums.fill(
     @detector,
     region.block,
+    proof_only(@weights(counts, region.label)),
     bin => pack_bin(counts[bin]) * u64(@labels[bin] == region.label),
   )
 

@@ -1,6 +1,8 @@
 // A table of running sums over one pool's block, which gives the tally of any split in a few steps.
 
-import ./detector { Coordinate, Detector }
+part proofs/sums
+
+import ./detector { Coordinate, Detector, place_has_bin }
 import ./noise { Tally }
 import ./split { Axis, Block, Cover, Reach, Span, Split, longest_reach, whole }
 
@@ -16,6 +18,20 @@ pub fn unpack(packed: PackedTally) -> Tally {
   Tally { bins: Int(packed / one_bin), count: Int(packed % one_bin) }
 }
 
+// Each bin's PackedTally if it's in the pool, and otherwise 0.
+pub spec data Weights { detector: Detector, of_bin: List<Int> }
+
+pub spec fn Weights.at(self, bin: Int) -> Int { @of_bin.get(bin) else 0 }
+
+// The exact sum of a box's weights. The table has it modulo 2^64.
+pub spec fn Weights.sum(self, box: Block) -> Int {
+  opaque
+
+  range_list(0, @detector.bins()).sum(bin => if box.has(@detector, bin) { @at(bin) } else { 0 })
+}
+
+pub spec fn wrapped(sum: Int) -> Int { sum.floor_mod(1 << 64) }
+
 pub type Sums {
   block: Block,
   // The block's axes, from the slowest in the table to the fastest.
@@ -27,7 +43,25 @@ pub type Sums {
   row: List<PackedTally>,
 }
 
+pub spec fn Sums.has_room_for(self, detector: Detector) -> Bool {
+  longest_axis = max(detector.energies, max(detector.azimuths, detector.elevations))
+  @cells.size == (detector.energies + 1) * (detector.azimuths + 1) * (detector.elevations + 1)
+    and @row.size == longest_axis + 1 + 2 * longest_reach
+    and every at in 0..longest_reach { @row[at] == 0 }
+}
+
+// Whether the table has the running sums of these weights, over this block.
+pub spec fn Sums.is_table_of(self, weights: Weights, block: Block) -> Bool {
+  grid = Grid { weights, block, axes: @axes }
+  @has_room_for(weights.detector)
+    and @block == block
+    and grid.is_valid()
+    and grid.is_in(@cells, grid.end())
+}
+
 pub fn Sums.new(detector: Detector) -> Sums {
+  claim result.has_room_for(detector)
+
   corners = (detector.energies + 1) * (detector.azimuths + 1) * (detector.elevations + 1)
   longest_axis = max(detector.energies, max(detector.azimuths, detector.elevations))
   Sums {
@@ -42,8 +76,14 @@ pub inline fn Sums.fill(
   edit self,
   detector: Detector,
   block: Block,
+  weights: ProofOnly<Weights>,
   tally_of: fn(Size) -> PackedTally,
 ) {
+  proved require @has_room_for(detector) and block.is_part_of(detector)
+  proved require identical(weights.detector, detector)
+  proved require every bin in 0..detector.bins() { tally_of(Size(bin)) == weights.at(bin) }
+  claim @is_table_of(weights, block)
+
   @block = block
   @axes = longest_last(block)
   (row_size, plane_size) = @strides()
@@ -51,17 +91,34 @@ pub inline fn Sums.fill(
   steps = [detector.azimuths * detector.elevations, detector.elevations, 1]
   corner = detector.bin(block.spans[0].start, block.spans[1].start, block.spans[2].start)
 
+  spec grid = Grid { weights, block, axes: @axes }
+  prove row_size == grid.row_size() and plane_size == grid.plane_size()
+  proof grid_fits(grid)
+  proof first_plane_is_empty(grid)
   @cells[..plane_size].fill(0)
   for plane in 0..block.spans[outer].size() {
+    invariant @cells.size == old @cells.size and grid.is_in(@cells, (plane + 1) * plane_size)
+
     before = plane * plane_size
     start = before + plane_size
+    proof first_row_is_empty(grid, plane)
     @cells[start..start + row_size].fill(0)
     for row in 0..block.spans[middle].size() {
+      invariant @cells.size == old @cells.size and grid.is_in(@cells, start)
+      invariant grid.has_layer(@cells, start, start + (row + 1) * row_size)
+
       first_bin = corner + plane * steps[outer] + row * steps[middle]
       at = start + (row + 1) * row_size
+      proof first_column_is_empty(grid, plane, row)
       var sum = u64(0)
       @cells[at] = 0
       for column in 1..row_size {
+        invariant @cells.size == old @cells.size and grid.is_in(@cells, start)
+        invariant grid.has_layer(@cells, start, at + column)
+        invariant sum == wrapped(grid.strip(at + column - 1))
+
+        proof strip_gains_bin(grid, plane, row, column - 1)
+        prove first_bin + (column - 1) * steps[inner] == grid.bin(plane, row, column - 1)
         sum +%= tally_of(first_bin + (column - 1) * steps[inner])
         @cells[at + column] = sum +% @cells[at + column - row_size]
       }
@@ -86,6 +143,7 @@ fn Sums.strides(self) -> (Size, Size) {
 
 inline fn add_to(edit sums: [PackedTally], more: [PackedTally]) {
   require sums.size == more.size
+  claim every at in 0..sums.size { sums[at] == wrapped(Int((old sums)[at]) + more[at]) }
 
   for at in 0..sums.size { sums[at] +%= more[at] }
 }

@@ -57,7 +57,12 @@ test "every split is listed with its bins' tally, whatever was summed before" (s
 
   var sums = Sums(detector)
   for block in [whole(detector), part_of(whole(detector), edit rng)] {
-    sums.fill(detector, block, bin => tallies[bin])
+    sums.fill(
+      detector,
+      block,
+      proof_only(Weights { detector, of_bin: tallies.map(tally => Int(tally)) }),
+      bin => tallies[bin],
+    )
     expected = all_splits(block)
       .map(split => (split, tally_of(block.inside(split), detector, tallies)))
       .filter(((_, tally)) => tally.bins > 0)
@@ -68,7 +73,12 @@ test "every split is listed with its bins' tally, whatever was summed before" (s
 test "the largest tally that a split can have fits in a word" {
   detector = Detector(65_536, 1, 1)
   var sums = Sums(detector), last = Tally {}
-  sums.fill(detector, whole(detector), _ => pack_bin(u32.max_value()))
+  sums.fill(
+    detector,
+    whole(detector),
+    proof_only(Weights { detector, of_bin: [] }),
+    _ => pack_bin(u32.max_value()),
+  )
   sums.each_cut((_, _, below) => { last = below })
   expect last == Tally { bins: 65_535, count: 65_535 * 0xffff_ffff }
 }
