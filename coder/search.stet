@@ -6,7 +6,7 @@ import ./noise { Tally, may_exceed, noise_limit, significance }
 import ./packet { number_bits }
 import ./scale { Count, level_of }
 import ./split { Block, Cover, Split, max_split_bits, whole }
-import ./sums { PackedTally, Row, Sums, Weights, pack_bin, unpack }
+import ./sums { PackedTally, Row, Sums, unpack }
 
 // A pool while it's being encoded. Its bins are those with its label, which are all in its block.
 pub data Region { label: u32, block: Block, tally: Tally }
@@ -80,28 +80,16 @@ pub fn Search.divide(edit self, region: Region, offer: Offer) -> (Region, Region
   (inside, rest)
 }
 
-spec fn Search.weights(self, counts: [u32], label: u32) -> Weights {
-  of_bin = range_list(0, min(counts.size, @labels.size))
-    .map(bin => if @labels[bin] == label { Int(pack_bin(counts[bin])) } else { 0 })
-  Weights { detector: @detector, of_bin }
-}
-
 // Returns the most significant of the region's splits that exceed noise and fit in `room` bits.
 pub fn Search.best_offer(edit self, counts: [u32], region: Region, room: Int) -> Offer? {
   require counts.size == @labels.size and region.block.is_part_of(@detector)
 
   if region.tally.bins < 2 or region.tally.count == 0 { return none }
 
-  // Multiplying avoids a branch, which a pool with holes would make hard to predict.
-  @sums.fill(
-    @detector,
-    region.block,
-    proof_only(@weights(counts, region.label)),
-    bin => pack_bin(counts[bin]) * u64(@labels[bin] == region.label),
-  )
-
+  @sums.fill(@detector, region.block, counts, @labels, region.label)
   var contest = Contest(region, room, noise_limit(region.tally.bins, @sigmas))
-  @sums.each_cut((axis, at, below) => {
+  @sums.each_cut((axis, at, packed) => {
+    below = unpack(packed)
     if contest.better_score(below) is some(score) { contest.enter(:cut(axis, at), below, score) }
   })
 

@@ -36,6 +36,10 @@ pub fn Block.is_part_of(self, detector: Detector) -> Bool {
     and @spans[2].end <= detector.elevations
 }
 
+pub spec fn Span.is_part_of(self, other: Span) -> Bool {
+  other.start <= @start and @end <= other.end
+}
+
 pub spec fn Span.has(self, coordinate: Int) -> Bool { @start <= coordinate < @end }
 
 pub spec fn Block.has(self, detector: Detector, bin: Int) -> Bool {
@@ -153,7 +157,7 @@ pub fn Block.allows(self, split: Split) -> Bool {
   }
 }
 
-fn Block.allows_cover(self, axis: Axis, cover: Cover) -> Bool {
+pub fn Block.allows_cover(self, axis: Axis, cover: Cover) -> Bool {
   :around(center, reach) = cover else return true
   @spans[axis].start <= center < @spans[axis].end and reach < @reaches(axis)
 }
@@ -167,8 +171,16 @@ pub const max_split_bits = kind_bits + 3 * (2 + 16)
 // The block that has the first part of a split.
 pub fn Block.inside(self, split: Split) -> Block {
   require @allows(split)
-  claim every axis in 0..3 {
-    @spans[axis].start <= result.spans[axis].start and result.spans[axis].end <= @spans[axis].end
+  claim every axis in 0..3 { result.spans[axis].is_part_of(@spans[axis]) }
+  claim if split is :cut(across, at) {
+    every axis in 0..3 {
+      result.spans[axis].start == @spans[axis].start
+        and result.spans[axis].end == if axis == across { at } else { @spans[axis].end }
+    }
+  }
+
+  claim if split is :window(covers) {
+    every axis in 0..3 { result.spans[axis] == @spans[axis].part(covers[axis]) }
   }
 
   var inside = self

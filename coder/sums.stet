@@ -21,6 +21,20 @@ pub fn unpack(packed: PackedTally) -> Tally {
 // Each bin's PackedTally if it's in the pool, and otherwise 0.
 pub spec data Weights { detector: Detector, of_bin: List<Int> }
 
+pub spec fn weights_of(detector: Detector, counts: [u32], labels: [u32], label: u32) -> Weights {
+  opaque
+
+  require counts.size == labels.size
+  claim identical(result.detector, detector)
+  claim every bin in 0..counts.size {
+    result.at(bin) == if labels[bin] == label { (1 << 48) + counts[bin] } else { 0 }
+  }
+
+  of_bin = range_list(0, counts.size)
+    .map(bin => if labels[bin] == label { (1 << 48) + counts[bin] } else { 0 })
+  Weights { detector, of_bin }
+}
+
 pub spec fn Weights.at(self, bin: Int) -> Int { @of_bin.get(bin) else 0 }
 
 // The exact sum of a box's weights. The table has it modulo 2^64.
@@ -30,10 +44,15 @@ pub spec fn Weights.sum(self, box: Block) -> Int {
   range_list(0, @detector.bins()).sum(bin => if box.has(@detector, bin) { @at(bin) } else { 0 })
 }
 
+// Whether this is what the table gives for the inside of one of a block's splits.
+pub spec fn Weights.is_inside(self, block: Block, split: Split, tally: PackedTally) -> Bool {
+  block.allows(split) and tally == wrapped(@sum(block.inside(split)))
+}
+
 pub spec fn wrapped(sum: Int) -> Int { sum.floor_mod(1 << 64) }
 
 pub type Sums {
-  block: Block,
+  pub readonly block: Block,
   // The block's axes, from the slowest in the table to the fastest.
   axes: [Axis; 3] = [0, 1, 2],
   // A cell for each corner of a bin, with the pool's bins that are below it on every axis.
@@ -41,6 +60,7 @@ pub type Sums {
   // Running sums along the fastest axis, for one cover of each of the others. Its ends are
   // repeated, so that a window stops at the block's edges without a test.
   row: List<PackedTally>,
+  pub readonly weights: ProofOnly<Weights>,
 }
 
 pub spec fn Sums.has_room_for(self, detector: Detector) -> Bool {
@@ -50,13 +70,10 @@ pub spec fn Sums.has_room_for(self, detector: Detector) -> Bool {
     and every at in 0..longest_reach { @row[at] == 0 }
 }
 
-// Whether the table has the running sums of these weights, over this block.
-pub spec fn Sums.is_table_of(self, weights: Weights, block: Block) -> Bool {
-  grid = Grid { weights, block, axes: @axes }
-  @has_room_for(weights.detector)
-    and @block == block
-    and grid.is_valid()
-    and grid.is_in(@cells, grid.end())
+// Whether the table has the running sums of its weights, over its block.
+pub spec fn Sums.is_filled(self) -> Bool {
+  grid = @grid()
+  @has_room_for(@weights.detector) and grid.is_valid() and grid.is_in(@cells, grid.end())
 }
 
 pub fn Sums.new(detector: Detector) -> Sums {
@@ -68,30 +85,35 @@ pub fn Sums.new(detector: Detector) -> Sums {
     block: whole(detector),
     cells: List.filled(corners, u64(0)),
     row: List.filled(longest_axis + 1 + 2 * longest_reach, u64(0)),
+    weights: proof_only(Weights { detector, of_bin: [] }),
   }
 }
 
-// Sums up a pool. `tally_of` is asked about each bin of the block, and gives 0 for another pool's.
+// Sums up a pool, which is the bins that have this label.
 pub inline fn Sums.fill(
   edit self,
   detector: Detector,
   block: Block,
-  weights: ProofOnly<Weights>,
-  tally_of: fn(Size) -> PackedTally,
+  counts: [u32],
+  labels: [u32],
+  label: u32,
 ) {
   proved require @has_room_for(detector) and block.is_part_of(detector)
-  proved require identical(weights.detector, detector)
-  proved require every bin in 0..detector.bins() { tally_of(Size(bin)) == weights.at(bin) }
-  claim @is_table_of(weights, block)
+  proved require counts.size == detector.bins() and labels.size == detector.bins()
+  claim never panics
+  claim @is_filled()
+    and @block == block
+    and identical(@weights, weights_of(detector, counts, labels, label))
 
   @block = block
+  @weights = proof_only(weights_of(detector, counts, labels, label))
   @axes = longest_last(block)
   (row_size, plane_size) = @strides()
   [outer, middle, inner] = @axes
   steps = [detector.azimuths * detector.elevations, detector.elevations, 1]
   corner = detector.bin(block.spans[0].start, block.spans[1].start, block.spans[2].start)
 
-  spec grid = Grid { weights, block, axes: @axes }
+  spec grid = @grid()
   prove row_size == grid.row_size() and plane_size == grid.plane_size()
   proof grid_fits(grid)
   proof first_plane_is_empty(grid)
@@ -118,8 +140,14 @@ pub inline fn Sums.fill(
         invariant sum == wrapped(grid.strip(at + column - 1))
 
         proof strip_gains_bin(grid, plane, row, column - 1)
-        prove first_bin + (column - 1) * steps[inner] == grid.bin(plane, row, column - 1)
-        sum +%= tally_of(first_bin + (column - 1) * steps[inner])
+        bin = first_bin + (column - 1) * steps[inner]
+        prove bin == grid.bin(plane, row, column - 1)
+        proof wrapped_adds(grid.strip(at + column - 1), grid.weights.at(bin))
+
+        // Multiplying avoids a branch, which a pool with holes would make hard to predict.
+        tally = pack_bin(counts[bin]) * u64(labels[bin] == label)
+        prove tally == grid.weights.at(bin)
+        sum +%= tally
         @cells[at + column] = sum +% @cells[at + column - row_size]
       }
     }
@@ -149,51 +177,119 @@ inline fn add_to(edit sums: [PackedTally], more: [PackedTally]) {
 }
 
 // Calls `visit` with each cut of the block, and the tally below it.
-pub inline fn Sums.each_cut(self, visit: fn(Axis, Coordinate, Tally)) {
+pub inline fn Sums.each_cut(self, visit: fn(Axis, Coordinate, PackedTally)) {
+  proved require @is_filled()
+
+  for place in 0..3 {
+    span = @block.spans[@axes[place]]
+    for at in span.start + 1..span.end { visit(@axes[place], at, @below_cut(place, at)) }
+  }
+}
+
+inline fn Sums.below_cut(self, place: Axis, at: Coordinate) -> PackedTally {
+  proved require @is_filled() and @block.allows(:cut(@axes[place], at))
+  claim never panics
+  claim @weights.is_inside(@block, :cut(@axes[place], at), result)
+
   (row_size, plane_size) = @strides()
   last = plane_size * (@block.spans[@axes[0]].size() + 1) - 1
-  for place, stride in [plane_size, row_size, 1] {
-    span = @block.spans[@axes[place]]
-    for at in span.start + 1..span.end {
-      visit(@axes[place], at, unpack(@cells[last - (span.end - at) * stride]))
-    }
-  }
+  cell = last - (@block.spans[@axes[place]].end - at) * [plane_size, row_size, 1][place]
+  proof cut_is_cell(@grid(), place, at, cell)
+  @cells[cell]
 }
 
 // Calls `visit` with each row of the block's windows, unless it has none of the pool's bins.
 pub inline fn Sums.each_row(edit self, visit: fn(Row)) {
-  (block, [outer, middle, inner]) = (@block, @axes)
-  var covers: [Cover; 3] = [:all; 3]
+  proved require @is_filled()
+
+  (block, [outer, middle, _]) = (@block, @axes)
   block.each_cover(outer, first => {
-    covers[outer] = first
     block.each_cover(middle, second => {
-      covers[middle] = second
       total = @fill_row(block.spans[outer].part(first), block.spans[middle].part(second))
-      if total != 0 {
-        visit(Row { axis: inner, total, covers, span: block.spans[inner], sums: @row })
-      }
+      if total != 0 { visit(@row_for(first, second, total)) }
     })
   })
 }
 
+// The windows with these covers of the two slower axes, once `fill_row` has summed them.
+inline fn Sums.row_for(self, first: Cover, second: Cover, total: PackedTally) -> Row {
+  spec grid = @grid()
+  spec outer = grid.span(0).part(first)
+  spec middle = grid.span(1).part(second)
+
+  proved require grid.is_valid()
+  proved require @block.allows_cover(@axes[0], first) and @block.allows_cover(@axes[1], second)
+  proved require grid.has_row(outer, middle, @row, total)
+  claim result.is_of(@weights, @block)
+
+  var covers: [Cover; 3] = [:all; 3]
+  covers[@axes[0]] = first
+  covers[@axes[1]] = second
+  row = Row { axis: @axes[2], total, covers, span: @block.spans[@axes[2]], sums: @row }
+  proof row_has_windows(grid, row)
+  row
+}
+
 // Sets `row` to the running sums of the bins in these spans, and returns their tally.
 inline fn Sums.fill_row(edit self, outer: Span, middle: Span) -> PackedTally {
-  (row_size, plane_size) = @strides()
-  (first_plane, first_row) = (@block.spans[@axes[0]].start, @block.spans[@axes[1]].start)
-  near = @cells[(outer.start - first_plane) * plane_size..]
-  far = @cells[(outer.end - first_plane) * plane_size..]
-  (low, high) = ((middle.start - first_row) * row_size, (middle.end - first_row) * row_size)
-  (near_low, near_high) = (near[low..][..row_size], near[high..][..row_size])
-  (far_low, far_high) = (far[low..][..row_size], far[high..][..row_size])
+  spec grid = (old self).grid()
 
+  proved require @is_filled() and outer.is_part_of(grid.span(0)) and middle.is_part_of(grid.span(1))
+  claim never panics
+  claim @is_filled() and grid.has_row(outer, middle, @row, result)
+
+  proof grid_fits(grid)
+  strides = @strides()
+  (first_plane, first_row) = (@block.spans[@axes[0]].start, @block.spans[@axes[1]].start)
+  (near, far) = (outer.start - first_plane, outer.end - first_plane)
+  (low, high) = (middle.start - first_row, middle.end - first_row)
+  near_low = table_row(@cells, strides, near, low, proof_only(grid))
+  near_high = table_row(@cells, strides, near, high, proof_only(grid))
+  far_low = table_row(@cells, strides, far, low, proof_only(grid))
+  far_high = table_row(@cells, strides, far, high, proof_only(grid))
+
+  row_size = strides.0
   edit sums = @row[longest_reach..][..row_size]
   for at in 0..row_size {
+    invariant every i in 0..at { sums[i] == wrapped(grid.running(outer, middle, i)) }
+
+    proof edges_give_running(
+      grid,
+      outer,
+      middle,
+      at,
+      far_high[at],
+      far_low[at],
+      near_high[at],
+      near_low[at],
+    )
     sums[at] = (far_high[at] -% far_low[at]) -% (near_high[at] -% near_low[at])
   }
 
+  proof running_starts_empty(grid, outer, middle)
   total = sums[row_size - 1]
   for past in 0..longest_reach { @row[longest_reach + row_size + past] = total }
   total
+}
+
+inline fn table_row(
+  cells: [PackedTally],
+  strides: (Size, Size),
+  plane: Int,
+  row: Int,
+  grid: ProofOnly<Grid>,
+) -> [PackedTally] {
+  proved require grid.is_in(cells, grid.end())
+    and strides.0 == grid.row_size()
+    and strides.1 == grid.plane_size()
+  proved require 0 <= plane <= grid.span(0).size() and 0 <= row <= grid.span(1).size()
+  claim never panics
+  claim grid.is_row(result, plane, row)
+
+  start = plane * strides.1 + row * strides.0
+  proof row_is_stored(grid, cells, plane, row)
+  prove start == grid.index(plane, row, 0)
+  cells[start..start + strides.0]
 }
 
 // The windows that differ only in their cover of `axis`.
@@ -210,6 +306,23 @@ pub fn Row.window(self, cover: Cover) -> Split {
   var covers = @covers
   covers[@axis] = cover
   :window(covers)
+}
+
+// Whether the row has the right tally for each of its windows.
+pub spec fn Row.is_of(self, weights: Weights, block: Block) -> Bool {
+  @span == block.spans[@axis]
+    and @sums.size > @span.size() + 2 * longest_reach
+    and every cover: Cover {
+      if block.allows_cover(@axis, cover) {
+        weights.is_inside(block, @window(cover), @tally(cover))
+      }
+    }
+}
+
+pub spec fn Row.tally(self, cover: Cover) -> PackedTally {
+  :around(center, reach) = cover else return @total
+  at = longest_reach + center - @span.start
+  (@sums.get(at + reach + 1) else 0) -% (@sums.get(at - reach) else 0)
 }
 
 // Calls `visit` with the center and the tally of each window that has this reach.

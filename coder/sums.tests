@@ -20,7 +20,7 @@ fn tally_of(box: Block, detector: Detector, tallies: [PackedTally]) -> Tally {
 fn Sums.listed(edit self) -> List<(Split, Tally)> {
   block = @block
   var splits = List<(Split, Tally)>()
-  @each_cut((axis, at, below) => splits.push((:cut(axis, at), below)))
+  @each_cut((axis, at, below) => splits.push((:cut(axis, at), unpack(below))))
   @each_row(row => {
     splits.push((row.window(:all), unpack(row.total)))
     for reach in 0..block.reaches(row.axis) {
@@ -51,18 +51,14 @@ fn all_splits(block: Block) -> List<Split> {
 test "every split is listed with its bins' tally, whatever was summed before" (seed: u32) {
   var rng = random.new(seed)
   detector = Detector(rng.between(1, 9), rng.between(1, 9), rng.between(1, 9))
-  tallies = List.filled_by(detector.bins(), _ => {
-    if rng.chance(0.7) { pack_bin(u32.wrap(rng.next())) } else { 0 }
-  })
+  counts = List.filled_by(detector.bins(), _ => u32.wrap(rng.next()))
+  labels = List.filled_by(detector.bins(), _ => if rng.chance(0.7) { u32(5) } else { 6 })
+  tallies =
+    List.filled_by(detector.bins(), bin => if labels[bin] == 5 { pack_bin(counts[bin]) } else { 0 })
 
   var sums = Sums(detector)
   for block in [whole(detector), part_of(whole(detector), edit rng)] {
-    sums.fill(
-      detector,
-      block,
-      proof_only(Weights { detector, of_bin: tallies.map(tally => Int(tally)) }),
-      bin => tallies[bin],
-    )
+    sums.fill(detector, block, counts, labels, 5)
     expected = all_splits(block)
       .map(split => (split, tally_of(block.inside(split), detector, tallies)))
       .filter(((_, tally)) => tally.bins > 0)
@@ -76,9 +72,10 @@ test "the largest tally that a split can have fits in a word" {
   sums.fill(
     detector,
     whole(detector),
-    proof_only(Weights { detector, of_bin: [] }),
-    _ => pack_bin(u32.max_value()),
+    List.filled(65_536, u32.max_value()),
+    List.filled(65_536, u32(0)),
+    0,
   )
-  sums.each_cut((_, _, below) => { last = below })
+  sums.each_cut((_, _, below) => { last = unpack(below) })
   expect last == Tally { bins: 65_535, count: 65_535 * 0xffff_ffff }
 }

@@ -3,6 +3,8 @@ part of sums
 // What the table should hold. Its planes, rows and columns count from the block's corner.
 spec data Grid { weights: Weights, block: Block, axes: [Axis; 3] }
 
+spec fn Sums.grid(self) -> Grid { Grid { weights: @weights, block: @block, axes: @axes } }
+
 spec fn Grid.is_valid(self) -> Bool {
   @block.is_part_of(@weights.detector)
     and (@axes == [0, 1, 2] or @axes == [0, 2, 1] or @axes == [1, 2, 0])
@@ -99,8 +101,12 @@ proof fn cell_is_below(grid: Grid, plane: Int, row: Int, column: Int) {
 }
 
 proof fn faces_are_empty(grid: Grid, bins: Int, plane: Int, row: Int, column: Int) {
+  about grid.part_below(bins, plane, row, column)
+
   require plane == 0 or row == 0 or column == 0
+
   claim grid.part_below(bins, plane, row, column) == 0
+
   decreases bins
 
   unfold grid.part_below(bins, plane, row, column)
@@ -290,4 +296,158 @@ proof fn strip_gains_bin(grid: Grid, plane: Int, row: Int, column: Int) {
   corners_give_bin(grid, plane, row, column)
   edges_are_cells(grid, box, column)
   edges_are_cells(grid, box, column + 1)
+}
+
+spec fn Grid.corners(self, outer: Span, middle: Span, inner: Span) -> Corners {
+  require outer.is_part_of(@span(0)), middle.is_part_of(@span(1)), inner.is_part_of(@span(2))
+
+  Corners {
+    near: outer.start - @span(0).start,
+    far: outer.end - @span(0).start,
+    low: middle.start - @span(1).start,
+    high: middle.end - @span(1).start,
+    left: inner.start - @span(2).start,
+    right: inner.end - @span(2).start,
+  }
+}
+
+proof fn corners_give_block(grid: Grid, box: Block) {
+  spec detector = grid.weights.detector
+  spec corners =
+    grid.corners(box.spans[grid.axes[0]], box.spans[grid.axes[1]], box.spans[grid.axes[2]])
+
+  require grid.is_valid(), every axis in 0..3 { box.spans[axis].is_part_of(grid.block.spans[axis]) }
+
+  claim grid.weights.sum(box) == grid.by_corners(detector.bins(), corners)
+
+  unfold grid.weights.sum(box)
+  corners_give_box(grid, detector.bins(), corners, bin => if box.has(detector, bin) {
+    grid.weights.at(bin)
+  } else {
+    0
+  })
+}
+
+proof fn cut_is_cell(grid: Grid, place: Axis, at: Coordinate, cell: Int) {
+  spec cut = Split.cut(grid.axes[place], at)
+  spec stride = [grid.plane_size(), grid.row_size(), 1][place]
+
+  require grid.is_valid(), grid.block.allows(cut)
+  require cell == grid.end() - 1 - (grid.span(place).end - at) * stride
+
+  claim 0 <= cell < grid.end() and grid.cell(cell) == grid.weights.sum(grid.block.inside(cut))
+
+  box = grid.block.inside(cut)
+  far = box.spans[grid.axes[0]].size()
+  high = box.spans[grid.axes[1]].size()
+  right = box.spans[grid.axes[2]].size()
+  prove cell == grid.index(far, high, right) by { cases place }
+  corners_give_block(grid, box)
+  cell_is_below(grid, far, high, right)
+}
+
+// The weight of the bins in these spans that are before a column.
+spec fn Grid.running(self, outer: Span, middle: Span, column: Int) -> Int {
+  opaque
+
+  require outer.is_part_of(@span(0)), middle.is_part_of(@span(1))
+
+  @by_edges(@weights.detector.bins(), @corners(outer, middle, @span(2)), column)
+}
+
+// Whether `sums` has those for each column, with its ends repeated, and `total` is the last.
+spec fn Grid.has_row(self, outer: Span, middle: Span, sums: [u64], total: u64) -> Bool {
+  require outer.is_part_of(@span(0)), middle.is_part_of(@span(1))
+
+  last = @span(2).size()
+  sums.size > last + 2 * longest_reach
+    and total == wrapped(@running(outer, middle, last))
+    and every at in 0..last + 2 * longest_reach + 1 {
+      sums[at] == wrapped(@running(outer, middle, min(max(at - longest_reach, 0), last)))
+    }
+}
+
+spec fn Grid.is_row(self, cells: [u64], plane: Int, row: Int) -> Bool {
+  cells.size == @row_size()
+    and every column in 0..cells.size { cells[column] == wrapped(@below(plane, row, column)) }
+}
+
+proof fn row_is_stored(grid: Grid, cells: [u64], plane: Int, row: Int) {
+  spec start = grid.index(plane, row, 0)
+
+  require grid.is_in(cells, grid.end()),
+    0 <= plane <= grid.span(0).size(),
+    0 <= row <= grid.span(1).size()
+
+  claim 0 <= plane * grid.plane_size() <= start and start + grid.row_size() <= cells.size
+  claim grid.is_row(cells[start..start + grid.row_size()], plane, row)
+
+  cell_is_below(grid, plane, row, grid.span(2).size())
+  prove every column in 0..grid.row_size() {
+    cells[start + column] == wrapped(grid.below(plane, row, column))
+  } by {
+    cell_is_below(grid, plane, row, column)
+  }
+}
+
+proof fn edges_give_running(
+  grid: Grid,
+  outer: Span,
+  middle: Span,
+  column: Int,
+  far_high: u64,
+  far_low: u64,
+  near_high: u64,
+  near_low: u64,
+) {
+  spec box = grid.corners(outer, middle, grid.span(2))
+
+  require outer.is_part_of(grid.span(0)), middle.is_part_of(grid.span(1))
+  require far_high == wrapped(grid.below(box.far, box.high, column))
+  require far_low == wrapped(grid.below(box.far, box.low, column))
+  require near_high == wrapped(grid.below(box.near, box.high, column))
+  require near_low == wrapped(grid.below(box.near, box.low, column))
+
+  claim (far_high -% far_low) -% (near_high -% near_low)
+    == wrapped(grid.running(outer, middle, column))
+
+  unfold grid.running(outer, middle, column)
+}
+
+proof fn running_starts_empty(grid: Grid, outer: Span, middle: Span) {
+  require outer.is_part_of(grid.span(0)), middle.is_part_of(grid.span(1))
+  claim grid.running(outer, middle, 0) == 0
+
+  unfold grid.running(outer, middle, 0)
+}
+
+proof fn wrapped_adds(a: Int, b: Int) { claim wrapped(wrapped(a) + b) == wrapped(a + b) }
+
+proof fn row_has_windows(grid: Grid, row: Row) {
+  spec outer = grid.span(0).part(row.covers[grid.axes[0]])
+  spec middle = grid.span(1).part(row.covers[grid.axes[1]])
+
+  require grid.is_valid(), row.axis == grid.axes[2], row.span == grid.span(2)
+  require grid.block.allows(:window(row.covers)), grid.has_row(outer, middle, row.sums, row.total)
+
+  claim row.is_of(grid.weights, grid.block)
+
+  prove every cover: Cover {
+    if grid.block.allows_cover(row.axis, cover) {
+      grid.weights.is_inside(grid.block, row.window(cover), row.tally(cover))
+    }
+  } by {
+    prove grid.block.allows(row.window(cover))
+    (box, inner) = (grid.block.inside(row.window(cover)), row.span.part(cover))
+    (left, right) = (inner.start - row.span.start, inner.end - row.span.start)
+    prove box.spans[grid.axes[0]] == outer
+      and box.spans[grid.axes[1]] == middle
+      and box.spans[grid.axes[2]] == inner
+    corners_give_block(grid, box)
+    unfold grid.running(outer, middle, left)
+    unfold grid.running(outer, middle, right)
+    prove grid.weights.sum(box)
+      == grid.running(outer, middle, right) - grid.running(outer, middle, left)
+    running_starts_empty(grid, outer, middle)
+  }
 }
