@@ -17,6 +17,7 @@ pub type Detector {
   // decoded for some other layout.
   pub readonly fingerprint: u32,
 } where is_dead.size == energies * azimuths * elevations, is_dead.size <= max_bins
+  claim @is_dead.has(false)
 
 pub type BadDetector = empty_axis | too_many_bins | no_such_bin(Int) | no_live_bins
 
@@ -76,6 +77,10 @@ pub spec fn Detector.is_live(self, bin: Int) -> Bool { 0 <= bin < @bins() and no
 
 pub spec fn Detector.live_bins(self) -> [Int] {
   range_list(0, @bins()).filter(bin => @is_live(bin))
+}
+
+pub spec fn Detector.dead_bins(self) -> [Int] {
+  range_list(0, @bins()).filter(bin => not @is_live(bin))
 }
 
 // What `bin` returns, for any coordinates.

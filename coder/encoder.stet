@@ -55,7 +55,10 @@ pub fn Encoder.new(detector: Detector, max_allowance: Int, sigmas: F64 = 3.0) ->
   if not (sigmas.is_finite() and sigmas >= 0.0) { fail :bad_sigmas }
 
   max_pools = Size(min(i128(max_allowance) * 8 / min_bits_per_pool, i128(detector.bins())))
-  unused = Node { region: Region { label: 0, block: whole(detector), tally: Tally {} } }
+  unused = Node {
+    region: Region { label: 0, block: whole(detector), tally: Tally {}, bins: proof_only([]) },
+  }
+
   Encoder {
     max_allowance,
     search: Search(detector, sigmas),
@@ -108,7 +111,7 @@ fn Encoder.grow_tree(edit self, counts: [u32], root: Region, budget: Int) {
     }
 
     room -= offer.bits
-    (inside, rest) = @split_node(at, offer)
+    (inside, rest) = @split_node(counts, at, offer)
     @seek_offer(counts, inside, room)
     @seek_offer(counts, rest, room)
   }
@@ -120,8 +123,8 @@ fn Encoder.seek_offer(edit self, counts: [u32], at: Size, room: Int) {
 }
 
 // Returns the two new nodes.
-fn Encoder.split_node(edit self, at: Size, offer: Offer) -> (Size, Size) {
-  (inside, rest) = @search.divide(@nodes[at].region, offer)
+fn Encoder.split_node(edit self, counts: [u32], at: Size, offer: Offer) -> (Size, Size) {
+  (inside, rest) = @search.divide(proof_only(counts), @nodes[at].region, offer)
   first = @node_count
   @nodes[first] = Node { region: inside, next: first + 1 }
   @nodes[first + 1] = Node { region: rest, next: @nodes[at].next }

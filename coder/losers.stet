@@ -13,6 +13,8 @@ data Range { least: PackedTally = u64.max_value(), most: PackedTally = 0 }
 // There's a range for each number of bins.
 pub type Losers { ranges: List<Range> }
 
+pub spec fn Losers.has_room_for(self, bins: Int) -> Bool { @ranges.size > bins }
+
 pub fn Losers.new(bins: BinCount) -> Losers { Losers { ranges: List.filled(bins + 1, Range {}) } }
 
 // Starts afresh, for a pool of this many bins.

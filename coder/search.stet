@@ -1,21 +1,49 @@
 // Keeps track of which pool each bin is in, and finds a pool's most significant split.
 
-import ./detector { Detector }
+part proofs/search
+
+import ./detector { Detector, bins_have_places }
+import ./lists { filter_twice, sum_over }
 import ./losers { Losers }
 import ./noise { Tally, may_exceed, noise_limit, significance }
 import ./packet { number_bits }
 import ./scale { Count, level_of }
-import ./split { Block, Cover, Split, max_split_bits, whole }
-import ./sums { PackedTally, Row, Sums, unpack }
+import ./split { Block, Cover, Split, max_split_bits, split_covers_block, whole }
+import ./sums { PackedTally, Row, Sums, Weights, unpack, weights_of, wrapped }
 
 // A pool while it's being encoded. Its bins are those with its label, which are all in its block.
-pub data Region { label: u32, block: Block, tally: Tally }
+pub data Region { label: u32, block: Block, tally: Tally, bins: ProofOnly<List<Int>> }
+
+// Whether the region's bins are in its block, and its tally is theirs.
+pub spec fn Region.is_true(self, detector: Detector, counts: [u32]) -> Bool {
+  @block.is_part_of(detector)
+    and (every bin in @bins { @block.has(detector, bin) })
+    and is_tally_of(@tally, @bins, counts)
+    and @tally.bins > 0
+}
+
+pub spec fn is_tally_of(tally: Tally, bins: [Int], counts: [u32]) -> Bool {
+  tally.bins == bins.size and tally.count == sum_over(bins, counts)
+}
 
 // A split that a region could take, and the bits that it would add to the packet.
 pub data Offer { split: Split, inside: Tally, significance: F64, bits: Int }
 
+// Whether the offer has the true tally and cost of a split that leaves bins on both sides.
+pub spec fn Offer.is_for(self, region: Region, detector: Detector, counts: [u32]) -> Bool {
+  region.block.allows(@split)
+    and is_tally_of(@inside, region.block.inside(@split).within(detector, region.bins), counts)
+    and 0 < @inside.bins < region.tally.bins
+    and @inside.count <= region.tally.count
+    and @bits == region.block.split_bits(@split) + overhead(region.tally.count, @inside.count)
+}
+
 // The bits that a pool takes: one to say that it isn't split, and its level.
-pub fn pool_bits(count: Count) -> Int { 1 + number_bits(level_of(count)) }
+pub fn pool_bits(count: Count) -> Int {
+  claim 7 <= result <= 93
+
+  1 + number_bits(level_of(count))
+}
 
 const dead_label = u32.max_value()
 
@@ -29,8 +57,25 @@ pub type Search {
   losers: Losers,
 }
   claim @labels.size == @detector.bins() and @sums.has_room_for(@detector)
+  claim @losers.has_room_for(@detector.bins())
+
+// Whether the region's bins are just those that have its label.
+pub spec fn Search.has(self, region: Region) -> Bool {
+  region.label < @next_label and region.bins == labeled(@labels, region.label)
+}
+
+// Whether the labels in use are the first `count`.
+pub spec fn Search.has_regions(self, count: Int) -> Bool {
+  @next_label == count and every label in @labels { label < count or label == dead_label }
+}
+
+spec fn labeled(labels: [u32], label: Int) -> [Int] {
+  range_list(0, labels.size).filter(bin => labels.get(bin) is some(each) and each == label)
+}
 
 pub fn Search.new(take detector: Detector, sigmas: F64) -> Search {
+  claim identical(result.detector, old detector)
+
   Search {
     sigmas,
     labels: List.filled(detector.bins(), dead_label),
@@ -43,9 +88,22 @@ pub fn Search.new(take detector: Detector, sigmas: F64) -> Search {
 // Puts all the live bins in one region. Returns it, and the sum of what the dead bins reported.
 pub fn Search.start(edit self, counts: [u32]) -> (Region, Count) {
   require counts.size == @labels.size
+  claim never panics
+  claim @has_regions(1) and @has(result.0) and result.0.is_true(@detector, counts)
+  claim result.0.block == whole(@detector) and result.0.bins == @detector.live_bins()
+  claim result.1 == sum_over(@detector.dead_bins(), counts)
 
   var live = Tally {}, dead_total: Count = 0
   for bin, is_dead in @detector.is_dead {
+    invariant every each in 0..bin {
+      @labels[each] == if @detector.is_dead[each] { dead_label } else { 0 }
+    }
+
+    invariant is_tally_of(live, range_list(0, bin).filter(each => @detector.is_live(each)), counts)
+    invariant dead_total
+      == sum_over(range_list(0, bin).filter(each => not @detector.is_live(each)), counts)
+    invariant live.bins <= bin and live.count + dead_total <= bin * u32.max_value()
+
     @labels[bin] = if is_dead { dead_label } else { 0 }
     if is_dead {
       dead_total += counts[bin]
@@ -55,26 +113,70 @@ pub fn Search.start(edit self, counts: [u32]) -> (Region, Count) {
   }
 
   @next_label = 1
-  (Region { label: 0, block: whole(@detector), tally: live }, dead_total)
+  proof bins_have_places(@detector)
+  (
+    Region {
+      label: 0,
+      block: whole(@detector),
+      tally: live,
+      bins: proof_only(@detector.live_bins()),
+    },
+    dead_total,
+  )
 }
 
 // Carries out a split, and returns the inside and the rest.
-pub fn Search.divide(edit self, region: Region, offer: Offer) -> (Region, Region) {
+pub fn Search.divide(
+  edit self,
+  counts: ProofOnly<List<u32>>,
+  region: Region,
+  offer: Offer,
+) -> (Region, Region) {
+  spec used = old @next_label
+
+  proved require @has_regions(used) and used < @detector.bins() and @has(region)
+  proved require region.is_true(@detector, counts) and offer.is_for(region, @detector, counts)
+  claim never panics
+  claim @has_regions(used + 1) and @has(result.0) and @has(result.1)
+  claim result.0.is_true(@detector, counts) and result.1.is_true(@detector, counts)
+  claim every other: Region {
+    if (old self).has(other) and other.label != region.label { @has(other) }
+  }
+
+  box = region.block.inside(offer.split)
   inside = Region {
     label: @next_label,
-    block: region.block.inside(offer.split),
+    block: box,
     tally: offer.inside,
+    bins: proof_only(box.within(@detector, region.bins)),
   }
 
   @next_label += 1
-  for bin in inside.block.bins(@detector) {
+  for bin in box.bins(@detector) {
+    invariant _rest.block == box and identical(_rest.detector, @detector)
+    invariant @labels.size == old @labels.size
+    invariant every each, label in old @labels {
+      @labels[each]
+        == if label == region.label and each < _rest.position() and box.has(@detector, each) {
+          inside.label
+        } else {
+          label
+        }
+    }
+
+    decreases @detector.bins() - _rest.position()
+
     @labels[bin] = if @labels[bin] == region.label { inside.label } else { @labels[bin] }
   }
 
+  proof relabels(@detector, box, old @labels, @labels, region.label, inside.label)
+  proof split_covers_block(@detector, region.block, offer.split)
+  proof box_divides_bins(@detector, box, region.bins, counts)
   rest = Region {
     label: region.label,
     block: region.block.rest(offer.split),
     tally: region.tally.without(offer.inside),
+    bins: proof_only(box.outside(@detector, region.bins)),
   }
 
   (inside, rest)
@@ -82,15 +184,24 @@ pub fn Search.divide(edit self, region: Region, offer: Offer) -> (Region, Region
 
 // Returns the most significant of the region's splits that exceed noise and fit in `room` bits.
 pub fn Search.best_offer(edit self, counts: [u32], region: Region, room: Int) -> Offer? {
-  require counts.size == @labels.size and region.block.is_part_of(@detector)
+  proved require counts.size == @labels.size and @has(region) and region.is_true(@detector, counts)
+  proved require 0 <= room <= 1 << 60
+  claim never panics
+  claim if result is some(offer) {
+    offer.is_for(region, @detector, counts) and offer.bits <= room
+  }
 
   if region.tally.bins < 2 or region.tally.count == 0 { return none }
 
   @sums.fill(@detector, region.block, counts, @labels, region.label)
-  var contest = Contest(region, room, noise_limit(region.tally.bins, @sigmas))
-  @sums.each_cut((axis, at, packed) => {
-    below = unpack(packed)
-    if contest.better_score(below) is some(score) { contest.enter(:cut(axis, at), below, score) }
+  proof weights_give_tallies(@detector, counts, @labels, region)
+  limit = noise_limit(region.tally.bins, @sigmas)
+  var contest = Contest(region, room, limit, proof_only(Truth { weights: @sums.weights, counts }))
+  @sums.each_cut((axis, at, below) => {
+    proof inside_is_part(contest, :cut(axis, at), below)
+    if contest.better_score(unpack(below)) is some(score) {
+      contest.enter(:cut(axis, at), below, score)
+    }
   })
 
   @losers.clear(region.tally.bins)
@@ -99,7 +210,13 @@ pub fn Search.best_offer(edit self, counts: [u32], region: Region, room: Int) ->
 }
 
 inline fn try_row(row: Row, edit losers: Losers, edit contest: Contest) {
+  proved require row.is_of(contest.truth.weights, contest.region.block)
+  proved require losers.has_room_for(contest.region.tally.bins)
+  claim never panics
+
   if not contest.may_fit(row, :all) { return }
+  prove contest.is_inside(row.window(:all), row.total)
+  proof inside_is_part(contest, row.window(:all), row.total)
   if not losers.has(row.total) { try_window(row, :all, row.total, edit losers, edit contest) }
 
   // The row's other windows all take the same bits.
@@ -107,6 +224,8 @@ inline fn try_row(row: Row, edit losers: Losers, edit contest: Contest) {
   if not contest.may_fit(row, :around(block.spans[row.axis].start, 0)) { return }
   for reach in 0..block.reaches(row.axis) {
     row.each_center(reach, (center, inside) => {
+      prove inside == row.tally(:around(center, reach))
+      proof inside_is_part(contest, row.window(:around(center, reach)), inside)
       if losers.has(inside) { return }
       try_window(row, :around(center, reach), inside, edit losers, edit contest)
     })
@@ -120,8 +239,13 @@ inline fn try_window(
   edit losers: Losers,
   edit contest: Contest,
 ) {
+  proved require contest.is_inside(row.window(cover), inside)
+  proved require losers.has_room_for(contest.region.tally.bins)
+  claim never panics
+
+  proof inside_is_part(contest, row.window(cover), inside)
   if contest.better_score(unpack(inside)) is some(score) {
-    contest.enter(row.window(cover), unpack(inside), score)
+    contest.enter(row.window(cover), inside, score)
   } else {
     losers.add(inside)
   }
@@ -134,10 +258,17 @@ type Contest {
   split_room: Int,
   to_beat: F64,
   best: Offer? = none,
+  truth: ProofOnly<Truth>,
 }
+  claim @truth.gives_tallies(@region)
+  claim if @best is some(offer) {
+    offer.is_for(@region, @truth.weights.detector, @truth.counts) and offer.bits <= @room
+  }
 
-fn Contest.new(region: Region, room: Int, to_beat: F64) -> Contest {
-  Contest { region, room, split_room: room - least_overhead(region.tally.count), to_beat }
+fn Contest.new(region: Region, room: Int, to_beat: F64, truth: ProofOnly<Truth>) -> Contest {
+  proved require truth.gives_tallies(region)
+
+  Contest { region, room, split_room: room - least_overhead(region.tally.count), to_beat, truth }
 }
 
 // What a split adds besides its own bits: a bit that marks it, and two pools in the place of one.
@@ -154,11 +285,17 @@ fn least_overhead(count: Count) -> Int {
 // searched again, and a window that doesn't fit would be scored without ever raising the score to
 // beat.
 inline fn Contest.may_fit(self, row: Row, cover: Cover) -> Bool {
+  claim never panics
+
   @split_room >= max_split_bits or @region.block.split_bits(row.window(cover)) <= @split_room
 }
 
 // The significance of a split with this inside, if it's the highest so far.
 inline fn Contest.better_score(self, inside: Tally) -> F64? {
+  proved require inside.count <= @region.tally.count
+  claim never panics
+  claim if result is not none { 0 < inside.bins < @region.tally.bins }
+
   pool = @region.tally
   if not (0 < inside.bins < pool.bins and may_exceed(inside, pool, @to_beat)) { return none }
   score = significance(inside, pool)
@@ -166,7 +303,12 @@ inline fn Contest.better_score(self, inside: Tally) -> F64? {
 }
 
 // Makes a split with a better score the best, if it fits.
-fn Contest.enter(edit self, split: Split, inside: Tally, score: F64) {
+fn Contest.enter(edit self, split: Split, packed: PackedTally, score: F64) {
+  proved require @is_inside(split, packed)
+  proved require 0 < unpack(packed).bins < @region.tally.bins
+  claim never panics
+
+  inside = unpack(packed)
   bits = @region.block.split_bits(split) + overhead(@region.tally.count, inside.count)
   if bits > @room { return }
 

@@ -47,7 +47,7 @@ test "each part of a split is searched by itself" {
   counts: List<u32> = [0, 0, 900, 900, 100, 100, 100, 100]
   var search = Search(Detector(2, 2, 2), 3.0)
   (region, _) = search.start(counts)
-  (inside, rest) = search.divide(region, Offer {
+  (inside, rest) = search.divide(proof_only(counts), region, Offer {
     split: :cut(0, 1),
     inside: Tally { bins: 4, count: 1800 },
     significance: 1.0,

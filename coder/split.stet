@@ -171,6 +171,7 @@ pub const max_split_bits = kind_bits + 3 * (2 + 16)
 // The block that has the first part of a split.
 pub fn Block.inside(self, split: Split) -> Block {
   require @allows(split)
+  claim never panics
   claim every axis in 0..3 { result.spans[axis].is_part_of(@spans[axis]) }
   claim if split is :cut(across, at) {
     every axis in 0..3 {
@@ -246,6 +247,8 @@ spec fn Block.cover_code(self, axis: Axis, cover: Cover) -> [Int] {
 
 // The bits that `write_split` takes.
 pub fn Block.split_bits(self, split: Split) -> Int {
+  proved require split is not :cut(_, _) or @allows(split)
+  claim never panics
   claim kind_bits <= result <= max_split_bits
   claim if @allows(split) { result == @split_code(split).size }
 

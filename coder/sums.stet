@@ -62,12 +62,12 @@ pub type Sums {
   row: List<PackedTally>,
   pub readonly weights: ProofOnly<Weights>,
 }
+  claim @row.size > longest_reach and every at in 0..longest_reach { @row[at] == 0 }
 
 pub spec fn Sums.has_room_for(self, detector: Detector) -> Bool {
   longest_axis = max(detector.energies, max(detector.azimuths, detector.elevations))
   @cells.size == (detector.energies + 1) * (detector.azimuths + 1) * (detector.elevations + 1)
     and @row.size == longest_axis + 1 + 2 * longest_reach
-    and every at in 0..longest_reach { @row[at] == 0 }
 }
 
 // Whether the table has the running sums of its weights, over its block.

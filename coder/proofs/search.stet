@@ -1,0 +1,119 @@
+part of search
+
+// The sweep that a contest is about, and what its table was filled from.
+spec data Truth { weights: Weights, counts: List<u32> }
+
+// Whether the table's sum for any box unpacks to the tally of the region's bins in that box.
+spec fn Truth.gives_tallies(self, region: Region) -> Bool {
+  every box: Block {
+    inside = box.within(@weights.detector, region.bins)
+    count = sum_over(inside, @counts)
+    @weights.sum(box) == inside.size * (1 << 48) + count
+      and inside.size <= region.tally.bins
+      and 0 <= count <= region.tally.count
+  }
+}
+
+spec fn Contest.is_inside(self, split: Split, tally: PackedTally) -> Bool {
+  @truth.weights.is_inside(@region.block, split, tally)
+}
+
+proof fn inside_is_part(contest: Contest, split: Split, tally: PackedTally) {
+  require contest.is_inside(split, tally)
+  claim unpack(tally).bins <= contest.region.tally.bins
+    and unpack(tally).count <= contest.region.tally.count
+}
+
+proof fn weights_give_tallies(detector: Detector, counts: [u32], labels: [u32], region: Region) {
+  spec truth = Truth { weights: weights_of(detector, counts, labels, region.label), counts }
+
+  require counts.size == detector.bins(), labels.size == detector.bins()
+  require region.bins == labeled(labels, region.label), region.is_true(detector, counts)
+
+  claim truth.gives_tallies(region)
+
+  prove every box: Block {
+    inside = box.within(detector, region.bins)
+    count = sum_over(inside, counts)
+    truth.weights.sum(box) == inside.size * (1 << 48) + count
+      and inside.size <= region.tally.bins
+      and 0 <= count <= region.tally.count
+  } by {
+    unfold truth.weights.sum(box)
+    packs_bins(detector, box, truth.weights, counts, labels, region.label, labels.size)
+    box_divides_bins(detector, box, region.bins, counts)
+  }
+}
+
+proof fn packs_bins(
+  detector: Detector,
+  box: Block,
+  weights: Weights,
+  counts: [u32],
+  labels: [u32],
+  label: u32,
+  end: Int,
+) {
+  spec inside = box.within(
+    detector,
+    range_list(0, end).filter(bin => labels.get(bin) is some(each) and each == label),
+  )
+
+  require 0 <= end <= labels.size, counts.size == labels.size
+  require every bin in 0..end {
+    weights.at(bin) == if labels[bin] == label { (1 << 48) + counts[bin] } else { 0 }
+  }
+
+  claim range_list(0, end).sum(bin => if box.has(detector, bin) { weights.at(bin) } else { 0 })
+    == inside.size * (1 << 48) + sum_over(inside, counts)
+
+  decreases end
+
+  if end > 0 {
+    packs_bins(detector, box, weights, counts, labels, label, end - 1)
+  }
+}
+
+proof fn box_divides_bins(detector: Detector, box: Block, bins: [Int], counts: [u32]) {
+  spec inside = box.within(detector, bins)
+  spec outside = box.outside(detector, bins)
+
+  claim inside.size + outside.size == bins.size
+  claim sum_over(inside, counts) + sum_over(outside, counts) == sum_over(bins, counts)
+  claim sum_over(inside, counts) >= 0 and sum_over(outside, counts) >= 0
+}
+
+// Giving a fresh label to one label's bins in a box divides those, and leaves the others alone.
+proof fn relabels(
+  detector: Detector,
+  box: Block,
+  before: [u32],
+  after: [u32],
+  label: u32,
+  fresh: u32,
+) {
+  require before.size == after.size, fresh != label, not before.has(fresh)
+  require every bin in 0..before.size {
+    after[bin] == if before[bin] == label and box.has(detector, bin) { fresh } else { before[bin] }
+  }
+
+  claim labeled(after, fresh) == box.within(detector, labeled(before, label))
+  claim labeled(after, label) == box.outside(detector, labeled(before, label))
+  claim every other: u32 {
+    other == label or other == fresh or labeled(after, other) == labeled(before, other)
+  }
+
+  all = range_list(0, before.size)
+  filter_twice(
+    all,
+    bin => before.get(bin) is some(each) and each == label,
+    bin => box.has(detector, bin),
+    bin => after.get(bin) is some(each) and each == fresh,
+  )
+  filter_twice(
+    all,
+    bin => before.get(bin) is some(each) and each == label,
+    bin => not box.has(detector, bin),
+    bin => after.get(bin) is some(each) and each == label,
+  )
+}
