@@ -5,6 +5,13 @@ data Entry { priority: F64, item: Size }
 // A binary heap, in the first `size` entries.
 pub type Queue { entries: List<Entry>, size: Size = 0 } where size <= entries.size
 
+pub spec fn Queue.capacity(self) -> Int { @entries.size }
+
+// The items that are waiting, in no particular order.
+pub spec fn Queue.items(self) -> [Int] { items_of(@entries[..@size]) }
+
+spec fn items_of(entries: [Entry]) -> [Int] { entries.map(entry => entry.item) }
+
 pub fn Queue.new(capacity: Size) -> Queue {
   Queue { entries: List.filled(capacity, Entry { priority: 0.0, item: 0 }) }
 }
@@ -13,9 +20,18 @@ pub fn Queue.clear(edit self) { @size = 0 }
 
 pub fn Queue.push(edit self, item: Size, priority: F64) {
   require @size < @entries.size
+  claim never panics
+  claim @capacity() == old @capacity()
+  claim is_permutation(@items(), old @items() + [item])
 
   var at = @size
   while at > 0 and @entries[(at - 1) / 2].priority < priority {
+    invariant at <= @size and @entries.size == old @entries.size
+    invariant is_permutation(
+      items_of(@entries[..=@size]).with_item_at(at, item),
+      old @items() + [item],
+    )
+
     @entries[at] = @entries[(at - 1) / 2]
     at = (at - 1) / 2
   }
@@ -26,6 +42,14 @@ pub fn Queue.push(edit self, item: Size, priority: F64) {
 
 // Removes an item with the highest priority.
 pub fn Queue.pop(edit self) -> Size? {
+  claim never panics
+  claim @capacity() == old @capacity()
+  claim if result is some(item) {
+    is_permutation(old @items(), @items() + [item])
+  } else {
+    @items().size == 0 and old @items().size == 0
+  }
+
   if @size == 0 { return none }
   top = @entries[0].item
   @size -= 1
@@ -33,6 +57,10 @@ pub fn Queue.pop(edit self) -> Size? {
 
   var at = 0
   while 2 * at + 1 < @size {
+    invariant (at == 0 or at < @size) and @entries.size == old @entries.size
+    invariant @size == 0
+      or is_permutation(old @items(), @items().with_item_at(at, last.item) + [top])
+
     var child = 2 * at + 1
     if child + 1 < @size and @entries[child + 1].priority > @entries[child].priority { child += 1 }
     if @entries[child].priority <= last.priority { break }
