@@ -94,17 +94,58 @@ pub spec fn is_packet_of(packet: [u8], fields: [Int], fingerprint: u32) -> Bool 
 // Writes into the caller's buffer, which has to have room. `position` counts bits.
 pub data Writer { position: Size = 0 }
 
+pub spec fn Writer.written(self, packet: [u8]) -> [Int] { first_bits(packet, @position) }
+
+// Whether an earlier writer became this one by writing these bits.
+pub spec fn Writer.has_put(self, packet: [u8], earlier: Writer, before: [u8], bits: [Int]) -> Bool {
+  @position == earlier.position + bits.size
+    and @can_put(packet, 0)
+    and @written(packet) == earlier.written(before) + bits
+}
+
+// Whether the buffer has room for more bits, and the rest of the current byte is clear for them.
+pub spec fn Writer.can_put(self, packet: [u8], more: Int) -> Bool {
+  @position + more <= 8 * packet.size
+    and every at in @position..(@position + 7) / 8 * 8 { bit_at(packet, at) == 0 }
+}
+
 pub fn Writer.put(edit self, edit packet: [u8], value: Int, width: Width) {
   require 0 <= value < 1 << width
+  proved require @can_put(packet, width)
+  claim never panics
+  claim @has_put(packet, old self, old packet, field(value, width))
 
   for place in reverse 0..width {
-    if @position % 8 == 0 { packet[@position / 8] = 0 }
-    packet[@position / 8] |= u8((value >> place) & 1) << (7 - @position % 8)
-    @position += 1
+    invariant @position == old @position + width - place and @can_put(packet, place)
+    invariant @written(packet)
+      == (old self).written(old packet) + field(value >> place, width - place)
+
+    proof halves(value, place)
+    @put_bit(edit packet, u8((value >> place) & 1))
   }
 }
 
+inline fn Writer.put_bit(edit self, edit packet: [u8], bit: u8) {
+  proved require bit <= 1 and @can_put(packet, 1)
+  claim @has_put(packet, old self, old packet, [Int(bit)])
+
+  if @position % 8 == 0 { packet[@position / 8] = 0 }
+  spec before = packet
+  packet[@position / 8] |= bit << (7 - @position % 8)
+  prove every at in 0..8 * packet.size {
+    bit_at(packet, at) == if at == @position { Int(bit) } else { bit_at(before, at) }
+  } by {
+    sets_one_bit(before[@position / 8], bit, 7 - @position % 8, 7 - at % 8)
+  }
+
+  @position += 1
+}
+
 pub fn Writer.put_number(edit self, edit packet: [u8], number: Count) {
+  proved require @can_put(packet, number_bits(number))
+  claim never panics
+  claim @has_put(packet, old self, old packet, number_code(number))
+
   width = (number + number_offset).bit_width()
   @put(edit packet, 0, width - shortest_number)
   @put(edit packet, number + number_offset, width)
@@ -112,8 +153,16 @@ pub fn Writer.put_number(edit self, edit packet: [u8], number: Count) {
 
 // Adds the checksum, and returns the packet's size in bytes.
 pub fn Writer.seal(self, edit packet: [u8], fingerprint: u32) -> Size {
+  proved require @can_put(packet, 8 * checksum_bytes)
+  claim never panics
+  claim result <= packet.size and is_packet_of(packet[..result], @written(old packet), fingerprint)
+
   end = (@position + 7) / 8
   packet.store_be32(end, crc.crc32(fingerprint, packet[..end]))
+  prove packet[..end + checksum_bytes][..end] == (old packet)[..end]
+  proof zeros_are_zero(8 * end - @position)
+  prove first_bits((old packet)[..end], 8 * end)
+    == @written(old packet) + field(0, 8 * end - @position)
   end + checksum_bytes
 }
 

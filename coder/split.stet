@@ -267,6 +267,10 @@ pub fn Block.split_bits(self, split: Split) -> Int {
 }
 
 pub fn Block.write_split(self, split: Split, edit writer: Writer, edit packet: [u8]) {
+  proved require @allows(split) and writer.can_put(packet, @split_code(split).size)
+  claim never panics
+  claim writer.has_put(packet, old writer, old packet, @split_code(split))
+
   match split {
     :cut(axis, at) => {
       span = @spans[axis]
@@ -275,12 +279,19 @@ pub fn Block.write_split(self, split: Split, edit writer: Writer, edit packet: [
     }
     :window(covers) => {
       writer.put(edit packet, window_kind, kind_bits)
-      for axis in 0..3 { @write_cover(axis, covers[axis], edit writer, edit packet) }
+      @write_cover(0, covers[0], edit writer, edit packet)
+      @write_cover(1, covers[1], edit writer, edit packet)
+      @write_cover(2, covers[2], edit writer, edit packet)
     }
   }
 }
 
 fn Block.write_cover(self, axis: Axis, cover: Cover, edit writer: Writer, edit packet: [u8]) {
+  proved require @allows_cover(axis, cover)
+    and writer.can_put(packet, @cover_code(axis, cover).size)
+  claim never panics
+  claim writer.has_put(packet, old writer, old packet, @cover_code(axis, cover))
+
   (span, reaches) = (@spans[axis], @reaches(axis))
   match cover {
     :all => writer.put(edit packet, reaches, choice_bits(reaches + 1))

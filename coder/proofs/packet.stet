@@ -46,3 +46,14 @@ proof fn number_code_parts(number: Count) {
   top_bit_is_first(rest, width)
   zeros_are_zero(width + 1 - shortest_number)
 }
+
+proof fn halves(value: Int, place: Int) {
+  require 0 <= value < 1 << widest_field, 0 <= place < widest_field
+  claim value >> (place + 1) == (value >> place) / 2
+}
+
+proof fn sets_one_bit(byte: u8, bit: u8, place: Int, other: Int) {
+  require bit <= 1, 0 <= place < 8, 0 <= other < 8, Int(byte >> place) % 2 == 0
+  claim Int((byte | (bit << place)) >> other) % 2
+    == if other == place { Int(bit) } else { Int(byte >> other) % 2 }
+}
