@@ -8,7 +8,7 @@ import ./losers { Losers }
 import ./noise { Tally, may_exceed, noise_limit, significance }
 import ./packet { number_bits }
 import ./scale { Count, level_of }
-import ./split { Block, Cover, Split, max_split_bits, split_covers_block, whole }
+import ./split { Block, Cover, Split, box_divides_bins, max_split_bits, split_covers_block, whole }
 import ./sums { PackedTally, Row, Sums, Weights, unpack, weights_of, wrapped }
 
 // A pool while it's being encoded. Its bins are those with its label, which are all in its block.
@@ -40,7 +40,7 @@ pub spec fn Offer.is_for(self, region: Region, detector: Detector, counts: [u32]
 
 // The bits that a pool takes: one to say that it isn't split, and its level.
 pub fn pool_bits(count: Count) -> Int {
-  claim 7 <= result <= 93
+  claim 7 <= result <= 47
 
   1 + number_bits(level_of(count))
 }

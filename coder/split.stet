@@ -8,6 +8,7 @@
 // reach means all of the axis, and has no center.
 
 import ./detector { Coordinate, Detector, Extent, max_bins, place_has_bin }
+import ./lists { sum_over }
 import ./packet { BadPacket, Reader, Writer, choice_bits, field }
 
 // Energy is 0, azimuth is 1 and elevation is 2.
@@ -54,6 +55,15 @@ pub spec fn Block.within(self, detector: Detector, bins: [Int]) -> [Int] {
 
 pub spec fn Block.outside(self, detector: Detector, bins: [Int]) -> [Int] {
   bins.filter(bin => not @has(detector, bin))
+}
+
+pub proof fn box_divides_bins(detector: Detector, box: Block, bins: [Int], counts: [u32]) {
+  spec inside = box.within(detector, bins)
+  spec outside = box.outside(detector, bins)
+
+  claim inside.size + outside.size == bins.size
+  claim sum_over(inside, counts) + sum_over(outside, counts) == sum_over(bins, counts)
+  claim sum_over(inside, counts) >= 0 and sum_over(outside, counts) >= 0
 }
 
 // Yields the number of each bin in the block, in rising order.

@@ -74,15 +74,6 @@ proof fn packs_bins(
   }
 }
 
-proof fn box_divides_bins(detector: Detector, box: Block, bins: [Int], counts: [u32]) {
-  spec inside = box.within(detector, bins)
-  spec outside = box.outside(detector, bins)
-
-  claim inside.size + outside.size == bins.size
-  claim sum_over(inside, counts) + sum_over(outside, counts) == sum_over(bins, counts)
-  claim sum_over(inside, counts) >= 0 and sum_over(outside, counts) >= 0
-}
-
 // Giving a fresh label to one label's bins in a box divides those, and leaves the others alone.
 proof fn relabels(
   detector: Detector,
