@@ -1,12 +1,19 @@
 // Grows a sweep's tree of splits, best first, and writes it as a packet.
 
+part proofs/encoder
+
 import ./detector { Detector }
+import ./lists { sum_over }
+import ./message {
+  Entry, Message, divides, entry_code, has_true_levels, is_tree, levels_reach_total,
+  splitting_keeps_tree, tree_code, tree_is_small,
+}
 import ./noise { Tally }
-import ./packet { Writer, checksum_bytes }
+import ./packet { Writer, checksum_bytes, number_bits }
 import ./queue { Queue }
-import ./scale { level_of }
+import ./scale { Count, level_of }
 import ./search { Offer, Region, Search, pool_bits }
-import ./split { whole }
+import ./split { box_divides_bins, whole }
 
 // The bytes that the largest totals, one pool and the checksum take, so any sweep fits in them.
 pub const min_allowance = 33
@@ -45,7 +52,12 @@ pub type Encoder {
   node_count: Size = 0,
   // The pools that have an offer, by its significance.
   queue: Queue,
+  // The same tree in the packet's order: each node's number, and what the packet says of it.
+  order: ProofOnly<List<Int>> = proof_only([]),
+  tree: ProofOnly<List<Entry>> = proof_only([]),
 }
+  claim @queue.capacity() == min(@max_allowance * 8 / min_bits_per_pool, @search.detector.bins())
+  claim @nodes.size == 2 * @queue.capacity() - 1
 
 // Sets aside all the memory that's needed to encode sweeps in packets of up to `max_allowance`
 // bytes. `sigmas` is how far a difference has to stand out from counting noise to be kept.
@@ -71,12 +83,19 @@ pub fn Encoder.new(detector: Detector, max_allowance: Int, sigmas: F64 = 3.0) ->
 // `packet` is this sweep's allowance. `counts` is in the order of `Detector.bin`.
 pub fn Encoder.encode(edit self, counts: [u32], edit packet: [u8]) -> Size fails BadInput {
   claim never allocates
+  claim never panics
   claim if succeeds { result <= packet.size }
 
   // No sweep is refused for what it counted.
   claim succeeds
     == (counts.size == old @search.detector.bins()
       and min_allowance <= packet.size <= old @max_allowance)
+
+  claim if succeeds {
+    message = @message(counts)
+    message.is_true_of(@search.detector, counts)
+      and message.is_sent_as(@search.detector, packet[..result])
+  }
 
   if counts.size != @search.detector.bins() { fail :wrong_number_of_counts }
   if packet.size < min_allowance { fail :allowance_too_small }
@@ -89,19 +108,45 @@ pub fn Encoder.encode(edit self, counts: [u32], edit packet: [u8]) -> Size fails
 
   room = 8 * (packet.size - checksum_bytes) - writer.position - pool_bits(root.tally.count)
   @grow_tree(counts, root, room)
+  proof levels_reach_total(
+    @search.detector,
+    [whole(@search.detector)],
+    @search.detector.live_bins(),
+    @tree,
+    counts,
+  )
   @write_tree(edit writer, edit packet)
+  prove writer.written(packet) == @message(counts).code()
   writer.seal(edit packet, @search.detector.fingerprint)
 }
 
 // Takes the most significant split that fits, until none is left. They add at most `budget` bits.
 fn Encoder.grow_tree(edit self, counts: [u32], root: Region, budget: Int) {
+  spec allowed = pool_bits(root.tally.count) + budget
+
+  proved require counts.size == @search.detector.bins()
+    and @search.has_regions(1)
+    and @search.has(root)
+  proved require root.is_true(@search.detector, counts)
+  proved require root.block == whole(@search.detector) and root.bins == @search.detector.live_bins()
+  proved require 0 <= budget and allowed <= 1 << 60 and allowed + 3 <= 8 * @max_allowance
+  claim never panics
+  claim @is_sound(counts) and tree_code(@tree).size <= allowed
+
   @queue.clear()
   @nodes[0] = Node { region: root }
   @node_count = 1
+  @order = proof_only([0])
+  @tree = proof_only([entry_of(@nodes[0])])
+  proof root_is_tree(@search.detector, @tree[0])
 
   var room = budget
   @seek_offer(counts, 0, room)
   while @queue.pop() is some(at) {
+    invariant @is_sound(counts) and @queues_pools(@queue.items())
+    invariant 2 * @queue.items().size <= @node_count + 1
+    invariant 0 <= room and tree_code(@tree).size + room == allowed
+
     offer = @nodes[at].offer else panic("a pool is queued only with an offer")
     if offer.bits > room {
       // The pool may have a lesser split that still fits, which has to wait its own turn. Since the
@@ -118,12 +163,42 @@ fn Encoder.grow_tree(edit self, counts: [u32], root: Region, budget: Int) {
 }
 
 fn Encoder.seek_offer(edit self, counts: [u32], at: Size, room: Int) {
+  proved require @is_sound(counts) and @is_pool(at) and 0 <= room <= 1 << 60
+  proved require @queues_pools(@queue.items()) and not @queue.items().has(at)
+  proved require 2 * @queue.items().size < @node_count
+  claim never panics
+  claim @is_sound(counts) and @queues_pools(@queue.items())
+  claim every other in 0..@node_count { @is_pool(other) == (old self).is_pool(other) }
+  claim if @nodes[at].offer is some(offer) {
+    offer.bits <= room and is_permutation(@queue.items(), old @queue.items() + [at])
+  } else {
+    @queue.items() == old @queue.items()
+  }
+
   @nodes[at].offer = @search.best_offer(counts, @nodes[at].region, room)
   if @nodes[at].offer is some(offer) { @queue.push(at, offer.significance) }
 }
 
 // Returns the two new nodes.
 fn Encoder.split_node(edit self, counts: [u32], at: Size, offer: Offer) -> (Size, Size) {
+  proved require @is_sound(counts) and @is_pool(at) and identical(@nodes[at].offer, some(offer))
+  proved require tree_code(@tree).size + offer.bits + 3 <= 8 * @max_allowance
+  claim never panics
+  claim @is_sound(counts) and tree_code(@tree).size == tree_code(old @tree).size + offer.bits
+  claim result.0 == old @node_count and result.1 == result.0 + 1 and @node_count == result.0 + 2
+  claim @is_pool(result.0) and @is_pool(result.1)
+  claim every other in 0..old @node_count {
+    other == at or identical(@nodes[other], (old @nodes)[other])
+  }
+
+  spec place = place_of(@order, at)
+  prove 0 <= place < @order.size and @order[place] == at
+  prove @tree[place] == entry_of(@nodes[at])
+  spec parts = parts_of(@search.detector, @nodes[at].region, offer)
+  spec grown = @tree[..place] + parts + @tree[place + 1..]
+  proof split_fits(@search.detector, counts, @tree, place, @nodes[at].region, offer)
+  prove @node_count + 2 <= @nodes.size
+
   (inside, rest) = @search.divide(proof_only(counts), @nodes[at].region, offer)
   first = @node_count
   @nodes[first] = Node { region: inside, next: first + 1 }
@@ -131,12 +206,28 @@ fn Encoder.split_node(edit self, counts: [u32], at: Size, offer: Offer) -> (Size
   @node_count += 2
   @nodes[at].is_split = true
   @nodes[at].next = first
+
+  prove every other in 0..first { other == at or identical(@nodes[other], (old @nodes)[other]) }
+  proof links_follow_split(old @nodes, @nodes, @order, @tree, place, parts)
+  @order = proof_only(@order[..=place] + [first, first + 1] + @order[place + 1..])
+  @tree = proof_only(grown)
   (first, first + 1)
 }
 
 fn Encoder.write_tree(self, edit writer: Writer, edit packet: [u8]) {
+  proved require are_linked(@nodes, @order, @tree) and writer.can_put(packet, tree_code(@tree).size)
+  claim never panics
+  claim writer.has_put(packet, old writer, old packet, tree_code(@tree))
+
+  spec var done = 0
   var next: Size? = 0
   while next is some(at) {
+    invariant 0 <= done <= @tree.size and is_link(next, @order, done)
+    invariant writer.has_put(packet, old writer, old packet, tree_code(@tree[..done]))
+    decreases @tree.size - done
+
+    prove tree_code(@tree)
+      == tree_code(@tree[..done]) + entry_code(@tree[done]) + tree_code(@tree[done + 1..])
     node = @nodes[at]
     if node.is_split and node.offer is some(offer) {
       writer.put(edit packet, 1, 1)
@@ -147,5 +238,6 @@ fn Encoder.write_tree(self, edit writer: Writer, edit packet: [u8]) {
     }
 
     next = node.next
+    spec done += 1
   }
 }

@@ -139,6 +139,13 @@ pub fn Search.divide(
   claim never panics
   claim @has_regions(used + 1) and @has(result.0) and @has(result.1)
   claim result.0.is_true(@detector, counts) and result.1.is_true(@detector, counts)
+  claim result.0.label == used and result.1.label == region.label
+  claim result.0.block == region.block.inside(offer.split)
+    and result.1.block == region.block.rest(offer.split)
+  claim result.0.bins == result.0.block.within(@detector, region.bins)
+    and result.0.tally == offer.inside
+  claim result.1.bins == result.0.block.outside(@detector, region.bins)
+  claim result.1.tally.count == region.tally.count - offer.inside.count
   claim every other: Region {
     if (old self).has(other) and other.label != region.label { @has(other) }
   }

@@ -1,0 +1,192 @@
+part of encoder
+
+spec fn Encoder.message(self, counts: [u32]) -> Message {
+  Message {
+    total: Count.of(sum_over(@search.detector.live_bins(), counts)) else 0,
+    dead_total: Count.of(sum_over(@search.detector.dead_bins(), counts)) else 0,
+    tree: @tree,
+  }
+}
+
+// What holds between one split and the next.
+spec fn Encoder.is_sound(self, counts: [u32]) -> Bool {
+  detector = @search.detector
+  counts.size == detector.bins()
+    and @order.size == @node_count
+    and @node_count % 2 == 1
+    and are_linked(@nodes, @order, @tree)
+    and is_tree(detector, [whole(detector)], detector.live_bins(), @tree)
+    and has_true_levels(@tree, counts)
+    and @search.has_regions((@node_count + 1) / 2)
+    and (every at in 0..@node_count { @nodes[at].is_split or @is_true_pool(@nodes[at], counts) })
+    and every at in 0..@node_count {
+      every other in 0..at {
+        @nodes[at].is_split
+          or @nodes[other].is_split
+          or @nodes[at].region.label != @nodes[other].region.label
+      }
+    }
+}
+
+spec fn Encoder.is_true_pool(self, node: Node, counts: [u32]) -> Bool {
+  @search.has(node.region)
+    and node.region.is_true(@search.detector, counts)
+    and if node.offer is some(offer) { offer.is_for(node.region, @search.detector, counts) }
+}
+
+spec fn Encoder.is_pool(self, at: Int) -> Bool {
+  0 <= at < min(@node_count, @nodes.size) and not @nodes[at].is_split
+}
+
+// Whether each item is a pool with an offer, and none is there twice.
+spec fn Encoder.queues_pools(self, items: [Int]) -> Bool {
+  every at in items {
+    @is_pool(at) and @nodes[at].offer is not none and items.count_of(at) == 1
+  }
+}
+
+spec fn entry_of(node: Node) -> Entry {
+  split = if node.is_split { node.offer?.split } else { none }
+  Entry {
+    block: node.region.block,
+    split,
+    bins: node.region.bins,
+    level: level_of(node.region.tally.count),
+  }
+}
+
+// Whether following `next` from the first node visits each in this order, and gives this tree.
+spec fn are_linked(nodes: [Node], order: [Int], tree: [Entry]) -> Bool {
+  0 < order.size <= nodes.size
+    and order.size == tree.size
+    and order[0] == 0
+    and (every at in 0..order.size { order.has(at) })
+    and (every place in 0..order.size {
+      every other in 0..place { order[other] != order[place] }
+    })
+    and (every entry in tree {
+      if entry.split is some(split) { entry.block.allows(split) }
+    })
+    and every place, at in order {
+      0 <= at < order.size
+        and tree[place] == entry_of(nodes[at])
+        and is_link(nodes[at].next, order, place + 1)
+    }
+}
+
+spec fn place_of(order: [Int], at: Int) -> Int {
+  opaque
+
+  claim if order.has(at) { 0 <= result < order.size and order[result] == at }
+
+  order.find_where(each => each == at) else 0
+}
+
+spec fn is_link(next: Size?, order: [Int], place: Int) -> Bool {
+  if next is some(at) {
+    0 <= place < order.size and order[place] == at
+  } else {
+    place == order.size
+  }
+}
+
+// The entries that an offer would put in the place of its pool.
+spec fn parts_of(detector: Detector, region: Region, offer: Offer) -> [Entry] {
+  require region.block.allows(offer.split), offer.inside.count <= region.tally.count
+
+  (block, count, box) = (region.block, region.tally.count, region.block.inside(offer.split))
+  [
+    Entry { block, split: offer.split, bins: region.bins, level: level_of(count) },
+    Entry {
+      block: box,
+      split: none,
+      bins: box.within(detector, region.bins),
+      level: level_of(offer.inside.count),
+    },
+    Entry {
+      block: block.rest(offer.split),
+      split: none,
+      bins: box.outside(detector, region.bins),
+      level: level_of(count - offer.inside.count),
+    },
+  ]
+}
+
+proof fn root_is_tree(detector: Detector, root: Entry) {
+  spec live = detector.live_bins()
+
+  require root.split is none, root.block == whole(detector), root.bins == live, live.size > 0
+  require every bin in live { root.block.has(detector, bin) }
+
+  claim is_tree(detector, [root.block], live, [root])
+
+  unfold is_tree(detector, [root.block], live, [root]) 2
+  filter_all(live, bin => root.block.has(detector, bin))
+  filter_none(live, bin => not root.block.has(detector, bin))
+}
+
+// Taking an offer gives a true tree that's longer by the offer's bits, and that isn't too large.
+proof fn split_fits(
+  detector: Detector,
+  counts: [u32],
+  tree: [Entry],
+  place: Int,
+  region: Region,
+  offer: Offer,
+) {
+  spec grown = tree[..place] + parts_of(detector, region, offer) + tree[place + 1..]
+
+  require is_tree(detector, [whole(detector)], detector.live_bins(), tree),
+    has_true_levels(tree, counts)
+  require 0 <= place < tree.size, tree[place] == entry_of(Node { region })
+  require region.is_true(detector, counts), offer.is_for(region, detector, counts)
+
+  claim is_tree(detector, [whole(detector)], detector.live_bins(), grown)
+    and has_true_levels(grown, counts)
+  claim tree_code(grown).size == tree_code(tree).size + offer.bits
+  claim tree.size + 3 <= 2 * detector.bins() and 5 * tree.size + 12 <= tree_code(grown).size
+
+  parts = parts_of(detector, region, offer)
+  box_divides_bins(detector, region.block.inside(offer.split), region.bins, counts)
+  splitting_keeps_tree(detector, [whole(detector)], detector.live_bins(), tree, place, parts)
+  tree_is_small(detector, [whole(detector)], detector.live_bins(), grown)
+  prove tree_code(tree)
+    == tree_code(tree[..place]) + entry_code(tree[place]) + tree_code(tree[place + 1..])
+  prove tree_code(grown)
+    == tree_code(tree[..place]) + tree_code(parts) + tree_code(tree[place + 1..])
+  prove tree_code(parts) == entry_code(parts[0]) + entry_code(parts[1]) + entry_code(parts[2])
+  prove entry_code(parts[0]).size == 1 + region.block.split_bits(offer.split)
+  prove entry_code(parts[1]).size == pool_bits(offer.inside.count)
+  prove entry_code(parts[2]).size == pool_bits(region.tally.count - offer.inside.count)
+  prove entry_code(tree[place]).size == pool_bits(region.tally.count)
+  prove tree_code(parts).size == entry_code(tree[place]).size + offer.bits
+}
+
+proof fn links_follow_split(
+  before: [Node],
+  after: [Node],
+  order: [Int],
+  tree: [Entry],
+  place: Int,
+  parts: [Entry],
+) {
+  spec first = order.size
+  spec at = order[place]
+
+  require are_linked(before, order, tree), 0 <= place < first, first + 2 <= after.size
+  require every other in 0..first { other == at or identical(after[other], before[other]) }
+  require parts == [entry_of(after[at]), entry_of(after[first]), entry_of(after[first + 1])]
+  require every entry in parts {
+    if entry.split is some(split) { entry.block.allows(split) }
+  }
+
+  require after[at].next == first,
+    after[first].next == first + 1,
+    after[first + 1].next == before[at].next
+
+  claim are_linked(
+    after,
+    order[..=place] + [first, first + 1] + order[place + 1..],
+    tree[..place] + parts + tree[place + 1..],
+  )
+}
