@@ -25,6 +25,7 @@ pub const min_allowance = encoder.min_allowance
 pub fn decode(detector: Detector, packet: [u8]) -> Sweep fails BadPacket {
   claim never panics
   claim terminates
+  claim same as decoder.decode  // The claims of `Encoder.encode` name that function.
   claim if succeeds { result.counts.size == detector.bins() }
   claim if succeeds { result.counts.sum() == result.total }
   claim if succeeds {

@@ -36,6 +36,9 @@ pub spec fn agrees_with(sweep: Sweep, message: Message) -> Bool {
 }
 
 pub fn decode(detector: Detector, packet: [u8]) -> Sweep fails BadPacket {
+  claim never panics
+  claim terminates
+  claim if succeeds { result.counts.sum() == result.total }
   claim every message: Message {
     if message.is_sent_as(detector, packet) { succeeds and agrees_with(result, message) }
   }

@@ -36,6 +36,18 @@ BadDetector is Shown {
 // pass 1 for the other.
 pub fn Detector.new(energies: Int, azimuths: Int, elevations: Int, dead: [Int] = []) -> Detector
     fails BadDetector {
+  spec size = energies * azimuths * elevations
+
+  claim never panics
+  claim succeeds
+    == (min(energies, min(azimuths, elevations)) >= 1
+      and size <= max_bins
+      and (every bin in dead { 0 <= bin < size })
+      and any bin in 0..size { not dead.has(bin) })
+  claim if succeeds {
+    result.energies == energies and result.azimuths == azimuths and result.elevations == elevations
+  }
+
   claim if succeeds {
     every bin in 0..result.is_dead.size { result.is_dead[bin] == dead.has(bin) }
   }

@@ -2,16 +2,17 @@
 
 part proofs/encoder
 
+import ./decoder { Sweep, agrees_with, decode }
 import ./detector { Detector }
 import ./lists { sum_over }
 import ./message {
-  Entry, Message, divides, entry_code, has_true_levels, is_tree, levels_reach_total,
+  Entry, Message, divides, entry_code, has_true_levels, is_tree, levels_reach_total, pools_of,
   splitting_keeps_tree, tree_code, tree_is_small,
 }
 import ./noise { Tally }
 import ./packet { Writer, checksum_bytes, number_bits }
 import ./queue { Queue }
-import ./scale { Count, level_of }
+import ./scale { Count, level_of, rounding_is_within_noise }
 import ./search { Offer, Region, Search, pool_bits }
 import ./split { box_divides_bins, whole }
 
@@ -59,10 +60,18 @@ pub type Encoder {
   claim @queue.capacity() == min(@max_allowance * 8 / min_bits_per_pool, @search.detector.bins())
   claim @nodes.size == 2 * @queue.capacity() - 1
 
+pub spec fn Encoder.detector(self) -> Detector { @search.detector }
+
 // Sets aside all the memory that's needed to encode sweeps in packets of up to `max_allowance`
 // bytes. `sigmas` is how far a difference has to stand out from counting noise to be kept.
 pub fn Encoder.new(detector: Detector, max_allowance: Int, sigmas: F64 = 3.0) -> Encoder
     fails BadInput {
+  claim never panics
+  claim succeeds == (max_allowance >= min_allowance and sigmas.is_finite() and sigmas >= 0.0)
+  claim if succeeds {
+    identical(result.detector(), detector) and result.max_allowance == max_allowance
+  }
+
   if max_allowance < min_allowance { fail :allowance_too_small }
   if not (sigmas.is_finite() and sigmas >= 0.0) { fail :bad_sigmas }
 
@@ -91,10 +100,13 @@ pub fn Encoder.encode(edit self, counts: [u32], edit packet: [u8]) -> Size fails
     == (counts.size == old @search.detector.bins()
       and min_allowance <= packet.size <= old @max_allowance)
 
+  // The encoder stays as it was set up, and a refused sweep leaves the buffer alone.
+  claim identical(@detector(), old @detector()) and @max_allowance == old @max_allowance
+  claim if fails { packet == old packet }
+
+  // The ground accepts the packet, and gets what was counted.
   claim if succeeds {
-    message = @message(counts)
-    message.is_true_of(@search.detector, counts)
-      and message.is_sent_as(@search.detector, packet[..result])
+    decode(@detector(), packet[..result]) returns sweep and is_faithful(sweep, @detector(), counts)
   }
 
   if counts.size != @search.detector.bins() { fail :wrong_number_of_counts }
@@ -117,7 +129,26 @@ pub fn Encoder.encode(edit self, counts: [u32], edit packet: [u8]) -> Size fails
   )
   @write_tree(edit writer, edit packet)
   prove writer.written(packet) == @message(counts).code()
-  writer.seal(edit packet, @search.detector.fingerprint)
+  size = writer.seal(edit packet, @search.detector.fingerprint)
+  proof true_message_arrives(@detector(), counts, @message(counts), packet[..size])
+  size
+}
+
+// Whether the totals are exact, the decoded counts add up to the live bins' total, and each pool's
+// count is within the counting noise of what its bins counted.
+spec fn is_faithful(sweep: Sweep, detector: Detector, counts: [u32]) -> Bool {
+  require counts.size == detector.bins()
+
+  live_total =
+    range_list(0, counts.size).sum(bin => if detector.is_dead[bin] { 0 } else { Int(counts[bin]) })
+  sweep.total == live_total
+    and sweep.counts.sum() == live_total
+    and sweep.dead_total == counts.sum() - live_total
+    and every pool in sweep.pools {
+      counted = sum_over(pool.bins, counts)
+      (pool.count - counted) * (pool.count - counted) <= counted
+        and if counted < 16 { pool.count == counted }
+    }
 }
 
 // Takes the most significant split that fits, until none is left. They add at most `budget` bits.

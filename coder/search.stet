@@ -280,6 +280,9 @@ fn Contest.new(region: Region, room: Int, to_beat: F64, truth: ProofOnly<Truth>)
 
 // What a split adds besides its own bits: a bit that marks it, and two pools in the place of one.
 fn overhead(count: Count, inside: Count) -> Int {
+  require inside <= count
+  claim never panics
+
   1 + pool_bits(inside) + pool_bits(count - inside) - pool_bits(count)
 }
 

@@ -204,6 +204,9 @@ pub fn Block.inside(self, split: Split) -> Block {
 }
 
 pub fn Span.part(self, cover: Cover) -> Span {
+  proved require if cover is :around(center, _) { @has(center) }
+  claim never panics
+
   :around(center, reach) = cover else return self
   Span { start: max(@start, center - reach), end: min(@end, center + reach + 1) }
 }

@@ -190,3 +190,36 @@ proof fn links_follow_split(
     tree[..place] + parts + tree[place + 1..],
   )
 }
+
+proof fn true_message_arrives(detector: Detector, counts: [u32], message: Message, packet: [u8]) {
+  require counts.size == detector.bins()
+  require message.is_true_of(detector, counts), message.is_sent_as(detector, packet)
+  claim decode(detector, packet) returns sweep and is_faithful(sweep, detector, counts)
+
+  sweep = decode(detector, packet)
+  prove agrees_with(sweep, message)
+  totals_add_up(detector, counts, counts.size)
+  prove every at, pool in sweep.pools {
+    counted = sum_over(pool.bins, counts)
+    (pool.count - counted) * (pool.count - counted) <= counted
+      and if counted < 16 { pool.count == counted }
+  } by {
+    prove message.tree.has(pools_of(message.tree)[at]) and pools_of(message.tree)[at].split is none
+    rounding_is_within_noise(sum_over(pool.bins, counts), pool.count)
+  }
+}
+
+proof fn totals_add_up(detector: Detector, counts: [u32], end: Int) {
+  spec live_total = sum_over(range_list(0, end).filter(bin => detector.is_live(bin)), counts)
+  spec dead_total = sum_over(range_list(0, end).filter(bin => not detector.is_live(bin)), counts)
+
+  require counts.size == detector.bins(), 0 <= end <= counts.size
+
+  claim live_total
+    == range_list(0, end).sum(bin => if detector.is_dead[bin] { 0 } else { Int(counts[bin]) })
+  claim live_total + dead_total == counts[..end].sum()
+
+  decreases end
+
+  if end > 0 { totals_add_up(detector, counts, end - 1) }
+}
