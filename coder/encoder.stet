@@ -93,6 +93,7 @@ pub fn Encoder.new(detector: Detector, max_allowance: Int, sigmas: F64 = 3.0) ->
 pub fn Encoder.encode(edit self, counts: [u32], edit packet: [u8]) -> Size fails BadInput {
   claim never allocates
   claim never panics
+  claim terminates
   claim if succeeds { result <= packet.size }
 
   // No sweep is refused for what it counted.
@@ -173,16 +174,32 @@ fn Encoder.grow_tree(edit self, counts: [u32], root: Region, budget: Int) {
 
   var room = budget
   @seek_offer(counts, 0, room)
+  spec var waiting = @queue.items()
   while @queue.pop() is some(at) {
     invariant @is_sound(counts) and @queues_pools(@queue.items())
     invariant 2 * @queue.items().size <= @node_count + 1
     invariant 0 <= room and tree_code(@tree).size + room == allowed
 
+    // Each pass uses up two nodes, or replaces an offer that no longer fits.
+    invariant waiting == @queue.items()
+    decreases (@nodes.size - @node_count, too_large(@nodes, @queue.items(), room))
+
+    prove too_large(@nodes, waiting, room) == too_large(@nodes, @queue.items() + [at], room) by {
+      permutation_sum(waiting, @queue.items() + [at], each => if is_too_large(@nodes, each, room) {
+        1
+      } else {
+        0
+      })
+    }
+
     offer = @nodes[at].offer else panic("a pool is queued only with an offer")
     if offer.bits > room {
       // The pool may have a lesser split that still fits, which has to wait its own turn. Since the
       // room only shrinks, no pool's best offer can ever beat the one that it's queued with.
+      spec (nodes, others) = (@nodes, @queue.items())
       @seek_offer(counts, at, room)
+      proof fitting_offer_adds_none(nodes, @nodes, others, @queue.items(), at, room)
+      spec waiting = @queue.items()
       continue
     }
 
@@ -190,6 +207,7 @@ fn Encoder.grow_tree(edit self, counts: [u32], root: Region, budget: Int) {
     (inside, rest) = @split_node(counts, at, offer)
     @seek_offer(counts, inside, room)
     @seek_offer(counts, rest, room)
+    spec waiting = @queue.items()
   }
 }
 
@@ -199,7 +217,10 @@ fn Encoder.seek_offer(edit self, counts: [u32], at: Size, room: Int) {
   proved require 2 * @queue.items().size < @node_count
   claim never panics
   claim @is_sound(counts) and @queues_pools(@queue.items())
-  claim every other in 0..@node_count { @is_pool(other) == (old self).is_pool(other) }
+  claim @is_pool(at) and every other in 0..@node_count {
+    other == at or identical(@nodes[other], (old @nodes)[other])
+  }
+
   claim if @nodes[at].offer is some(offer) {
     offer.bits <= room and is_permutation(@queue.items(), old @queue.items() + [at])
   } else {

@@ -223,3 +223,32 @@ proof fn totals_add_up(detector: Detector, counts: [u32], end: Int) {
 
   if end > 0 { totals_add_up(detector, counts, end - 1) }
 }
+
+spec fn is_too_large(nodes: [Node], at: Int, room: Int) -> Bool {
+  nodes.get(at) is some(node) and node.offer is some(offer) and offer.bits > room
+}
+
+// How many of these nodes have an offer that doesn't fit.
+spec fn too_large(nodes: [Node], items: [Int], room: Int) -> Int {
+  claim result >= 0
+
+  items.sum(at => if is_too_large(nodes, at, room) { 1 } else { 0 })
+}
+
+proof fn fitting_offer_adds_none(
+  before: [Node],
+  after: [Node],
+  others: [Int],
+  items: [Int],
+  at: Int,
+  room: Int,
+) {
+  require every other in others {
+    is_too_large(after, other, room) == is_too_large(before, other, room)
+  }
+
+  require not is_too_large(after, at, room), items == others or is_permutation(items, others + [at])
+  claim too_large(after, items, room) == too_large(before, others, room)
+
+  permutation_sum(items, others + [at], each => if is_too_large(after, each, room) { 1 } else { 0 })
+}
