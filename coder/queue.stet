@@ -1,9 +1,12 @@
 // A priority queue in fixed memory. The prelude's Heap may allocate when it's pushed to.
 
-data Entry { priority: F64, item: Size }
+pub type Priority = F64 where not it.is_nan()
+
+data Entry { priority: Priority, item: Size }
 
 // A binary heap, in the first `size` entries.
 pub type Queue { entries: List<Entry>, size: Size = 0 } where size <= entries.size
+  claim every at in 1..@size { @entries[at].priority <= @entries[(at - 1) / 2].priority }
 
 pub spec fn Queue.capacity(self) -> Int { @entries.size }
 
@@ -18,7 +21,7 @@ pub fn Queue.new(capacity: Size) -> Queue {
 
 pub fn Queue.clear(edit self) { @size = 0 }
 
-pub fn Queue.push(edit self, item: Size, priority: F64) {
+pub fn Queue.push(edit self, item: Size, priority: Priority) {
   require @size < @entries.size
   claim never panics
   claim @capacity() == old @capacity()
@@ -31,6 +34,12 @@ pub fn Queue.push(edit self, item: Size, priority: F64) {
       items_of(@entries[..=@size]).with_item_at(at, item),
       old @items() + [item],
     )
+    invariant every i in 1..@size + 1 {
+      i == at or @entries[i].priority <= @entries[(i - 1) / 2].priority
+    }
+
+    invariant at == 0 or at == @size or @entries[at].priority <= @entries[(at - 1) / 2].priority
+    invariant every i in 1..@size + 1 { (i - 1) / 2 != at or @entries[i].priority <= priority }
 
     @entries[at] = @entries[(at - 1) / 2]
     at = (at - 1) / 2
@@ -50,7 +59,14 @@ pub fn Queue.pop(edit self) -> Size? {
     @items().size == 0 and old @items().size == 0
   }
 
+  claim if result is some(item) {
+    top = (old @entries)[0]
+    item == top.item
+      and every entry in (old @entries)[..old @size] { entry.priority <= top.priority }
+  }
+
   if @size == 0 { return none }
+  prove every i in 0..@size { @entries[i].priority <= @entries[0].priority }
   top = @entries[0].item
   @size -= 1
   last = @entries[@size]
@@ -60,6 +76,8 @@ pub fn Queue.pop(edit self) -> Size? {
     invariant (at == 0 or at < @size) and @entries.size == old @entries.size
     invariant @size == 0
       or is_permutation(old @items(), @items().with_item_at(at, last.item) + [top])
+    invariant every i in 1..@size { @entries[i].priority <= @entries[(i - 1) / 2].priority }
+    invariant at == 0 or last.priority <= @entries[(at - 1) / 2].priority
 
     var child = 2 * at + 1
     if child + 1 < @size and @entries[child + 1].priority > @entries[child].priority { child += 1 }

@@ -7,6 +7,7 @@ import ./lists { filter_twice, sum_over }
 import ./losers { Losers }
 import ./noise { Tally, may_exceed, noise_limit, significance }
 import ./packet { number_bits }
+import ./queue { Priority }
 import ./scale { Count, level_of }
 import ./split { Block, Cover, Split, box_divides_bins, max_split_bits, split_covers_block, whole }
 import ./sums { PackedTally, Row, Sums, Weights, unpack, weights_of, wrapped }
@@ -27,7 +28,7 @@ pub spec fn is_tally_of(tally: Tally, bins: [Int], counts: [u32]) -> Bool {
 }
 
 // A split that a region could take, and the bits that it would add to the packet.
-pub data Offer { split: Split, inside: Tally, significance: F64, bits: Int }
+pub data Offer { split: Split, inside: Tally, significance: Priority, bits: Int }
 
 // Whether the offer has the true tally and cost of a split that leaves bins on both sides.
 pub spec fn Offer.is_for(self, region: Region, detector: Detector, counts: [u32]) -> Bool {
@@ -301,7 +302,7 @@ inline fn Contest.may_fit(self, row: Row, cover: Cover) -> Bool {
 }
 
 // The significance of a split with this inside, if it's the highest so far.
-inline fn Contest.better_score(self, inside: Tally) -> F64? {
+inline fn Contest.better_score(self, inside: Tally) -> Priority? {
   proved require inside.count <= @region.tally.count
   claim never panics
   claim if result is not none { 0 < inside.bins < @region.tally.bins }
@@ -313,7 +314,7 @@ inline fn Contest.better_score(self, inside: Tally) -> F64? {
 }
 
 // Makes a split with a better score the best, if it fits.
-fn Contest.enter(edit self, split: Split, packed: PackedTally, score: F64) {
+fn Contest.enter(edit self, split: Split, packed: PackedTally, score: Priority) {
   proved require @is_inside(split, packed)
   proved require 0 < unpack(packed).bins < @region.tally.bins
   claim never panics
