@@ -18,7 +18,16 @@ pub spec fn Losers.has_room_for(self, bins: Int) -> Bool { @ranges.size > bins }
 pub fn Losers.new(bins: BinCount) -> Losers { Losers { ranges: List.filled(bins + 1, Range {}) } }
 
 // Starts afresh, for a pool of this many bins.
-pub fn Losers.clear(edit self, bins: BinCount) { @ranges[..=bins].fill(Range {}) }
+pub fn Losers.clear(edit self, bins: BinCount) {
+  claim @is_clear_for(bins)
+
+  @ranges[..=bins].fill(Range {})
+}
+
+// Whether no part of a pool of this many bins is ruled out.
+pub spec fn Losers.is_clear_for(self, bins: Int) -> Bool {
+  @has_room_for(bins) and every size in 0..=bins { @ranges[size].least > @ranges[size].most }
+}
 
 pub inline fn Losers.has(self, tally: PackedTally) -> Bool {
   range = @ranges[unpack(tally).bins]

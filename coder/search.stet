@@ -213,8 +213,18 @@ pub fn Search.best_offer(edit self, counts: [u32], region: Region, room: Int) ->
   })
 
   @losers.clear(region.tally.bins)
-  @sums.each_row(row => try_row(row, edit @losers, edit contest))
+  try_windows(edit @sums, edit @losers, edit contest)
   contest.best
+}
+
+inline fn try_windows(edit sums: Sums, edit losers: Losers, edit contest: Contest) {
+  // What lost in another pool could win in this one.
+  proved require losers.is_clear_for(contest.region.tally.bins)
+  proved require sums.is_filled() and sums.block == contest.region.block
+  proved require identical(sums.weights, contest.truth.weights)
+  claim never panics
+
+  sums.each_row(row => try_row(row, edit losers, edit contest))
 }
 
 inline fn try_row(row: Row, edit losers: Losers, edit contest: Contest) {
