@@ -214,23 +214,18 @@ fn take_bins(detector: Detector, block: Block, edit is_taken: [Bool]) -> List<Si
   }
 
   var bins = List<Size>()
-  for bin in block.bins(detector) {
+  for (start, end) in block.rows(detector) {
     invariant _rest.block == block and identical(_rest.detector, detector)
-    invariant is_rising(bins) and every each in bins { each < _rest.position() }
-    invariant every each in 0..is_taken.size {
-      bins.has(each) == (is_taken[each] and not (old is_taken)[each])
-    }
-
-    invariant every each in 0..is_taken.size {
-      is_taken[each]
-        == ((old is_taken)[each] or each < _rest.position() and block.has(detector, each))
-    }
-
+    invariant has_taken(detector, block, _rest.position(), old is_taken, is_taken, bins)
     decreases detector.bins() - _rest.position()
 
-    if not is_taken[bin] {
-      is_taken[bin] = true
-      bins.push(bin)
+    for bin in start..end {
+      invariant has_taken(detector, block, bin, old is_taken, is_taken, bins)
+
+      if not is_taken[bin] {
+        is_taken[bin] = true
+        bins.push(bin)
+      }
     }
   }
 

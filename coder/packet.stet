@@ -6,7 +6,7 @@
 part proofs/packet
 
 import crc
-import cursor/bits { bit_at, number_at }
+import cursor/bits { bit_at, number_at, word_matches }
 import ./scale { Count }
 
 pub const checksum_bytes = 4
@@ -229,15 +229,21 @@ pub fn Reader.get_number(edit self) -> Count fails BadPacket {
     number_code_parts(number)
   }
 
-  var zeros = 0
-  while @get(1) == 0 {
-    invariant 0 <= zeros <= widest_field - shortest_number and @has_read(old self, field(0, zeros))
-
-    zeros += 1
-    if zeros > widest_field - shortest_number { fail :malformed }
+  ahead = bits.peek_at(@fields, @position)
+  zeros = ahead.leading_zeros()
+  proof counts_zeros(self, ahead)
+  prove every number: Count {
+    if @starts_with(number_code(number)) {
+      zeros == (number + number_offset).bit_width() - shortest_number
+    }
+  } by {
+    number_code_parts(number)
   }
 
-  // The number's top bit has been read already, as the end of the zeros.
+  if zeros > widest_field - shortest_number { fail :malformed }
+
+  // The number's top bit is read here, as the end of the zeros.
+  _ = @get(zeros + 1)
   width = zeros + shortest_number - 1
   Count.of((1 << width) + @get(width) - number_offset) else fail :malformed
 }

@@ -160,21 +160,24 @@ pub fn Search.divide(
   }
 
   @next_label += 1
-  for bin in box.bins(@detector) {
+  for (start, end) in box.rows(@detector) {
     invariant _rest.block == box and identical(_rest.detector, @detector)
-    invariant @labels.size == old @labels.size
-    invariant every each, label in old @labels {
-      @labels[each]
-        == if label == region.label and each < _rest.position() and box.has(@detector, each) {
-          inside.label
-        } else {
-          label
-        }
-    }
-
+    invariant has_relabeled(
+      @detector,
+      box,
+      _rest.position(),
+      old @labels,
+      @labels,
+      region.label,
+      inside.label,
+    )
     decreases @detector.bins() - _rest.position()
 
-    @labels[bin] = if @labels[bin] == region.label { inside.label } else { @labels[bin] }
+    for bin in start..end {
+      invariant has_relabeled(@detector, box, bin, old @labels, @labels, region.label, inside.label)
+
+      @labels[bin] = if @labels[bin] == region.label { inside.label } else { @labels[bin] }
+    }
   }
 
   proof relabels(@detector, box, old @labels, @labels, region.label, inside.label)

@@ -31,7 +31,7 @@ pub fn whole(detector: Detector) -> Block {
   }
 }
 
-pub fn Block.is_part_of(self, detector: Detector) -> Bool {
+pub spec fn Block.is_part_of(self, detector: Detector) -> Bool {
   @spans[0].end <= detector.energies
     and @spans[1].end <= detector.azimuths
     and @spans[2].end <= detector.elevations
@@ -66,65 +66,61 @@ pub proof fn box_divides_bins(detector: Detector, box: Block, bins: [Int], count
   claim sum_over(inside, counts) >= 0 and sum_over(outside, counts) >= 0
 }
 
-// Yields the number of each bin in the block, in rising order.
-pub fn Block.bins(self, detector: Detector) -> Bins {
-  require @is_part_of(detector)
+// Yields the block's bins in rising order, a row at a time. A row is given as the number of its
+// first bin, and the number after its last.
+pub fn Block.rows(self, detector: Detector) -> Rows {
+  proved require @is_part_of(detector)
   claim result.block == self and identical(result.detector, detector)
   claim every bin in 0..result.position() { not @has(detector, bin) }
 
   [energies, azimuths, elevations] = @spans
   proof place_has_bin(detector, energies.start, azimuths.start, elevations.start)
-  Bins {
-    block: self,
-    detector,
-    energy: energies.start,
-    azimuth: azimuths.start,
-    elevation: elevations.start,
-  }
+  Rows { block: self, detector, energy: energies.start, azimuth: azimuths.start }
 }
 
-pub type Bins {
+pub type Rows {
   pub readonly block: Block,
   pub readonly detector: read Detector,
-  // The place of the next bin. The energy is past the block's once there are no more.
+  // The place of the next row. The energy is past the block's once there are no more.
   energy: Int,
   azimuth: Int,
-  elevation: Int,
 }
-  claim @block.is_part_of(@detector) and @block.spans[0].start <= @energy <= @block.spans[0].end
-  claim @block.spans[1].has(@azimuth) and @block.spans[2].has(@elevation)
+  claim @block.is_part_of(@detector) and @block.spans[1].has(@azimuth)
+  claim @block.spans[0].start <= @energy <= @block.spans[0].end
 
 // The block's bins below this number have been yielded, and no others.
-pub spec fn Bins.position(self) -> Int {
+pub spec fn Rows.position(self) -> Int {
   claim 0 <= result <= @detector.bins()
 
   if @energy == @block.spans[0].end { return @detector.bins() }
-  @detector.number(@energy, @azimuth, @elevation)
+  @detector.number(@energy, @azimuth, @block.spans[2].start)
 }
 
-pub Bins is Iterator {
-  inline fn next(edit self) -> Size? {
+pub Rows is Iterator {
+  inline fn next(edit self) -> (Size, Size)? {
     spec from = (old self).position()
 
     claim @block == old @block and identical(@detector, old @detector)
     claim (result is none) == (from == @detector.bins())
-    claim if result is some(bin) {
-      bin == from
-        and bin < @position()
-        and @block.has(@detector, bin)
-        and every other in bin + 1..@position() { not @block.has(@detector, other) }
+    claim if result is some((start, end)) {
+      start == from
+        and start < end <= @position()
+        and every bin in start..@position() { @block.has(@detector, bin) == (bin < end) }
     }
 
     [energies, azimuths, elevations] = @block.spans
     if @energy == energies.end { return none }
-    proof place_has_bin(@detector, @energy, @azimuth, @elevation)
-    bin = @detector.bin(@energy, @azimuth, @elevation)
+    proof place_has_bin(@detector, @energy, @azimuth, elevations.start)
+    proof place_has_bin(@detector, @energy, @azimuth, elevations.end - 1)
+    start = @detector.bin(@energy, @azimuth, elevations.start)
 
-    @elevation += 1
-    if @elevation == elevations.end { (@azimuth, @elevation) = (@azimuth + 1, elevations.start) }
+    @azimuth += 1
     if @azimuth == azimuths.end { (@energy, @azimuth) = (@energy + 1, azimuths.start) }
-    proof if @energy < energies.end { place_has_bin(@detector, @energy, @azimuth, @elevation) }
-    bin
+    proof if @energy < energies.end {
+      place_has_bin(@detector, @energy, @azimuth, elevations.start)
+    }
+
+    (start, start + elevations.size())
   }
 }
 

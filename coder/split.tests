@@ -1,6 +1,13 @@
 import ./helpers { packet_of }
 
-fn bins_in(block: Block, detector: Detector) -> List<Size> { block.bins(detector).list() }
+fn bins_in(block: Block, detector: Detector) -> List<Int> {
+  var bins = List<Int>()
+  for (start, end) in block.rows(detector) {
+    for bin in start..end { bins.push(bin) }
+  }
+
+  bins
+}
 
 test "a cut divides a block in two" {
   detector = Detector(2, 3, 2)

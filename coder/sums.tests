@@ -12,7 +12,10 @@ fn part_of(block: Block, edit rng: Rng) -> Block {
 
 fn tally_of(box: Block, detector: Detector, tallies: [PackedTally]) -> Tally {
   var sum = Tally {}
-  for bin in box.bins(detector) { sum.add(unpack(tallies[bin])) }
+  for (start, end) in box.rows(detector) {
+    for tally in tallies[start..end] { sum.add(unpack(tally)) }
+  }
+
   sum
 }
 

@@ -81,6 +81,24 @@ proof fn takes_step(
   unfold is_tree(detector, others + [block], free, tree[done..])
 }
 
+// Whether the block's bins below `end` have been taken, and `bins` has those that were free before.
+spec fn has_taken(
+  detector: Detector,
+  block: Block,
+  end: Int,
+  before: [Bool],
+  after: [Bool],
+  bins: [Int],
+) -> Bool {
+  before.size == after.size
+    and is_rising(bins)
+    and (every bin in bins { bin < end })
+    and (every bin in 0..after.size { bins.has(bin) == (after[bin] and not before[bin]) })
+    and every bin in 0..after.size {
+      after[bin] == (before[bin] or bin < end and block.has(detector, bin))
+    }
+}
+
 proof fn takes_free_bins(
   detector: Detector,
   block: Block,

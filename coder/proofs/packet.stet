@@ -57,3 +57,21 @@ proof fn sets_one_bit(byte: u8, bit: u8, place: Int, other: Int) {
   claim Int((byte | (bit << place)) >> other) % 2
     == if other == place { Int(bit) } else { Int(byte >> other) % 2 }
 }
+
+// A word of the next bits has as many leading zeros as come before the next one.
+proof fn counts_zeros(reader: Reader, ahead: u64) {
+  spec zeros = ahead.leading_zeros()
+
+  require word_matches(ahead, reader.fields, reader.position, widest_field)
+
+  claim every at in 0..min(widest_field, reader.remaining()) {
+    if at <= zeros { reader.unread()[at] == Int(at == zeros) }
+  } by {
+    leading_bit(ahead, at)
+  }
+}
+
+proof fn leading_bit(word: u64, at: Int) {
+  require 0 <= at < 64
+  claim if at <= word.leading_zeros() { has_bit(word, 63 - at) == (at == word.leading_zeros()) }
+}
