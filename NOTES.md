@@ -21,7 +21,8 @@
 8. With the default `sigmas`, pure noise stays in one pool in at least 95 sweeps of 100.
 
 ## Other rules
-- A dead bin's reading doesn't affect the distribution.
+- A dead bin's reading isn't part of the distribution. But the dead bins' total is sent, and a large
+  one takes up to 11 bytes more than a small one, so a full packet then has fewer splits.
 - The live bins' total and the dead bins' are the only exact totals. A sum over one energy or one
   direction is approximate.
 - Every live bin is taken to have the same exposure. Calibrate after decoding.

@@ -26,6 +26,7 @@ pub fn decode(detector: Detector, packet: [u8]) -> Sweep fails BadPacket {
   claim never panics
   claim terminates
   claim same as decoder.decode  // The claims of `Encoder.encode` name that function.
+  claim if not framing.has_checksum(packet, detector.fingerprint) { fails :bad_checksum }
   claim if succeeds { result.counts.size == detector.bins() }
   claim if succeeds { result.counts.sum() == result.total }
   claim if succeeds {

@@ -134,6 +134,43 @@ test "a line arrives across a dead azimuth" {
   expect dead.all(bin => sweep.counts[bin] == 0)
 }
 
+// Its packet is full at any allowance up to 512 bytes.
+fn rough_sky() -> List<u32> { sky((e, a, l) => u32((e * 7 + a * 3 + l) % 23).pow(3)) }
+
+test "an encoder keeps nothing from a sweep of a real size" {
+  detector = Detector(32, 16, 8, [40])
+  beam = sky((e, a, l) => if is_in_beam(e, a, l) { 17 } else { 10 })
+  var craft = Encoder(detector, 512), packet = [u8(0); 512]
+  for counts in [rough_sky(), beam, rough_sky()] {
+    size = craft.encode(counts, edit packet)
+    expect packet[..size] == encoded(detector, counts, 512)
+  }
+}
+
+test "a dead bin's reading takes a few bytes of the packet, and changes nothing else" {
+  var counts = rough_sky()
+  counts[40] = 0
+  silent = sent(counts, 100, [40])
+
+  // A total of 0 takes 6 bits, and this one takes 54.
+  counts[40] = 1 << 29
+  expect sent(counts, 106, [40]) == Sweep { ..silent, dead_total: 1 << 29 }
+}
+
+test "a full packet is refused if it's cut short, padded, or has a burst of wrong bits" {
+  detector = Detector(32, 16, 8)
+  packet = encoded(detector, rough_sky(), 512)
+  expect packet.size > 500 and decode(detector, concat([packet, [u8(0)]])) fails :bad_checksum
+  for size in 0..packet.size { expect decode(detector, packet[..size]) fails :bad_checksum }
+
+  burst = each(1, 2, 9, 32)
+  for start in 0..=8 * packet.size - burst {
+    var damaged = copy packet
+    for bit in start..start + burst { damaged[bit / 8] ^= u8(128) >> (bit % 8) }
+    expect decode(detector, damaged) fails :bad_checksum
+  }
+}
+
 test "a line within noise stays pooled" {
   sweep = sent(sky((e, _, _) => if e == 16 { 101 } else { 100 }))
   expect sweep.total == 409_728 and sweep.pools.size == 1

@@ -39,6 +39,10 @@ pub fn decode(detector: Detector, packet: [u8]) -> Sweep fails BadPacket {
   claim never panics
   claim terminates
   claim if succeeds { result.counts.sum() == result.total }
+  claim if succeeds {
+    pools_each_live_bin(detector, result.pools.map(pool => pool.bins))
+  }
+
   claim every message: Message {
     if message.is_sent_as(detector, packet) { succeeds and agrees_with(result, message) }
   }
@@ -63,7 +67,9 @@ pub fn decode(detector: Detector, packet: [u8]) -> Sweep fails BadPacket {
   }
 
   reader.finish()
+  spec grouped = groups
   (counts, pools) = fill_pools(detector, total, groups, levels) else fail :malformed
+  prove pools.map(pool => pool.bins) == grouped
   Sweep { total, dead_total, counts, pools }
 }
 
@@ -127,12 +133,7 @@ fn read_tree(detector: Detector, edit reader: Reader) -> (List<List<Size>>, List
     result.0.size == result.1.size and are_apart(detector, result.0)
   }
 
-  claim if succeeds {
-    every bin in 0..detector.bins() {
-      result.0.count(bins => bins.has(bin)) == if detector.is_dead[bin] { 0 } else { 1 }
-    }
-  }
-
+  claim if succeeds { pools_each_live_bin(detector, result.0) }
   claim every message: Message {
     if is_next(detector, old reader, message.tree) {
       succeeds

@@ -33,6 +33,7 @@ fn expect_rules_hold_for(edit encoder: Encoder, counts: [u32], allowance: Size, 
     bins = pool.bins.map(bin => bin.number)
     decoded = bins.sum(bin => sweep.counts[bin])
     expect sweep.pools.any(each => each.bins == bins and each.count == decoded)
+    expect bins.all(bin => 0 <= sweep.counts[bin] - decoded / bins.size <= 1)
     expect (decoded - pool.count()).pow(2) <= pool.count()
   }
 }

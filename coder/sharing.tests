@@ -23,6 +23,12 @@ test "a pool's bins differ by at most one" (last: u8, count: Count, phase: Size)
   expect counts.all(each => each == count / size or each == count / size + 1)
 }
 
+test "leftover counts go to different bins, in a pool of any size" {
+  for size in 1..=65_536 { expect scattering_stride(size).gcd(size) == 1 }
+  size = each(4096, 30_030, 65_535, 65_536)
+  expect spread_over(size, size - 1, 12_345).all(count => count <= 1)
+}
+
 test "a thin background doesn't pile up at one energy or angle" {
   counts = spread_over(4096, 512, each(0, 512, 1001))
   for (place, extent) in [(1, 8), (8, 16), (128, 32)] {

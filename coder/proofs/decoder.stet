@@ -12,6 +12,13 @@ spec fn are_apart(detector: Detector, groups: [List<Size>]) -> Bool {
     }
 }
 
+// Each live bin is in just one group, and a dead bin is in none.
+spec fn pools_each_live_bin(detector: Detector, groups: [List<Size>]) -> Bool {
+  every bin, is_dead in detector.is_dead {
+    groups.count(bins => bins.has(bin)) == if is_dead { 0 } else { 1 }
+  }
+}
+
 spec fn free_bins(is_taken: [Bool]) -> [Int] {
   range_list(0, is_taken.size).filter(bin => is_taken.get(bin) == false)
 }
