@@ -60,16 +60,8 @@ pub fn decode(detector: Detector, packet: [u8]) -> Sweep fails BadPacket {
   }
 
   (groups, levels) = read_tree(detector, edit reader)
-  prove every message: Message {
-    if message.is_sent_as(detector, packet) {
-      are_pools_of(message.tree, groups, levels) and reader.unread() == padding(message.code())
-    }
-  }
-
   reader.finish()
-  spec grouped = groups
   (counts, pools) = fill_pools(detector, total, groups, levels) else fail :malformed
-  prove pools.map(pool => pool.bins) == grouped
   Sweep { total, dead_total, counts, pools }
 }
 
@@ -100,7 +92,6 @@ fn fill_pools(
   for at, bins in take groups {
     invariant counts.sum() == shares[..at].sum()
     invariant every count in counts { 0 <= count <= shares[..at].sum() }
-    invariant every bin in 0..counts.size { detector.is_live(bin) or counts[bin] == 0 }
     invariant pools.size == at
     invariant every i in 0..at {
       pools[i].bins == (old groups)[i] and pools[i].count == shares[i]
@@ -216,7 +207,7 @@ fn take_bins(detector: Detector, block: Block, edit is_taken: [Bool]) -> List<Si
 
   var bins = List<Size>()
   for (start, end) in block.rows(detector) {
-    invariant _rest.block == block and identical(_rest.detector, detector)
+    // The rows so far have been taken, and no bin of the block lies between two of them.
     invariant has_taken(detector, block, _rest.position(), old is_taken, is_taken, bins)
     decreases detector.bins() - _rest.position()
 

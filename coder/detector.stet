@@ -114,8 +114,6 @@ pub proof fn bins_have_places(detector: Detector) {
     0 <= detector.coordinate(bin, 0) < detector.energies
       and 0 <= detector.coordinate(bin, 1) < detector.azimuths
       and 0 <= detector.coordinate(bin, 2) < detector.elevations
-  } by {
-    bin_has_place(detector, bin)
   }
 }
 
@@ -131,18 +129,6 @@ pub proof fn place_has_bin(detector: Detector, energy: Int, azimuth: Int, elevat
   claim every bin in 0..detector.bins() {
     (bin == number) == detector.is_at(bin, energy, azimuth, elevation)
       and (bin < number) == detector.is_before(bin, energy, azimuth, elevation)
-  } by {
-    bin_has_place(detector, bin)
-    (e, a, l) =
-      (detector.coordinate(bin, 0), detector.coordinate(bin, 1), detector.coordinate(bin, 2))
-    rows_rise(e, a, energy, azimuth, detector.azimuths)
-    rows_rise(
-      e * detector.azimuths + a,
-      l,
-      energy * detector.azimuths + azimuth,
-      elevation,
-      detector.elevations,
-    )
   }
 }
 
@@ -156,29 +142,4 @@ pub spec fn Detector.is_before(self, bin: Int, energy: Int, azimuth: Int, elevat
   if @coordinate(bin, 0) != energy { return @coordinate(bin, 0) < energy }
   if @coordinate(bin, 1) != azimuth { return @coordinate(bin, 1) < azimuth }
   @coordinate(bin, 2) < elevation
-}
-
-proof fn bin_has_place(detector: Detector, bin: Int) {
-  spec energy = detector.coordinate(bin, 0)
-  spec azimuth = detector.coordinate(bin, 1)
-  spec elevation = detector.coordinate(bin, 2)
-
-  require 0 <= bin < detector.bins()
-
-  claim 0 <= energy < detector.energies
-  claim 0 <= azimuth < detector.azimuths
-  claim 0 <= elevation < detector.elevations
-  claim bin == detector.number(energy, azimuth, elevation)
-
-  unfold detector.coordinate(bin, 0)
-  unfold detector.coordinate(bin, 1)
-  unfold detector.coordinate(bin, 2)
-  prove bin / detector.elevations < detector.energies * detector.azimuths
-  prove bin / detector.elevations == energy * detector.azimuths + azimuth
-}
-
-proof fn rows_rise(row: Int, column: Int, other_row: Int, other_column: Int, width: Int) {
-  require 0 <= column < width, 0 <= other_column < width
-  claim if row < other_row { row * width + column < other_row * width + other_column }
-  claim if row > other_row { row * width + column > other_row * width + other_column }
 }

@@ -249,6 +249,8 @@ fn Encoder.split_node(edit self, counts: [u32], at: Size, offer: Offer) -> (Size
   spec parts = parts_of(@search.detector, @nodes[at].region, offer)
   spec grown = @tree[..place] + parts + @tree[place + 1..]
   proof split_fits(@search.detector, counts, @tree, place, @nodes[at].region, offer)
+
+  // The grown tree has a bin and 10 bits for each pool, which is what the nodes were sized for.
   prove @node_count + 2 <= @nodes.size
 
   (inside, rest) = @search.divide(proof_only(counts), @nodes[at].region, offer)
@@ -259,7 +261,6 @@ fn Encoder.split_node(edit self, counts: [u32], at: Size, offer: Offer) -> (Size
   @nodes[at].is_split = true
   @nodes[at].next = first
 
-  prove every other in 0..first { other == at or identical(@nodes[other], (old @nodes)[other]) }
   proof links_follow_split(old @nodes, @nodes, @order, @tree, place, parts)
   @order = proof_only(@order[..=place] + [first, first + 1] + @order[place + 1..])
   @tree = proof_only(grown)

@@ -13,9 +13,6 @@ pub proof fn adds_to_sum(bins: [Int], at: Int, counts: [Int], more: Int) {
   require is_rising(bins), 0 <= at < bins.size, 0 <= bins[at] < counts.size
   claim sum_over(bins, counts.with_item_at(bins[at], counts[bins[at]] + more))
     == sum_over(bins, counts) + more
-
-  after = counts.with_item_at(bins[at], counts[bins[at]] + more)
-  sum_differs_at(bins, at, bin => after.get(bin) else 0, bin => counts.get(bin) else 0)
 }
 
 pub proof fn rising_is_filter(bins: [Int], end: Int, is_in: fn(Int) -> Bool) {

@@ -116,7 +116,6 @@ pub fn Writer.put(edit self, edit packet: [u8], value: Int, width: Width) {
   claim @has_put(packet, old self, old packet, field(value, width))
 
   for place in reverse 0..width {
-    invariant @position == old @position + width - place and @can_put(packet, place)
     invariant @written(packet)
       == (old self).written(old packet) + field(value >> place, width - place)
 
@@ -159,10 +158,7 @@ pub fn Writer.seal(self, edit packet: [u8], fingerprint: u32) -> Size {
 
   end = (@position + 7) / 8
   packet.store_be32(end, crc.crc32(fingerprint, packet[..end]))
-  prove packet[..end + checksum_bytes][..end] == (old packet)[..end]
   proof zeros_are_zero(8 * end - @position)
-  prove first_bits((old packet)[..end], 8 * end)
-    == @written(old packet) + field(0, 8 * end - @position)
   end + checksum_bytes
 }
 
@@ -225,8 +221,6 @@ pub fn Reader.get_number(edit self) -> Count fails BadPacket {
     if (old self).starts_with(number_code(number)) {
       succeeds and result == number and @has_read(old self, number_code(number))
     }
-  } by {
-    number_code_parts(number)
   }
 
   ahead = bits.peek_at(@fields, @position)

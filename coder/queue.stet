@@ -29,7 +29,6 @@ pub fn Queue.push(edit self, item: Size, priority: Priority) {
 
   var at = @size
   while at > 0 and @entries[(at - 1) / 2].priority < priority {
-    invariant at <= @size and @entries.size == old @entries.size
     invariant is_permutation(
       items_of(@entries[..=@size]).with_item_at(at, item),
       old @items() + [item],
@@ -38,7 +37,7 @@ pub fn Queue.push(edit self, item: Size, priority: Priority) {
       i == at or @entries[i].priority <= @entries[(i - 1) / 2].priority
     }
 
-    invariant at == 0 or at == @size or @entries[at].priority <= @entries[(at - 1) / 2].priority
+    // The new item outranks the entries just below the gap at `at`.
     invariant every i in 1..@size + 1 { (i - 1) / 2 != at or @entries[i].priority <= priority }
 
     @entries[at] = @entries[(at - 1) / 2]

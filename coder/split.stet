@@ -116,9 +116,6 @@ pub Rows is Iterator {
 
     @azimuth += 1
     if @azimuth == azimuths.end { (@energy, @azimuth) = (@energy + 1, azimuths.start) }
-    proof if @energy < energies.end {
-      place_has_bin(@detector, @energy, @azimuth, elevations.start)
-    }
 
     (start, start + elevations.size())
   }

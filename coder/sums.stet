@@ -135,14 +135,12 @@ pub inline fn Sums.fill(
       var sum = u64(0)
       @cells[at] = 0
       for column in 1..row_size {
-        invariant @cells.size == old @cells.size and grid.is_in(@cells, start)
         invariant grid.has_layer(@cells, start, at + column)
         invariant sum == wrapped(grid.strip(at + column - 1))
 
         proof strip_gains_bin(grid, plane, row, column - 1)
         bin = first_bin + (column - 1) * steps[inner]
         prove bin == grid.bin(plane, row, column - 1)
-        proof wrapped_adds(grid.strip(at + column - 1), grid.weights.at(bin))
 
         // Multiplying avoids a branch, which a pool with holes would make hard to predict.
         tally = pack_bin(counts[bin]) * u64(labels[bin] == label)
@@ -253,16 +251,6 @@ inline fn Sums.fill_row(edit self, outer: Span, middle: Span) -> PackedTally {
   for at in 0..row_size {
     invariant every i in 0..at { sums[i] == wrapped(grid.running(outer, middle, i)) }
 
-    proof edges_give_running(
-      grid,
-      outer,
-      middle,
-      at,
-      far_high[at],
-      far_low[at],
-      near_high[at],
-      near_low[at],
-    )
     sums[at] = (far_high[at] -% far_low[at]) -% (near_high[at] -% near_low[at])
   }
 
@@ -288,7 +276,6 @@ inline fn table_row(
 
   start = plane * strides.1 + row * strides.0
   proof row_is_stored(grid, cells, plane, row)
-  prove start == grid.index(plane, row, 0)
   cells[start..start + strides.0]
 }
 

@@ -84,8 +84,6 @@ proof fn takes_step(
   claim is_step(detector, tree, done, block, others, free)
   claim tree_code(tree)
     == tree_code(tree[..done]) + entry_code(tree[done]) + tree_code(tree[done + 1..])
-
-  unfold is_tree(detector, others + [block], free, tree[done..])
 }
 
 // Whether the block's bins below `end` have been taken, and `bins` has those that were free before.

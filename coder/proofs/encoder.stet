@@ -122,7 +122,6 @@ proof fn root_is_tree(detector: Detector, root: Entry) {
 
   unfold is_tree(detector, [root.block], live, [root]) 2
   filter_all(live, bin => root.block.has(detector, bin))
-  filter_none(live, bin => not root.block.has(detector, bin))
 }
 
 // Taking an offer gives a true tree that's longer by the offer's bits, and that isn't too large.
@@ -249,6 +248,4 @@ proof fn fitting_offer_adds_none(
 
   require not is_too_large(after, at, room), items == others or is_permutation(items, others + [at])
   claim too_large(after, items, room) == too_large(before, others, room)
-
-  permutation_sum(items, others + [at], each => if is_too_large(after, each, room) { 1 } else { 0 })
 }

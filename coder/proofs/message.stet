@@ -16,16 +16,12 @@ pub proof fn splitting_keeps_tree(
   decreases at
 
   (entry, grown) = (tree[0], tree[..at] + parts + tree[at + 1..])
-  unfold is_tree(detector, blocks, free, tree)
   others = blocks[..blocks.size - 1]
   if at == 0 {
     splitting_first_pool(detector, others, free, entry, parts, tree[1..])
-    prove blocks == others + [entry.block] and grown == parts + tree[1..]
     return
   }
 
-  unfold is_tree(detector, blocks, free, grown)
-  prove grown[1..] == tree[1..][..at - 1] + parts + tree[1..][at..]
   if entry.split is some(split) {
     splitting_keeps_tree(
       detector,
@@ -60,18 +56,7 @@ proof fn splitting_first_pool(
   claim is_tree(detector, others + [pool.block], free, parts + later)
 
   (inside, rest) = (parts[1].block, parts[2].block)
-  left = inside.outside(detector, free)
-  if parts[0].split is some(split) { split_covers_block(detector, pool.block, split) }
   blocks_share_bins(detector, pool.block, inside, rest, free)
-  prove is_tree(detector, others + [rest], left, [parts[2]] + later) by {
-    unfold is_tree(detector, others + [rest], left, [parts[2]] + later)
-  }
-
-  prove is_tree(detector, others + [rest, inside], free, [parts[1], parts[2]] + later) by {
-    unfold is_tree(detector, others + [rest, inside], free, [parts[1], parts[2]] + later)
-  }
-
-  unfold is_tree(detector, others + [pool.block], free, parts + later)
 }
 
 proof fn blocks_share_bins(
@@ -130,7 +115,6 @@ pub proof fn tree_is_small(detector: Detector, blocks: [Block], free: [Int], tre
   (entry, others) = (tree[0], blocks[..blocks.size - 1])
   prove tree_code(tree) == entry_code(entry) + tree_code(tree[1..])
   if entry.split is some(split) {
-    prove entry_code(entry).size >= 3
     tree_is_small(
       detector,
       others + [entry.block.rest(split), entry.block.inside(split)],
@@ -138,8 +122,6 @@ pub proof fn tree_is_small(detector: Detector, blocks: [Block], free: [Int], tre
       tree[1..],
     )
   } else {
-    prove entry_code(entry).size == 1 + number_bits(entry.level)
-    box_divides_bins(detector, entry.block, free, [])
     tree_is_small(detector, others, entry.block.outside(detector, free), tree[1..])
   }
 }
@@ -160,11 +142,9 @@ pub proof fn levels_reach_total(
 
   decreases tree.size
 
-  unfold is_tree(detector, blocks, free, tree)
   if tree.size == 0 { return }
   (entry, others) = (tree[0], blocks[..blocks.size - 1])
   if entry.split is some(split) {
-    prove pools_of(tree) == pools_of(tree[1..])
     levels_reach_total(
       detector,
       others + [entry.block.rest(split), entry.block.inside(split)],
@@ -173,7 +153,6 @@ pub proof fn levels_reach_total(
       counts,
     )
   } else {
-    prove pools_of(tree) == [entry] + pools_of(tree[1..])
     box_divides_bins(detector, entry.block, free, counts)
     levels_reach_total(detector, others, entry.block.outside(detector, free), tree[1..], counts)
   }

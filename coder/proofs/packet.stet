@@ -44,7 +44,6 @@ proof fn number_code_parts(number: Count) {
   claim every bit in field(0, width + 1 - shortest_number) { bit == 0 }
 
   top_bit_is_first(rest, width)
-  zeros_are_zero(width + 1 - shortest_number)
 }
 
 proof fn halves(value: Int, place: Int) {
@@ -66,12 +65,5 @@ proof fn counts_zeros(reader: Reader, ahead: u64) {
 
   claim every at in 0..min(widest_field, reader.remaining()) {
     if at <= zeros { reader.unread()[at] == Int(at == zeros) }
-  } by {
-    leading_bit(ahead, at)
   }
-}
-
-proof fn leading_bit(word: u64, at: Int) {
-  require 0 <= at < 64
-  claim if at <= word.leading_zeros() { has_bit(word, 63 - at) == (at == word.leading_zeros()) }
 }

@@ -39,7 +39,6 @@ proof fn weights_give_tallies(detector: Detector, counts: [u32], labels: [u32], 
       and inside.size <= region.tally.bins
       and 0 <= count <= region.tally.count
   } by {
-    unfold truth.weights.sum(box)
     packs_bins(detector, box, truth.weights, counts, labels, region.label, labels.size)
     box_divides_bins(detector, box, region.bins, counts)
   }

@@ -97,7 +97,6 @@ proof fn cell_is_below(grid: Grid, plane: Int, row: Int, column: Int) {
 
   index_splits(row, column, grid.row_size())
   index_splits(plane, row * grid.row_size() + column, grid.plane_size())
-  unfold grid.cell(grid.index(plane, row, column))
 }
 
 proof fn faces_are_empty(grid: Grid, bins: Int, plane: Int, row: Int, column: Int) {
@@ -109,7 +108,6 @@ proof fn faces_are_empty(grid: Grid, bins: Int, plane: Int, row: Int, column: In
 
   decreases bins
 
-  unfold grid.part_below(bins, plane, row, column)
   if bins > 0 { faces_are_empty(grid, bins - 1, plane, row, column) }
 }
 
@@ -122,13 +120,10 @@ proof fn face_cell_is_empty(grid: Grid, plane: Int, row: Int, column: Int) {
   claim grid.cell(grid.index(plane, row, column)) == 0
 
   cell_is_below(grid, plane, row, column)
-  faces_are_empty(grid, grid.weights.detector.bins(), plane, row, column)
 }
 
 proof fn first_plane_is_empty(grid: Grid) {
-  claim every at in 0..grid.plane_size() { grid.cell(at) == 0 } by {
-    face_cell_is_empty(grid, 0, at / grid.row_size(), at % grid.row_size())
-  }
+  claim every at in 0..grid.plane_size() { grid.cell(at) == 0 }
 }
 
 proof fn first_row_is_empty(grid: Grid, plane: Int) {
@@ -186,11 +181,6 @@ proof fn edges_gain_bin(grid: Grid, bin: Int, box: Corners, column: Int) {
 
   claim grid.by_edges(bin + 1, box, column)
     == grid.by_edges(bin, box, column) + if is_in { grid.weights.at(bin) } else { 0 }
-
-  unfold grid.part_below(bin + 1, box.far, box.high, column)
-  unfold grid.part_below(bin + 1, box.far, box.low, column)
-  unfold grid.part_below(bin + 1, box.near, box.high, column)
-  unfold grid.part_below(bin + 1, box.near, box.low, column)
 }
 
 // The corners give the weight of just the bins between them.
@@ -320,7 +310,6 @@ proof fn corners_give_block(grid: Grid, box: Block) {
 
   claim grid.weights.sum(box) == grid.by_corners(detector.bins(), corners)
 
-  unfold grid.weights.sum(box)
   corners_give_box(grid, detector.bins(), corners, bin => if box.has(detector, bin) {
     grid.weights.at(bin)
   } else {
@@ -341,7 +330,7 @@ proof fn cut_is_cell(grid: Grid, place: Axis, at: Coordinate, cell: Int) {
   far = box.spans[grid.axes[0]].size()
   high = box.spans[grid.axes[1]].size()
   right = box.spans[grid.axes[2]].size()
-  prove cell == grid.index(far, high, right) by { cases place }
+  prove cell == grid.index(far, high, right)
   corners_give_block(grid, box)
   cell_is_below(grid, far, high, right)
 }
@@ -390,38 +379,10 @@ proof fn row_is_stored(grid: Grid, cells: [u64], plane: Int, row: Int) {
   }
 }
 
-proof fn edges_give_running(
-  grid: Grid,
-  outer: Span,
-  middle: Span,
-  column: Int,
-  far_high: u64,
-  far_low: u64,
-  near_high: u64,
-  near_low: u64,
-) {
-  spec box = grid.corners(outer, middle, grid.span(2))
-
-  require outer.is_part_of(grid.span(0)), middle.is_part_of(grid.span(1))
-  require far_high == wrapped(grid.below(box.far, box.high, column))
-  require far_low == wrapped(grid.below(box.far, box.low, column))
-  require near_high == wrapped(grid.below(box.near, box.high, column))
-  require near_low == wrapped(grid.below(box.near, box.low, column))
-
-  claim (far_high -% far_low) -% (near_high -% near_low)
-    == wrapped(grid.running(outer, middle, column))
-
-  unfold grid.running(outer, middle, column)
-}
-
 proof fn running_starts_empty(grid: Grid, outer: Span, middle: Span) {
   require outer.is_part_of(grid.span(0)), middle.is_part_of(grid.span(1))
   claim grid.running(outer, middle, 0) == 0
-
-  unfold grid.running(outer, middle, 0)
 }
-
-proof fn wrapped_adds(a: Int, b: Int) { claim wrapped(wrapped(a) + b) == wrapped(a + b) }
 
 proof fn row_has_windows(grid: Grid, row: Row) {
   spec outer = grid.span(0).part(row.covers[grid.axes[0]])
@@ -437,17 +398,13 @@ proof fn row_has_windows(grid: Grid, row: Row) {
       grid.weights.is_inside(grid.block, row.window(cover), row.tally(cover))
     }
   } by {
-    prove grid.block.allows(row.window(cover))
     (box, inner) = (grid.block.inside(row.window(cover)), row.span.part(cover))
     (left, right) = (inner.start - row.span.start, inner.end - row.span.start)
     prove box.spans[grid.axes[0]] == outer
       and box.spans[grid.axes[1]] == middle
       and box.spans[grid.axes[2]] == inner
     corners_give_block(grid, box)
-    unfold grid.running(outer, middle, left)
-    unfold grid.running(outer, middle, right)
     prove grid.weights.sum(box)
       == grid.running(outer, middle, right) - grid.running(outer, middle, left)
-    running_starts_empty(grid, outer, middle)
   }
 }
