@@ -173,6 +173,7 @@ fn Encoder.grow_tree(edit self, counts: [u32], root: Region, budget: Int) {
   proof root_is_tree(@search.detector, @tree[0])
 
   var room = budget
+  prove @queue.items().size == 0
   @seek_offer(counts, 0, room)
   spec var waiting = @queue.items()
   while @queue.pop() is some(at) {
@@ -184,14 +185,7 @@ fn Encoder.grow_tree(edit self, counts: [u32], root: Region, budget: Int) {
     invariant waiting == @queue.items()
     decreases (@nodes.size - @node_count, too_large(@nodes, @queue.items(), room))
 
-    prove too_large(@nodes, waiting, room) == too_large(@nodes, @queue.items() + [at], room) by {
-      permutation_sum(waiting, @queue.items() + [at], each => if is_too_large(@nodes, each, room) {
-        1
-      } else {
-        0
-      })
-    }
-
+    proof popping_leaves_pools(self, waiting, @queue.items(), at, room)
     offer = @nodes[at].offer else panic("a pool is queued only with an offer")
     if offer.bits > room {
       // The pool may have a lesser split that still fits, which has to wait its own turn. Since the
@@ -205,7 +199,9 @@ fn Encoder.grow_tree(edit self, counts: [u32], root: Region, budget: Int) {
 
     room -= offer.bits
     (inside, rest) = @split_node(counts, at, offer)
+    prove @queues_pools(@queue.items()) and every each in @queue.items() { each < inside }
     @seek_offer(counts, inside, room)
+    prove every each in @queue.items() { each < rest }
     @seek_offer(counts, rest, room)
     spec waiting = @queue.items()
   }

@@ -231,7 +231,16 @@ spec fn is_too_large(nodes: [Node], at: Int, room: Int) -> Bool {
 spec fn too_large(nodes: [Node], items: [Int], room: Int) -> Int {
   claim result >= 0
 
-  items.sum(at => if is_too_large(nodes, at, room) { 1 } else { 0 })
+  items.sum(at => Int(is_too_large(nodes, at, room)))
+}
+
+proof fn popping_leaves_pools(encoder: Encoder, before: [Int], after: [Int], at: Int, room: Int) {
+  require encoder.queues_pools(before), is_permutation(before, after + [at])
+  claim encoder.queues_pools(after) and not after.has(at)
+  claim too_large(encoder.nodes, before, room) == too_large(encoder.nodes, after + [at], room)
+
+  nodes = encoder.nodes
+  permutation_sum(before, after + [at], each => Int(is_too_large(nodes, each, room)))
 }
 
 proof fn fitting_offer_adds_none(
