@@ -136,6 +136,15 @@ test "every rule holds for a bright plasma that fills a real packet" {
   expect_rules_hold(detector, observe(plasma(detector, 5000.0), edit rng), 512)
 }
 
+test "every rule holds for a tree of over a thousand pools" {
+  set_time_limit(120s)
+  var rng = random.new(1)
+  detector = Detector(32, 12, 6)
+  var encoder = Encoder(detector, 4000)
+  expect_rules_hold_for(edit encoder, observe(plasma(detector, 1e7), edit rng), 4000)
+  expect encoder.node_count > 2000
+}
+
 test "every rule holds on the largest detector, and on flat and long ones" {
   set_time_limit(120s)
   var rng = random.new(1)

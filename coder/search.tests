@@ -28,6 +28,20 @@ test "a beam that's faint at each energy is found by all of them together" {
   expect offer.split == :window([:all, :around(9, 0), :around(4, 0)])
 }
 
+test "a window and a cut are found at the far end of the longest axis" {
+  axis = each(0..3)
+  var shape = [1; 3], covers: [Cover; 3] = [:all; 3]
+  shape[axis] = 65_536
+  covers[axis] = :around(65_530, 1)
+  detector = Detector(shape[0], shape[1], shape[2])
+
+  var counts = List.filled(65_536, u32(50))
+  counts[65_529..=65_531].fill(90)
+  expect first_offer(detector, counts)?.split == :window(covers)
+  counts[65_529..].fill(90)
+  expect first_offer(detector, counts)?.split == :cut(axis, 65_529)
+}
+
 test "a difference within noise isn't offered" {
   expect first_offer(Detector(2, 1, 1), [100, 145]) is none
   expect first_offer(Detector(2, 1, 1), [100, 155]) is not none
