@@ -81,23 +81,50 @@ in proportion to the bins times the splits, and the allowance limits the splits.
 an unlimited allowance took 18 to 24 s for 65,536 bins, whether 64 × 64 × 16 or along one axis.
 
 ## What's proved
-- Whenever a packet is decoded, its counts are nonnegative and add up to the total that it carries,
-  and every bin that was listed as dead has 0.
-- No packet can make the decoder panic or loop forever.
-- Encoding never allocates memory, and no sweep is refused for what it counted.
-- A count's range on the square-root scale holds the count, and nothing further from it than its
-  square root. The count that the decoder picks for a pool is in the range that it was given.
+**From the sweep to the ground,** for any detector, counts, allowance and `sigmas`, and whatever the
+encoder was used for before (`Encoder.encode`, in coder/encoder.stet):
+- Encoding ends, doesn't panic, and doesn't allocate memory.
+- A sweep is refused only for having the wrong number of counts, or a buffer that's too small or too
+  large, and the buffer is then left as it was.
+- The packet fits its allowance, and the decoder accepts it.
+- The decoded `total` and `dead_total` are the exact sums of what the live and the dead bins counted,
+  and the decoded counts add up to that `total`.
+- Each pool's count differs from what its bins really counted by at most the square root of that,
+  and not at all below 16.
+
+**For any bytes at all** (`decode`, in flyby.stet):
+- Decoding ends and doesn't panic. A packet whose CRC-32 is wrong is refused.
+- If it's accepted, its counts are nonnegative and add up to its `total`, and every bin that was
+  listed as dead has 0.
+- Each live bin is in exactly one pool, and a dead bin is in none. A pool lists its bins in rising
+  order, and its count is the sum of their decoded counts.
+
+**For any packet that follows the format** in coder/message.stet, the decoder returns the totals and
+pools that were sent, and each pool's count is in the range that was sent for it.
+
+`Detector` and `Encoder` accept every valid layout and setting, and refuse the rest without a panic.
+
+**The proofs stop at which splits are chosen.** An encoder that left every sweep in one pool would
+satisfy them all. They do show that each split is scored from its bins' true counts and charged its
+true bits, that the queue gives out its highest score first, and that what was ruled out in one pool
+is forgotten before the next. They don't cover the scores themselves, which are floats, or that every
+split is tried. They take the claims of Stet's own libraries as given, and suppose that `Detector`,
+`Encoder` and `decode` can get the memory that they ask for.
 
 ## What's only tested, or checked at run time
-- That the packet carries the sweep's true totals, pools and ranges, and that the decoder accepts
-  every packet that the encoder writes.
-- That the encoder finishes without a panic, and that its tree fits the allowance. Every write is
-  checked against the buffer at run time, so a mistake there would panic and not overrun.
-- That the most significant available split that fits is taken first. On generated sweeps, each split
-  is compared with all the choices that a slow, plain version lists.
-- That no pool hides a box of the listed shapes while there's room. On generated sweeps, every such
-  box is tried in every decoded pool.
+- That the most significant available split that fits is taken first. Each split is compared with
+  all the choices that a slow, plain version lists. That's done for generated sweeps of small
+  detectors, at several values of `sigmas`, and for some 45 fixed ones of up to 65,536 bins or over a
+  thousand pools.
+- That no pool hides a box of the listed shapes while there's room. Every such box is tried in every
+  decoded pool, for generated sweeps of small detectors and 24 fixed ones of 32 × 16 × 8 bins.
 - That pure noise stays in one pool in at least 95 sweeps of 100, with the default `sigmas`. NOTES.md
   has one extreme kind of detector for which it's 94.
 - That beams, lines and rings stay in their bins.
-- That a damaged packet is refused, by its CRC-32.
+- That a pool's count is spread evenly, and that its leftover counts don't build up in the same bins
+  when sweeps are added together. NOTES.md says where they still can.
+- That the same sweep gives the same packet, whatever was encoded before it.
+- That damage changes the CRC-32, as does another layout. The tests flip bits, and cut and pad
+  packets. About one in 2^32 of all other damaged packets would get past it.
+- That the format's bytes stay as they are, by packets that were worked out by hand.
+- `Detector.bin` checks its coordinates at run time, and panics if they're outside the detector.
