@@ -28,6 +28,8 @@
 - Every live bin is taken to have the same exposure. Calibrate after decoding.
 - Either of two equally significant splits may be taken first, but the same sweep always gives the
   same packet.
+- A split that ties with the noise limit may or may not be taken. With a `sigmas` of 0, a lone count
+  does.
 - A packet is shorter than its allowance once no more available splits fit. It isn't padded.
 - A decoded bin can be a little over 2^32 - 1, if its pool's count was rounded up.
 - Which bins of a pool get its leftover counts moves with the sweep's total, so that they even out

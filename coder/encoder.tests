@@ -56,7 +56,7 @@ fn replay(encoder: Encoder, sigmas: F64, first: PlainPool, budget: Int) -> (List
 
     limit = taken.significance + rounding
     for _, others in choices {
-      expect others.all(other => other.added_bits > room or other.significance <= limit)
+      expect others.all(other => not other.is_due(room) or other.significance <= limit)
     }
 
     room -= taken.added_bits
@@ -69,7 +69,7 @@ fn replay(encoder: Encoder, sigmas: F64, first: PlainPool, budget: Int) -> (List
     _ = choices.swap_remove(parent)
   }
 
-  for _, others in choices { expect others.all(other => other.added_bits > room) }
+  for _, others in choices { expect others.all(other => not other.is_due(room)) }
   (pools.values(), room)
 }
 
@@ -104,6 +104,14 @@ test "every rule holds at any sigmas" (seed: u32) {
     var encoder = Encoder(detector, 200, sigmas)
     expect_rules_hold_for(edit encoder, counts, 200, sigmas)
   }
+}
+
+// A lone count in n bins has a G of exactly 2 ln n.
+test "every rule holds for a lone count, which ties with the limit at 0 sigmas" {
+  bins = each(2..40)
+  var encoder = Encoder(Detector(bins, 1, 1), 40, 0.0), counts = List.filled(bins, u32(0))
+  counts[bins / 5] = 1
+  expect_rules_hold_for(edit encoder, counts, 40, 0.0)
 }
 
 // As the allowance grows a byte at a time, the best split often doesn't fit and a lesser one does.

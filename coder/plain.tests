@@ -10,8 +10,10 @@ pub data Bin { number: Int, place: [Int; 3], count: Int }
 pub data PlainPool { bins: List<Bin>, low: [Int; 3], high: [Int; 3] }
 
 // `significance` is twice the gain in Poisson log-likelihood from giving each side a rate of its
-// own.
-pub data Choice { split: Split, significance: F64, added_bits: Int }
+// own. One that's `at_limit` ties with the noise limit, so rounding decides whether it's available.
+pub data Choice { split: Split, significance: F64, added_bits: Int, at_limit: Bool }
+
+pub fn Choice.is_due(self, room: Int) -> Bool { @added_bits <= room and not @at_limit }
 
 pub fn first_pool(detector: Detector, counts: [u32]) -> PlainPool {
   var bins = List<Bin>(), number = 0
@@ -48,10 +50,12 @@ pub fn PlainPool.available(self, sigmas: F64) -> List<Choice> {
     if bins == 0 or bins == @bins.size { return none }
     apart = log_likelihood(count, bins) + log_likelihood(total - count, @bins.size - bins)
     significance = 2.0 * (apart - log_likelihood(total, @bins.size))
-    if significance <= sigmas.powi(2) + 2.0 * F64(@bins.size).ln() { return none }
+    excess = significance - (sigmas.powi(2) + 2.0 * F64(@bins.size).ln())
+    at_limit = excess.abs() < 1e-12
+    if excess <= 0.0 and not at_limit { return none }
 
     pool_bits = leaf_bits(count) + leaf_bits(total - count) - leaf_bits(total)
-    Choice { split, significance, added_bits: 1 + @split_bits(split) + pool_bits }
+    Choice { split, significance, added_bits: 1 + @split_bits(split) + pool_bits, at_limit }
   })
 }
 
