@@ -105,11 +105,11 @@ pools that were sent, and each pool's count is in the range that was sent for it
 `Detector` and `Encoder` accept every valid layout and setting, and refuse the rest without a panic.
 
 **The proofs stop at which splits are chosen.** An encoder that left every sweep in one pool would
-satisfy them all. They do show that each split is scored from its bins' true counts and charged its
-true bits, that the queue gives out its highest score first, and that what was ruled out in one pool
-is forgotten before the next. They don't cover the scores themselves, which are floats, or that every
-split is tried. They take the claims of Stet's own libraries as given, and suppose that `Detector`,
-`Encoder` and `decode` can get the memory that they ask for.
+satisfy them all. They do show that a split that's taken has its bins' true counts and is charged
+its true bits, that the queue gives out its highest score first, and that what was ruled out in one
+pool is forgotten before the next. They don't cover the scores themselves, which are floats, or that
+every split is tried. They take the claims of Stet's own libraries as given, and suppose that
+`Detector`, `Encoder` and `decode` can get the memory that they ask for.
 
 ## What's only tested, or checked at run time
 - That the most significant available split that fits is taken first. Each split is compared with
