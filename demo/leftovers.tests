@@ -1,0 +1,63 @@
+// The ground chooses which of a pool's bins get its leftover counts. That choice mustn't show a
+// scientist something that wasn't counted.
+
+import flyby { Detector, Encoder, Sweep }
+import random { Rng }
+
+// At this `sigmas`, only a very bright beam is split off.
+fn pooled(detector: Detector, counts: [u32]) -> Sweep {
+  var encoder = Encoder(detector, 64, sigmas: 100.0), packet = [u8(0); 64]
+  size = encoder.encode(counts, edit packet)
+  flyby.decode(detector, packet[..size])
+}
+
+fn live_bins(detector: Detector) -> List<Size> {
+  List.filled_by(detector.bins(), bin => Size(bin)).filter(bin => not detector.is_dead[bin])
+}
+
+// A sweep with `total` counts in these bins, as evenly as can be.
+fn flat(detector: Detector, bins: [Size], total: Int) -> List<u32> {
+  var counts = List.filled(detector.bins(), u32(0))
+  for at, bin in bins { counts[bin] = u32((total + at) / bins.size) }
+  counts
+}
+
+// It has at least two live bins.
+fn small_detector(edit rng: Rng) -> Detector {
+  (energies, azimuths, elevations) = (rng.between(2, 6), rng.between(1, 4), rng.between(1, 3))
+  bins = energies * azimuths * elevations
+  Detector(
+    energies,
+    azimuths,
+    elevations,
+    List.filled_by(rng.below(bins - 1), _ => rng.below(bins)),
+  )
+}
+
+test "a pool with all the counts favors no bin, over any run of totals" (seed: u32) {
+  var rng = random.new(seed)
+  detector = small_detector(edit rng)
+  (bins, first) = (live_bins(detector), rng.below(1 << rng.below(32)))
+  var sums = List.filled(bins.size, 0)
+  for total in first..first + 40 {
+    sweep = pooled(detector, flat(detector, bins, total))
+    for at, bin in bins { sums[at] += sweep.counts[bin] }
+    expect sums.all(sum => (sum - sums[0]).abs() <= 1)
+  }
+}
+
+test "a pool whose count stays the same favors no bin, as a beam beside it brightens" (seed: u32) {
+  var rng = random.new(seed)
+  detector = small_detector(edit rng)
+  var bins = live_bins(detector)
+  beam = bins.remove(rng.below(bins.size))
+  var counts = flat(detector, bins, rng.below(16)), sums = List.filled(bins.size, 0)
+  counts[beam] = u32(rng.between(100_000, 1 << 31))
+  for _ in bins {
+    counts[beam] += 1
+    sweep = pooled(detector, counts)
+    for at, bin in bins { sums[at] += sweep.counts[bin] }
+  }
+
+  expect sums.all(sum => sum == sums[0])
+}
