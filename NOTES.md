@@ -34,7 +34,7 @@
 - A decoded bin can be a little over 2^32 - 1, if its pool's count was rounded up.
 - Which bins of a pool get its leftover counts moves with the sweep's total, so that they even out
   when sweeps are added together. They can still build up if the total hardly varies, as when it's
-  under about 400 in 4,096 bins, or if a pool of two bins has all the counts. To add up such sweeps,
-  give each bin its pool's count divided by the pool's bins.
+  under about 400 in 4,096 bins. To add up such sweeps, give each bin its pool's count divided by the
+  pool's bins.
 - A detector with no live bins is refused.
 - A sweep that's refused leaves the buffer as it was.

@@ -7,7 +7,7 @@ import ./lists { filter_twice, is_rising, rising_is_filter, sum_over }
 import ./message { Entry, Message, entry_code, is_tree, pools_of, tree_code }
 import ./packet { BadPacket, Reader, padding }
 import ./scale { Count, Level, highest, lowest }
-import ./sharing { share_total, spread }
+import ./sharing { phase_for, share_total, spread }
 import ./split { Block, split_covers_block, whole }
 
 // Live bins that were merged, in rising order, and their combined count. The count divided by the
@@ -102,7 +102,7 @@ fn fill_pools(
     }
 
     spec before = counts
-    spread(shares[at], bins, total, edit counts)
+    spread(shares[at], bins, phase_for(shares[at], bins.size, total), edit counts)
     prove every i, group in old groups {
       i == at or sum_over(group, counts) == sum_over(group, before)
     } by {

@@ -44,11 +44,24 @@ pub fn share_total(total: Count, levels: [Level]) -> List<Count>? {
 
 fn slack(level: Level) -> Count { highest(level) - lowest(level) }
 
+// Where a pool's leftover counts start. It moves with the sweep's total, so that they don't build
+// up when sweeps are added together.
+//
+// If the pool has all the counts, how many are left over moves with the total too, and the two
+// could keep in step. So each total then starts where the one below it ended.
+pub fn phase_for(count: Count, bins: Size, total: Count) -> Size {
+  require bins > 0
+  claim never panics
+
+  if count != total { return total }
+  earlier = i128(total) * (total - 1) / 2
+  Size(earlier.floor_mod(bins) * scattering_stride(bins) % bins)
+}
+
 // Adds a pool's count to its bins, as evenly as whole numbers allow.
 //
 // What's left over goes to bins that are scattered through the pool. Giving it to the first few, or
-// to every nth, would show as a beam at one energy or angle. `phase` moves the pattern, so that it
-// doesn't build up when sweeps are added together.
+// to every nth, would show as a beam at one energy or angle. `phase` moves the pattern.
 pub fn spread(count: Count, bins: [Size], phase: Size, edit counts: [Int]) {
   require bins.size > 0
   proved require is_rising(bins) and every bin in bins { bin < counts.size }
