@@ -3,6 +3,7 @@
 
 import flyby { Detector, Encoder, Sweep }
 import random { Rng }
+import ./sky { observe }
 
 // At this `sigmas`, only a very bright beam is split off.
 fn pooled(detector: Detector, counts: [u32]) -> Sweep {
@@ -60,4 +61,14 @@ test "a pool whose count stays the same favors no bin, as a beam beside it brigh
   }
 
   expect sums.all(sum => sum == sums[0])
+}
+
+test "a flat sky arrives without a bright or a dark azimuth, though some bins are dead" {
+  detector = Detector(64, 64, 16, List.filled_by(74, bin => bin))
+  var rng = random.new(1)
+  sweep = pooled(detector, observe(List.filled(65_536, each(0.05, 0.2)), edit rng))
+  var sums = [0; 64]
+  for bin, count in sweep.counts { sums[bin / 16 % 64] += count }
+  fair = sweep.total / 64
+  for sum in sums { expect (sum - fair).abs() <= fair.isqrt() }
 }
