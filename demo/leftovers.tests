@@ -1,7 +1,7 @@
 // The ground chooses which of a pool's bins get its leftover counts. That choice mustn't show a
 // scientist something that wasn't counted.
 
-import flyby { Detector, Encoder, Sweep }
+import flyby { Detector, Encoder, Pool, Sweep }
 import random { Rng }
 import ./sky { observe }
 
@@ -71,4 +71,64 @@ test "a flat sky arrives without a bright or a dark azimuth, though some bins ar
   for bin, count in sweep.counts { sums[bin / 16 % 64] += count }
   fair = sweep.total / 64
   for sum in sums { expect (sum - fair).abs() <= fair.isqrt() }
+}
+
+// Dead bins and lifted windows leave a pool of any size, with gaps in any of these patterns.
+fn gappy_detector(edit rng: Rng) -> Detector {
+  (energies, azimuths) = (rng.between(2, 64), side(64, edit rng))
+  elevations = side(16, edit rng)
+  bins = energies * azimuths * elevations
+  (kind, end, period) = (rng.below(4), rng.below(bins / 2), rng.between(2, 5))
+  dead = List.filled_by(bins, bin => bin).filter(bin => {
+    (energy, azimuth) = (bin / elevations / azimuths, bin / elevations % azimuths)
+    match kind {
+      0 => bin < end
+      1 => azimuth % period == 1
+      2 => (energy + azimuth + bin % elevations) % period == 1
+      else => bin > 0 and rng.chance(0.05)
+    }
+  })
+
+  Detector(energies, azimuths, elevations, dead)
+}
+
+// An instrument's sides are often powers of two.
+fn side(most: Int, edit rng: Rng) -> Int {
+  if rng.chance(0.5) { most >> rng.below(5) } else { rng.between(1, most) }
+}
+
+// Expects each energy, azimuth and elevation to have its share of the pool's count, within noise.
+fn expect_fair_shares(detector: Detector, sweep: Sweep, pool: Pool) {
+  for (step, extent) in [
+    (detector.azimuths * detector.elevations, detector.energies),
+    (Int(detector.elevations), detector.azimuths),
+    (1, detector.elevations),
+  ] {
+    var sums = List.filled(extent, 0), sizes = List.filled(extent, 0)
+    for bin in pool.bins {
+      sums[bin / step % extent] += sweep.counts[bin]
+      sizes[bin / step % extent] += 1
+    }
+
+    for at, sum in sums {
+      fair = F64(pool.count) * F64(sizes[at]) / F64(pool.bins.size)
+      expect (F64(sum) - fair).abs() <= 3.0 + 1.5 * fair.sqrt()
+    }
+  }
+}
+
+test "a pool arrives flat, whatever its shape and its count" (seed: u32) {
+  set_time_limit(120s)
+  var rng = random.new(seed)
+  detector = gappy_detector(edit rng)
+  bins = live_bins(detector)
+  var counts = flat(detector, bins, rng.below(2 * bins.size) >> rng.below(7))
+  if rng.chance(0.5) { counts[bins[rng.below(bins.size)]] = 1_000_000 }
+  sweep = pooled(detector, counts)
+  for pool in sweep.pools { expect_fair_shares(detector, sweep, pool) }
+
+  // Nor has it gained a box that stands out, or the encoder would now find more to split.
+  var encoder = Encoder(detector, 64), packet = [u8(0); 64]
+  size = encoder.encode(sweep.counts.map(count => u32(count)), edit packet)
+  expect flyby.decode(detector, packet[..size]).pools.size == sweep.pools.size
 }
