@@ -72,9 +72,9 @@ long again. Spikes are a hard case, in which a tenth of the bins are bright and 
 
 | Bins | Packet | Encoding a bright plasma | Encoding spikes | Decoding |
 |-|-|-|-|-|
-| 32 × 16 × 8 | 512 bytes | 2.3 ms | 7 ms | 0.03 ms |
-| 32 × 32 × 16 | 2 KB | 13 ms | 120 ms | 0.2 ms |
-| 64 × 64 × 16 | 8 KB | 50 ms | 650 ms | 1 ms |
+| 32 × 16 × 8 | 512 bytes | 2.3 ms | 7 ms | 0.2 ms |
+| 32 × 32 × 16 | 2 KB | 13 ms | 120 ms | 1 ms |
+| 64 × 64 × 16 | 8 KB | 50 ms | 650 ms | 4 ms |
 
 Lifting a window out of a pool means searching the whole pool again. So at worst, encoding takes time
 in proportion to the bins times the splits, and the allowance limits the splits. Random counts with
@@ -121,8 +121,9 @@ every split is tried. They take the claims of Stet's own libraries as given, and
 - That pure noise stays in one pool in at least 95 sweeps of 100, with the default `sigmas`. NOTES.md
   has one extreme kind of detector for which it's 94.
 - That beams, lines and rings stay in their bins.
-- That a pool's count is spread evenly, and that its leftover counts don't build up in the same bins
-  when sweeps are added together. NOTES.md says where they still can.
+- That a pool's count is spread evenly, and that its leftover counts neither pile up at one energy or
+  angle, nor build up in the same bins when sweeps are added together. NOTES.md says where they still
+  can.
 - That the same sweep gives the same packet, whatever was encoded before it.
 - That damage changes the CRC-32, as does another layout. The tests flip bits, and cut and pad
   packets. About one in 2^32 of all other damaged packets would get past it.

@@ -102,7 +102,7 @@ fn fill_pools(
     }
 
     spec before = counts
-    spread(shares[at], bins, phase_for(shares[at], bins.size, total), edit counts)
+    spread(detector, shares[at], bins, phase_for(shares[at], bins.size, total), edit counts)
     prove every i, group in old groups {
       i == at or sum_over(group, counts) == sum_over(group, before)
     } by {

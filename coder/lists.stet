@@ -9,9 +9,9 @@ pub spec fn is_rising(bins: [Int]) -> Bool {
 // The sum of these bins' counts.
 pub spec fn sum_over(bins: [Int], counts: [Int]) -> Int { bins.sum(bin => counts.get(bin) else 0) }
 
-pub proof fn adds_to_sum(bins: [Int], at: Int, counts: [Int], more: Int) {
-  require is_rising(bins), 0 <= at < bins.size, 0 <= bins[at] < counts.size
-  claim sum_over(bins, counts.with_item_at(bins[at], counts[bins[at]] + more))
+pub proof fn adds_to_sum(bins: [Int], bin: Int, counts: [Int], more: Int) {
+  require is_rising(bins), bins.has(bin), 0 <= bin < counts.size
+  claim sum_over(bins, counts.with_item_at(bin, counts[bin] + more))
     == sum_over(bins, counts) + more
 }
 

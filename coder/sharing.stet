@@ -1,5 +1,6 @@
 // Shares a sweep's exact total among its pools, and a pool's count among its bins.
 
+import ./detector { Detector }
 import ./lists { adds_to_sum, is_rising, sum_over }
 import ./scale { Count, Level, highest, lowest }
 
@@ -44,8 +45,8 @@ pub fn share_total(total: Count, levels: [Level]) -> List<Count>? {
 
 fn slack(level: Level) -> Count { highest(level) - lowest(level) }
 
-// Where a pool's leftover counts start. It moves with the sweep's total, so that they don't build
-// up when sweeps are added together.
+// Whose turn it is, among a pool's bins, for the first leftover count. That moves with the sweep's
+// total, so that leftover counts don't build up when sweeps are added together.
 //
 // If the pool has all the counts, how many are left over moves with the total too, and the two
 // could keep in step. So each total then starts where the one below it ended.
@@ -53,16 +54,18 @@ pub fn phase_for(count: Count, bins: Size, total: Count) -> Size {
   require bins > 0
   claim never panics
 
-  if count != total { return total }
-  earlier = i128(total) * (total - 1) / 2
-  Size(earlier.floor_mod(bins) * scattering_stride(bins) % bins)
+  turns = if count == total {
+    i128(total) * (total - 1) / 2
+  } else {
+    i128(total) * scattering_stride(bins)
+  }
+
+  Size(turns.floor_mod(bins))
 }
 
-// Adds a pool's count to its bins, as evenly as whole numbers allow.
-//
-// What's left over goes to bins that are scattered through the pool. Giving it to the first few, or
-// to every nth, would show as a beam at one energy or angle. `phase` moves the pattern.
-pub fn spread(count: Count, bins: [Size], phase: Size, edit counts: [Int]) {
+// Adds a pool's count to its bins, as evenly as whole numbers allow. They take turns for what's
+// left over, starting at `phase`.
+pub fn spread(detector: Detector, count: Count, bins: [Size], phase: Size, edit counts: [Int]) {
   require bins.size > 0
   proved require is_rising(bins) and every bin in bins { bin < counts.size }
   proved require every each in counts { 0 <= each < 1 << 48 }
@@ -78,27 +81,66 @@ pub fn spread(count: Count, bins: [Size], phase: Size, edit counts: [Int]) {
     invariant every i in 0..counts.size { counts[i] <= (old counts)[i] + done * share }
     invariant sum_over(bins, counts) == sum_over(bins, old counts) + done * share
 
-    proof adds_to_sum(bins, done, counts, share)
+    proof adds_to_sum(bins, bin, counts, share)
     counts[bin] += share
   }
 
-  stride = scattering_stride(bins.size)
-  var at = phase % bins.size
-  for done in 0..count % bins.size {
+  for done, bin in lucky_bins(detector, bins, phase, count % bins.size) {
     invariant counts.sum() == (old counts).sum() + bins.size * share + done
     invariant every i in 0..counts.size { counts[i] <= (old counts)[i] + bins.size * share + done }
     invariant sum_over(bins, counts) == sum_over(bins, old counts) + bins.size * share + done
 
-    proof adds_to_sum(bins, at, counts, 1)
-    counts[bins[at]] += 1
-    at = (at + stride) % bins.size
+    proof adds_to_sum(bins, bin, counts, 1)
+    counts[bin] += 1
   }
 }
 
-// Steps of about 0.618 of a circle cover it most evenly, and ones that share no factor with its
-// size visit every place before they repeat.
+// The bins that get a pool's leftover counts.
+fn lucky_bins(detector: Detector, bins: [Size], phase: Size, leftover: Size) -> List<Size> {
+  proved require leftover < bins.size
+  claim never panics
+  claim result.size == leftover and every bin in result { bins.has(bin) }
+
+  if leftover == 0 { return [] }
+  var turns = copy bins
+  turns.sort_by_int(bin => dither(detector, bin))
+  first = phase % bins.size
+  var lucky = turns[first..] + turns[..first]
+  lucky.truncate(leftover)
+  lucky
+}
+
+// A bin's place on a circle of 2^32 steps. Each axis goes round it by a fraction that's far from
+// any simple one, so an arc has a fair share of every energy, angle and box. A pattern in the bins'
+// numbers can't do that, as it lines up with the axes for pools of some sizes.
+//
+// The fractions came from a search for three that don't keep in step with each other, even where
+// the pool has gaps that repeat every 2 to 6 bins. Most do, the golden ratio and √7 among them.
+fn dither(detector: Detector, bin: Size) -> Int {
+  (row, elevation) = (bin / detector.elevations, bin % detector.elevations)
+  (energy, azimuth) = (row / detector.azimuths, row % detector.azimuths)
+  u32.wrap(energy) *% 0x4b95_db99
+    +% u32.wrap(azimuth) *% 0x21d4_cb68
+    +% u32.wrap(elevation) *% 0x705c_4ceb
+}
+
+// Steps of about 0.618 of a circle cover it most evenly.
 fn scattering_stride(size: Size) -> Size {
   var stride = size * 55 / 89
-  while stride < size and stride.gcd(size) != 1 { stride += 1 }
+  while stride < size and not scatters(stride, size) { stride += 1 }
   stride
+}
+
+// Whether these steps visit every place on a circle before they repeat, and never bunch up on the
+// way. They bunch up if Euclid's algorithm meets a large quotient.
+fn scatters(stride: Size, size: Size) -> Bool {
+  var larger = size, smaller = stride
+  while smaller > 0 {
+    decreases smaller
+
+    if larger / smaller > 5 { return false }
+    (larger, smaller) = (smaller, larger % smaller)
+  }
+
+  larger == 1
 }
