@@ -97,7 +97,7 @@ encoder was used for before (`Encoder.encode`, in coder/encoder.stet):
 - If it's accepted, its counts are nonnegative and add up to its `total`, and every bin that was
   listed as dead has 0.
 - Each live bin is in exactly one pool, and a dead bin is in none. A pool lists its bins in rising
-  order, and its count is the sum of their decoded counts.
+  order, and its count is the sum of their decoded counts, which differ by at most one.
 
 **For any packet that follows the format** in coder/message.stet, the decoder returns the totals and
 pools that were sent, and each pool's count is in the range that was sent for it.
@@ -121,9 +121,8 @@ every split is tried. They take the claims of Stet's own libraries as given, and
 - That pure noise stays in one pool in at least 95 sweeps of 100, with the default `sigmas`. NOTES.md
   has one extreme kind of detector for which it's 94.
 - That beams, lines and rings stay in their bins.
-- That a pool's count is spread evenly, and that its leftover counts neither pile up at one energy or
-  angle, nor build up in the same bins when sweeps are added together. NOTES.md says where they still
-  can.
+- That a pool's leftover counts neither pile up at one energy or angle, nor build up in the same bins
+  when sweeps are added together. NOTES.md says where they still can.
 - That the same sweep gives the same packet, whatever was encoded before it.
 - That damage changes the CRC-32, as does another layout. The tests flip bits, and cut and pad
   packets. About one in 2^32 of all other damaged packets would get past it.

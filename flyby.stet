@@ -56,5 +56,12 @@ pub fn decode(detector: Detector, packet: [u8]) -> Sweep fails BadPacket {
     }
   }
 
+  // Each of a pool's bins has an equal share of its count, or one more.
+  claim if succeeds {
+    every pool in result.pools {
+      every bin in pool.bins { 0 <= result.counts[bin] - pool.count / pool.bins.size <= 1 }
+    }
+  }
+
   decoder.decode(detector, packet)
 }

@@ -83,6 +83,7 @@ fn fill_pools(
       and every at, pool in pools {
         pool.bins == (old groups)[at]
           and pool.count == pool.bins.sum(bin => counts[bin])
+          and (every bin in pool.bins { 0 <= counts[bin] - pool.count / pool.bins.size <= 1 })
           and lowest(levels[at]) <= pool.count <= highest(levels[at])
       }
   }
@@ -99,6 +100,12 @@ fn fill_pools(
 
     invariant every i, group in old groups {
       sum_over(group, counts) == if i < at { shares[i] } else { 0 }
+    }
+
+    invariant every i, group in old groups {
+      every bin in group {
+        if i < at { 0 <= counts[bin] - shares[i] / group.size <= 1 } else { counts[bin] == 0 }
+      }
     }
 
     spec before = counts

@@ -74,21 +74,31 @@ pub fn spread(detector: Detector, count: Count, bins: [Size], phase: Size, edit 
   claim sum_over(bins, counts) == sum_over(bins, old counts) + count
   claim every bin in 0..counts.size { 0 <= counts[bin] - (old counts)[bin] <= count }
   claim every bin in 0..counts.size { bins.has(bin) or counts[bin] == (old counts)[bin] }
+  claim every bin in bins {
+    0 <= counts[bin] - (old counts)[bin] - count / bins.size <= 1
+  }
 
   share = count / bins.size
   for done, bin in bins {
     invariant counts.sum() == (old counts).sum() + done * share
     invariant every i in 0..counts.size { counts[i] <= (old counts)[i] + done * share }
     invariant sum_over(bins, counts) == sum_over(bins, old counts) + done * share
+    invariant every i in 0..bins.size {
+      counts[bins[i]] == (old counts)[bins[i]] + if i < done { share } else { 0 }
+    }
 
     proof adds_to_sum(bins, bin, counts, share)
     counts[bin] += share
   }
 
-  for done, bin in lucky_bins(detector, bins, phase, count % bins.size) {
+  lucky = lucky_bins(detector, bins, phase, count % bins.size)
+  for done, bin in lucky {
     invariant counts.sum() == (old counts).sum() + bins.size * share + done
     invariant every i in 0..counts.size { counts[i] <= (old counts)[i] + bins.size * share + done }
     invariant sum_over(bins, counts) == sum_over(bins, old counts) + bins.size * share + done
+    invariant every each in bins {
+      counts[each] == (old counts)[each] + share + lucky[..done].count_of(each)
+    }
 
     proof adds_to_sum(bins, bin, counts, 1)
     counts[bin] += 1
@@ -97,9 +107,10 @@ pub fn spread(detector: Detector, count: Count, bins: [Size], phase: Size, edit 
 
 // The bins that get a pool's leftover counts.
 fn lucky_bins(detector: Detector, bins: [Size], phase: Size, leftover: Size) -> List<Size> {
-  proved require leftover < bins.size
+  proved require leftover < bins.size and is_rising(bins)
   claim never panics
   claim result.size == leftover and every bin in result { bins.has(bin) }
+  claim every bin in bins { result.count_of(bin) <= 1 }
 
   if leftover == 0 { return [] }
   var turns = copy bins
