@@ -46,3 +46,10 @@ test "anything but padding after the last field is refused" {
   expect reader.get_number() == 0
   expect reader.finish() fails :malformed
 }
+
+test "a whole byte of zeros isn't padding" {
+  packet = sealed([0b1010_1010, 0])
+  var reader = Reader(packet, 7)
+  expect reader.get(8) == 0b1010_1010
+  expect reader.finish() fails :malformed
+}
