@@ -1,12 +1,23 @@
 # Notes
 
 ## Open questions about the spec
+- **Should faint sweeps be safe to add up bin by bin?** The same packet always decodes to the same
+  bins, and a faint sky has few different packets. So 4,000 flat sweeps of about 4 counts in 4,096 bins
+  add up to 777 in one bin, whose share is 4, and that looks like a beam. At 40 counts a sweep it's 257
+  for 39, and from about 400 it's within noise. Only something new in each sweep can cure it, such as a
+  sweep number that's sent or passed to `decode`. For now, README.md says to add up pools' averages.
+- **Should rounding even out when sweeps are added together?** Each pool is within its noise, as rule 5
+  asks, but its errors can lean one way. The first pool is rounded down, so a beam of 25 counts a sweep
+  adds up 1.7% low. Rounding to the nearest, by starting `share_total`'s carry at a half, made that
+  0.2% high. And every pool goes the same fraction through its range, so a bin that's stuck at 65,535
+  made a pool of 200 counts add up 3% high. Taking each range's middle, and leaving the difference to
+  the widest, should lessen that.
 - **Should the noise limit rise for a large detector that's mostly dead?** The limit counts only
   live bins, but windows are centered on dead ones too. With 64 × 64 × 16 bins, 80 to 90% of them
   dead at scattered places, and the worst means (near 4.7 and 7.1 counts a bin), pure noise stays in
   one pool in only about 94 sweeps of 100. Rules 7 and 8 can't both hold there, and the owner has
-  fixed the limit, so rule 8 gives way. A higher `sigmas` restores it. The worst that was measured
-  for 32 × 16 × 8 bins is 96 with none dead, and just over 95 with most dead.
+  fixed the limit, so rule 8 gives way. A `sigmas` of 3.2 gives about 97. The worst that was measured
+  for 32 × 16 × 8 bins is 96 with none dead, and just over 95 with most dead, as it is for 32 × 32 × 16.
 
 ## Rules that must always hold
 1. The decoded counts are nonnegative whole numbers that add up to the sweep's exact total.
@@ -37,7 +48,6 @@
   deviations.
 - Which bins of a pool get its leftover counts moves with the sweep's total, so that they even out
   when sweeps are added together. They can still build up if the total hardly varies, as when it's
-  under about 400 in 4,096 bins. To add up such sweeps, give each bin its pool's count divided by the
-  pool's bins.
+  under about 400 in 4,096 bins, or if all the other counts are a live bin's that's stuck at one reading.
 - A detector with no live bins is refused.
 - A sweep that's refused leaves the buffer as it was.

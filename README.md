@@ -41,7 +41,8 @@ they're sent, build the demo with `stet build demo/main.stet -o tmp/demo`, and r
 
 A `Sweep` has the exact `total` of the live bins, the exact `dead_total` of what dead bins reported,
 the approximate `counts`, and the `pools`, which say which bins were merged. Within a pool, a
-difference of one count between bins means nothing.
+difference of one count between bins means nothing. **To add up many faint sweeps, give each bin its
+pool's count divided by the pool's bins.** Adding their `counts` can show beams that weren't there.
 
 ## How it works
 All the live bins start in one pool. A pool can be split by a cut across any axis, or by lifting out
