@@ -93,6 +93,8 @@ fn fill_pools(
   for at, bins in take groups {
     invariant counts.sum() == shares[..at].sum()
     invariant every count in counts { 0 <= count <= shares[..at].sum() }
+
+    // The groups so far have become pools, each with its share of the total.
     invariant pools.size == at
     invariant every i in 0..at {
       pools[i].bins == (old groups)[i] and pools[i].count == shares[i]

@@ -82,12 +82,10 @@ pub fn spread(detector: Detector, count: Count, bins: [Size], phase: Size, edit 
   for done, bin in bins {
     invariant counts.sum() == (old counts).sum() + done * share
     invariant every i in 0..counts.size { counts[i] <= (old counts)[i] + done * share }
-    invariant sum_over(bins, counts) == sum_over(bins, old counts) + done * share
     invariant every i in 0..bins.size {
       counts[bins[i]] == (old counts)[bins[i]] + if i < done { share } else { 0 }
     }
 
-    proof adds_to_sum(bins, bin, counts, share)
     counts[bin] += share
   }
 

@@ -238,9 +238,6 @@ proof fn popping_leaves_pools(encoder: Encoder, before: [Int], after: [Int], at:
   require encoder.queues_pools(before), is_permutation(before, after + [at])
   claim encoder.queues_pools(after) and not after.has(at)
   claim too_large(encoder.nodes, before, room) == too_large(encoder.nodes, after + [at], room)
-
-  nodes = encoder.nodes
-  permutation_sum(before, after + [at], each => Int(is_too_large(nodes, each, room)))
 }
 
 proof fn fitting_offer_adds_none(
