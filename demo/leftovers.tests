@@ -128,16 +128,23 @@ fn expect_arrives_flat(detector: Detector, counts: [u32], sigmas: F64) {
   expect flyby.decode(detector, packet[..size]).pools.size == sweep.pools.size
 }
 
-// Gaps that repeat can beat faintly against the decoder's pattern. One seed in 400,000 gained a
-// box.
-test "a pool arrives flat, whatever its shape and its count" (seed: u32) {
-  set_time_limit(120s)
+// Gaps that repeat can beat faintly against the decoder's pattern.
+fn expect_drawn_pool_arrives_flat(seed: u32) {
   var rng = random.new(seed)
   (detector, gaps_repeat) = gappy_detector(edit rng)
   bins = live_bins(detector)
   var counts = flat(detector, bins, rng.below(2 * bins.size) >> rng.below(7))
   if rng.chance(0.5) { counts[bins[rng.below(bins.size)]] = 1_000_000 }
   expect_arrives_flat(detector, counts, if gaps_repeat { 2.5 } else { 1.5 })
+}
+
+test "a pool arrives flat, whatever its shape and its count" (seed: u32) {
+  set_time_limit(120s)
+  expect_drawn_pool_arrives_flat(seed)
+}
+
+test "a pool arrives flat but for a ripple, on a checkerboard of dead bins" {
+  expect_drawn_pool_arrives_flat(258_903)
 }
 
 test "a pool arrives flat though every third diagonal is dead" {
