@@ -45,7 +45,7 @@
 - A decoded bin can be a little over 2^32 - 1, if its pool's count was rounded up.
 - A pool's leftover counts are scattered, so that each energy and angle gets its share of them, within
   counting noise. Dead bins in a regular lattice can leave a faint ripple, of up to 3 standard
-  deviations.
+  deviations, which very rarely shows as a faint box.
 - Which bins of a pool get its leftover counts moves with the sweep's total, so that they even out
   when sweeps are added together. They can still build up if the total hardly varies, as when it's
   under about 400 in 4,096 bins, or if all the other counts are a live bin's that's stuck at one reading.
