@@ -4,6 +4,32 @@ import ./detector { Detector }
 import ./lists { adds_to_sum, is_rising, sum_over }
 import ./scale { Count, Level, highest, lowest }
 
+// Whether each count is at a middle of its range, but for those that make up the total. They all
+// lean the same way, and take their turns from the highest range down.
+pub spec fn keeps_to_middles(levels: [Level], counts: [Int]) -> Bool {
+  counts.size == levels.size and every i, level in levels {
+    way = lean(level, counts[i])
+    way == 0 or every j, other in levels {
+      lean(other, counts[j]) != -way
+        and (other <= level or counts[j] == range_end(other, way))
+        // Of two pools with the same range, at most one stops part of the way.
+        and if j != i and other == level and lean(other, counts[j]) == way {
+          counts[i] == range_end(level, way) or counts[j] == range_end(level, way)
+        }
+    }
+  }
+}
+
+// This is 1 above the middle of the level's range, -1 below it, and 0 at a middle.
+spec fn lean(level: Level, count: Int) -> Int {
+  twice_off = 2 * count - lowest(level) - highest(level)
+  if twice_off > 1 { 1 } else if twice_off < -1 { -1 } else { 0 }
+}
+
+spec fn range_end(level: Level, way: Int) -> Int {
+  if way > 0 { highest(level) } else { lowest(level) }
+}
+
 // Chooses a count in each level's range, so that they add up to the total. Each goes the same
 // fraction of the way through its range. Returns none if the total is out of their reach.
 pub fn share_total(total: Count, levels: [Level]) -> List<Count>? {
@@ -13,6 +39,8 @@ pub fn share_total(total: Count, levels: [Level]) -> List<Count>? {
       and counts.sum() == total
       and every i in 0..levels.size { lowest(levels[i]) <= counts[i] <= highest(levels[i]) }
   }
+
+  claim if result is some(counts) { keeps_to_middles(levels, counts) }
 
   var least = i128(0), most = i128(0)
   for at, level in levels {

@@ -1,3 +1,4 @@
+import random
 import ./scale { level_of }
 
 test "small counts stay exact, and the rounded ones make up the total" {
@@ -8,6 +9,41 @@ test "small counts stay exact, and the rounded ones make up the total" {
   expect share_total(535, levels) == [0, 7, 109, 419]
   expect share_total(506, levels) is none and share_total(536, levels) is none
   expect share_total(10, [3, 7]) == [3, 7]
+}
+
+// The highest of some pools, whose range is so wide that it can take all that's over or short.
+const wide_count = 1 << 40
+
+// Twice the distance from the middle, which is 1 or -1 for a range that has two.
+fn twice_off_middle(level: Level, count: Count) -> Int {
+  2 * count - lowest(level) - highest(level)
+}
+
+// Tossing a coin between two middles would be about 32 out, after 1,000 sweeps.
+test "each pool averages the middle of its range, as the total rises in small steps" (seed: u32) {
+  var rng = random.new(seed)
+  counted = List.filled_by(rng.between(1, 8), _ => rng.below(1 << rng.below(20)))
+  (first, step) = (wide_count + counted.sum() + rng.between(100_000, 900_000), rng.between(1, 16))
+  levels = (counted + [wide_count]).map(count => level_of(count))
+  var leans = List.filled(counted.size, 0)
+  for sweep in 0..1000 {
+    counts = try share_total(first + sweep * step, levels)
+    for at, edit sum in leans { sum += twice_off_middle(levels[at], counts[at]) }
+  }
+
+  expect leans.all(sum => sum.abs() <= 32)
+}
+
+test "a pool averages the middle of its range, though the total stays the same" (seed: u32) {
+  var rng = random.new(seed), sum = 0
+  for _ in 0..1000 {
+    (first, second) = (rng.below(1 << 20), rng.below(1 << 20))
+    levels =
+      [33, first, second, wide_count + 500_000 - first - second].map(count => level_of(count))
+    sum += twice_off_middle(levels[0], (try share_total(wide_count + 500_033, levels))[0])
+  }
+
+  expect sum.abs() <= 200
 }
 
 fn spread_over(detector: Detector, count: Count, phase: Size) -> List<Int> {
