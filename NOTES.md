@@ -6,12 +6,6 @@
   add up to 777 in one bin, whose share is 4, and that looks like a beam. At 40 counts a sweep it's 257
   for 39, and from about 400 it's within noise. Only something new in each sweep can cure it, such as a
   sweep number that's sent or passed to `decode`. For now, README.md says to add up pools' averages.
-- **Should rounding even out when sweeps are added together?** Each pool is within its noise, as rule 5
-  asks, but its errors can lean one way. The first pool is rounded down, so a beam of 25 counts a sweep
-  adds up 1.7% low. Rounding to the nearest, by starting `share_total`'s carry at a half, made that
-  0.2% high. And every pool goes the same fraction through its range, so a bin that's stuck at 65,535
-  made a pool of 200 counts add up 3% high. Taking each range's middle, and leaving the difference to
-  the widest, should lessen that.
 - **Should the noise limit rise for a large detector that's mostly dead?** The limit counts only
   live bins, but windows are centered on dead ones too. With 64 × 64 × 16 bins, 80 to 90% of them
   dead at scattered places, and the worst means (near 4.7 and 7.1 counts a bin), pure noise stays in
@@ -26,6 +20,8 @@
 4. The most significant available split that fits is taken first, so a narrow beam stays sharp, and
    bins that differ only by noise stay pooled.
 5. Rounding never moves a pool's count by more than its counting noise, which is its square root.
+   Each pool starts at the middle of its range, and of two middles neither is favored over many sweeps.
+   What's over or short of the total goes to the highest range, as far as that allows, then to the next.
 6. A damaged packet is refused, and never crashes the decoder.
 7. While the packet has room for it, no pool is left hiding a box, of the shapes that README.md
    lists, that stands out from the rest of that pool by more than the noise limit.
@@ -42,6 +38,9 @@
 - A split that ties with the noise limit may or may not be taken. With a `sigmas` of 0, a lone count
   does.
 - A packet is shorter than its allowance once no more available splits fit. It isn't padded.
+- Which of two middles a pool takes goes by the total and the pools' ranges, so the same packet always
+  gets the same one. If just a few packets recur, as for one beam and a stuck bin in an empty sky, one
+  middle can come up more often. That added about 0.5% to a beam of 18.
 - A decoded bin can be a little over 2^32 - 1, if its pool's count was rounded up.
 - A pool's leftover counts are scattered, so that each energy and angle gets its share of them, within
   counting noise. Dead bins in a regular lattice can leave a faint ripple, of up to 3 standard

@@ -29,7 +29,7 @@ fn main() {
 }
 ```
 
-It prints `13 bytes, total 13179, beam 914`. For a picture of a plasma and a beam, before and after
+It prints `13 bytes, total 13179, beam 915`. For a picture of a plasma and a beam, before and after
 they're sent, build the demo with `stet build demo/main.stet -o tmp/demo`, and run `tmp/demo`.
 
 | Call | What it does |
@@ -64,8 +64,18 @@ feature of another shape can still be pooled,** and so can one across the first 
 since a window doesn't wrap around.
 
 Each pool's count is sent exactly if it's below 16, and otherwise as a range about √count wide. The
-decoder picks a count in each range so that they add up to the exact total, and spreads it evenly
-over the pool. The format is at the top of message.stet, split.stet and packet.stet, in coder/.
+format is at the top of message.stet, split.stet and packet.stet, in coder/. The decoder picks a count
+in each range by this rule, and spreads it evenly over the pool:
+- Each pool starts at the middle of its range. Where there are two middles, neither is favored over
+  many sweeps.
+- What's then over or short of the exact total goes to the pool with the highest range, as far as that
+  range allows, then to the next highest, and so on. Pools with the same range go in any order.
+
+**Some lean remains beside a stuck bin.** A live bin that's stuck at the top of its range, as 65,535
+is, can't take any more. So what's short goes to the next highest pools, and over many sweeps they add
+up high. Beside it, a sky of 250 counts a sweep adds up 0.8% high, and a beam of 25 on that sky 0.4%.
+With no sky, the beam is 2.7% high. A bin that's stuck at the bottom of its range, such as 65,280, makes
+them add up low in the same way. Listing the bin as dead avoids this.
 
 ## Speed
 These are from demo/bench.stet, on one core of a shared x86-64 server, where some runs took half as

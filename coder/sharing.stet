@@ -30,8 +30,9 @@ spec fn range_end(level: Level, way: Int) -> Int {
   if way > 0 { highest(level) } else { lowest(level) }
 }
 
-// Chooses a count in each level's range, so that they add up to the total. Each goes the same
-// fraction of the way through its range. Returns none if the total is out of their reach.
+// Chooses a count in each level's range, so that they add up to the total. Each starts at its
+// middle, and what's over or short goes to the highest ranges, where it matters least. Returns none
+// if the total is out of their reach.
 pub fn share_total(total: Count, levels: [Level]) -> List<Count>? {
   claim (result is not none) == (levels.sum(lowest) <= total <= levels.sum(highest))
   claim if result is some(counts) {
@@ -42,36 +43,67 @@ pub fn share_total(total: Count, levels: [Level]) -> List<Count>? {
 
   claim if result is some(counts) { keeps_to_middles(levels, counts) }
 
-  var least = i128(0), most = i128(0)
-  for at, level in levels {
-    invariant least == levels[..at].sum(lowest) and most == levels[..at].sum(highest)
-    invariant most - least == levels[..at].sum(slack)
+  var counts = middles(total, levels)
+  var missing = total - counts.sum(count => i128(count))
+  spec way = missing.sign()
 
-    least += lowest(level)
-    most += highest(level)
+  var order = List.filled_by(levels.size, at => at)
+  order.sort_by_int(at => -levels[at])
+  for done, at in order {
+    invariant counts.size == levels.size and counts.sum() + missing == total
+    invariant missing == 0 or missing.sign() == way
+    invariant every i, level in levels { lowest(level) <= counts[i] <= highest(level) }
+    invariant every i, level in levels {
+      lean(level, counts[i]) == 0 or lean(level, counts[i]) == way
+    }
+
+    invariant every i, level in levels { order[..done].has(i) or lean(level, counts[i]) == 0 }
+    invariant every i in order[..done] { missing == 0 or counts[i] == range_end(levels[i], way) }
+    invariant keeps_to_middles(levels, counts)
+
+    wanted = counts[at] + missing
+    counts[at] = Count(wanted.clamp(lowest(levels[at]), highest(levels[at])))
+    missing = wanted - counts[at]
   }
 
-  if not (least <= total <= most) { return none }
-  if least == most { return levels.map(lowest) }
+  if missing == 0 { counts } else { none }
+}
 
-  var counts = List<Count>(), carry = i128(0)
+// The middle of each level's range. Ranges that have two take the lower and the upper by turns, so
+// that their halves don't pile up in the highest pool.
+fn middles(total: Count, levels: [Level]) -> List<Count> {
+  claim result.size == levels.size
+  claim every i, level in levels {
+    lean(level, result[i]) == 0 and lowest(level) <= result[i] <= highest(level)
+  }
+
+  var counts = List<Count>(), carry = first_carry(total, levels)
   for at, level in levels {
-    invariant counts.size == at and 0 <= carry < most - least
-    invariant every i in 0..at { lowest(levels[i]) <= counts[i] <= highest(levels[i]) }
-    invariant (counts.sum() - levels[..at].sum(lowest)) * (most - least) + carry
-      == (total - least) * levels[..at].sum(slack)
+    invariant counts.size == at and 0 <= carry <= 1
+    invariant every i in 0..at {
+      lean(levels[i], counts[i]) == 0 and lowest(levels[i]) <= counts[i] <= highest(levels[i])
+    }
 
-    due = (total - least) * slack(level) + carry
-    extra = due / (most - least)
-    prove 0 <= extra <= slack(level)
-    counts.push(lowest(level) + Int(extra))
-    carry = due % (most - least)
+    doubled = lowest(level) + highest(level) + carry
+    counts.push(doubled / 2)
+    carry = doubled % 2
   }
 
   counts
 }
 
-fn slack(level: Level) -> Count { highest(level) - lowest(level) }
+// Returns 0 or 1, each about as often over many sweeps. The sweep's number and the dead bins' total
+// mustn't change a pool's count, so this goes by the total and the levels alone.
+//
+// The total goes round a circle in steps of √2 - 1. Its lowest bit wouldn't do, as that can keep in
+// step with `phase_for`, and never changes if an instrument counts in twos.
+fn first_carry(total: Count, levels: [Level]) -> Int {
+  claim 0 <= result <= 1
+
+  var place = u32(0)
+  for level in levels { place = (place +% u32(level)) *% 0x9e37_79b9 }
+  (place +% u32.wrap(total) *% 0x6a09_e667) >> 31
+}
 
 // Whose turn it is, among a pool's bins, for the first leftover count. That moves with the sweep's
 // total, so that leftover counts don't build up when sweeps are added together.

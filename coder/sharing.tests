@@ -11,6 +11,18 @@ test "small counts stay exact, and the rounded ones make up the total" {
   expect share_total(10, [3, 7]) == [3, 7]
 }
 
+test "what's over or short goes to the highest range, and then to the next" {
+  // These stand for 49 to 55, 25 to 29, and 64 to 71.
+  levels = [level_of(49), level_of(25), level_of(64)]
+  expect share_total(149, levels) == [52, 27, 70] and share_total(144, levels) == [52, 27, 65]
+  expect share_total(152, levels) == [54, 27, 71] and share_total(141, levels) == [50, 27, 64]
+  expect share_total(154, levels) == [55, 28, 71] and share_total(139, levels) == [49, 26, 64]
+
+  // The range from 20 to 24 is as wide as that from 25 to 29, but lower.
+  expect share_total(51, [level_of(20), level_of(25)]) == [22, 29]
+  expect share_total(51, [level_of(25), level_of(20)]) == [29, 22]
+}
+
 // The highest of some pools, whose range is so wide that it can take all that's over or short.
 const wide_count = 1 << 40
 
