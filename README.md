@@ -109,6 +109,8 @@ encoder was used for before (`Encoder.encode`, in coder/encoder.stet):
   listed as dead has 0.
 - Each live bin is in exactly one pool, and a dead bin is in none. A pool lists its bins in rising
   order, and its count is the sum of their decoded counts, which differ by at most one.
+- The pools' counts follow the rule for rounding above. That neither of two middles is favored is only
+  tested.
 
 **For any packet that follows the format** in coder/message.stet, the decoder returns the totals and
 pools that were sent, and each pool's count is in the range that was sent for it.
@@ -132,6 +134,8 @@ every split is tried. They take the claims of Stet's own libraries as given, and
 - That pure noise stays in one pool in at least 95 sweeps of 100, with the default `sigmas`. NOTES.md
   has one extreme kind of detector for which it's 94.
 - That beams, lines and rings stay in their bins.
+- That neither of two middles is favored, and that a beam and its sky add up over 4,000 sweeps to about
+  what they counted, with or without a stuck bin.
 - That a pool's leftover counts neither pile up at one energy or angle, nor build up in the same bins
   when sweeps are added together. NOTES.md says where they still can.
 - That the same sweep gives the same packet, whatever was encoded before it.

@@ -56,6 +56,9 @@ pub fn decode(detector: Detector, packet: [u8]) -> Sweep fails BadPacket {
     }
   }
 
+  // Each pool is at the middle of its range, but for the highest ones, which make up the total.
+  claim if succeeds { decoder.follow_rounding_rule(result.pools) }
+
   // Each of a pool's bins has an equal share of its count, or one more.
   claim if succeeds {
     every pool in result.pools {

@@ -6,8 +6,8 @@ import ./detector { Detector, bins_have_places }
 import ./lists { filter_twice, is_rising, rising_is_filter, sum_over }
 import ./message { Entry, Message, entry_code, is_tree, pools_of, tree_code }
 import ./packet { BadPacket, Reader, padding }
-import ./scale { Count, Level, highest, lowest }
-import ./sharing { phase_for, share_total, spread }
+import ./scale { Count, Level, highest, level_of, lowest, range_has_one_level }
+import ./sharing { keeps_to_middles, phase_for, share_total, spread }
 import ./split { Block, split_covers_block, whole }
 
 // Live bins that were merged, in rising order, and their combined count. The count divided by the
@@ -35,10 +35,16 @@ pub spec fn agrees_with(sweep: Sweep, message: Message) -> Bool {
     }
 }
 
+// Whether the pools' counts follow the rule for rounding, each in the range that it lies in.
+pub spec fn follow_rounding_rule(pools: [Pool]) -> Bool {
+  keeps_to_middles(pools.map(pool => level_of(pool.count)), pools.map(pool => pool.count))
+}
+
 pub fn decode(detector: Detector, packet: [u8]) -> Sweep fails BadPacket {
   claim never panics
   claim terminates
   claim if succeeds { result.counts.sum() == result.total }
+  claim if succeeds { follow_rounding_rule(result.pools) }
   claim if succeeds {
     pools_each_live_bin(detector, result.pools.map(pool => pool.bins))
   }
@@ -88,6 +94,8 @@ fn fill_pools(
       }
   }
 
+  claim if result is some((_, pools)) { follow_rounding_rule(pools) }
+
   shares = try share_total(total, levels)
   var counts = List.filled(detector.bins(), 0), pools = List<Pool>()
   for at, bins in take groups {
@@ -123,6 +131,12 @@ fn fill_pools(
     pools.push(Pool { bins, count: shares[at] })
   }
 
+  prove every at, pool in pools { level_of(pool.count) == levels[at] } by {
+    range_has_one_level(levels[at], pool.count)
+  }
+
+  prove pools.map(pool => level_of(pool.count)) == levels
+    and pools.map(pool => pool.count) == shares
   (counts, pools)
 }
 

@@ -35,6 +35,12 @@ pub fn highest(level: Level) -> Count {
   if level < first_rounded { level } else { root * root / 4 - 1 }
 }
 
+// The ranges don't overlap, so a decoded count tells which level was sent.
+pub proof fn range_has_one_level(level: Level, count: Count) {
+  require lowest(level) <= count <= highest(level)
+  claim level_of(count) == level
+}
+
 // Whichever count of a level's range is decoded, it's within the counting noise of the true one.
 pub proof fn rounding_is_within_noise(count: Count, decoded: Count) {
   require lowest(level_of(count)) <= decoded <= highest(level_of(count))
