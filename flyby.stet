@@ -22,7 +22,7 @@ pub type Sweep = decoder.Sweep
 pub const min_allowance = encoder.min_allowance
 
 // Rebuilds a sweep. The packet has to be just the bytes that the encoder wrote, without padding.
-pub fn decode(detector: Detector, packet: [u8]) -> Sweep fails BadPacket {
+pub fn decode(detector: Detector, packet: [u8], number: Int? = none) -> Sweep fails BadPacket {
   claim never panics
   claim terminates
   claim same as decoder.decode  // The claims of `Encoder.encode` name that function.
@@ -66,5 +66,5 @@ pub fn decode(detector: Detector, packet: [u8]) -> Sweep fails BadPacket {
     }
   }
 
-  decoder.decode(detector, packet)
+  decoder.decode(detector, packet, number)
 }

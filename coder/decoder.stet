@@ -40,7 +40,7 @@ pub spec fn follow_rounding_rule(pools: [Pool]) -> Bool {
   keeps_to_middles(pools.map(pool => level_of(pool.count)), pools.map(pool => pool.count))
 }
 
-pub fn decode(detector: Detector, packet: [u8]) -> Sweep fails BadPacket {
+pub fn decode(detector: Detector, packet: [u8], _number: Int?) -> Sweep fails BadPacket {
   claim never panics
   claim terminates
   claim if succeeds { result.counts.sum() == result.total }

@@ -6,7 +6,7 @@ const two_pools = "101100 100011  1 00 0  0 100010  0 101010"
 
 test "a packet, worked by hand" {
   detector = Detector(3, 1, 2, [2, 3])
-  sweep = decode(detector, packet_of(detector, two_pools))
+  sweep = decode(detector, packet_of(detector, two_pools), none)
   expect sweep.total == 12 and sweep.dead_total == 3
   expect sweep.counts == [1, 1, 0, 0, 5, 5]
   expect sweep.pools == [Pool { bins: [0, 1], count: 2 }, Pool { bins: [4, 5], count: 10 }]
@@ -14,7 +14,8 @@ test "a packet, worked by hand" {
 
 test "a window's bins are left out of the pool around it" {
   detector = Detector(4, 1, 1)
-  sweep = decode(detector, packet_of(detector, "101100 100000  1 11 00 10  0 101001  0 100011"))
+  sweep =
+    decode(detector, packet_of(detector, "101100 100000  1 11 00 10  0 101001  0 100011"), none)
   expect sweep.counts == [1, 1, 9, 1]
   expect sweep.pools == [Pool { bins: [2], count: 9 }, Pool { bins: [0, 1, 3], count: 3 }]
 }
@@ -25,7 +26,8 @@ test "a leftover count moves with the total, to each of a pool's bins in turn" {
   var sums = [0; 4]
   for rest in 8..12 {
     (total, level) = ((32 + rest + 1).to_radix(2, 6), (32 + rest).to_radix(2, 6))
-    sweep = decode(detector, packet_of(detector, "{total} 100000  1 00 11  0 100001  0 {level}"))
+    sweep =
+      decode(detector, packet_of(detector, "{total} 100000  1 00 11  0 100001  0 {level}"), none)
     for bin in 0..4 { sums[bin] += sweep.counts[bin] }
   }
 
@@ -35,17 +37,20 @@ test "a leftover count moves with the total, to each of a pool's bins in turn" {
 test "a packet that's cut short or has a flipped bit is refused" {
   detector = Detector(3, 1, 2, [2, 3])
   packet = packet_of(detector, two_pools)
-  for size in 0..packet.size { expect decode(detector, packet[..size]) fails :bad_checksum }
+  for size in 0..packet.size {
+    expect decode(detector, packet[..size], none) fails :bad_checksum
+  }
+
   for bit in 0..8 * packet.size {
     var damaged = copy packet
     damaged[bit / 8] ^= u8(1) << (bit % 8)
-    expect decode(detector, damaged) fails :bad_checksum
+    expect decode(detector, damaged, none) fails :bad_checksum
   }
 }
 
 test "a packet is refused if the ground has other dead bins than the spacecraft" {
   packet = packet_of(Detector(3, 1, 2, [2, 3]), two_pools)
-  expect decode(Detector(3, 1, 2, [2]), packet) fails :bad_checksum
+  expect decode(Detector(3, 1, 2, [2]), packet, none) fails :bad_checksum
 }
 
 test "a packet that no encoder could write is refused" {
@@ -58,7 +63,7 @@ test "a packet that no encoder could write is refused" {
     "101100 100011  0 000000000000000000000 100000000000000000000000000",  // There's no such level.
   )
 
-  expect decode(detector, packet_of(detector, fields)) fails :malformed
+  expect decode(detector, packet_of(detector, fields), none) fails :malformed
 }
 
 // Damage that comes with a good checksum reaches the rest of the decoder.
@@ -66,13 +71,13 @@ test "any fields are refused, or give a sweep that keeps the rules" (flips: List
   detector = Detector(3, 3, 2, [2, 3, 17])
   window_then_cut = "1 11 01 10 01 01 1  1 00  0 100011  0 01001000  0 100101"
   packet = packet_of(detector, "000100101001 100011 {window_then_cut}")
-  expect decode(detector, packet).counts.sum() == 265
+  expect decode(detector, packet, none).counts.sum() == 265
 
   var fields = copy packet[..packet.size - 4]
   for flip in flips.first_items(3) { fields[flip / 8 % fields.size] ^= u8(1) << (flip % 8) }
   fields.extend(tail.first_items(flips.size / 4))
   fields.put_be32(crc.crc32(detector.fingerprint, fields))
-  sweep = decode(detector, fields) catch e {
+  sweep = decode(detector, fields, none) catch e {
     expect e == :malformed
     return
   }

@@ -105,9 +105,12 @@ pub fn Encoder.encode(edit self, counts: [u32], edit packet: [u8]) -> Size fails
   claim identical(@detector(), old @detector()) and @max_allowance == old @max_allowance
   claim if fails { packet == old packet }
 
-  // The ground accepts the packet, and gets what was counted.
+  // The ground accepts the packet, and gets what was counted, whatever number it gives the sweep.
   claim if succeeds {
-    decode(@detector(), packet[..result]) returns sweep and is_faithful(sweep, @detector(), counts)
+    every number: Int? {
+      decode(@detector(), packet[..result], number) returns sweep
+        and is_faithful(sweep, @detector(), counts)
+    }
   }
 
   if counts.size != @search.detector.bins() { fail :wrong_number_of_counts }
@@ -131,7 +134,13 @@ pub fn Encoder.encode(edit self, counts: [u32], edit packet: [u8]) -> Size fails
   @write_tree(edit writer, edit packet)
   prove writer.written(packet) == @message(counts).code()
   size = writer.seal(edit packet, @search.detector.fingerprint)
-  proof true_message_arrives(@detector(), counts, @message(counts), packet[..size])
+  prove every number: Int? {
+    decode(@detector(), packet[..size], number) returns sweep
+      and is_faithful(sweep, @detector(), counts)
+  } by {
+    true_message_arrives(@detector(), counts, @message(counts), packet[..size], number)
+  }
+
   size
 }
 

@@ -14,7 +14,7 @@ fn expect_rules_hold_for(edit encoder: Encoder, counts: [u32], allowance: Size, 
   detector = copy encoder.search.detector
   var packet = List.filled(allowance, u8(255))
   size = encoder.encode(counts, edit packet)
-  sweep = decode(detector, packet[..size])
+  sweep = decode(detector, packet[..size], none)
 
   first = first_pool(detector, counts)
   expect sweep.total == first.count() and sweep.counts.sum() == first.count()

@@ -190,12 +190,18 @@ proof fn links_follow_split(
   )
 }
 
-proof fn true_message_arrives(detector: Detector, counts: [u32], message: Message, packet: [u8]) {
+proof fn true_message_arrives(
+  detector: Detector,
+  counts: [u32],
+  message: Message,
+  packet: [u8],
+  number: Int?,
+) {
   require counts.size == detector.bins()
   require message.is_true_of(detector, counts), message.is_sent_as(detector, packet)
-  claim decode(detector, packet) returns sweep and is_faithful(sweep, detector, counts)
+  claim decode(detector, packet, number) returns sweep and is_faithful(sweep, detector, counts)
 
-  sweep = decode(detector, packet)
+  sweep = decode(detector, packet, number)
   prove agrees_with(sweep, message)
   totals_add_up(detector, counts, counts.size)
   prove every at, pool in sweep.pools {
