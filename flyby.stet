@@ -68,3 +68,13 @@ pub fn decode(detector: Detector, packet: [u8], number: Int? = none) -> Sweep fa
 
   decoder.decode(detector, packet, number)
 }
+
+// A sweep's number changes nothing but which of a pool's bins get its leftover counts.
+pub proof fn number_only_moves_leftovers(detector: Detector, packet: [u8], a: Int?, b: Int?) {
+  claim (decode(detector, packet, a) succeeds) == (decode(detector, packet, b) succeeds)
+  claim if decode(detector, packet, a) returns first and decode(detector, packet, b) returns second {
+    first.total == second.total
+      and first.dead_total == second.dead_total
+      and first.pools == second.pools
+  }
+}

@@ -6,10 +6,10 @@ import random { Rng }
 import ./sky { observe }
 
 // At this `sigmas`, only a very bright beam is split off.
-fn pooled(detector: Detector, counts: [u32]) -> Sweep {
+fn pooled(detector: Detector, counts: [u32], number: Int? = none) -> Sweep {
   var encoder = Encoder(detector, 64, sigmas: 100.0), packet = [u8(0); 64]
   size = encoder.encode(counts, edit packet)
-  flyby.decode(detector, packet[..size])
+  flyby.decode(detector, packet[..size], number)
 }
 
 fn live_bins(detector: Detector) -> List<Size> {
@@ -61,6 +61,62 @@ test "a pool whose count stays the same favors no bin, as a beam beside it brigh
   }
 
   expect sums.all(sum => sum == sums[0])
+}
+
+// Steps that are round numbers, or multiples of a pool's size, are the likeliest to keep in step.
+fn steady_step(pool_size: Int, edit rng: Rng) -> Int {
+  step = match rng.below(4) {
+    0 => 1 << rng.below(53)
+    1 => Int(10).pow(rng.below(16))
+    2 => pool_size * rng.between(1, 1000)
+    else => rng.between(1, 1 << rng.below(53))
+  }
+
+  if rng.chance(0.2) { -step } else { step }
+}
+
+// The worst case is a packet that never changes, since only the number can then move its counts.
+test "numbered sweeps favor no bin, whatever their start and their step" (seed: u32) {
+  set_time_limit(120s)
+  var rng = random.new(seed)
+  detector = small_detector(edit rng)
+  var bins = live_bins(detector)
+  stuck = if rng.chance(0.5) { bins.remove(rng.below(bins.size)) } else { none }
+  var counts = flat(detector, bins, rng.below(4 * bins.size) >> rng.below(5))
+  if stuck is some(bin) { counts[bin] = 65_535 }
+  var encoder = Encoder(detector, 64), packet = List.filled(64, u8(0))
+  packet.truncate(encoder.encode(counts, edit packet))
+
+  (first, step) = (Int.wrap(rng.next()) >> rng.between(1, 63), steady_step(bins.size, edit rng))
+  var sums = List.filled(detector.bins(), 0)
+  for at in 0..1000 {
+    for bin, count in flyby.decode(detector, packet, first + at * step).counts {
+      sums[bin] += count
+    }
+  }
+
+  // Counting noise would exceed this limit in under one bin in ten million.
+  for pool in flyby.decode(detector, packet).pools {
+    leftovers = 1000.0 * F64(pool.count % pool.bins.size) / F64(pool.bins.size)
+    fair = 1000.0 * F64(pool.count) / F64(pool.bins.size)
+    for bin in pool.bins {
+      expect (F64(sums[bin]) - fair).abs() <= 3.0 + 6.0 * leftovers.sqrt()
+    }
+  }
+}
+
+// If they did, an angle would flicker from sweep to sweep by as many counts as there are pools.
+test "the pools of a numbered sweep don't all favor the same angle" (number: Int) {
+  set_time_limit(120s)
+
+  // Each energy is a pool of two bins, and about half of them have a count left over.
+  detector = Detector(400, 2, 1)
+  var encoder = Encoder(detector, 4096), packet = [u8(0); 4096]
+  size = encoder.encode(List.filled_by(800, bin => u32(25 * (bin / 2).pow(2))), edit packet)
+  sweep = flyby.decode(detector, packet[..size], number)
+  leans = sweep.counts.chunks(2).map(pair => pair[0] - pair[1]).filter(lean => lean != 0)
+  expect sweep.pools.size == 400 and leans.size >= 150
+  expect leans.sum().abs() <= 6 * leans.size.isqrt()
 }
 
 test "a flat sky arrives without a bright or a dark azimuth, though some bins are dead" {
@@ -127,13 +183,13 @@ fn expect_flat(detector: Detector, sweep: Sweep) {
   expect flyby.decode(detector, packet[..size]).pools.size == sweep.pools.size
 }
 
-fn expect_drawn_pool_arrives_flat(seed: u32) {
+fn expect_drawn_pool_arrives_flat(seed: u32, number: Int?) {
   var rng = random.new(seed)
   (detector, is_lattice) = gappy_detector(edit rng)
   bins = live_bins(detector)
   var counts = flat(detector, bins, rng.below(2 * bins.size) >> rng.below(7))
   if rng.chance(0.5) { counts[bins[rng.below(bins.size)]] = 1_000_000 }
-  sweep = pooled(detector, counts)
+  sweep = pooled(detector, counts, number)
   if is_lattice {
     // A lattice can beat against the decoder's pattern, and leave the ripple that NOTES.md allows.
     for pool in sweep.pools { expect_fair_shares(detector, sweep, pool, 3.0) }
@@ -144,11 +200,16 @@ fn expect_drawn_pool_arrives_flat(seed: u32) {
 
 test "a pool arrives flat, whatever its shape and its count" (seed: u32) {
   set_time_limit(120s)
-  expect_drawn_pool_arrives_flat(seed)
+  expect_drawn_pool_arrives_flat(seed, none)
+}
+
+test "a pool arrives flat, whatever the sweep's number" (seed: u32, number: Int) {
+  set_time_limit(120s)
+  expect_drawn_pool_arrives_flat(seed, number)
 }
 
 test "a pool arrives flat but for a ripple, on a checkerboard of dead bins" {
-  expect_drawn_pool_arrives_flat(258_903)
+  expect_drawn_pool_arrives_flat(258_903, none)
 }
 
 test "a pool arrives flat though every third diagonal is dead" {
