@@ -1,11 +1,6 @@
 # Notes
 
 ## Open questions about the spec
-- **Should faint sweeps be safe to add up bin by bin?** The same packet always decodes to the same
-  bins, and a faint sky has few different packets. So 4,000 flat sweeps of about 4 counts in 4,096 bins
-  add up to 777 in one bin, whose share is 4, and that looks like a beam. At 40 counts a sweep it's 257
-  for 39, and from about 400 it's within noise. Only something new in each sweep can cure it, such as a
-  sweep number that's sent or passed to `decode`. For now, README.md says to add up pools' averages.
 - **Should the noise limit rise for a large detector that's mostly dead?** The limit counts only
   live bins, but windows are centered on dead ones too. With 64 × 64 × 16 bins, 80 to 90% of them
   dead at scattered places, and the worst means (near 4.7 and 7.1 counts a bin), pure noise stays in
@@ -26,6 +21,11 @@
 7. While the packet has room for it, no pool is left hiding a box, of the shapes that README.md
    lists, that stands out from the rest of that pool by more than the noise limit.
 8. With the default `sigmas`, pure noise stays in one pool in at least 95 sweeps of 100.
+9. Sweeps that are decoded with their numbers can be added bin by bin: leftover counts favor no bin of
+   a pool by more than counting noise would, however faint the sky, and even beside a stuck bin. The
+   numbers may start anywhere, and rise in any steady step.
+10. A sweep's number changes only which of a pool's bins get the leftover counts. The same packet and
+    number always give the same sweep.
 
 ## Other rules
 - A dead bin's reading isn't part of the distribution. But the dead bins' total is sent, and a large
@@ -45,8 +45,10 @@
 - A pool's leftover counts are scattered, so that each energy and angle gets its share of them, within
   counting noise. Dead bins in a regular lattice can leave a faint ripple, of up to 3 standard
   deviations, which very rarely shows as a faint box.
-- Which bins of a pool get its leftover counts moves with the sweep's total, so that they even out
-  when sweeps are added together. They can still build up if the total hardly varies, as when it's
-  under about 400 in 4,096 bins, or if all the other counts are a live bin's that's stuck at one reading.
+- Without a number, which bins of a pool get its leftover counts moves only with the sweep's total, so
+  that they even out when sweeps are added together. They can still build up if the total hardly
+  varies, as when it's under about 400 in 4,096 bins, or if the other pools' decoded counts hardly
+  vary, as for a live bin that's stuck at one reading. So can those of sweeps that share a number.
+- A sweep's number is any `Int`, even a negative one, and 0 is a number like any other.
 - A detector with no live bins is refused.
 - A sweep that's refused leaves the buffer as it was.

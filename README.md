@@ -23,8 +23,8 @@ fn main() {
   var encoder = Encoder(detector, max_allowance: 256), packet = [u8(0); 256]
   size = encoder.encode(counts, edit packet)
 
-  // On the ground.
-  sweep = flyby.decode(detector, packet[..size])
+  // On the ground, which knows the sweep's number from the frame's count or its time.
+  sweep = flyby.decode(detector, packet[..size], number: 1042)
   Console.print("{size} bytes, total {sweep.total}, beam {sweep.counts[beam]}")
 }
 ```
@@ -37,12 +37,18 @@ they're sent, build the demo with `stet build demo/main.stet -o tmp/demo`, and r
 | `Detector(energies, azimuths, elevations, dead)` | Describes up to 65,536 bins. `bin(…)` gives a bin's position in a sweep. |
 | `Encoder(detector, max_allowance, sigmas)` | Sets aside all the memory that encoding needs. A higher `sigmas` (3 by default) pools more. |
 | `encoder.encode(counts, edit packet)` | Writes a packet and returns its size. The buffer may differ for each sweep, from `min_allowance` (33 bytes) to `max_allowance`. |
-| `decode(detector, packet)` | Returns a `Sweep`. It needs just the bytes that were written, and fails if they're damaged or were made for another layout. |
+| `decode(detector, packet, number)` | Returns a `Sweep`. It needs just the bytes that were written, and fails if they're damaged or were made for another layout. The sweep's `number` is optional, and isn't in the packet. |
 
 A `Sweep` has the exact `total` of the live bins, the exact `dead_total` of what dead bins reported,
 the approximate `counts`, and the `pools`, which say which bins were merged. Within a pool, a
-difference of one count between bins means nothing. **To add up many faint sweeps, give each bin its
-pool's count divided by the pool's bins.** Adding their `counts` can show beams that weren't there.
+difference of one count between bins means nothing: it's only where the leftover counts went.
+
+**To add up sweeps bin by bin, decode each with its own number.** Leftover counts then favor no bin by
+more than counting noise would, however faint the sky. The numbers may be any `Int`s, and rise in any
+steady step. The same packet and number always give the same sweep.
+
+**Without numbers, adding faint sweeps' `counts` can show beams that weren't there.** Give each bin
+its pool's count divided by the pool's bins instead.
 
 ## How it works
 All the live bins start in one pool. A pool can be split by a cut across any axis, or by lifting out
@@ -92,8 +98,8 @@ in proportion to the bins times the splits, and the allowance limits the splits.
 an unlimited allowance took 18 to 24 s for 65,536 bins, whether 64 × 64 × 16 or along one axis.
 
 ## What's proved
-**From the sweep to the ground,** for any detector, counts, allowance and `sigmas`, and whatever the
-encoder was used for before (`Encoder.encode`, in coder/encoder.stet):
+**From the sweep to the ground,** for any detector, counts, allowance, `sigmas` and sweep number, and
+whatever the encoder was used for before (`Encoder.encode`, in coder/encoder.stet):
 - Encoding ends, doesn't panic, and doesn't allocate memory.
 - A sweep is refused only for having the wrong number of counts, or a buffer that's too small or too
   large, and the buffer is then left as it was.
@@ -103,7 +109,7 @@ encoder was used for before (`Encoder.encode`, in coder/encoder.stet):
 - Each pool's count differs from what its bins really counted by at most the square root of that,
   and not at all below 16.
 
-**For any bytes at all** (`decode`, in flyby.stet):
+**For any bytes at all, and any number or none** (`decode`, in flyby.stet):
 - Decoding ends and doesn't panic. A packet whose CRC-32 is wrong is refused.
 - If it's accepted, its counts are nonnegative and add up to its `total`, and every bin that was
   listed as dead has 0.
@@ -111,6 +117,7 @@ encoder was used for before (`Encoder.encode`, in coder/encoder.stet):
   order, and its count is the sum of their decoded counts, which differ by at most one.
 - The pools' counts follow the rule for rounding above. That neither of two middles is favored is only
   tested.
+- The number never changes the totals, the pools, their counts, or whether the packet is refused.
 
 **For any packet that follows the format** in coder/message.stet, the decoder returns the totals and
 pools that were sent, and each pool's count is in the range that was sent for it.
@@ -136,8 +143,10 @@ every split is tried. They take the claims of Stet's own libraries as given, and
 - That beams, lines and rings stay in their bins.
 - That neither of two middles is favored, and that a beam and its sky add up over 4,000 sweeps to about
   what they counted, with or without a stuck bin.
-- That a pool's leftover counts neither pile up at one energy or angle, nor build up in the same bins
-  when sweeps are added together. NOTES.md says where they still can.
+- That a pool's leftover counts don't pile up at one energy or angle, with or without a number.
+  NOTES.md gives the ripple that a lattice of dead bins can leave.
+- That they don't build up in the same bins when numbered sweeps are added together, for generated
+  starts and steps. NOTES.md says where they still can without numbers.
 - That the same sweep gives the same packet, whatever was encoded before it.
 - That damage changes the CRC-32, as does another layout. The tests flip bits, and cut and pad
   packets. About one in 2^32 of all other damaged packets would get past it.

@@ -22,6 +22,9 @@ pub type Sweep = decoder.Sweep
 pub const min_allowance = encoder.min_allowance
 
 // Rebuilds a sweep. The packet has to be just the bytes that the encoder wrote, without padding.
+//
+// Give each sweep its own `number`, such as its frame's count or its time, so that sweeps can be
+// added up bin by bin. It changes only which of a pool's bins get the leftover counts.
 pub fn decode(detector: Detector, packet: [u8], number: Int? = none) -> Sweep fails BadPacket {
   claim never panics
   claim terminates
@@ -72,7 +75,8 @@ pub fn decode(detector: Detector, packet: [u8], number: Int? = none) -> Sweep fa
 // A sweep's number changes nothing but which of a pool's bins get its leftover counts.
 pub proof fn number_only_moves_leftovers(detector: Detector, packet: [u8], a: Int?, b: Int?) {
   claim (decode(detector, packet, a) succeeds) == (decode(detector, packet, b) succeeds)
-  claim if decode(detector, packet, a) returns first and decode(detector, packet, b) returns second {
+  claim if decode(detector, packet, a) returns first
+      and decode(detector, packet, b) returns second {
     first.total == second.total
       and first.dead_total == second.dead_total
       and first.pools == second.pools

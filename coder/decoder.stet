@@ -7,7 +7,7 @@ import ./lists { filter_twice, is_rising, rising_is_filter, sum_over }
 import ./message { Entry, Message, entry_code, is_tree, pools_of, tree_code }
 import ./packet { BadPacket, Reader, padding }
 import ./scale { Count, Level, highest, level_of, lowest, range_has_one_level }
-import ./sharing { keeps_to_middles, phase_for, share_total, spread }
+import ./sharing { keeps_to_middles, phase_for, share_total, shift_for, spread }
 import ./split { Block, split_covers_block, whole }
 
 // Live bins that were merged, in rising order, and their combined count. The count divided by the
@@ -40,7 +40,7 @@ pub spec fn follow_rounding_rule(pools: [Pool]) -> Bool {
   keeps_to_middles(pools.map(pool => level_of(pool.count)), pools.map(pool => pool.count))
 }
 
-pub fn decode(detector: Detector, packet: [u8], _number: Int?) -> Sweep fails BadPacket {
+pub fn decode(detector: Detector, packet: [u8], number: Int?) -> Sweep fails BadPacket {
   claim never panics
   claim terminates
   claim if succeeds { result.counts.sum() == result.total }
@@ -67,7 +67,7 @@ pub fn decode(detector: Detector, packet: [u8], _number: Int?) -> Sweep fails Ba
 
   (groups, levels) = read_tree(detector, edit reader)
   reader.finish()
-  (counts, pools) = fill_pools(detector, total, groups, levels) else fail :malformed
+  (counts, pools) = fill_pools(detector, total, groups, levels, number) else fail :malformed
   Sweep { total, dead_total, counts, pools }
 }
 
@@ -77,6 +77,7 @@ fn fill_pools(
   total: Count,
   take groups: List<List<Size>>,
   levels: [Level],
+  number: Int?,
 ) -> (List<Int>, List<Pool>)? {
   proved require groups.size == levels.size and are_apart(detector, groups)
   claim (result is not none) == (levels.sum(lowest) <= total <= levels.sum(highest))
@@ -95,6 +96,9 @@ fn fill_pools(
   }
 
   claim if result is some((_, pools)) { follow_rounding_rule(pools) }
+  claim if result is some((_, pools)) {
+    share_total(total, levels) == pools.map(pool => pool.count)
+  }
 
   shares = try share_total(total, levels)
   var counts = List.filled(detector.bins(), 0), pools = List<Pool>()
@@ -119,7 +123,9 @@ fn fill_pools(
     }
 
     spec before = counts
-    spread(detector, shares[at], bins, phase_for(shares[at], bins.size, total), edit counts)
+    var phase = phase_for(shares[at], bins.size, total)
+    if number is some(sweep_number) { phase += shift_for(sweep_number, bins) }
+    spread(detector, shares[at], bins, phase, edit counts)
     prove every i, group in old groups {
       i == at or sum_over(group, counts) == sum_over(group, before)
     } by {

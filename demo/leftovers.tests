@@ -40,8 +40,11 @@ test "a pool with all the counts favors no bin, over any run of totals" (seed: u
   detector = small_detector(edit rng)
   (bins, first) = (live_bins(detector), rng.below(1 << rng.below(32)))
   var sums = List.filled(bins.size, 0)
+
+  // Sweeps that share a number, as when a frame's count wraps around, are no worse than with none.
+  number = each(none, Int(seed))
   for total in first..first + 40 {
-    sweep = pooled(detector, flat(detector, bins, total))
+    sweep = pooled(detector, flat(detector, bins, total), number)
     for at, bin in bins { sums[at] += sweep.counts[bin] }
     expect sums.all(sum => (sum - sums[0]).abs() <= 1)
   }

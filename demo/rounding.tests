@@ -16,11 +16,11 @@ fn packet_for(counts: [u32]) -> List<u8> {
 }
 
 // Every bin counts 2, but for a beam of 27 and the bin that may be stuck.
-fn steady_sweep(reading: u32) -> Sweep {
+fn steady_sweep(reading: u32, number: Int? = none) -> Sweep {
   var counts = List.filled(128, u32(2))
   counts[beam] = 27
   counts[stuck] = reading
-  flyby.decode(Detector(8, 4, 4), packet_for(counts))
+  flyby.decode(Detector(8, 4, 4), packet_for(counts), number)
 }
 
 fn pool_counts(sweep: Sweep) -> List<Int> { sweep.pools.map(pool => Int(pool.count)).sorted() }
@@ -32,7 +32,7 @@ test "a beam takes the middle of its range, and the sky makes up the total" {
 }
 
 test "what a bin at the top of its range can't take goes to the next highest pool" {
-  sweep = steady_sweep(65_535)
+  sweep = steady_sweep(65_535, each(none, 0, 1, -1, Int.max_value(), Int.min_value()))
   expect sweep.total == 65_814 and sweep.counts[beam] == 27 and sweep.counts[stuck] == 65_535
   expect pool_counts(sweep) == [27, 252, 65_535]
 }
@@ -43,16 +43,16 @@ test "a bin at the bottom of its range leaves the other pools at their middles" 
   expect pool_counts(sweep) is [27, 247, 65_285] | [27, 248, 65_284]
 }
 
-// Adds up 4,000 sweeps of a noisy beam of 25 on a noisy sky of 2. Returns what each bin counted,
-// and what it decoded to.
+// Adds up 4,000 numbered sweeps of a noisy beam of 25 on a noisy sky of 2. Returns what each bin
+// counted, and what it decoded to.
 fn noisy_sums(reading: u32?) -> (List<Int>, List<Int>) {
   var rng = random.new(1), rates = List.filled(128, 2.0)
   rates[beam] = 25.0
   var counted = List.filled(128, 0), decoded = List.filled(128, 0)
-  for _ in 0..4000 {
+  for number in 0..4000 {
     var counts = observe(rates, edit rng)
     if reading is some(count) { counts[stuck] = count }
-    for bin, count in flyby.decode(Detector(8, 4, 4), packet_for(counts)).counts {
+    for bin, count in flyby.decode(Detector(8, 4, 4), packet_for(counts), number).counts {
       counted[bin] += counts[bin]
       decoded[bin] += count
     }

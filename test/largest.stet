@@ -23,6 +23,11 @@ fn main() {
       if (decoded - counted).pow(2) > counted { panic("a pool is off by more than its noise") }
     }
 
+    numbered = flyby.decode(detector, packet[..size], Int.max_value())
+    if numbered.pools != sweep.pools or numbered.counts.sum() != sweep.total {
+      panic("the sweep's number changed more than its leftover counts")
+    }
+
     // A split of this sweep takes under 10 bytes.
     if size < allowance - 10 and sweep.pools.size < 65_000 { panic("the packet has room to spare") }
   }
