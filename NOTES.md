@@ -1,12 +1,7 @@
 # Notes
 
 ## Open questions about the spec
-- **Should the noise limit rise for a large detector that's mostly dead?** The limit counts only
-  live bins, but windows are centered on dead ones too. With 64 × 64 × 16 bins, 80 to 90% of them
-  dead at scattered places, and the worst means (near 4.7 and 7.1 counts a bin), pure noise stays in
-  one pool in only about 94 sweeps of 100. Rules 7 and 8 can't both hold there, and the owner has
-  fixed the limit, so rule 8 gives way. A `sigmas` of 3.2 gives about 97. The worst that was measured
-  for 32 × 16 × 8 bins is 96 with none dead, and just over 95 with most dead, as it is for 32 × 32 × 16.
+None.
 
 ## Rules that must always hold
 1. The decoded counts are nonnegative whole numbers that add up to the sweep's exact total.
@@ -20,7 +15,10 @@
 6. A damaged packet is refused, and never crashes the decoder.
 7. While the packet has room for it, no pool is left hiding a box, of the shapes that README.md
    lists, that stands out from the rest of that pool by more than the noise limit.
-8. With the default `sigmas`, pure noise stays in one pool in at least 95 sweeps of 100.
+8. With the default `sigmas`, pure noise stays in one pool in at least 95 sweeps of 100. The
+   exception is a large detector that's mostly dead, since the noise limit counts only live bins, but
+   windows are centered on dead ones too. With 64 × 64 × 16 bins, 80 to 90% of them dead at scattered
+   places, and the worst means (near 4.7 and 7.1 counts a bin), it's about 94.
 9. Sweeps that are decoded with their numbers can be added bin by bin: leftover counts favor no bin of
    a pool by more than counting noise would, however faint the sky, and even beside a stuck bin. The
    numbers may start anywhere, and rise in any steady step.

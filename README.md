@@ -69,6 +69,10 @@ So while the packet has room, no pool hides a beam, a line or a ring of those sh
 feature of another shape can still be pooled,** and so can one across the first and last azimuths,
 since a window doesn't wrap around.
 
+With the default `sigmas`, pure noise stays in one pool in at least 95 sweeps of 100, except on a large
+detector that's mostly dead. With 64 × 64 × 16 bins and 80 to 90% of them dead, it can be about 94.
+**For such a detector, use a `sigmas` of 3.2,** which gives about 97.
+
 Each pool's count is sent exactly if it's below 16, and otherwise as a range about √count wide. The
 format is at the top of message.stet, split.stet and packet.stet, in coder/. The decoder picks a count
 in each range by this rule, and spreads it evenly over the pool:
@@ -138,8 +142,8 @@ every split is tried. They take the claims of Stet's own libraries as given, and
   thousand pools.
 - That no pool hides a box of the listed shapes while there's room. Every such box is tried in every
   decoded pool, for generated sweeps of small detectors and 24 fixed ones of 32 × 16 × 8 bins.
-- That pure noise stays in one pool in at least 95 sweeps of 100, with the default `sigmas`. NOTES.md
-  has one extreme kind of detector for which it's 94.
+- That pure noise stays in one pool in at least 95 sweeps of 100, with the default `sigmas`. The
+  figures for a large, mostly dead detector were measured by hand.
 - That beams, lines and rings stay in their bins.
 - That neither of two middles is favored, and that a beam and its sky add up over 4,000 sweeps to about
   what they counted, with or without a stuck bin.
