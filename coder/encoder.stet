@@ -182,7 +182,7 @@ fn Encoder.grow_tree(edit self, counts: [u32], root: Region, budget: Int) {
   proof root_is_tree(@search.detector, @tree[0])
 
   var room = budget
-  prove @queue.items().size == 0
+  prove @queue.items().size == 0  // This keeps the proof of the loop steady.
   @seek_offer(counts, 0, room)
   spec var waiting = @queue.items()
   while @queue.pop() is some(at) {
