@@ -26,6 +26,13 @@ test "what's over or short goes to the highest range, and then to the next" {
 // The highest of some pools, whose range is so wide that it can take all that's over or short.
 const wide_count = 1 << 40
 
+test "many pools with two middles leave no halves for the highest to make up" {
+  // The range from 16 to 19 has the middles 17 and 18.
+  levels = List.filled(100, level_of(16)) + [level_of(wide_count)]
+  counts = try share_total(wide_count + each(500_000..500_010), levels)
+  expect counts[..100].sum() == 1750
+}
+
 // Twice the distance from the middle, which is 1 or -1 for a range that has two.
 fn twice_off_middle(level: Level, count: Count) -> Int {
   2 * count - lowest(level) - highest(level)
