@@ -77,7 +77,7 @@ Each pool's count is sent exactly if it's below 16, and otherwise as a range abo
 format is at the top of message.stet, split.stet and packet.stet, in coder/. The decoder picks a count
 in each range by this rule, and spreads it evenly over the pool:
 - Each pool starts at the middle of its range. Where there are two middles, neither is favored over
-  many sweeps.
+  many sweeps, unless just a few packets keep recurring (see NOTES.md).
 - What's then over or short of the exact total goes to the pool with the highest range, as far as that
   range allows, then to the next highest, and so on. Pools with the same range go in any order.
 
