@@ -7,30 +7,41 @@ None.
 1. The decoded counts are nonnegative whole numbers that add up to the sweep's exact total.
 2. A dead bin never receives counts.
 3. Every sweep fits in one packet of the allowed size, using only memory that was set aside beforehand.
-4. The most significant available split that fits is taken first, so a narrow beam stays sharp, and
-   bins that differ only by noise stay pooled.
+4. The most significant available split that fits, judged against exposure, is taken first. So a
+   narrow beam stays sharp, and bins that differ only by noise and exposure stay pooled.
 5. Rounding never moves a pool's count by more than its counting noise, which is its square root.
    Each pool starts at the middle of its range, and of two middles neither is favored over many sweeps.
    What's over or short of the total goes to the highest range, as far as that allows, then to the next.
 6. A damaged packet is refused, and never crashes the decoder.
 7. While the packet has room for it, no pool is left hiding a box, of the shapes that README.md
-   lists, that stands out from the rest of that pool by more than the noise limit.
-8. With the default `sigmas`, pure noise stays in one pool in at least 95 sweeps of 100. The
-   exception is a large detector that's mostly dead, since the noise limit counts only live bins, but
-   windows are centered on dead ones too. With 64 × 64 × 16 bins, 80 to 90% of them dead at scattered
-   places, and the worst means (near 4.7 and 7.1 counts a bin), it's about 94.
-9. Sweeps that are decoded with their numbers can be added bin by bin: leftover counts favor no bin of
-   a pool by more than counting noise would, however faint the sky, and even beside a stuck bin. The
-   numbers may start anywhere, and rise in any steady step.
-10. A sweep's number changes only which of a pool's bins get the leftover counts. The same packet and
-    number always give the same sweep.
+   lists, that stands out from the rest of that pool, for its exposure, by more than the noise limit.
+8. With the default `sigmas`, pure noise stays in one pool in at least 95 sweeps of 100. That's for an
+   even sky, seen through any table of exposures. The exception is a large detector that's mostly
+   dead, since the noise limit counts only live bins, but windows are centered on dead ones too. With
+   64 × 64 × 16 bins, 80 to 90% of them dead at scattered places, and the worst means (near 4.7 and
+   7.1 counts a bin), it's about 94.
+9. Sweeps that are decoded with their numbers can be added bin by bin: leftover counts favor no bin
+   over its share by more than counting noise would, however faint the sky, and even beside a stuck
+   bin. The numbers may start anywhere, and rise in any steady step.
+10. A sweep's number changes only which of a pool's bins get the leftover counts, and so are rounded
+    up. The same packet and number always give the same sweep.
+11. Whatever the table, every live bin decodes to less than one count from its share, which is its
+    pool's count, times its exposure, divided by the pool's exposure. So a whole share is exact.
+12. Only the ratios among live bins' exposures matter. Tables with the same ratios give the same
+    packets and decoded counts, and equal exposures are the same as no table. A packet that was made
+    with other ratios is refused, like one for another layout.
 
 ## Other rules
 - A dead bin's reading isn't part of the distribution. But the dead bins' total is sent, and a large
   one takes up to 11 bytes more than a small one, so a full packet then has fewer splits.
 - The live bins' total and the dead bins' are the only exact totals. A sum over one energy or one
   direction is approximate.
-- Every live bin is taken to have the same exposure. Calibrate after decoding.
+- Counts and totals are raw counts, even with a table of exposures. Calibrate after decoding.
+- A table has an exposure for each bin, from 1 to 65,535. A dead bin's may also be 0, and has no
+  effect. A table is refused for its length before its values, and then for its first bad bin. A bad
+  layout is refused before either.
+- A pool's exposure is the sum of its bins' as the ground's table gives them, or its number of bins if
+  there's no table.
 - Either of two equally significant splits may be taken first, but the same sweep always gives the
   same packet.
 - A split that ties with the noise limit may or may not be taken. With a `sigmas` of 0, a lone count
@@ -39,7 +50,8 @@ None.
 - Which of two middles a pool takes goes by the total and the pools' ranges, so the same packet always
   gets the same one. If just a few packets recur, as for one beam and a stuck bin in an empty sky, one
   middle can come up more often. That added about 0.5% to a beam of 18.
-- A decoded bin can be a little over 2^32 - 1, if its pool's count was rounded up.
+- A decoded bin is never clipped. It can be over 2^32 - 1, if its pool's count was rounded up or it has
+  more exposure than the rest of its pool.
 - A pool's leftover counts are scattered, so that each energy and angle gets its share of them, within
   counting noise. Dead bins in a regular lattice can leave a faint ripple, of up to 3 standard
   deviations, which very rarely shows as a faint box.
