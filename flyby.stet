@@ -8,6 +8,8 @@ import ./coder/encoder
 import ./coder/packet as framing
 import ./coder/scale
 
+pub type Exposure = layout.Exposure
+
 pub type Count = scale.Count
 pub type Detector = layout.Detector
 pub type Extent = layout.Extent

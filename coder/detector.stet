@@ -5,21 +5,42 @@ import crc
 // A bin's number, and so the number of a pool, fits in 16 bits.
 pub const max_bins = 1 << 16
 
+pub const max_exposure = 65_535
+
 pub type Extent = Int where 1 <= it <= max_bins
 pub type Coordinate = Int where 0 <= it < max_bins
+pub type Exposure = Int where 1 <= it <= max_exposure
 
 pub type Detector {
   pub readonly energies: Extent,
   pub readonly azimuths: Extent,
   pub readonly elevations: Extent,
   pub readonly is_dead: List<Bool>,
+  // The exposures in their lowest terms, with 0 for a dead bin, or none if the live bins' are
+  // equal. Packets and decoded counts go by these alone, so tables with the same ratios give the
+  // same ones.
+  pub readonly ratios: List<u32>?,
   // A CRC-32 of the fields above. It starts each packet's checksum, so a packet is refused if it's
   // decoded for some other layout.
   pub readonly fingerprint: u32,
+  // The exposure that a ratio of 1 stands for.
+  pub readonly unit: Exposure,
 } where is_dead.size == energies * azimuths * elevations, is_dead.size <= max_bins
   claim @is_dead.has(false)
+  claim if @ratios is some(ratios) { are_ratios(ratios, @is_dead) }
 
-pub type BadDetector = empty_axis | too_many_bins | no_such_bin(Int) | no_live_bins
+spec fn are_ratios(ratios: [u32], is_dead: [Bool]) -> Bool {
+  ratios.size == is_dead.size
+    and every bin, ratio in ratios { (ratio == 0) == is_dead[bin] and ratio <= max_exposure }
+}
+
+pub type BadDetector =
+  | empty_axis
+  | too_many_bins
+  | no_such_bin(Int)
+  | no_live_bins
+  | wrong_number_of_exposures
+  | bad_exposure(Int)
 
 BadDetector is Shown {
   fn text(self) -> Text {
@@ -28,14 +49,25 @@ BadDetector is Shown {
       :too_many_bins => "a detector can have at most {max_bins} bins"
       :no_such_bin(bin) => "bin {bin} is listed as dead, but the detector has no such bin"
       :no_live_bins => "every bin of the detector is dead"
+      :wrong_number_of_exposures => "a table has to have one exposure for each bin, dead or live"
+      :bad_exposure(bin) =>
+        "bin {bin} needs an exposure from 1 to {max_exposure}, or 0 if it's dead"
     }
   }
 }
 
 // `dead` has the numbers of the dead bins, in any order. For an instrument with only one angle,
 // pass 1 for the other.
-pub fn Detector.new(energies: Int, azimuths: Int, elevations: Int, dead: [Int] = []) -> Detector
-    fails BadDetector {
+//
+// `exposures` has one for each bin, in the order of `Detector.bin`. Under an even sky, a bin's
+// counts are in proportion to its exposure. Without a table, every live bin's is 1.
+pub fn Detector.new(
+  energies: Int,
+  azimuths: Int,
+  elevations: Int,
+  dead: [Int] = [],
+  exposures: [Int]? = none,
+) -> Detector fails BadDetector {
   spec size = energies * azimuths * elevations
 
   claim never panics
@@ -43,13 +75,26 @@ pub fn Detector.new(energies: Int, azimuths: Int, elevations: Int, dead: [Int] =
     == (min(energies, min(azimuths, elevations)) >= 1
       and size <= max_bins
       and (every bin in dead { 0 <= bin < size })
-      and any bin in 0..size { not dead.has(bin) })
+      and (any bin in 0..size { not dead.has(bin) })
+      and if exposures is some(table) {
+        table.size == size and every bin, exposure in table {
+          1 <= exposure <= 65_535 or exposure == 0 and dead.has(bin)
+        }
+      })
+
   claim if succeeds {
     result.energies == energies and result.azimuths == azimuths and result.elevations == elevations
   }
 
   claim if succeeds {
     every bin in 0..result.is_dead.size { result.is_dead[bin] == dead.has(bin) }
+  }
+
+  claim if succeeds {
+    every bin in 0..result.bins() {
+      result.exposure(bin)
+        == if dead.has(bin) { 0 } else if exposures is some(table) { table[bin] } else { 1 }
+    }
   }
 
   if energies < 1 or azimuths < 1 or elevations < 1 { fail :empty_axis }
@@ -65,13 +110,37 @@ pub fn Detector.new(energies: Int, azimuths: Int, elevations: Int, dead: [Int] =
 
   if not is_dead.has(false) { fail :no_live_bins }
 
+  (ratios, unit) = if exposures is some(table) { lowest_terms(table, is_dead) } else { (none, 1) }
+
   var layout = List<u8>()
   for extent in [energies, azimuths, elevations] { layout.put_be32(u32(extent)) }
   for flag in is_dead {
     layout.push(if flag { 1 } else { 0 })
   }
 
-  Detector { energies, azimuths, elevations, is_dead, fingerprint: crc.crc32(0, layout) }
+  if ratios is some(table) {
+    for ratio in table { layout.put_be32(ratio) }
+  }
+
+  fingerprint = crc.crc32(0, layout)
+  Detector { energies, azimuths, elevations, is_dead, ratios, fingerprint, unit }
+}
+
+// Checks a table. Returns its ratios, and the greatest common divisor of its live bins' exposures.
+fn lowest_terms(table: [Int], is_dead: [Bool]) -> (List<u32>?, Exposure) fails BadDetector {
+  proved require is_dead.has(false)
+
+  if table.size != is_dead.size { fail :wrong_number_of_exposures }
+
+  var unit = 0
+  for bin, exposure in table {
+    least = if is_dead[bin] { 0 } else { 1 }
+    if not (least <= exposure <= max_exposure) { fail :bad_exposure(bin) }
+    if not is_dead[bin] { unit = unit.gcd(exposure) }
+  }
+
+  ratios = List.filled_by(table.size, bin => if is_dead[bin] { 0 } else { u32(table[bin] / unit) })
+  if ratios.all(ratio => ratio <= 1) { (none, unit) } else { (ratios, unit) }
 }
 
 // The number of counts in a sweep, including those of dead bins.
@@ -83,6 +152,14 @@ pub fn Detector.bin(self, energy: Int, azimuth: Int, elevation: Int) -> Size {
   claim result < @is_dead.size and result == @number(energy, azimuth, elevation)
 
   (energy * @azimuths + azimuth) * @elevations + elevation
+}
+
+// A bin's exposure as the table gives it, or 1 if there's no table. It's 0 if the bin isn't live.
+pub spec fn Detector.exposure(self, bin: Int) -> Int { @unit * @ratio(bin) }
+
+pub spec fn Detector.ratio(self, bin: Int) -> Int {
+  ratios = @ratios else return Int(@is_live(bin))
+  ratios.get(bin) else 0
 }
 
 pub spec fn Detector.is_live(self, bin: Int) -> Bool { 0 <= bin < @bins() and not @is_dead[bin] }

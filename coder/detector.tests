@@ -22,3 +22,45 @@ test "the fingerprint depends on the shape and on which bins are dead" {
   expect Detector(2, 4, 3, [1, 7]).fingerprint != fingerprint
   expect Detector(2, 3, 4, [1, 8]).fingerprint != fingerprint
 }
+
+test "a table is refused for its first value that's out of range" {
+  expect Detector(
+    4,
+    1,
+    1,
+    [1],
+    each([1, 0, 0, 4], [1, 0, 65_536, 0], [1, 0, -1, 4]),
+  ) fails :bad_exposure(2)
+  expect Detector(4, 1, 1, [1], [1, each(-1, 65_536), 3, 4]) fails :bad_exposure(1)
+  expect Detector(2, 1, 1, exposures: [
+    each(Int.min_value(), Int.max_value()),
+    0,
+  ]) fails :bad_exposure(0)
+}
+
+test "a table of the wrong length is refused, whatever its values" {
+  table = List.filled(each(0, 3, 5), each(1, -1))
+  expect Detector(4, 1, 1, [1], table) fails :wrong_number_of_exposures
+  expect Detector(4, 1, 1, exposures: []) fails :wrong_number_of_exposures
+}
+
+test "a table is kept in its lowest terms, and a dead bin's exposure has no effect" {
+  detector = Detector(4, 1, 1, [1], [2, each(0, 1, 65_535), 6, 8])
+  expect detector.ratios == [1, 0, 3, 4] and detector.unit == 2
+  expect detector == Detector(4, 1, 1, [1], [2, 0, 6, 8])
+}
+
+test "the fingerprint depends on a table's ratios alone" (values: [u8; 6], factor: u8, bin: u8) {
+  var table = values.map(value => Int(value) + 1)
+  fingerprint = Detector(3, 2, 1, exposures: table).fingerprint
+  scaled = table.map(exposure => exposure * max(Int(factor), 1))
+  expect Detector(3, 2, 1, exposures: scaled).fingerprint == fingerprint
+
+  table[bin % 6] += 1
+  expect Detector(3, 2, 1, exposures: table).fingerprint != fingerprint
+}
+
+test "equal exposures are the same as no table" {
+  detector = Detector(4, 1, 1, [1], [7, each(0, 3, 7), 7, 7])
+  expect detector.ratios is none and detector.fingerprint == Detector(4, 1, 1, [1]).fingerprint
+}
