@@ -61,6 +61,12 @@ pub fn decode(detector: Detector, packet: [u8], number: Int? = none) -> Sweep fa
     }
   }
 
+  claim if succeeds {
+    every pool in result.pools {
+      pool.exposure == pool.bins.sum(bin => detector.exposure(bin))
+    }
+  }
+
   // Each pool is at the middle of its range, but for the highest ones, which make up the total.
   claim if succeeds { decoder.follow_rounding_rule(result.pools) }
 

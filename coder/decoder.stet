@@ -10,9 +10,9 @@ import ./scale { Count, Level, highest, level_of, lowest, range_has_one_level }
 import ./sharing { keeps_to_middles, phase_for, share_total, shift_for, spread }
 import ./split { Block, split_covers_block, whole }
 
-// Live bins that were merged, in rising order, and their combined count. The count divided by the
-// number of bins is the best estimate for each of them.
-pub data Pool { bins: List<Size>, count: Count }
+// Live bins that were merged, in rising order, and their combined count and exposure. The count
+// divided by the exposure is the best estimate of each bin's rate.
+pub data Pool { bins: List<Size>, count: Count, exposure: Int }
 
 pub data Sweep {
   // The exact sum of the live bins, from before compression.
@@ -134,7 +134,7 @@ fn fill_pools(
       }
     }
 
-    pools.push(Pool { bins, count: shares[at] })
+    pools.push(Pool { exposure: detector.exposure_of(bins), bins, count: shares[at] })
   }
 
   prove every at, pool in pools { level_of(pool.count) == levels[at] } by {

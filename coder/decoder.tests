@@ -9,7 +9,16 @@ test "a packet, worked by hand" {
   sweep = decode(detector, packet_of(detector, two_pools), none)
   expect sweep.total == 12 and sweep.dead_total == 3
   expect sweep.counts == [1, 1, 0, 0, 5, 5]
-  expect sweep.pools == [Pool { bins: [0, 1], count: 2 }, Pool { bins: [4, 5], count: 10 }]
+  expect sweep.pools
+    == [Pool { bins: [0, 1], count: 2, exposure: 2 }, Pool { bins: [4, 5], count: 10, exposure: 2 }]
+}
+
+test "a pool's exposure is the sum of its live bins', as the ground's table gives them" {
+  (table, exposures) =
+    each(([1, 1, 9, 0, 3, 3], [2, 6]), ([10, 10, 0, 7, 30, 30], [20, 60]), ([7; 6], [14, 14]))
+  detector = Detector(3, 1, 2, [2, 3], table)
+  sweep = decode(detector, packet_of(detector, two_pools), none)
+  expect sweep.pools.map(pool => pool.exposure) == exposures
 }
 
 test "a window's bins are left out of the pool around it" {
@@ -17,7 +26,8 @@ test "a window's bins are left out of the pool around it" {
   sweep =
     decode(detector, packet_of(detector, "101100 100000  1 11 00 10  0 101001  0 100011"), none)
   expect sweep.counts == [1, 1, 9, 1]
-  expect sweep.pools == [Pool { bins: [2], count: 9 }, Pool { bins: [0, 1, 3], count: 3 }]
+  expect sweep.pools
+    == [Pool { bins: [2], count: 9, exposure: 1 }, Pool { bins: [0, 1, 3], count: 3, exposure: 3 }]
 }
 
 test "a leftover count moves with the total, to each of a pool's bins in turn" {

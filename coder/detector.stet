@@ -154,6 +154,15 @@ pub fn Detector.bin(self, energy: Int, azimuth: Int, elevation: Int) -> Size {
   (energy * @azimuths + azimuth) * @elevations + elevation
 }
 
+// The sum of some live bins' exposures, as the table gives them.
+internal fn Detector.exposure_of(self, bins: [Size]) -> Int {
+  proved require bins.size <= max_bins and every bin in bins { @is_live(bin) }
+  claim result == bins.sum(bin => @exposure(bin))
+
+  ratios = @ratios else return @unit * bins.size
+  @unit * bins.sum(bin => Int(ratios[bin]))
+}
+
 // A bin's exposure as the table gives it, or 1 if there's no table. It's 0 if the bin isn't live.
 pub spec fn Detector.exposure(self, bin: Int) -> Int { @unit * @ratio(bin) }
 
