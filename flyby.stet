@@ -70,10 +70,14 @@ pub fn decode(detector: Detector, packet: [u8], number: Int? = none) -> Sweep fa
   // Each pool is at the middle of its range, but for the highest ones, which make up the total.
   claim if succeeds { decoder.follow_rounding_rule(result.pools) }
 
-  // Each of a pool's bins has an equal share of its count, or one more.
+  // Each bin is less than one count from its share, which is its pool's count, times its exposure,
+  // divided by the pool's exposure.
   claim if succeeds {
     every pool in result.pools {
-      every bin in pool.bins { 0 <= result.counts[bin] - pool.count / pool.bins.size <= 1 }
+      every bin in pool.bins {
+        (result.counts[bin] * pool.exposure - pool.count * detector.exposure(bin)).abs()
+          < pool.exposure
+      }
     }
   }
 

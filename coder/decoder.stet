@@ -2,6 +2,7 @@
 
 part proofs/decoder
 
+import ./apportion { apportion }
 import ./detector { Detector, bins_have_places }
 import ./lists { filter_twice, is_rising, rising_is_filter, sum_over }
 import ./message { Entry, Message, entry_code, is_tree, pools_of, tree_code }
@@ -38,6 +39,11 @@ pub spec fn agrees_with(sweep: Sweep, message: Message) -> Bool {
 // Whether the pools' counts follow the rule for rounding, each in the range that it lies in.
 pub spec fn follow_rounding_rule(pools: [Pool]) -> Bool {
   keeps_to_middles(pools.map(pool => level_of(pool.count)), pools.map(pool => pool.count))
+}
+
+// Whether a bin's count is less than one from its share of its pool's.
+spec fn is_near_share(detector: Detector, pool: Pool, bin: Int, count: Int) -> Bool {
+  (count * pool.exposure - pool.count * detector.exposure(bin)).abs() < pool.exposure
 }
 
 pub fn decode(detector: Detector, packet: [u8], number: Int?) -> Sweep fails BadPacket {
@@ -90,7 +96,7 @@ fn fill_pools(
       and every at, pool in pools {
         pool.bins == (old groups)[at]
           and pool.count == pool.bins.sum(bin => counts[bin])
-          and (every bin in pool.bins { 0 <= counts[bin] - pool.count / pool.bins.size <= 1 })
+          and (every bin in pool.bins { is_near_share(detector, pool, bin, counts[bin]) })
           and lowest(levels[at]) <= pool.count <= highest(levels[at])
       }
   }
@@ -118,14 +124,20 @@ fn fill_pools(
 
     invariant every i, group in old groups {
       every bin in group {
-        if i < at { 0 <= counts[bin] - shares[i] / group.size <= 1 } else { counts[bin] == 0 }
+        if i < at { is_near_share(detector, pools[i], bin, counts[bin]) } else { counts[bin] == 0 }
       }
     }
 
     spec before = counts
-    var phase = phase_for(shares[at], bins.size, total)
-    if number is some(sweep_number) { phase += shift_for(sweep_number, bins) }
-    spread(detector, shares[at], bins, phase, edit counts)
+    if detector.ratios is some(ratios) {
+      parts = apportion(detector, ratios, shares[at], bins, total, number)
+      for place, bin in bins { counts[bin] = parts[place] }
+    } else {
+      var phase = phase_for(shares[at], bins.size, total)
+      if number is some(sweep_number) { phase += shift_for(sweep_number, bins) }
+      spread(detector, shares[at], bins, phase, edit counts)
+    }
+
     prove every i, group in old groups {
       i == at or sum_over(group, counts) == sum_over(group, before)
     } by {
