@@ -4,6 +4,7 @@
 import flyby { Detector, Encoder, Pool, Sweep }
 import random { Rng }
 import ./sky { observe }
+import ./tables { drawn_table, with_table }
 
 // At this `sigmas`, only a very bright beam is split off.
 fn pooled(detector: Detector, counts: [u32], number: Int? = none) -> Sweep {
@@ -78,11 +79,12 @@ fn steady_step(pool_size: Int, edit rng: Rng) -> Int {
   if rng.chance(0.2) { -step } else { step }
 }
 
+fn share_of(pool: Pool, exposure: Int) -> F64 {
+  F64(pool.count) * F64(exposure) / F64(pool.exposure)
+}
+
 // The worst case is a packet that never changes, since only the number can then move its counts.
-test "numbered sweeps favor no bin, whatever their start and their step" (seed: u32) {
-  set_time_limit(120s)
-  var rng = random.new(seed)
-  detector = small_detector(edit rng)
+fn expect_numbers_favor_no_bin(detector: Detector, table: [Int], edit rng: Rng) {
   var bins = live_bins(detector)
   stuck = if rng.chance(0.5) { bins.remove(rng.below(bins.size)) } else { none }
   var counts = flat(detector, bins, rng.below(4 * bins.size) >> rng.below(5))
@@ -100,12 +102,43 @@ test "numbered sweeps favor no bin, whatever their start and their step" (seed: 
 
   // Counting noise would exceed this limit in under one bin in ten million.
   for pool in flyby.decode(detector, packet).pools {
-    leftovers = 1000.0 * F64(pool.count % pool.bins.size) / F64(pool.bins.size)
-    fair = 1000.0 * F64(pool.count) / F64(pool.bins.size)
     for bin in pool.bins {
-      expect (F64(sums[bin]) - fair).abs() <= 3.0 + 6.0 * leftovers.sqrt()
+      share = share_of(pool, table[bin])
+      leftovers = 1000.0 * (share - share.floor())
+      expect (F64(sums[bin]) - 1000.0 * share).abs() <= 3.0 + 6.0 * leftovers.sqrt()
     }
   }
+}
+
+test "numbered sweeps favor no bin, whatever their start and their step" (seed: u32) {
+  set_time_limit(120s)
+  var rng = random.new(seed)
+  detector = small_detector(edit rng)
+  expect_numbers_favor_no_bin(detector, List.filled(detector.bins(), 1), edit rng)
+}
+
+test "numbered sweeps favor no bin over its share, whatever the table" (seed: u32) {
+  set_time_limit(120s)
+  var rng = random.new(seed)
+  layout = small_detector(edit rng)
+  table = drawn_table(layout, edit rng)
+  expect_numbers_favor_no_bin(with_table(layout, table), table, edit rng)
+}
+
+test "sweeps whose totals differ favor no bin over its share, without numbers or with the same one" {
+  (table, number) = ([1, 2, 7], each(none, 5))
+  detector = Detector(3, 1, 1, exposures: table)
+  var sums = [0; 3]
+
+  // The shares always end in 0.4, 0.8 and 0.8.
+  for tens in 0..1000 {
+    counts = [u32(tens), u32(2 * tens + 1), u32(7 * tens + 3)]
+    for bin, count in pooled(detector, counts, number).counts {
+      sums[bin] += count - tens * table[bin]
+    }
+  }
+
+  for bin, fair in [400, 800, 2800] { expect (sums[bin] - fair).abs() <= 80 }
 }
 
 // If they did, an angle would flicker from sweep to sweep by as many counts as there are pools.
@@ -157,13 +190,18 @@ fn side(most: Int, edit rng: Rng) -> Int {
   if rng.chance(0.5) { most >> rng.below(5) } else { rng.between(1, most) }
 }
 
+// How far apart each axis's bins are numbered, and how many it has.
+fn axes(detector: Detector) -> [(Int, Int); 3] {
+  [
+    (detector.azimuths * detector.elevations, detector.energies),
+    (detector.elevations, detector.azimuths),
+    (1, detector.elevations),
+  ]
+}
+
 // Expects each energy, azimuth and elevation to have its share of the pool's count, within noise.
 fn expect_fair_shares(detector: Detector, sweep: Sweep, pool: Pool, sigmas: F64) {
-  for (step, extent) in [
-    (detector.azimuths * detector.elevations, detector.energies),
-    (Int(detector.elevations), detector.azimuths),
-    (1, detector.elevations),
-  ] {
+  for (step, extent) in axes(detector) {
     var sums = List.filled(extent, 0), sizes = List.filled(extent, 0)
     for bin in pool.bins {
       sums[bin / step % extent] += sweep.counts[bin]
@@ -221,5 +259,42 @@ test "a pool arrives flat though every third diagonal is dead" {
   bins = live_bins(detector)
   for total in 0..bins.size {
     expect_flat(detector, pooled(detector, flat(detector, bins, total)))
+  }
+}
+
+// A lattice of dead bins gets no allowance here. Each direction is held to its share too.
+test "each energy and angle gets its share of a pool, whatever the table" (
+  seed: u32,
+  number: Int?,
+) {
+  set_time_limit(120s)
+  var rng = random.new(seed)
+  (layout, _) = gappy_detector(edit rng)
+  table = drawn_table(layout, edit rng)
+  detector = with_table(layout, table)
+  if detector.ratios is none { return }
+
+  // Simple fractions of a count in each bin are the likeliest to keep in step with an axis.
+  bins = live_bins(detector)
+  total = if rng.chance(0.3) {
+    bins.size * rng.between(1, 8) / rng.between(2, 16)
+  } else {
+    rng.below(2 * bins.size) >> rng.below(7)
+  }
+
+  sweep = pooled(detector, flat(detector, bins, total), number)
+  for pool in sweep.pools {
+    for (step, extent) in axes(detector).list() + [(1, layout.azimuths * layout.elevations)] {
+      var sums = List.filled(extent, 0), exposures = List.filled(extent, 0)
+      for bin in pool.bins {
+        sums[bin / step % extent] += sweep.counts[bin]
+        exposures[bin / step % extent] += table[bin]
+      }
+
+      for at, sum in sums {
+        fair = share_of(pool, exposures[at])
+        expect (F64(sum) - fair).abs() <= min(3.0 + fair.sqrt(), 6.0)
+      }
+    }
   }
 }

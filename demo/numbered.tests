@@ -3,6 +3,7 @@
 import flyby { Detector, Encoder }
 import random
 import ./sky { observe }
+import ./tables { uneven_anodes }
 
 fn packet_for(detector: Detector, counts: [u32]) -> List<u8> {
   var encoder = Encoder(detector, 256), packet = List.filled(256, u8(0))
@@ -66,4 +67,38 @@ test "a faint sky doesn't add up to beams beside a stuck bin" {
 
   sums.remove(stuck)
   expect (try sums.max()) <= 24
+}
+
+test "a bin whose share is 0.4 gets a count in about 40% of sweeps" {
+  set_time_limit(120s)
+  detector = Detector(3, 1, 1, exposures: [1, 2, 7])
+  packet = packet_for(detector, [0, 1, 3])
+  expect flyby.decode(detector, packet).counts is [1, 1, 2] | [1, 0, 3] | [0, 1, 3]
+
+  (first, step) = each((0, 1), (1_000_000_000, 10))
+  var sums = [0; 3]
+  for at in 0..10_000 {
+    sweep = flyby.decode(detector, packet, first + at * step)
+    expect sweep.pools.size == 1 and sweep.counts is [1, 1, 2] | [1, 0, 3] | [0, 1, 3]
+    add_to(edit sums, sweep.counts)
+  }
+
+  for bin, fair in [4000, 8000, 28_000] { expect (sums[bin] - fair).abs() <= 250 }
+}
+
+test "the same faint packet adds up to the table's own pattern" {
+  set_time_limit(120s)
+  detector = Detector(32, 16, 8, exposures: uneven_anodes(Detector(32, 16, 8)))
+  packet = packet_for(detector, four_lone_counts(detector))
+  var sums = List.filled(4096, 0)
+  for number in 0..4000 {
+    sweep = flyby.decode(detector, packet, number)
+    expect sweep.pools.size == 1
+    add_to(edit sums, sweep.counts)
+  }
+
+  expect (try sums.max()) <= 30
+  for elevation, fair in [615, 1846, 2462, 3077, 3077, 2462, 1846, 615] {
+    expect (sums.chunks(8).map(row => row[elevation]).sum() - fair).abs() <= 250
+  }
 }
