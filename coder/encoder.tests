@@ -1,6 +1,7 @@
 import random
 import /demo/boxes { faint_boxes }
 import /demo/sky { observe, plasma }
+import /demo/tables { drawn_table, seen_through, uneven_anodes, with_table }
 import ./decoder { decode }
 import ./plain { PlainPool, code_bits, first_pool, leaf_bits }
 
@@ -9,14 +10,26 @@ fn expect_rules_hold(detector: Detector, counts: [u32], allowance: Size) {
   expect_rules_hold_for(edit encoder, counts, allowance)
 }
 
-// Encodes a sweep, and checks every rule against the plain version.
-fn expect_rules_hold_for(edit encoder: Encoder, counts: [u32], allowance: Size, sigmas: F64 = 3.0) {
+fn expect_rules_hold_with(table: [Int], layout: Detector, counts: [u32], allowance: Size) {
+  var encoder = Encoder(with_table(layout, table), allowance)
+  expect_rules_hold_for(edit encoder, counts, allowance, table: table)
+}
+
+// Encodes a sweep, and checks every rule against the plain version. That takes its exposures from
+// the table, and not from the detector.
+fn expect_rules_hold_for(
+  edit encoder: Encoder,
+  counts: [u32],
+  allowance: Size,
+  sigmas: F64 = 3.0,
+  table: [Int]? = none,
+) {
   detector = copy encoder.search.detector
   var packet = List.filled(allowance, u8(255))
   size = encoder.encode(counts, edit packet)
   sweep = decode(detector, packet[..size], none)
 
-  first = first_pool(detector, counts)
+  first = first_pool(detector, counts, table)
   expect sweep.total == first.count() and sweep.counts.sum() == first.count()
   expect sweep.dead_total == counts.sum(count => Int(count)) - first.count()
   for bin, count in sweep.counts {
@@ -32,8 +45,14 @@ fn expect_rules_hold_for(edit encoder: Encoder, counts: [u32], allowance: Size, 
   for pool in pools {
     bins = pool.bins.map(bin => bin.number)
     decoded = bins.sum(bin => sweep.counts[bin])
-    expect sweep.pools.any(each => each.bins == bins and each.count == decoded)
-    expect bins.all(bin => 0 <= sweep.counts[bin] - decoded / bins.size <= 1)
+    whole = pool.exposure()
+    expect sweep.pools.any(
+      each => each.bins == bins and each.count == decoded and each.exposure == whole
+    )
+    for bin in pool.bins {
+      expect (i128(sweep.counts[bin.number]) * whole - i128(decoded) * bin.exposure).abs() < whole
+    }
+
     expect (decoded - pool.count()).pow(2) <= pool.count()
   }
 }
@@ -158,6 +177,52 @@ test "every rule holds on the largest detector, and on flat and long ones" {
   var rng = random.new(1)
   detector = each(Detector(64, 64, 16), Detector(1, 256, 256, [77]), Detector(1024, 1, 1))
   expect_rules_hold(detector, observe(faint_boxes(detector, 4, edit rng), edit rng), 512)
+}
+
+test "every rule holds for any counts and any table" (
+  counts: [u32; 12],
+  exposures: [u16; 12],
+  dead: [Bool; 11],
+  extra: u8,
+) {
+  layout = Detector(2, 3, 2, List.filled_by(11, bin => bin).filter(bin => dead[bin]))
+  table = exposures.map(exposure => max(Int(exposure), 1))
+  expect_rules_hold_with(table, layout, counts, min_allowance + extra)
+}
+
+test "every rule holds for noisy boxes seen through a table, at any sigmas and allowance" (
+  seed: u32,
+) {
+  var rng = random.new(seed)
+  shape = [rng.between(1, 7), rng.between(1, 6), rng.between(1, 6)]
+  bins = shape[0] * shape[1] * shape[2]
+  layout =
+    Detector(shape[0], shape[1], shape[2], List.filled_by(rng.below(bins), _ => rng.below(bins)))
+  table = drawn_table(layout, edit rng)
+  sigmas = [0.5, 2.0, 3.0, 4.5][rng.below(4)]
+  var encoder = Encoder(with_table(layout, table), 200, sigmas)
+  for allowance in [200, min_allowance + rng.below(20)] {
+    counts = observe(seen_through(table, faint_boxes(layout, 4, edit rng)), edit rng)
+    expect_rules_hold_for(edit encoder, counts, allowance, sigmas, table)
+  }
+}
+
+test "every rule holds for a bright plasma that's seen through a table" {
+  set_time_limit(120s)
+  var rng = random.new(1)
+  layout = Detector(32, 16, 8, [40, 41, 2000])
+  table = uneven_anodes(layout)
+  counts = observe(seen_through(table, plasma(layout, 5000.0)), edit rng)
+  expect_rules_hold_with(table, layout, counts, 512)
+}
+
+test "every rule holds with a table on the largest detector, and on flat and long ones" {
+  set_time_limit(120s)
+  var rng = random.new(1)
+  layout = each(Detector(64, 64, 16), Detector(1, 256, 256, [77]), Detector(1024, 1, 1))
+  table = List.filled_by(layout.bins(), _ => rng.between(40_000, 65_535))
+  counts = observe(seen_through(table, faint_boxes(layout, 4, edit rng)), edit rng)
+  expect_rules_hold_with(table, layout, counts, 512)
 }
 
 // No sweep is likely to be all cheapest splits, so this checks what the node list's size rests on.

@@ -2,7 +2,8 @@
 // are ruled out by a lookup.
 //
 // For a given number of bins, the significance is convex in the count. So a count that lies between
-// two that lost loses too, and stays a loser, since the significance to beat only rises.
+// two that lost loses too, and stays a loser, since the significance to beat only rises. That
+// takes bins of equal exposure.
 
 import ./noise { BinCount }
 import ./sums { PackedTally, unpack }

@@ -19,27 +19,32 @@ pub fn Tally.without(self, part: Tally) -> Tally {
   Tally { bins: @bins - part.bins, count: @count - part.count }
 }
 
+// What some live bins counted, and their exposure as the sum of their ratios. If the detector has
+// none, that's their number.
+pub data Sample { exposure: Count, count: Count }
+
 // Measures how far a part of a pool is from its fair share of the counts, by the likelihood ratio
 // (the G statistic). It's about the square of that distance in standard deviations, but stays
 // meaningful for bins that expect less than one count.
-pub fn significance(part: Tally, pool: Tally) -> F64 {
-  require 0 < part.bins < pool.bins
+pub fn significance(part: Sample, pool: Sample) -> F64 {
+  require 0 < part.exposure < pool.exposure
 
-  rate = F64(pool.count) / F64(pool.bins)
-  2.0 * (log_ratio(part, rate) + log_ratio(pool.without(part), rate))
+  rate = F64(pool.count) / F64(pool.exposure)
+  rest = Sample { exposure: pool.exposure - part.exposure, count: pool.count - part.count }
+  2.0 * (log_ratio(part, rate) + log_ratio(rest, rate))
 }
 
-fn log_ratio(part: Tally, rate: F64) -> F64 {
+fn log_ratio(part: Sample, rate: F64) -> F64 {
   if part.count == 0 { return 0.0 }
-  F64(part.count) * (F64(part.count) / (rate * F64(part.bins))).ln()
+  F64(part.count) * (F64(part.count) / (rate * F64(part.exposure))).ln()
 }
 
 // A quick test that rules out most splits without taking a logarithm. Apart from rounding, it's
 // false only if the significance is at most `limit`.
 //
 // A side that expects e counts and has n adds at most (n - e)² / min(e, (n + e) / 2) to it.
-pub inline fn may_exceed(part: Tally, pool: Tally, limit: F64) -> Bool {
-  expected = F64(pool.count) * F64(part.bins) / F64(pool.bins)
+pub inline fn may_exceed(part: Sample, pool: Sample, limit: F64) -> Bool {
+  expected = F64(pool.count) * F64(part.exposure) / F64(pool.exposure)
   excess = F64(part.count) - expected
   part_scale = expected + 0.5 * min(excess, 0.0)
   rest_scale = F64(pool.count) - expected - 0.5 * max(excess, 0.0)

@@ -1,5 +1,6 @@
 fn score(part_bins: BinCount, part_count: Count, bins: BinCount, count: Count) -> Text {
-  significance(Tally { bins: part_bins, count: part_count }, Tally { bins, count }).to_fixed(2)
+  significance(Sample { exposure: part_bins, count: part_count }, Sample { exposure: bins, count })
+    .to_fixed(2)
 }
 
 test score {
@@ -15,17 +16,31 @@ test score {
 
 test "one stray count is noise, in a pool of any size" (bins: BinCount) {
   if bins < 2 { return }
-  stray = significance(Tally { bins: 1, count: 1 }, Tally { bins, count: 1 })
+  stray = significance(Sample { exposure: 1, count: 1 }, Sample { exposure: bins, count: 1 })
   expect stray < noise_limit(bins, 1.0)
 }
 
-test "the quick test never rules out a split that would win" (part: Tally, rest: Tally) {
-  if part.bins == 0 or rest.bins == 0 { return }
-  pool = Tally {
-    bins: BinCount.of(part.bins + rest.bins) else return,
+fn expect_quick_test_is_safe(part: Sample, rest: Sample) {
+  if part.exposure == 0 or rest.exposure == 0 { return }
+  pool = Sample {
+    exposure: part.exposure + rest.exposure,
     count: Count.of(part.count + rest.count) else return,
   }
 
   just_below = significance(part, pool) * (1.0 - 1e-9) - 1e-14 * F64(pool.count)
   expect just_below <= 0.0 or may_exceed(part, pool, just_below)
+}
+
+test "the quick test never rules out a split that would win" (part: Tally, rest: Tally) {
+  expect_quick_test_is_safe(
+    Sample { exposure: part.bins, count: part.count },
+    Sample { exposure: rest.bins, count: rest.count },
+  )
+}
+
+test "nor does it for any exposures" (exposures: [u32; 2], counts: [Count; 2]) {
+  expect_quick_test_is_safe(
+    Sample { exposure: exposures[0], count: counts[0] },
+    Sample { exposure: exposures[1], count: counts[1] },
+  )
 }

@@ -4,7 +4,7 @@
 import ./detector { Detector }
 import ./split { Cover, Split }
 
-pub data Bin { number: Int, place: [Int; 3], count: Int }
+pub data Bin { number: Int, place: [Int; 3], count: Int, exposure: Int }
 
 // `low` and `high` are the corners of the pool's block, and both are in it.
 pub data PlainPool { bins: List<Bin>, low: [Int; 3], high: [Int; 3] }
@@ -15,12 +15,13 @@ pub data Choice { split: Split, significance: F64, added_bits: Int, at_limit: Bo
 
 pub fn Choice.is_due(self, room: Int) -> Bool { @added_bits <= room and not @at_limit }
 
-pub fn first_pool(detector: Detector, counts: [u32]) -> PlainPool {
+pub fn first_pool(detector: Detector, counts: [u32], table: [Int]?) -> PlainPool {
   var bins = List<Bin>(), number = 0
   for energy in 0..detector.energies {
     for azimuth in 0..detector.azimuths {
       for elevation in 0..detector.elevations {
-        bin = Bin { number, place: [energy, azimuth, elevation], count: counts[number] }
+        exposure = if table is some(exposures) { exposures[number] } else { 1 }
+        bin = Bin { number, place: [energy, azimuth, elevation], count: counts[number], exposure }
         if not detector.is_dead[number] { bins.push(bin) }
         number += 1
       }
@@ -33,23 +34,26 @@ pub fn first_pool(detector: Detector, counts: [u32]) -> PlainPool {
 
 pub fn PlainPool.count(self) -> Int { @bins.sum(bin => bin.count) }
 
+pub fn PlainPool.exposure(self) -> Int { @bins.sum(bin => bin.exposure) }
+
 // The splits that have live bins on both sides, and show more than noise.
 pub fn PlainPool.available(self, sigmas: F64) -> List<Choice> {
-  (total, grid) = (@count(), @grid())
+  (total, whole, grid) = (@count(), @exposure(), @grid())
   (@cuts() + @windows()).filter_map(split => {
     (low, high) = @corners(split)
-    var bins = 0, count = 0
+    var bins = 0, count = 0, exposure = 0
     for plane in grid[low[0]..=high[0]] {
       for row in plane[low[1]..=high[1]] {
         for cell in row[low[2]..=high[2]] {
-          if cell is some(counted) { (bins, count) = (bins + 1, count + counted) }
+          (counted, exposed) = cell else continue
+          (bins, count, exposure) = (bins + 1, count + counted, exposure + exposed)
         }
       }
     }
 
     if bins == 0 or bins == @bins.size { return none }
-    apart = log_likelihood(count, bins) + log_likelihood(total - count, @bins.size - bins)
-    significance = 2.0 * (apart - log_likelihood(total, @bins.size))
+    apart = log_likelihood(count, exposure) + log_likelihood(total - count, whole - exposure)
+    significance = 2.0 * (apart - log_likelihood(total, whole))
     excess = significance - (sigmas.powi(2) + 2.0 * F64(@bins.size).ln())
     at_limit = excess.abs() < 1e-12
     if excess <= 0.0 and not at_limit { return none }
@@ -59,11 +63,15 @@ pub fn PlainPool.available(self, sigmas: F64) -> List<Choice> {
   })
 }
 
-// The pool's counts by energy, azimuth and elevation, with none where a bin isn't in the pool.
-fn PlainPool.grid(self) -> List<List<List<Int?>>> {
-  row = List<Int?>.filled(@high[2] + 1, none)
+// The pool's counts and exposures by energy, azimuth and elevation, with none where a bin isn't in
+// the pool.
+fn PlainPool.grid(self) -> List<List<List<(Int, Int)?>>> {
+  row = List<(Int, Int)?>.filled(@high[2] + 1, none)
   var grid = List.filled(@high[0] + 1, List.filled(@high[1] + 1, row))
-  for bin in @bins { grid[bin.place[0]][bin.place[1]][bin.place[2]] = bin.count }
+  for bin in @bins {
+    grid[bin.place[0]][bin.place[1]][bin.place[2]] = (bin.count, bin.exposure)
+  }
+
   grid
 }
 
@@ -139,8 +147,8 @@ fn PlainPool.split_bits(self, split: Split) -> Int {
   }
 }
 
-fn log_likelihood(count: Int, bins: Int) -> F64 {
-  if count == 0 { 0.0 } else { F64(count) * (F64(count) / F64(bins)).ln() }
+fn log_likelihood(count: Int, exposure: Int) -> F64 {
+  if count == 0 { 0.0 } else { F64(count) * (F64(count) / F64(exposure)).ln() }
 }
 
 pub fn leaf_bits(count: Int) -> Int { 1 + code_bits(level(count)) }

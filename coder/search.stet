@@ -5,7 +5,7 @@ part proofs/search
 import ./detector { Detector, bins_have_places }
 import ./lists { filter_twice, sum_over }
 import ./losers { Losers }
-import ./noise { Tally, may_exceed, noise_limit, significance }
+import ./noise { Sample, Tally, may_exceed, noise_limit, significance }
 import ./packet { number_bits }
 import ./queue { Priority }
 import ./scale { Count, level_of }
@@ -53,8 +53,10 @@ pub type Search {
   sigmas: F64,
   labels: List<u32>,
   next_label: u32 = 0,
-  // These two are for the region that's being searched.
+  // These are for the region that's being searched. If the detector has ratios, `exposures` sums
+  // them as if they were counts.
   sums: Sums,
+  exposures: Sums?,
   losers: Losers,
 }
   claim @labels.size == @detector.bins() and @sums.has_room_for(@detector)
@@ -81,6 +83,7 @@ pub fn Search.new(take detector: Detector, sigmas: F64) -> Search {
     sigmas,
     labels: List.filled(detector.bins(), dead_label),
     sums: Sums(detector),
+    exposures: if detector.ratios is none { none } else { Sums(detector) },
     losers: Losers(detector.bins()),
     detector,
   }
@@ -207,17 +210,50 @@ pub fn Search.best_offer(edit self, counts: [u32], region: Region, room: Int) ->
   @sums.fill(@detector, region.block, counts, @labels, region.label)
   proof weights_give_tallies(@detector, counts, @labels, region)
   limit = noise_limit(region.tally.bins, @sigmas)
-  var contest = Contest(region, room, limit, proof_only(Truth { weights: @sums.weights, counts }))
+  spec truth = Truth { weights: @sums.weights, counts }
+  if @detector.ratios is some(ratios) and edit @exposures is some(exposures) {
+    exposures.fill(@detector, region.block, ratios, @labels, region.label)
+    var contest = Contest(region, unpack(exposures.total()).count, room, limit, proof_only(truth))
+    try_by_exposure(edit @sums, edit exposures, edit contest)
+    return contest.best
+  }
+
+  var contest = Contest(region, region.tally.bins, room, limit, proof_only(truth))
   @sums.each_cut((axis, at, below) => {
     proof inside_is_part(contest, :cut(axis, at), below)
-    if contest.better_score(unpack(below)) is some(score) {
-      contest.enter(:cut(axis, at), below, score)
-    }
+    contest.consider(:cut(axis, at), below, unpack(below).bins)
   })
 
   @losers.clear(region.tally.bins)
   try_windows(edit @sums, edit @losers, edit contest)
   contest.best
+}
+
+// Tries the same splits in the same order, where the bins' exposures differ. Two windows with as
+// many bins needn't then expect as many counts, so `Losers` can't rule any out.
+inline fn try_by_exposure(edit sums: Sums, edit exposures: Sums, edit contest: Contest) {
+  sums.each_cut((axis, at, below) => {
+    contest.consider(:cut(axis, at), below, unpack(exposures.below(axis, at)).count)
+  })
+
+  sums.each_row_with(edit exposures, (row, twin) => try_row_by_exposure(row, twin, edit contest))
+}
+
+inline fn try_row_by_exposure(row: Row, twin: Row, edit contest: Contest) {
+  if not contest.may_fit(row, :all) { return }
+  contest.consider(row.window(:all), row.total, unpack(twin.total).count)
+
+  block = contest.region.block
+  if not contest.may_fit(row, :around(block.spans[row.axis].start, 0)) { return }
+  for reach in 0..block.reaches(row.axis) {
+    row.each_center(reach, (center, inside) => {
+      exposure = unpack(twin.around(center, reach)).count
+
+      // `consider` would build each window before its score is known, which is slow.
+      score = contest.better_score(unpack(inside), exposure) else return
+      contest.enter(row.window(:around(center, reach)), inside, score)
+    })
+  }
 }
 
 inline fn try_windows(edit sums: Sums, edit losers: Losers, edit contest: Contest) {
@@ -265,7 +301,7 @@ inline fn try_window(
   claim never panics
 
   proof inside_is_part(contest, row.window(cover), inside)
-  if contest.better_score(unpack(inside)) is some(score) {
+  if contest.better_score(unpack(inside), unpack(inside).bins) is some(score) {
     contest.enter(row.window(cover), inside, score)
   } else {
     losers.add(inside)
@@ -274,6 +310,7 @@ inline fn try_window(
 
 type Contest {
   region: Region,
+  exposure: Count,
   room: Int,
   // The most that the room can leave for the split itself, however the count is divided.
   split_room: Int,
@@ -286,10 +323,23 @@ type Contest {
     offer.is_for(@region, @truth.weights.detector, @truth.counts) and offer.bits <= @room
   }
 
-fn Contest.new(region: Region, room: Int, to_beat: F64, truth: ProofOnly<Truth>) -> Contest {
+fn Contest.new(
+  region: Region,
+  exposure: Count,
+  room: Int,
+  to_beat: F64,
+  truth: ProofOnly<Truth>,
+) -> Contest {
   proved require truth.gives_tallies(region)
 
-  Contest { region, room, split_room: room - least_overhead(region.tally.count), to_beat, truth }
+  Contest {
+    region,
+    exposure,
+    room,
+    split_room: room - least_overhead(region.tally.count),
+    to_beat,
+    truth,
+  }
 }
 
 // What a split adds besides its own bits: a bit that marks it, and two pools in the place of one.
@@ -314,15 +364,21 @@ inline fn Contest.may_fit(self, row: Row, cover: Cover) -> Bool {
   @split_room >= max_split_bits or @region.block.split_bits(row.window(cover)) <= @split_room
 }
 
+// Makes a split the best, if it has a better score and it fits.
+inline fn Contest.consider(edit self, split: Split, inside: PackedTally, exposure: Count) {
+  if @better_score(unpack(inside), exposure) is some(score) { @enter(split, inside, score) }
+}
+
 // The significance of a split with this inside, if it's the highest so far.
-inline fn Contest.better_score(self, inside: Tally) -> Priority? {
+inline fn Contest.better_score(self, inside: Tally, exposure: Count) -> Priority? {
   proved require inside.count <= @region.tally.count
   claim never panics
   claim if result is not none { 0 < inside.bins < @region.tally.bins }
 
-  pool = @region.tally
-  if not (0 < inside.bins < pool.bins and may_exceed(inside, pool, @to_beat)) { return none }
-  score = significance(inside, pool)
+  part = Sample { exposure, count: inside.count }
+  pool = Sample { exposure: @exposure, count: @region.tally.count }
+  if not (0 < inside.bins < @region.tally.bins and may_exceed(part, pool, @to_beat)) { return none }
+  score = significance(part, pool)
   if score > @to_beat { score } else { none }
 }
 

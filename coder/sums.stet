@@ -184,6 +184,20 @@ pub inline fn Sums.each_cut(self, visit: fn(Axis, Coordinate, PackedTally)) {
   }
 }
 
+// The tally of all the pool's bins.
+pub fn Sums.total(self) -> PackedTally {
+  proved require @is_filled()
+
+  @cells[@strides().1 * (@block.spans[@axes[0]].size() + 1) - 1]
+}
+
+// The tally below a cut of the block.
+pub inline fn Sums.below(self, axis: Axis, at: Coordinate) -> PackedTally {
+  proved require @is_filled() and @block.allows(:cut(axis, at))
+
+  @below_cut(if axis == @axes[0] { 0 } else if axis == @axes[1] { 1 } else { 2 }, at)
+}
+
 inline fn Sums.below_cut(self, place: Axis, at: Coordinate) -> PackedTally {
   proved require @is_filled() and @block.allows(:cut(@axes[place], at))
   claim never panics
@@ -206,6 +220,19 @@ pub inline fn Sums.each_row(edit self, visit: fn(Row)) {
       total = @fill_row(block.spans[outer].part(first), block.spans[middle].part(second))
       if total != 0 { visit(@row_for(first, second, total)) }
     })
+  })
+}
+
+// Does the same, and also gives each row's twin in another table of the same block.
+pub inline fn Sums.each_row_with(edit self, edit other: Sums, visit: fn(Row, Row)) {
+  proved require @is_filled() and other.is_filled() and other.block == @block
+
+  [outer, middle, _] = @axes
+  @each_row(row => {
+    (first, second) = (row.covers[outer], row.covers[middle])
+    spans = other.block.spans
+    total = other.fill_row(spans[outer].part(first), spans[middle].part(second))
+    visit(row, other.row_for(first, second, total))
   })
 }
 
@@ -310,6 +337,12 @@ pub spec fn Row.tally(self, cover: Cover) -> PackedTally {
   :around(center, reach) = cover else return @total
   at = longest_reach + center - @span.start
   (@sums.get(at + reach + 1) else 0) -% (@sums.get(at - reach) else 0)
+}
+
+// The tally of one window.
+pub inline fn Row.around(self, center: Coordinate, reach: Reach) -> PackedTally {
+  at = longest_reach + center - @span.start
+  @sums[at + reach + 1] -% @sums[at - reach]
 }
 
 // Calls `visit` with the center and the tally of each window that has this reach.
