@@ -1,0 +1,138 @@
+// Whole sweeps, sent and decoded with a table of exposures.
+
+import flyby { Detector, Encoder, Pool, Sweep }
+import random
+import ./boxes { faint_boxes }
+import ./sky { observe }
+import ./tables { drawn_table, seen_through, uneven_anodes, with_table }
+
+fn packet_for(detector: Detector, counts: [u32], allowance: Size = 256) -> List<u8> {
+  var encoder = Encoder(detector, allowance), packet = List.filled(allowance, u8(0))
+  packet.truncate(encoder.encode(counts, edit packet))
+  packet
+}
+
+// Returns the packet's size, and what it decodes to.
+fn sent(detector: Detector, counts: [u32], allowance: Size = 256) -> (Size, Sweep) {
+  packet = packet_for(detector, counts, allowance)
+  (packet.size, flyby.decode(detector, packet))
+}
+
+const ramp: List<u32> = [100, 200, 300, 400]
+
+test "counts in proportion to exposure are one pool, at any scale of the table" {
+  (table, exposure) = each(([1, 2, 3, 4], 10), ([10, 20, 30, 40], 100))
+  detector = Detector(4, 1, 1, exposures: table)
+  (size, sweep) = sent(detector, ramp)
+  expect size == 8 and sweep.counts == [100, 200, 300, 400]
+  expect sweep.pools == [Pool { bins: [0, 1, 2, 3], count: 1000, exposure }]
+  expect packet_for(detector, ramp) == packet_for(Detector(4, 1, 1, exposures: [1, 2, 3, 4]), ramp)
+}
+
+test "a packet is refused with other ratios, or with no table" {
+  (detector, layout) = (Detector(4, 1, 1, exposures: [1, 2, 3, 4]), Detector(4, 1, 1))
+  other = each(Detector(4, 1, 1, exposures: [1, 2, 3, 5]), layout)
+  expect flyby.decode(other, packet_for(detector, ramp)) fails :bad_checksum
+  expect flyby.decode(detector, packet_for(other, ramp)) fails :bad_checksum
+}
+
+test "equal exposures give the packet and the counts that no table does" {
+  (detector, layout) = (Detector(4, 1, 1, exposures: [7, 7, 7, 7]), Detector(4, 1, 1))
+  expect packet_for(detector, ramp) == packet_for(layout, ramp)
+  (size, sweep) = sent(each(detector, layout), ramp)
+  expect size == 13 and sweep.pools.size == 4 and sweep.counts == [104, 203, 293, 400]
+}
+
+test "tables with the same ratios give the same packets and counts" (seed: u32, number: Int?) {
+  var rng = random.new(seed)
+  layout = Detector(rng.between(2, 8), rng.between(1, 6), rng.between(1, 6), [1])
+  ratios = if rng.chance(0.2) {
+    List.filled(layout.bins(), 1)
+  } else {
+    drawn_table(layout, edit rng)
+  }
+
+  factor = rng.between(1, 65_535 / (try ratios.max()))
+  var table = ratios.map(ratio => ratio * factor)
+  table[1] = rng.below(65_536)
+
+  (first, second) = (with_table(layout, ratios), with_table(layout, table))
+  counts = observe(seen_through(ratios, faint_boxes(layout, 2, edit rng)), edit rng)
+  packet = packet_for(first, counts)
+  expect packet_for(second, counts) == packet
+  (sweep, scaled) = (flyby.decode(first, packet, number), flyby.decode(second, packet, number))
+  expect scaled.counts == sweep.counts
+  expect scaled.pools == sweep.pools.map(pool => Pool { ..pool, exposure: pool.exposure * factor })
+}
+
+test "a bright, even sky spends nothing on the instrument's pattern" {
+  layout = Detector(32, 16, 8)
+  table = uneven_anodes(layout)
+  counts = table.map(exposure => u32(5 * exposure))
+  (size, sweep) = sent(with_table(layout, table), counts)
+  expect table.sum() == 261_248 and sweep.total == 1_306_240
+  expect size == 12 and sweep.pools.size == 1 and sweep.counts == counts.map(count => Int(count))
+
+  (plain_size, plain) = sent(layout, counts)
+  expect plain_size == 238 and plain.pools.size == 84
+}
+
+test "a beam in an insensitive bin arrives" {
+  layout = Detector(8, 4, 4)
+  beam = layout.bin(3, 0, 2)
+  var table = List.filled(128, 10)
+  table[beam] = 2
+  (size, sweep) = sent(with_table(layout, table), [50; 128])
+  expect size == 12 and sweep.pools[0].bins == [beam]
+  expect sweep.pools.map(pool => (Int(pool.count), pool.exposure)) == [(52, 2), (6348, 1270)]
+  expect sent(layout, [50; 128]).1.pools.size == 1
+}
+
+test "a faint, even sky adds up flat once it's calibrated" {
+  set_time_limit(120s)
+  table = uneven_anodes(Detector(32, 16, 8))
+  detector = Detector(32, 16, 8, exposures: table)
+  rates = table.map(exposure => 0.025 * F64(exposure))
+  var rng = random.new(1), sums = [0; 128]
+  for number in 0..400 {
+    packet = packet_for(detector, observe(rates, edit rng))
+    for bin, count in flyby.decode(detector, packet, number).counts { sums[bin % 128] += count }
+  }
+
+  // Each of a direction's 32 energies has the same exposure.
+  var squares = 0.0
+  for direction, sum in sums {
+    squares += (F64(sum) / (400.0 * 32.0 * rates[direction]) - 1.0).powi(2)
+  }
+
+  expect (squares / 128.0).sqrt() < 0.015
+}
+
+test "a dead bin's exposure has no effect" {
+  (detector, counts) = (Detector(4, 1, 1, [1], [1, 0, 3, 4]), [u32(10), 9, 30, 40])
+  (_, sweep) = sent(detector, counts)
+  expect sweep.total == 80 and sweep.dead_total == 9 and sweep.counts == [10, 0, 30, 40]
+  expect sweep.pools.map(pool => pool.exposure) == [8]
+  expect packet_for(Detector(4, 1, 1, [1], [2, 65_535, 6, 8]), counts)
+    == packet_for(detector, counts)
+}
+
+test "the largest counts and exposures aren't clipped" {
+  var table = List.filled(65_536, 65_535)
+  table[0] = 65_534
+  detector = Detector(64, 64, 16, exposures: table)
+  (size, sweep) =
+    sent(detector, List.filled(65_536, u32.max_value()), each(256, flyby.min_allowance))
+  expect size == 22 and sweep.pools.map(pool => pool.exposure) == [4_294_901_759]
+  expect sweep.counts[0] is 4_294_901_758 | 4_294_901_759
+  expect sweep.counts[1..].all(count => count is 4_294_967_296 | 4_294_967_297)
+  expect sweep.counts.sum() == 281_474_976_645_120
+}
+
+test "the brightest even sky is one pool, though one bin has a tiny share of its exposure" {
+  var table = List.filled(65_536, 65_535)
+  table[each(0, 40_000, 65_535)] = 1
+  counts = table.map(exposure => u32(65_537 * exposure))
+  (_, sweep) = sent(Detector(64, 64, 16, exposures: table), counts)
+  expect sweep.pools.size == 1 and sweep.counts == counts.map(count => Int(count))
+}
