@@ -5,43 +5,52 @@ import flyby { Detector, Encoder, Pool }
 import random
 import ./boxes { centers, each_in_box, faint_boxes, shapes }
 import ./sky { observe }
+import ./tables { drawn_table, seen_through, uneven_anodes, with_table }
 
-fn log_likelihood(count: Int, bins: Int) -> F64 {
-  if count == 0 { 0.0 } else { F64(count) * (F64(count) / F64(bins)).ln() }
+fn log_likelihood(count: Int, exposure: Int) -> F64 {
+  if count == 0 { 0.0 } else { F64(count) * (F64(count) / F64(exposure)).ln() }
 }
 
-fn expect_nothing_hidden(detector: Detector, counts: [u32], pool: Pool) {
+fn expect_nothing_hidden(detector: Detector, table: [Int], counts: [u32], pool: Pool) {
   var is_member = List.filled(detector.bins(), false)
   for bin in pool.bins { is_member[bin] = true }
   total = pool.bins.sum(bin => Int(counts[bin]))
+  whole = pool.bins.sum(bin => table[bin])
   noise_limit = 9.0 + 2.0 * F64(pool.bins.size).ln()
 
   for shape in shapes() {
     for center in centers(detector, shape) {
-      var bins = 0, count = 0
+      var exposure = 0, count = 0
       each_in_box(detector, center, shape, bin => {
-        if is_member[bin] { (bins, count) = (bins + 1, count + counts[bin]) }
+        if is_member[bin] {
+          (exposure, count) = (exposure + table[bin], count + counts[bin])
+        }
       })
 
-      apart = log_likelihood(count, bins) + log_likelihood(total - count, pool.bins.size - bins)
-      expect 2.0 * (apart - log_likelihood(total, pool.bins.size)) <= noise_limit + 1e-3
+      apart = log_likelihood(count, exposure) + log_likelihood(total - count, whole - exposure)
+      expect 2.0 * (apart - log_likelihood(total, whole)) <= noise_limit + 1e-3
     }
   }
 }
 
-fn expect_no_pool_hides_a_box(detector: Detector, counts: [u32]) {
+fn expect_no_pool_hides_a_box(detector: Detector, counts: [u32], table: [Int]? = none) {
+  ones = List.filled(detector.bins(), 1)
   var encoder = Encoder(detector, 4096), packet = [u8(0); 4096]
   size = encoder.encode(counts, edit packet)
   for pool in flyby.decode(detector, packet[..size]).pools {
-    expect_nothing_hidden(detector, counts, pool)
+    expect_nothing_hidden(detector, table else ones, counts, pool)
   }
+}
+
+fn small_detector(edit rng: random.Rng) -> Detector {
+  layout = Detector(rng.between(1, 8), rng.between(1, 6), rng.between(1, 6))
+  dead = List.filled_by(rng.below(layout.bins()) / 2, _ => rng.below(layout.bins()))
+  Detector(layout.energies, layout.azimuths, layout.elevations, dead)
 }
 
 test "no pool hides a box of any listed shape, wherever it lies" (seed: u32) {
   var rng = random.new(seed)
-  layout = Detector(rng.between(1, 8), rng.between(1, 6), rng.between(1, 6))
-  dead = List.filled_by(rng.below(layout.bins()) / 2, _ => rng.below(layout.bins()))
-  detector = Detector(layout.energies, layout.azimuths, layout.elevations, dead)
+  detector = small_detector(edit rng)
   rates = faint_boxes(detector, rng.between(1, 3), edit rng)
   expect_no_pool_hides_a_box(detector, observe(rates, edit rng))
 }
@@ -52,4 +61,22 @@ test "no pool hides a box on a detector of a real size" {
   detector = Detector(32, 16, 8, List.filled_by(rng.below(2) * 400, _ => rng.below(4096)))
   rates = faint_boxes(detector, rng.between(2, 6), edit rng)
   expect_no_pool_hides_a_box(detector, observe(rates, edit rng))
+}
+
+test "no pool hides a box that's seen through a table" (seed: u32) {
+  var rng = random.new(seed)
+  layout = small_detector(edit rng)
+  table = drawn_table(layout, edit rng)
+  rates = seen_through(table, faint_boxes(layout, rng.between(1, 3), edit rng))
+  expect_no_pool_hides_a_box(with_table(layout, table), observe(rates, edit rng), table)
+}
+
+test "no pool hides a box that's seen through a table of a real size" {
+  set_time_limit(120s)
+  seed = each(0..12)
+  var rng = random.new(seed)
+  layout = Detector(32, 16, 8, List.filled_by(rng.below(2) * 400, _ => rng.below(4096)))
+  table = if seed < 3 { uneven_anodes(layout) } else { drawn_table(layout, edit rng) }
+  rates = seen_through(table, faint_boxes(layout, rng.between(2, 6), edit rng))
+  expect_no_pool_hides_a_box(with_table(layout, table), observe(rates, edit rng), table)
 }

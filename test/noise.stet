@@ -1,29 +1,45 @@
 // Sends pure noise through the built package at a real detector's size, often enough to measure how
 // seldom it's split. The worst means are those at which one, two or three empty bins are just over
-// the noise limit.
+// the noise limit. Then does the same for an even sky that's seen through tables of exposures.
 
 import flyby { Detector, Encoder }
 import random
 import /demo/sky
-
-const sweeps = 2000
+import /demo/tables { drawn_table, seen_through, uneven_anodes, with_table }
 
 fn main() {
-  var rng = random.new(1), packet = [u8(0); 512]
+  var rng = random.new(1)
   for dead in [0, 400] {
     detector = Detector(32, 16, 8, List.filled_by(dead, _ => rng.below(4096)))
-    var encoder = Encoder(detector, packet.size)
     for mean in [0.02, 1.0, 4.3, 6.5, 13.0, 1e6] {
-      rates = List.filled(detector.bins(), mean)
-      var whole_sweeps = 0
-      for _ in 0..sweeps {
-        size = encoder.encode(sky.observe(rates, edit rng), edit packet)
-        if flyby.decode(detector, packet[..size]).pools.size == 1 { whole_sweeps += 1 }
-      }
-
-      if 100 * whole_sweeps < 95 * sweeps {
-        panic("noise of mean {mean} stayed in one pool in only {whole_sweeps} sweeps of {sweeps}")
-      }
+      check(detector, List.filled(detector.bins(), mean), 2000, edit rng)
     }
+  }
+
+  layout = Detector(32, 16, 8)
+  anodes = uneven_anodes(layout)
+  for rate in [0.025, 0.25, 5.0] {
+    check(with_table(layout, anodes), anodes.map(exposure => rate * F64(exposure)), 1000, edit rng)
+  }
+
+  for mean in [0.02, 1.0, 4.3, 6.5, 13.0, 1e6] {
+    for dead in [0, 400] {
+      gappy = Detector(32, 16, 8, List.filled_by(dead, _ => rng.below(4096)))
+      table = drawn_table(gappy, edit rng)
+      check(with_table(gappy, table), seen_through(table, List.filled(4096, mean)), 1000, edit rng)
+    }
+  }
+}
+
+fn check(detector: Detector, rates: [F64], sweeps: Int, edit rng: random.Rng) {
+  var encoder = Encoder(detector, 512), packet = [u8(0); 512], whole_sweeps = 0
+  for _ in 0..sweeps {
+    size = encoder.encode(sky.observe(rates, edit rng), edit packet)
+    if flyby.decode(detector, packet[..size]).pools.size == 1 { whole_sweeps += 1 }
+  }
+
+  if 100 * whole_sweeps < 95 * sweeps {
+    mean = rates.sum() / F64(rates.size)
+    panic("noise of mean {mean} stayed in one pool in only {whole_sweeps} sweeps of {sweeps}")
   }
 }
