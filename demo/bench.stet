@@ -3,16 +3,25 @@
 import flyby { Detector, Encoder }
 import random
 import ./sky
+import ./tables { seen_through, uneven_anodes, with_table }
 
 fn main() {
   var rng = random.new(1)
-  for (detector, allowance) in [
-    (Detector(32, 16, 8), 512),
-    (Detector(32, 32, 16), 2048),
-    (Detector(64, 64, 16), 8192),
-  ] {
+  sizes = [(Detector(32, 16, 8), 512), (Detector(32, 32, 16), 2048), (Detector(64, 64, 16), 8192)]
+  for (detector, allowance) in sizes {
     measure("plasma", detector, sky.observe(sky.plasma(detector, 5000.0), edit rng), allowance)
     measure("spikes", detector, spikes(detector, edit rng), allowance)
+  }
+
+  for (layout, allowance) in sizes {
+    anodes = uneven_anodes(layout)
+    scattered = List.filled_by(layout.bins(), _ => rng.between(1, 65_535))
+    for (name, table) in [("anodes", anodes), ("scattered", scattered)] {
+      detector = with_table(layout, table)
+      plasma = sky.observe(seen_through(table, sky.plasma(layout, 5000.0)), edit rng)
+      measure("plasma, {name}", detector, plasma, allowance)
+      measure("spikes, {name}", detector, spikes(layout, edit rng), allowance)
+    }
   }
 
   // With this much room, the tree can be as deep as the detector is large.
@@ -20,6 +29,15 @@ fn main() {
     measure("spikes", detector, spikes(detector, edit rng), 1 << 20)
     measure("static", detector, List.filled_by(65_536, _ => u32.wrap(rng.next())), 1 << 20)
   }
+
+  nearly_even = List.filled_by(65_536, _ => rng.between(65_000, 65_535))
+  largest = Detector(64, 64, 16, exposures: nearly_even)
+  measure(
+    "static, nearly even",
+    largest,
+    List.filled_by(65_536, _ => u32.wrap(rng.next())),
+    1 << 20,
+  )
 }
 
 // A tenth of the bins are bright, and each split lifts just one or two out of the rest.

@@ -1,13 +1,23 @@
 // Sends the largest detector's sweep through the built package, with from the least room to more
 // than it can use. Every count is random, so the deepest tree has a pool for nearly every bin.
+// That's done without a table of exposures, and with one.
 
 import flyby { Detector, Encoder }
 import random
+import /demo/tables { uneven_anodes, with_table }
 
 fn main() {
   var rng = random.new(1)
   counts = List.filled_by(65_536, _ => u32.wrap(rng.next()))
-  detector = Detector(64, 64, 16, [77])
+  layout = Detector(64, 64, 16, [77])
+  check(layout, List.filled(65_536, 1), counts)
+
+  // These reach 65,520, and have no common divisor.
+  table = uneven_anodes(layout).map(exposure => 504 * exposure - rng.below(2))
+  check(with_table(layout, table), table, counts)
+}
+
+fn check(detector: Detector, table: [Int], counts: [u32]) {
   var encoder = Encoder(detector, 1 << 20), packet = List.filled(1 << 20, u8(0))
   for allowance in [flyby.min_allowance, 8192, 1 << 20] {
     size = encoder.encode(counts, edit packet[..allowance])
@@ -21,6 +31,11 @@ fn main() {
       counted = pool.bins.sum(bin => Int(counts[bin]))
       decoded = pool.bins.sum(bin => sweep.counts[bin])
       if (decoded - counted).pow(2) > counted { panic("a pool is off by more than its noise") }
+      if pool.exposure != pool.bins.sum(bin => table[bin]) { panic("a pool's exposure is wrong") }
+      for bin in pool.bins {
+        off = i128(sweep.counts[bin]) * pool.exposure - i128(pool.count) * table[bin]
+        if off.abs() >= pool.exposure { panic("a bin is a whole count from its share") }
+      }
     }
 
     numbered = flyby.decode(detector, packet[..size], Int.max_value())
