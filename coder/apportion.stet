@@ -7,11 +7,30 @@
 // which keeps the sum. Each is as likely to go up as down, which keeps its share on average.
 
 import random { Rng }
-import ./detector { Detector }
+import ./detector { Detector, max_bins, max_exposure }
+import ./lists { sum_over }
 import ./scale { Count }
 
 // As many as leave room for a Count in an Int.
 const places = 15
+
+// Whether a part is less than one from `amount * ratio / whole`.
+pub spec fn is_near(part: Int, amount: Int, ratio: Int, whole: Int) -> Bool {
+  opaque
+
+  (part * whole - amount * ratio).abs() < whole
+}
+
+spec fn are_shares(parts: [Int], amount: Int, ratios: [u32]) -> Bool {
+  parts.size == ratios.size and parts.sum() == amount and every at, part in parts {
+    part >= 0 and is_near(part, amount, ratios[at], ratios.sum())
+  }
+}
+
+proof fn half_is_near(part: Int, half: Int, amount: Int, ratio: Int, whole: Int) {
+  require is_near(part, 2 * amount, ratio, whole), -1 <= 2 * half - part <= 1
+  claim is_near(half, amount, ratio, whole)
+}
 
 // Returns what each bin gets, which is its share of the count, rounded down or up. The sweep's
 // total and its number decide which.
@@ -23,19 +42,50 @@ pub fn apportion(
   total: Count,
   number: Int?,
 ) -> List<Int> {
+  proved require 0 < bins.size <= max_bins and ratios.size == detector.bins()
+  proved require every bin in bins { bin < ratios.size and 0 < ratios[bin] <= max_exposure }
+  claim never panics
+  claim result.size == bins.size and result.sum() == count
+  claim every at, part in result {
+    0 <= part <= count and is_near(part, count, ratios[bins[at]], sum_over(bins, ratios))
+  }
+
   var rng = random.stream(random.stream(number else 0, total).next(), bins[0])
-  var parts = divide(count << places, bins.map(bin => ratios[bin]), edit rng)
+  weights = List.filled_by(bins.size, at => ratios[bins[at]])
+  prove weights == bins.map(bin => ratios.get(bin) else 0)
+  prove weights.sum() == sum_over(bins, ratios)
+  var parts = divide(count << places, weights, edit rng)
   lines = Lines(detector, bins)
-  for _ in 0..places { halve(edit parts, lines, edit rng) }
+  for done in 0..places {
+    invariant are_shares(parts, count * (1 << (places - done)), weights)
+
+    spec (before, amount) = (parts, count * (1 << (places - done - 1)))
+    prove count * (1 << (places - done)) == 2 * amount
+    halve(edit parts, lines, edit rng)
+    prove every at, part in parts { is_near(part, amount, weights[at], weights.sum()) } by {
+      half_is_near(before[at], part, amount, weights[at], weights.sum())
+    }
+  }
+
   parts
 }
 
 // Divides an amount in these ratios, carrying each remainder to the next. The first carry is drawn
 // at random, so that even the smallest share is met on average.
 fn divide(amount: Int, ratios: [u32], edit rng: Rng) -> List<Int> {
+  proved require amount >= 0 and 0 < ratios.size <= max_bins
+  proved require every ratio in ratios { 0 < ratio <= max_exposure }
+  claim never panics
+  claim are_shares(result, amount, ratios)
+
   whole = ratios.sum(ratio => Int(ratio))
   var parts = List<Int>(), carry = Int(rng.next() % u64(whole))
-  for ratio in ratios {
+  spec first = carry
+  for at, ratio in ratios {
+    invariant parts.size == at and 0 <= carry < whole
+    invariant parts.sum() * whole + carry == amount * ratios[..at].sum() + first
+    invariant every i, part in parts { part >= 0 and is_near(part, amount, ratios[i], whole) }
+
     due = i128(amount) * ratio + carry
     parts.push(Int(due / whole))
     carry = Int(due % whole)
@@ -48,8 +98,22 @@ fn divide(amount: Int, ratios: [u32], edit rng: Rng) -> List<Int> {
 // up. A coin settles a tie, as it does for the first pair, so every outcome is as likely as its
 // opposite.
 fn halve(edit parts: [Int], lines: Lines, edit rng: Rng) {
+  proved require parts.size == lines.through.size <= max_bins
+  proved require parts.sum() % 2 == 0 and every part in parts { part >= 0 }
+  claim never panics
+  claim 2 * parts.sum() == (old parts).sum()
+  claim every at, part in parts { part >= 0 and -1 <= 2 * part - (old parts)[at] <= 1 }
+
   var leans = List.filled(lines.count, 0), waiting: Size? = none
   for at in 0..parts.size {
+    invariant leans.size == lines.count and every lean in leans { lean.abs() <= 8 * at }
+    invariant every i in 0..at { parts[i] >= 0 and -1 <= 2 * parts[i] - (old parts)[i] <= 1 }
+    invariant every i in at..parts.size { parts[i] == (old parts)[i] }
+    invariant if waiting is some(i) { i < at and 2 * parts[i] + 1 == (old parts)[i] }
+    invariant parts.sum() + (old parts)[..at].sum() / 2 + (old parts)[..at].sum() % 2
+      == (old parts).sum()
+    invariant (waiting is none) == ((old parts)[..at].sum() % 2 == 0)
+
     is_odd = parts[at] % 2 == 1
     parts[at] /= 2
     if not is_odd { continue }
@@ -58,8 +122,7 @@ fn halve(edit parts: [Int], lines: Lines, edit rng: Rng) {
       continue
     }
 
-    lead =
-      lines.through[at].sum(line => leans[line]) - lines.through[other].sum(line => leans[line])
+    lead = total_lean(leans, lines.through[at]) - total_lean(leans, lines.through[other])
     (up, down) = if lead < 0 or lead == 0 and rng.next() % 2 == 0 {
       (at, other)
     } else {
@@ -67,8 +130,25 @@ fn halve(edit parts: [Int], lines: Lines, edit rng: Rng) {
     }
 
     parts[up] += 1
-    for line in lines.through[up] { leans[line] += 1 }
-    for line in lines.through[down] { leans[line] -= 1 }
+    tilt(edit leans, lines.through[up], 1)
+    tilt(edit leans, lines.through[down], -1)
+  }
+}
+
+fn total_lean(leans: [Int], lines: [Size; 4]) -> Int {
+  leans[lines[0]] + leans[lines[1]] + leans[lines[2]] + leans[lines[3]]
+}
+
+fn tilt(edit leans: [Int], lines: [Size; 4], way: Int) {
+  proved require way.abs() == 1 and every line in lines { line < leans.size }
+  proved require every lean in leans { lean.abs() <= 1 << 32 }
+  claim never panics
+  claim every line, lean in leans { (lean - (old leans)[line]).abs() <= 4 }
+
+  for done, line in lines {
+    invariant every each, lean in leans { (lean - (old leans)[each]).abs() <= done }
+
+    leans[line] += way
   }
 }
 
@@ -77,8 +157,13 @@ fn halve(edit parts: [Int], lines: Lines, edit rng: Rng) {
 // energy needs no such care, since its bins come one after another, and so are paired with each
 // other.
 type Lines { count: Size, through: List<[Size; 4]> }
+  claim every lines in @through {
+    every line in lines { line < @count }
+  }
 
 fn Lines.new(detector: Detector, bins: [Size]) -> Lines {
+  claim result.through.size == bins.size
+
   var numbers = Map<Int, Size>(), through = List<[Size; 4]>()
   for bin in bins {
     (row, elevation) = (bin / detector.elevations, bin % detector.elevations)

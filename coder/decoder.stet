@@ -2,9 +2,9 @@
 
 part proofs/decoder
 
-import ./apportion { apportion }
-import ./detector { Detector, bins_have_places }
-import ./lists { filter_twice, is_rising, rising_is_filter, sum_over }
+import ./apportion { apportion, is_near }
+import ./detector { Detector, bins_have_places, exposures_add_up }
+import ./lists { adds_to_sum, filter_twice, is_rising, rising_is_filter, rising_is_short, sum_over }
 import ./message { Entry, Message, entry_code, is_tree, pools_of, tree_code }
 import ./packet { BadPacket, Reader, padding }
 import ./scale { Count, Level, highest, level_of, lowest, range_has_one_level }
@@ -41,9 +41,11 @@ pub spec fn follow_rounding_rule(pools: [Pool]) -> Bool {
   keeps_to_middles(pools.map(pool => level_of(pool.count)), pools.map(pool => pool.count))
 }
 
-// Whether a bin's count is less than one from its share of its pool's.
-spec fn is_near_share(detector: Detector, pool: Pool, bin: Int, count: Int) -> Bool {
-  (count * pool.exposure - pool.count * detector.exposure(bin)).abs() < pool.exposure
+// Whether the pool has its bins' exposure, and each is less than one count from its share.
+spec fn is_shared_out(detector: Detector, pool: Pool, counts: [Int]) -> Bool {
+  pool.exposure == pool.bins.sum(bin => detector.exposure(bin)) and every bin in pool.bins {
+    bin < counts.size and is_near(counts[bin], pool.count, detector.exposure(bin), pool.exposure)
+  }
 }
 
 pub fn decode(detector: Detector, packet: [u8], number: Int?) -> Sweep fails BadPacket {
@@ -96,7 +98,7 @@ fn fill_pools(
       and every at, pool in pools {
         pool.bins == (old groups)[at]
           and pool.count == pool.bins.sum(bin => counts[bin])
-          and (every bin in pool.bins { is_near_share(detector, pool, bin, counts[bin]) })
+          and is_shared_out(detector, pool, counts)
           and lowest(levels[at]) <= pool.count <= highest(levels[at])
       }
   }
@@ -122,22 +124,15 @@ fn fill_pools(
       sum_over(group, counts) == if i < at { shares[i] } else { 0 }
     }
 
+    invariant every pool in pools { is_shared_out(detector, pool, counts) }
     invariant every i, group in old groups {
-      every bin in group {
-        if i < at { is_near_share(detector, pools[i], bin, counts[bin]) } else { counts[bin] == 0 }
-      }
+      every bin in group { i < at or counts[bin] == 0 }
     }
 
     spec before = counts
-    if detector.ratios is some(ratios) {
-      parts = apportion(detector, ratios, shares[at], bins, total, number)
-      for place, bin in bins { counts[bin] = parts[place] }
-    } else {
-      var phase = phase_for(shares[at], bins.size, total)
-      if number is some(sweep_number) { phase += shift_for(sweep_number, bins) }
-      spread(detector, shares[at], bins, phase, edit counts)
-    }
-
+    proof rising_is_short(bins, detector.bins())
+    pool = Pool { exposure: detector.exposure_of(bins), bins, count: shares[at] }
+    fill_pool(detector, pool, total, number, edit counts)
     prove every i, group in old groups {
       i == at or sum_over(group, counts) == sum_over(group, before)
     } by {
@@ -146,7 +141,7 @@ fn fill_pools(
       }
     }
 
-    pools.push(Pool { exposure: detector.exposure_of(bins), bins, count: shares[at] })
+    pools.push(pool)
   }
 
   prove every at, pool in pools { level_of(pool.count) == levels[at] } by {
@@ -156,6 +151,58 @@ fn fill_pools(
   prove pools.map(pool => level_of(pool.count)) == levels
     and pools.map(pool => pool.count) == shares
   (counts, pools)
+}
+
+// Shares a pool's count among its bins.
+fn fill_pool(detector: Detector, pool: Pool, total: Count, number: Int?, edit counts: [Int]) {
+  proved require counts.size == detector.bins() and every each in counts { 0 <= each < 1 << 48 }
+  proved require 0 < pool.bins.size <= detector.bins() and is_rising(pool.bins)
+  proved require every bin in pool.bins { detector.is_live(bin) and counts[bin] == 0 }
+  proved require pool.exposure == pool.bins.sum(bin => detector.exposure(bin))
+  claim never panics
+  claim is_shared_out(detector, pool, counts)
+  claim counts.sum() == (old counts).sum() + pool.count
+  claim sum_over(pool.bins, counts) == sum_over(pool.bins, old counts) + pool.count
+  claim every bin in 0..counts.size { 0 <= counts[bin] - (old counts)[bin] <= pool.count }
+  claim every bin in 0..counts.size { pool.bins.has(bin) or counts[bin] == (old counts)[bin] }
+
+  ratios = detector.ratios else {
+    var phase = phase_for(pool.count, pool.bins.size, total)
+    if number is some(sweep_number) { phase += shift_for(sweep_number, pool.bins) }
+    spread(detector, pool.count, pool.bins, phase, edit counts)
+    prove pool.exposure == detector.unit * pool.bins.size
+    prove every bin in pool.bins {
+      is_near(counts[bin], pool.count, detector.exposure(bin), pool.exposure)
+    } by {
+      even_share_is_near(counts[bin], pool.count, pool.bins.size)
+      near_at_any_unit(counts[bin], pool.count, 1, pool.bins.size, detector.unit)
+    }
+
+    return
+  }
+
+  parts = apportion(detector, ratios, pool.count, pool.bins, total, number)
+  for at, bin in pool.bins {
+    invariant counts.sum() == (old counts).sum() + parts[..at].sum()
+    invariant sum_over(pool.bins, counts) == sum_over(pool.bins, old counts) + parts[..at].sum()
+    invariant every i, each in pool.bins {
+      counts[each] == if i < at { parts[i] } else { 0 }
+    }
+
+    invariant every each in 0..counts.size {
+      pool.bins.has(each) or counts[each] == (old counts)[each]
+    }
+
+    proof adds_to_sum(pool.bins, bin, counts, parts[at])
+    counts[bin] = parts[at]
+  }
+
+  proof exposures_add_up(detector, ratios, pool.bins)
+  prove every at, bin in pool.bins {
+    is_near(counts[bin], pool.count, detector.exposure(bin), pool.exposure)
+  } by {
+    near_at_any_unit(parts[at], pool.count, ratios[bin], sum_over(pool.bins, ratios), detector.unit)
+  }
 }
 
 // Returns each pool's bins, and its level.

@@ -1,6 +1,7 @@
 // The layout of an instrument's bins, which the spacecraft and the ground both have to know.
 
 import crc
+import ./lists { sum_over }
 
 // A bin's number, and so the number of a pool, fits in 16 bits.
 pub const max_bins = 1 << 16
@@ -77,10 +78,17 @@ pub fn Detector.new(
       and (every bin in dead { 0 <= bin < size })
       and (any bin in 0..size { not dead.has(bin) })
       and if exposures is some(table) {
-        table.size == size and every bin, exposure in table {
-          1 <= exposure <= 65_535 or exposure == 0 and dead.has(bin)
-        }
+        table.size == size and every bin, exposure in table { is_allowed(exposure, dead.has(bin)) }
       })
+
+  // A table's refusal names its first bad bin.
+  claim if fails :wrong_number_of_exposures { exposures is some(table) and table.size != size }
+  claim if fails :bad_exposure(first) {
+    exposures is some(table)
+      and table.size == size
+      and 0 <= first < size
+      and every bin in 0..=first { is_allowed(table[bin], dead.has(bin)) == (bin < first) }
+  }
 
   claim if succeeds {
     result.energies == energies and result.azimuths == azimuths and result.elevations == elevations
@@ -129,18 +137,57 @@ pub fn Detector.new(
 // Checks a table. Returns its ratios, and the greatest common divisor of its live bins' exposures.
 fn lowest_terms(table: [Int], is_dead: [Bool]) -> (List<u32>?, Exposure) fails BadDetector {
   proved require is_dead.has(false)
+  claim never panics
+  claim succeeds
+    == (table.size == is_dead.size
+      and every bin, exposure in table { is_allowed(exposure, is_dead[bin]) })
+  claim (fails :wrong_number_of_exposures) == (table.size != is_dead.size)
+  claim if fails :bad_exposure(first) {
+    0 <= first < table.size
+      and every bin in 0..=first { is_allowed(table[bin], is_dead[bin]) == (bin < first) }
+  }
+
+  claim if succeeds {
+    if result.0 is some(ratios) {
+      are_ratios(ratios, is_dead)
+        and every bin, ratio in ratios { is_dead[bin] or result.1 * ratio == table[bin] }
+    } else {
+      every bin, exposure in table { is_dead[bin] or exposure == result.1 }
+    }
+  }
 
   if table.size != is_dead.size { fail :wrong_number_of_exposures }
 
   var unit = 0
   for bin, exposure in table {
+    invariant every each in 0..bin { is_allowed(table[each], is_dead[each]) }
+    invariant 0 <= unit <= max_exposure
+    invariant every each in 0..bin { is_dead[each] or divides(unit, table[each]) }
+
     least = if is_dead[bin] { 0 } else { 1 }
     if not (least <= exposure <= max_exposure) { fail :bad_exposure(bin) }
-    if not is_dead[bin] { unit = unit.gcd(exposure) }
+    if is_dead[bin] { continue }
+    proof gcd_divides(unit, exposure)
+    unit = unit.gcd(exposure)
   }
 
   ratios = List.filled_by(table.size, bin => if is_dead[bin] { 0 } else { u32(table[bin] / unit) })
   if ratios.all(ratio => ratio <= 1) { (none, unit) } else { (ratios, unit) }
+}
+
+spec fn is_allowed(exposure: Int, is_dead: Bool) -> Bool {
+  1 <= exposure <= 65_535 or exposure == 0 and is_dead
+}
+
+spec fn divides(unit: Int, exposure: Int) -> Bool { unit > 0 and exposure % unit == 0 }
+
+// The new divisor divides the new exposure, and all that the old one did.
+proof fn gcd_divides(unit: Int, exposure: Exposure) {
+  require 0 <= unit <= max_exposure
+  claim divides(unit.gcd(exposure), exposure)
+  claim every other: Int {
+    if other > 0 and divides(unit, other) { divides(unit.gcd(exposure), other) }
+  }
 }
 
 // The number of counts in a sweep, including those of dead bins.
@@ -160,6 +207,7 @@ internal fn Detector.exposure_of(self, bins: [Size]) -> Int {
   claim result == bins.sum(bin => @exposure(bin))
 
   ratios = @ratios else return @unit * bins.size
+  proof exposures_add_up(self, ratios, bins)
   @unit * bins.sum(bin => Int(ratios[bin]))
 }
 
@@ -169,6 +217,14 @@ pub spec fn Detector.exposure(self, bin: Int) -> Int { @unit * @ratio(bin) }
 pub spec fn Detector.ratio(self, bin: Int) -> Int {
   ratios = @ratios else return Int(@is_live(bin))
   ratios.get(bin) else 0
+}
+
+pub proof fn exposures_add_up(detector: Detector, ratios: [u32], bins: [Int]) {
+  require detector.ratios is some(own) and own == ratios
+  claim bins.sum(bin => detector.exposure(bin)) == detector.unit * sum_over(bins, ratios)
+  decreases bins.size
+
+  if bins.size > 0 { exposures_add_up(detector, ratios, bins[..bins.size - 1]) }
 }
 
 pub spec fn Detector.is_live(self, bin: Int) -> Bool { 0 <= bin < @bins() and not @is_dead[bin] }

@@ -15,6 +15,14 @@ pub proof fn adds_to_sum(bins: [Int], bin: Int, counts: [Int], more: Int) {
     == sum_over(bins, counts) + more
 }
 
+pub proof fn rising_is_short(bins: [Int], end: Int) {
+  require end >= 0, is_rising(bins), every bin in bins { 0 <= bin < end }
+  claim bins.size <= end
+  decreases bins.size
+
+  if bins.last() is some(last) { rising_is_short(bins[..bins.size - 1], last) }
+}
+
 pub proof fn rising_is_filter(bins: [Int], end: Int, is_in: fn(Int) -> Bool) {
   require end >= 0, is_rising(bins), every bin in bins { 0 <= bin < end }
   require every bin in 0..end { bins.has(bin) == is_in(bin) }

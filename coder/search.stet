@@ -2,7 +2,7 @@
 
 part proofs/search
 
-import ./detector { Detector, bins_have_places }
+import ./detector { Detector, bins_have_places, max_exposure }
 import ./lists { filter_twice, sum_over }
 import ./losers { Losers }
 import ./noise { Sample, Tally, may_exceed, noise_limit, significance }
@@ -61,6 +61,12 @@ pub type Search {
 }
   claim @labels.size == @detector.bins() and @sums.has_room_for(@detector)
   claim @losers.has_room_for(@detector.bins())
+  claim if @exposures is some(exposures) {
+    exposures.has_room_for(@detector)
+  } else {
+    @detector.ratios is none
+  }
+  claim every bin, label in @labels { label == dead_label or @detector.is_live(bin) }
 
 // Whether the region's bins are just those that have its label.
 pub spec fn Search.has(self, region: Region) -> Bool {
@@ -213,6 +219,7 @@ pub fn Search.best_offer(edit self, counts: [u32], region: Region, room: Int) ->
   spec truth = Truth { weights: @sums.weights, counts }
   if @detector.ratios is some(ratios) and edit @exposures is some(exposures) {
     exposures.fill(@detector, region.block, ratios, @labels, region.label)
+    proof weights_give_exposures(@detector, ratios, @labels, region)
     var contest = Contest(region, unpack(exposures.total()).count, room, limit, proof_only(truth))
     try_by_exposure(edit @sums, edit exposures, edit contest)
     return contest.best
@@ -220,7 +227,6 @@ pub fn Search.best_offer(edit self, counts: [u32], region: Region, room: Int) ->
 
   var contest = Contest(region, region.tally.bins, room, limit, proof_only(truth))
   @sums.each_cut((axis, at, below) => {
-    proof inside_is_part(contest, :cut(axis, at), below)
     contest.consider(:cut(axis, at), below, unpack(below).bins)
   })
 
@@ -232,25 +238,55 @@ pub fn Search.best_offer(edit self, counts: [u32], region: Region, room: Int) ->
 // Tries the same splits in the same order, where the bins' exposures differ. Two windows with as
 // many bins needn't then expect as many counts, so `Losers` can't rule any out.
 inline fn try_by_exposure(edit sums: Sums, edit exposures: Sums, edit contest: Contest) {
+  proved require sums.is_filled() and sums.block == contest.region.block and sums.has_longest_last()
+  proved require exposures.is_filled()
+    and exposures.block == sums.block
+    and exposures.has_longest_last()
+  proved require identical(sums.weights, contest.truth.weights)
+    and contest.has_exposures(exposures.weights)
+  claim never panics
+
+  weights: ProofOnly<Weights> = proof_only(exposures.weights)
   sums.each_cut((axis, at, below) => {
-    contest.consider(:cut(axis, at), below, unpack(exposures.below(axis, at)).count)
+    twin = exposures.below(axis, at)
+    proof twin_is_exposure(contest, weights, :cut(axis, at), below, twin)
+    contest.consider(:cut(axis, at), below, unpack(twin).count)
   })
 
-  sums.each_row_with(edit exposures, (row, twin) => try_row_by_exposure(row, twin, edit contest))
+  sums.each_row_with(
+    edit exposures,
+    (row, twin) => try_row_by_exposure(row, twin, weights, edit contest),
+  )
 }
 
-inline fn try_row_by_exposure(row: Row, twin: Row, edit contest: Contest) {
+inline fn try_row_by_exposure(
+  row: Row,
+  twin: Row,
+  exposures: ProofOnly<Weights>,
+  edit contest: Contest,
+) {
+  proved require row.is_of(contest.truth.weights, contest.region.block) and twin.is_twin_of(row)
+  proved require twin.is_of(exposures, contest.region.block) and contest.has_exposures(exposures)
+  claim never panics
+
   if not contest.may_fit(row, :all) { return }
+  prove twin.window(:all) == row.window(:all)
+  proof twin_is_exposure(contest, exposures, row.window(:all), row.total, twin.total)
   contest.consider(row.window(:all), row.total, unpack(twin.total).count)
 
   block = contest.region.block
   if not contest.may_fit(row, :around(block.spans[row.axis].start, 0)) { return }
   for reach in 0..block.reaches(row.axis) {
     row.each_center(reach, (center, inside) => {
-      exposure = unpack(twin.around(center, reach)).count
+      exposed = twin.around(center, reach)
+      spec window = row.window(:around(center, reach))
+      prove inside == row.tally(:around(center, reach))
+        and twin.window(:around(center, reach)) == window
+      proof inside_is_part(contest, window, inside)
+      proof twin_is_exposure(contest, exposures, window, inside, exposed)
 
       // `consider` would build each window before its score is known, which is slow.
-      score = contest.better_score(unpack(inside), exposure) else return
+      score = contest.better_score(unpack(inside), unpack(exposed).count) else return
       contest.enter(row.window(:around(center, reach)), inside, score)
     })
   }
@@ -259,6 +295,7 @@ inline fn try_row_by_exposure(row: Row, twin: Row, edit contest: Contest) {
 inline fn try_windows(edit sums: Sums, edit losers: Losers, edit contest: Contest) {
   // What lost in another pool could win in this one.
   proved require losers.is_clear_for(contest.region.tally.bins)
+  proved require contest.exposure == contest.region.tally.bins
   proved require sums.is_filled() and sums.block == contest.region.block
   proved require identical(sums.weights, contest.truth.weights)
   claim never panics
@@ -269,6 +306,7 @@ inline fn try_windows(edit sums: Sums, edit losers: Losers, edit contest: Contes
 inline fn try_row(row: Row, edit losers: Losers, edit contest: Contest) {
   proved require row.is_of(contest.truth.weights, contest.region.block)
   proved require losers.has_room_for(contest.region.tally.bins)
+  proved require contest.exposure == contest.region.tally.bins
   claim never panics
 
   if not contest.may_fit(row, :all) { return }
@@ -298,6 +336,7 @@ inline fn try_window(
 ) {
   proved require contest.is_inside(row.window(cover), inside)
   proved require losers.has_room_for(contest.region.tally.bins)
+  proved require contest.exposure == contest.region.tally.bins
   claim never panics
 
   proof inside_is_part(contest, row.window(cover), inside)
@@ -366,12 +405,16 @@ inline fn Contest.may_fit(self, row: Row, cover: Cover) -> Bool {
 
 // Makes a split the best, if it has a better score and it fits.
 inline fn Contest.consider(edit self, split: Split, inside: PackedTally, exposure: Count) {
+  proved require @is_inside(split, inside) and @is_exposure_of(unpack(inside), exposure)
+  claim never panics
+
+  proof inside_is_part(self, split, inside)
   if @better_score(unpack(inside), exposure) is some(score) { @enter(split, inside, score) }
 }
 
 // The significance of a split with this inside, if it's the highest so far.
 inline fn Contest.better_score(self, inside: Tally, exposure: Count) -> Priority? {
-  proved require inside.count <= @region.tally.count
+  proved require inside.count <= @region.tally.count and @is_exposure_of(inside, exposure)
   claim never panics
   claim if result is not none { 0 < inside.bins < @region.tally.bins }
 

@@ -147,7 +147,7 @@ pub fn spread(detector: Detector, count: Count, bins: [Size], phase: Size, edit 
   claim every bin in 0..counts.size { 0 <= counts[bin] - (old counts)[bin] <= count }
   claim every bin in 0..counts.size { bins.has(bin) or counts[bin] == (old counts)[bin] }
   claim every bin in bins {
-    0 <= counts[bin] - (old counts)[bin] - count / bins.size <= 1
+    0 <= counts[bin] - (old counts)[bin] - count / bins.size <= min(count % bins.size, 1)
   }
 
   share = count / bins.size

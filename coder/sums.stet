@@ -76,6 +76,9 @@ pub spec fn Sums.is_filled(self) -> Bool {
   @has_room_for(@weights.detector) and grid.is_valid() and grid.is_in(@cells, grid.end())
 }
 
+// Two tables of one block that have this agree on their rows.
+pub spec fn Sums.has_longest_last(self) -> Bool { @axes == longest_last(@block) }
+
 pub fn Sums.new(detector: Detector) -> Sums {
   claim result.has_room_for(detector)
 
@@ -104,6 +107,7 @@ pub inline fn Sums.fill(
   claim @is_filled()
     and @block == block
     and identical(@weights, weights_of(detector, counts, labels, label))
+  claim @has_longest_last()
 
   @block = block
   @weights = proof_only(weights_of(detector, counts, labels, label))
@@ -187,13 +191,18 @@ pub inline fn Sums.each_cut(self, visit: fn(Axis, Coordinate, PackedTally)) {
 // The tally of all the pool's bins.
 pub fn Sums.total(self) -> PackedTally {
   proved require @is_filled()
+  claim never panics
+  claim result == wrapped(@weights.sum(@block))
 
+  proof last_cell_is_block(@grid())
   @cells[@strides().1 * (@block.spans[@axes[0]].size() + 1) - 1]
 }
 
 // The tally below a cut of the block.
 pub inline fn Sums.below(self, axis: Axis, at: Coordinate) -> PackedTally {
   proved require @is_filled() and @block.allows(:cut(axis, at))
+  claim never panics
+  claim @weights.is_inside(@block, :cut(axis, at), result)
 
   @below_cut(if axis == @axes[0] { 0 } else if axis == @axes[1] { 1 } else { 2 }, at)
 }
@@ -226,13 +235,17 @@ pub inline fn Sums.each_row(edit self, visit: fn(Row)) {
 // Does the same, and also gives each row's twin in another table of the same block.
 pub inline fn Sums.each_row_with(edit self, edit other: Sums, visit: fn(Row, Row)) {
   proved require @is_filled() and other.is_filled() and other.block == @block
+  proved require @has_longest_last() and other.has_longest_last()
 
-  [outer, middle, _] = @axes
-  @each_row(row => {
-    (first, second) = (row.covers[outer], row.covers[middle])
-    spans = other.block.spans
-    total = other.fill_row(spans[outer].part(first), spans[middle].part(second))
-    visit(row, other.row_for(first, second, total))
+  (block, [outer, middle, _]) = (@block, @axes)
+  block.each_cover(outer, first => {
+    block.each_cover(middle, second => {
+      (planes, rows) = (block.spans[outer].part(first), block.spans[middle].part(second))
+      total = @fill_row(planes, rows)
+      if total == 0 { return }
+      other_total = other.fill_row(planes, rows)
+      visit(@row_for(first, second, total), other.row_for(first, second, other_total))
+    })
   })
 }
 
@@ -246,6 +259,9 @@ inline fn Sums.row_for(self, first: Cover, second: Cover, total: PackedTally) ->
   proved require @block.allows_cover(@axes[0], first) and @block.allows_cover(@axes[1], second)
   proved require grid.has_row(outer, middle, @row, total)
   claim result.is_of(@weights, @block)
+  claim result.axis == @axes[2]
+    and result.covers[@axes[0]] == first
+    and result.covers[@axes[1]] == second
 
   var covers: [Cover; 3] = [:all; 3]
   covers[@axes[0]] = first
@@ -333,6 +349,12 @@ pub spec fn Row.is_of(self, weights: Weights, block: Block) -> Bool {
     }
 }
 
+// Whether the two rows are of the same windows.
+pub spec fn Row.is_twin_of(self, other: Row) -> Bool {
+  @axis == other.axis
+    and every axis in 0..3 { axis == @axis or @covers[axis] == other.covers[axis] }
+}
+
 pub spec fn Row.tally(self, cover: Cover) -> PackedTally {
   :around(center, reach) = cover else return @total
   at = longest_reach + center - @span.start
@@ -341,6 +363,8 @@ pub spec fn Row.tally(self, cover: Cover) -> PackedTally {
 
 // The tally of one window.
 pub inline fn Row.around(self, center: Coordinate, reach: Reach) -> PackedTally {
+  claim result == @tally(:around(center, reach))
+
   at = longest_reach + center - @span.start
   @sums[at + reach + 1] -% @sums[at - reach]
 }

@@ -335,6 +335,16 @@ proof fn cut_is_cell(grid: Grid, place: Axis, at: Coordinate, cell: Int) {
   cell_is_below(grid, far, high, right)
 }
 
+proof fn last_cell_is_block(grid: Grid) {
+  require grid.is_valid()
+  claim 0 < grid.end() and grid.cell(grid.end() - 1) == grid.weights.sum(grid.block)
+
+  (far, high, right) = (grid.span(0).size(), grid.span(1).size(), grid.span(2).size())
+  prove grid.end() - 1 == grid.index(far, high, right)
+  corners_give_block(grid, grid.block)
+  cell_is_below(grid, far, high, right)
+}
+
 // The weight of the bins in these spans that are before a column.
 spec fn Grid.running(self, outer: Span, middle: Span, column: Int) -> Int {
   opaque
