@@ -107,6 +107,9 @@ fn halve(edit parts: [Int], lines: Lines, edit rng: Rng) {
   var leans = List.filled(lines.count, 0), waiting: Size? = none
   for at in 0..parts.size {
     invariant leans.size == lines.count and every lean in leans { lean.abs() <= 8 * at }
+
+    // The parts so far have been halved, up or down. If they had an odd sum, one that was rounded
+    // down is waiting for its pair.
     invariant every i in 0..at { parts[i] >= 0 and -1 <= 2 * parts[i] - (old parts)[i] <= 1 }
     invariant every i in at..parts.size { parts[i] == (old parts)[i] }
     invariant if waiting is some(i) { i < at and 2 * parts[i] + 1 == (old parts)[i] }
@@ -145,11 +148,7 @@ fn tilt(edit leans: [Int], lines: [Size; 4], way: Int) {
   claim never panics
   claim every line, lean in leans { (lean - (old leans)[line]).abs() <= 4 }
 
-  for done, line in lines {
-    invariant every each, lean in leans { (lean - (old leans)[each]).abs() <= done }
-
-    leans[line] += way
-  }
+  for line in lines { leans[line] += way }
 }
 
 // The sets of bins that have to be kept near their shares, numbered from 0. Each bin is in four:

@@ -112,19 +112,18 @@ fn fill_pools(
   var counts = List.filled(detector.bins(), 0), pools = List<Pool>()
   for at, bins in take groups {
     invariant counts.sum() == shares[..at].sum()
-    invariant every count in counts { 0 <= count <= shares[..at].sum() }
 
-    // The groups so far have become pools, each with its share of the total.
+    // The groups so far have become pools, each with its share of the total, which its bins share.
     invariant pools.size == at
     invariant every i in 0..at {
       pools[i].bins == (old groups)[i] and pools[i].count == shares[i]
     }
 
+    invariant every pool in pools { is_shared_out(detector, pool, counts) }
     invariant every i, group in old groups {
       sum_over(group, counts) == if i < at { shares[i] } else { 0 }
     }
 
-    invariant every pool in pools { is_shared_out(detector, pool, counts) }
     invariant every i, group in old groups {
       every bin in group { i < at or counts[bin] == 0 }
     }
@@ -174,7 +173,6 @@ fn fill_pool(detector: Detector, pool: Pool, total: Count, number: Int?, edit co
     prove every bin in pool.bins {
       is_near(counts[bin], pool.count, detector.exposure(bin), pool.exposure)
     } by {
-      even_share_is_near(counts[bin], pool.count, pool.bins.size)
       near_at_any_unit(counts[bin], pool.count, 1, pool.bins.size, detector.unit)
     }
 
@@ -187,10 +185,6 @@ fn fill_pool(detector: Detector, pool: Pool, total: Count, number: Int?, edit co
     invariant sum_over(pool.bins, counts) == sum_over(pool.bins, old counts) + parts[..at].sum()
     invariant every i, each in pool.bins {
       counts[each] == if i < at { parts[i] } else { 0 }
-    }
-
-    invariant every each in 0..counts.size {
-      pool.bins.has(each) or counts[each] == (old counts)[each]
     }
 
     proof adds_to_sum(pool.bins, bin, counts, parts[at])

@@ -161,13 +161,11 @@ fn lowest_terms(table: [Int], is_dead: [Bool]) -> (List<u32>?, Exposure) fails B
   var unit = 0
   for bin, exposure in table {
     invariant every each in 0..bin { is_allowed(table[each], is_dead[each]) }
-    invariant 0 <= unit <= max_exposure
     invariant every each in 0..bin { is_dead[each] or divides(unit, table[each]) }
 
     least = if is_dead[bin] { 0 } else { 1 }
     if not (least <= exposure <= max_exposure) { fail :bad_exposure(bin) }
     if is_dead[bin] { continue }
-    proof gcd_divides(unit, exposure)
     unit = unit.gcd(exposure)
   }
 
@@ -180,15 +178,6 @@ spec fn is_allowed(exposure: Int, is_dead: Bool) -> Bool {
 }
 
 spec fn divides(unit: Int, exposure: Int) -> Bool { unit > 0 and exposure % unit == 0 }
-
-// The new divisor divides the new exposure, and all that the old one did.
-proof fn gcd_divides(unit: Int, exposure: Exposure) {
-  require 0 <= unit <= max_exposure
-  claim divides(unit.gcd(exposure), exposure)
-  claim every other: Int {
-    if other > 0 and divides(unit, other) { divides(unit.gcd(exposure), other) }
-  }
-}
 
 // The number of counts in a sweep, including those of dead bins.
 pub fn Detector.bins(self) -> Size { @is_dead.size }

@@ -19,11 +19,6 @@ spec fn pools_each_live_bin(detector: Detector, groups: [List<Size>]) -> Bool {
   }
 }
 
-proof fn even_share_is_near(part: Int, count: Count, bins: Int) {
-  require bins > 0, 0 <= part - count / bins <= min(count % bins, 1)
-  claim is_near(part, count, 1, bins)
-}
-
 proof fn near_at_any_unit(part: Int, count: Int, ratio: Int, whole: Int, unit: Int) {
   require unit > 0, is_near(part, count, ratio, whole)
   claim is_near(part, count, unit * ratio, unit * whole)

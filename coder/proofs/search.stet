@@ -57,10 +57,8 @@ proof fn twin_is_exposure(
   require contest.is_inside(split, tally), weights.is_inside(contest.region.block, split, twin)
   claim contest.is_exposure_of(unpack(tally), unpack(twin).count)
 
-  unfold gives_exposures(weights, contest.region.bins, contest.exposure)
   box = contest.region.block.inside(split)
   size = box.within(weights.detector, contest.region.bins).size
-  prove unpack(tally).bins == size % (1 << 16)
   prove unpack(twin).count == weights.sum(box) - size * (1 << 48)
 }
 

@@ -340,7 +340,6 @@ proof fn last_cell_is_block(grid: Grid) {
   claim 0 < grid.end() and grid.cell(grid.end() - 1) == grid.weights.sum(grid.block)
 
   (far, high, right) = (grid.span(0).size(), grid.span(1).size(), grid.span(2).size())
-  prove grid.end() - 1 == grid.index(far, high, right)
   corners_give_block(grid, grid.block)
   cell_is_below(grid, far, high, right)
 }
@@ -410,9 +409,6 @@ proof fn row_has_windows(grid: Grid, row: Row) {
   } by {
     (box, inner) = (grid.block.inside(row.window(cover)), row.span.part(cover))
     (left, right) = (inner.start - row.span.start, inner.end - row.span.start)
-    prove box.spans[grid.axes[0]] == outer
-      and box.spans[grid.axes[1]] == middle
-      and box.spans[grid.axes[2]] == inner
     corners_give_block(grid, box)
     prove grid.weights.sum(box)
       == grid.running(outer, middle, right) - grid.running(outer, middle, left)
