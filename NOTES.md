@@ -53,12 +53,15 @@ None.
 - A decoded bin is never clipped. It can be over 2^32 - 1, if its pool's count was rounded up or it has
   more exposure than the rest of its pool.
 - A pool's leftover counts are scattered, so that each energy and angle gets its share of them, within
-  counting noise. Dead bins in a regular lattice can leave a faint ripple, of up to 3 standard
-  deviations, which very rarely shows as a faint box.
+  counting noise. If the detector's exposures are equal, dead bins in a regular lattice can leave a
+  faint ripple, of up to 3 standard deviations, which very rarely shows as a faint box.
 - Without a number, which bins of a pool get its leftover counts moves only with the sweep's total, so
   that they even out when sweeps are added together. They can still build up if the total hardly
   varies, as when it's under about 400 in 4,096 bins, or if the other pools' decoded counts hardly
   vary, as for a live bin that's stuck at one reading. So can those of sweeps that share a number.
+- With unequal exposures, each total gives its own random choice of the bins that are rounded up. So
+  without numbers, sweeps even out only as far as their totals differ, and the same packet always
+  favors the same bins.
 - A sweep's number is any `Int`, even a negative one, and 0 is a number like any other.
 - A detector with no live bins is refused.
 - A sweep that's refused leaves the buffer as it was.

@@ -34,21 +34,68 @@ they're sent, build the demo with `stet build demo/main.stet -o tmp/demo`, and r
 
 | Call | What it does |
 |-|-|
-| `Detector(energies, azimuths, elevations, dead)` | Describes up to 65,536 bins. `bin(…)` gives a bin's position in a sweep. |
+| `Detector(energies, azimuths, elevations, dead, exposures)` | Describes up to 65,536 bins. `dead` and `exposures` are optional. `bin(…)` gives a bin's position in a sweep. |
 | `Encoder(detector, max_allowance, sigmas)` | Sets aside all the memory that encoding needs. A higher `sigmas` (3 by default) pools more. |
 | `encoder.encode(counts, edit packet)` | Writes a packet and returns its size. The buffer may differ for each sweep, from `min_allowance` (33 bytes) to `max_allowance`. |
-| `decode(detector, packet, number)` | Returns a `Sweep`. It needs just the bytes that were written, and fails if they're damaged or were made for another layout. The sweep's `number` is optional, and isn't in the packet. |
+| `decode(detector, packet, number)` | Returns a `Sweep`. It needs just the bytes that were written, and fails if they're damaged or were made for another layout or other ratios of exposure. The sweep's `number` is optional, and isn't in the packet. |
 
 A `Sweep` has the exact `total` of the live bins, the exact `dead_total` of what dead bins reported,
-the approximate `counts`, and the `pools`, which say which bins were merged. Within a pool, a
-difference of one count between bins means nothing: it's only where the leftover counts went.
+the approximate `counts`, and the `pools`. Each pool has the `bins` that were merged, and their `count`
+and `exposure`. A bin's *share* is its pool's count, times its exposure, divided by the pool's
+exposure. Each bin gets its share rounded down or up, and which way means nothing: it's only where the
+leftover counts went.
 
-**To add up sweeps bin by bin, decode each with its own number.** Leftover counts then favor no bin by
-more than counting noise would, however faint the sky. The numbers may be any `Int`s, and rise in any
-steady step. The same packet and number always give the same sweep.
+**To add up sweeps bin by bin, decode each with its own number.** Leftover counts then favor no bin
+over its share by more than counting noise would, however faint the sky. The numbers may be any
+`Int`s, and rise in any steady step. The same packet and number always give the same sweep.
 
-**Without numbers, adding faint sweeps' `counts` can show beams that weren't there.** Give each bin
-its pool's count divided by the pool's bins instead.
+**Without numbers, adding faint sweeps' `counts` can show beams that weren't there.** Add up each
+bin's share instead, without rounding it. That's its pool's count divided by the pool's bins only if
+their exposures are equal.
+
+## Bins with their own exposures
+If some bins are more sensitive than others, give both ends a table of exposures, one for each bin in
+a sweep's order. Under an even sky, a bin's counts are in proportion to its exposure. The table isn't
+sent, and the packet is no longer spent on the instrument's own pattern. **Encode the raw counts, and
+calibrate on the ground,** since calibrating first spoils the counting noise and the exact totals.
+
+```stet
+import space/flyby { Detector, Encoder }
+
+fn main() {
+  // The bins near the poles see less sky.
+  table = List.filled_by(32 * 16 * 8, bin => [2, 6, 8, 10, 10, 8, 6, 2][bin % 8])
+  detector = Detector(32, 16, 8, exposures: table)
+
+  // An even sky, and a beam at a pole that counts no more than the bins at the equator do.
+  var counts = table.map(exposure => u32(5 * exposure))
+  beam = detector.bin(20, 5, 0)
+  counts[beam] = 50
+
+  var encoder = Encoder(detector, max_allowance: 256), packet = [u8(0); 256]
+  size = encoder.encode(counts, edit packet)
+
+  // On the ground, a count divided by its exposure is a rate. That holds for a pool, or for a bin.
+  sweep = flyby.decode(detector, packet[..size], number: 1042)
+  for pool in sweep.pools {
+    rate = F64(pool.count) / F64(pool.exposure)
+    Console.print("{pool.bins.size.with_noun("bin", "bins")} at a rate of {rate.to_fixed(1)}")
+  }
+
+  Console.print("{size} bytes, beam {F64(sweep.counts[beam]) / F64(table[beam])}")
+}
+```
+
+It prints `1 bin at a rate of 26.0`, `4,095 bins at a rate of 5.0` and `14 bytes, beam 26`.
+
+- An exposure is a whole number from 1 to 65,535. A dead bin's may also be 0, and has no effect.
+- `Detector` fails with `:wrong_number_of_exposures` for a table of the wrong length, even an empty
+  one, and with `:bad_exposure(bin)` for the first value that's out of range.
+- Only the ratios among live bins matter. Tables with the same ratios give the same packets and
+  decoded counts, and equal exposures are the same as no table. A packet that was made with other
+  ratios is refused.
+- A pool's `exposure` is the sum of its bins', as the ground's table gives them. With no table, it's
+  the number of bins.
 
 ## How it works
 All the live bins start in one pool. A pool can be split by a cut across any axis, or by lifting out
@@ -62,20 +109,22 @@ a dead one), with any combination of these sizes:
 | Elevation | 1, 3 or all |
 
 "All" means all that the pool spans. A window stops at the pool's edges, and only the pool's own live
-bins count. A split of n bins is available if its likelihood ratio, G, exceeds the noise limit,
+bins count. Each side of a split is expected to hold the pool's count in proportion to its exposure.
+A split of n bins is available if its likelihood ratio against that, G, exceeds the noise limit,
 sigmas² + 2 ln n. The encoder keeps taking the available split with the highest G that still fits.
 
 So while the packet has room, no pool hides a beam, a line or a ring of those shapes. **A faint
 feature of another shape can still be pooled,** and so can one across the first and last azimuths,
 since a window doesn't wrap around.
 
-With the default `sigmas`, pure noise stays in one pool in at least 95 sweeps of 100, except on a large
-detector that's mostly dead. With 64 × 64 × 16 bins and 80 to 90% of them dead, it can be about 94.
+With the default `sigmas`, pure noise stays in one pool in at least 95 sweeps of 100. That's for an
+even sky seen through any table, except on a large detector that's mostly dead. With 64 × 64 × 16 bins
+and 80 to 90% of them dead, it can be about 94.
 **For such a detector, use a `sigmas` of 3.2,** which gives about 97.
 
 Each pool's count is sent exactly if it's below 16, and otherwise as a range about √count wide. The
 format is at the top of message.stet, split.stet and packet.stet, in coder/. The decoder picks a count
-in each range by this rule, and spreads it evenly over the pool:
+in each range by this rule, and shares it among the pool's bins by their exposures:
 - Each pool starts at the middle of its range. Where there are two middles, neither is favored over
   many sweeps, unless just a few packets keep recurring (see NOTES.md).
 - What's then over or short of the exact total goes to the pool with the highest range, as far as that
@@ -88,8 +137,8 @@ With no sky, the beam is 2.7% high. A bin that's stuck at the bottom of its rang
 them add up low in the same way. Listing the bin as dead avoids this.
 
 ## Speed
-These are from demo/bench.stet, on one core of a shared x86-64 server, where some runs took half as
-long again. Spikes are a hard case, in which a tenth of the bins are bright and the rest are empty.
+These are from demo/bench.stet, on one core of a shared x86-64 server, where some runs took up to
+twice as long. Spikes are a hard case, in which a tenth of the bins are bright and the rest are empty.
 
 | Bins | Packet | Encoding a bright plasma | Encoding spikes | Decoding |
 |-|-|-|-|-|
@@ -97,13 +146,24 @@ long again. Spikes are a hard case, in which a tenth of the bins are bright and 
 | 32 × 32 × 16 | 2 KB | 13 ms | 120 ms | 1 ms |
 | 64 × 64 × 16 | 8 KB | 50 ms | 650 ms | 4 ms |
 
+With a table whose exposures aren't all equal, each window's exposure has to be summed too, and the
+encoder sets aside a second table of sums. These are for a table that varies with azimuth and
+elevation. With a random exposure for each bin, spikes took up to two and a half times as long.
+
+| Bins | Packet | Encoding a bright plasma | Encoding spikes | Decoding |
+|-|-|-|-|-|
+| 32 × 16 × 8 | 512 bytes | 4 ms | 18 ms | 0.7 ms |
+| 32 × 32 × 16 | 2 KB | 16 ms | 120 ms | 3 ms |
+| 64 × 64 × 16 | 8 KB | 70 ms | 2.5 s | 11 ms |
+
 Lifting a window out of a pool means searching the whole pool again. So at worst, encoding takes time
 in proportion to the bins times the splits, and the allowance limits the splits. Random counts with
 an unlimited allowance took 18 to 24 s for 65,536 bins, whether 64 × 64 × 16 or along one axis.
+With a nearly even table, 64 × 64 × 16 bins took 43 s.
 
 ## What's proved
-**From the sweep to the ground,** for any detector, counts, allowance, `sigmas` and sweep number, and
-whatever the encoder was used for before (`Encoder.encode`, in coder/encoder.stet):
+**From the sweep to the ground,** for any detector, table, counts, allowance, `sigmas` and sweep
+number, and whatever the encoder was used for before (`Encoder.encode`, in coder/encoder.stet):
 - Encoding ends, doesn't panic, and doesn't allocate memory.
 - A sweep is refused only for having the wrong number of counts, or a buffer that's too small or too
   large, and the buffer is then left as it was.
@@ -118,41 +178,50 @@ whatever the encoder was used for before (`Encoder.encode`, in coder/encoder.ste
 - If it's accepted, its counts are nonnegative and add up to its `total`, and every bin that was
   listed as dead has 0.
 - Each live bin is in exactly one pool, and a dead bin is in none. A pool lists its bins in rising
-  order, and its count is the sum of their decoded counts, which differ by at most one.
+  order. Its count is the sum of their decoded counts, and its exposure is the sum of theirs in the
+  ground's table.
+- Whatever the table, each live bin's count is less than one from its share, so a whole share is exact.
 - The pools' counts follow the rule for rounding above. That neither of two middles is favored is only
   tested.
-- The number never changes the totals, the pools, their counts, or whether the packet is refused.
+- The number never changes the totals, the pools, their counts and exposures, or whether the packet
+  is refused.
 
 **For any packet that follows the format** in coder/message.stet, the decoder returns the totals and
 pools that were sent, and each pool's count is in the range that was sent for it.
 
-`Detector` and `Encoder` accept every valid layout and setting, and refuse the rest without a panic.
+`Detector` and `Encoder` accept every valid layout, table and setting, and refuse the rest without a
+panic. A refusal for a table's length means that its length is wrong, and one for a value names the
+first bad bin.
 
 **The proofs stop at which splits are chosen.** An encoder that left every sweep in one pool would
 satisfy them all. They do show that a split that's taken has its bins' true counts and is charged
 its true bits, that the queue gives out its highest score first, and that what was ruled out in one
-pool is forgotten before the next. They don't cover the scores themselves, which are floats, or that
-every split is tried. They take the claims of Stet's own libraries as given, and suppose that
+pool is forgotten before the next. They don't cover the scores themselves, which are floats, the
+exposures that go into them, or that every split is tried. They take the claims of Stet's own libraries as given, and suppose that
 `Detector`, `Encoder` and `decode` can get the memory that they ask for.
 
 ## What's only tested, or checked at run time
-- That the most significant available split that fits is taken first. Each split is compared with
-  all the choices that a slow, plain version lists. That's done for generated sweeps of small
-  detectors, at several values of `sigmas`, and for some 45 fixed ones of up to 65,536 bins or over a
-  thousand pools.
+- That the most significant available split that fits, judged against exposure, is taken first. Each
+  split is compared with all the choices that a slow, plain version lists. That's done for generated
+  sweeps and tables of small detectors, at several values of `sigmas`, and for some 50 fixed sweeps of
+  up to 65,536 bins or over a thousand pools, 4 of them with a table.
 - That no pool hides a box of the listed shapes while there's room. Every such box is tried in every
-  decoded pool, for generated sweeps of small detectors and 24 fixed ones of 32 × 16 × 8 bins.
-- That pure noise stays in one pool in at least 95 sweeps of 100, with the default `sigmas`. The
-  figures for a large, mostly dead detector were measured by hand.
+  decoded pool, for generated sweeps and tables of small detectors, and 36 fixed sweeps of
+  32 × 16 × 8 bins, 12 of them with a table.
+- That pure noise stays in one pool in at least 95 sweeps of 100, with the default `sigmas`, with no
+  table and with 13 tables. The figures for a large, mostly dead detector were measured by hand.
 - That beams, lines and rings stay in their bins.
 - That neither of two middles is favored, and that a beam and its sky add up over 4,000 sweeps to about
   what they counted, with or without a stuck bin.
 - That a pool's leftover counts don't pile up at one energy or angle, with or without a number.
-  NOTES.md gives the ripple that a lattice of dead bins can leave.
+  With unequal exposures, each energy, azimuth, elevation and direction is within 6 counts of its
+  share. NOTES.md gives the ripple that a lattice of dead bins can leave with equal ones.
 - That they don't build up in the same bins when numbered sweeps are added together, for generated
-  starts and steps. NOTES.md says where they still can without numbers.
+  starts, steps and tables. NOTES.md says where they still can without numbers.
+- That tables with the same ratios give the same packets and decoded counts, and that equal exposures
+  give those of no table.
 - That the same sweep gives the same packet, whatever was encoded before it.
-- That damage changes the CRC-32, as does another layout. The tests flip bits, and cut and pad
-  packets. About one in 2^32 of all other damaged packets would get past it.
+- That damage changes the CRC-32, as do another layout and other ratios. The tests flip bits, and cut
+  and pad packets. About one in 2^32 of all other damaged packets, or other tables, would get past it.
 - That the format's bytes stay as they are, by packets that were worked out by hand.
 - `Detector.bin` checks its coordinates at run time, and panics if they're outside the detector.

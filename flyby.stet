@@ -26,7 +26,7 @@ pub const min_allowance = encoder.min_allowance
 // Rebuilds a sweep. The packet has to be just the bytes that the encoder wrote, without padding.
 //
 // Give each sweep its own `number`, such as its frame's count or its time, so that sweeps can be
-// added up bin by bin. It changes only which of a pool's bins get the leftover counts.
+// added up bin by bin. It changes only which of a pool's bins have their shares rounded up.
 pub fn decode(detector: Detector, packet: [u8], number: Int? = none) -> Sweep fails BadPacket {
   claim never panics
   claim terminates
