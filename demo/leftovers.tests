@@ -145,8 +145,10 @@ test "sweeps whose totals differ favor no bin over its share, without numbers or
 test "the pools of a numbered sweep don't all favor the same angle" (number: Int) {
   set_time_limit(120s)
 
-  // Each energy is a pool of two bins, and about half of them have a count left over.
-  detector = Detector(400, 2, 1)
+  // Each energy is a pool of two bins, and about half of them have a count left over. The
+  // table differs only at the first energy, which counts nothing.
+  table = List.filled_by(800, bin => if bin < 2 { 2 } else { 1 })
+  detector = each(Detector(400, 2, 1), Detector(400, 2, 1, exposures: table))
   var encoder = Encoder(detector, 4096), packet = [u8(0); 4096]
   size = encoder.encode(List.filled_by(800, bin => u32(25 * (bin / 2).pow(2))), edit packet)
   sweep = flyby.decode(detector, packet[..size], number)
