@@ -28,7 +28,15 @@ answer_of() {
     ground) echo 'total 1, dead total 1' ;;
     from_file) echo '8 bytes, counts [100, 200, 300, 400]' ;;
     ground_with_claim) echo '0' ;;
+    every_claim) echo '300 of [100, 200, 300, 0]' ;;
   esac
+}
+
+# A proof that only just passes can be lost in another program. So ask for more than a release does:
+# the short search is enough, and none of the program's claims is limited to what `main` passes.
+is_proved_with_ease() {
+  stet prove -v > verdicts || { grep -v ': proved' verdicts; return 1; }
+  grep -q '^src/main.stet:[0-9]*: proved' verdicts && ! grep '^src/main.stet:.* only for ' verdicts
 }
 
 release() (
@@ -39,12 +47,13 @@ release() (
     source_of "$1" > src/main.stet &&
     cp "$package/slow/importers/job.json" . &&
     stet needs src/main.stet --fix && # This lets from_file read job.json.
+    { [ "$1" != every_claim ] || is_proved_with_ease; } &&
     stet release -o out/program &&
     out/program > printed &&
     answer_of "$1" | diff - printed
 )
 
-[ $# -gt 0 ] || set -- readme_1 readme_2 flight ground from_file ground_with_claim
+[ $# -gt 0 ] || set -- readme_1 readme_2 flight ground from_file ground_with_claim every_claim
 
 status=0
 for name; do
