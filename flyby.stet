@@ -86,6 +86,7 @@ pub fn decode(detector: Detector, packet: [u8], number: Int? = none) -> Sweep fa
 
 // A sweep's number changes nothing but which of a pool's bins get its leftover counts.
 pub proof fn number_only_moves_leftovers(detector: Detector, packet: [u8], a: Int?, b: Int?) {
+  require packet.size <= Size.max_items()  // Any packet that a program can hold meets this.
   claim (decode(detector, packet, a) succeeds) == (decode(detector, packet, b) succeeds)
   claim if decode(detector, packet, a) returns first
       and decode(detector, packet, b) returns second {

@@ -165,12 +165,21 @@ fn Lines.new(detector: Detector, bins: [Size]) -> Lines {
 
   var numbers = Map<Int, Size>(), through = List<[Size; 4]>()
   for bin in bins {
+    // The lines are numbered as they're met. An importer's proof doesn't work this out by itself.
+    invariant every _, line in numbers { line < numbers.size }
+    invariant every lines in through {
+      every line in lines { line < numbers.size }
+    }
+
     (row, elevation) = (bin / detector.elevations, bin % detector.elevations)
     (energy, azimuth) = (row / detector.azimuths, row % detector.azimuths)
     direction = azimuth * detector.elevations + elevation
     ring = energy * detector.elevations + elevation
     var lines = [Size(0); 4]
     for kind, place in [azimuth, elevation, direction, ring] {
+      invariant every _, line in numbers { line < numbers.size }
+      invariant every each in 0..kind { lines[each] < numbers.size }
+
       lines[kind] = numbers.get_or_insert(4 * place + kind, numbers.size)
     }
 

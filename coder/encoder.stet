@@ -138,7 +138,9 @@ pub fn Encoder.encode(edit self, counts: [u32], edit packet: [u8]) -> Size fails
     decode(@detector(), packet[..size], number) returns sweep
       and is_faithful(sweep, @detector(), counts)
   } by {
-    true_message_arrives(@detector(), counts, @message(counts), packet[..size], number)
+    prove @message(counts).is_sent_as(@detector(), packet[..size])
+    sweep = decode(@detector(), packet[..size], number)
+    true_message_is_faithful(@detector(), counts, @message(counts), sweep)
   }
 
   size

@@ -46,4 +46,26 @@ pub proof fn rounding_is_within_noise(count: Count, decoded: Count) {
   require lowest(level_of(count)) <= decoded <= highest(level_of(count))
   claim (decoded - count) * (decoded - count) <= count
   claim if count < 16 { decoded == count }
+
+  // Without these steps the proof only just passes, and an importer can miss it.
+  if count >= first_rounded {
+    half_root = (level_of(count) - root_offset) / 2
+    range_is_narrow(level_of(count))
+    square_is_at_most(decoded - count, half_root)
+  }
+}
+
+proof fn range_is_narrow(level: Level) {
+  spec half_root = (level - root_offset) / 2
+
+  require level >= first_rounded
+
+  claim highest(level) - lowest(level) <= half_root and half_root * half_root <= lowest(level)
+
+  cases (level - root_offset) % 2 == 0
+}
+
+proof fn square_is_at_most(off: Int, most: Int) {
+  require -most <= off <= most
+  claim off * off <= most * most
 }

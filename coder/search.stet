@@ -238,40 +238,36 @@ pub fn Search.best_offer(edit self, counts: [u32], region: Region, room: Int) ->
 // Tries the same splits in the same order, where the bins' exposures differ. Two windows with as
 // many bins needn't then expect as many counts, so `Losers` can't rule any out.
 inline fn try_by_exposure(edit sums: Sums, edit exposures: Sums, edit contest: Contest) {
-  proved require sums.is_filled() and sums.block == contest.region.block and sums.has_longest_last()
+  proved require sums.is_filled() and sums.block == contest.region.block
   proved require exposures.is_filled()
     and exposures.block == sums.block
-    and exposures.has_longest_last()
+    and exposures.row_axis() == sums.row_axis()
   proved require identical(sums.weights, contest.truth.weights)
     and contest.has_exposures(exposures.weights)
   claim never panics
 
-  weights: ProofOnly<Weights> = proof_only(exposures.weights)
   sums.each_cut((axis, at, below) => {
     twin = exposures.below(axis, at)
-    proof twin_is_exposure(contest, weights, :cut(axis, at), below, twin)
+    proof twin_is_exposure(contest, exposures.weights, :cut(axis, at), below, twin)
     contest.consider(:cut(axis, at), below, unpack(twin).count)
   })
 
-  sums.each_row_with(
-    edit exposures,
-    (row, twin) => try_row_by_exposure(row, twin, weights, edit contest),
-  )
+  sums.each_row(row => try_row_by_exposure(row, edit exposures, edit contest))
 }
 
-inline fn try_row_by_exposure(
-  row: Row,
-  twin: Row,
-  exposures: ProofOnly<Weights>,
-  edit contest: Contest,
-) {
-  proved require row.is_of(contest.truth.weights, contest.region.block) and twin.is_twin_of(row)
-  proved require twin.is_of(exposures, contest.region.block) and contest.has_exposures(exposures)
+inline fn try_row_by_exposure(row: Row, edit exposures: Sums, edit contest: Contest) {
+  proved require row.is_of(contest.truth.weights, contest.region.block)
+  proved require exposures.is_filled() and exposures.block == contest.region.block
+  proved require exposures.row_axis() == row.axis and contest.has_exposures(exposures.weights)
   claim never panics
+  claim exposures.is_filled()
 
   if not contest.may_fit(row, :all) { return }
+  prove contest.is_inside(row.window(:all), row.total)
+  total = exposures.fill_twin(row)
+  twin = exposures.twin_of(row, total)
   prove twin.window(:all) == row.window(:all)
-  proof twin_is_exposure(contest, exposures, row.window(:all), row.total, twin.total)
+  proof twin_is_exposure(contest, exposures.weights, row.window(:all), row.total, twin.total)
   contest.consider(row.window(:all), row.total, unpack(twin.total).count)
 
   block = contest.region.block
@@ -283,7 +279,7 @@ inline fn try_row_by_exposure(
       prove inside == row.tally(:around(center, reach))
         and twin.window(:around(center, reach)) == window
       proof inside_is_part(contest, window, inside)
-      proof twin_is_exposure(contest, exposures, window, inside, exposed)
+      proof twin_is_exposure(contest, exposures.weights, window, inside, exposed)
 
       // `consider` would build each window before its score is known, which is slow.
       score = contest.better_score(unpack(inside), unpack(exposed).count) else return

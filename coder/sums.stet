@@ -79,6 +79,24 @@ pub spec fn Sums.is_filled(self) -> Bool {
 // Two tables of one block that have this agree on their rows.
 pub spec fn Sums.has_longest_last(self) -> Bool { @axes == longest_last(@block) }
 
+// The axis that the table's rows run along.
+pub spec fn Sums.row_axis(self) -> Axis { @axes[2] }
+
+// Whether this table has a row with the same windows.
+pub spec fn Sums.has_windows_of(self, row: Row) -> Bool {
+  row.axis == @row_axis()
+    and @block.allows_cover(@axes[0], row.covers[@axes[0]])
+    and @block.allows_cover(@axes[1], row.covers[@axes[1]])
+}
+
+// Whether that row is the last that was summed, and has this total.
+pub spec fn Sums.holds_twin(self, row: Row, total: PackedTally) -> Bool {
+  if not @has_windows_of(row) { return false }
+  grid = @grid()
+  (first, second) = (row.covers[@axes[0]], row.covers[@axes[1]])
+  grid.has_row(grid.span(0).part(first), grid.span(1).part(second), @row, total)
+}
+
 pub fn Sums.new(detector: Detector) -> Sums {
   claim result.has_room_for(detector)
 
@@ -232,21 +250,25 @@ pub inline fn Sums.each_row(edit self, visit: fn(Row)) {
   })
 }
 
-// Does the same, and also gives each row's twin in another table of the same block.
-pub inline fn Sums.each_row_with(edit self, edit other: Sums, visit: fn(Row, Row)) {
-  proved require @is_filled() and other.is_filled() and other.block == @block
-  proved require @has_longest_last() and other.has_longest_last()
+// Sums the windows that a row has in another table of the same block, and returns their tally.
+pub inline fn Sums.fill_twin(edit self, row: Row) -> PackedTally {
+  proved require @is_filled() and @has_windows_of(row)
+  claim never panics
+  claim @is_filled() and @holds_twin(row, result)
 
-  (block, [outer, middle, _]) = (@block, @axes)
-  block.each_cover(outer, first => {
-    block.each_cover(middle, second => {
-      (planes, rows) = (block.spans[outer].part(first), block.spans[middle].part(second))
-      total = @fill_row(planes, rows)
-      if total == 0 { return }
-      other_total = other.fill_row(planes, rows)
-      visit(@row_for(first, second, total), other.row_for(first, second, other_total))
-    })
-  })
+  [outer, middle, _] = @axes
+  @fill_row(
+    @block.spans[outer].part(row.covers[outer]),
+    @block.spans[middle].part(row.covers[middle]),
+  )
+}
+
+// Those windows in this table, once `fill_twin` has summed them.
+pub inline fn Sums.twin_of(self, row: Row, total: PackedTally) -> Row {
+  proved require @is_filled() and @holds_twin(row, total)
+  claim result.is_twin_of(row) and result.is_of(@weights, @block)
+
+  @row_for(row.covers[@axes[0]], row.covers[@axes[1]], total)
 }
 
 // The windows with these covers of the two slower axes, once `fill_row` has summed them.

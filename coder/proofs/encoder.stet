@@ -149,16 +149,29 @@ proof fn split_fits(
   box_divides_bins(detector, region.block.inside(offer.split), region.bins, counts)
   splitting_keeps_tree(detector, [whole(detector)], detector.live_bins(), tree, place, parts)
   tree_is_small(detector, [whole(detector)], detector.live_bins(), grown)
-  prove tree_code(tree)
-    == tree_code(tree[..place]) + entry_code(tree[place]) + tree_code(tree[place + 1..])
-  prove tree_code(grown)
-    == tree_code(tree[..place]) + tree_code(parts) + tree_code(tree[place + 1..])
-  prove tree_code(parts) == entry_code(parts[0]) + entry_code(parts[1]) + entry_code(parts[2])
+  splice_size(tree, place, parts)
   prove entry_code(parts[0]).size == 1 + region.block.split_bits(offer.split)
   prove entry_code(parts[1]).size == pool_bits(offer.inside.count)
   prove entry_code(parts[2]).size == pool_bits(region.tally.count - offer.inside.count)
   prove entry_code(tree[place]).size == pool_bits(region.tally.count)
-  prove tree_code(parts).size == entry_code(tree[place]).size + offer.bits
+}
+
+// Putting three entries in the place of one changes the code's size by just theirs.
+proof fn splice_size(tree: [Entry], place: Int, parts: [Entry]) {
+  spec (before, after) = (tree[..place], tree[place + 1..])
+
+  require 0 <= place < tree.size, parts.size == 3
+
+  claim tree_code(before + parts + after).size + entry_code(tree[place]).size
+    == tree_code(tree).size
+      + entry_code(parts[0]).size
+      + entry_code(parts[1]).size
+      + entry_code(parts[2]).size
+
+  prove tree_code(tree) == tree_code(before) + entry_code(tree[place]) + tree_code(after)
+  prove tree_code(before + parts + after) == tree_code(before) + tree_code(parts) + tree_code(after)
+  prove parts == [parts[0]] + [parts[1]] + [parts[2]]
+  prove tree_code(parts) == entry_code(parts[0]) + entry_code(parts[1]) + entry_code(parts[2])
 }
 
 proof fn links_follow_split(
@@ -190,19 +203,16 @@ proof fn links_follow_split(
   )
 }
 
-proof fn true_message_arrives(
+proof fn true_message_is_faithful(
   detector: Detector,
   counts: [u32],
   message: Message,
-  packet: [u8],
-  number: Int?,
+  sweep: Sweep,
 ) {
-  require counts.size == detector.bins()
-  require message.is_true_of(detector, counts), message.is_sent_as(detector, packet)
-  claim decode(detector, packet, number) returns sweep and is_faithful(sweep, detector, counts)
+  require counts.size == detector.bins(), message.is_true_of(detector, counts)
+  require agrees_with(sweep, message), sweep.counts.sum() == sweep.total
+  claim is_faithful(sweep, detector, counts)
 
-  sweep = decode(detector, packet, number)
-  prove agrees_with(sweep, message)
   totals_add_up(detector, counts, counts.size)
   prove every at, pool in sweep.pools {
     counted = sum_over(pool.bins, counts)
