@@ -165,8 +165,10 @@ fn Lines.new(detector: Detector, bins: [Size]) -> Lines {
 
   var numbers = Map<Int, Size>(), through = List<[Size; 4]>()
   for bin in bins {
-    // The lines are numbered as they're met. An importer's proof doesn't work this out by itself.
+    // The lines are numbered as they're met. An importer's proof doesn't guess these invariants.
     invariant every _, line in numbers { line < numbers.size }
+
+    // So the earlier bins' lines stay in range as more are added.
     invariant every lines in through {
       every line in lines { line < numbers.size }
     }
@@ -177,8 +179,9 @@ fn Lines.new(detector: Detector, bins: [Size]) -> Lines {
     ring = energy * detector.elevations + elevation
     var lines = [Size(0); 4]
     for kind, place in [azimuth, elevation, direction, ring] {
-      invariant every _, line in numbers { line < numbers.size }
-      invariant every each in 0..kind { lines[each] < numbers.size }
+      // The same goes for this bin's lines so far.
+      invariant (every _, line in numbers { line < numbers.size })
+        and every each in 0..kind { lines[each] < numbers.size }
 
       lines[kind] = numbers.get_or_insert(4 * place + kind, numbers.size)
     }

@@ -62,6 +62,7 @@ proof fn range_is_narrow(level: Level) {
 
   claim highest(level) - lowest(level) <= half_root and half_root * half_root <= lowest(level)
 
+  // An even root's range starts at half_root², and an odd one's at half_root² + half_root.
   cases (level - root_offset) % 2 == 0
 }
 

@@ -168,6 +168,7 @@ proof fn splice_size(tree: [Entry], place: Int, parts: [Entry]) {
       + entry_code(parts[1]).size
       + entry_code(parts[2]).size
 
+  // The two codes differ only in the middle.
   prove tree_code(tree) == tree_code(before) + entry_code(tree[place]) + tree_code(after)
   prove tree_code(before + parts + after) == tree_code(before) + tree_code(parts) + tree_code(after)
   prove parts == [parts[0]] + [parts[1]] + [parts[2]]
