@@ -45,9 +45,10 @@ release() (
     cd "$work/$1" &&
     stet add "$package" space/flyby &&
     source_of "$1" > src/main.stet &&
-    cp "$package/slow/importers/job.json" . &&
-    stet needs src/main.stet --fix && # This lets from_file read job.json.
-    { [ "$1" != every_claim ] || is_proved_with_ease; } &&
+    case $1 in
+      from_file) cp "$package/slow/importers/job.json" . && stet needs src/main.stet --fix ;;
+      every_claim) is_proved_with_ease ;;
+    esac &&
     stet release -o out/program &&
     out/program > printed &&
     answer_of "$1" | diff - printed
