@@ -1,7 +1,9 @@
 # Notes
 
 ## Open questions about the spec
-None.
+- Should a program with `must not panic` or `must terminate` be able to use the package? Today its
+  release is refused, for the package's guards and loops and not for a claim. README.md says what to
+  write instead.
 
 ## Rules that must always hold
 1. The decoded counts are nonnegative whole numbers that add up to the sweep's exact total.
@@ -30,6 +32,9 @@ None.
 12. Only the ratios among live bins' exposures matter. Tables with the same ratios give the same
     packets and decoded counts, and equal exposures are the same as no table. A packet that was made
     with other ratios is refused, like one for another layout.
+13. A correct program that imports the package is never refused a release for one of the package's own
+    claims, whether it encodes or decodes, with or without a table. Its author only adds the package,
+    on any machine, and their own claims can rest on the package's.
 
 ## Other rules
 - A dead bin's reading isn't part of the distribution. But the dead bins' total is sent, and a large

@@ -53,6 +53,33 @@ over its share by more than counting noise would, however faint the sky. The num
 bin's share instead, without rounding it. That's its pool's count divided by the pool's bins only if
 their exposures are equal.
 
+## Releasing your program
+Start a project, add the package, and write your program in src/main.stet. Either example here will do.
+
+```sh
+stet new probe tool empty
+cd probe
+stet add PATH_TO_THIS_FOLDER space/flyby
+# Write src/main.stet, and then:
+stet release
+out/main
+```
+
+A release proves again those of the package's claims that your program depends on, and needs nothing
+else from this folder. **The first release takes 1 to 2 minutes on four cores,** or about half a minute
+if the program only decodes. Later ones use the machine's cache. Commit the proofs/found/ that it
+writes, so that other machines get there sooner. `stet prove deps` proves all of the package's claims.
+
+Your own claims can rest on the package's, for any detector, table and counts.
+slow/importers/ground_with_claim.stet has a short one, and every_claim.stet beside it has many. Stet's
+summary marks about 17 claims inside the package as "only for the closures and arguments that this
+program passes". They're about its own types and loops, and your claims don't inherit the mark.
+
+**Stet doesn't use this package's claims for a `must` line.** So it refuses `must not panic` and
+`must terminate` in a program that encodes or decodes. Write `claim never panics` and
+`claim terminates` on your function that calls the package, and they're proved. Under
+`must only panic explicitly`, write `packet.slice(0, size) else panic("…")` for `packet[..size]`.
+
 ## Bins with their own exposures
 If some bins are more sensitive than others, give both ends a table of exposures, one for each bin in
 a sweep's order. Under an even sky, a bin's counts are in proportion to its exposure. The table isn't
@@ -162,6 +189,8 @@ an unlimited allowance took 18 to 24 s for 65,536 bins, whether 64 × 64 × 16 o
 With a nearly even table, 64 × 64 × 16 bins took 43 s.
 
 ## What's proved
+All of this holds in a program that imports the package, too.
+
 **From the sweep to the ground,** for any detector, table, counts, allowance, `sigmas` and sweep
 number, and whatever the encoder was used for before (`Encoder.encode`, in coder/encoder.stet):
 - Encoding ends, doesn't panic, and doesn't allocate memory.
@@ -225,3 +254,14 @@ exposures that go into them, or that every split is tried. They take the claims 
   and pad packets. About one in 2^32 of all other damaged packets, or other tables, would get past it.
 - That the format's bytes stay as they are, by packets that were worked out by hand.
 - `Detector.bin` checks its coordinates at run time, and panics if they're outside the detector.
+- That a program which imports the package can be released. See below.
+
+## Before you ship a change to this package
+**Run `slow/release.sh`** after changing any code, claim or proof step in flyby.stet or coder/, an
+example above, or the version of Stet. It takes about 7 minutes, so `stet test --scripts` doesn't run
+it. It releases both examples and the programs in slow/importers/, each from a new project with an
+empty cache, and checks what they print. To try just one, name it, as in `slow/release.sh ground`.
+
+`stet prove` passing here isn't enough, since an importer doesn't get proofs/found/, and its prover
+guesses and supposes less. So `stet prove --prune` can remove a step that only an importer needs. A
+comment keeps it.
