@@ -1,27 +1,30 @@
 # Notes
 
 ## Open questions about the spec
-- Should a program with `must not panic` or `must terminate` be able to use the package? Today its
-  release is refused, for the package's guards and loops and not for a claim. README.md says what to
-  write instead.
+- What should happen when a list of watched bins is too long for the packet? A watched bin should
+  never be blended, but every sweep has to fit in one packet (rule 3), and both can't hold. Rule 3 is
+  kept: the sweep is sent, and a watched bin that doesn't fit is pooled like any other. The flight
+  program isn't told. The other choice is to refuse the sweep, which would then depend on what it
+  counted.
 
 ## Rules that must always hold
 1. The decoded counts are nonnegative whole numbers that add up to the sweep's exact total.
 2. A dead bin never receives counts.
 3. Every sweep fits in one packet of the allowed size, using only memory that was set aside beforehand.
-4. The most significant available split that fits, judged against exposure, is taken first. So a
-   narrow beam stays sharp, and bins that differ only by noise and exposure stay pooled.
+4. Once the watched bins are set apart, the most significant available split of the other bins that
+   fits, judged against exposure, is taken first. So a narrow beam stays sharp, and other bins that
+   differ only by noise and exposure stay pooled.
 5. Rounding never moves a pool's count by more than its counting noise, which is its square root.
    Each pool starts at the middle of its range, and of two middles neither is favored over many sweeps.
    What's over or short of the total goes to the highest range, as far as that allows, then to the next.
 6. A damaged packet is refused, and never crashes the decoder.
 7. While the packet has room for it, no pool is left hiding a box, of the shapes that README.md
    lists, that stands out from the rest of that pool, for its exposure, by more than the noise limit.
-8. With the default `sigmas`, pure noise stays in one pool in at least 95 sweeps of 100. That's for an
-   even sky, seen through any table of exposures. The exception is a large detector that's mostly
-   dead, since the noise limit counts only live bins, but windows are centered on dead ones too. With
-   64 × 64 × 16 bins, 80 to 90% of them dead at scattered places, and the worst means (near 4.7 and
-   7.1 counts a bin), it's about 94.
+8. With the default `sigmas`, pure noise in the bins that aren't watched stays in one pool in at least
+   95 sweeps of 100. That's for an even sky, seen through any table of exposures. The exception is a
+   large detector that's mostly dead or watched, since the noise limit counts only the other bins, but
+   windows are centered on those too. With 64 × 64 × 16 bins, 80 to 90% of them dead at scattered
+   places, and the worst means (near 4.7 and 7.1 counts a bin), it's about 94.
 9. Sweeps that are decoded with their numbers can be added bin by bin: leftover counts favor no bin
    over its share by more than counting noise would, however faint the sky, and even beside a stuck
    bin. The numbers may start anywhere, and rise in any steady step.
@@ -34,7 +37,14 @@
     with other ratios is refused, like one for another layout.
 13. A correct program that imports the package is never refused a release for one of the package's own
     claims, whether it encodes or decodes, with or without a table. Its author only adds the package,
-    on any machine, and their own claims can rest on the package's.
+    on any machine, and their own claims can rest on the package's. A program whose release forbids
+    every panic or endless loop in all that it calls needn't be accepted.
+14. A live bin that's watched arrives in a pool of its own, whether or not it stands out, so its count
+    is never blended with another bin's. Watched bins are set apart before any other split, in the
+    order listed. The one exception is a bin that the packet has no room left for, by rule 3.
+15. With no list of watched bins, or an empty one, a packet is what it was before there were lists,
+    and is made as fast. A list doesn't change the format, so a ground program that was built before
+    then reads every packet. The ground isn't told the list.
 
 ## Other rules
 - A dead bin's reading isn't part of the distribution. But the dead bins' total is sent, and a large
@@ -68,5 +78,11 @@
   without numbers, sweeps even out only as far as their totals differ, and the same packet always
   favors the same bins.
 - A sweep's number is any `Int`, even a negative one, and 0 is a number like any other.
+- A watched bin that's listed again counts once, at its first place. A dead one is passed over.
+- A watched bin that doesn't fit stays among the other bins, and is split and pooled with them. A later
+  one in the list is still set apart if it fits, as a fainter one may.
+- A watched bin that's the last one left is already alone, and takes no room.
+- A watched position that isn't in the detector refuses the sweep, and the first such position is
+  named, even if the packet would be full before it. A sweep's other refusals come first.
 - A detector with no live bins is refused.
 - A sweep that's refused leaves the buffer as it was.
