@@ -191,3 +191,12 @@ test "a line within noise stays pooled" {
   sweep = sent(sky((e, _, _) => if e == 16 { 101 } else { 100 }))
   expect sweep.total == 409_728 and sweep.pools.size == 1
 }
+
+test "a packet with a watched bin, worked by hand" {
+  var craft = Encoder(Detector(3, 1, 2), 40), packet = [u8(255); 40]
+  size = craft.encode([2, 2, 2, 2, 2, 3], edit packet, watched: [5])
+
+  // The totals are 13 and 0. A window at energy 2 and elevation 1 has 3 counts, and leaves 10.
+  expect packet[..size]
+    == packet_of(Detector(3, 1, 2), "101101 100000  1 11 00 10 0 1  0 100011  0 101010")
+}

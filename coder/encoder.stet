@@ -23,7 +23,12 @@ pub const min_allowance = 33
 // least 3.
 const min_bits_per_pool = 10
 
-pub type BadInput = allowance_too_small | allowance_too_large | bad_sigmas | wrong_number_of_counts
+pub type BadInput =
+  | allowance_too_small
+  | allowance_too_large
+  | bad_sigmas
+  | wrong_number_of_counts
+  | no_such_watched_bin(Int)
 
 BadInput is Shown {
   fn text(self) -> Text {
@@ -32,6 +37,7 @@ BadInput is Shown {
       :allowance_too_large => "the packet's buffer is larger than the encoder's max_allowance"
       :bad_sigmas => "sigmas has to be a finite number that isn't negative"
       :wrong_number_of_counts => "a sweep has to have one count for each bin, dead or live"
+      :no_such_watched_bin(bin) => "bin {bin} is watched, but the detector has no such bin"
     }
   }
 }
@@ -90,7 +96,11 @@ pub fn Encoder.new(detector: Detector, max_allowance: Int, sigmas: F64 = 3.0) ->
 
 // Writes a sweep's packet at the start of `packet`, and returns how many bytes it took. The size of
 // `packet` is this sweep's allowance. `counts` is in the order of `Detector.bin`.
-pub fn Encoder.encode(edit self, counts: [u32], edit packet: [u8]) -> Size fails BadInput {
+//
+// `watched` has the positions of bins that each get a pool of their own, before any other split.
+// List the most wanted first, since one that the packet has no room left for is pooled as usual.
+pub fn Encoder.encode(edit self, counts: [u32], edit packet: [u8], watched: [Int] = []) -> Size
+    fails BadInput {
   claim never allocates
   claim never panics
   claim terminates
@@ -99,7 +109,8 @@ pub fn Encoder.encode(edit self, counts: [u32], edit packet: [u8]) -> Size fails
   // No sweep is refused for what it counted.
   claim succeeds
     == (counts.size == old @search.detector.bins()
-      and min_allowance <= packet.size <= old @max_allowance)
+      and min_allowance <= packet.size <= old @max_allowance
+      and every bin in watched { 0 <= bin < counts.size })
 
   // The encoder stays as it was set up, and a refused sweep leaves the buffer alone.
   claim identical(@detector(), old @detector()) and @max_allowance == old @max_allowance
@@ -116,6 +127,9 @@ pub fn Encoder.encode(edit self, counts: [u32], edit packet: [u8]) -> Size fails
   if counts.size != @search.detector.bins() { fail :wrong_number_of_counts }
   if packet.size < min_allowance { fail :allowance_too_small }
   if packet.size > @max_allowance { fail :allowance_too_large }
+  for bin in watched {
+    if not (0 <= bin < counts.size) { fail :no_such_watched_bin(bin) }
+  }
 
   (root, dead_total) = @search.start(counts)
   var writer = Writer {}
@@ -123,7 +137,7 @@ pub fn Encoder.encode(edit self, counts: [u32], edit packet: [u8]) -> Size fails
   writer.put_number(edit packet, dead_total)
 
   room = 8 * (packet.size - checksum_bytes) - writer.position - pool_bits(root.tally.count)
-  @grow_tree(counts, root, room)
+  @grow_tree(counts, watched, root, room)
   proof levels_reach_total(
     @search.detector,
     [whole(@search.detector)],
@@ -163,8 +177,9 @@ spec fn is_faithful(sweep: Sweep, detector: Detector, counts: [u32]) -> Bool {
     }
 }
 
-// Takes the most significant split that fits, until none is left. They add at most `budget` bits.
-fn Encoder.grow_tree(edit self, counts: [u32], root: Region, budget: Int) {
+// Sets the watched bins apart, and then takes the most significant split that fits, until none is
+// left. They add at most `budget` bits.
+fn Encoder.grow_tree(edit self, counts: [u32], watched: [Int], root: Region, budget: Int) {
   spec allowed = pool_bits(root.tally.count) + budget
 
   proved require counts.size == @search.detector.bins()
@@ -184,8 +199,9 @@ fn Encoder.grow_tree(edit self, counts: [u32], root: Region, budget: Int) {
   proof root_is_tree(@search.detector, @tree[0])
 
   var room = budget
+  unwatched = @set_apart(counts, watched, edit room)
   prove @queue.items().size == 0  // This keeps the proof of the loop steady.
-  @seek_offer(counts, 0, room)
+  @seek_offer(counts, unwatched, room)
   spec var waiting = @queue.items()
   while @queue.pop() is some(at) {
     invariant @is_sound(counts) and @queues_pools(@queue.items())
@@ -216,6 +232,21 @@ fn Encoder.grow_tree(edit self, counts: [u32], root: Region, budget: Int) {
     @seek_offer(counts, rest, room)
     spec waiting = @queue.items()
   }
+}
+
+// Lifts each watched bin that fits out of the first pool. Returns the node that has the other bins.
+fn Encoder.set_apart(edit self, counts: [u32], watched: [Int], edit room: Int) -> Size {
+  var rest: Size = 0
+  for bin in watched {
+    offer = @search.lone_offer(counts, @nodes[rest].region, bin) else continue
+    if offer.bits > room { continue }
+
+    room -= offer.bits
+    @nodes[rest].offer = offer
+    rest = @split_node(counts, rest, offer).1
+  }
+
+  rest
 }
 
 fn Encoder.seek_offer(edit self, counts: [u32], at: Size, room: Int) {

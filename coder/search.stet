@@ -9,7 +9,9 @@ import ./noise { Sample, Tally, may_exceed, noise_limit, significance }
 import ./packet { number_bits }
 import ./queue { Priority }
 import ./scale { Count, level_of }
-import ./split { Block, Cover, Split, box_divides_bins, max_split_bits, split_covers_block, whole }
+import ./split {
+  Block, Cover, Split, box_divides_bins, max_split_bits, split_covers_block, whole, window_on,
+}
 import ./sums { PackedTally, Row, Sums, Weights, unpack, weights_of, wrapped }
 
 // A pool while it's being encoded. Its bins are those with its label, which are all in its block.
@@ -200,6 +202,17 @@ pub fn Search.divide(
   }
 
   (inside, rest)
+}
+
+// Returns the split that lifts just this bin out of a region that spans the whole detector, however
+// little it stands out. There's none if the bin isn't in the region, or is already alone there.
+pub fn Search.lone_offer(self, counts: [u32], region: Region, bin: Size) -> Offer? {
+  if @labels[bin] != region.label or region.tally.bins < 2 { return none }
+
+  split = window_on(@detector, bin)
+  inside = Tally { bins: 1, count: counts[bin] }
+  bits = region.block.split_bits(split) + overhead(region.tally.count, inside.count)
+  Offer { split, inside, significance: F64.infinity(), bits }
 }
 
 // Returns the most significant of the region's splits that exceed noise and fit in `room` bits.

@@ -152,6 +152,23 @@ pub inline fn Block.each_cover(self, axis: Axis, visit: fn(Cover)) {
   }
 }
 
+// The window that has just this bin, of the detector's whole block.
+pub fn window_on(detector: Detector, bin: Size) -> Split {
+  require bin < detector.bins()
+
+  row = bin / detector.elevations
+  :window([
+    cover_on(row / detector.azimuths, detector.energies),
+    cover_on(row % detector.azimuths, detector.azimuths),
+    cover_on(bin % detector.elevations, detector.elevations),
+  ])
+}
+
+// An axis of one bin has no reaches.
+fn cover_on(center: Coordinate, extent: Extent) -> Cover {
+  if extent == 1 { :all } else { :around(center, 0) }
+}
+
 // Whether the split lies in the block.
 pub fn Block.allows(self, split: Split) -> Bool {
   match split {

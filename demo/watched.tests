@@ -1,0 +1,123 @@
+// Whole sweeps that are sent with a list of watched bins.
+
+import flyby { Detector, Encoder, Pool, Sweep }
+
+fn packet_for(
+  detector: Detector,
+  counts: [u32],
+  watched: [Int],
+  allowance: Size = 256,
+) -> List<u8> {
+  var encoder = Encoder(detector, allowance), packet = List.filled(allowance, u8(255))
+  packet.truncate(encoder.encode(counts, edit packet, watched))
+  packet
+}
+
+fn sent(detector: Detector, counts: [u32], watched: [Int], allowance: Size = 256) -> Sweep {
+  flyby.decode(detector, packet_for(detector, counts, watched, allowance))
+}
+
+fn is_alone(sweep: Sweep, bin: Int) -> Bool {
+  sweep.pools.any(pool => pool.bins.size == 1 and pool.bins[0] == bin)
+}
+
+// A sweep of 32 × 16 × 8 bins that each count 3, but for bin 2602.
+fn beam_of(count: u32) -> List<u32> {
+  List.filled_by(4096, bin => if bin == 2602 { count } else { 3 })
+}
+
+test "a watched bin has a pool of its own, though it's within the noise" {
+  detector = Detector(32, 16, 8)
+  expect sent(detector, beam_of(7), []).pools.size == 1
+
+  sweep = sent(detector, beam_of(7), [2602])
+  expect sweep.pools.size == 2 and is_alone(sweep, 2602) and sweep.total == 12_292
+  expect sweep.counts == beam_of(7).map(count => Int(count))
+}
+
+test "an encoder forgets the list after each sweep" {
+  detector = Detector(32, 16, 8)
+  var encoder = Encoder(detector, 256), packet = [u8(0); 256]
+  _ = encoder.encode(beam_of(7), edit packet, watched: [2602])
+  size = encoder.encode(beam_of(7), edit packet)
+  expect size == 10 and packet[..size] == packet_for(detector, beam_of(7), [])
+}
+
+test "a bin that's listed again counts once, at its first place" {
+  detector = Detector(32, 16, 8)
+  sweep = sent(detector, beam_of(3), [2602, 0, 2602])
+  expect sweep.pools.size == 3 and sweep.pools[0].bins == [2602] and sweep.pools[1].bins == [0]
+  expect sweep.counts == List.filled(4096, 3)
+  expect packet_for(detector, beam_of(3), [2602, 0, 2602])
+    == packet_for(detector, beam_of(3), [2602, 0])
+}
+
+test "a watched bin arrives though a bright plasma fills the packet" {
+  detector = Detector(32, 16, 8)
+  var counts = List.filled_by(4096, bin => {
+    (energy, azimuth) = (bin / 128, bin / 8 % 16)
+    u32(if energy < 16 { 100 * (energy + 1) * (azimuth + 1) } else { 0 })
+  })
+
+  counts[3692] = 12
+  (plain, watching) = (sent(detector, counts, [], 128), sent(detector, counts, [3692], 128))
+  expect plain.counts[3692] == 0 and watching.counts[3692] == 12 and is_alone(watching, 3692)
+  expect plain.total == 14_796_812 and watching.total == 14_796_812
+}
+
+test "a dead bin in the list is passed over" {
+  detector = Detector(32, 16, 8, [40, 41])
+  var counts = beam_of(900)
+  counts[40] = 7
+  counts[41] = 0
+  sweep = sent(detector, counts, [40, 2602])
+  expect sweep.pools.size == 2 and sweep.counts[2602] == 915 and sweep.counts[40] == 0
+  expect sweep.total == 13_179 and sweep.dead_total == 7
+  expect packet_for(detector, counts, [40]) == packet_for(detector, counts, [])
+}
+
+test "a watched bin takes its exposure with it" {
+  detector = Detector(4, 1, 1, exposures: [1, 2, 3, 4])
+  expect sent(detector, [3, 6, 9, 12], []).pools.size == 1
+
+  sweep = sent(detector, [3, 6, 9, 12], [1])
+  expect sweep.counts == [3, 6, 9, 12]
+  expect sweep.pools
+    == [Pool { bins: [1], count: 6, exposure: 2 }, Pool { bins: [0, 2, 3], count: 24, exposure: 8 }]
+}
+
+test "every bin can be watched" {
+  detector = Detector(4, 1, 1)
+  expect sent(detector, [5, 6, 5, 4], []).counts == [5, 5, 5, 5]
+
+  sweep = sent(detector, [5, 6, 5, 4], [3, 2, 1, 0])
+  expect sweep.pools.size == 4 and sweep.counts == [5, 6, 5, 4]
+}
+
+test "the first position that isn't in the detector is refused, after the other refusals" {
+  var encoder = Encoder(Detector(32, 16, 8), 256), packet = [u8(9); 257]
+  (counts, list) = (beam_of(7), [2602, 4096, -1])
+  expect encoder.encode(counts, edit packet[..256], list) fails :no_such_watched_bin(4096)
+  expect encoder.encode(counts, edit packet[..256], [-1]) fails :no_such_watched_bin(-1)
+  expect encoder.encode(counts[..4095], edit packet[..256], list) fails :wrong_number_of_counts
+  expect encoder.encode(counts, edit packet[..32], list) fails :allowance_too_small
+  expect encoder.encode(counts, edit packet, list) fails :allowance_too_large
+
+  too_long = List.filled_by(4097, bin => bin)
+  expect encoder.encode(counts, edit packet[..256], too_long) fails :no_such_watched_bin(4096)
+  expect packet.all(byte => byte == 9)
+}
+
+// The totals, one pool and the checksum take 73 bits, and each of these bins takes 28 more.
+test "a list that's too long for the packet loses its last bins, and not the sweep" {
+  list = List.filled_by(4096, at => 4095 - at)
+  sweep = sent(Detector(32, 16, 8), beam_of(7), list)
+  expect sweep.total == 12_292 and sweep.counts.sum() == 12_292
+  expect sweep.pools.size == 71 and list[..70].all(bin => is_alone(sweep, bin))
+}
+
+// After 6 bins of 28 bits, 34 bytes leave 31 bits. A count of 3,000 would take 32.
+test "a watched bin that doesn't fit doesn't keep out a later one that does" {
+  sweep = sent(Detector(32, 16, 8), beam_of(3000), [0, 1, 2, 3, 4, 5, 2602, 6], 34)
+  expect is_alone(sweep, 6) and not is_alone(sweep, 2602) and sweep.total == 15_285
+}
