@@ -23,10 +23,11 @@ fn expect_rules_hold_for(
   allowance: Size,
   sigmas: F64 = 3.0,
   table: [Int]? = none,
+  watched: [Int] = [],
 ) {
   detector = copy encoder.search.detector
   var packet = List.filled(allowance, u8(255))
-  size = encoder.encode(counts, edit packet)
+  size = encoder.encode(counts, edit packet, watched)
   sweep = decode(detector, packet[..size], none)
 
   first = first_pool(detector, counts, table)
@@ -37,7 +38,8 @@ fn expect_rules_hold_for(
   }
 
   fixed_bits = code_bits(sweep.total) + code_bits(sweep.dead_total) + leaf_bits(sweep.total) + 32
-  (pools, room) = replay(encoder, sigmas, first, 8 * allowance - fixed_bits)
+  (apart, budget) = first.set_apart(watched, 8 * allowance - fixed_bits)
+  (pools, room) = replay(encoder, sigmas, apart, budget)
   expect size == allowance - room / 8
 
   // The ground finds the pools that the spacecraft made, and each count is within its noise.
@@ -57,15 +59,26 @@ fn expect_rules_hold_for(
   }
 }
 
-// Takes the encoder's splits in its order, and expects each to be the best of all that fit. That
-// allows either side of a tie. Returns the pools that are left, and the bits.
-fn replay(encoder: Encoder, sigmas: F64, first: PlainPool, budget: Int) -> (List<PlainPool>, Int) {
+// Takes the encoder's splits in its order, from where the watched bins are apart, and expects each
+// to be the best of all that fit. That allows either side of a tie. Returns the pools that are
+// left, and the bits.
+fn replay(
+  encoder: Encoder,
+  sigmas: F64,
+  apart: [PlainPool],
+  budget: Int,
+) -> (List<PlainPool>, Int) {
+  // Each watched bin made two nodes, and the last one has the other bins.
+  (lone, others_at) = (apart[..apart.size - 1], 2 * (apart.size - 1))
+  first = apart[lone.size]
+
   // The plain formula subtracts numbers some 20 times the total, so it's only this exact.
   rounding = 1e-13 * F64(first.count())
 
-  var pools = Map.of_pairs([(0, first)]), choices = Map.of_pairs([(0, first.available(sigmas))])
+  var pools = Map.of_pairs([(others_at, first)])
+  var choices = Map.of_pairs([(others_at, first.available(sigmas))])
   var room = budget
-  for child in 1..encoder.node_count by 2 {
+  for child in others_at + 1..encoder.node_count by 2 {
     parent =
       encoder.nodes.find_where(node => node.is_split and node.next == child) else panic("no parent")
     split = encoder.nodes[parent].offer?.split
@@ -89,7 +102,7 @@ fn replay(encoder: Encoder, sigmas: F64, first: PlainPool, budget: Int) -> (List
   }
 
   for _, others in choices { expect others.all(other => not other.is_due(room)) }
-  (pools.values(), room)
+  (lone + pools.values(), room)
 }
 
 test "every rule holds for any counts" (counts: [u32; 12], dead: [Bool; 11], extra: u8) {
@@ -223,6 +236,57 @@ test "every rule holds with a table on the largest detector, and on flat and lon
   table = List.filled_by(layout.bins(), _ => rng.between(40_000, 65_535))
   counts = observe(seen_through(table, faint_boxes(layout, 4, edit rng)), edit rng)
   expect_rules_hold_with(table, layout, counts, 512)
+}
+
+test "every rule holds for any counts and any watched bins" (
+  counts: [u32; 12],
+  dead: [Bool; 11],
+  list: List<u8>,
+  extra: u8,
+) {
+  detector = Detector(2, 3, 2, List.filled_by(11, bin => bin).filter(bin => dead[bin]))
+  watched = list.map(bin => Int(bin) % 12)
+  var encoder = Encoder(detector, min_allowance + extra)
+  for allowance in [min_allowance + Int(extra), min_allowance] {
+    expect_rules_hold_for(edit encoder, counts, allowance, watched: watched)
+  }
+}
+
+// Many of the lists are too long for their packets, and have repeats and dead bins.
+test "every rule holds for noisy boxes with a new list for each sweep, with or without a table" (
+  seed: u32,
+) {
+  var rng = random.new(seed)
+  shape = [rng.between(1, 7), rng.between(1, 6), rng.between(1, 6)]
+  bins = shape[0] * shape[1] * shape[2]
+  layout =
+    Detector(shape[0], shape[1], shape[2], List.filled_by(rng.below(bins), _ => rng.below(bins)))
+  table = if rng.chance(0.5) { drawn_table(layout, edit rng) } else { List.filled(bins, 1) }
+  sigmas = [0.5, 2.0, 3.0, 4.5][rng.below(4)]
+  var encoder = Encoder(with_table(layout, table), 200, sigmas)
+  for allowance in [200, min_allowance + rng.below(20)] {
+    counts = observe(seen_through(table, faint_boxes(layout, 4, edit rng)), edit rng)
+    watched = List.filled_by(rng.below(1 << rng.below(8)), _ => rng.below(bins))
+    expect_rules_hold_for(edit encoder, counts, allowance, sigmas, table, watched)
+  }
+}
+
+test "every rule holds at every allowance, for a list of bright and faint bins" {
+  allowance = each(min_allowance..110)
+  counts = List.filled_by(24, bin => u32(bin * 7 % 24).pow(6))
+  watched = List.filled_by(each(9, 30), at => at * 5 % 24)
+  var encoder = Encoder(Detector(4, 3, 2, [5]), allowance)
+  expect_rules_hold_for(edit encoder, counts, allowance, watched: watched)
+}
+
+test "every rule holds with watched bins on the largest detector, and on flat and long ones" {
+  set_time_limit(120s)
+  var rng = random.new(1)
+  detector = each(Detector(64, 64, 16), Detector(1, 256, 256, [77]), Detector(1024, 1, 1))
+  counts = observe(faint_boxes(detector, 4, edit rng), edit rng)
+  watched = [detector.bins() - 1, 77, 0, rng.below(detector.bins())]
+  var encoder = Encoder(detector, 512)
+  expect_rules_hold_for(edit encoder, counts, 512, watched: watched)
 }
 
 // No sweep is likely to be all cheapest splits, so this checks what the node list's size rests on.

@@ -1,6 +1,7 @@
 // A slow and obvious statement of which splits a pool has, what they cost and what they show. It
 // calls none of the encoder's code.
 
+import arrays
 import ./detector { Detector }
 import ./split { Cover, Split }
 
@@ -61,6 +62,26 @@ pub fn PlainPool.available(self, sigmas: F64) -> List<Choice> {
     pool_bits = leaf_bits(count) + leaf_bits(total - count) - leaf_bits(total)
     Choice { split, significance, added_bits: 1 + @split_bits(split) + pool_bits, at_limit }
   })
+}
+
+// Sets apart the watched bins that fit, in the order listed. Returns their pools and then that of
+// the other bins, and the bits that are left.
+pub fn PlainPool.set_apart(self, watched: [Int], budget: Int) -> (List<PlainPool>, Int) {
+  var pools = List<PlainPool>(), others = copy self, room = budget
+  for at, number in watched {
+    if watched[..at].has(number) { continue }
+    bin = others.bins.first_where(bin => bin.number == number) else continue
+    split = Split.window(arrays.map(bin.place, center => Cover.around(center, 0)))
+    [alone, rest] = others.divide(split)
+    pool_bits = leaf_bits(alone.count()) + leaf_bits(rest.count()) - leaf_bits(others.count())
+    added_bits = 1 + others.split_bits(split) + pool_bits
+    if rest.bins.is_empty() or added_bits > room { continue }
+
+    pools.push(alone)
+    (others, room) = (rest, room - added_bits)
+  }
+
+  (pools + [others], room)
 }
 
 // The pool's counts and exposures by energy, azimuth and elevation, with none where a bin isn't in
