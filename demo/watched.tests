@@ -1,6 +1,8 @@
 // Whole sweeps that are sent with a list of watched bins.
 
 import flyby { Detector, Encoder, Pool, Sweep }
+import random
+import ./sky { observe, plasma }
 
 fn packet_for(
   detector: Detector,
@@ -120,4 +122,28 @@ test "a list that's too long for the packet loses its last bins, and not the swe
 test "a watched bin that doesn't fit doesn't keep out a later one that does" {
   sweep = sent(Detector(32, 16, 8), beam_of(3000), [0, 1, 2, 3, 4, 5, 2602, 6], 34)
   expect is_alone(sweep, 6) and not is_alone(sweep, 2602) and sweep.total == 15_285
+}
+
+test "a faint beam beside a bright plasma arrives in every sweep that watches it" {
+  detector = Detector(32, 16, 8)
+  var rng = random.new(1), rates = plasma(detector, 5000.0), unwatched_arrivals = 0
+  beam = detector.bin(26, 13, 4)
+  rates[beam] += 30.0
+  for _ in 0..20 {
+    counts = observe(rates, edit rng)
+    sweep = sent(detector, counts, [beam], 512)
+    expect is_alone(sweep, beam) and (sweep.counts[beam] - counts[beam]).pow(2) <= counts[beam]
+    if is_alone(sent(detector, counts, [], 512), beam) { unwatched_arrivals += 1 }
+  }
+
+  expect unwatched_arrivals < 10
+}
+
+test "a count of 0 arrives from the middle of a bright plasma" {
+  detector = Detector(32, 16, 8)
+  var rng = random.new(1), counts = observe(plasma(detector, 5000.0), edit rng)
+  hole = detector.bin(8, 4, 4)
+  counts[hole] = 0
+  sweep = sent(detector, counts, [hole], flyby.min_allowance)
+  expect is_alone(sweep, hole) and sweep.counts[hole] == 0
 }

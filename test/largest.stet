@@ -1,6 +1,6 @@
 // Sends the largest detector's sweep through the built package, with from the least room to more
 // than it can use. Every count is random, so the deepest tree has a pool for nearly every bin.
-// That's done without a table of exposures, and with one.
+// That's done without a table of exposures, and with one. Then every bin is watched.
 
 import flyby { Detector, Encoder }
 import random
@@ -15,6 +15,27 @@ fn main() {
   // These reach 65,520, and have no common divisor.
   table = uneven_anodes(layout).map(exposure => 504 * exposure - rng.below(2))
   check(with_table(layout, table), table, counts)
+
+  var watched = List.filled_by(2 * 65_536, at => at % 65_536)
+  rng.shuffle(edit watched)
+  check_watched(layout, counts, watched)
+  check_watched(with_table(layout, table), counts, watched)
+}
+
+// A watched bin takes at most 8 bytes, so the largest allowance has room for them all.
+fn check_watched(detector: Detector, counts: [u32], watched: [Int]) {
+  var encoder = Encoder(detector, 1 << 20), packet = List.filled(1 << 20, u8(0))
+  in_order = Set.of(watched).keys().filter(bin => not detector.is_dead[bin])
+  for allowance in [flyby.min_allowance, 8192, 1 << 20] {
+    size = encoder.encode(counts, edit packet[..allowance], watched)
+    sweep = flyby.decode(detector, packet[..size])
+    if sweep.counts.sum() != in_order.sum(bin => Int(counts[bin])) { panic("the total is wrong") }
+    for at, bin in in_order.first_items((allowance - flyby.min_allowance) / 8) {
+      pool = sweep.pools[at]
+      if pool.bins.size != 1 or pool.bins[0] != bin { panic("a watched bin was blended") }
+      if (pool.count - counts[bin]).pow(2) > counts[bin] { panic("a watched bin's count is off") }
+    }
+  }
 }
 
 fn check(detector: Detector, table: [Int], counts: [u32]) {

@@ -1,6 +1,7 @@
 // Sends pure noise through the built package at a real detector's size, often enough to measure how
 // seldom it's split. The worst means are those at which one, two or three empty bins are just over
-// the noise limit. Then does the same for an even sky that's seen through tables of exposures.
+// the noise limit. Then does the same for an even sky that's seen through tables of exposures, and
+// for the bins that are left when some are watched.
 
 import flyby { Detector, Encoder }
 import random
@@ -29,13 +30,21 @@ fn main() {
       check(with_table(gappy, table), seen_through(table, List.filled(4096, mean)), 1000, edit rng)
     }
   }
+
+  // The watched bins are bright, which mustn't make the others seem to differ.
+  for mean in [0.02, 1.0, 4.3, 6.5, 13.0, 1e6] {
+    watched = List.filled_by(40, _ => rng.below(4096))
+    rates = List.filled_by(4096, bin => if watched.has(bin) { 100.0 * mean } else { mean })
+    check(layout, rates, 1000, edit rng, watched)
+  }
 }
 
-fn check(detector: Detector, rates: [F64], sweeps: Int, edit rng: random.Rng) {
+fn check(detector: Detector, rates: [F64], sweeps: Int, edit rng: random.Rng, watched: [Int] = []) {
+  pools = Set.of(watched).size + 1
   var encoder = Encoder(detector, 512), packet = [u8(0); 512], whole_sweeps = 0
   for _ in 0..sweeps {
-    size = encoder.encode(sky.observe(rates, edit rng), edit packet)
-    if flyby.decode(detector, packet[..size]).pools.size == 1 { whole_sweeps += 1 }
+    size = encoder.encode(sky.observe(rates, edit rng), edit packet, watched)
+    if flyby.decode(detector, packet[..size]).pools.size == pools { whole_sweeps += 1 }
   }
 
   if 100 * whole_sweeps < 95 * sweeps {
