@@ -112,6 +112,15 @@ pub fn Encoder.encode(edit self, counts: [u32], edit packet: [u8], watched: [Int
       and min_allowance <= packet.size <= old @max_allowance
       and every bin in watched { 0 <= bin < counts.size })
 
+  // A position is refused only if all else is right, and it's the first that isn't in the detector.
+  claim (fails :no_such_watched_bin(_))
+    == (fails
+      and counts.size == old @search.detector.bins()
+      and min_allowance <= packet.size <= old @max_allowance)
+  claim if fails :no_such_watched_bin(first) {
+    watched.first_where(bin => not (0 <= bin < counts.size)) == first
+  }
+
   // The encoder stays as it was set up, and a refused sweep leaves the buffer alone.
   claim identical(@detector(), old @detector()) and @max_allowance == old @max_allowance
   claim if fails { packet == old packet }
@@ -187,6 +196,7 @@ fn Encoder.grow_tree(edit self, counts: [u32], watched: [Int], root: Region, bud
     and @search.has(root)
   proved require root.is_true(@search.detector, counts)
   proved require root.block == whole(@search.detector) and root.bins == @search.detector.live_bins()
+  proved require every bin in watched { 0 <= bin < counts.size }
   proved require 0 <= budget and allowed <= 1 << 60 and allowed + 3 <= 8 * @max_allowance
   claim never panics
   claim @is_sound(counts) and tree_code(@tree).size <= allowed
@@ -236,8 +246,22 @@ fn Encoder.grow_tree(edit self, counts: [u32], watched: [Int], root: Region, bud
 
 // Lifts each watched bin that fits out of the first pool. Returns the node that has the other bins.
 fn Encoder.set_apart(edit self, counts: [u32], watched: [Int], edit room: Int) -> Size {
+  spec allowed = tree_code(old @tree).size + old room
+
+  proved require @is_sound(counts) and @is_pool(0)
+  proved require @nodes[0].region.block == whole(@search.detector)
+  proved require every bin in watched { 0 <= bin < counts.size }
+  proved require 0 <= room and allowed <= 1 << 60 and allowed + 3 <= 8 * @max_allowance
+  claim never panics
+  claim @is_sound(counts) and @is_pool(result)
+  claim 0 <= room and tree_code(@tree).size + room == allowed
+
   var rest: Size = 0
   for bin in watched {
+    invariant @is_sound(counts) and @is_pool(rest)
+    invariant @nodes[rest].region.block == whole(@search.detector)
+    invariant 0 <= room and tree_code(@tree).size + room == allowed
+
     offer = @search.lone_offer(counts, @nodes[rest].region, bin) else continue
     if offer.bits > room { continue }
 
@@ -277,6 +301,7 @@ fn Encoder.split_node(edit self, counts: [u32], at: Size, offer: Offer) -> (Size
   claim @is_sound(counts) and tree_code(@tree).size == tree_code(old @tree).size + offer.bits
   claim result.0 == old @node_count and result.1 == result.0 + 1 and @node_count == result.0 + 2
   claim @is_pool(result.0) and @is_pool(result.1)
+  claim @nodes[result.1].region.block == (old @nodes)[at].region.block.rest(offer.split)
   claim every other in 0..old @node_count {
     other == at or identical(@nodes[other], (old @nodes)[other])
   }

@@ -3,7 +3,7 @@
 part proofs/search
 
 import ./detector { Detector, bins_have_places, max_exposure }
-import ./lists { filter_twice, sum_over }
+import ./lists { filter_twice, rising_is_filter, sum_over }
 import ./losers { Losers }
 import ./noise { Sample, Tally, may_exceed, noise_limit, significance }
 import ./packet { number_bits }
@@ -207,9 +207,22 @@ pub fn Search.divide(
 // Returns the split that lifts just this bin out of a region that spans the whole detector, however
 // little it stands out. There's none if the bin isn't in the region, or is already alone there.
 pub fn Search.lone_offer(self, counts: [u32], region: Region, bin: Size) -> Offer? {
+  proved require bin < counts.size and counts.size == @labels.size
+  proved require @has(region) and region.is_true(@detector, counts)
+  proved require region.block == whole(@detector)
+  claim never panics
+  claim (result is none) == (not region.bins.has(bin) or region.bins == [bin])
+  claim if result is some(offer) {
+    offer.is_for(region, @detector, counts)
+      and offer.split is :window(_)
+      and region.block.inside(offer.split).within(@detector, region.bins) == [bin]
+  }
+
   if @labels[bin] != region.label or region.tally.bins < 2 { return none }
 
   split = window_on(@detector, bin)
+  proof box_has_one_bin(@detector, region.block.inside(split), @labels, region.label, bin)
+  proof box_divides_bins(@detector, region.block.inside(split), region.bins, counts)
   inside = Tally { bins: 1, count: counts[bin] }
   bits = region.block.split_bits(split) + overhead(region.tally.count, inside.count)
   Offer { split, inside, significance: F64.infinity(), bits }

@@ -154,9 +154,20 @@ pub inline fn Block.each_cover(self, axis: Axis, visit: fn(Cover)) {
 
 // The window that has just this bin, of the detector's whole block.
 pub fn window_on(detector: Detector, bin: Size) -> Split {
-  require bin < detector.bins()
+  proved require bin < detector.bins()
+  claim never panics
+  claim whole(detector).allows(result)
+  claim every other in 0..detector.bins() {
+    whole(detector).inside(result).has(detector, other) == (other == bin)
+  }
 
   row = bin / detector.elevations
+  proof place_has_bin(
+    detector,
+    row / detector.azimuths,
+    row % detector.azimuths,
+    bin % detector.elevations,
+  )
   :window([
     cover_on(row / detector.azimuths, detector.energies),
     cover_on(row % detector.azimuths, detector.azimuths),

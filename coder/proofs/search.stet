@@ -191,3 +191,17 @@ proof fn relabels(
     bin => after.get(bin) is some(each) and each == label,
   )
 }
+
+proof fn box_has_one_bin(detector: Detector, box: Block, labels: [u32], label: u32, bin: Int) {
+  require 0 <= bin < labels.size, labels[bin] == label
+  require every other in 0..labels.size { box.has(detector, other) == (other == bin) }
+  claim box.within(detector, labeled(labels, label)) == [bin]
+
+  filter_twice(
+    range_list(0, labels.size),
+    other => labels.get(other) is some(each) and each == label,
+    other => box.has(detector, other),
+    other => other == bin,
+  )
+  rising_is_filter([bin], labels.size, other => other == bin)
+}
