@@ -14,7 +14,7 @@ import ./packet { Writer, checksum_bytes, number_bits }
 import ./queue { Queue }
 import ./scale { Count, level_of, rounding_is_within_noise }
 import ./search { Offer, Region, Search, pool_bits }
-import ./split { box_divides_bins, whole }
+import ./split { Block, box_divides_bins, whole }
 
 // The bytes that the largest totals, one pool and the checksum take, so any sweep fits in them.
 pub const min_allowance = 33
@@ -133,6 +133,18 @@ pub fn Encoder.encode(edit self, counts: [u32], edit packet: [u8], watched: [Int
     }
   }
 
+  // A live bin that's watched arrives in a pool of its own, whatever was counted, if the allowance
+  // has 8 bytes over the least for each place in the list up to its own.
+  claim if succeeds {
+    every number: Int? {
+      decode(@detector(), packet[..result], number) returns sweep and every at, bin in watched {
+        if @detector().is_live(bin) and min_allowance + 8 * (at + 1) <= packet.size {
+          sweep.pools.any(pool => pool.bins == [bin])
+        }
+      }
+    }
+  }
+
   if counts.size != @search.detector.bins() { fail :wrong_number_of_counts }
   if packet.size < min_allowance { fail :allowance_too_small }
   if packet.size > @max_allowance { fail :allowance_too_large }
@@ -164,6 +176,18 @@ pub fn Encoder.encode(edit self, counts: [u32], edit packet: [u8], watched: [Int
     prove @message(counts).is_sent_as(@detector(), packet[..size])
     sweep = decode(@detector(), packet[..size], number)
     true_message_is_faithful(@detector(), counts, @message(counts), sweep)
+  }
+
+  prove every number: Int? {
+    decode(@detector(), packet[..size], number) returns sweep and every at, bin in watched {
+      if @detector().is_live(bin) and min_allowance + 8 * (at + 1) <= packet.size {
+        sweep.pools.any(pool => pool.bins == [bin])
+      }
+    }
+  } by {
+    prove @message(counts).is_sent_as(@detector(), packet[..size])
+    sweep = decode(@detector(), packet[..size], number)
+    lone_bins_arrive(@message(counts), sweep)
   }
 
   size
@@ -200,6 +224,7 @@ fn Encoder.grow_tree(edit self, counts: [u32], watched: [Int], root: Region, bud
   proved require 0 <= budget and allowed <= 1 << 60 and allowed + 3 <= 8 * @max_allowance
   claim never panics
   claim @is_sound(counts) and tree_code(@tree).size <= allowed
+  claim keeps_apart(@search.detector, @tree, watched, budget)
 
   @queue.clear()
   @nodes[0] = Node { region: root }
@@ -216,6 +241,7 @@ fn Encoder.grow_tree(edit self, counts: [u32], watched: [Int], root: Region, bud
   while @queue.pop() is some(at) {
     invariant @is_sound(counts) and @queues_pools(@queue.items())
     invariant 2 * @queue.items().size <= @node_count + 1
+    invariant keeps_apart(@search.detector, @tree, watched, budget)
     invariant 0 <= room and tree_code(@tree).size + room == allowed
 
     // Each pass uses up two nodes, or replaces an offer that no longer fits.
@@ -250,24 +276,44 @@ fn Encoder.set_apart(edit self, counts: [u32], watched: [Int], edit room: Int) -
 
   proved require @is_sound(counts) and @is_pool(0)
   proved require @nodes[0].region.block == whole(@search.detector)
+  proved require @nodes[0].region.bins == @search.detector.live_bins()
   proved require every bin in watched { 0 <= bin < counts.size }
   proved require 0 <= room and allowed <= 1 << 60 and allowed + 3 <= 8 * @max_allowance
   claim never panics
   claim @is_sound(counts) and @is_pool(result)
   claim 0 <= room and tree_code(@tree).size + room == allowed
+  claim keeps_apart(@search.detector, @tree, watched, old room)
 
   var rest: Size = 0
-  for bin in watched {
+  for at, bin in watched {
     invariant @is_sound(counts) and @is_pool(rest)
     invariant @nodes[rest].region.block == whole(@search.detector)
     invariant 0 <= room and tree_code(@tree).size + room == allowed
+    invariant room >= old room - 64 * at
+    invariant keeps_apart(@search.detector, @tree, watched[..at], old room)
+    invariant others_are_alone(@search.detector, @tree, @nodes[rest].region.bins)
 
-    offer = @search.lone_offer(counts, @nodes[rest].region, bin) else continue
+    proof pool_of_one_is_alone(@nodes, @order, @tree, rest, bin)
+    offer = @search.lone_offer(counts, @nodes[rest].region, bin) else {
+      prove if @search.detector.is_live(bin) { is_alone(@tree, bin) }
+      continue
+    }
+
     if offer.bits > room { continue }
 
     room -= offer.bits
     @nodes[rest].offer = offer
+    spec (before, pool) = (@tree, @nodes[rest].region)
     rest = @split_node(counts, rest, offer).1
+    proof pool_of_one_is_alone(@nodes, @order, @tree, rest - 1, bin)
+    proof lifting_leaves_alone(
+      @search.detector,
+      before,
+      @tree,
+      pool.bins,
+      pool.block.inside(offer.split),
+      bin,
+    )
   }
 
   rest
@@ -295,13 +341,23 @@ fn Encoder.seek_offer(edit self, counts: [u32], at: Size, room: Int) {
 
 // Returns the two new nodes.
 fn Encoder.split_node(edit self, counts: [u32], at: Size, offer: Offer) -> (Size, Size) {
+  spec pool = (old @nodes)[at].region
+
   proved require @is_sound(counts) and @is_pool(at) and identical(@nodes[at].offer, some(offer))
   proved require tree_code(@tree).size + offer.bits + 3 <= 8 * @max_allowance
   claim never panics
   claim @is_sound(counts) and tree_code(@tree).size == tree_code(old @tree).size + offer.bits
   claim result.0 == old @node_count and result.1 == result.0 + 1 and @node_count == result.0 + 2
   claim @is_pool(result.0) and @is_pool(result.1)
-  claim @nodes[result.1].region.block == (old @nodes)[at].region.block.rest(offer.split)
+  claim @nodes[result.1].region.block == pool.block.rest(offer.split)
+  claim @nodes[result.0].region.bins
+    == pool.block.inside(offer.split).within(@search.detector, pool.bins)
+  claim @nodes[result.1].region.bins
+    == pool.block.inside(offer.split).outside(@search.detector, pool.bins)
+  claim every bin: Int {
+    if is_alone(old @tree, bin) { is_alone(@tree, bin) }
+  }
+
   claim every other in 0..old @node_count {
     other == at or identical(@nodes[other], (old @nodes)[other])
   }
@@ -312,6 +368,8 @@ fn Encoder.split_node(edit self, counts: [u32], at: Size, offer: Offer) -> (Size
   spec parts = parts_of(@search.detector, @nodes[at].region, offer)
   spec grown = @tree[..place] + parts + @tree[place + 1..]
   proof split_fits(@search.detector, counts, @tree, place, @nodes[at].region, offer)
+
+  proof lone_bins_stay(@tree, place, parts)
 
   // The grown tree has a bin and 10 bits for each pool, which is what the nodes were sized for.
   prove @node_count + 2 <= @nodes.size

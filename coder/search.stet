@@ -215,6 +215,7 @@ pub fn Search.lone_offer(self, counts: [u32], region: Region, bin: Size) -> Offe
   claim if result is some(offer) {
     offer.is_for(region, @detector, counts)
       and offer.split is :window(_)
+      and offer.bits <= 64
       and region.block.inside(offer.split).within(@detector, region.bins) == [bin]
   }
 
@@ -223,6 +224,7 @@ pub fn Search.lone_offer(self, counts: [u32], region: Region, bin: Size) -> Offe
   split = window_on(@detector, bin)
   proof box_has_one_bin(@detector, region.block.inside(split), @labels, region.label, bin)
   proof box_divides_bins(@detector, region.block.inside(split), region.bins, counts)
+  proof one_bin_is_cheap(region.tally.count, counts[bin])
   inside = Tally { bins: 1, count: counts[bin] }
   bits = region.block.split_bits(split) + overhead(region.tally.count, inside.count)
   Offer { split, inside, significance: F64.infinity(), bits }

@@ -156,11 +156,13 @@ pub inline fn Block.each_cover(self, axis: Axis, visit: fn(Cover)) {
 pub fn window_on(detector: Detector, bin: Size) -> Split {
   proved require bin < detector.bins()
   claim never panics
-  claim whole(detector).allows(result)
+  claim whole(detector).allows(result) and whole(detector).split_bits(result) <= 26
   claim every other in 0..detector.bins() {
     whole(detector).inside(result).has(detector, other) == (other == bin)
   }
 
+  proof bits_of_product(detector.energies, detector.azimuths)
+  proof bits_of_product(detector.energies * detector.azimuths, detector.elevations)
   row = bin / detector.elevations
   proof place_has_bin(
     detector,
@@ -178,6 +180,15 @@ pub fn window_on(detector: Detector, bin: Size) -> Split {
 // An axis of one bin has no reaches.
 fn cover_on(center: Coordinate, extent: Extent) -> Cover {
   if extent == 1 { :all } else { :around(center, 0) }
+}
+
+// Two axes' centers take at most one bit more than a number for both would.
+proof fn bits_of_product(a: Extent, b: Extent) {
+  require a * b <= max_bins
+  claim choice_bits(a) + choice_bits(b) <= choice_bits(a * b) + 1 by {
+    cases choice_bits(a)
+    cases choice_bits(b)
+  }
 }
 
 // Whether the split lies in the block.

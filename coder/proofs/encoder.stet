@@ -272,3 +272,67 @@ proof fn fitting_offer_adds_none(
   require not is_too_large(after, at, room), items == others or is_permutation(items, others + [at])
   claim too_large(after, items, room) == too_large(before, others, room)
 }
+
+// Whether one of the tree's pools has just this bin.
+spec fn is_alone(tree: [Entry], bin: Int) -> Bool {
+  opaque
+
+  any entry in tree { entry.split is none and entry.bins == [bin] }
+}
+
+// Whether the live bins are alone, as far down the list as `room` has 64 bits for each place.
+spec fn keeps_apart(detector: Detector, tree: [Entry], watched: [Int], room: Int) -> Bool {
+  every at, bin in watched {
+    if detector.is_live(bin) and 64 * (at + 1) <= room { is_alone(tree, bin) }
+  }
+}
+
+// Whether each live bin that isn't one of these is alone.
+spec fn others_are_alone(detector: Detector, tree: [Entry], bins: [Int]) -> Bool {
+  every bin in 0..detector.bins() {
+    if detector.is_live(bin) and not bins.has(bin) { is_alone(tree, bin) }
+  }
+}
+
+proof fn lifting_leaves_alone(
+  detector: Detector,
+  before: [Entry],
+  after: [Entry],
+  bins: [Int],
+  box: Block,
+  bin: Int,
+) {
+  require others_are_alone(detector, before, bins), box.within(detector, bins) == [bin]
+  require is_alone(after, bin),
+    every each: Int {
+      if is_alone(before, each) { is_alone(after, each) }
+    }
+
+  claim others_are_alone(detector, after, box.outside(detector, bins))
+
+  prove every each in bins {
+    box.within(detector, bins).has(each) or box.outside(detector, bins).has(each)
+  }
+}
+
+proof fn pool_of_one_is_alone(nodes: [Node], order: [Int], tree: [Entry], at: Int, bin: Int) {
+  require are_linked(nodes, order, tree), 0 <= at < order.size, not nodes[at].is_split
+  claim if nodes[at].region.bins == [bin] { is_alone(tree, bin) }
+
+  prove tree[place_of(order, at)] == entry_of(nodes[at])
+}
+
+// Only a pool of several bins is ever split.
+proof fn lone_bins_stay(tree: [Entry], place: Int, parts: [Entry]) {
+  require 0 <= place < tree.size, tree[place].bins.size > 1
+  claim every bin: Int {
+    if is_alone(tree, bin) { is_alone(tree[..place] + parts + tree[place + 1..], bin) }
+  }
+}
+
+proof fn lone_bins_arrive(message: Message, sweep: Sweep) {
+  require agrees_with(sweep, message)
+  claim every bin: Int {
+    if is_alone(message.tree, bin) { sweep.pools.any(pool => pool.bins == [bin]) }
+  }
+}

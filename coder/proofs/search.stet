@@ -205,3 +205,13 @@ proof fn box_has_one_bin(detector: Detector, box: Block, labels: [u32], label: u
   )
   rising_is_filter([bin], labels.size, other => other == bin)
 }
+
+// One bin's pool takes at most 31 bits, and the pool that it leaves takes no more than before.
+proof fn one_bin_is_cheap(count: Count, inside: u32) {
+  require inside <= count
+  claim overhead(count, inside) <= 32
+
+  prove pool_bits(inside) <= 31
+  prove level_of(count - inside) <= level_of(count)
+  prove pool_bits(count - inside) <= pool_bits(count)
+}
