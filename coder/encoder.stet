@@ -287,18 +287,18 @@ fn Encoder.set_apart(edit self, counts: [u32], watched: [Int], edit room: Int) -
   var rest: Size = 0
   for at, bin in watched {
     invariant @is_sound(counts) and @is_pool(rest)
-    invariant @nodes[rest].region.block == whole(@search.detector)
     invariant 0 <= room and tree_code(@tree).size + room == allowed
     invariant room >= old room - 64 * at
+
+    // A window leaves its block whole, so the next bin can be lifted from the same one.
+    invariant @nodes[rest].region.block == whole(@search.detector)
+
+    // The list is done up to here, and a bin that comes again is already alone.
     invariant keeps_apart(@search.detector, @tree, watched[..at], old room)
     invariant others_are_alone(@search.detector, @tree, @nodes[rest].region.bins)
 
     proof pool_of_one_is_alone(@nodes, @order, @tree, rest, bin)
-    offer = @search.lone_offer(counts, @nodes[rest].region, bin) else {
-      prove if @search.detector.is_live(bin) { is_alone(@tree, bin) }
-      continue
-    }
-
+    offer = @search.lone_offer(counts, @nodes[rest].region, bin) else continue
     if offer.bits > room { continue }
 
     room -= offer.bits
@@ -369,6 +369,7 @@ fn Encoder.split_node(edit self, counts: [u32], at: Size, offer: Offer) -> (Size
   spec grown = @tree[..place] + parts + @tree[place + 1..]
   proof split_fits(@search.detector, counts, @tree, place, @nodes[at].region, offer)
 
+  // Only a pool of several bins is ever split, so a bin that's alone stays so.
   proof lone_bins_stay(@tree, place, parts)
 
   // The grown tree has a bin and 10 bits for each pool, which is what the nodes were sized for.

@@ -164,12 +164,6 @@ pub fn window_on(detector: Detector, bin: Size) -> Split {
   proof bits_of_product(detector.energies, detector.azimuths)
   proof bits_of_product(detector.energies * detector.azimuths, detector.elevations)
   row = bin / detector.elevations
-  proof place_has_bin(
-    detector,
-    row / detector.azimuths,
-    row % detector.azimuths,
-    bin % detector.elevations,
-  )
   :window([
     cover_on(row / detector.azimuths, detector.energies),
     cover_on(row % detector.azimuths, detector.azimuths),
@@ -185,10 +179,7 @@ fn cover_on(center: Coordinate, extent: Extent) -> Cover {
 // Two axes' centers take at most one bit more than a number for both would.
 proof fn bits_of_product(a: Extent, b: Extent) {
   require a * b <= max_bins
-  claim choice_bits(a) + choice_bits(b) <= choice_bits(a * b) + 1 by {
-    cases choice_bits(a)
-    cases choice_bits(b)
-  }
+  claim choice_bits(a) + choice_bits(b) <= choice_bits(a * b) + 1 by { cases choice_bits(a) }
 }
 
 // Whether the split lies in the block.

@@ -309,10 +309,6 @@ proof fn lifting_leaves_alone(
     }
 
   claim others_are_alone(detector, after, box.outside(detector, bins))
-
-  prove every each in bins {
-    box.within(detector, bins).has(each) or box.outside(detector, bins).has(each)
-  }
 }
 
 proof fn pool_of_one_is_alone(nodes: [Node], order: [Int], tree: [Entry], at: Int, bin: Int) {
@@ -322,7 +318,6 @@ proof fn pool_of_one_is_alone(nodes: [Node], order: [Int], tree: [Entry], at: In
   prove tree[place_of(order, at)] == entry_of(nodes[at])
 }
 
-// Only a pool of several bins is ever split.
 proof fn lone_bins_stay(tree: [Entry], place: Int, parts: [Entry]) {
   require 0 <= place < tree.size, tree[place].bins.size > 1
   claim every bin: Int {

@@ -213,5 +213,4 @@ proof fn one_bin_is_cheap(count: Count, inside: u32) {
 
   prove pool_bits(inside) <= 31
   prove level_of(count - inside) <= level_of(count)
-  prove pool_bits(count - inside) <= pool_bits(count)
 }
