@@ -77,6 +77,28 @@ fn send(edit encoder: Encoder, counts: [u32], edit packet: [u8]) -> Size fails B
   encoder.encode(counts, edit packet)
 }
 
+fn watch(edit encoder: Encoder, counts: [u32], edit packet: [u8], watched: [Int]) -> Size
+    fails BadInput {
+  spec detector = old encoder.detector()
+
+  claim never allocates
+  claim never panics
+  claim terminates
+  claim succeeds
+    == (counts.size == detector.bins()
+      and 33 <= packet.size <= old encoder.max_allowance
+      and every bin in watched { 0 <= bin < detector.bins() })
+  claim if fails { packet == old packet }
+  claim if fails :no_such_watched_bin(bin) { watched.has(bin) and not (0 <= bin < counts.size) }
+  claim if succeeds and packet.size >= 33 + 8 * watched.size {
+    flyby.decode(detector, packet[..result], none) returns sweep and every bin in watched {
+      detector.is_dead[bin] or sweep.pools.any(pool => pool.bins == [bin])
+    }
+  }
+
+  encoder.encode(counts, edit packet, watched)
+}
+
 fn receive(detector: Detector, packet: [u8], number: Int?) -> Sweep fails BadPacket {
   claim never panics
   claim terminates
@@ -122,6 +144,7 @@ pub proof fn numbers_keep_the_pools(detector: Detector, packet: [u8], number: In
 fn main() {
   detector = describe(2, 2, 1, [3], [1, 2, 3, 0])
   var encoder = set_up(detector, 64, 3.0), packet = [u8(0); 64]
+  _ = watch(edit encoder, [100, 200, 300, 7], edit packet, [1])
   size = send(edit encoder, [100, 200, 300, 7], edit packet)
   sweep = receive(detector, packet[..size], 1)
   Console.print("{sweep.counts[first_at(detector, 1)]} of {sweep.counts}")
