@@ -36,7 +36,7 @@ they're sent, build the demo with `stet build demo/main.stet -o tmp/demo`, and r
 |-|-|
 | `Detector(energies, azimuths, elevations, dead, exposures)` | Describes up to 65,536 bins. `dead` and `exposures` are optional. `bin(…)` gives a bin's position in a sweep. |
 | `Encoder(detector, max_allowance, sigmas)` | Sets aside all the memory that encoding needs. A higher `sigmas` (3 by default) pools more. |
-| `encoder.encode(counts, edit packet)` | Writes a packet and returns its size. The buffer may differ for each sweep, from `min_allowance` (33 bytes) to `max_allowance`. |
+| `encoder.encode(counts, edit packet, watched)` | Writes a packet and returns its size. The buffer may differ for each sweep, from `min_allowance` (33 bytes) to `max_allowance`. The list of `watched` bins is optional. |
 | `decode(detector, packet, number)` | Returns a `Sweep`. It needs just the bytes that were written, and fails if they're damaged or were made for another layout or other ratios of exposure. The sweep's `number` is optional, and isn't in the packet. |
 
 A `Sweep` has the exact `total` of the live bins, the exact `dead_total` of what dead bins reported,
@@ -54,7 +54,7 @@ bin's share instead, without rounding it. That's its pool's count divided by the
 their exposures are equal.
 
 ## Releasing your program
-Start a project, add the package, and write your program in src/main.stet. Either example here will do.
+Start a project, add the package, and write your program in src/main.stet. Any example here will do.
 
 ```sh
 stet new probe tool empty
@@ -124,8 +124,51 @@ It prints `1 bin at a rate of 26.0`, `4,095 bins at a rate of 5.0` and `14 bytes
 - A pool's `exposure` is the sum of its bins', as the ground's table gives them. With no table, it's
   the number of bins.
 
+## Watching a few bins
+A bright plasma can take all of a packet's splits, and leave a faint beam pooled. If you know where
+the beam should be, list its bins with the sweep. Each arrives in a pool of its own, whether or not it
+stands out, so even a count of 0 is known. It's rounded like any pool's, and is exact below 16.
+
+```stet
+import space/flyby { Detector, Encoder }
+
+fn main() {
+  detector = Detector(32, 16, 8)
+
+  // This bin is along the magnetic field. Its 7 counts are within the noise of the others' 3.
+  var counts = List.filled(detector.bins(), u32(3))
+  along_field = detector.bin(20, 5, 2)
+  counts[along_field] = 7
+
+  // The list may differ for each sweep.
+  var encoder = Encoder(detector, max_allowance: 256), packet = [u8(0); 256]
+  size = encoder.encode(counts, edit packet, watched: [along_field])
+
+  // The ground isn't told the list, and decodes as it always has.
+  sweep = flyby.decode(detector, packet[..size], number: 1042)
+  Console.print("{size} bytes, {sweep.pools.size} pools, watched {sweep.counts[along_field]}")
+}
+```
+
+It prints `13 bytes, 2 pools, watched 7`. Without the list, that's 10 bytes and one pool.
+
+**Each watched bin costs about 4 bytes,** which the other bins' splits then can't have. With
+32 × 16 × 8 bins, it's 3.5 bytes for a count below 144, 4 for 5,000 and 4.5 for 65,535. With
+64 × 64 × 16 it's half a byte more, and it's never over 8.
+
+- **List the most wanted bins first.** They're set apart in that order. One that the packet has no room
+  left for is pooled like any other bin, and the sweep is still sent, with no error. An allowance of 33
+  bytes, and 8 more for each bin, always has room. In practice, 256 bytes hold 60 to 70 faint ones.
+  On the ground, a bin's count is its own if its pool has no other `bins`.
+- A bin that's listed again counts once, at its first place. A dead bin is passed over.
+- `encode` fails with `:no_such_watched_bin(bin)` for the first position that isn't in the detector.
+  Its other refusals come first.
+
 ## How it works
-All the live bins start in one pool. A pool can be split by a cut across any axis, or by lifting out
+All the live bins start in one pool. The watched bins are lifted out first, each by a window of one
+bin, and what follows on splits and noise is about the other bins.
+
+A pool can be split by a cut across any axis, or by lifting out
 a window that's brighter or darker than the rest of it. A window is a box, centered on any bin (even
 a dead one), with any combination of these sizes:
 
@@ -145,8 +188,8 @@ feature of another shape can still be pooled,** and so can one across the first 
 since a window doesn't wrap around.
 
 With the default `sigmas`, pure noise stays in one pool in at least 95 sweeps of 100. That's for an
-even sky seen through any table, except on a large detector that's mostly dead. With 64 × 64 × 16 bins
-and 80 to 90% of them dead, it can be about 94.
+even sky seen through any table, except on a large detector that's mostly dead or watched. With 64 × 64
+× 16 bins and 80 to 90% of them dead, it can be about 94.
 **For such a detector, use a `sigmas` of 3.2,** which gives about 97.
 
 Each pool's count is sent exactly if it's below 16, and otherwise as a range about √count wide. The
@@ -191,16 +234,19 @@ With a nearly even table, 64 × 64 × 16 bins took 43 s.
 ## What's proved
 All of this holds in a program that imports the package, too.
 
-**From the sweep to the ground,** for any detector, table, counts, allowance, `sigmas` and sweep
-number, and whatever the encoder was used for before (`Encoder.encode`, in coder/encoder.stet):
+**From the sweep to the ground,** for any detector, table, counts, allowance, `sigmas`, watched bins
+and sweep number, and whatever the encoder was used for before (`Encoder.encode`, in coder/encoder.stet):
 - Encoding ends, doesn't panic, and doesn't allocate memory.
-- A sweep is refused only for having the wrong number of counts, or a buffer that's too small or too
-  large, and the buffer is then left as it was.
+- A sweep is refused only for having the wrong number of counts, a buffer that's too small or too
+  large, or a watched position that isn't in the detector, and the buffer is then left as it was. A
+  position is refused only if all else is right, and the first bad one is named.
 - The packet fits its allowance, and the decoder accepts it.
 - The decoded `total` and `dead_total` are the exact sums of what the live and the dead bins counted,
   and the decoded counts add up to that `total`.
 - Each pool's count differs from what its bins really counted by at most the square root of that,
   and not at all below 16.
+- A live bin at the nth place in the watched list arrives in a pool of its own, if the allowance is at
+  least 33 + 8n bytes. What happens with less room is only tested.
 
 **For any bytes at all, and any number or none** (`decode`, in flyby.stet):
 - Decoding ends and doesn't panic. A packet whose CRC-32 is wrong is refused.
@@ -222,23 +268,30 @@ pools that were sent, and each pool's count is in the range that was sent for it
 panic. A refusal for a table's length means that its length is wrong, and one for a value names the
 first bad bin.
 
-**The proofs stop at which splits are chosen.** An encoder that left every sweep in one pool would
-satisfy them all. They do show that a split that's taken has its bins' true counts and is charged
-its true bits, that the queue gives out its highest score first, and that what was ruled out in one
-pool is forgotten before the next. They don't cover the scores themselves, which are floats, the
-exposures that go into them, or that every split is tried. They take the claims of Stet's own libraries as given, and suppose that
-`Detector`, `Encoder` and `decode` can get the memory that they ask for.
+**The proofs stop at which splits are chosen.** An encoder that left all the bins that aren't watched
+in one pool would satisfy them all. They do show that a split that's taken has its bins' true counts
+and is charged its true bits, that the queue gives out its highest score first, and that what was ruled
+out in one pool is forgotten before the next. They don't cover the scores themselves, which are floats,
+the exposures that go into them, or that every split is tried. They take the claims of Stet's own
+libraries as given, and suppose that `Detector`, `Encoder` and `decode` can get the memory that they
+ask for.
 
 ## What's only tested, or checked at run time
 - That the most significant available split that fits, judged against exposure, is taken first. Each
   split is compared with all the choices that a slow, plain version lists. That's done for generated
   sweeps and tables of small detectors, at several values of `sigmas`, and for some 50 fixed sweeps of
   up to 65,536 bins or over a thousand pools, 4 of them with a table.
+- That every watched bin that fits is set apart, in the order listed, that repeats and dead bins take
+  no room, and that the other bins are then split by the rule above. That's against the same plain
+  version, for generated lists, sweeps and tables of small detectors, and a few of up to 65,536 bins.
+  That packets with no list are as they were, and that an older ground program reads those with one,
+  was also checked by hand against the older build.
 - That no pool hides a box of the listed shapes while there's room. Every such box is tried in every
   decoded pool, for generated sweeps and tables of small detectors, and 36 fixed sweeps of
   32 × 16 × 8 bins, 12 of them with a table.
 - That pure noise stays in one pool in at least 95 sweeps of 100, with the default `sigmas`, with no
-  table and with 13 tables. The figures for a large, mostly dead detector were measured by hand.
+  table, with 13 tables, and beside 40 watched bins. The figures for a large, mostly dead detector were
+  measured by hand.
 - That beams, lines and rings stay in their bins.
 - That neither of two middles is favored, and that a beam and its sky add up over 4,000 sweeps to about
   what they counted, with or without a stuck bin.
@@ -258,8 +311,8 @@ exposures that go into them, or that every split is tried. They take the claims 
 
 ## Before you ship a change to this package
 **Run `slow/release.sh`** after changing any code, claim or proof step in flyby.stet or coder/, an
-example above, or the version of Stet. It takes about 7 minutes, so `stet test --scripts` doesn't run
-it. It releases both examples and the programs in slow/importers/, each from a new project with an
+example above, or the version of Stet. It takes about 8 minutes, so `stet test --scripts` doesn't run
+it. It releases the examples and the programs in slow/importers/, each from a new project with an
 empty cache, and checks what they print. To try just one, name it, as in `slow/release.sh ground`.
 
 `stet prove` passing here isn't enough, since an importer doesn't get proofs/found/, and its prover

@@ -24,6 +24,7 @@ answer_of() {
     readme_1) echo '13 bytes, total 13179, beam 915' ;;
     readme_2)
       printf '%s\n' '1 bin at a rate of 26.0' '4,095 bins at a rate of 5.0' '14 bytes, beam 26' ;;
+    readme_3) echo '13 bytes, 2 pools, watched 7' ;;
     flight) echo '13 bytes' ;;
     ground) echo 'total 1, dead total 1' ;;
     from_file) echo '8 bytes, counts [100, 200, 300, 400]' ;;
@@ -54,7 +55,7 @@ release() (
     answer_of "$1" | diff - printed
 )
 
-[ $# -gt 0 ] || set -- readme_1 readme_2 flight ground from_file ground_with_claim every_claim
+[ $# -gt 0 ] || set -- readme_1 readme_2 readme_3 flight ground from_file ground_with_claim every_claim
 
 status=0
 for name; do
