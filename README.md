@@ -188,8 +188,8 @@ feature of another shape can still be pooled,** and so can one across the first 
 since a window doesn't wrap around.
 
 With the default `sigmas`, pure noise stays in one pool in at least 95 sweeps of 100. That's for an
-even sky seen through any table, except on a large detector that's mostly dead or watched. With 64 × 64
-× 16 bins and 80 to 90% of them dead, it can be about 94.
+even sky seen through any table, except on a large detector that's mostly dead or watched. With
+64 × 64 × 16 bins and 80 to 90% of them dead, it can be about 94.
 **For such a detector, use a `sigmas` of 3.2,** which gives about 97.
 
 Each pool's count is sent exactly if it's below 16, and otherwise as a range about √count wide. The
