@@ -1,7 +1,6 @@
 // A slow and obvious statement of which splits a pool has, what they cost and what they show. It
 // calls none of the encoder's code.
 
-import arrays
 import ./detector { Detector }
 import ./split { Cover, Split }
 
@@ -71,7 +70,8 @@ pub fn PlainPool.set_apart(self, watched: [Int], budget: Int) -> (List<PlainPool
   for at, number in watched {
     if watched[..at].has(number) { continue }
     bin = others.bins.first_where(bin => bin.number == number) else continue
-    split = Split.window(arrays.map(bin.place, center => Cover.around(center, 0)))
+    [energy, azimuth, elevation] = bin.place
+    split = Split.window([:around(energy, 0), :around(azimuth, 0), :around(elevation, 0)])
     [alone, rest] = others.divide(split)
     pool_bits = leaf_bits(alone.count()) + leaf_bits(rest.count()) - leaf_bits(others.count())
     added_bits = 1 + others.split_bits(split) + pool_bits
