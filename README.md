@@ -234,8 +234,8 @@ With a nearly even table, 64 × 64 × 16 bins took 43 s.
 ## What's proved
 All of this holds in a program that imports the package, too.
 
-**From the sweep to the ground,** for any detector, table, counts, allowance, `sigmas`, watched bins
-and sweep number, and whatever the encoder was used for before (`Encoder.encode`, in coder/encoder.stet):
+**From the sweep to the ground,** if both ends have the same `Detector` (`Encoder.encode`, in
+coder/encoder.stet). This is for any input and setting, whatever the encoder was used for before:
 - Encoding ends, doesn't panic, and doesn't allocate memory.
 - A sweep is refused only for having the wrong number of counts, a buffer that's too small or too
   large, or a watched position that isn't in the detector, and the buffer is then left as it was. A
@@ -243,10 +243,11 @@ and sweep number, and whatever the encoder was used for before (`Encoder.encode`
 - The packet fits its allowance, and the decoder accepts it.
 - The decoded `total` and `dead_total` are the exact sums of what the live and the dead bins counted,
   and the decoded counts add up to that `total`.
-- Each pool's count differs from what its bins really counted by at most the square root of that,
-  and not at all below 16.
-- A live bin at the nth place in the watched list arrives in a pool of its own, if the allowance is at
-  least 33 + 8n bytes. What happens with less room is only tested.
+- If a pool's bins really counted c in all, its decoded count is within √c of that, and is exact if c
+  is below 16.
+- Each live bin among the first n entries of the watched list arrives in a pool of its own, if the
+  allowance is at least 33 + 8n bytes. So in 256 bytes, the first 27 always do. That more of them fit
+  is only tested.
 
 **For any bytes at all, and any number or none** (`decode`, in flyby.stet):
 - Decoding ends and doesn't panic. A packet whose CRC-32 is wrong is refused.
@@ -256,8 +257,8 @@ and sweep number, and whatever the encoder was used for before (`Encoder.encode`
   order. Its count is the sum of their decoded counts, and its exposure is the sum of theirs in the
   ground's table.
 - Whatever the table, each live bin's count is less than one from its share, so a whole share is exact.
-- The pools' counts follow the rule for rounding above. That neither of two middles is favored is only
-  tested.
+- Each pool's count is at a middle of its range, but for the highest pools, which make up the total as
+  "How it works" says. That neither of two middles is favored is only tested.
 - The number never changes the totals, the pools, their counts and exposures, or whether the packet
   is refused.
 
@@ -268,13 +269,16 @@ pools that were sent, and each pool's count is in the range that was sent for it
 panic. A refusal for a table's length means that its length is wrong, and one for a value names the
 first bad bin.
 
-**The proofs stop at which splits are chosen.** An encoder that left all the bins that aren't watched
-in one pool would satisfy them all. They do show that a split that's taken has its bins' true counts
-and is charged its true bits, that the queue gives out its highest score first, and that what was ruled
-out in one pool is forgotten before the next. They don't cover the scores themselves, which are floats,
-the exposures that go into them, or that every split is tried. They take the claims of Stet's own
-libraries as given, and suppose that `Detector`, `Encoder` and `decode` can get the memory that they
-ask for.
+**Which splits are chosen isn't proved.** An encoder that left all the bins that aren't watched in one
+pool would satisfy every proof. So nothing proves that a bin's decoded count is near what it counted,
+unless it's alone in its pool. That beams stay sharp, and that the most significant split is taken
+first, is only tested.
+
+**The bound on rounding is for one sweep.** Its errors needn't even out when sweeps are added, even with
+no stuck bin. In a nearly empty sky with 30 faint beams, the brightest added up 3% low (see REVIEWS.md).
+
+The proofs take the claims of Stet's own libraries as given, and suppose that there's enough memory to
+make a `Detector` and an `Encoder`, and to decode.
 
 ## What's only tested, or checked at run time
 - That the most significant available split that fits, judged against exposure, is taken first. Each
