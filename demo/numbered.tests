@@ -1,5 +1,6 @@
 // Sweeps that are decoded with their numbers can be added up bin by bin, however faint they are.
 
+import crc
 import flyby { Detector, Encoder }
 import random
 import ./sky { observe }
@@ -101,4 +102,17 @@ test "the same faint packet adds up to the table's own pattern" {
   for elevation, fair in [615, 1846, 2462, 3077, 3077, 2462, 1846, 615] {
     expect (sums.chunks(8).map(row => row[elevation]).sum() - fair).abs() <= 250
   }
+}
+
+// Archives hold sweeps that were decoded without numbers, so these mustn't move.
+test "without a number, a packet decodes to the counts that it always has" {
+  layout = Detector(32, 16, 8)
+  (detector, checksum) = each(
+    (layout, 3_458_801_665),
+    (Detector(32, 16, 8, exposures: uneven_anodes(layout)), 1_370_006_588),
+  )
+
+  counts = List.filled_by(4096, bin => u32(if bin % 500 == 7 { bin } else { bin % 9 / 8 }))
+  decoded = flyby.decode(detector, packet_for(detector, counts)).counts
+  expect crc.crc32(0, decoded.map(count => u8.wrap(count))) == checksum
 }
