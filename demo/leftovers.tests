@@ -68,7 +68,7 @@ test "a pool whose count stays the same favors no bin, as a beam beside it brigh
 }
 
 // Steps that are round numbers, or multiples of a pool's size, are the likeliest to keep in step.
-fn steady_step(pool_size: Int, edit rng: Rng) -> Int {
+pub fn steady_step(pool_size: Int, edit rng: Rng) -> Int {
   step = match rng.below(4) {
     0 => 1 << rng.below(53)
     1 => Int(10).pow(rng.below(16))
