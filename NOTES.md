@@ -25,9 +25,10 @@
    large detector that's mostly dead or watched, since the noise limit counts only the other bins, but
    windows are centered on those too. With 64 × 64 × 16 bins, 80 to 90% of them dead at scattered
    places, and the worst means (near 4.7 and 7.1 counts a bin), it's about 94.
-9. Sweeps that are decoded with their numbers can be added bin by bin: leftover counts favor no bin
-   over its share by more than counting noise would, however faint the sky, and even beside a stuck
-   bin. The numbers may start anywhere, and rise in any steady step.
+9. Sweeps that are decoded with their numbers can be added bin by bin: leftover counts put no bin, no
+   straight line of bins in any direction, and no box further from its share than counting noise
+   would. That's for any table or none, however faint the sky, and even beside a stuck bin. The
+   numbers may start anywhere, and rise in any steady step.
 10. A sweep's number changes only which of a pool's bins get the leftover counts, and so are rounded
     up. The same packet and number always give the same sweep.
 11. Whatever the table, every live bin decodes to less than one count from its share, which is its
@@ -68,15 +69,15 @@
 - A decoded bin is never clipped. It can be over 2^32 - 1, if its pool's count was rounded up or it has
   more exposure than the rest of its pool.
 - A pool's leftover counts are scattered, so that each energy and angle gets its share of them, within
-  counting noise. If the detector's exposures are equal, dead bins in a regular lattice can leave a
-  faint ripple, of up to 3 standard deviations, which very rarely shows as a faint box.
-- Without a number, which bins of a pool get its leftover counts moves only with the sweep's total, so
-  that they even out when sweeps are added together. They can still build up if the total hardly
-  varies, as when it's under about 400 in 4,096 bins, or if the other pools' decoded counts hardly
-  vary, as for a live bin that's stuck at one reading. So can those of sweeps that share a number.
-- With unequal exposures, each total gives its own random choice of the bins that are rounded up. So
-  without numbers, sweeps even out only as far as their totals differ, and the same packet always
-  favors the same bins.
+  counting noise. With equal exposures and no number, dead bins in a regular lattice can leave a faint
+  ripple, of up to 3 standard deviations, which very rarely shows as a faint box.
+- With equal exposures and no number, which bins of a pool get its leftover counts moves only with the
+  sweep's total, so that they even out when sweeps are added together. They can still build up if the
+  total hardly varies, as when it's under about 400 in 4,096 bins, or if the other pools' decoded
+  counts hardly vary, as for a live bin that's stuck at one reading.
+- With a number or with unequal exposures, each total and number gives its own random choice of the
+  bins that are rounded up. So sweeps that share a number, or have none, even out only as far as their
+  totals differ, and the same packet then always favors the same bins.
 - A sweep's number is any `Int`, even a negative one, and 0 is a number like any other.
 - A watched bin that's listed again counts once, at its first place. A dead one is passed over.
 - A watched bin that doesn't fit stays among the other bins, and is split and pooled with them. A later

@@ -45,13 +45,14 @@ and `exposure`. A bin's *share* is its pool's count, times its exposure, divided
 exposure. Each bin gets its share rounded down or up, and which way means nothing: it's only where the
 leftover counts went.
 
-**To add up sweeps bin by bin, decode each with its own number.** Leftover counts then favor no bin
-over its share by more than counting noise would, however faint the sky. The numbers may be any
-`Int`s, and rise in any steady step. The same packet and number always give the same sweep.
+**To add up sweeps bin by bin, decode each with its own number.** Leftover counts then put no bin,
+straight line of bins or box further from its share than counting noise would, however faint the sky.
+The numbers may be any `Int`s, and rise in any steady step. The same packet and number always give the
+same sweep.
 
-**Without numbers, adding faint sweeps' `counts` can show beams that weren't there.** Add up each
-bin's share instead, without rounding it. That's its pool's count divided by the pool's bins only if
-their exposures are equal.
+**Without numbers, adding faint sweeps' `counts` can show beams and streaks that weren't there.** So
+can giving many sweeps the same number. Add up each bin's share instead, without rounding it. That's
+its pool's count divided by the pool's bins only if their exposures are equal.
 
 ## Releasing your program
 Start a project, add the package, and write your program in src/main.stet. Any example here will do.
@@ -210,17 +211,17 @@ them add up low in the same way. Listing the bin as dead avoids this.
 These are from demo/bench.stet, on one core of a shared x86-64 server, where some runs took up to
 twice as long. Spikes are a hard case, in which a tenth of the bins are bright and the rest are empty.
 
-| Bins | Packet | Encoding a bright plasma | Encoding spikes | Decoding |
-|-|-|-|-|-|
-| 32 × 16 × 8 | 512 bytes | 2.3 ms | 7 ms | 0.2 ms |
-| 32 × 32 × 16 | 2 KB | 13 ms | 120 ms | 1 ms |
-| 64 × 64 × 16 | 8 KB | 50 ms | 650 ms | 4 ms |
+| Bins | Packet | Encoding a bright plasma | Encoding spikes | Decoding | Decoding with a number |
+|-|-|-|-|-|-|
+| 32 × 16 × 8 | 512 bytes | 2.3 ms | 7 ms | 0.2 ms | 0.5 ms |
+| 32 × 32 × 16 | 2 KB | 13 ms | 120 ms | 1 ms | 2 ms |
+| 64 × 64 × 16 | 8 KB | 50 ms | 650 ms | 4 ms | 8 ms |
 
 With a table whose exposures aren't all equal, each window's exposure has to be summed too, and the
 encoder sets aside a second table of sums. These are for a table that varies with azimuth and
 elevation. With a random exposure for each bin, spikes took up to two and a half times as long.
 
-| Bins | Packet | Encoding a bright plasma | Encoding spikes | Decoding |
+| Bins | Packet | Encoding a bright plasma | Encoding spikes | Decoding, with a number or none |
 |-|-|-|-|-|
 | 32 × 16 × 8 | 512 bytes | 4 ms | 18 ms | 0.7 ms |
 | 32 × 32 × 16 | 2 KB | 16 ms | 120 ms | 3 ms |
@@ -300,10 +301,13 @@ make a `Detector` and an `Encoder`, and to decode.
 - That neither of two middles is favored, and that a beam and its sky add up over 4,000 sweeps to about
   what they counted, with or without a stuck bin.
 - That a pool's leftover counts don't pile up at one energy or angle, with or without a number.
-  With unequal exposures, each energy, azimuth, elevation and direction is within 6 counts of its
-  share. NOTES.md gives the ripple that a lattice of dead bins can leave with equal ones.
+  With a number or with unequal exposures, each energy, azimuth, elevation and direction is within 6
+  counts of its share. NOTES.md gives the ripple that a lattice of dead bins can otherwise leave.
 - That they don't build up in the same bins when numbered sweeps are added together, for generated
   starts, steps and tables. NOTES.md says where they still can without numbers.
+- That no straight line or box in such a sum is further from its share than counting noise would put
+  it. That's for generated tables, dead bins, starts and steps, and for lines in 37 directions with
+  32 × 16 × 8 bins. slow/streaks.stet does the same for 80,000 noisy sweeps.
 - That tables with the same ratios give the same packets and decoded counts, and that equal exposures
   give those of no table.
 - That the same sweep gives the same packet, whatever was encoded before it.
@@ -322,3 +326,6 @@ empty cache, and checks what they print. To try just one, name it, as in `slow/r
 `stet prove` passing here isn't enough, since an importer doesn't get proofs/found/, and its prover
 guesses and supposes less. So `stet prove --prune` can remove a step that only an importer needs. A
 comment keeps it.
+
+After changing how leftover counts are shared, also run `stet build slow/streaks.stet -o tmp/streaks`
+and then `tmp/streaks`, which takes about a minute.

@@ -1,18 +1,22 @@
-// Shares a pool's count among bins whose exposures differ.
+// Shares a pool's count among its bins, if their exposures differ or the sweep has a number.
 //
-// Such bins can't take turns for the leftover counts, since each is due a different fraction of
-// one. Nor can the fractions be carried from bin to bin, as that keeps in step with an axis for
-// some tables and counts. So each share is worked out to 15 binary places, and the places are
-// rounded off one at a time. Bins that have a 1 in the last place go in pairs, one up and one down,
-// which keeps the sum. Each is as likely to go up as down, which keeps its share on average.
+// Unequal bins can't take turns for the leftover counts, since each is due a different fraction of
+// one. Nor can a numbered sweep's, since bins whose turns are close would rise and fall together in
+// a sum. And carrying the fractions from bin to bin keeps in step with an axis for some tables and
+// counts. So each share is worked out to 15 binary places, and the places are rounded off one at a
+// time. Bins that have a 1 in the last place go in pairs, one up and one down, which keeps the sum.
+// Each is as likely to go up as down, which keeps its share on average.
 
 import random { Rng }
 import ./detector { Detector, max_bins, max_exposure }
-import ./lists { sum_over }
 import ./scale { Count }
 
 // As many as leave room for a Count in an Int.
 const places = 15
+
+// The lead at which a numbered sweep leaves nothing to chance. With 6, some narrow bands of bins
+// still add up to faint streaks. A higher one lets each angle stray further from its share.
+const sure_lead = 10
 
 // Whether a part is less than one from `amount * ratio / whole`.
 pub spec fn is_near(part: Int, amount: Int, ratio: Int, whole: Int) -> Bool {
@@ -33,7 +37,7 @@ proof fn half_is_near(part: Int, half: Int, amount: Int, ratio: Int, whole: Int)
 }
 
 // Returns what each bin gets, which is its share of the count, rounded down or up. The sweep's
-// total and its number decide which.
+// total and its number decide which. `ratios` has one for each of these bins.
 pub fn apportion(
   detector: Detector,
   ratios: [u32],
@@ -42,28 +46,25 @@ pub fn apportion(
   total: Count,
   number: Int?,
 ) -> List<Int> {
-  proved require 0 < bins.size <= max_bins and ratios.size == detector.bins()
-  proved require every bin in bins { bin < ratios.size and 0 < ratios[bin] <= max_exposure }
+  proved require 0 < bins.size <= max_bins and ratios.size == bins.size
+  proved require every ratio in ratios { 0 < ratio <= max_exposure }
   claim never panics
   claim result.size == bins.size and result.sum() == count
   claim every at, part in result {
-    0 <= part <= count and is_near(part, count, ratios[bins[at]], sum_over(bins, ratios))
+    0 <= part <= count and is_near(part, count, ratios[at], ratios.sum())
   }
 
   var rng = random.stream(random.stream(number else 0, total).next(), bins[0])
-  weights = List.filled_by(bins.size, at => ratios[bins[at]])
-  prove weights == bins.map(bin => ratios.get(bin) else 0)
-  prove weights.sum() == sum_over(bins, ratios)
-  var parts = divide(count << places, weights, edit rng)
+  var parts = divide(count << places, ratios, edit rng)
   lines = Lines(detector, bins)
   for done in 0..places {
-    invariant are_shares(parts, count * (1 << (places - done)), weights)
+    invariant are_shares(parts, count * (1 << (places - done)), ratios)
 
     spec (before, amount) = (parts, count * (1 << (places - done - 1)))
     prove count * (1 << (places - done)) == 2 * amount
-    halve(edit parts, lines, edit rng)
-    prove every at, part in parts { is_near(part, amount, weights[at], weights.sum()) } by {
-      half_is_near(before[at], part, amount, weights[at], weights.sum())
+    halve(edit parts, lines, number is not none, edit rng)
+    prove every at, part in parts { is_near(part, amount, ratios[at], ratios.sum()) } by {
+      half_is_near(before[at], part, amount, ratios[at], ratios.sum())
     }
   }
 
@@ -94,10 +95,9 @@ fn divide(amount: Int, ratios: [u32], edit rng: Rng) -> List<Int> {
   parts
 }
 
-// Halves each part, and their sum. Of two odd parts, the one whose lines have had less is rounded
-// up. A coin settles a tie, as it does for the first pair, so every outcome is as likely as its
-// opposite.
-fn halve(edit parts: [Int], lines: Lines, edit rng: Rng) {
+// Halves each part, and their sum. Of two odd parts, one is rounded up and the other down. No line
+// leans at first, so every outcome is as likely as its opposite.
+fn halve(edit parts: [Int], lines: Lines, is_numbered: Bool, edit rng: Rng) {
   proved require parts.size == lines.through.size <= max_bins
   proved require parts.sum() % 2 == 0 and every part in parts { part >= 0 }
   claim never panics
@@ -125,21 +125,43 @@ fn halve(edit parts: [Int], lines: Lines, edit rng: Rng) {
       continue
     }
 
-    lead = total_lean(leans, lines.through[at]) - total_lean(leans, lines.through[other])
-    (up, down) = if lead < 0 or lead == 0 and rng.next() % 2 == 0 {
-      (at, other)
-    } else {
-      (other, at)
-    }
-
+    is_up = goes_up(leans, lines.through[at], lines.through[other], is_numbered, edit rng)
+    (up, down) = if is_up { (at, other) } else { (other, at) }
     parts[up] += 1
     tilt(edit leans, lines.through[up], 1)
     tilt(edit leans, lines.through[down], -1)
   }
 }
 
+// Whether the bin on these lines is rounded up, and not its pair on the others. Without a number,
+// it's the one whose lines have had less, and a coin settles a tie.
+//
+// But then one choice can force the next all along a diagonal, which adds up to a streak. So in a
+// numbered sweep, the leans only weight the coin: hardly at all while they're small, and fully once
+// they're large.
+inline fn goes_up(
+  leans: [Int],
+  lines: [Size; 4],
+  others: [Size; 4],
+  is_numbered: Bool,
+  edit rng: Rng,
+) -> Bool {
+  if is_numbered {
+    lead = squared_lean(leans, lines) - squared_lean(leans, others)
+    return Int(rng.next() % (2 * sure_lead)) < sure_lead - lead
+  }
+
+  lead = total_lean(leans, lines) - total_lean(leans, others)
+  lead < 0 or lead == 0 and rng.next() % 2 == 0
+}
+
 fn total_lean(leans: [Int], lines: [Size; 4]) -> Int {
   leans[lines[0]] + leans[lines[1]] + leans[lines[2]] + leans[lines[3]]
+}
+
+// Each square keeps its lean's sign.
+fn squared_lean(leans: [Int], lines: [Size; 4]) -> Int {
+  lines.sum(line => leans[line] * leans[line].abs())
 }
 
 fn tilt(edit leans: [Int], lines: [Size; 4], way: Int) {

@@ -3,12 +3,12 @@
 part proofs/decoder
 
 import ./apportion { apportion, is_near }
-import ./detector { Detector, bins_have_places, exposures_add_up }
+import ./detector { Detector, bins_have_places }
 import ./lists { adds_to_sum, filter_twice, is_rising, rising_is_filter, rising_is_short, sum_over }
 import ./message { Entry, Message, entry_code, is_tree, pools_of, tree_code }
 import ./packet { BadPacket, Reader, padding }
 import ./scale { Count, Level, highest, level_of, lowest, range_has_one_level }
-import ./sharing { keeps_to_middles, phase_for, share_total, shift_for, spread }
+import ./sharing { keeps_to_middles, phase_for, share_total, spread }
 import ./split { Block, split_covers_block, whole }
 
 // Live bins that were merged, in rising order, and their combined count and exposure. The count
@@ -165,9 +165,8 @@ fn fill_pool(detector: Detector, pool: Pool, total: Count, number: Int?, edit co
   claim every bin in 0..counts.size { 0 <= counts[bin] - (old counts)[bin] <= pool.count }
   claim every bin in 0..counts.size { pool.bins.has(bin) or counts[bin] == (old counts)[bin] }
 
-  ratios = detector.ratios else {
-    var phase = phase_for(pool.count, pool.bins.size, total)
-    if number is some(sweep_number) { phase += shift_for(sweep_number, pool.bins) }
+  if detector.ratios is none and number is none {
+    phase = phase_for(pool.count, pool.bins.size, total)
     spread(detector, pool.count, pool.bins, phase, edit counts)
     prove pool.exposure == detector.unit * pool.bins.size
     prove every bin in pool.bins {
@@ -179,6 +178,7 @@ fn fill_pool(detector: Detector, pool: Pool, total: Count, number: Int?, edit co
     return
   }
 
+  ratios = detector.ratios_of(pool.bins)
   parts = apportion(detector, ratios, pool.count, pool.bins, total, number)
   for at, bin in pool.bins {
     invariant counts.sum() == (old counts).sum() + parts[..at].sum()
@@ -191,11 +191,10 @@ fn fill_pool(detector: Detector, pool: Pool, total: Count, number: Int?, edit co
     counts[bin] = parts[at]
   }
 
-  proof exposures_add_up(detector, ratios, pool.bins)
   prove every at, bin in pool.bins {
     is_near(counts[bin], pool.count, detector.exposure(bin), pool.exposure)
   } by {
-    near_at_any_unit(parts[at], pool.count, ratios[bin], sum_over(pool.bins, ratios), detector.unit)
+    near_at_any_unit(parts[at], pool.count, ratios[at], ratios.sum(), detector.unit)
   }
 }
 

@@ -200,6 +200,23 @@ internal fn Detector.exposure_of(self, bins: [Size]) -> Int {
   @unit * bins.sum(bin => Int(ratios[bin]))
 }
 
+// Some live bins' ratios, which are all 1 if the detector has none.
+internal fn Detector.ratios_of(self, bins: [Size]) -> List<u32> {
+  proved require bins.size <= max_bins and every bin in bins { @is_live(bin) }
+  claim never panics
+  claim result.size == bins.size and @unit * result.sum() == bins.sum(bin => @exposure(bin))
+  claim every at, ratio in result {
+    0 < ratio <= max_exposure and @unit * ratio == @exposure(bins[at])
+  }
+
+  ratios = @ratios else return List.filled(bins.size, u32(1))
+  proof exposures_add_up(self, ratios, bins)
+  chosen = List.filled_by(bins.size, at => ratios[bins[at]])
+  prove chosen == bins.map(bin => ratios.get(bin) else 0)
+  prove chosen.sum() == sum_over(bins, ratios)
+  chosen
+}
+
 // A bin's exposure as the table gives it, or 1 if there's no table. It's 0 if the bin isn't live.
 pub spec fn Detector.exposure(self, bin: Int) -> Int { @unit * @ratio(bin) }
 
@@ -208,7 +225,7 @@ pub spec fn Detector.ratio(self, bin: Int) -> Int {
   ratios.get(bin) else 0
 }
 
-pub proof fn exposures_add_up(detector: Detector, ratios: [u32], bins: [Int]) {
+proof fn exposures_add_up(detector: Detector, ratios: [u32], bins: [Int]) {
   require detector.ratios is some(own) and own == ratios
   claim bins.sum(bin => detector.exposure(bin)) == detector.unit * sum_over(bins, ratios)
   decreases bins.size

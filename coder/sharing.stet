@@ -1,6 +1,5 @@
 // Shares a sweep's exact total among its pools, and a pool's count among its bins.
 
-import random
 import ./detector { Detector }
 import ./lists { adds_to_sum, is_rising, sum_over }
 import ./scale { Count, Level, highest, lowest }
@@ -122,17 +121,6 @@ pub fn phase_for(count: Count, bins: Size, total: Count) -> Size {
   }
 
   Size(turns.floor_mod(bins))
-}
-
-// How many turns further on a numbered sweep starts, since a faint sweep's total hardly moves. It's
-// drawn at random for each pool, as any stride would stand still for some step between the numbers.
-pub fn shift_for(number: Int, bins: [Size]) -> Size {
-  require bins.size > 0
-  claim never panics
-  claim result < bins.size
-
-  var rng = random.stream(number, bins[0])
-  Size(rng.next() % u64(bins.size))
 }
 
 // Adds a pool's count to its bins, as evenly as whole numbers allow. They take turns for what's

@@ -52,6 +52,7 @@ fn measure(name: Str, detector: Detector, counts: [u32], allowance: Size) {
 
   var sweep = flyby.decode(detector, packet[..size])
   decoding = best_time(() => { sweep = flyby.decode(detector, packet[..size]) })
+  numbered = best_time(() => { sweep = flyby.decode(detector, packet[..size], number: 1) })
 
   for pool in sweep.pools {
     counted = pool.bins.sum(bin => Int(counts[bin]))
@@ -61,7 +62,8 @@ fn measure(name: Str, detector: Detector, counts: [u32], allowance: Size) {
   if sweep.total != counts.sum(count => Int(count)) { panic("the total is wrong") }
   shape = "{detector.energies}x{detector.azimuths}x{detector.elevations}"
   outcome = "{sweep.pools.size} pools in {size} of {allowance} bytes"
-  Console.print("{name} {shape}: {outcome}, encoded in {encoding}, decoded in {decoding}")
+  times = "encoded in {encoding}, decoded in {decoding}, or {numbered} with a number"
+  Console.print("{name} {shape}: {outcome}, {times}")
 }
 
 // Repeats quick work for a tenth of a second.

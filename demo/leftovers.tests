@@ -41,14 +41,27 @@ test "a pool with all the counts favors no bin, over any run of totals" (seed: u
   detector = small_detector(edit rng)
   (bins, first) = (live_bins(detector), rng.below(1 << rng.below(32)))
   var sums = List.filled(bins.size, 0)
-
-  // Sweeps that share a number, as when a frame's count wraps around, are no worse than with none.
-  number = each(none, Int(seed))
   for total in first..first + 40 {
-    sweep = pooled(detector, flat(detector, bins, total), number)
+    sweep = pooled(detector, flat(detector, bins, total))
     for at, bin in bins { sums[at] += sweep.counts[bin] }
     expect sums.all(sum => (sum - sums[0]).abs() <= 1)
   }
+}
+
+// Sweeps share a number when a frame's count wraps around.
+test "nor does it by more than counting noise, if the sweeps share a number" (seed: u32) {
+  set_time_limit(120s)
+  var rng = random.new(seed)
+  detector = small_detector(edit rng)
+  (bins, first) = (live_bins(detector), rng.below(1 << rng.below(32)))
+  var leftovers = List.filled(bins.size, 0)
+  for total in first..first + 400 {
+    sweep = pooled(detector, flat(detector, bins, total), Int(seed))
+    for at, bin in bins { leftovers[at] += sweep.counts[bin] - total / bins.size }
+  }
+
+  fair = leftovers.sum() / bins.size
+  expect leftovers.all(sum => (sum - fair).abs() <= 4 * fair.isqrt())
 }
 
 test "a pool whose count stays the same favors no bin, as a beam beside it brightens" (seed: u32) {
@@ -265,17 +278,7 @@ test "a pool arrives flat though every third diagonal is dead" {
 }
 
 // A lattice of dead bins gets no allowance here. Each direction is held to its share too.
-test "each energy and angle gets its share of a pool, whatever the table" (
-  seed: u32,
-  number: Int?,
-) {
-  set_time_limit(120s)
-  var rng = random.new(seed)
-  (layout, _) = gappy_detector(edit rng)
-  table = drawn_table(layout, edit rng)
-  detector = with_table(layout, table)
-  if detector.ratios is none { return }
-
+fn expect_close_shares(detector: Detector, table: [Int], number: Int?, edit rng: Rng) {
   // Simple fractions of a count in each bin are the likeliest to keep in step with an axis.
   bins = live_bins(detector)
   total = if rng.chance(0.3) {
@@ -286,7 +289,7 @@ test "each energy and angle gets its share of a pool, whatever the table" (
 
   sweep = pooled(detector, flat(detector, bins, total), number)
   for pool in sweep.pools {
-    for (step, extent) in axes(detector).list() + [(1, layout.azimuths * layout.elevations)] {
+    for (step, extent) in axes(detector).list() + [(1, detector.azimuths * detector.elevations)] {
       var sums = List.filled(extent, 0), exposures = List.filled(extent, 0)
       for bin in pool.bins {
         sums[bin / step % extent] += sweep.counts[bin]
@@ -299,4 +302,27 @@ test "each energy and angle gets its share of a pool, whatever the table" (
       }
     }
   }
+}
+
+test "each energy and angle gets its share of a pool, whatever the table" (
+  seed: u32,
+  number: Int?,
+) {
+  set_time_limit(120s)
+  var rng = random.new(seed)
+  (layout, _) = gappy_detector(edit rng)
+  table = drawn_table(layout, edit rng)
+  detector = with_table(layout, table)
+  if detector.ratios is none { return }
+  expect_close_shares(detector, table, number, edit rng)
+}
+
+test "each energy and angle gets its share of a numbered pool, with no table" (
+  seed: u32,
+  number: Int,
+) {
+  set_time_limit(120s)
+  var rng = random.new(seed)
+  (detector, _) = gappy_detector(edit rng)
+  expect_close_shares(detector, List.filled(detector.bins(), 1), number, edit rng)
 }

@@ -104,7 +104,6 @@ test "the same faint packet adds up to the table's own pattern" {
   }
 }
 
-// Archives hold sweeps that were decoded without numbers, so these mustn't move.
 test "without a number, a packet decodes to the counts that it always has" {
   layout = Detector(32, 16, 8)
   (detector, checksum) = each(
