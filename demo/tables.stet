@@ -1,4 +1,4 @@
-// Makes up tables of exposures, for the benchmark and the tests.
+// Makes up tables of exposures and patterns of dead bins, for the benchmark and the tests.
 
 import flyby { Detector }
 import random { Rng }
@@ -33,6 +33,16 @@ pub fn drawn_table(layout: Detector, edit rng: Rng) -> List<Int> {
 pub fn with_table(layout: Detector, table: [Int]) -> Detector {
   dead = List.filled_by(layout.bins(), bin => bin).filter(bin => layout.is_dead[bin])
   Detector(layout.energies, layout.azimuths, layout.elevations, dead, table)
+}
+
+// Only the bins whose energy, azimuth and elevation pass the test are live.
+pub fn with_live(layout: Detector, is_live: fn(Int, Int, Int) -> Bool) -> Detector {
+  dead = List.filled_by(layout.bins(), bin => bin).filter(bin => {
+    row = bin / layout.elevations
+    not is_live(row / layout.azimuths, row % layout.azimuths, bin % layout.elevations)
+  })
+
+  Detector(layout.energies, layout.azimuths, layout.elevations, dead)
 }
 
 // Each bin's mean count, for a sky that would give these rates at the table's mean exposure.

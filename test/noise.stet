@@ -39,7 +39,13 @@ fn main() {
   }
 }
 
-fn check(detector: Detector, rates: [F64], sweeps: Int, edit rng: random.Rng, watched: [Int] = []) {
+pub fn check(
+  detector: Detector,
+  rates: [F64],
+  sweeps: Int,
+  edit rng: random.Rng,
+  watched: [Int] = [],
+) {
   pools = Set.of(watched).size + 1
   var encoder = Encoder(detector, 512), packet = [u8(0); 512], whole_sweeps = 0
   for _ in 0..sweeps {
