@@ -6,8 +6,9 @@ import ./split { Cover, Split }
 
 pub data Bin { number: Int, place: [Int; 3], count: Int, exposure: Int }
 
-// `low` and `high` are the corners of the pool's block, and both are in it.
-pub data PlainPool { bins: List<Bin>, low: [Int; 3], high: [Int; 3] }
+// `low` and `high` are the corners of the pool's block, and both are in it. `dead` has the dead
+// bins that lie between them.
+pub data PlainPool { bins: List<Bin>, dead: List<Bin>, low: [Int; 3], high: [Int; 3] }
 
 // `significance` is twice the gain in Poisson log-likelihood from giving each side a rate of its
 // own. One that's `at_limit` ties with the noise limit, so rounding decides whether it's available.
@@ -16,20 +17,20 @@ pub data Choice { split: Split, significance: F64, added_bits: Int, at_limit: Bo
 pub fn Choice.is_due(self, room: Int) -> Bool { @added_bits <= room and not @at_limit }
 
 pub fn first_pool(detector: Detector, counts: [u32], table: [Int]?) -> PlainPool {
-  var bins = List<Bin>(), number = 0
+  var bins = List<Bin>(), dead = List<Bin>(), number = 0
   for energy in 0..detector.energies {
     for azimuth in 0..detector.azimuths {
       for elevation in 0..detector.elevations {
         exposure = if table is some(exposures) { exposures[number] } else { 1 }
         bin = Bin { number, place: [energy, azimuth, elevation], count: counts[number], exposure }
-        if not detector.is_dead[number] { bins.push(bin) }
+        if detector.is_dead[number] { dead.push(bin) } else { bins.push(bin) }
         number += 1
       }
     }
   }
 
   high = [Int(detector.energies) - 1, detector.azimuths - 1, detector.elevations - 1]
-  PlainPool { bins, low: [0, 0, 0], high }
+  PlainPool { bins, dead, low: [0, 0, 0], high }
 }
 
 pub fn PlainPool.count(self) -> Int { @bins.sum(bin => bin.count) }
@@ -54,7 +55,7 @@ pub fn PlainPool.available(self, sigmas: F64) -> List<Choice> {
     if bins == 0 or bins == @bins.size { return none }
     apart = log_likelihood(count, exposure) + log_likelihood(total - count, whole - exposure)
     significance = 2.0 * (apart - log_likelihood(total, whole))
-    excess = significance - (sigmas.powi(2) + 2.0 * F64(@bins.size).ln())
+    excess = significance - (sigmas.powi(2) + 2.0 * F64(@bins.size + @dead.size).ln())
     at_limit = excess.abs() < 1e-12
     if excess <= 0.0 and not at_limit { return none }
 
@@ -99,9 +100,11 @@ fn PlainPool.grid(self) -> List<List<List<(Int, Int)?>>> {
 // Returns the inside of a split, and the rest.
 pub fn PlainPool.divide(self, split: Split) -> [PlainPool; 2] {
   (low, high) = @corners(split)
-  inside = PlainPool { bins: @bins.filter(bin => bin.is_between(low, high)), low, high }
+  bins = @bins.filter(bin => bin.is_between(low, high))
+  inside = PlainPool { bins, dead: @dead.filter(bin => bin.is_between(low, high)), low, high }
   var rest = PlainPool { ..self, bins: @bins.filter(bin => not bin.is_between(low, high)) }
   if split is :cut(axis, at) { rest.low[axis] = at }
+  rest.dead = @dead.filter(bin => bin.is_between(rest.low, rest.high))
   [inside, rest]
 }
 
