@@ -20,11 +20,10 @@
 6. A damaged packet is refused, and never crashes the decoder.
 7. While the packet has room for it, no pool is left hiding a box, of the shapes that README.md
    lists, that stands out from the rest of that pool, for its exposure, by more than the noise limit.
+   That's sigmas² + 2 ln n, where n is the pool's own bins plus the dead bins within what it spans.
 8. With the default `sigmas`, pure noise in the bins that aren't watched stays in one pool in at least
-   95 sweeps of 100. That's for an even sky, seen through any table of exposures. The exception is a
-   large detector that's mostly dead or watched, since the noise limit counts only the other bins, but
-   windows are centered on those too. With 64 × 64 × 16 bins, 80 to 90% of them dead at scattered
-   places, and the worst means (near 4.7 and 7.1 counts a bin), it's about 94.
+   95 sweeps of 100. That's for an even sky, seen through any table of exposures, whichever bins are
+   dead. It needn't hold when more than a tenth of the live bins are watched.
 9. Sweeps that are decoded with their numbers can be added bin by bin: leftover counts put no bin, no
    straight line of bins in any direction, and no box further from its share than counting noise
    would. That's for any table or none, however faint the sky, and even beside a stuck bin. The
@@ -50,6 +49,8 @@
 ## Other rules
 - A dead bin's reading isn't part of the distribution. But the dead bins' total is sent, and a large
   one takes up to 11 bytes more than a small one, so a full packet then has fewer splits.
+- A pool still spans a window that was lifted out of it. So the dead bins in that window count toward
+  the noise limits of both pools, and its live bins only toward its own.
 - The live bins' total and the dead bins' are the only exact totals. A sum over one energy or one
   direction is approximate.
 - Counts and totals are raw counts, even with a table of exposures. Calibrate after decoding.

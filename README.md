@@ -181,17 +181,20 @@ a dead one), with any combination of these sizes:
 
 "All" means all that the pool spans. A window stops at the pool's edges, and only the pool's own live
 bins count. Each side of a split is expected to hold the pool's count in proportion to its exposure.
-A split of n bins is available if its likelihood ratio against that, G, exceeds the noise limit,
+A split is available if its likelihood ratio against that, G, exceeds the noise limit,
 sigmas² + 2 ln n. The encoder keeps taking the available split with the highest G that still fits.
+
+There, n is the pool's own bins plus the dead bins within what it spans, which is the box in which its
+windows are centered. So dead bins don't lower the limit, and a faint feature beside them has to stand
+out as much as it would if they were live.
 
 So while the packet has room, no pool hides a beam, a line or a ring of those shapes. **A faint
 feature of another shape can still be pooled,** and so can one across the first and last azimuths,
 since a window doesn't wrap around.
 
 With the default `sigmas`, pure noise stays in one pool in at least 95 sweeps of 100. That's for an
-even sky seen through any table, except on a large detector that's mostly dead or watched. With
-64 × 64 × 16 bins and 80 to 90% of them dead, it can be about 94.
-**For such a detector, use a `sigmas` of 3.2,** which gives about 97.
+even sky seen through any table, whichever bins are dead. It needn't hold when more than a tenth of the
+live bins are watched.
 
 Each pool's count is sent exactly if it's below 16, and otherwise as a range about √count wide. The
 format is at the top of message.stet, split.stet and packet.stet, in coder/. The decoder picks a count
@@ -295,8 +298,8 @@ make a `Detector` and an `Encoder`, and to decode.
   decoded pool, for generated sweeps and tables of small detectors, and 36 fixed sweeps of
   32 × 16 × 8 bins, 12 of them with a table.
 - That pure noise stays in one pool in at least 95 sweeps of 100, with the default `sigmas`, with no
-  table, with 13 tables, and beside 40 watched bins. The figures for a large, mostly dead detector were
-  measured by hand.
+  table, with 13 tables, with 14 patterns of dead bins, and with up to a tenth of the bins watched. A
+  search by hand for the worst repeating patterns of dead bins found none under 96.
 - That beams, lines and rings stay in their bins.
 - That neither of two middles is favored, and that a beam and its sky add up over 4,000 sweeps to about
   what they counted, with or without a stuck bin.

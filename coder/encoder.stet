@@ -83,7 +83,13 @@ pub fn Encoder.new(detector: Detector, max_allowance: Int, sigmas: F64 = 3.0) ->
 
   max_pools = Size(min(i128(max_allowance) * 8 / min_bits_per_pool, i128(detector.bins())))
   unused = Node {
-    region: Region { label: 0, block: whole(detector), tally: Tally {}, bins: proof_only([]) },
+    region: Region {
+      label: 0,
+      block: whole(detector),
+      tally: Tally {},
+      dead_bins: 0,
+      bins: proof_only([]),
+    },
   }
 
   Encoder {

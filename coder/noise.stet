@@ -53,4 +53,8 @@ pub inline fn may_exceed(part: Sample, pool: Sample, limit: F64) -> Bool {
 
 // The significance that a split of a pool has to exceed. The best of n tries reaches about 2 ln n
 // by chance alone, so without that term every large pool would seem to hide a beam.
-pub fn noise_limit(bins: BinCount, sigmas: F64) -> F64 { sigmas * sigmas + 2.0 * F64(bins).ln() }
+//
+// Windows are centered on the dead bins that the pool spans too, so those are tries as well.
+pub fn noise_limit(bins: BinCount, dead_bins: Size, sigmas: F64) -> F64 {
+  sigmas * sigmas + 2.0 * F64(bins + dead_bins).ln()
+}

@@ -17,7 +17,7 @@ test score {
 test "one stray count is noise, in a pool of any size" (bins: BinCount) {
   if bins < 2 { return }
   stray = significance(Sample { exposure: 1, count: 1 }, Sample { exposure: bins, count: 1 })
-  expect stray < noise_limit(bins, 1.0)
+  expect stray < noise_limit(bins, 0, 1.0)
 }
 
 fn expect_quick_test_is_safe(part: Sample, rest: Sample) {

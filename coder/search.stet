@@ -15,7 +15,22 @@ import ./split {
 import ./sums { PackedTally, Row, Sums, Weights, unpack, weights_of, wrapped }
 
 // A pool while it's being encoded. Its bins are those with its label, which are all in its block.
-pub data Region { label: u32, block: Block, tally: Tally, bins: ProofOnly<List<Int>> }
+// `dead_bins` is how many of the block's bins are dead.
+pub data Region {
+  label: u32,
+  block: Block,
+  tally: Tally,
+  dead_bins: Size,
+  bins: ProofOnly<List<Int>>,
+}
+
+// The dead bins in a part of the region's block. Counting them is slow, and seldom needed.
+fn Region.dead_bins_in(self, box: Block, detector: Detector) -> Size {
+  proved require box.is_part_of(detector)
+  claim never panics
+
+  if @dead_bins == 0 or box == @block { @dead_bins } else { box.dead_count(detector) }
+}
 
 // Whether the region's bins are in its block, and its tally is theirs.
 pub spec fn Region.is_true(self, detector: Detector, counts: [u32]) -> Bool {
@@ -131,6 +146,7 @@ pub fn Search.start(edit self, counts: [u32]) -> (Region, Count) {
       label: 0,
       block: whole(@detector),
       tally: live,
+      dead_bins: @detector.bins() - live.bins,
       bins: proof_only(@detector.live_bins()),
     },
     dead_total,
@@ -167,6 +183,7 @@ pub fn Search.divide(
     label: @next_label,
     block: box,
     tally: offer.inside,
+    dead_bins: region.dead_bins_in(box, @detector),
     bins: proof_only(box.within(@detector, region.bins)),
   }
 
@@ -198,6 +215,7 @@ pub fn Search.divide(
     label: region.label,
     block: region.block.rest(offer.split),
     tally: region.tally.without(offer.inside),
+    dead_bins: region.dead_bins_in(region.block.rest(offer.split), @detector),
     bins: proof_only(box.outside(@detector, region.bins)),
   }
 
@@ -243,7 +261,7 @@ pub fn Search.best_offer(edit self, counts: [u32], region: Region, room: Int) ->
 
   @sums.fill(@detector, region.block, counts, @labels, region.label)
   proof weights_give_tallies(@detector, counts, @labels, region)
-  limit = noise_limit(region.tally.bins, @sigmas)
+  limit = noise_limit(region.tally.bins, region.dead_bins, @sigmas)
   spec truth = Truth { weights: @sums.weights, counts }
   if @detector.ratios is some(ratios) and edit @exposures is some(exposures) {
     exposures.fill(@detector, region.block, ratios, @labels, region.label)

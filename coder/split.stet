@@ -121,6 +121,22 @@ pub Rows is Iterator {
   }
 }
 
+pub fn Block.dead_count(self, detector: Detector) -> Size {
+  proved require @is_part_of(detector)
+  claim never panics
+
+  var count = 0
+  for (start, end) in @rows(detector) {
+    invariant _rest.block == self and identical(_rest.detector, detector)
+    invariant 0 <= count <= _rest.position()
+    decreases detector.bins() - _rest.position()
+
+    count += detector.is_dead[start..end].count(is_dead => is_dead)
+  }
+
+  count
+}
+
 // A cut's coordinate is the first that's above it.
 //
 // A window is a box that's lifted out of a block, which stays whole around it. So one split can

@@ -1,8 +1,11 @@
 // With room to spare, no pool that reaches the ground hides a box that stands out from the rest of
-// it. This looks only at what was counted and what was decoded, and knows nothing of the tree.
+// it. This looks only at what was counted and what was decoded, and takes nothing from the tree but
+// what each pool spans.
 
 import flyby { Detector, Encoder, Pool }
 import random
+import /coder/packet { Reader }
+import /coder/split as splits { Block }
 import ./boxes { centers, each_in_box, faint_boxes, shapes }
 import ./sky { observe }
 import ./tables { drawn_table, seen_through, uneven_anodes, with_table }
@@ -11,12 +14,45 @@ fn log_likelihood(count: Int, exposure: Int) -> F64 {
   if count == 0 { 0.0 } else { F64(count) * (F64(count) / F64(exposure)).ln() }
 }
 
-fn expect_nothing_hidden(detector: Detector, table: [Int], counts: [u32], pool: Pool) {
+// What each of a packet's pools spans, in order.
+fn blocks_of(detector: Detector, packet: [u8]) -> List<Block> {
+  var reader = Reader(packet, detector.fingerprint), blocks = List<Block>()
+  var unread: List<Block> = [splits.whole(detector)]
+  _ = (reader.get_number(), reader.get_number())
+  while unread.pop() is some(block) {
+    if reader.get(1) == 1 {
+      split = block.read_split(edit reader)
+      unread.extend([block.rest(split), block.inside(split)])
+    } else {
+      _ = reader.get_number()
+      blocks.push(block)
+    }
+  }
+
+  blocks
+}
+
+fn dead_bins_in(block: Block, detector: Detector) -> Int {
+  List.filled_by(detector.bins(), bin => bin).count(bin => {
+    row = bin / detector.elevations
+    place = [row / detector.azimuths, row % detector.azimuths, bin % detector.elevations]
+    detector.is_dead[bin]
+      and [0, 1, 2].all(axis => block.spans[axis].start <= place[axis] < block.spans[axis].end)
+  })
+}
+
+fn expect_nothing_hidden(
+  detector: Detector,
+  table: [Int],
+  counts: [u32],
+  pool: Pool,
+  block: Block,
+) {
   var is_member = List.filled(detector.bins(), false)
   for bin in pool.bins { is_member[bin] = true }
   total = pool.bins.sum(bin => Int(counts[bin]))
   whole = pool.bins.sum(bin => table[bin])
-  noise_limit = 9.0 + 2.0 * F64(pool.bins.size).ln()
+  noise_limit = 9.0 + 2.0 * F64(pool.bins.size + dead_bins_in(block, detector)).ln()
 
   for shape in shapes() {
     for center in centers(detector, shape) {
@@ -37,8 +73,9 @@ fn expect_no_pool_hides_a_box(detector: Detector, counts: [u32], table: [Int]? =
   ones = List.filled(detector.bins(), 1)
   var encoder = Encoder(detector, 4096), packet = [u8(0); 4096]
   size = encoder.encode(counts, edit packet)
-  for pool in flyby.decode(detector, packet[..size]).pools {
-    expect_nothing_hidden(detector, table else ones, counts, pool)
+  blocks = blocks_of(detector, packet[..size])
+  for at, pool in flyby.decode(detector, packet[..size]).pools {
+    expect_nothing_hidden(detector, table else ones, counts, pool, blocks[at])
   }
 }
 

@@ -37,6 +37,10 @@ fn main() {
     rates = List.filled_by(4096, bin => if watched.has(bin) { 100.0 * mean } else { mean })
     check(layout, rates, 1000, edit rng, watched)
   }
+
+  // The promise holds for up to a tenth of the bins.
+  tenth = rng.sample(List.filled_by(4096, bin => bin), 409)
+  check(layout, List.filled(4096, 4.3), 2000, edit rng, tenth)
 }
 
 pub fn check(
@@ -47,7 +51,7 @@ pub fn check(
   watched: [Int] = [],
 ) {
   pools = Set.of(watched).size + 1
-  var encoder = Encoder(detector, 512), packet = [u8(0); 512], whole_sweeps = 0
+  var encoder = Encoder(detector, 2048), packet = [u8(0); 2048], whole_sweeps = 0
   for _ in 0..sweeps {
     size = encoder.encode(sky.observe(rates, edit rng), edit packet, watched)
     if flyby.decode(detector, packet[..size]).pools.size == pools { whole_sweeps += 1 }
