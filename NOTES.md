@@ -1,11 +1,7 @@
 # Notes
 
 ## Open questions about the spec
-- What should happen when a list of watched bins is too long for the packet? A watched bin should
-  never be blended, but every sweep has to fit in one packet (rule 3), and both can't hold. Rule 3 is
-  kept: the sweep is sent, and a watched bin that doesn't fit is pooled like any other. The flight
-  program isn't told. The other choice is to refuse the sweep, which would then depend on what it
-  counted.
+None.
 
 ## Rules that must always hold
 1. The decoded counts are nonnegative whole numbers that add up to the sweep's exact total.
@@ -81,8 +77,9 @@
   totals differ, and the same packet then always favors the same bins.
 - A sweep's number is any `Int`, even a negative one, and 0 is a number like any other.
 - A watched bin that's listed again counts once, at its first place. A dead one is passed over.
-- A watched bin that doesn't fit stays among the other bins, and is split and pooled with them. A later
-  one in the list is still set apart if it fits, as a fainter one may.
+- A watched bin that doesn't fit stays among the other bins, and is split and pooled with them. The
+  sweep is sent, with no error. A later one in the list is still set apart if it fits, as a fainter one
+  may.
 - A watched bin that's the last one left is already alone, and takes no room.
 - A watched position that isn't in the detector refuses the sweep, and the first such position is
   named, even if the packet would be full before it. A sweep's other refusals come first.

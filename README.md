@@ -161,6 +161,13 @@ It prints `13 bytes, 2 pools, watched 7`. Without the list, that's 10 bytes and 
   left for is pooled like any other bin, and the sweep is still sent, with no error. An allowance of 33
   bytes, and 8 more for each bin, always has room. In practice, 256 bytes hold 60 to 70 faint ones.
   On the ground, a bin's count is its own if its pool has no other `bins`.
+- **A long list can leave no room for a bright beam that isn't on it.** Take 32 × 16 × 8 bins that each
+  count 3, and a beam of 900, in 256 bytes. With 69 other bins watched, the beam decodes to 915. With
+  70, it's pooled with the sky and decodes to 3 or 4, with no error.
+- **Watch all of a beam's bins.** The other bins are judged without the watched ones, so watching only
+  the middle of a beam can erase the rest of it, however much room there is. On that sky of 3, a beam
+  of three bins of 11 decodes to 11, 11 and 10 with no list. With its middle watched, that's 3, 11
+  and 3. With all three watched, each is 11.
 - A bin that's listed again counts once, at its first place. A dead bin is passed over.
 - `encode` fails with `:no_such_watched_bin(bin)` for the first position that isn't in the detector.
   Its other refusals come first.
@@ -204,11 +211,16 @@ in each range by this rule, and shares it among the pool's bins by their exposur
 - What's then over or short of the exact total goes to the pool with the highest range, as far as that
   range allows, then to the next highest, and so on. Pools with the same range go in any order.
 
+**The brightest of many faint beams adds up low.** In a nearly empty sky it has the highest range, so it
+makes up for the rounding of all the others, and that needn't even out. In an empty sky with 29 beams
+of 20, a beam of 36 adds up 3% low over 4,000 sweeps. With a bin stuck at 65,280 too, it's over 4% low.
+Watching the beams doesn't help. With a sky of 1 count a bin and no stuck bin, it's within 0.2%.
+
 **Some lean remains beside a stuck bin.** A live bin that's stuck at the top of its range, as 65,535
 is, can't take any more. So what's short goes to the next highest pools, and over many sweeps they add
 up high. Beside it, a sky of 250 counts a sweep adds up 0.8% high, and a beam of 25 on that sky 0.4%.
 With no sky, the beam is 2.7% high. A bin that's stuck at the bottom of its range, such as 65,280, makes
-them add up low in the same way. Listing the bin as dead avoids this.
+them add up low in the same way. Listing the bin as dead avoids its part of the lean.
 
 ## Speed
 These are from demo/bench.stet, on one core of a shared x86-64 server, where some runs took up to
@@ -279,7 +291,7 @@ unless it's alone in its pool. That beams stay sharp, and that the most signific
 first, is only tested.
 
 **The bound on rounding is for one sweep.** Its errors needn't even out when sweeps are added, even with
-no stuck bin. In a nearly empty sky with 30 faint beams, the brightest added up 3% low (see REVIEWS.md).
+no stuck bin. "How it works" gives the figures, which were measured by hand.
 
 The proofs take the claims of Stet's own libraries as given, and suppose that there's enough memory to
 make a `Detector` and an `Encoder`, and to decode.

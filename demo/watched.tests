@@ -147,3 +147,29 @@ test "a count of 0 arrives from the middle of a bright plasma" {
   sweep = sent(detector, counts, [hole], flyby.min_allowance)
   expect is_alone(sweep, hole) and sweep.counts[hole] == 0
 }
+
+test "watching only the middle of a beam erases the rest of it" {
+  (detector, beam) = (Detector(32, 16, 8), [2594, 2602, 2610])
+  counts = List.filled_by(4096, bin => u32(if beam.has(bin) { 11 } else { 3 }))
+  (middle, all) = (sent(detector, counts, [2602]), sent(detector, counts, beam))
+  expect beam.map(bin => middle.counts[bin]) == [3, 11, 3]
+  expect beam.map(bin => all.counts[bin]) == [11, 11, 11]
+  expect beam.map(bin => sent(detector, counts, []).counts[bin]) == [11, 11, 10]
+}
+
+fn first_bins(count: Size) -> List<Int> { List.filled_by(count, bin => bin) }
+
+test "a long list leaves no room for a bright beam that isn't on it" {
+  detector = Detector(32, 16, 8)
+  expect sent(detector, beam_of(900), first_bins(69)).counts[2602] == 915
+
+  sweep = sent(detector, beam_of(900), first_bins(70))
+  expect sweep.counts[2602] is 3 | 4
+  expect sweep.pools.any(pool => pool.bins.has(2602) and pool.bins.size > 1001)
+}
+
+test "a watched bin that doesn't fit is pooled with the others, with no error" {
+  counts = List.filled_by(4096, bin => u32(if bin == 70 { 12 } else { 3 }))
+  sweep = sent(Detector(32, 16, 8), counts, first_bins(71))
+  expect sweep.pools.any(pool => pool.bins == first_bins(4096)[70..])
+}
