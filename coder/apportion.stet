@@ -161,6 +161,10 @@ fn total_lean(leans: [Int], lines: [Size; 4]) -> Int {
 
 // Each square keeps its lean's sign.
 fn squared_lean(leans: [Int], lines: [Size; 4]) -> Int {
+  proved require every line in lines { line < leans.size and leans[line].abs() <= 8 * max_bins }
+  claim never panics
+  claim result.abs() <= 1 << 40
+
   lines.sum(line => leans[line] * leans[line].abs())
 }
 
