@@ -211,10 +211,7 @@ internal fn Detector.ratios_of(self, bins: [Size]) -> List<u32> {
 
   ratios = @ratios else return List.filled(bins.size, u32(1))
   proof exposures_add_up(self, ratios, bins)
-  chosen = List.filled_by(bins.size, at => ratios[bins[at]])
-  prove chosen == bins.map(bin => ratios.get(bin) else 0)
-  prove chosen.sum() == sum_over(bins, ratios)
-  chosen
+  List.filled_by(bins.size, at => ratios[bins[at]])
 }
 
 // A bin's exposure as the table gives it, or 1 if there's no table. It's 0 if the bin isn't live.

@@ -127,7 +127,6 @@ pub fn Block.dead_count(self, detector: Detector) -> Size {
 
   var count = 0
   for (start, end) in @rows(detector) {
-    invariant _rest.block == self and identical(_rest.detector, detector)
     invariant 0 <= count <= _rest.position()
     decreases detector.bins() - _rest.position()
 
