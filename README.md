@@ -189,11 +189,9 @@ a dead one), with any combination of these sizes:
 "All" means all that the pool spans. A window stops at the pool's edges, and only the pool's own live
 bins count. Each side of a split is expected to hold the pool's count in proportion to its exposure.
 A split is available if its likelihood ratio against that, G, exceeds the noise limit,
-sigmas² + 2 ln n. The encoder keeps taking the available split with the highest G that still fits.
-
-There, n is the pool's own bins plus the dead bins within what it spans, which is the box in which its
-windows are centered. So dead bins don't lower the limit, and a faint feature beside them has to stand
-out as much as it would if they were live.
+sigmas² + 2 ln n. Here n is the pool's own bins plus the dead bins within what it spans, which is the
+box in which its windows are centered. That way, dead bins don't lower the limit. The encoder keeps
+taking the available split with the highest G that still fits.
 
 So while the packet has room, no pool hides a beam, a line or a ring of those shapes. **A faint
 feature of another shape can still be pooled,** and so can one across the first and last azimuths,
