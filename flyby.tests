@@ -1,4 +1,4 @@
-import ./coder/helpers { packet_of }
+import ./tests/helpers/packets { packet_of }
 
 fn encoded(detector: Detector, counts: [u32], allowance: Size) -> List<u8> {
   var craft = Encoder(detector, allowance), packet = List.filled(allowance, u8(255))

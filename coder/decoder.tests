@@ -1,5 +1,5 @@
 import crc
-import ./helpers { packet_of }
+import /tests/helpers/packets { packet_of }
 
 // A total of 12, 3 in dead bins, and a cut at energy 1 between pools of 2 and 10.
 const two_pools = "101100 100011  1 00 0  0 100010  0 101010"

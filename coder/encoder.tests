@@ -1,7 +1,7 @@
 import random
-import /demo/boxes { faint_boxes }
+import /tests/helpers/boxes { faint_boxes }
 import /demo/sky { observe, plasma }
-import /demo/tables { drawn_table, seen_through, uneven_anodes, with_table }
+import /tests/helpers/tables { drawn_table, seen_through, uneven_anodes, with_table }
 import ./decoder { decode }
 import ./plain { PlainPool, code_bits, first_pool, leaf_bits }
 

@@ -1,4 +1,4 @@
-import ./helpers { packet_of }
+import /tests/helpers/packets { packet_of }
 
 fn bins_in(block: Block, detector: Detector) -> List<Int> {
   var bins = List<Int>()

@@ -3,7 +3,7 @@
 import flyby { Detector, Encoder }
 import random
 import ./sky
-import ./tables { seen_through, uneven_anodes, with_table }
+import /tests/helpers/tables { seen_through, uneven_anodes, with_table }
 
 fn main() {
   var rng = random.new(1)

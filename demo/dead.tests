@@ -1,7 +1,7 @@
 // Dead bins don't lower the noise limit of a pool that spans them.
 
 import flyby { Detector, Encoder, Sweep }
-import ./tables { with_live }
+import /tests/helpers/tables { with_live }
 
 fn sent(detector: Detector, counts: [u32]) -> Sweep {
   var encoder = Encoder(detector, 256), packet = [u8(0); 256]

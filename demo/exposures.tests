@@ -2,9 +2,9 @@
 
 import flyby { Detector, Encoder, Pool, Sweep }
 import random
-import ./boxes { faint_boxes }
+import /tests/helpers/boxes { faint_boxes }
 import ./sky { observe }
-import ./tables { drawn_table, seen_through, uneven_anodes, with_table }
+import /tests/helpers/tables { drawn_table, seen_through, uneven_anodes, with_table }
 
 fn packet_for(detector: Detector, counts: [u32], allowance: Size = 256) -> List<u8> {
   var encoder = Encoder(detector, allowance), packet = List.filled(allowance, u8(0))

@@ -6,9 +6,9 @@ import flyby { Detector, Encoder, Pool }
 import random
 import /coder/packet { Reader }
 import /coder/split as splits { Block }
-import ./boxes { centers, each_in_box, faint_boxes, shapes }
+import /tests/helpers/boxes { centers, each_in_box, faint_boxes, shapes }
 import ./sky { observe }
-import ./tables { drawn_table, seen_through, uneven_anodes, with_table }
+import /tests/helpers/tables { drawn_table, seen_through, uneven_anodes, with_table }
 
 fn log_likelihood(count: Int, exposure: Int) -> F64 {
   if count == 0 { 0.0 } else { F64(count) * (F64(count) / F64(exposure)).ln() }

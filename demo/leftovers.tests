@@ -4,7 +4,7 @@
 import flyby { Detector, Encoder, Pool, Sweep }
 import random { Rng }
 import ./sky { observe }
-import ./tables { drawn_table, with_table }
+import /tests/helpers/tables { drawn_table, with_table }
 
 // At this `sigmas`, only a very bright beam is split off.
 fn pooled(detector: Detector, counts: [u32], number: Int? = none) -> Sweep {

@@ -4,7 +4,7 @@ import crc
 import flyby { Detector, Encoder }
 import random
 import ./sky { observe }
-import ./tables { uneven_anodes }
+import /tests/helpers/tables { uneven_anodes }
 
 fn packet_for(detector: Detector, counts: [u32]) -> List<u8> {
   var encoder = Encoder(detector, 256), packet = List.filled(256, u8(0))

@@ -3,8 +3,8 @@
 import flyby { Detector, Encoder }
 import random { Rng }
 import ./leftovers { steady_step }
-import ./lines { Sum, line_from, lines_of_eight, scatter, steps }
-import ./tables { drawn_table, uneven_anodes, with_table }
+import /tests/helpers/lines { Sum, line_from, lines_of_eight, scatter, steps }
+import /tests/helpers/tables { drawn_table, uneven_anodes, with_table }
 
 fn packet_for(detector: Detector, counts: [u32]) -> List<u8> {
   var encoder = Encoder(detector, 256), packet = List.filled(256, u8(0))

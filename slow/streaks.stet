@@ -3,7 +3,7 @@
 
 import flyby { Detector, Encoder }
 import random
-import /demo/lines { Sum, lines_of_eight, scatter, steps }
+import /tests/helpers/lines { Sum, lines_of_eight, scatter, steps }
 import /demo/sky { observe }
 
 fn main() {

@@ -2,7 +2,7 @@
 
 import flyby { Detector }
 import random { Rng }
-import /demo/tables { with_live }
+import /tests/helpers/tables { with_live }
 import ./noise { check }
 
 fn main() {

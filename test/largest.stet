@@ -4,7 +4,7 @@
 
 import flyby { Detector, Encoder }
 import random
-import /demo/tables { uneven_anodes, with_table }
+import /tests/helpers/tables { uneven_anodes, with_table }
 
 fn main() {
   var rng = random.new(1)

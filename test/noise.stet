@@ -6,7 +6,7 @@
 import flyby { Detector, Encoder }
 import random
 import /demo/sky
-import /demo/tables { drawn_table, seen_through, uneven_anodes, with_table }
+import /tests/helpers/tables { drawn_table, seen_through, uneven_anodes, with_table }
 
 fn main() {
   var rng = random.new(1)

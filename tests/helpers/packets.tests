@@ -1,5 +1,5 @@
 import crc
-import ./detector { Detector }
+import ../../coder/detector { Detector }
 
 // Makes a packet from 0s and 1s, which may have spaces between them.
 pub fn packet_of(detector: Detector, fields: Str) -> List<u8> {
