@@ -1,30 +1,24 @@
-import ./tests/helpers/packets { packet_of }
-
-fn encoded(detector: Detector, counts: [u32], allowance: Size) -> List<u8> {
-  var craft = Encoder(detector, allowance), packet = List.filled(allowance, u8(255))
-  packet.truncate(craft.encode(counts, edit packet))
-  packet
-}
+import ./tests/helpers/packets { packet_for, packet_from_bits, sent }
 
 test "a packet, worked by hand" {
   detector = Detector(3, 1, 2, [2, 3])
-  packet = encoded(detector, [2, 0, 3, 0, 9, 11], 40)
+  packet = packet_for(detector, [2, 0, 3, 0, 9, 11], 40)
 
   // The totals are 22 and 3, and a cut at energy 1 leaves 2 counts, and 20, which is level 17.
-  expect packet == packet_of(detector, "110110 100011  1 00 0  0 100010  0 110001")
+  expect packet == packet_from_bits(detector, "110110 100011  1 00 0  0 100010  0 110001")
   expect decode(detector, packet).counts == [1, 1, 0, 0, 10, 10]
 }
 
 test "an empty sweep comes back empty" {
   detector = Detector(4, 4, 4)
-  sweep = decode(detector, encoded(detector, [0; 64], 100))
+  sweep = sent(detector, [0; 64], 100)
   expect sweep.total == 0 and sweep.counts == List.filled(64, 0) and sweep.pools.size == 1
 }
 
 test "the largest sweep fits in the smallest allowance" {
   dead = List.filled_by(each(0, 1, 32_767, 32_768, 65_535), bin => bin)
   detector = Detector(64, 64, 16, dead)
-  sweep = decode(detector, encoded(detector, List.filled(65_536, u32.max_value()), min_allowance))
+  sweep = sent(detector, List.filled(65_536, u32.max_value()), min_allowance)
   expect sweep.total == (65_536 - dead.size) * 0xffff_ffff
   expect sweep.dead_total == dead.size * 0xffff_ffff
   expect sweep.counts[dead.size..].all(count => count == 0xffff_ffff)
@@ -37,9 +31,7 @@ test "four bins that counted the same over many sweeps are decoded the same" {
     // The bins take turns to count the odd ones, so each counts 2,016 in all.
     for first in 0..4 {
       counts = List.filled_by(4, bin => u32((total + (first + bin) % 4) / 4))
-      for bin, count in decode(detector, encoded(detector, counts, 40)).counts {
-        sums[bin] += count
-      }
+      for bin, count in sent(detector, counts, 40).counts { sums[bin] += count }
     }
   }
 
@@ -51,7 +43,7 @@ test "an encoder keeps nothing from one sweep to the next" (first: [u32; 12], se
   var craft = Encoder(detector, 100), packet = [u8(0); 100]
   _ = craft.encode(first, edit packet)
   size = craft.encode(second, edit packet[..40])
-  expect packet[..size] == encoded(detector, second, 40)
+  expect packet[..size] == packet_for(detector, second, 40)
 }
 
 test "bad settings are refused" {
@@ -64,18 +56,13 @@ test "bad settings are refused" {
 test "a split is taken only if it stands out by more than sigmas" {
   // Cutting 100 from 155 has a G of 11.96, and the limit for two bins is sigmas² + 1.39.
   (sigmas, pools) = each((0.0, 2), (3.2, 2), (3.3, 1), (F64.max_value(), 1))
-  detector = Detector(2, 1, 1)
-  var craft = Encoder(detector, 40, sigmas), packet = [u8(0); 40]
-  size = craft.encode([100, 155], edit packet)
-  expect decode(detector, packet[..size]).pools.size == pools
+  expect sent(Detector(2, 1, 1), [100, 155], 40, sigmas: sigmas).pools.size == pools
 }
 
 test "a lower sigmas keeps what the default pools" {
   detector = Detector(2, 1, 1)
-  var craft = Encoder(detector, 40, sigmas: 2.0), packet = [u8(0); 40]
-  size = craft.encode([100, 145], edit packet)
-  expect decode(detector, packet[..size]).pools.size == 2
-  expect decode(detector, encoded(detector, [100, 145], 40)).pools.size == 1
+  expect sent(detector, [100, 145], 40, sigmas: 2.0).pools.size == 2
+  expect sent(detector, [100, 145], 40).pools.size == 1
 }
 
 test "a refused sweep leaves the buffer alone" {
@@ -96,11 +83,6 @@ fn bins_where(is_in: fn(Int, Int, Int) -> Bool) -> List<Size> {
   List.filled_by(4096, bin => Size(bin)).filter(bin => is_in(bin / 128, bin / 8 % 16, bin % 8))
 }
 
-fn sent(counts: [u32], allowance: Size = 512, dead: [Int] = []) -> Sweep {
-  detector = Detector(32, 16, 8, dead)
-  decode(detector, encoded(detector, counts, allowance))
-}
-
 // Expects one pool to be the feature, and one other to have the rest.
 fn expect_lifted(sweep: Sweep, feature: [Size], counted: Int, within: Int) {
   expect sweep.pools.size == 2 and sweep.pools.any(pool => pool.bins == feature)
@@ -118,25 +100,28 @@ test "a beam arrives, with or without a stray count elsewhere" {
   var counts = sky((e, a, l) => if is_in_beam(e, a, l) { 17 } else { 10 })
   counts[layout.bin(16, 8, 4)] = 18
   counts[layout.bin(3, 2, 1)] = stray
-  sweep = sent(counts)
+  sweep = sent(layout, counts, 512)
   expect sweep.total == total
   expect_lifted(sweep, bins_where(is_in_beam), 460, within: 21)
 }
 
 test "a line at one energy arrives, even in the smallest packet" {
-  sweep = sent(sky((e, _, _) => if e == 16 { 17 } else { 10 }), each(512, min_allowance))
+  counts = sky((e, _, _) => if e == 16 { 17 } else { 10 })
+  sweep = sent(Detector(32, 16, 8), counts, each(512, min_allowance))
   expect sweep.total == 41_856
   expect_lifted(sweep, bins_where((e, _, _) => e == 16), 2176, within: 46)
 }
 
 test "a dark azimuth arrives" {
-  sweep = sent(sky((_, a, _) => if a == 8 { 8 } else { 10 }))
+  counts = sky((_, a, _) => if a == 8 { 8 } else { 10 })
+  sweep = sent(Detector(32, 16, 8), counts, 512)
   expect sweep.total == 40_448
   expect_lifted(sweep, bins_where((_, a, _) => a == 8), 2048, within: 45)
 }
 
 test "a ring at one energy and one elevation arrives" {
-  sweep = sent(sky((e, _, l) => if e == 16 and l == 4 { 22 } else { 10 }))
+  counts = sky((e, _, l) => if e == 16 and l == 4 { 22 } else { 10 })
+  sweep = sent(Detector(32, 16, 8), counts, 512)
   expect sweep.total == 41_152
   expect_lifted(sweep, bins_where((e, _, l) => e == 16 and l == 4), 352, within: 18)
 }
@@ -144,7 +129,7 @@ test "a ring at one energy and one elevation arrives" {
 test "a line arrives across a dead azimuth" {
   dead = bins_where((_, a, _) => a == 11).map(bin => Int(bin))
   counts = sky((e, a, _) => if a == 11 { 500 } else if e == 16 { 17 } else { 10 })
-  sweep = sent(counts, dead: dead)
+  sweep = sent(Detector(32, 16, 8, dead), counts, 512)
   expect sweep.total == 39_240 and sweep.dead_total == 128_000
   expect_lifted(sweep, bins_where((e, a, _) => e == 16 and a != 11), 2040, within: 45)
   expect dead.all(bin => sweep.counts[bin] == 0)
@@ -159,23 +144,24 @@ test "an encoder keeps nothing from a sweep of a real size" {
   var craft = Encoder(detector, 512), packet = [u8(0); 512]
   for counts in [rough_sky(), beam, rough_sky()] {
     size = craft.encode(counts, edit packet)
-    expect packet[..size] == encoded(detector, counts, 512)
+    expect packet[..size] == packet_for(detector, counts, 512)
   }
 }
 
 test "a dead bin's reading takes a few bytes of the packet, and changes nothing else" {
+  detector = Detector(32, 16, 8, [40])
   var counts = rough_sky()
   counts[40] = 0
-  silent = sent(counts, 100, [40])
+  silent = sent(detector, counts, 100)
 
   // A total of 0 takes 6 bits, and this one takes 54.
   counts[40] = 1 << 29
-  expect sent(counts, 106, [40]) == Sweep { ..silent, dead_total: 1 << 29 }
+  expect sent(detector, counts, 106) == Sweep { ..silent, dead_total: 1 << 29 }
 }
 
 test "a full packet is refused if it's cut short, padded, or has a burst of wrong bits" {
   detector = Detector(32, 16, 8)
-  packet = encoded(detector, rough_sky(), 512)
+  packet = packet_for(detector, rough_sky(), 512)
   expect packet.size > 500 and decode(detector, concat([packet, [u8(0)]])) fails :bad_checksum
   for size in 0..packet.size { expect decode(detector, packet[..size]) fails :bad_checksum }
 
@@ -188,15 +174,15 @@ test "a full packet is refused if it's cut short, padded, or has a burst of wron
 }
 
 test "a line within noise stays pooled" {
-  sweep = sent(sky((e, _, _) => if e == 16 { 101 } else { 100 }))
+  counts = sky((e, _, _) => if e == 16 { 101 } else { 100 })
+  sweep = sent(Detector(32, 16, 8), counts, 512)
   expect sweep.total == 409_728 and sweep.pools.size == 1
 }
 
 test "a packet with a watched bin, worked by hand" {
-  var craft = Encoder(Detector(3, 1, 2), 40), packet = [u8(255); 40]
-  size = craft.encode([2, 2, 2, 2, 2, 3], edit packet, watched: [5])
+  detector = Detector(3, 1, 2)
+  packet = packet_for(detector, [2, 2, 2, 2, 2, 3], 40, watched: [5])
 
   // The totals are 13 and 0. A window at energy 2 and elevation 1 has 3 counts, and leaves 10.
-  expect packet[..size]
-    == packet_of(Detector(3, 1, 2), "101101 100000  1 11 00 10 0 1  0 100011  0 101010")
+  expect packet == packet_from_bits(detector, "101101 100000  1 11 00 10 0 1  0 100011  0 101010")
 }

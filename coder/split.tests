@@ -1,4 +1,4 @@
-import /tests/helpers/packets { packet_of }
+import /tests/helpers/packets { packet_from_bits }
 
 fn bins_in(block: Block, detector: Detector) -> List<Int> {
   var bins = List<Int>()
@@ -61,7 +61,7 @@ test "every window reads back" {
 
 test "a split outside its block is refused" {
   detector = Detector(4, 1, 3)
-  packet = packet_of(detector, each("00 11", "01", "11 00 00  00 11", "11 00 00  11 00"))
+  packet = packet_from_bits(detector, each("00 11", "01", "11 00 00  00 11", "11 00 00  11 00"))
   var reader = Reader(packet, detector.fingerprint)
   expect whole(detector).read_split(edit reader) fails :malformed
 }

@@ -2,12 +2,7 @@
 
 import flyby { Detector, Encoder, Sweep }
 import /tests/helpers/tables { with_live }
-
-fn sent(detector: Detector, counts: [u32]) -> Sweep {
-  var encoder = Encoder(detector, 256), packet = [u8(0); 256]
-  size = encoder.encode(counts, edit packet)
-  flyby.decode(detector, packet[..size])
-}
+import /tests/helpers/packets { sent }
 
 // Two bins of every three are dead. The others count the same, but for three that count nothing.
 fn three_empty_bins(count: u32) -> Sweep {

@@ -5,26 +5,15 @@ import random
 import /tests/helpers/boxes { faint_boxes }
 import ./sky { observe }
 import /tests/helpers/tables { drawn_table, seen_through, uneven_anodes, with_table }
-
-fn packet_for(detector: Detector, counts: [u32], allowance: Size = 256) -> List<u8> {
-  var encoder = Encoder(detector, allowance), packet = List.filled(allowance, u8(0))
-  packet.truncate(encoder.encode(counts, edit packet))
-  packet
-}
-
-// Returns the packet's size, and what it decodes to.
-fn sent(detector: Detector, counts: [u32], allowance: Size = 256) -> (Size, Sweep) {
-  packet = packet_for(detector, counts, allowance)
-  (packet.size, flyby.decode(detector, packet))
-}
+import /tests/helpers/packets { packet_for, sent }
 
 const ramp: List<u32> = [100, 200, 300, 400]
 
 test "counts in proportion to exposure are one pool, at any scale of the table" {
   (table, exposure) = each(([1, 2, 3, 4], 10), ([10, 20, 30, 40], 100))
   detector = Detector(4, 1, 1, exposures: table)
-  (size, sweep) = sent(detector, ramp)
-  expect size == 8 and sweep.counts == [100, 200, 300, 400]
+  sweep = sent(detector, ramp)
+  expect packet_for(detector, ramp).size == 8 and sweep.counts == [100, 200, 300, 400]
   expect sweep.pools == [Pool { bins: [0, 1, 2, 3], count: 1000, exposure }]
   expect packet_for(detector, ramp) == packet_for(Detector(4, 1, 1, exposures: [1, 2, 3, 4]), ramp)
 }
@@ -39,8 +28,9 @@ test "a packet is refused with other ratios, or with no table" {
 test "equal exposures give the packet and the counts that no table does" {
   (detector, layout) = (Detector(4, 1, 1, exposures: [7, 7, 7, 7]), Detector(4, 1, 1))
   expect packet_for(detector, ramp) == packet_for(layout, ramp)
-  (size, sweep) = sent(each(detector, layout), ramp)
-  expect size == 13 and sweep.pools.size == 4 and sweep.counts == [104, 203, 293, 400]
+  expect packet_for(detector, ramp).size == 13
+  sweep = sent(each(detector, layout), ramp)
+  expect sweep.pools.size == 4 and sweep.counts == [104, 203, 293, 400]
 }
 
 test "tables with the same ratios give the same packets and counts" (seed: u32, number: Int?) {
@@ -69,12 +59,13 @@ test "a bright, even sky spends nothing on the instrument's pattern" {
   layout = Detector(32, 16, 8)
   table = uneven_anodes(layout)
   counts = table.map(exposure => u32(5 * exposure))
-  (size, sweep) = sent(with_table(layout, table), counts)
+  detector = with_table(layout, table)
+  sweep = sent(detector, counts)
   expect table.sum() == 261_248 and sweep.total == 1_306_240
-  expect size == 12 and sweep.pools.size == 1 and sweep.counts == counts.map(count => Int(count))
+  expect packet_for(detector, counts).size == 12 and sweep.pools.size == 1
+  expect sweep.counts == counts.map(count => Int(count))
 
-  (plain_size, plain) = sent(layout, counts)
-  expect plain_size == 238 and plain.pools.size == 84
+  expect packet_for(layout, counts).size == 238 and sent(layout, counts).pools.size == 84
 }
 
 test "a beam in an insensitive bin arrives" {
@@ -82,10 +73,11 @@ test "a beam in an insensitive bin arrives" {
   beam = layout.bin(3, 0, 2)
   var table = List.filled(128, 10)
   table[beam] = 2
-  (size, sweep) = sent(with_table(layout, table), [50; 128])
-  expect size == 12 and sweep.pools[0].bins == [beam]
+  detector = with_table(layout, table)
+  sweep = sent(detector, [50; 128])
+  expect packet_for(detector, [50; 128]).size == 12 and sweep.pools[0].bins == [beam]
   expect sweep.pools.map(pool => (Int(pool.count), pool.exposure)) == [(52, 2), (6348, 1270)]
-  expect sent(layout, [50; 128]).1.pools.size == 1
+  expect sent(layout, [50; 128]).pools.size == 1
 }
 
 test "a faint, even sky adds up flat once it's calibrated" {
@@ -95,8 +87,8 @@ test "a faint, even sky adds up flat once it's calibrated" {
   rates = table.map(exposure => 0.025 * F64(exposure))
   var rng = random.new(1), sums = [0; 128]
   for number in 0..400 {
-    packet = packet_for(detector, observe(rates, edit rng))
-    for bin, count in flyby.decode(detector, packet, number).counts { sums[bin % 128] += count }
+    sweep = sent(detector, observe(rates, edit rng), number: number)
+    for bin, count in sweep.counts { sums[bin % 128] += count }
   }
 
   // Each of a direction's 32 energies has the same exposure.
@@ -110,7 +102,7 @@ test "a faint, even sky adds up flat once it's calibrated" {
 
 test "a dead bin's exposure has no effect" {
   (detector, counts) = (Detector(4, 1, 1, [1], [1, 0, 3, 4]), [u32(10), 9, 30, 40])
-  (_, sweep) = sent(detector, counts)
+  sweep = sent(detector, counts)
   expect sweep.total == 80 and sweep.dead_total == 9 and sweep.counts == [10, 0, 30, 40]
   expect sweep.pools.map(pool => pool.exposure) == [8]
   expect packet_for(Detector(4, 1, 1, [1], [2, 65_535, 6, 8]), counts)
@@ -121,9 +113,10 @@ test "the largest counts and exposures aren't clipped" {
   var table = List.filled(65_536, 65_535)
   table[0] = 65_534
   detector = Detector(64, 64, 16, exposures: table)
-  (size, sweep) =
-    sent(detector, List.filled(65_536, u32.max_value()), each(256, flyby.min_allowance))
-  expect size == 22 and sweep.pools.map(pool => pool.exposure) == [4_294_901_759]
+  counts = List.filled(65_536, u32.max_value())
+  packet = packet_for(detector, counts, each(256, flyby.min_allowance))
+  sweep = flyby.decode(detector, packet)
+  expect packet.size == 22 and sweep.pools.map(pool => pool.exposure) == [4_294_901_759]
   expect sweep.counts[0] is 4_294_901_758 | 4_294_901_759
   expect sweep.counts[1..].all(count => count is 4_294_967_296 | 4_294_967_297)
   expect sweep.counts.sum() == 281_474_976_645_120
@@ -133,6 +126,6 @@ test "the brightest even sky is one pool, though one bin has a tiny share of its
   var table = List.filled(65_536, 65_535)
   table[each(0, 40_000, 65_535)] = 1
   counts = table.map(exposure => u32(65_537 * exposure))
-  (_, sweep) = sent(Detector(64, 64, 16, exposures: table), counts)
+  sweep = sent(Detector(64, 64, 16, exposures: table), counts)
   expect sweep.pools.size == 1 and sweep.counts == counts.map(count => Int(count))
 }

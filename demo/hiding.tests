@@ -9,6 +9,7 @@ import /coder/split as splits { Block }
 import /tests/helpers/boxes { centers, each_in_box, faint_boxes, shapes }
 import ./sky { observe }
 import /tests/helpers/tables { drawn_table, seen_through, uneven_anodes, with_table }
+import /tests/helpers/packets { packet_for }
 
 fn log_likelihood(count: Int, exposure: Int) -> F64 {
   if count == 0 { 0.0 } else { F64(count) * (F64(count) / F64(exposure)).ln() }
@@ -71,10 +72,9 @@ fn expect_nothing_hidden(
 
 fn expect_no_pool_hides_a_box(detector: Detector, counts: [u32], table: [Int]? = none) {
   ones = List.filled(detector.bins(), 1)
-  var encoder = Encoder(detector, 4096), packet = [u8(0); 4096]
-  size = encoder.encode(counts, edit packet)
-  blocks = blocks_of(detector, packet[..size])
-  for at, pool in flyby.decode(detector, packet[..size]).pools {
+  packet = packet_for(detector, counts, 4096)
+  blocks = blocks_of(detector, packet)
+  for at, pool in flyby.decode(detector, packet).pools {
     expect_nothing_hidden(detector, table else ones, counts, pool, blocks[at])
   }
 }

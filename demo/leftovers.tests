@@ -5,13 +5,10 @@ import flyby { Detector, Encoder, Pool, Sweep }
 import random { Rng }
 import ./sky { observe }
 import /tests/helpers/tables { drawn_table, with_table }
+import /tests/helpers/packets { packet_for, sent }
 
 // At this `sigmas`, only a very bright beam is split off.
-fn pooled(detector: Detector, counts: [u32], number: Int? = none) -> Sweep {
-  var encoder = Encoder(detector, 64, sigmas: 100.0), packet = [u8(0); 64]
-  size = encoder.encode(counts, edit packet)
-  flyby.decode(detector, packet[..size], number)
-}
+const high_sigmas = 100.0
 
 fn live_bins(detector: Detector) -> List<Size> {
   List.filled_by(detector.bins(), bin => Size(bin)).filter(bin => not detector.is_dead[bin])
@@ -42,7 +39,7 @@ test "a pool with all the counts favors no bin, over any run of totals" (seed: u
   (bins, first) = (live_bins(detector), rng.below(1 << rng.below(32)))
   var sums = List.filled(bins.size, 0)
   for total in first..first + 40 {
-    sweep = pooled(detector, flat(detector, bins, total))
+    sweep = sent(detector, flat(detector, bins, total), 64, sigmas: high_sigmas)
     for at, bin in bins { sums[at] += sweep.counts[bin] }
     expect sums.all(sum => (sum - sums[0]).abs() <= 1)
   }
@@ -56,7 +53,7 @@ test "nor does it by more than counting noise, if the sweeps share a number" (se
   (bins, first) = (live_bins(detector), rng.below(1 << rng.below(32)))
   var leftovers = List.filled(bins.size, 0)
   for total in first..first + 400 {
-    sweep = pooled(detector, flat(detector, bins, total), Int(seed))
+    sweep = sent(detector, flat(detector, bins, total), 64, sigmas: high_sigmas, number: Int(seed))
     for at, bin in bins { leftovers[at] += sweep.counts[bin] - total / bins.size }
   }
 
@@ -73,7 +70,7 @@ test "a pool whose count stays the same favors no bin, as a beam beside it brigh
   counts[beam] = u32(rng.between(100_000, 1 << 31))
   for _ in bins {
     counts[beam] += 1
-    sweep = pooled(detector, counts)
+    sweep = sent(detector, counts, 64, sigmas: high_sigmas)
     for at, bin in bins { sums[at] += sweep.counts[bin] }
   }
 
@@ -102,8 +99,7 @@ fn expect_numbers_favor_no_bin(detector: Detector, table: [Int], edit rng: Rng) 
   stuck = if rng.chance(0.5) { bins.remove(rng.below(bins.size)) } else { none }
   var counts = flat(detector, bins, rng.below(4 * bins.size) >> rng.below(5))
   if stuck is some(bin) { counts[bin] = 65_535 }
-  var encoder = Encoder(detector, 64), packet = List.filled(64, u8(0))
-  packet.truncate(encoder.encode(counts, edit packet))
+  packet = packet_for(detector, counts, 64)
 
   (first, step) = (Int.wrap(rng.next()) >> rng.between(1, 63), steady_step(bins.size, edit rng))
   var sums = List.filled(detector.bins(), 0)
@@ -146,9 +142,8 @@ test "sweeps whose totals differ favor no bin over its share, without numbers or
   // The shares always end in 0.4, 0.8 and 0.8.
   for tens in 0..1000 {
     counts = [u32(tens), u32(2 * tens + 1), u32(7 * tens + 3)]
-    for bin, count in pooled(detector, counts, number).counts {
-      sums[bin] += count - tens * table[bin]
-    }
+    sweep = sent(detector, counts, 64, sigmas: high_sigmas, number: number)
+    for bin, count in sweep.counts { sums[bin] += count - tens * table[bin] }
   }
 
   for bin, fair in [400, 800, 2800] { expect (sums[bin] - fair).abs() <= 80 }
@@ -162,9 +157,8 @@ test "the pools of a numbered sweep don't all favor the same angle" (number: Int
   // table differs only at the first energy, which counts nothing.
   table = List.filled_by(800, bin => if bin < 2 { 2 } else { 1 })
   detector = each(Detector(400, 2, 1), Detector(400, 2, 1, exposures: table))
-  var encoder = Encoder(detector, 4096), packet = [u8(0); 4096]
-  size = encoder.encode(List.filled_by(800, bin => u32(25 * (bin / 2).pow(2))), edit packet)
-  sweep = flyby.decode(detector, packet[..size], number)
+  counts = List.filled_by(800, bin => u32(25 * (bin / 2).pow(2)))
+  sweep = sent(detector, counts, 4096, number: number)
   leans = sweep.counts.chunks(2).map(pair => pair[0] - pair[1]).filter(lean => lean != 0)
   expect sweep.pools.size == 400 and leans.size >= 150
   expect leans.sum().abs() <= 6 * leans.size.isqrt()
@@ -173,7 +167,8 @@ test "the pools of a numbered sweep don't all favor the same angle" (number: Int
 test "a flat sky arrives without a bright or a dark azimuth, though some bins are dead" {
   detector = Detector(64, 64, 16, List.filled_by(74, bin => bin))
   var rng = random.new(1)
-  sweep = pooled(detector, observe(List.filled(65_536, each(0.05, 0.2)), edit rng))
+  counts = observe(List.filled(65_536, each(0.05, 0.2)), edit rng)
+  sweep = sent(detector, counts, 64, sigmas: high_sigmas)
   var sums = [0; 64]
   for bin, count in sweep.counts { sums[bin / 16 % 64] += count }
   fair = sweep.total / 64
@@ -234,9 +229,7 @@ fn expect_flat(detector: Detector, sweep: Sweep) {
   for pool in sweep.pools { expect_fair_shares(detector, sweep, pool, 1.5) }
 
   // Nor has it gained a box that stands out, or the encoder would now find more to split.
-  var encoder = Encoder(detector, 64), packet = [u8(0); 64]
-  size = encoder.encode(sweep.counts.map(count => u32(count)), edit packet)
-  expect flyby.decode(detector, packet[..size]).pools.size == sweep.pools.size
+  expect sent(detector, sweep.counts.map(count => u32(count)), 64).pools.size == sweep.pools.size
 }
 
 fn expect_drawn_pool_arrives_flat(seed: u32, number: Int?) {
@@ -245,7 +238,7 @@ fn expect_drawn_pool_arrives_flat(seed: u32, number: Int?) {
   bins = live_bins(detector)
   var counts = flat(detector, bins, rng.below(2 * bins.size) >> rng.below(7))
   if rng.chance(0.5) { counts[bins[rng.below(bins.size)]] = 1_000_000 }
-  sweep = pooled(detector, counts, number)
+  sweep = sent(detector, counts, 64, sigmas: high_sigmas, number: number)
   if is_lattice {
     // A lattice can beat against the decoder's pattern, and leave the ripple that NOTES.md allows.
     for pool in sweep.pools { expect_fair_shares(detector, sweep, pool, 3.0) }
@@ -273,7 +266,7 @@ test "a pool arrives flat though every third diagonal is dead" {
   detector = Detector(9, 13, 7, dead)
   bins = live_bins(detector)
   for total in 0..bins.size {
-    expect_flat(detector, pooled(detector, flat(detector, bins, total)))
+    expect_flat(detector, sent(detector, flat(detector, bins, total), 64, sigmas: high_sigmas))
   }
 }
 
@@ -287,7 +280,7 @@ fn expect_close_shares(detector: Detector, table: [Int], number: Int?, edit rng:
     rng.below(2 * bins.size) >> rng.below(7)
   }
 
-  sweep = pooled(detector, flat(detector, bins, total), number)
+  sweep = sent(detector, flat(detector, bins, total), 64, sigmas: high_sigmas, number: number)
   for pool in sweep.pools {
     for (step, extent) in axes(detector).list() + [(1, detector.azimuths * detector.elevations)] {
       var sums = List.filled(extent, 0), exposures = List.filled(extent, 0)

@@ -5,12 +5,7 @@ import flyby { Detector, Encoder }
 import random
 import ./sky { observe }
 import /tests/helpers/tables { uneven_anodes }
-
-fn packet_for(detector: Detector, counts: [u32]) -> List<u8> {
-  var encoder = Encoder(detector, 256), packet = List.filled(256, u8(0))
-  packet.truncate(encoder.encode(counts, edit packet))
-  packet
-}
+import /tests/helpers/packets { packet_for }
 
 fn add_to(edit sums: [Int], counts: [Int]) {
   for bin, count in counts { sums[bin] += count }

@@ -4,23 +4,18 @@
 import flyby { Detector, Encoder, Sweep }
 import random
 import ./sky { observe }
+import /tests/helpers/packets { sent }
 
 // In a detector of 8 × 4 × 4 bins, these are (3, 0, 2) and (6, 1, 0).
 const beam = 50
 const stuck = 100
-
-fn packet_for(counts: [u32]) -> List<u8> {
-  var encoder = Encoder(Detector(8, 4, 4), 256), packet = List.filled(256, u8(0))
-  packet.truncate(encoder.encode(counts, edit packet))
-  packet
-}
 
 // Every bin counts 2, but for a beam of 27 and the bin that may be stuck.
 fn steady_sweep(reading: u32, number: Int? = none) -> Sweep {
   var counts = List.filled(128, u32(2))
   counts[beam] = 27
   counts[stuck] = reading
-  flyby.decode(Detector(8, 4, 4), packet_for(counts), number)
+  sent(Detector(8, 4, 4), counts, number: number)
 }
 
 fn pool_counts(sweep: Sweep) -> List<Int> { sweep.pools.map(pool => Int(pool.count)).sorted() }
@@ -52,7 +47,7 @@ fn noisy_sums(reading: u32?) -> (List<Int>, List<Int>) {
   for number in 0..4000 {
     var counts = observe(rates, edit rng)
     if reading is some(count) { counts[stuck] = count }
-    for bin, count in flyby.decode(Detector(8, 4, 4), packet_for(counts), number).counts {
+    for bin, count in sent(Detector(8, 4, 4), counts, number: number).counts {
       counted[bin] += counts[bin]
       decoded[bin] += count
     }

@@ -1,12 +1,6 @@
 // What a scientist would ask of whole sweeps with real counting noise.
 
-import flyby { Encoder, Sweep }
-
-fn sent(detector: Detector, counts: [u32], allowance: Size) -> Sweep {
-  var encoder = Encoder(detector, allowance), packet = List.filled(allowance, u8(0))
-  size = encoder.encode(counts, edit packet)
-  flyby.decode(detector, packet[..size])
-}
+import /tests/helpers/packets { sent }
 
 test "pure noise stays in one pool in at least 95 sweeps of 100, whatever the room" {
   detector = Detector(each(2, 16), 4, 4)

@@ -5,12 +5,7 @@ import random { Rng }
 import ./leftovers { steady_step }
 import /tests/helpers/lines { Sum, line_from, lines_of_eight, scatter, steps }
 import /tests/helpers/tables { drawn_table, uneven_anodes, with_table }
-
-fn packet_for(detector: Detector, counts: [u32]) -> List<u8> {
-  var encoder = Encoder(detector, 256), packet = List.filled(256, u8(0))
-  packet.truncate(encoder.encode(counts, edit packet))
-  packet
-}
+import /tests/helpers/packets { packet_for }
 
 test "the same faint packet doesn't add up to a diagonal streak" {
   set_time_limit(120s)
@@ -37,10 +32,9 @@ fn sums_of(
   edit rng: Rng,
 ) -> List<Sum> {
   // At this `sigmas`, it's one pool wherever the counts are.
-  var encoder = Encoder(detector, 64, sigmas: 1e6), packet = List.filled(64, u8(0))
   var counts = List.filled(detector.bins(), u32(0))
   counts[detector.is_dead.find(false) else panic("no live bin")] = u32(total)
-  packet.truncate(encoder.encode(counts, edit packet))
+  packet = packet_for(detector, counts, 64, sigmas: 1e6)
 
   first = Int.wrap(rng.next()) >> rng.between(1, 63)
   step = steady_step(detector.is_dead.count(is_dead => not is_dead), edit rng)

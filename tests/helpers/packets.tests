@@ -1,8 +1,42 @@
+// The tests' ways to make a packet, and to send a sweep home.
+
 import crc
-import ../../coder/detector { Detector }
+import flyby { Detector, Encoder, Sweep }
+
+// Encodes a sweep with a new encoder. Without `sigmas`, that has the package's own default.
+pub fn packet_for(
+  detector: Detector,
+  counts: [u32],
+  allowance: Size = 256,
+  watched: [Int] = [],
+  sigmas: F64? = none,
+) -> List<u8> {
+  var encoder = if sigmas is some(chosen) {
+    Encoder(detector, allowance, chosen)
+  } else {
+    Encoder(detector, allowance)
+  }
+
+  // The buffer isn't clear, since one that's reused wouldn't be.
+  var packet = List.filled(allowance, u8(255))
+  packet.truncate(encoder.encode(counts, edit packet, watched))
+  packet
+}
+
+// What the ground decodes from that packet.
+pub fn sent(
+  detector: Detector,
+  counts: [u32],
+  allowance: Size = 256,
+  watched: [Int] = [],
+  sigmas: F64? = none,
+  number: Int? = none,
+) -> Sweep {
+  flyby.decode(detector, packet_for(detector, counts, allowance, watched, sigmas), number)
+}
 
 // Makes a packet from 0s and 1s, which may have spaces between them.
-pub fn packet_of(detector: Detector, fields: Str) -> List<u8> {
+pub fn packet_from_bits(detector: Detector, fields: Str) -> List<u8> {
   digits = fields.replace(" ", "")
   var bytes = List.filled(digits.size.ceil_div(8), u8(0))
   for at, digit in digits.bytes {
