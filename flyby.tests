@@ -1,4 +1,6 @@
 import ./tests/helpers/packets { packet_for, packet_from_bits, sent }
+import ./tests/helpers/places { bins_where, by_place }
+import ./tests/helpers/tables { with_live }
 
 test "a packet, worked by hand" {
   detector = Detector(3, 1, 2, [2, 3])
@@ -73,16 +75,6 @@ test "a refused sweep leaves the buffer alone" {
   expect packet.all(byte => byte == 9)
 }
 
-// A sweep of 32 energies, 16 azimuths and 8 elevations.
-fn sky(count_at: fn(Int, Int, Int) -> u32) -> List<u32> {
-  List.filled_by(4096, bin => count_at(bin / 128, bin / 8 % 16, bin % 8))
-}
-
-// The bins of such a sweep that pass a test.
-fn bins_where(is_in: fn(Int, Int, Int) -> Bool) -> List<Size> {
-  List.filled_by(4096, bin => Size(bin)).filter(bin => is_in(bin / 128, bin / 8 % 16, bin % 8))
-}
-
 // Expects one pool to be the feature, and one other to have the rest.
 fn expect_lifted(sweep: Sweep, feature: [Size], counted: Int, within: Int) {
   expect sweep.pools.size == 2 and sweep.pools.any(pool => pool.bins == feature)
@@ -96,51 +88,57 @@ fn is_in_beam(energy: Int, azimuth: Int, elevation: Int) -> Bool {
 
 test "a beam arrives, with or without a stray count elsewhere" {
   (stray, total) = each((u32(10), 41_150), (u32(22), 41_162))
-  layout = Detector(32, 16, 8)
-  var counts = sky((e, a, l) => if is_in_beam(e, a, l) { 17 } else { 10 })
-  counts[layout.bin(16, 8, 4)] = 18
-  counts[layout.bin(3, 2, 1)] = stray
-  sweep = sent(layout, counts, 512)
+  detector = Detector(32, 16, 8)
+  var counts = by_place(detector, (e, a, l) => if is_in_beam(e, a, l) { u32(17) } else { 10 })
+  counts[detector.bin(16, 8, 4)] = 18
+  counts[detector.bin(3, 2, 1)] = stray
+  sweep = sent(detector, counts, 512)
   expect sweep.total == total
-  expect_lifted(sweep, bins_where(is_in_beam), 460, within: 21)
+  expect_lifted(sweep, bins_where(detector, is_in_beam), 460, within: 21)
 }
 
 test "a line at one energy arrives, even in the smallest packet" {
-  counts = sky((e, _, _) => if e == 16 { 17 } else { 10 })
-  sweep = sent(Detector(32, 16, 8), counts, each(512, min_allowance))
+  detector = Detector(32, 16, 8)
+  counts = by_place(detector, (e, _, _) => if e == 16 { u32(17) } else { 10 })
+  sweep = sent(detector, counts, each(512, min_allowance))
   expect sweep.total == 41_856
-  expect_lifted(sweep, bins_where((e, _, _) => e == 16), 2176, within: 46)
+  expect_lifted(sweep, bins_where(detector, (e, _, _) => e == 16), 2176, within: 46)
 }
 
 test "a dark azimuth arrives" {
-  counts = sky((_, a, _) => if a == 8 { 8 } else { 10 })
-  sweep = sent(Detector(32, 16, 8), counts, 512)
+  detector = Detector(32, 16, 8)
+  counts = by_place(detector, (_, a, _) => if a == 8 { u32(8) } else { 10 })
+  sweep = sent(detector, counts, 512)
   expect sweep.total == 40_448
-  expect_lifted(sweep, bins_where((_, a, _) => a == 8), 2048, within: 45)
+  expect_lifted(sweep, bins_where(detector, (_, a, _) => a == 8), 2048, within: 45)
 }
 
 test "a ring at one energy and one elevation arrives" {
-  counts = sky((e, _, l) => if e == 16 and l == 4 { 22 } else { 10 })
-  sweep = sent(Detector(32, 16, 8), counts, 512)
+  detector = Detector(32, 16, 8)
+  counts = by_place(detector, (e, _, l) => if e == 16 and l == 4 { u32(22) } else { 10 })
+  sweep = sent(detector, counts, 512)
   expect sweep.total == 41_152
-  expect_lifted(sweep, bins_where((e, _, l) => e == 16 and l == 4), 352, within: 18)
+  expect_lifted(sweep, bins_where(detector, (e, _, l) => e == 16 and l == 4), 352, within: 18)
 }
 
 test "a line arrives across a dead azimuth" {
-  dead = bins_where((_, a, _) => a == 11).map(bin => Int(bin))
-  counts = sky((e, a, _) => if a == 11 { 500 } else if e == 16 { 17 } else { 10 })
-  sweep = sent(Detector(32, 16, 8, dead), counts, 512)
+  detector = with_live(Detector(32, 16, 8), (_, a, _) => a != 11)
+  counts =
+    by_place(detector, (e, a, _) => if a == 11 { u32(500) } else if e == 16 { 17 } else { 10 })
+  sweep = sent(detector, counts, 512)
   expect sweep.total == 39_240 and sweep.dead_total == 128_000
-  expect_lifted(sweep, bins_where((e, a, _) => e == 16 and a != 11), 2040, within: 45)
-  expect dead.all(bin => sweep.counts[bin] == 0)
+  expect_lifted(sweep, bins_where(detector, (e, a, _) => e == 16 and a != 11), 2040, within: 45)
+  expect bins_where(detector, (_, a, _) => a == 11).all(bin => sweep.counts[bin] == 0)
 }
 
 // Its packet is full at any allowance up to 512 bytes.
-fn rough_sky() -> List<u32> { sky((e, a, l) => u32((e * 7 + a * 3 + l) % 23).pow(3)) }
+fn rough_sky() -> List<u32> {
+  by_place(Detector(32, 16, 8), (e, a, l) => u32((e * 7 + a * 3 + l) % 23).pow(3))
+}
 
 test "an encoder keeps nothing from a sweep of a real size" {
   detector = Detector(32, 16, 8, [40])
-  beam = sky((e, a, l) => if is_in_beam(e, a, l) { 17 } else { 10 })
+  beam = by_place(detector, (e, a, l) => if is_in_beam(e, a, l) { u32(17) } else { 10 })
   var craft = Encoder(detector, 512), packet = [u8(0); 512]
   for counts in [rough_sky(), beam, rough_sky()] {
     size = craft.encode(counts, edit packet)
@@ -174,8 +172,9 @@ test "a full packet is refused if it's cut short, padded, or has a burst of wron
 }
 
 test "a line within noise stays pooled" {
-  counts = sky((e, _, _) => if e == 16 { 101 } else { 100 })
-  sweep = sent(Detector(32, 16, 8), counts, 512)
+  detector = Detector(32, 16, 8)
+  counts = by_place(detector, (e, _, _) => if e == 16 { u32(101) } else { 100 })
+  sweep = sent(detector, counts, 512)
   expect sweep.total == 409_728 and sweep.pools.size == 1
 }
 

@@ -1,3 +1,5 @@
+import /tests/helpers/places { by_place }
+
 fn first_offer(detector: Detector, counts: [u32], room: Int = 1000) -> Offer? {
   var search = Search(detector, 3.0)
   (region, _) = search.start(counts)
@@ -5,10 +7,9 @@ fn first_offer(detector: Detector, counts: [u32], room: Int = 1000) -> Offer? {
 }
 
 test "a step is cut at its edge, along any axis" {
-  axis = each(0..3)
-  place = [25, 5, 1][axis]
-  counts = List.filled_by(125, bin => if bin / place % 5 < 3 { u32(10) } else { 30 })
-  offer = try first_offer(Detector(5, 5, 5), counts)
+  (detector, axis) = (Detector(5, 5, 5), each(0..3))
+  counts = by_place(detector, (e, a, l) => if [e, a, l][axis] < 3 { u32(10) } else { 30 })
+  offer = try first_offer(detector, counts)
   expect offer.split == :cut(axis, 3) and offer.inside == Tally { bins: 75, count: 750 }
 }
 

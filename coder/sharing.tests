@@ -1,5 +1,6 @@
 import random
 import ./scale { level_of }
+import /tests/helpers/places { all_bins, extents, place_of }
 
 test "small counts stay exact, and the rounded ones make up the total" {
   // The last two levels stand for 100 to 109, and 400 to 419.
@@ -67,7 +68,7 @@ test "a pool averages the middle of its range, though the total stays the same" 
 
 fn spread_over(detector: Detector, count: Count, phase: Size) -> List<Int> {
   var counts = List.filled(detector.bins(), 0)
-  spread(detector, count, List.filled_by(detector.bins(), bin => Size(bin)), phase, edit counts)
+  spread(detector, count, all_bins(detector), phase, edit counts)
   counts
 }
 
@@ -85,10 +86,11 @@ test "leftover counts go to different bins, in a pool of any size" {
 }
 
 test "a thin background doesn't pile up at one energy or angle" {
-  counts = spread_over(Detector(32, 16, 8), 512, each(0, 512, 1001))
-  for (place, extent) in [(1, 8), (8, 16), (128, 32)] {
+  detector = Detector(32, 16, 8)
+  counts = spread_over(detector, 512, each(0, 512, 1001))
+  for axis, extent in extents(detector) {
     var sums = List.filled(extent, 0)
-    for bin, count in counts { sums[bin / place % extent] += count }
+    for bin, count in counts { sums[place_of(detector, bin)[axis]] += count }
     expect sums.all(sum => (sum - 512 / extent).abs() <= 2)
   }
 }

@@ -6,6 +6,7 @@ import /tests/helpers/boxes { faint_boxes }
 import ./sky { observe }
 import /tests/helpers/tables { drawn_table, seen_through, uneven_anodes, with_table }
 import /tests/helpers/packets { packet_for, sent }
+import /tests/helpers/places { bins_where }
 
 const ramp: List<u32> = [100, 200, 300, 400]
 
@@ -85,16 +86,19 @@ test "a faint, even sky adds up flat once it's calibrated" {
   table = uneven_anodes(Detector(32, 16, 8))
   detector = Detector(32, 16, 8, exposures: table)
   rates = table.map(exposure => 0.025 * F64(exposure))
-  var rng = random.new(1), sums = [0; 128]
+  var rng = random.new(1), sums = List.filled(4096, 0)
   for number in 0..400 {
     sweep = sent(detector, observe(rates, edit rng), number: number)
-    for bin, count in sweep.counts { sums[bin % 128] += count }
+    for bin, count in sweep.counts { sums[bin] += count }
   }
 
   // Each of a direction's 32 energies has the same exposure.
   var squares = 0.0
-  for direction, sum in sums {
-    squares += (F64(sum) / (400.0 * 32.0 * rates[direction]) - 1.0).powi(2)
+  for azimuth in 0..16 {
+    for elevation in 0..8 {
+      bins = bins_where(detector, (_, a, l) => a == azimuth and l == elevation)
+      squares += (F64(bins.sum(bin => sums[bin])) / (400.0 * 32.0 * rates[bins[0]]) - 1.0).powi(2)
+    }
   }
 
   expect (squares / 128.0).sqrt() < 0.015

@@ -10,6 +10,7 @@ import /tests/helpers/boxes { centers, each_in_box, faint_boxes, shapes }
 import ./sky { observe }
 import /tests/helpers/tables { drawn_table, seen_through, uneven_anodes, with_table }
 import /tests/helpers/packets { packet_for }
+import /tests/helpers/places { all_bins, place_of }
 
 fn log_likelihood(count: Int, exposure: Int) -> F64 {
   if count == 0 { 0.0 } else { F64(count) * (F64(count) / F64(exposure)).ln() }
@@ -34,9 +35,8 @@ fn blocks_of(detector: Detector, packet: [u8]) -> List<Block> {
 }
 
 fn dead_bins_in(block: Block, detector: Detector) -> Int {
-  List.filled_by(detector.bins(), bin => bin).count(bin => {
-    row = bin / detector.elevations
-    place = [row / detector.azimuths, row % detector.azimuths, bin % detector.elevations]
+  all_bins(detector).count(bin => {
+    place = place_of(detector, bin)
     detector.is_dead[bin]
       and [0, 1, 2].all(axis => block.spans[axis].start <= place[axis] < block.spans[axis].end)
   })

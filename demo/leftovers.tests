@@ -4,15 +4,12 @@
 import flyby { Detector, Encoder, Pool, Sweep }
 import random { Rng }
 import ./sky { observe }
-import /tests/helpers/tables { drawn_table, with_table }
+import /tests/helpers/tables { drawn_table, with_live, with_table }
 import /tests/helpers/packets { packet_for, sent }
+import /tests/helpers/places { extents, live_bins, place_of }
 
 // At this `sigmas`, only a very bright beam is split off.
 const high_sigmas = 100.0
-
-fn live_bins(detector: Detector) -> List<Size> {
-  List.filled_by(detector.bins(), bin => Size(bin)).filter(bin => not detector.is_dead[bin])
-}
 
 // A sweep with `total` counts in these bins, as evenly as can be.
 fn flat(detector: Detector, bins: [Size], total: Int) -> List<u32> {
@@ -170,7 +167,7 @@ test "a flat sky arrives without a bright or a dark azimuth, though some bins ar
   counts = observe(List.filled(65_536, each(0.05, 0.2)), edit rng)
   sweep = sent(detector, counts, 64, sigmas: high_sigmas)
   var sums = [0; 64]
-  for bin, count in sweep.counts { sums[bin / 16 % 64] += count }
+  for bin, count in sweep.counts { sums[place_of(detector, bin)[1]] += count }
   fair = sweep.total / 64
   for sum in sums { expect (sum - fair).abs() <= fair.isqrt() }
 }
@@ -180,14 +177,14 @@ test "a flat sky arrives without a bright or a dark azimuth, though some bins ar
 fn gappy_detector(edit rng: Rng) -> (Detector, Bool) {
   (energies, azimuths) = (rng.between(2, 64), side(64, edit rng))
   elevations = side(16, edit rng)
-  bins = energies * azimuths * elevations
-  (kind, end, period) = (rng.below(4), rng.below(bins / 2), rng.between(2, 5))
-  dead = List.filled_by(bins, bin => bin).filter(bin => {
-    (energy, azimuth) = (bin / elevations / azimuths, bin / elevations % azimuths)
+  layout = Detector(energies, azimuths, elevations)
+  (kind, end, period) = (rng.below(4), rng.below(layout.bins() / 2), rng.between(2, 5))
+  dead = List.filled_by(layout.bins(), bin => bin).filter(bin => {
+    [energy, azimuth, elevation] = place_of(layout, bin)
     match kind {
       0 => bin < end
       1 => azimuth % period == 1
-      2 => (energy + azimuth + bin % elevations) % period == 1
+      2 => (energy + azimuth + elevation) % period == 1
       else => bin > 0 and rng.chance(0.05)
     }
   })
@@ -200,22 +197,14 @@ fn side(most: Int, edit rng: Rng) -> Int {
   if rng.chance(0.5) { most >> rng.below(5) } else { rng.between(1, most) }
 }
 
-// How far apart each axis's bins are numbered, and how many it has.
-fn axes(detector: Detector) -> [(Int, Int); 3] {
-  [
-    (detector.azimuths * detector.elevations, detector.energies),
-    (detector.elevations, detector.azimuths),
-    (1, detector.elevations),
-  ]
-}
-
 // Expects each energy, azimuth and elevation to have its share of the pool's count, within noise.
 fn expect_fair_shares(detector: Detector, sweep: Sweep, pool: Pool, sigmas: F64) {
-  for (step, extent) in axes(detector) {
+  for axis, extent in extents(detector) {
     var sums = List.filled(extent, 0), sizes = List.filled(extent, 0)
     for bin in pool.bins {
-      sums[bin / step % extent] += sweep.counts[bin]
-      sizes[bin / step % extent] += 1
+      at = place_of(detector, bin)[axis]
+      sums[at] += sweep.counts[bin]
+      sizes[at] += 1
     }
 
     for at, sum in sums {
@@ -262,8 +251,7 @@ test "a pool arrives flat but for a ripple, on a checkerboard of dead bins" {
 }
 
 test "a pool arrives flat though every third diagonal is dead" {
-  dead = List.filled_by(819, bin => bin).filter(bin => (bin / 91 + bin / 7 % 13 + bin % 7) % 3 == 1)
-  detector = Detector(9, 13, 7, dead)
+  detector = with_live(Detector(9, 13, 7), (e, a, l) => (e + a + l) % 3 != 1)
   bins = live_bins(detector)
   for total in 0..bins.size {
     expect_flat(detector, sent(detector, flat(detector, bins, total), 64, sigmas: high_sigmas))
@@ -281,12 +269,15 @@ fn expect_close_shares(detector: Detector, table: [Int], number: Int?, edit rng:
   }
 
   sweep = sent(detector, flat(detector, bins, total), 64, sigmas: high_sigmas, number: number)
+  [energies, azimuths, elevations] = extents(detector)
   for pool in sweep.pools {
-    for (step, extent) in axes(detector).list() + [(1, detector.azimuths * detector.elevations)] {
+    for kind, extent in [energies, azimuths, elevations, azimuths * elevations] {
       var sums = List.filled(extent, 0), exposures = List.filled(extent, 0)
       for bin in pool.bins {
-        sums[bin / step % extent] += sweep.counts[bin]
-        exposures[bin / step % extent] += table[bin]
+        [energy, azimuth, elevation] = place_of(detector, bin)
+        at = [energy, azimuth, elevation, azimuth * elevations + elevation][kind]
+        sums[at] += sweep.counts[bin]
+        exposures[at] += table[bin]
       }
 
       for at, sum in sums {

@@ -6,6 +6,7 @@ import random
 import ./sky { observe }
 import /tests/helpers/tables { uneven_anodes }
 import /tests/helpers/packets { packet_for }
+import /tests/helpers/places { bins_where }
 
 fn add_to(edit sums: [Int], counts: [Int]) {
   for bin, count in counts { sums[bin] += count }
@@ -95,7 +96,8 @@ test "the same faint packet adds up to the table's own pattern" {
 
   expect (try sums.max()) <= 30
   for elevation, fair in [615, 1846, 2462, 3077, 3077, 2462, 1846, 615] {
-    expect (sums.chunks(8).map(row => row[elevation]).sum() - fair).abs() <= 250
+    expect (bins_where(detector, (_, _, l) => l == elevation).sum(bin => sums[bin]) - fair).abs()
+      <= 250
   }
 }
 

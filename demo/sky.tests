@@ -1,6 +1,7 @@
 // What a scientist would ask of whole sweeps with real counting noise.
 
 import /tests/helpers/packets { sent }
+import /tests/helpers/places { bins_where }
 
 test "pure noise stays in one pool in at least 95 sweeps of 100, whatever the room" {
   detector = Detector(each(2, 16), 4, 4)
@@ -72,7 +73,7 @@ test "a larger packet comes closer to the plasma, until it's closer than the raw
 // Expects a feature on a background of 10 to keep most of its contrast, in each of 20 sweeps.
 fn expect_arrives(mean: F64, is_in: fn(Int, Int, Int) -> Bool) {
   detector = Detector(32, 16, 8)
-  feature = List.filled_by(4096, bin => bin).filter(bin => is_in(bin / 128, bin / 8 % 16, bin % 8))
+  feature = bins_where(detector, is_in)
   var rng = random.new(1), rates = List.filled(4096, 10.0)
   for bin in feature { rates[bin] = mean }
   for _ in 0..20 {

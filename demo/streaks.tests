@@ -6,6 +6,7 @@ import ./leftovers { steady_step }
 import /tests/helpers/lines { Sum, line_from, lines_of_eight, scatter, steps }
 import /tests/helpers/tables { drawn_table, uneven_anodes, with_table }
 import /tests/helpers/packets { packet_for }
+import /tests/helpers/places { all_bins, by_place, extents, live_bins, place_of }
 
 test "the same faint packet doesn't add up to a diagonal streak" {
   set_time_limit(120s)
@@ -37,7 +38,7 @@ fn sums_of(
   packet = packet_for(detector, counts, 64, sigmas: 1e6)
 
   first = Int.wrap(rng.next()) >> rng.between(1, 63)
-  step = steady_step(detector.is_dead.count(is_dead => not is_dead), edit rng)
+  step = steady_step(live_bins(detector).size, edit rng)
   var added = List.filled(sums, Sum(detector))
   for at in 0..sums * sweeps {
     added[at / sweeps].add(flyby.decode(detector, packet, first + at * step), table)
@@ -71,9 +72,7 @@ fn drawn_detector(edit rng: Rng) -> (Detector, List<Int>) {
   shape = [[16, 20, 1], [16, 1, 20], [1, 16, 20], [10, 14, 2], [8, 6, 6], [32, 4, 2]][rng.below(6)]
   layout = Detector(shape[0], shape[1], shape[2])
   (kind, width, period) = (rng.below(4), rng.between(2, 4), rng.between(2, 4))
-  is_clear = List.filled_by(layout.bins(), bin => {
-    (row, elevation) = (bin / layout.elevations, bin % layout.elevations)
-    (energy, azimuth) = (row / layout.azimuths, row % layout.azimuths)
+  is_clear = by_place(layout, (energy, azimuth, elevation) => {
     across = if layout.energies == 1 { elevation - azimuth } else { azimuth + elevation - energy }
     match kind {
       0 => true
@@ -98,11 +97,10 @@ fn drawn_detector(edit rng: Rng) -> (Detector, List<Int>) {
 }
 
 fn drawn_box(detector: Detector, edit rng: Rng) -> List<Size> {
-  var bins = List.filled_by(detector.bins(), bin => Size(bin)), place = 1
-  for extent in [detector.elevations, detector.azimuths, detector.energies] {
+  var bins = all_bins(detector)
+  for axis, extent in reverse extents(detector) {
     (one, other) = (rng.below(extent), rng.below(extent))
-    bins.retain(bin => min(one, other) <= bin / place % extent <= max(one, other))
-    place *= extent
+    bins.retain(bin => min(one, other) <= place_of(detector, bin)[axis] <= max(one, other))
   }
 
   bins

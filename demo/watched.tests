@@ -4,6 +4,7 @@ import flyby { Detector, Encoder, Pool, Sweep }
 import random
 import ./sky { observe, plasma }
 import /tests/helpers/packets { packet_for, sent }
+import /tests/helpers/places { by_place }
 
 fn is_alone(sweep: Sweep, bin: Int) -> Bool {
   sweep.pools.any(pool => pool.bins.size == 1 and pool.bins[0] == bin)
@@ -42,8 +43,7 @@ test "a bin that's listed again counts once, at its first place" {
 
 test "a watched bin arrives though a bright plasma fills the packet" {
   detector = Detector(32, 16, 8)
-  var counts = List.filled_by(4096, bin => {
-    (energy, azimuth) = (bin / 128, bin / 8 % 16)
+  var counts = by_place(detector, (energy, azimuth, _) => {
     u32(if energy < 16 { 100 * (energy + 1) * (azimuth + 1) } else { 0 })
   })
 

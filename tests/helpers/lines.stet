@@ -1,6 +1,7 @@
 // Straight lines of bins, and how far their sums are from their shares, for the tests.
 
 import flyby { Detector }
+import ./places { place_of }
 
 // Every step of up to 2 energies, 2 azimuths and 1 elevation, but only one of two opposites.
 pub fn steps() -> List<[Int; 3]> {
@@ -9,8 +10,7 @@ pub fn steps() -> List<[Int; 3]> {
 
 // The bins from this one to the detector's edge.
 pub fn line_from(detector: Detector, first: Size, step: [Int; 3]) -> List<Size> {
-  (row, elevation) = (first / detector.elevations, first % detector.elevations)
-  var bins = List<Size>(), place = [row / detector.azimuths, row % detector.azimuths, elevation]
+  var bins = List<Size>(), place = place_of(detector, first)
   while 0 <= place[0] < detector.energies
       and 0 <= place[1] < detector.azimuths
       and 0 <= place[2] < detector.elevations {

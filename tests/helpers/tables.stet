@@ -2,11 +2,11 @@
 
 import flyby { Detector }
 import random { Rng }
+import ./places { bins_where, by_place }
 
 // An instrument that sees less near its poles, and whose anodes differ.
 pub fn uneven_anodes(layout: Detector) -> List<Int> {
-  List.filled_by(layout.bins(), bin => {
-    (azimuth, elevation) = (bin / layout.elevations % layout.azimuths, bin % layout.elevations)
+  by_place(layout, (_, azimuth, elevation) => {
     [2, 6, 8, 10, 10, 8, 6, 2][8 * elevation / layout.elevations] * (7 + 3 * azimuth % 7)
   })
 }
@@ -16,16 +16,14 @@ pub fn uneven_anodes(layout: Detector) -> List<Int> {
 pub fn drawn_table(layout: Detector, edit rng: Rng) -> List<Int> {
   (kind, period, top) = (rng.below(6), rng.between(2, 5), (1 << rng.between(2, 8)) - 1)
   factors = List.filled_by(64, _ => rng.between(1, top))
-  List.filled_by(layout.bins(), bin => {
-    (row, elevation) = (bin / layout.elevations, bin % layout.elevations)
-    (energy, azimuth) = (row / layout.azimuths, row % layout.azimuths)
+  by_place(layout, (energy, azimuth, elevation) => {
     match kind {
       0 => rng.between(1, top * top)
       1 => if rng.chance(0.5) { 65_535 } else { 1 << rng.below(16) }
       2 => factors[azimuth % 64] * factors[63 - elevation % 64]
       3 => factors[energy % 64] * factors[63 - elevation % 64]
       4 => factors[(energy + azimuth + elevation) % period]
-      else => if bin == 0 { top - 1 } else { top }
+      else => if energy + azimuth + elevation == 0 { top - 1 } else { top }
     }
   })
 }
@@ -37,11 +35,7 @@ pub fn with_table(layout: Detector, table: [Int]) -> Detector {
 
 // Only the bins whose energy, azimuth and elevation pass the test are live.
 pub fn with_live(layout: Detector, is_live: fn(Int, Int, Int) -> Bool) -> Detector {
-  dead = List.filled_by(layout.bins(), bin => bin).filter(bin => {
-    row = bin / layout.elevations
-    not is_live(row / layout.azimuths, row % layout.azimuths, bin % layout.elevations)
-  })
-
+  dead = bins_where(layout, (e, a, l) => not is_live(e, a, l)).map(bin => Int(bin))
   Detector(layout.energies, layout.azimuths, layout.elevations, dead)
 }
 
