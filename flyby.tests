@@ -1,6 +1,6 @@
 import ./tests/helpers/packets { packet_for, packet_from_bits, sent }
 import ./tests/helpers/places { bins_where, by_place }
-import ./tests/helpers/tables { with_live }
+import ./tests/helpers/detectors { with_live }
 
 test "a packet, worked by hand" {
   detector = Detector(3, 1, 2, [2, 3])

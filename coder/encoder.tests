@@ -4,6 +4,7 @@ import /demo/sky { observe, plasma }
 import /tests/helpers/tables { drawn_table, seen_through, uneven_anodes, with_table }
 import ./decoder { decode }
 import ./plain { PlainPool, code_bits, first_pool, leaf_bits }
+import /tests/helpers/detectors { real_size_detector, small_detector }
 
 fn expect_rules_hold(detector: Detector, counts: [u32], allowance: Size) {
   var encoder = Encoder(detector, allowance)
@@ -112,19 +113,16 @@ test "every rule holds for any counts" (counts: [u32; 12], dead: [Bool; 11], ext
 
 test "every rule holds for patchy sweeps of any shape and brightness" (seed: u32) {
   var rng = random.new(seed)
-  shape = [rng.between(1, 7), rng.between(1, 4), rng.between(1, 4)]
-  bins = shape[0] * shape[1] * shape[2]
-  dead = List.filled_by(rng.below(bins), _ => rng.below(bins))
+  detector = small_detector([7, 4, 4], edit rng)
 
   // Runs of bins share a rate, and a few stand out.
   brightest = 1 << rng.between(1, 31)
   var rate = 0
-  counts = List.filled_by(bins, _ => {
+  counts = List.filled_by(detector.bins(), _ => {
     if rng.chance(0.2) { rate = rng.below(brightest) >> rng.below(8) }
     u32(if rng.chance(0.05) { rng.below(brightest) } else { rate + rng.below(rate.isqrt() + 2) })
   })
 
-  detector = Detector(shape[0], shape[1], shape[2], dead)
   expect_rules_hold(detector, counts, min_allowance + rng.below(1 << rng.below(8)))
 }
 
@@ -161,7 +159,7 @@ test "every rule holds when many splits tie" {
 test "every rule holds for noisy boxes on a detector of a real size" {
   set_time_limit(120s)
   var rng = random.new(each(0..10))
-  detector = Detector(32, 16, 8, List.filled_by(rng.below(2) * 400, _ => rng.below(4096)))
+  detector = real_size_detector(edit rng)
   var encoder = Encoder(detector, 512)
   for allowance in [512, 512, 512, min_allowance] {
     rates = faint_boxes(detector, rng.between(2, 6), edit rng)
@@ -207,10 +205,7 @@ test "every rule holds for noisy boxes seen through a table, at any sigmas and a
   seed: u32,
 ) {
   var rng = random.new(seed)
-  shape = [rng.between(1, 7), rng.between(1, 6), rng.between(1, 6)]
-  bins = shape[0] * shape[1] * shape[2]
-  layout =
-    Detector(shape[0], shape[1], shape[2], List.filled_by(rng.below(bins), _ => rng.below(bins)))
+  layout = small_detector([7, 6, 6], edit rng)
   table = drawn_table(layout, edit rng)
   sigmas = [0.5, 2.0, 3.0, 4.5][rng.below(4)]
   var encoder = Encoder(with_table(layout, table), 200, sigmas)
@@ -257,10 +252,8 @@ test "every rule holds for noisy boxes with a new list for each sweep, with or w
   seed: u32,
 ) {
   var rng = random.new(seed)
-  shape = [rng.between(1, 7), rng.between(1, 6), rng.between(1, 6)]
-  bins = shape[0] * shape[1] * shape[2]
-  layout =
-    Detector(shape[0], shape[1], shape[2], List.filled_by(rng.below(bins), _ => rng.below(bins)))
+  layout = small_detector([7, 6, 6], edit rng)
+  bins = layout.bins()
   table = if rng.chance(0.5) { drawn_table(layout, edit rng) } else { List.filled(bins, 1) }
   sigmas = [0.5, 2.0, 3.0, 4.5][rng.below(4)]
   var encoder = Encoder(with_table(layout, table), 200, sigmas)

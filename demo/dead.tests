@@ -1,7 +1,7 @@
 // Dead bins don't lower the noise limit of a pool that spans them.
 
 import flyby { Detector, Encoder, Sweep }
-import /tests/helpers/tables { with_live }
+import /tests/helpers/detectors { with_live }
 import /tests/helpers/packets { sent }
 
 // Two bins of every three are dead. The others count the same, but for three that count nothing.

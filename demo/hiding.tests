@@ -11,6 +11,7 @@ import ./sky { observe }
 import /tests/helpers/tables { drawn_table, seen_through, uneven_anodes, with_table }
 import /tests/helpers/packets { packet_for }
 import /tests/helpers/places { all_bins, place_of }
+import /tests/helpers/detectors { real_size_detector, small_detector }
 
 fn log_likelihood(count: Int, exposure: Int) -> F64 {
   if count == 0 { 0.0 } else { F64(count) * (F64(count) / F64(exposure)).ln() }
@@ -79,15 +80,9 @@ fn expect_no_pool_hides_a_box(detector: Detector, counts: [u32], table: [Int]? =
   }
 }
 
-fn small_detector(edit rng: random.Rng) -> Detector {
-  layout = Detector(rng.between(1, 8), rng.between(1, 6), rng.between(1, 6))
-  dead = List.filled_by(rng.below(layout.bins()) / 2, _ => rng.below(layout.bins()))
-  Detector(layout.energies, layout.azimuths, layout.elevations, dead)
-}
-
 test "no pool hides a box of any listed shape, wherever it lies" (seed: u32) {
   var rng = random.new(seed)
-  detector = small_detector(edit rng)
+  detector = small_detector([8, 6, 6], edit rng)
   rates = faint_boxes(detector, rng.between(1, 3), edit rng)
   expect_no_pool_hides_a_box(detector, observe(rates, edit rng))
 }
@@ -95,14 +90,14 @@ test "no pool hides a box of any listed shape, wherever it lies" (seed: u32) {
 test "no pool hides a box on a detector of a real size" {
   set_time_limit(120s)
   var rng = random.new(each(0..24))
-  detector = Detector(32, 16, 8, List.filled_by(rng.below(2) * 400, _ => rng.below(4096)))
+  detector = real_size_detector(edit rng)
   rates = faint_boxes(detector, rng.between(2, 6), edit rng)
   expect_no_pool_hides_a_box(detector, observe(rates, edit rng))
 }
 
 test "no pool hides a box that's seen through a table" (seed: u32) {
   var rng = random.new(seed)
-  layout = small_detector(edit rng)
+  layout = small_detector([8, 6, 6], edit rng)
   table = drawn_table(layout, edit rng)
   rates = seen_through(table, faint_boxes(layout, rng.between(1, 3), edit rng))
   expect_no_pool_hides_a_box(with_table(layout, table), observe(rates, edit rng), table)
@@ -112,7 +107,7 @@ test "no pool hides a box that's seen through a table of a real size" {
   set_time_limit(120s)
   seed = each(0..12)
   var rng = random.new(seed)
-  layout = Detector(32, 16, 8, List.filled_by(rng.below(2) * 400, _ => rng.below(4096)))
+  layout = real_size_detector(edit rng)
   table = if seed < 3 { uneven_anodes(layout) } else { drawn_table(layout, edit rng) }
   rates = seen_through(table, faint_boxes(layout, rng.between(2, 6), edit rng))
   expect_no_pool_hides_a_box(with_table(layout, table), observe(rates, edit rng), table)

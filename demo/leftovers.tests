@@ -4,9 +4,11 @@
 import flyby { Detector, Encoder, Pool, Sweep }
 import random { Rng }
 import ./sky { observe }
-import /tests/helpers/tables { drawn_table, with_live, with_table }
+import /tests/helpers/tables { drawn_table, with_table }
 import /tests/helpers/packets { packet_for, sent }
 import /tests/helpers/places { extents, live_bins, place_of }
+import /tests/helpers/detectors { small_detector, with_live }
+import /tests/helpers/numbers { steady_step }
 
 // At this `sigmas`, only a very bright beam is split off.
 const high_sigmas = 100.0
@@ -18,21 +20,9 @@ fn flat(detector: Detector, bins: [Size], total: Int) -> List<u32> {
   counts
 }
 
-// It has at least two live bins.
-fn small_detector(edit rng: Rng) -> Detector {
-  (energies, azimuths, elevations) = (rng.between(2, 6), rng.between(1, 4), rng.between(1, 3))
-  bins = energies * azimuths * elevations
-  Detector(
-    energies,
-    azimuths,
-    elevations,
-    List.filled_by(rng.below(bins - 1), _ => rng.below(bins)),
-  )
-}
-
 test "a pool with all the counts favors no bin, over any run of totals" (seed: u32) {
   var rng = random.new(seed)
-  detector = small_detector(edit rng)
+  detector = small_detector([6, 4, 3], edit rng, least_live: 2)
   (bins, first) = (live_bins(detector), rng.below(1 << rng.below(32)))
   var sums = List.filled(bins.size, 0)
   for total in first..first + 40 {
@@ -46,7 +36,7 @@ test "a pool with all the counts favors no bin, over any run of totals" (seed: u
 test "nor does it by more than counting noise, if the sweeps share a number" (seed: u32) {
   set_time_limit(120s)
   var rng = random.new(seed)
-  detector = small_detector(edit rng)
+  detector = small_detector([6, 4, 3], edit rng, least_live: 2)
   (bins, first) = (live_bins(detector), rng.below(1 << rng.below(32)))
   var leftovers = List.filled(bins.size, 0)
   for total in first..first + 400 {
@@ -60,7 +50,7 @@ test "nor does it by more than counting noise, if the sweeps share a number" (se
 
 test "a pool whose count stays the same favors no bin, as a beam beside it brightens" (seed: u32) {
   var rng = random.new(seed)
-  detector = small_detector(edit rng)
+  detector = small_detector([6, 4, 3], edit rng, least_live: 2)
   var bins = live_bins(detector)
   beam = bins.remove(rng.below(bins.size))
   var counts = flat(detector, bins, rng.below(16)), sums = List.filled(bins.size, 0)
@@ -72,18 +62,6 @@ test "a pool whose count stays the same favors no bin, as a beam beside it brigh
   }
 
   expect sums.all(sum => sum == sums[0])
-}
-
-// Steps that are round numbers, or multiples of a pool's size, are the likeliest to keep in step.
-pub fn steady_step(pool_size: Int, edit rng: Rng) -> Int {
-  step = match rng.below(4) {
-    0 => 1 << rng.below(53)
-    1 => Int(10).pow(rng.below(16))
-    2 => pool_size * rng.between(1, 1000)
-    else => rng.between(1, 1 << rng.below(53))
-  }
-
-  if rng.chance(0.2) { -step } else { step }
 }
 
 fn share_of(pool: Pool, exposure: Int) -> F64 {
@@ -119,14 +97,14 @@ fn expect_numbers_favor_no_bin(detector: Detector, table: [Int], edit rng: Rng) 
 test "numbered sweeps favor no bin, whatever their start and their step" (seed: u32) {
   set_time_limit(120s)
   var rng = random.new(seed)
-  detector = small_detector(edit rng)
+  detector = small_detector([6, 4, 3], edit rng, least_live: 2)
   expect_numbers_favor_no_bin(detector, List.filled(detector.bins(), 1), edit rng)
 }
 
 test "numbered sweeps favor no bin over its share, whatever the table" (seed: u32) {
   set_time_limit(120s)
   var rng = random.new(seed)
-  layout = small_detector(edit rng)
+  layout = small_detector([6, 4, 3], edit rng, least_live: 2)
   table = drawn_table(layout, edit rng)
   expect_numbers_favor_no_bin(with_table(layout, table), table, edit rng)
 }

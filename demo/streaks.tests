@@ -2,7 +2,7 @@
 
 import flyby { Detector, Encoder }
 import random { Rng }
-import ./leftovers { steady_step }
+import /tests/helpers/numbers { steady_step }
 import /tests/helpers/lines { Sum, line_from, lines_of_eight, scatter, steps }
 import /tests/helpers/tables { drawn_table, uneven_anodes, with_table }
 import /tests/helpers/packets { packet_for }

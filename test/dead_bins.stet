@@ -2,8 +2,8 @@
 
 import flyby { Detector }
 import random { Rng }
-import /tests/helpers/tables { with_live }
-import ./noise { check }
+import /tests/helpers/detectors { with_live }
+import /tests/helpers/pure_noise { check_stays_pooled }
 
 fn main() {
   var rng = random.new(1)
@@ -33,7 +33,7 @@ fn check_worst_means(detector: Detector, edit rng: Rng) {
   for bins in [detector.is_dead.count(is_dead => not is_dead), detector.bins()] {
     for empty in [2.0, 3.0] {
       mean = (9.1 + 2.0 * F64(bins).ln()) / (2.0 * empty)
-      check(detector, List.filled(detector.bins(), mean), 1000, edit rng)
+      check_stays_pooled(detector, List.filled(detector.bins(), mean), 1000, edit rng)
     }
   }
 }
@@ -41,6 +41,6 @@ fn check_worst_means(detector: Detector, edit rng: Rng) {
 fn check_every_third_live(layout: Detector, means: [F64], sweeps: Int, edit rng: Rng) {
   detector = with_live(layout, (e, a, l) => (e + a + l) % 3 == 0)
   for mean in means {
-    check(detector, List.filled(layout.bins(), mean), sweeps, edit rng)
+    check_stays_pooled(detector, List.filled(layout.bins(), mean), sweeps, edit rng)
   }
 }

@@ -3,31 +3,41 @@
 // the noise limit. Then does the same for an even sky that's seen through tables of exposures, and
 // for the bins that are left when some are watched.
 
-import flyby { Detector, Encoder }
+import flyby { Detector }
 import random
-import /demo/sky
 import /tests/helpers/tables { drawn_table, seen_through, uneven_anodes, with_table }
+import /tests/helpers/pure_noise { check_stays_pooled }
 
 fn main() {
   var rng = random.new(1)
   for dead in [0, 400] {
     detector = Detector(32, 16, 8, List.filled_by(dead, _ => rng.below(4096)))
     for mean in [0.02, 1.0, 4.3, 6.5, 13.0, 1e6] {
-      check(detector, List.filled(detector.bins(), mean), 2000, edit rng)
+      check_stays_pooled(detector, List.filled(detector.bins(), mean), 2000, edit rng)
     }
   }
 
   layout = Detector(32, 16, 8)
   anodes = uneven_anodes(layout)
   for rate in [0.025, 0.25, 5.0] {
-    check(with_table(layout, anodes), anodes.map(exposure => rate * F64(exposure)), 1000, edit rng)
+    check_stays_pooled(
+      with_table(layout, anodes),
+      anodes.map(exposure => rate * F64(exposure)),
+      1000,
+      edit rng,
+    )
   }
 
   for mean in [0.02, 1.0, 4.3, 6.5, 13.0, 1e6] {
     for dead in [0, 400] {
       gappy = Detector(32, 16, 8, List.filled_by(dead, _ => rng.below(4096)))
       table = drawn_table(gappy, edit rng)
-      check(with_table(gappy, table), seen_through(table, List.filled(4096, mean)), 1000, edit rng)
+      check_stays_pooled(
+        with_table(gappy, table),
+        seen_through(table, List.filled(4096, mean)),
+        1000,
+        edit rng,
+      )
     }
   }
 
@@ -35,30 +45,10 @@ fn main() {
   for mean in [0.02, 1.0, 4.3, 6.5, 13.0, 1e6] {
     watched = List.filled_by(40, _ => rng.below(4096))
     rates = List.filled_by(4096, bin => if watched.has(bin) { 100.0 * mean } else { mean })
-    check(layout, rates, 1000, edit rng, watched)
+    check_stays_pooled(layout, rates, 1000, edit rng, watched)
   }
 
   // The promise holds for up to a tenth of the bins.
   tenth = rng.sample(List.filled_by(4096, bin => bin), 409)
-  check(layout, List.filled(4096, 4.3), 2000, edit rng, tenth)
-}
-
-pub fn check(
-  detector: Detector,
-  rates: [F64],
-  sweeps: Int,
-  edit rng: random.Rng,
-  watched: [Int] = [],
-) {
-  pools = Set.of(watched).size + 1
-  var encoder = Encoder(detector, 2048), packet = [u8(0); 2048], whole_sweeps = 0
-  for _ in 0..sweeps {
-    size = encoder.encode(sky.observe(rates, edit rng), edit packet, watched)
-    if flyby.decode(detector, packet[..size]).pools.size == pools { whole_sweeps += 1 }
-  }
-
-  if 100 * whole_sweeps < 95 * sweeps {
-    mean = rates.sum() / F64(rates.size)
-    panic("noise of mean {mean} stayed in one pool in only {whole_sweeps} sweeps of {sweeps}")
-  }
+  check_stays_pooled(layout, List.filled(4096, 4.3), 2000, edit rng, tenth)
 }

@@ -1,8 +1,8 @@
-// Makes up tables of exposures and patterns of dead bins, for the benchmark and the tests.
+// Makes up tables of exposures, for the benchmark and the tests.
 
 import flyby { Detector }
 import random { Rng }
-import ./places { bins_where, by_place }
+import ./places { by_place }
 
 // An instrument that sees less near its poles, and whose anodes differ.
 pub fn uneven_anodes(layout: Detector) -> List<Int> {
@@ -31,12 +31,6 @@ pub fn drawn_table(layout: Detector, edit rng: Rng) -> List<Int> {
 pub fn with_table(layout: Detector, table: [Int]) -> Detector {
   dead = List.filled_by(layout.bins(), bin => bin).filter(bin => layout.is_dead[bin])
   Detector(layout.energies, layout.azimuths, layout.elevations, dead, table)
-}
-
-// Only the bins whose energy, azimuth and elevation pass the test are live.
-pub fn with_live(layout: Detector, is_live: fn(Int, Int, Int) -> Bool) -> Detector {
-  dead = bins_where(layout, (e, a, l) => not is_live(e, a, l)).map(bin => Int(bin))
-  Detector(layout.energies, layout.azimuths, layout.elevations, dead)
 }
 
 // Each bin's mean count, for a sky that would give these rates at the table's mean exposure.
