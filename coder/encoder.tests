@@ -1,3 +1,5 @@
+// Holds the encoder to the plain version in plain.tests, one split at a time.
+
 import random
 import /tests/helpers/boxes { faint_boxes }
 import /demo/sky { observe, plasma }
@@ -5,33 +7,31 @@ import /tests/helpers/tables { drawn_table, seen_through, uneven_anodes, with_ta
 import ./decoder { decode }
 import ./plain { PlainPool, code_bits, first_pool, leaf_bits }
 import /tests/helpers/detectors { real_size_detector, small_detector }
+import /tests/helpers/packets { encoder_for }
 
-fn expect_rules_hold(detector: Detector, counts: [u32], allowance: Size) {
-  var encoder = Encoder(detector, allowance)
-  expect_rules_hold_for(edit encoder, counts, allowance)
+// An encoder, and its settings as the plain version needs them. That takes its exposures from the
+// table, and not from the detector.
+data Trial { encoder: Encoder, sigmas: F64, table: List<Int>? }
+
+// Without `sigmas`, the encoder has its own default, and the plain version has README.md's.
+fn Trial.new(
+  layout: Detector,
+  max_allowance: Size,
+  sigmas: F64? = none,
+  take table: List<Int>? = none,
+) -> Trial {
+  detector = if table is some(exposures) { with_table(layout, exposures) } else { layout }
+  Trial { encoder: encoder_for(detector, max_allowance, sigmas), sigmas: sigmas else 3.0, table }
 }
 
-fn expect_rules_hold_with(table: [Int], layout: Detector, counts: [u32], allowance: Size) {
-  var encoder = Encoder(with_table(layout, table), allowance)
-  expect_rules_hold_for(edit encoder, counts, allowance, table: table)
-}
-
-// Encodes a sweep, and checks every rule against the plain version. That takes its exposures from
-// the table, and not from the detector.
-fn expect_rules_hold_for(
-  edit encoder: Encoder,
-  counts: [u32],
-  allowance: Size,
-  sigmas: F64 = 3.0,
-  table: [Int]? = none,
-  watched: [Int] = [],
-) {
-  detector = copy encoder.search.detector
+// Encodes a sweep, and checks every rule against the plain version.
+fn Trial.expect_rules_hold(edit self, counts: [u32], allowance: Size, watched: [Int] = []) {
+  detector = copy @encoder.search.detector
   var packet = List.filled(allowance, u8(255))
-  size = encoder.encode(counts, edit packet, watched)
+  size = @encoder.encode(counts, edit packet, watched)
   sweep = decode(detector, packet[..size], none)
 
-  first = first_pool(detector, counts, table)
+  first = first_pool(detector, counts, @table)
   expect sweep.total == first.count() and sweep.counts.sum() == first.count()
   expect sweep.dead_total == counts.sum(count => Int(count)) - first.count()
   for bin, count in sweep.counts {
@@ -40,7 +40,7 @@ fn expect_rules_hold_for(
 
   fixed_bits = code_bits(sweep.total) + code_bits(sweep.dead_total) + leaf_bits(sweep.total) + 32
   (apart, budget) = first.set_apart(watched, 8 * allowance - fixed_bits)
-  (pools, room) = replay(encoder, sigmas, apart, budget)
+  (pools, room) = replay(@encoder, @sigmas, apart, budget)
   expect size == allowance - room / 8
 
   // The ground finds the pools that the spacecraft made, and each count is within its noise.
@@ -108,7 +108,9 @@ fn replay(
 
 test "every rule holds for any counts" (counts: [u32; 12], dead: [Bool; 11], extra: u8) {
   dead_bins = List.filled_by(11, bin => bin).filter(bin => dead[bin])
-  expect_rules_hold(Detector(2, 3, 2, dead_bins), counts, min_allowance + extra)
+  allowance = min_allowance + Int(extra)
+  var trial = Trial(Detector(2, 3, 2, dead_bins), allowance)
+  trial.expect_rules_hold(counts, allowance)
 }
 
 test "every rule holds for patchy sweeps of any shape and brightness" (seed: u32) {
@@ -123,7 +125,9 @@ test "every rule holds for patchy sweeps of any shape and brightness" (seed: u32
     u32(if rng.chance(0.05) { rng.below(brightest) } else { rate + rng.below(rate.isqrt() + 2) })
   })
 
-  expect_rules_hold(detector, counts, min_allowance + rng.below(1 << rng.below(8)))
+  allowance = min_allowance + rng.below(1 << rng.below(8))
+  var trial = Trial(detector, allowance)
+  trial.expect_rules_hold(counts, allowance)
 }
 
 test "every rule holds at any sigmas" (seed: u32) {
@@ -131,28 +135,32 @@ test "every rule holds at any sigmas" (seed: u32) {
   detector = Detector(6, 4, 3, [rng.below(72)])
   counts = observe(faint_boxes(detector, 4, edit rng), edit rng)
   for sigmas in [0.0, 0.5, 2.0, 4.5, 8.0] {
-    var encoder = Encoder(detector, 200, sigmas)
-    expect_rules_hold_for(edit encoder, counts, 200, sigmas)
+    var trial = Trial(detector, 200, sigmas)
+    trial.expect_rules_hold(counts, 200)
   }
 }
 
 // A lone count in n bins has a G of exactly 2 ln n.
 test "every rule holds for a lone count, which ties with the limit at 0 sigmas" {
   bins = each(2..40)
-  var encoder = Encoder(Detector(bins, 1, 1), 40, 0.0), counts = List.filled(bins, u32(0))
+  var trial = Trial(Detector(bins, 1, 1), 40, 0.0), counts = List.filled(bins, u32(0))
   counts[bins / 5] = 1
-  expect_rules_hold_for(edit encoder, counts, 40, 0.0)
+  trial.expect_rules_hold(counts, 40)
 }
 
 // As the allowance grows a byte at a time, the best split often doesn't fit and a lesser one does.
 test "every rule holds at every allowance" {
   counts = List.filled_by(24, bin => u32(bin * 7 % 24).pow(4))
-  expect_rules_hold(Detector(4, 3, 2, [5]), counts, each(min_allowance..90))
+  allowance = each(min_allowance..90)
+  var trial = Trial(Detector(4, 3, 2, [5]), allowance)
+  trial.expect_rules_hold(counts, allowance)
 }
 
 test "every rule holds when many splits tie" {
   counts = List.filled_by(32, bin => u32(bin / 4 % 2 * 200))
-  expect_rules_hold(Detector(8, 2, 2), counts, each(min_allowance, 60))
+  allowance = each(min_allowance, 60)
+  var trial = Trial(Detector(8, 2, 2), allowance)
+  trial.expect_rules_hold(counts, allowance)
 }
 
 // One encoder takes several sweeps, as it would in flight, so that stale scratch data would show.
@@ -160,10 +168,10 @@ test "every rule holds for noisy boxes on a detector of a real size" {
   set_time_limit(120s)
   var rng = random.new(each(0..10))
   detector = real_size_detector(edit rng)
-  var encoder = Encoder(detector, 512)
+  var trial = Trial(detector, 512)
   for allowance in [512, 512, 512, min_allowance] {
     rates = faint_boxes(detector, rng.between(2, 6), edit rng)
-    expect_rules_hold_for(edit encoder, observe(rates, edit rng), allowance)
+    trial.expect_rules_hold(observe(rates, edit rng), allowance)
   }
 }
 
@@ -171,23 +179,25 @@ test "every rule holds for a bright plasma that fills a real packet" {
   set_time_limit(120s)
   var rng = random.new(1)
   detector = Detector(32, 16, 8, [40, 41, 2000])
-  expect_rules_hold(detector, observe(plasma(detector, 5000.0), edit rng), 512)
+  var trial = Trial(detector, 512)
+  trial.expect_rules_hold(observe(plasma(detector, 5000.0), edit rng), 512)
 }
 
 test "every rule holds for a tree of over a thousand pools" {
   set_time_limit(120s)
   var rng = random.new(1)
   detector = Detector(32, 12, 6)
-  var encoder = Encoder(detector, 4000)
-  expect_rules_hold_for(edit encoder, observe(plasma(detector, 1e7), edit rng), 4000)
-  expect encoder.node_count > 2000
+  var trial = Trial(detector, 4000)
+  trial.expect_rules_hold(observe(plasma(detector, 1e7), edit rng), 4000)
+  expect trial.encoder.node_count > 2000
 }
 
 test "every rule holds on the largest detector, and on flat and long ones" {
   set_time_limit(120s)
   var rng = random.new(1)
   detector = each(Detector(64, 64, 16), Detector(1, 256, 256, [77]), Detector(1024, 1, 1))
-  expect_rules_hold(detector, observe(faint_boxes(detector, 4, edit rng), edit rng), 512)
+  var trial = Trial(detector, 512)
+  trial.expect_rules_hold(observe(faint_boxes(detector, 4, edit rng), edit rng), 512)
 }
 
 test "every rule holds for any counts and any table" (
@@ -198,7 +208,9 @@ test "every rule holds for any counts and any table" (
 ) {
   layout = Detector(2, 3, 2, List.filled_by(11, bin => bin).filter(bin => dead[bin]))
   table = exposures.map(exposure => max(Int(exposure), 1))
-  expect_rules_hold_with(table, layout, counts, min_allowance + extra)
+  allowance = min_allowance + Int(extra)
+  var trial = Trial(layout, allowance, table: table)
+  trial.expect_rules_hold(counts, allowance)
 }
 
 test "every rule holds for noisy boxes seen through a table, at any sigmas and allowance" (
@@ -208,10 +220,10 @@ test "every rule holds for noisy boxes seen through a table, at any sigmas and a
   layout = small_detector([7, 6, 6], edit rng)
   table = drawn_table(layout, edit rng)
   sigmas = [0.5, 2.0, 3.0, 4.5][rng.below(4)]
-  var encoder = Encoder(with_table(layout, table), 200, sigmas)
+  var trial = Trial(layout, 200, sigmas, table)
   for allowance in [200, min_allowance + rng.below(20)] {
     counts = observe(seen_through(table, faint_boxes(layout, 4, edit rng)), edit rng)
-    expect_rules_hold_for(edit encoder, counts, allowance, sigmas, table)
+    trial.expect_rules_hold(counts, allowance)
   }
 }
 
@@ -221,7 +233,8 @@ test "every rule holds for a bright plasma that's seen through a table" {
   layout = Detector(32, 16, 8, [40, 41, 2000])
   table = uneven_anodes(layout)
   counts = observe(seen_through(table, plasma(layout, 5000.0)), edit rng)
-  expect_rules_hold_with(table, layout, counts, 512)
+  var trial = Trial(layout, 512, table: table)
+  trial.expect_rules_hold(counts, 512)
 }
 
 test "every rule holds with a table on the largest detector, and on flat and long ones" {
@@ -230,7 +243,8 @@ test "every rule holds with a table on the largest detector, and on flat and lon
   layout = each(Detector(64, 64, 16), Detector(1, 256, 256, [77]), Detector(1024, 1, 1))
   table = List.filled_by(layout.bins(), _ => rng.between(40_000, 65_535))
   counts = observe(seen_through(table, faint_boxes(layout, 4, edit rng)), edit rng)
-  expect_rules_hold_with(table, layout, counts, 512)
+  var trial = Trial(layout, 512, table: table)
+  trial.expect_rules_hold(counts, 512)
 }
 
 test "every rule holds for any counts and any watched bins" (
@@ -241,9 +255,9 @@ test "every rule holds for any counts and any watched bins" (
 ) {
   detector = Detector(2, 3, 2, List.filled_by(11, bin => bin).filter(bin => dead[bin]))
   watched = list.map(bin => Int(bin) % 12)
-  var encoder = Encoder(detector, min_allowance + extra)
+  var trial = Trial(detector, min_allowance + extra)
   for allowance in [min_allowance + Int(extra), min_allowance] {
-    expect_rules_hold_for(edit encoder, counts, allowance, watched: watched)
+    trial.expect_rules_hold(counts, allowance, watched)
   }
 }
 
@@ -256,11 +270,11 @@ test "every rule holds for noisy boxes with a new list for each sweep, with or w
   bins = layout.bins()
   table = if rng.chance(0.5) { drawn_table(layout, edit rng) } else { List.filled(bins, 1) }
   sigmas = [0.5, 2.0, 3.0, 4.5][rng.below(4)]
-  var encoder = Encoder(with_table(layout, table), 200, sigmas)
+  var trial = Trial(layout, 200, sigmas, table)
   for allowance in [200, min_allowance + rng.below(20)] {
     counts = observe(seen_through(table, faint_boxes(layout, 4, edit rng)), edit rng)
     watched = List.filled_by(rng.below(1 << rng.below(8)), _ => rng.below(bins))
-    expect_rules_hold_for(edit encoder, counts, allowance, sigmas, table, watched)
+    trial.expect_rules_hold(counts, allowance, watched)
   }
 }
 
@@ -268,8 +282,8 @@ test "every rule holds at every allowance, for a list of bright and faint bins" 
   allowance = each(min_allowance..110)
   counts = List.filled_by(24, bin => u32(bin * 7 % 24).pow(6))
   watched = List.filled_by(each(9, 30), at => at * 5 % 24)
-  var encoder = Encoder(Detector(4, 3, 2, [5]), allowance)
-  expect_rules_hold_for(edit encoder, counts, allowance, watched: watched)
+  var trial = Trial(Detector(4, 3, 2, [5]), allowance)
+  trial.expect_rules_hold(counts, allowance, watched)
 }
 
 test "every rule holds with watched bins on the largest detector, and on flat and long ones" {
@@ -278,8 +292,8 @@ test "every rule holds with watched bins on the largest detector, and on flat an
   detector = each(Detector(64, 64, 16), Detector(1, 256, 256, [77]), Detector(1024, 1, 1))
   counts = observe(faint_boxes(detector, 4, edit rng), edit rng)
   watched = [detector.bins() - 1, 77, 0, rng.below(detector.bins())]
-  var encoder = Encoder(detector, 512)
-  expect_rules_hold_for(edit encoder, counts, 512, watched: watched)
+  var trial = Trial(detector, 512)
+  trial.expect_rules_hold(counts, 512, watched)
 }
 
 // No sweep is likely to be all cheapest splits, so this checks what the node list's size rests on.

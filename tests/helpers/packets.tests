@@ -3,7 +3,13 @@
 import crc
 import flyby { Detector, Encoder, Sweep }
 
-// Encodes a sweep with a new encoder. Without `sigmas`, that has the package's own default.
+// Without `sigmas`, the encoder has the package's own default, so that the tests check that too.
+pub fn encoder_for(detector: Detector, max_allowance: Size, sigmas: F64?) -> Encoder {
+  chosen = sigmas else return Encoder(detector, max_allowance)
+  Encoder(detector, max_allowance, chosen)
+}
+
+// Encodes a sweep with a new encoder.
 pub fn packet_for(
   detector: Detector,
   counts: [u32],
@@ -11,11 +17,7 @@ pub fn packet_for(
   watched: [Int] = [],
   sigmas: F64? = none,
 ) -> List<u8> {
-  var encoder = if sigmas is some(chosen) {
-    Encoder(detector, allowance, chosen)
-  } else {
-    Encoder(detector, allowance)
-  }
+  var encoder = encoder_for(detector, allowance, sigmas)
 
   // The buffer isn't clear, since one that's reused wouldn't be.
   var packet = List.filled(allowance, u8(255))
