@@ -26,20 +26,6 @@ test "the largest sweep fits in the smallest allowance" {
   expect sweep.counts[dead.size..].all(count => count == 0xffff_ffff)
 }
 
-test "four bins that counted the same over many sweeps are decoded the same" {
-  detector = Detector(4, 1, 1)
-  var sums = [0; 4]
-  for total in 0..64 {
-    // The bins take turns to count the odd ones, so each counts 2,016 in all.
-    for first in 0..4 {
-      counts = List.filled_by(4, bin => u32((total + (first + bin) % 4) / 4))
-      for bin, count in sent(detector, counts, 40).counts { sums[bin] += count }
-    }
-  }
-
-  expect sums == [2016; 4]
-}
-
 test "an encoder keeps nothing from one sweep to the next" (first: [u32; 12], second: [u32; 12]) {
   detector = Detector(3, 2, 2, [7])
   var craft = Encoder(detector, 100), packet = [u8(0); 100]

@@ -33,23 +33,6 @@ test "a window's bins are left out of the pool around it" {
     == [Pool { bins: [2], count: 9, exposure: 1 }, Pool { bins: [0, 1, 3], count: 3, exposure: 3 }]
 }
 
-test "a leftover count moves with the total, to each of a pool's bins in turn" {
-  // A pool of four bins has one count, and a pool of one bin has the rest.
-  detector = Detector(5, 1, 1)
-  var sums = [0; 4]
-  for rest in 8..12 {
-    (total, level) = ((32 + rest + 1).to_radix(2, 6), (32 + rest).to_radix(2, 6))
-    sweep = decode(
-      detector,
-      packet_from_bits(detector, "{total} 100000  1 00 11  0 100001  0 {level}"),
-      none,
-    )
-    for bin in 0..4 { sums[bin] += sweep.counts[bin] }
-  }
-
-  expect sums == [1, 1, 1, 1]
-}
-
 test "a packet that's cut short or has a flipped bit is refused" {
   detector = Detector(3, 1, 2, [2, 3])
   packet = packet_from_bits(detector, two_pools)

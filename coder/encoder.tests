@@ -1,13 +1,13 @@
 // Holds the encoder to the plain version in plain.tests, one split at a time.
 
 import random
-import /tests/helpers/boxes { faint_boxes }
 import /demo/sky { observe, plasma }
+import /tests/helpers/boxes { faint_boxes }
+import /tests/helpers/detectors { real_size_detector, small_detector }
+import /tests/helpers/packets { encoder_for }
 import /tests/helpers/tables { drawn_table, seen_through, uneven_anodes, with_table }
 import ./decoder { decode }
 import ./plain { PlainPool, code_bits, first_pool, leaf_bits }
-import /tests/helpers/detectors { real_size_detector, small_detector }
-import /tests/helpers/packets { encoder_for }
 
 // An encoder, and its settings as the plain version needs them. That takes its exposures from the
 // table, and not from the detector.

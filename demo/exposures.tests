@@ -6,7 +6,6 @@ import /tests/helpers/boxes { faint_boxes }
 import ./sky { observe }
 import /tests/helpers/tables { drawn_table, seen_through, uneven_anodes, with_table }
 import /tests/helpers/packets { packet_for, sent }
-import /tests/helpers/places { bins_where }
 
 const ramp: List<u32> = [100, 200, 300, 400]
 
@@ -79,29 +78,6 @@ test "a beam in an insensitive bin arrives" {
   expect packet_for(detector, [50; 128]).size == 12 and sweep.pools[0].bins == [beam]
   expect sweep.pools.map(pool => (Int(pool.count), pool.exposure)) == [(52, 2), (6348, 1270)]
   expect sent(layout, [50; 128]).pools.size == 1
-}
-
-test "a faint, even sky adds up flat once it's calibrated" {
-  set_time_limit(120s)
-  table = uneven_anodes(Detector(32, 16, 8))
-  detector = Detector(32, 16, 8, exposures: table)
-  rates = table.map(exposure => 0.025 * F64(exposure))
-  var rng = random.new(1), sums = List.filled(4096, 0)
-  for number in 0..400 {
-    sweep = sent(detector, observe(rates, edit rng), number: number)
-    for bin, count in sweep.counts { sums[bin] += count }
-  }
-
-  // Each of a direction's 32 energies has the same exposure.
-  var squares = 0.0
-  for azimuth in 0..16 {
-    for elevation in 0..8 {
-      bins = bins_where(detector, (_, a, l) => a == azimuth and l == elevation)
-      squares += (F64(bins.sum(bin => sums[bin])) / (400.0 * 32.0 * rates[bins[0]]) - 1.0).powi(2)
-    }
-  }
-
-  expect (squares / 128.0).sqrt() < 0.015
 }
 
 test "a dead bin's exposure has no effect" {

@@ -33,24 +33,6 @@ test "a beam beside a bright plasma stays in its bin" {
   expect sent(detector, observe(rates, edit rng), 256).pools.any(pool => pool.bins == [beam])
 }
 
-// The mean is the worst for this, as every other bin gets a leftover count in each sweep.
-test "leftover counts don't build up in the same bins when sweeps are added together" {
-  detector = Detector(32, 16, 8)
-  var rng = random.new(1), rates = List.filled(detector.bins(), each(0.5, 10.5))
-  var sums = List.filled(detector.bins(), 0)
-  beam = detector.bin(20, 5, 2)
-  if each(false, true) { rates[beam] = 900.0 }
-  for _ in 0..100 {
-    sweep = sent(detector, observe(rates, edit rng), flyby.min_allowance)
-    pool = try sweep.pools.max_by(pool => pool.bins.size)
-    for bin in pool.bins { sums[bin] += sweep.counts[bin] - pool.count / pool.bins.size }
-  }
-
-  // Tossing a coin for each would give 50, give or take 5. A fixed pattern gives 0 or 100.
-  sums.remove(beam)
-  expect sums.all(sum => 25 <= sum <= 75)
-}
-
 // The mean squared distance from the true rates, where counting noise alone gives 1.
 fn distance(counts: [Int], rates: [F64]) -> F64 {
   var sum = 0.0

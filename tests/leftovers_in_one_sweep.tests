@@ -1,128 +1,14 @@
 // The ground chooses which of a pool's bins get its leftover counts. That choice mustn't show a
-// scientist something that wasn't counted.
+// scientist an energy, an angle or a box that wasn't counted.
 
-import flyby { Detector, Encoder, Pool, Sweep }
+import flyby { Detector, Pool, Sweep }
 import random { Rng }
-import ./sky { observe }
-import /tests/helpers/tables { drawn_table, with_table }
-import /tests/helpers/packets { packet_for, sent }
-import /tests/helpers/places { extents, live_bins, place_of }
-import /tests/helpers/detectors { small_detector, with_live }
-import /tests/helpers/numbers { steady_step }
-
-// At this `sigmas`, only a very bright beam is split off.
-const high_sigmas = 100.0
-
-// A sweep with `total` counts in these bins, as evenly as can be.
-fn flat(detector: Detector, bins: [Size], total: Int) -> List<u32> {
-  var counts = List.filled(detector.bins(), u32(0))
-  for at, bin in bins { counts[bin] = u32((total + at) / bins.size) }
-  counts
-}
-
-test "a pool with all the counts favors no bin, over any run of totals" (seed: u32) {
-  var rng = random.new(seed)
-  detector = small_detector([6, 4, 3], edit rng, least_live: 2)
-  (bins, first) = (live_bins(detector), rng.below(1 << rng.below(32)))
-  var sums = List.filled(bins.size, 0)
-  for total in first..first + 40 {
-    sweep = sent(detector, flat(detector, bins, total), 64, sigmas: high_sigmas)
-    for at, bin in bins { sums[at] += sweep.counts[bin] }
-    expect sums.all(sum => (sum - sums[0]).abs() <= 1)
-  }
-}
-
-// Sweeps share a number when a frame's count wraps around.
-test "nor does it by more than counting noise, if the sweeps share a number" (seed: u32) {
-  set_time_limit(120s)
-  var rng = random.new(seed)
-  detector = small_detector([6, 4, 3], edit rng, least_live: 2)
-  (bins, first) = (live_bins(detector), rng.below(1 << rng.below(32)))
-  var leftovers = List.filled(bins.size, 0)
-  for total in first..first + 400 {
-    sweep = sent(detector, flat(detector, bins, total), 64, sigmas: high_sigmas, number: Int(seed))
-    for at, bin in bins { leftovers[at] += sweep.counts[bin] - total / bins.size }
-  }
-
-  fair = leftovers.sum() / bins.size
-  expect leftovers.all(sum => (sum - fair).abs() <= 4 * fair.isqrt())
-}
-
-test "a pool whose count stays the same favors no bin, as a beam beside it brightens" (seed: u32) {
-  var rng = random.new(seed)
-  detector = small_detector([6, 4, 3], edit rng, least_live: 2)
-  var bins = live_bins(detector)
-  beam = bins.remove(rng.below(bins.size))
-  var counts = flat(detector, bins, rng.below(16)), sums = List.filled(bins.size, 0)
-  counts[beam] = u32(rng.between(100_000, 1 << 31))
-  for _ in bins {
-    counts[beam] += 1
-    sweep = sent(detector, counts, 64, sigmas: high_sigmas)
-    for at, bin in bins { sums[at] += sweep.counts[bin] }
-  }
-
-  expect sums.all(sum => sum == sums[0])
-}
-
-fn share_of(pool: Pool, exposure: Int) -> F64 {
-  F64(pool.count) * F64(exposure) / F64(pool.exposure)
-}
-
-// The worst case is a packet that never changes, since only the number can then move its counts.
-fn expect_numbers_favor_no_bin(detector: Detector, table: [Int], edit rng: Rng) {
-  var bins = live_bins(detector)
-  stuck = if rng.chance(0.5) { bins.remove(rng.below(bins.size)) } else { none }
-  var counts = flat(detector, bins, rng.below(4 * bins.size) >> rng.below(5))
-  if stuck is some(bin) { counts[bin] = 65_535 }
-  packet = packet_for(detector, counts, 64)
-
-  (first, step) = (Int.wrap(rng.next()) >> rng.between(1, 63), steady_step(bins.size, edit rng))
-  var sums = List.filled(detector.bins(), 0)
-  for at in 0..1000 {
-    for bin, count in flyby.decode(detector, packet, first + at * step).counts {
-      sums[bin] += count
-    }
-  }
-
-  // Counting noise would exceed this limit in under one bin in ten million.
-  for pool in flyby.decode(detector, packet).pools {
-    for bin in pool.bins {
-      share = share_of(pool, table[bin])
-      leftovers = 1000.0 * (share - share.floor())
-      expect (F64(sums[bin]) - 1000.0 * share).abs() <= 3.0 + 6.0 * leftovers.sqrt()
-    }
-  }
-}
-
-test "numbered sweeps favor no bin, whatever their start and their step" (seed: u32) {
-  set_time_limit(120s)
-  var rng = random.new(seed)
-  detector = small_detector([6, 4, 3], edit rng, least_live: 2)
-  expect_numbers_favor_no_bin(detector, List.filled(detector.bins(), 1), edit rng)
-}
-
-test "numbered sweeps favor no bin over its share, whatever the table" (seed: u32) {
-  set_time_limit(120s)
-  var rng = random.new(seed)
-  layout = small_detector([6, 4, 3], edit rng, least_live: 2)
-  table = drawn_table(layout, edit rng)
-  expect_numbers_favor_no_bin(with_table(layout, table), table, edit rng)
-}
-
-test "sweeps whose totals differ favor no bin over its share, without numbers or with the same one" {
-  (table, number) = ([1, 2, 7], each(none, 5))
-  detector = Detector(3, 1, 1, exposures: table)
-  var sums = [0; 3]
-
-  // The shares always end in 0.4, 0.8 and 0.8.
-  for tens in 0..1000 {
-    counts = [u32(tens), u32(2 * tens + 1), u32(7 * tens + 3)]
-    sweep = sent(detector, counts, 64, sigmas: high_sigmas, number: number)
-    for bin, count in sweep.counts { sums[bin] += count - tens * table[bin] }
-  }
-
-  for bin, fair in [400, 800, 2800] { expect (sums[bin] - fair).abs() <= 80 }
-}
+import /demo/sky { observe }
+import ./helpers/detectors { with_live }
+import ./helpers/leftovers { flat, high_sigmas, share_of }
+import ./helpers/packets { sent }
+import ./helpers/places { extents, live_bins, place_of }
+import ./helpers/tables { drawn_table, with_table }
 
 // If they did, an angle would flicker from sweep to sweep by as many counts as there are pools.
 test "the pools of a numbered sweep don't all favor the same angle" (number: Int) {
