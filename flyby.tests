@@ -1,6 +1,6 @@
 import ./tests/helpers/packets { packet_for, packet_from_bits, sent }
-import ./tests/helpers/places { bins_where, by_place }
-import ./tests/helpers/detectors { with_live }
+import ./tests/helpers/places { by_place }
+import ./tests/helpers/skies { is_in_beam, rough_sky }
 
 test "a packet, worked by hand" {
   detector = Detector(3, 1, 2, [2, 3])
@@ -41,85 +41,12 @@ test "bad settings are refused" {
   expect Encoder(detector, Int.max_value()) succeeds
 }
 
-test "a split is taken only if it stands out by more than sigmas" {
-  // Cutting 100 from 155 has a G of 11.96, and the limit for two bins is sigmas² + 1.39.
-  (sigmas, pools) = each((0.0, 2), (3.2, 2), (3.3, 1), (F64.max_value(), 1))
-  expect sent(Detector(2, 1, 1), [100, 155], 40, sigmas: sigmas).pools.size == pools
-}
-
-test "a lower sigmas keeps what the default pools" {
-  detector = Detector(2, 1, 1)
-  expect sent(detector, [100, 145], 40, sigmas: 2.0).pools.size == 2
-  expect sent(detector, [100, 145], 40).pools.size == 1
-}
-
 test "a refused sweep leaves the buffer alone" {
   var craft = Encoder(Detector(2, 1, 1), 40), packet = [u8(9); 41]
   expect craft.encode([1, 2, 3], edit packet[..40]) fails :wrong_number_of_counts
   expect craft.encode([1, 2], edit packet[..32]) fails :allowance_too_small
   expect craft.encode([1, 2], edit packet) fails :allowance_too_large
   expect packet.all(byte => byte == 9)
-}
-
-// Expects one pool to be the feature, and one other to have the rest.
-fn expect_lifted(sweep: Sweep, feature: [Size], counted: Int, within: Int) {
-  expect sweep.pools.size == 2 and sweep.pools.any(pool => pool.bins == feature)
-  expect (feature.sum(bin => sweep.counts[bin]) - counted).abs() <= within
-  expect sweep.counts.sum() == sweep.total
-}
-
-fn is_in_beam(energy: Int, azimuth: Int, elevation: Int) -> Bool {
-  15 <= energy <= 17 and 7 <= azimuth <= 9 and 3 <= elevation <= 5
-}
-
-test "a beam arrives, with or without a stray count elsewhere" {
-  (stray, total) = each((u32(10), 41_150), (u32(22), 41_162))
-  detector = Detector(32, 16, 8)
-  var counts = by_place(detector, (e, a, l) => if is_in_beam(e, a, l) { u32(17) } else { 10 })
-  counts[detector.bin(16, 8, 4)] = 18
-  counts[detector.bin(3, 2, 1)] = stray
-  sweep = sent(detector, counts, 512)
-  expect sweep.total == total
-  expect_lifted(sweep, bins_where(detector, is_in_beam), 460, within: 21)
-}
-
-test "a line at one energy arrives, even in the smallest packet" {
-  detector = Detector(32, 16, 8)
-  counts = by_place(detector, (e, _, _) => if e == 16 { u32(17) } else { 10 })
-  sweep = sent(detector, counts, each(512, min_allowance))
-  expect sweep.total == 41_856
-  expect_lifted(sweep, bins_where(detector, (e, _, _) => e == 16), 2176, within: 46)
-}
-
-test "a dark azimuth arrives" {
-  detector = Detector(32, 16, 8)
-  counts = by_place(detector, (_, a, _) => if a == 8 { u32(8) } else { 10 })
-  sweep = sent(detector, counts, 512)
-  expect sweep.total == 40_448
-  expect_lifted(sweep, bins_where(detector, (_, a, _) => a == 8), 2048, within: 45)
-}
-
-test "a ring at one energy and one elevation arrives" {
-  detector = Detector(32, 16, 8)
-  counts = by_place(detector, (e, _, l) => if e == 16 and l == 4 { u32(22) } else { 10 })
-  sweep = sent(detector, counts, 512)
-  expect sweep.total == 41_152
-  expect_lifted(sweep, bins_where(detector, (e, _, l) => e == 16 and l == 4), 352, within: 18)
-}
-
-test "a line arrives across a dead azimuth" {
-  detector = with_live(Detector(32, 16, 8), (_, a, _) => a != 11)
-  counts =
-    by_place(detector, (e, a, _) => if a == 11 { u32(500) } else if e == 16 { 17 } else { 10 })
-  sweep = sent(detector, counts, 512)
-  expect sweep.total == 39_240 and sweep.dead_total == 128_000
-  expect_lifted(sweep, bins_where(detector, (e, a, _) => e == 16 and a != 11), 2040, within: 45)
-  expect bins_where(detector, (_, a, _) => a == 11).all(bin => sweep.counts[bin] == 0)
-}
-
-// Its packet is full at any allowance up to 512 bytes.
-fn rough_sky() -> List<u32> {
-  by_place(Detector(32, 16, 8), (e, a, l) => u32((e * 7 + a * 3 + l) % 23).pow(3))
 }
 
 test "an encoder keeps nothing from a sweep of a real size" {
@@ -155,13 +82,6 @@ test "a full packet is refused if it's cut short, padded, or has a burst of wron
     for bit in start..start + burst { damaged[bit / 8] ^= u8(128) >> (bit % 8) }
     expect decode(detector, damaged) fails :bad_checksum
   }
-}
-
-test "a line within noise stays pooled" {
-  detector = Detector(32, 16, 8)
-  counts = by_place(detector, (e, _, _) => if e == 16 { u32(101) } else { 100 })
-  sweep = sent(detector, counts, 512)
-  expect sweep.total == 409_728 and sweep.pools.size == 1
 }
 
 test "a packet with a watched bin, worked by hand" {

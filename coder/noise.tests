@@ -38,7 +38,10 @@ test "the quick test never rules out a split that would win" (part: Tally, rest:
   )
 }
 
-test "nor does it for any exposures" (exposures: [u32; 2], counts: [Count; 2]) {
+test "the quick test never rules out a split that would win, whatever the exposures" (
+  exposures: [u32; 2],
+  counts: [Count; 2],
+) {
   expect_quick_test_is_safe(
     Sample { exposure: exposures[0], count: counts[0] },
     Sample { exposure: exposures[1], count: counts[1] },
