@@ -5,43 +5,11 @@ test "bins are numbered by energy, then azimuth, then elevation" {
   expect detector.is_dead == List.filled_by(24, bin => bin == 0 or bin == 5)
 }
 
-test "an impossible detector is refused" {
-  expect Detector(0, 1, 1) fails :empty_axis
-  expect Detector(1, -1, -1) fails :empty_axis
-  expect Detector(64, 64, 17) fails :too_many_bins
-  expect Detector(Int.max_value(), Int.max_value(), 2) fails :too_many_bins
-  expect Detector(2, 2, 2, [8]) fails :no_such_bin(8)
-  expect Detector(2, 2, 2, [-1]) fails :no_such_bin(-1)
-  expect Detector(1, 1, 2, [0, 1]) fails :no_live_bins
-  expect Detector(64, 64, 16).bins() == max_bins
-}
-
 test "the fingerprint depends on the shape and on which bins are dead" {
   fingerprint = Detector(2, 3, 4, [1, 7]).fingerprint
   expect Detector(2, 3, 4, [7, 1]).fingerprint == fingerprint
   expect Detector(2, 4, 3, [1, 7]).fingerprint != fingerprint
   expect Detector(2, 3, 4, [1, 8]).fingerprint != fingerprint
-}
-
-test "a table is refused for its first value that's out of range" {
-  expect Detector(
-    4,
-    1,
-    1,
-    [1],
-    each([1, 0, 0, 4], [1, 0, 65_536, 0], [1, 0, -1, 4]),
-  ) fails :bad_exposure(2)
-  expect Detector(4, 1, 1, [1], [1, each(-1, 65_536), 3, 4]) fails :bad_exposure(1)
-  expect Detector(2, 1, 1, exposures: [
-    each(Int.min_value(), Int.max_value()),
-    0,
-  ]) fails :bad_exposure(0)
-}
-
-test "a table of the wrong length is refused, whatever its values" {
-  table = List.filled(each(0, 3, 5), each(1, -1))
-  expect Detector(4, 1, 1, [1], table) fails :wrong_number_of_exposures
-  expect Detector(4, 1, 1, exposures: []) fails :wrong_number_of_exposures
 }
 
 test "a table is kept in its lowest terms, and a dead bin's exposure has no effect" {

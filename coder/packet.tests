@@ -1,6 +1,6 @@
 fn sealed(fields: [u8]) -> List<u8> { concat([fields, crc.crc32(7, fields).be_bytes()]) }
 
-test "the fields, worked by hand" {
+test "the writer lays out fields as they were worked out by hand" {
   var writer = Writer {}, packet = [u8(255); 7]
   writer.put(edit packet, 1, 2)
   writer.put_number(edit packet, 3)

@@ -47,3 +47,7 @@ pub fn packet_from_bits(detector: Detector, fields: Str) -> List<u8> {
 
   concat([bytes, crc.crc32(detector.fingerprint, bytes).be_bytes()])
 }
+
+// The fields of a packet for `Detector(3, 1, 2, [2, 3])`: a total of 12, 3 in dead bins, and a cut
+// at energy 1 between pools of 2 and 10.
+pub const two_pools = "101100 100011  1 00 0  0 100010  0 101010"

@@ -1,11 +1,12 @@
-// Whole sweeps, sent and decoded with a table of exposures.
+// Splits and shares go by the ratios among the live bins' exposures, and by nothing else in a
+// table.
 
-import flyby { Detector, Encoder, Pool, Sweep }
+import flyby { Detector, Pool, decode, min_allowance }
 import random
-import /tests/helpers/boxes { faint_boxes }
-import ./sky { observe }
-import /tests/helpers/tables { drawn_table, seen_through, uneven_anodes, with_table }
-import /tests/helpers/packets { packet_for, sent }
+import /demo/sky { observe }
+import ./helpers/boxes { faint_boxes }
+import ./helpers/packets { packet_for, packet_from_bits, sent, two_pools }
+import ./helpers/tables { drawn_table, seen_through, uneven_anodes, with_table }
 
 const ramp: List<u32> = [100, 200, 300, 400]
 
@@ -16,13 +17,6 @@ test "counts in proportion to exposure are one pool, at any scale of the table" 
   expect packet_for(detector, ramp).size == 8 and sweep.counts == [100, 200, 300, 400]
   expect sweep.pools == [Pool { bins: [0, 1, 2, 3], count: 1000, exposure }]
   expect packet_for(detector, ramp) == packet_for(Detector(4, 1, 1, exposures: [1, 2, 3, 4]), ramp)
-}
-
-test "a packet is refused with other ratios, or with no table" {
-  (detector, layout) = (Detector(4, 1, 1, exposures: [1, 2, 3, 4]), Detector(4, 1, 1))
-  other = each(Detector(4, 1, 1, exposures: [1, 2, 3, 5]), layout)
-  expect flyby.decode(other, packet_for(detector, ramp)) fails :bad_checksum
-  expect flyby.decode(detector, packet_for(other, ramp)) fails :bad_checksum
 }
 
 test "equal exposures give the packet and the counts that no table does" {
@@ -50,7 +44,7 @@ test "tables with the same ratios give the same packets and counts" (seed: u32, 
   counts = observe(seen_through(ratios, faint_boxes(layout, 2, edit rng)), edit rng)
   packet = packet_for(first, counts)
   expect packet_for(second, counts) == packet
-  (sweep, scaled) = (flyby.decode(first, packet, number), flyby.decode(second, packet, number))
+  (sweep, scaled) = (decode(first, packet, number), decode(second, packet, number))
   expect scaled.counts == sweep.counts
   expect scaled.pools == sweep.pools.map(pool => Pool { ..pool, exposure: pool.exposure * factor })
 }
@@ -94,8 +88,8 @@ test "the largest counts and exposures aren't clipped" {
   table[0] = 65_534
   detector = Detector(64, 64, 16, exposures: table)
   counts = List.filled(65_536, u32.max_value())
-  packet = packet_for(detector, counts, each(256, flyby.min_allowance))
-  sweep = flyby.decode(detector, packet)
+  packet = packet_for(detector, counts, each(256, min_allowance))
+  sweep = decode(detector, packet)
   expect packet.size == 22 and sweep.pools.map(pool => pool.exposure) == [4_294_901_759]
   expect sweep.counts[0] is 4_294_901_758 | 4_294_901_759
   expect sweep.counts[1..].all(count => count is 4_294_967_296 | 4_294_967_297)
@@ -108,4 +102,12 @@ test "the brightest even sky is one pool, though one bin has a tiny share of its
   counts = table.map(exposure => u32(65_537 * exposure))
   sweep = sent(Detector(64, 64, 16, exposures: table), counts)
   expect sweep.pools.size == 1 and sweep.counts == counts.map(count => Int(count))
+}
+
+test "a pool's exposure is the sum of its live bins', as the ground's table gives them" {
+  (table, exposures) =
+    each(([1, 1, 9, 0, 3, 3], [2, 6]), ([10, 10, 0, 7, 30, 30], [20, 60]), ([7; 6], [14, 14]))
+  detector = Detector(3, 1, 2, [2, 3], table)
+  sweep = decode(detector, packet_from_bits(detector, two_pools))
+  expect sweep.pools.map(pool => pool.exposure) == exposures
 }

@@ -1,10 +1,10 @@
 // The ground chooses each pool's count from a range. Those choices mustn't lean one way, or they'd
 // add up over many sweeps where counting noise evens out.
 
-import flyby { Detector, Encoder, Sweep }
+import flyby { Detector, Sweep }
 import random
-import ./sky { observe }
-import /tests/helpers/packets { sent }
+import /demo/sky { observe }
+import ./helpers/packets { sent }
 
 // In a detector of 8 × 4 × 4 bins, these are (3, 0, 2) and (6, 1, 0).
 const beam = 50

@@ -1,18 +1,14 @@
-// Whole sweeps that are sent with a list of watched bins.
+// A watched bin arrives in a pool of its own, if the packet has room for it.
 
-import flyby { Detector, Encoder, Pool, Sweep }
+import flyby { Detector, Pool, Sweep, min_allowance }
 import random
-import ./sky { observe, plasma }
-import /tests/helpers/packets { packet_for, sent }
-import /tests/helpers/places { by_place }
+import /demo/sky { observe, plasma }
+import ./helpers/packets { packet_for, sent }
+import ./helpers/places { by_place }
+import ./helpers/skies { beam_of }
 
 fn is_alone(sweep: Sweep, bin: Int) -> Bool {
   sweep.pools.any(pool => pool.bins.size == 1 and pool.bins[0] == bin)
-}
-
-// A sweep of 32 × 16 × 8 bins that each count 3, but for bin 2602.
-fn beam_of(count: u32) -> List<u32> {
-  List.filled_by(4096, bin => if bin == 2602 { count } else { 3 })
 }
 
 test "a watched bin has a pool of its own, though it's within the noise" {
@@ -22,14 +18,6 @@ test "a watched bin has a pool of its own, though it's within the noise" {
   sweep = sent(detector, beam_of(7), watched: [2602])
   expect sweep.pools.size == 2 and is_alone(sweep, 2602) and sweep.total == 12_292
   expect sweep.counts == beam_of(7).map(count => Int(count))
-}
-
-test "an encoder forgets the list after each sweep" {
-  detector = Detector(32, 16, 8)
-  var encoder = Encoder(detector, 256), packet = [u8(0); 256]
-  _ = encoder.encode(beam_of(7), edit packet, watched: [2602])
-  size = encoder.encode(beam_of(7), edit packet)
-  expect size == 10 and packet[..size] == packet_for(detector, beam_of(7))
 }
 
 test "a bin that's listed again counts once, at its first place" {
@@ -82,20 +70,6 @@ test "every bin can be watched" {
   expect sweep.pools.size == 4 and sweep.counts == [5, 6, 5, 4]
 }
 
-test "the first position that isn't in the detector is refused, after the other refusals" {
-  var encoder = Encoder(Detector(32, 16, 8), 256), packet = [u8(9); 257]
-  (counts, list) = (beam_of(7), [2602, 4096, -1])
-  expect encoder.encode(counts, edit packet[..256], list) fails :no_such_watched_bin(4096)
-  expect encoder.encode(counts, edit packet[..256], [-1]) fails :no_such_watched_bin(-1)
-  expect encoder.encode(counts[..4095], edit packet[..256], list) fails :wrong_number_of_counts
-  expect encoder.encode(counts, edit packet[..32], list) fails :allowance_too_small
-  expect encoder.encode(counts, edit packet, list) fails :allowance_too_large
-
-  too_long = List.filled_by(4097, bin => bin)
-  expect encoder.encode(counts, edit packet[..256], too_long) fails :no_such_watched_bin(4096)
-  expect packet.all(byte => byte == 9)
-}
-
 // The totals, one pool and the checksum take 73 bits, and each of these bins takes 28 more.
 test "a list that's too long for the packet loses its last bins, and not the sweep" {
   list = List.filled_by(4096, at => 4095 - at)
@@ -130,7 +104,7 @@ test "a count of 0 arrives from the middle of a bright plasma" {
   var rng = random.new(1), counts = observe(plasma(detector, 5000.0), edit rng)
   hole = detector.bin(8, 4, 4)
   counts[hole] = 0
-  sweep = sent(detector, counts, flyby.min_allowance, watched: [hole])
+  sweep = sent(detector, counts, min_allowance, watched: [hole])
   expect is_alone(sweep, hole) and sweep.counts[hole] == 0
 }
 
