@@ -65,3 +65,18 @@ test "only the dead bins that a pool spans raise its limit" {
   expect sweep.pools.map(pool => pool.bins)
     == [[3], [0, 1, 2, 4, 5, 6, 7], [8, 9, 10, 11, 12, 13, 14, 15]]
 }
+
+// The middle energy is lifted out first. Its pool has an n of 16 and a limit of 14.55, so bin 17
+// stays in it with a G of 14.26. The other pool has an n of 44 and a limit of 16.57, and bin 40 has
+// a G of 16.00 or 16.71.
+test "a lifted window's dead bins raise both pools' limits, and its live bins only its own" {
+  detector = Detector(3, 16, 1, List.filled_by(12, at => 20 + at))
+  var counts = by_place(detector, (e, _, _) => u32(if e == 1 { 10_000 } else { 98 }))
+  counts[17] = 10_440
+  counts[40] = 141
+  expect sent(detector, counts).pools.map(pool => pool.bins.size) == [4, 32]
+
+  counts[40] = 142
+  pools = sent(detector, counts).pools
+  expect pools.size == 3 and pools[0].bins == [16, 17, 18, 19] and pools[1].bins == [40]
+}

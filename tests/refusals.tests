@@ -1,6 +1,8 @@
-// A bad detector, setting or sweep is refused, for the first thing that's wrong with it.
+// A bad detector, setting or sweep is refused for the first thing that's wrong with it, and each
+// refusal says what that is.
 
-import flyby { Detector, Encoder }
+import flyby { Detector, Encoder, decode }
+import ./helpers/packets { packet_for }
 import ./helpers/skies { beam_of }
 
 test "an impossible detector is refused" {
@@ -62,4 +64,47 @@ test "the first position that isn't in the detector is refused, after the other 
   too_long = List.filled_by(4097, bin => bin)
   expect encoder.encode(counts, edit packet[..256], too_long) fails :no_such_watched_bin(4096)
   expect packet.all(byte => byte == 9)
+}
+
+fn refusal_of<E: Shown>(call: fn() fails E) -> Text {
+  call() catch refusal { return "{refusal}" }
+  "it wasn't refused"
+}
+
+test "a bad layout is refused before a bad table, and says what's wrong" {
+  expect refusal_of(() => { _ = Detector(0, 1, 1, [9], []) })
+    == "a detector needs at least one energy, one azimuth and one elevation"
+  expect refusal_of(() => { _ = Detector(64, 64, 17, [-1], []) })
+    == "a detector can have at most 65536 bins"
+  expect refusal_of(() => { _ = Detector(2, 1, 1, [0, 1, 2], []) })
+    == "bin 2 is listed as dead, but the detector has no such bin"
+  expect refusal_of(() => { _ = Detector(2, 1, 1, [0, 1], []) })
+    == "every bin of the detector is dead"
+}
+
+test "the refusal of a table says what's wrong" {
+  expect refusal_of(() => { _ = Detector(2, 1, 1, exposures: [0]) })
+    == "a table has to have one exposure for each bin, dead or live"
+  expect refusal_of(() => { _ = Detector(2, 1, 1, exposures: [1, 0]) })
+    == "bin 1 needs an exposure from 1 to 65535, or 0 if it's dead"
+}
+
+test "the refusal of a setting or a sweep says what's wrong" {
+  detector = Detector(2, 1, 1)
+  expect refusal_of(() => { _ = Encoder(detector, 32, -1.0) })
+    == "a packet needs an allowance of at least 33 bytes"
+  expect refusal_of(() => { _ = Encoder(detector, 33, -1.0) })
+    == "sigmas has to be a finite number that isn't negative"
+  expect refusal_of(() => { _ = packet_for(detector, [5]) })
+    == "a sweep has to have one count for each bin, dead or live"
+  expect refusal_of(() => { _ = packet_for(detector, [5, 6], watched: [2]) })
+    == "bin 2 is watched, but the detector has no such bin"
+}
+
+test "the refusal of a packet says what's wrong" {
+  detector = Detector(2, 1, 1)
+  expect refusal_of(() => { _ = decode(detector, [0, 0, 0, 0, 0]) })
+    == "the packet is damaged, or was made for a different detector"
+  expect refusal_of(() => { _ = decode(detector, [0x00, 0x4f, 0xfe, 0xfa, 0x83]) })
+    == "the packet's checksum is right, but it doesn't describe a sweep"
 }

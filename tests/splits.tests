@@ -227,3 +227,13 @@ test "no pool hides a box that's seen through a table of a real size" {
   rates = seen_through(table, faint_boxes(layout, rng.between(2, 6), edit rng))
   expect_no_pool_hides_a_box(with_table(layout, table), observe(rates, edit rng), table)
 }
+
+test "equally significant splits are taken in the known order, with or without a table" {
+  table = List.filled_by(4096, bin => if bin == 0 { 2 } else { 1 })
+  detector = each(Detector(32, 16, 8), Detector(32, 16, 8, exposures: table))
+  counts = List.filled_by(4096, bin => u32(if [100, 1300, 2602, 3801].has(bin) { 50 } else { 0 }))
+  packet = packet_for(detector, counts)
+  pools = decode(detector, packet).pools
+  expect packet.size == 21 and pools.size == 5 and pools[4].bins.size == 4092
+  expect pools[..4].map(pool => pool.bins) == [[1300], [2602], [3801], [100]]
+}

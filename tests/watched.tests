@@ -70,6 +70,12 @@ test "every bin can be watched" {
   expect sweep.pools.size == 4 and sweep.counts == [5, 6, 5, 4]
 }
 
+test "a watched bin that's the last one left takes no room" {
+  (detector, packet) = (Detector(2, 1, 1), [u8(0xae), 0x0e, 0x25, 0x4c, 0x98, 0xd7, 0x34, 0xc8])
+  expect packet_for(detector, [5, 6], watched: [0]) == packet
+  expect packet_for(detector, [5, 6], watched: [0, 1]) == packet
+}
+
 // The totals, one pool and the checksum take 73 bits, and each of these bins takes 28 more.
 test "a list that's too long for the packet loses its last bins, and not the sweep" {
   list = List.filled_by(4096, at => 4095 - at)
