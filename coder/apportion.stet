@@ -199,8 +199,7 @@ fn Lines.new(detector: Detector, bins: [Size]) -> Lines {
       every line in lines { line < numbers.size }
     }
 
-    (row, elevation) = (bin / detector.elevations, bin % detector.elevations)
-    (energy, azimuth) = (row / detector.azimuths, row % detector.azimuths)
+    (energy, azimuth, elevation) = detector.place(bin)
     direction = azimuth * detector.elevations + elevation
     ring = energy * detector.elevations + elevation
     var lines = [Size(0); 4]

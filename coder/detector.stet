@@ -190,6 +190,16 @@ pub fn Detector.bin(self, energy: Int, azimuth: Int, elevation: Int) -> Size {
   (energy * @azimuths + azimuth) * @elevations + elevation
 }
 
+// A bin's energy, azimuth and elevation, which undoes `bin`.
+internal inline fn Detector.place(self, bin: Size) -> (Size, Size, Size) {
+  claim result.0 == @coordinate(bin, 0)
+    and result.1 == @coordinate(bin, 1)
+    and result.2 == @coordinate(bin, 2)
+
+  row = bin / @elevations
+  (row / @azimuths, row % @azimuths, bin % @elevations)
+}
+
 // The sum of some live bins' exposures, as the table gives them.
 internal fn Detector.exposure_of(self, bins: [Size]) -> Int {
   proved require bins.size <= max_bins and every bin in bins { @is_live(bin) }

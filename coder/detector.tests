@@ -5,6 +5,12 @@ test "bins are numbered by energy, then azimuth, then elevation" {
   expect detector.is_dead == List.filled_by(24, bin => bin == 0 or bin == 5)
 }
 
+test "a bin's place gives its position back" {
+  (detector, bin) = (Detector(2, 3, 4), each(0..24))
+  (energy, azimuth, elevation) = detector.place(bin)
+  expect detector.bin(energy, azimuth, elevation) == bin
+}
+
 test "the fingerprint depends on the shape and on which bins are dead" {
   fingerprint = Detector(2, 3, 4, [1, 7]).fingerprint
   expect Detector(2, 3, 4, [7, 1]).fingerprint == fingerprint

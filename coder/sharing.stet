@@ -186,8 +186,7 @@ fn lucky_bins(detector: Detector, bins: [Size], phase: Size, leftover: Size) -> 
 // The fractions came from a search for three that don't keep in step with each other, even where
 // the pool has gaps that repeat every 2 to 6 bins. Most do, the golden ratio and √7 among them.
 fn dither(detector: Detector, bin: Size) -> Int {
-  (row, elevation) = (bin / detector.elevations, bin % detector.elevations)
-  (energy, azimuth) = (row / detector.azimuths, row % detector.azimuths)
+  (energy, azimuth, elevation) = detector.place(bin)
   u32.wrap(energy) *% 0x4b95_db99
     +% u32.wrap(azimuth) *% 0x21d4_cb68
     +% u32.wrap(elevation) *% 0x705c_4ceb

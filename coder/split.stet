@@ -178,11 +178,11 @@ pub fn window_on(detector: Detector, bin: Size) -> Split {
 
   proof bits_of_product(detector.energies, detector.azimuths)
   proof bits_of_product(detector.energies * detector.azimuths, detector.elevations)
-  row = bin / detector.elevations
+  (energy, azimuth, elevation) = detector.place(bin)
   :window([
-    cover_on(row / detector.azimuths, detector.energies),
-    cover_on(row % detector.azimuths, detector.azimuths),
-    cover_on(bin % detector.elevations, detector.elevations),
+    cover_on(energy, detector.energies),
+    cover_on(azimuth, detector.azimuths),
+    cover_on(elevation, detector.elevations),
   ])
 }
 
