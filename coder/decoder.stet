@@ -7,8 +7,9 @@ import ./detector { Detector, bins_have_places }
 import ./lists { adds_to_sum, filter_twice, is_rising, rising_is_filter, rising_is_short, sum_over }
 import ./message { Entry, Message, entry_code, is_tree, pools_of, tree_code }
 import ./packet { BadPacket, Reader, padding }
+import ./rounding { keeps_to_middles, share_total }
 import ./scale { Count, Level, highest, level_of, lowest, range_has_one_level }
-import ./sharing { keeps_to_middles, phase_for, share_total, spread }
+import ./sharing { phase_for, spread }
 import ./split { Block, split_covers_block, whole }
 
 // Live bins that were merged, in rising order, and their combined count and exposure. The count
