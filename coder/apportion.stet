@@ -1,11 +1,10 @@
-// Shares a pool's count among its bins, if their exposures differ or the sweep has a number.
+// Shares a pool's count among its bins at random, if their exposures differ or the sweep has a
+// number.
 //
-// Unequal bins can't take turns for the leftover counts, since each is due a different fraction of
-// one. Nor can a numbered sweep's, since bins whose turns are close would rise and fall together in
-// a sum. And carrying the fractions from bin to bin keeps in step with an axis for some tables and
-// counts. So each share is worked out to 15 binary places, and the places are rounded off one at a
-// time. Bins that have a 1 in the last place go in pairs, one up and one down, which keeps the sum.
-// Each is as likely to go up as down, which keeps its share on average.
+// Carrying each share's fraction from bin to bin would keep in step with an axis for some tables
+// and counts. So each share is worked out to 15 binary places, and the places are rounded off one
+// at a time. Bins that have a 1 in the last place go in pairs, one up and one down, which keeps the
+// sum. Each is as likely to go up as down, which keeps its share on average.
 
 import random { Rng }
 import ./detector { Detector, max_bins, max_exposure }

@@ -2,14 +2,14 @@
 
 part proofs/decoder
 
-import ./apportion { apportion, is_near }
+import ./apportion { is_near }
 import ./detector { Detector, bins_have_places }
 import ./lists { adds_to_sum, filter_twice, is_rising, rising_is_filter, rising_is_short, sum_over }
 import ./message { Entry, Message, entry_code, is_tree, pools_of, tree_code }
 import ./packet { BadPacket, Reader, padding }
 import ./rounding { keeps_to_middles, share_total }
 import ./scale { Count, Level, highest, level_of, lowest, range_has_one_level }
-import ./sharing { phase_for, spread }
+import ./sharing { share_count }
 import ./split { Block, split_covers_block, whole }
 
 // Live bins that were merged, in rising order, and their combined count and exposure. The count
@@ -153,7 +153,7 @@ fn fill_pools(
   (counts, pools)
 }
 
-// Shares a pool's count among its bins.
+// Gives each of a pool's bins its part of the pool's count.
 fn fill_pool(detector: Detector, pool: Pool, total: Count, number: Int?, edit counts: [Int]) {
   proved require counts.size == detector.bins() and every each in counts { 0 <= each < 1 << 48 }
   proved require 0 < pool.bins.size <= detector.bins() and is_rising(pool.bins)
@@ -166,21 +166,7 @@ fn fill_pool(detector: Detector, pool: Pool, total: Count, number: Int?, edit co
   claim every bin in 0..counts.size { 0 <= counts[bin] - (old counts)[bin] <= pool.count }
   claim every bin in 0..counts.size { pool.bins.has(bin) or counts[bin] == (old counts)[bin] }
 
-  if detector.ratios is none and number is none {
-    phase = phase_for(pool.count, pool.bins.size, total)
-    spread(detector, pool.count, pool.bins, phase, edit counts)
-    prove pool.exposure == detector.unit * pool.bins.size
-    prove every bin in pool.bins {
-      is_near(counts[bin], pool.count, detector.exposure(bin), pool.exposure)
-    } by {
-      near_at_any_unit(counts[bin], pool.count, 1, pool.bins.size, detector.unit)
-    }
-
-    return
-  }
-
-  ratios = detector.ratios_of(pool.bins)
-  parts = apportion(detector, ratios, pool.count, pool.bins, total, number)
+  parts = share_count(detector, pool.count, pool.bins, total, number)
   for at, bin in pool.bins {
     invariant counts.sum() == (old counts).sum() + parts[..at].sum()
     invariant sum_over(pool.bins, counts) == sum_over(pool.bins, old counts) + parts[..at].sum()
@@ -190,12 +176,6 @@ fn fill_pool(detector: Detector, pool: Pool, total: Count, number: Int?, edit co
 
     proof adds_to_sum(pool.bins, bin, counts, parts[at])
     counts[bin] = parts[at]
-  }
-
-  prove every at, bin in pool.bins {
-    is_near(counts[bin], pool.count, detector.exposure(bin), pool.exposure)
-  } by {
-    near_at_any_unit(parts[at], pool.count, ratios[at], ratios.sum(), detector.unit)
   }
 }
 

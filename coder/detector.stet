@@ -196,8 +196,8 @@ internal inline fn Detector.place(self, bin: Size) -> (Size, Size, Size) {
     and result.1 == @coordinate(bin, 1)
     and result.2 == @coordinate(bin, 2)
 
-  row = bin / @elevations
-  (row / @azimuths, row % @azimuths, bin % @elevations)
+  (row, elevation) = (bin / @elevations, bin % @elevations)
+  (row / @azimuths, row % @azimuths, elevation)
 }
 
 // The sum of some live bins' exposures, as the table gives them.

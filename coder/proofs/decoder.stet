@@ -19,11 +19,6 @@ spec fn pools_each_live_bin(detector: Detector, groups: [List<Size>]) -> Bool {
   }
 }
 
-proof fn near_at_any_unit(part: Int, count: Int, ratio: Int, whole: Int, unit: Int) {
-  require unit > 0, is_near(part, count, ratio, whole)
-  claim is_near(part, count, unit * ratio, unit * whole)
-}
-
 spec fn free_bins(is_taken: [Bool]) -> [Int] {
   range_list(0, is_taken.size).filter(bin => is_taken.get(bin) == false)
 }

@@ -1,9 +1,7 @@
 import /tests/helpers/places { all_bins, extents, place_of }
 
 fn spread_over(detector: Detector, count: Count, phase: Size) -> List<Int> {
-  var counts = List.filled(detector.bins(), 0)
-  spread(detector, count, all_bins(detector), phase, edit counts)
-  counts
+  spread(detector, count, all_bins(detector), phase)
 }
 
 test "a pool's bins differ by at most one" (last: u8, count: Count, phase: Size) {
