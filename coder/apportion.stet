@@ -55,13 +55,13 @@ pub fn apportion(
 
   var rng = random.stream(random.stream(number else 0, total).next(), bins[0])
   var parts = divide(count << places, ratios, edit rng)
-  lines = Lines(detector, bins)
+  margins = Margins(detector, bins)
   for done in 0..places {
     invariant are_shares(parts, count * (1 << (places - done)), ratios)
 
     spec (before, amount) = (parts, count * (1 << (places - done - 1)))
     prove count * (1 << (places - done)) == 2 * amount
-    halve(edit parts, lines, number is not none, edit rng)
+    halve(edit parts, margins, number is not none, edit rng)
     prove every at, part in parts { is_near(part, amount, ratios[at], ratios.sum()) } by {
       half_is_near(before[at], part, amount, ratios[at], ratios.sum())
     }
@@ -94,18 +94,20 @@ fn divide(amount: Int, ratios: [u32], edit rng: Rng) -> List<Int> {
   parts
 }
 
-// Halves each part, and their sum. Of two odd parts, one is rounded up and the other down. No line
-// leans at first, so every outcome is as likely as its opposite.
-fn halve(edit parts: [Int], lines: Lines, is_numbered: Bool, edit rng: Rng) {
-  proved require parts.size == lines.through.size <= max_bins
+// Halves each part, and their sum. Of two odd parts, one is rounded up and the other down. A
+// margin's surplus is how many more of its bins have gone up than down. Each starts at 0, so every
+// outcome is as likely as its opposite.
+fn halve(edit parts: [Int], margins: Margins, is_numbered: Bool, edit rng: Rng) {
+  proved require parts.size == margins.of_bin.size <= max_bins
   proved require parts.sum() % 2 == 0 and every part in parts { part >= 0 }
   claim never panics
   claim 2 * parts.sum() == (old parts).sum()
   claim every at, part in parts { part >= 0 and -1 <= 2 * part - (old parts)[at] <= 1 }
 
-  var leans = List.filled(lines.count, 0), waiting: Size? = none
+  var surpluses = List.filled(margins.count, 0), waiting: Size? = none
   for at in 0..parts.size {
-    invariant leans.size == lines.count and every lean in leans { lean.abs() <= 8 * at }
+    invariant surpluses.size == margins.count
+      and every surplus in surpluses { surplus.abs() <= 8 * at }
 
     // The parts so far have been halved, up or down. If they had an odd sum, one that was rounded
     // down is waiting for its pair.
@@ -124,94 +126,97 @@ fn halve(edit parts: [Int], lines: Lines, is_numbered: Bool, edit rng: Rng) {
       continue
     }
 
-    is_up = goes_up(leans, lines.through[at], lines.through[other], is_numbered, edit rng)
+    is_up = goes_up(surpluses, margins.of_bin[at], margins.of_bin[other], is_numbered, edit rng)
     (up, down) = if is_up { (at, other) } else { (other, at) }
     parts[up] += 1
-    tilt(edit leans, lines.through[up], 1)
-    tilt(edit leans, lines.through[down], -1)
+    add_surplus(edit surpluses, margins.of_bin[up], 1)
+    add_surplus(edit surpluses, margins.of_bin[down], -1)
   }
 }
 
-// Whether the bin on these lines is rounded up, and not its pair on the others. Without a number,
-// it's the one whose lines have had less, and a coin settles a tie.
+// Whether the bin in these margins is rounded up, and not its pair in the others. Without a number,
+// it's the one whose margins have had less, and a coin settles a tie.
 //
 // But then one choice can force the next all along a diagonal, which adds up to a streak. So in a
-// numbered sweep, the leans only weight the coin: hardly at all while they're small, and fully once
-// they're large.
+// numbered sweep, the surpluses only weight the coin: hardly at all while they're small, and fully
+// once they're large.
 inline fn goes_up(
-  leans: [Int],
-  lines: [Size; 4],
+  surpluses: [Int],
+  margins: [Size; 4],
   others: [Size; 4],
   is_numbered: Bool,
   edit rng: Rng,
 ) -> Bool {
   if is_numbered {
-    lead = squared_lean(leans, lines) - squared_lean(leans, others)
+    lead = squared_surplus(surpluses, margins) - squared_surplus(surpluses, others)
     return Int(rng.next() % (2 * sure_lead)) < sure_lead - lead
   }
 
-  lead = total_lean(leans, lines) - total_lean(leans, others)
+  lead = total_surplus(surpluses, margins) - total_surplus(surpluses, others)
   lead < 0 or lead == 0 and rng.next() % 2 == 0
 }
 
-fn total_lean(leans: [Int], lines: [Size; 4]) -> Int {
-  leans[lines[0]] + leans[lines[1]] + leans[lines[2]] + leans[lines[3]]
+fn total_surplus(surpluses: [Int], margins: [Size; 4]) -> Int {
+  surpluses[margins[0]] + surpluses[margins[1]] + surpluses[margins[2]] + surpluses[margins[3]]
 }
 
-// Each square keeps its lean's sign.
-fn squared_lean(leans: [Int], lines: [Size; 4]) -> Int {
-  proved require every line in lines { line < leans.size and leans[line].abs() <= 8 * max_bins }
+// Each square keeps its surplus's sign.
+fn squared_surplus(surpluses: [Int], margins: [Size; 4]) -> Int {
+  proved require every margin in margins {
+    margin < surpluses.size and surpluses[margin].abs() <= 8 * max_bins
+  }
+
   claim never panics
   claim result.abs() <= 1 << 40
 
-  lines.sum(line => leans[line] * leans[line].abs())
+  margins.sum(margin => surpluses[margin] * surpluses[margin].abs())
 }
 
-fn tilt(edit leans: [Int], lines: [Size; 4], way: Int) {
-  proved require way.abs() == 1 and every line in lines { line < leans.size }
-  proved require every lean in leans { lean.abs() <= 1 << 32 }
+fn add_surplus(edit surpluses: [Int], margins: [Size; 4], way: Int) {
+  proved require way.abs() == 1 and every margin in margins { margin < surpluses.size }
+  proved require every surplus in surpluses { surplus.abs() <= 1 << 32 }
   claim never panics
-  claim every line, lean in leans { (lean - (old leans)[line]).abs() <= 4 }
+  claim every margin, surplus in surpluses { (surplus - (old surpluses)[margin]).abs() <= 4 }
 
-  for line in lines { leans[line] += way }
+  for margin in margins { surpluses[margin] += way }
 }
 
-// The sets of bins that have to be kept near their shares, numbered from 0. Each bin is in four:
-// its azimuth, its elevation, its direction at all energies, and its ring of all azimuths. An
-// energy needs no such care, since its bins come one after another, and so are paired with each
-// other.
-type Lines { count: Size, through: List<[Size; 4]> }
-  claim every lines in @through {
-    every line in lines { line < @count }
+// A margin is a set of bins whose sum has to be kept near its share, as in the margin of a table.
+// They're numbered from 0, and each bin is in four: its azimuth, its elevation, its direction at
+// all energies, and its ring of all azimuths. An energy needs no such care, since its bins come one
+// after another, and so are paired with each other.
+type Margins { count: Size, of_bin: List<[Size; 4]> }
+  claim every margins in @of_bin {
+    every margin in margins { margin < @count }
   }
 
-fn Lines.new(detector: Detector, bins: [Size]) -> Lines {
-  claim result.through.size == bins.size
+fn Margins.new(detector: Detector, bins: [Size]) -> Margins {
+  claim result.of_bin.size == bins.size
 
-  var numbers = Map<Int, Size>(), through = List<[Size; 4]>()
+  var numbers = Map<Int, Size>(), of_bin = List<[Size; 4]>()
   for bin in bins {
-    // The lines are numbered as they're met. An importer's proof doesn't guess these invariants.
-    invariant every _, line in numbers { line < numbers.size }
+    // The margins are numbered as they're met. An importer's proof doesn't guess these invariants.
+    invariant every _, margin in numbers { margin < numbers.size }
 
-    // So the earlier bins' lines stay in range as more are added.
-    invariant every lines in through {
-      every line in lines { line < numbers.size }
+    // So the earlier bins' margins stay in range as more are added.
+    invariant every margins in of_bin {
+      every margin in margins { margin < numbers.size }
     }
 
     (energy, azimuth, elevation) = detector.place(bin)
     direction = azimuth * detector.elevations + elevation
     ring = energy * detector.elevations + elevation
-    var lines = [Size(0); 4]
+    var margins = [Size(0); 4]
     for kind, place in [azimuth, elevation, direction, ring] {
-      // The same goes for this bin's lines so far.
-      invariant (every _, line in numbers { line < numbers.size })
-        and every each in 0..kind { lines[each] < numbers.size }
+      // The same goes for this bin's margins so far.
+      invariant (every _, margin in numbers { margin < numbers.size })
+        and every each in 0..kind { margins[each] < numbers.size }
 
-      lines[kind] = numbers.get_or_insert(4 * place + kind, numbers.size)
+      margins[kind] = numbers.get_or_insert(4 * place + kind, numbers.size)
     }
 
-    through.push(lines)
+    of_bin.push(margins)
   }
 
-  Lines { count: numbers.size, through }
+  Margins { count: numbers.size, of_bin }
 }
