@@ -2,18 +2,19 @@
 
 part proofs/encoder
 
+import ./cost { pool_bits }
 import ./decoder { Sweep, agrees_with, decode }
 import ./detector { Detector }
 import ./lists { sum_over }
 import ./message {
-  Entry, Message, divides, entry_code, has_true_levels, is_tree, levels_reach_total, pools_of,
+  Entry, Message, entry_code, has_true_levels, is_tree, levels_reach_total, pools_of,
   splitting_keeps_tree, tree_code, tree_is_small,
 }
 import ./noise { Tally }
-import ./packet { Writer, checksum_bytes, number_bits }
+import ./packet { Writer, checksum_bytes }
 import ./queue { Queue }
 import ./scale { Count, level_of, rounding_is_within_noise }
-import ./search { Offer, Region, Search, pool_bits }
+import ./search { Offer, Region, Search }
 import ./split { Block, box_divides_bins, whole }
 
 // The bytes that the largest totals, one pool and the checksum take, so any sweep fits in them.

@@ -2,17 +2,17 @@
 
 part proofs/search
 
+import ./cost { least_overhead, overhead, pool_bits }
 import ./detector { Detector, bins_have_places, max_exposure }
 import ./lists { filter_twice, rising_is_filter, sum_over }
 import ./losers { Losers }
 import ./noise { Sample, Tally, may_exceed, noise_limit, significance }
-import ./packet { number_bits }
 import ./queue { Priority }
 import ./scale { Count, level_of }
 import ./split {
   Block, Cover, Split, box_divides_bins, max_split_bits, split_covers_block, whole, window_on,
 }
-import ./sums { PackedTally, Row, Sums, Weights, unpack, weights_of, wrapped }
+import ./sums { PackedTally, Row, Sums, Weights, unpack, weights_of }
 
 // A pool while it's being encoded. Its bins are those with its label, which are all in its block.
 // `dead_bins` is how many of the block's bins are dead.
@@ -54,13 +54,6 @@ pub spec fn Offer.is_for(self, region: Region, detector: Detector, counts: [u32]
     and 0 < @inside.bins < region.tally.bins
     and @inside.count <= region.tally.count
     and @bits == region.block.split_bits(@split) + overhead(region.tally.count, @inside.count)
-}
-
-// The bits that a pool takes: one to say that it isn't split, and its level.
-pub fn pool_bits(count: Count) -> Int {
-  claim 7 <= result <= 47
-
-  1 + number_bits(level_of(count))
 }
 
 const dead_label = u32.max_value()
@@ -421,19 +414,6 @@ fn Contest.new(
     to_beat,
     truth,
   }
-}
-
-// What a split adds besides its own bits: a bit that marks it, and two pools in the place of one.
-fn overhead(count: Count, inside: Count) -> Int {
-  require inside <= count
-  claim never panics
-
-  1 + pool_bits(inside) + pool_bits(count - inside) - pool_bits(count)
-}
-
-// One of the two pools has at least half of the count.
-fn least_overhead(count: Count) -> Int {
-  1 + pool_bits(0) + pool_bits(count / 2) - pool_bits(count)
 }
 
 // False only if the window can't fit, whatever it holds. As the packet fills, most pools are

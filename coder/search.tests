@@ -73,11 +73,6 @@ test "each part of a split is searched by itself" {
   expect search.best_offer(counts, rest, 1000) is none
 }
 
-test "no split adds less than the least overhead" (count: Count, inside: Count) {
-  part = inside % (count + 1)
-  expect overhead(count, each(0, part, count / 2, count)) >= least_overhead(count)
-}
-
 test "a window is offered down to the last bit that it needs" {
   detector = Detector(8, 4, 4)
   var counts = List.filled(detector.bins(), u32(0))
