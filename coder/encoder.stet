@@ -12,10 +12,12 @@ import ./message {
 }
 import ./noise { Tally }
 import ./packet { Writer, checksum_bytes }
+import ./partition { Offer, Partition, Region }
 import ./queue { Queue }
 import ./scale { Count, level_of, rounding_is_within_noise }
-import ./search { Offer, Region, Search }
+import ./search { Search }
 import ./split { Block, box_divides_bins, whole }
+import ./watched { lone_offer }
 
 // The bytes that the largest totals, one pool and the checksum take, so any sweep fits in them.
 pub const min_allowance = 33
@@ -54,6 +56,7 @@ data Node {
 
 pub type Encoder {
   pub readonly max_allowance: Int,
+  partition: Partition,
   search: Search,
   // The first `node_count` are this sweep's tree, in the order that they were made.
   nodes: List<Node>,
@@ -64,10 +67,11 @@ pub type Encoder {
   order: ProofOnly<List<Int>> = proof_only([]),
   tree: ProofOnly<List<Entry>> = proof_only([]),
 }
-  claim @queue.capacity() == min(@max_allowance * 8 / min_bits_per_pool, @search.detector.bins())
+  claim @queue.capacity() == min(@max_allowance * 8 / min_bits_per_pool, @partition.detector.bins())
   claim @nodes.size == 2 * @queue.capacity() - 1
+  claim @search.has_room_for(@partition.detector)
 
-pub spec fn Encoder.detector(self) -> Detector { @search.detector }
+pub spec fn Encoder.detector(self) -> Detector { @partition.detector }
 
 // Sets aside all the memory that's needed to encode sweeps in packets of up to `max_allowance`
 // bytes. `sigmas` is how far a difference has to stand out from counting noise to be kept.
@@ -95,6 +99,7 @@ pub fn Encoder.new(detector: Detector, max_allowance: Int, sigmas: F64 = 3.0) ->
 
   Encoder {
     max_allowance,
+    partition: Partition(detector),
     search: Search(detector, sigmas),
     nodes: List.filled(2 * max_pools - 1, unused),
     queue: Queue(max_pools),
@@ -115,14 +120,14 @@ pub fn Encoder.encode(edit self, counts: [u32], edit packet: [u8], watched: [Int
 
   // No sweep is refused for what it counted.
   claim succeeds
-    == (counts.size == old @search.detector.bins()
+    == (counts.size == old @partition.detector.bins()
       and min_allowance <= packet.size <= old @max_allowance
       and every bin in watched { 0 <= bin < counts.size })
 
   // A position is refused only if all else is right, and it's the first that isn't in the detector.
   claim (fails :no_such_watched_bin(_))
     == (fails
-      and counts.size == old @search.detector.bins()
+      and counts.size == old @partition.detector.bins()
       and min_allowance <= packet.size <= old @max_allowance)
   claim if fails :no_such_watched_bin(first) {
     watched.first_where(bin => not (0 <= bin < counts.size)) == first
@@ -152,14 +157,14 @@ pub fn Encoder.encode(edit self, counts: [u32], edit packet: [u8], watched: [Int
     }
   }
 
-  if counts.size != @search.detector.bins() { fail :wrong_number_of_counts }
+  if counts.size != @partition.detector.bins() { fail :wrong_number_of_counts }
   if packet.size < min_allowance { fail :allowance_too_small }
   if packet.size > @max_allowance { fail :allowance_too_large }
   for bin in watched {
     if not (0 <= bin < counts.size) { fail :no_such_watched_bin(bin) }
   }
 
-  (root, dead_total) = @search.start(counts)
+  (root, dead_total) = @partition.start(counts)
   var writer = Writer {}
   writer.put_number(edit packet, root.tally.count)
   writer.put_number(edit packet, dead_total)
@@ -167,15 +172,15 @@ pub fn Encoder.encode(edit self, counts: [u32], edit packet: [u8], watched: [Int
   room = 8 * (packet.size - checksum_bytes) - writer.position - pool_bits(root.tally.count)
   @grow_tree(counts, watched, root, room)
   proof levels_reach_total(
-    @search.detector,
-    [whole(@search.detector)],
-    @search.detector.live_bins(),
+    @partition.detector,
+    [whole(@partition.detector)],
+    @partition.detector.live_bins(),
     @tree,
     counts,
   )
   @write_tree(edit writer, edit packet)
   prove writer.written(packet) == @message(counts).code()
-  size = writer.seal(edit packet, @search.detector.fingerprint)
+  size = writer.seal(edit packet, @partition.detector.fingerprint)
   prove every number: Int? {
     decode(@detector(), packet[..size], number) returns sweep
       and is_faithful(sweep, @detector(), counts)
@@ -222,23 +227,24 @@ spec fn is_faithful(sweep: Sweep, detector: Detector, counts: [u32]) -> Bool {
 fn Encoder.grow_tree(edit self, counts: [u32], watched: [Int], root: Region, budget: Int) {
   spec allowed = pool_bits(root.tally.count) + budget
 
-  proved require counts.size == @search.detector.bins()
-    and @search.has_regions(1)
-    and @search.has(root)
-  proved require root.is_true(@search.detector, counts)
-  proved require root.block == whole(@search.detector) and root.bins == @search.detector.live_bins()
+  proved require counts.size == @partition.detector.bins()
+    and @partition.has_regions(1)
+    and @partition.has(root)
+  proved require root.is_true(@partition.detector, counts)
+  proved require root.block == whole(@partition.detector)
+    and root.bins == @partition.detector.live_bins()
   proved require every bin in watched { 0 <= bin < counts.size }
   proved require 0 <= budget and allowed <= 1 << 60 and allowed + 3 <= 8 * @max_allowance
   claim never panics
   claim @is_sound(counts) and tree_code(@tree).size <= allowed
-  claim keeps_apart(@search.detector, @tree, watched, budget)
+  claim keeps_apart(@partition.detector, @tree, watched, budget)
 
   @queue.clear()
   @nodes[0] = Node { region: root }
   @node_count = 1
   @order = proof_only([0])
   @tree = proof_only([entry_of(@nodes[0])])
-  proof root_is_tree(@search.detector, @tree[0])
+  proof root_is_tree(@partition.detector, @tree[0])
 
   var room = budget
   unwatched = @set_apart(counts, watched, edit room)
@@ -248,7 +254,7 @@ fn Encoder.grow_tree(edit self, counts: [u32], watched: [Int], root: Region, bud
   while @queue.pop() is some(at) {
     invariant @is_sound(counts) and @queues_pools(@queue.items())
     invariant 2 * @queue.items().size <= @node_count + 1
-    invariant keeps_apart(@search.detector, @tree, watched, budget)
+    invariant keeps_apart(@partition.detector, @tree, watched, budget)
     invariant 0 <= room and tree_code(@tree).size + room == allowed
 
     // Each pass uses up two nodes, or replaces an offer that no longer fits.
@@ -282,14 +288,14 @@ fn Encoder.set_apart(edit self, counts: [u32], watched: [Int], edit room: Int) -
   spec allowed = tree_code(old @tree).size + old room
 
   proved require @is_sound(counts) and @is_pool(0)
-  proved require @nodes[0].region.block == whole(@search.detector)
-  proved require @nodes[0].region.bins == @search.detector.live_bins()
+  proved require @nodes[0].region.block == whole(@partition.detector)
+  proved require @nodes[0].region.bins == @partition.detector.live_bins()
   proved require every bin in watched { 0 <= bin < counts.size }
   proved require 0 <= room and allowed <= 1 << 60 and allowed + 3 <= 8 * @max_allowance
   claim never panics
   claim @is_sound(counts) and @is_pool(result)
   claim 0 <= room and tree_code(@tree).size + room == allowed
-  claim keeps_apart(@search.detector, @tree, watched, old room)
+  claim keeps_apart(@partition.detector, @tree, watched, old room)
 
   var rest: Size = 0
   for at, bin in watched {
@@ -298,14 +304,14 @@ fn Encoder.set_apart(edit self, counts: [u32], watched: [Int], edit room: Int) -
     invariant room >= old room - 64 * at
 
     // A window leaves its block whole, so the next bin can be lifted from the same one.
-    invariant @nodes[rest].region.block == whole(@search.detector)
+    invariant @nodes[rest].region.block == whole(@partition.detector)
 
     // The list is done up to here, and a bin that comes again is already alone.
-    invariant keeps_apart(@search.detector, @tree, watched[..at], old room)
-    invariant others_are_alone(@search.detector, @tree, @nodes[rest].region.bins)
+    invariant keeps_apart(@partition.detector, @tree, watched[..at], old room)
+    invariant others_are_alone(@partition.detector, @tree, @nodes[rest].region.bins)
 
     proof pool_of_one_is_alone(@nodes, @order, @tree, rest, bin)
-    offer = @search.lone_offer(counts, @nodes[rest].region, bin) else continue
+    offer = lone_offer(@partition, counts, @nodes[rest].region, bin) else continue
     if offer.bits > room { continue }
 
     room -= offer.bits
@@ -314,7 +320,7 @@ fn Encoder.set_apart(edit self, counts: [u32], watched: [Int], edit room: Int) -
     rest = @split_node(counts, rest, offer).1
     proof pool_of_one_is_alone(@nodes, @order, @tree, rest - 1, bin)
     proof lifting_leaves_alone(
-      @search.detector,
+      @partition.detector,
       before,
       @tree,
       pool.bins,
@@ -342,7 +348,7 @@ fn Encoder.seek_offer(edit self, counts: [u32], at: Size, room: Int) {
     @queue.items() == old @queue.items()
   }
 
-  @nodes[at].offer = @search.best_offer(counts, @nodes[at].region, room)
+  @nodes[at].offer = @search.best_offer(@partition, counts, @nodes[at].region, room)
   if @nodes[at].offer is some(offer) { @queue.push(at, offer.significance) }
 }
 
@@ -358,9 +364,9 @@ fn Encoder.split_node(edit self, counts: [u32], at: Size, offer: Offer) -> (Size
   claim @is_pool(result.0) and @is_pool(result.1)
   claim @nodes[result.1].region.block == pool.block.rest(offer.split)
   claim @nodes[result.0].region.bins
-    == pool.block.inside(offer.split).within(@search.detector, pool.bins)
+    == pool.block.inside(offer.split).within(@partition.detector, pool.bins)
   claim @nodes[result.1].region.bins
-    == pool.block.inside(offer.split).outside(@search.detector, pool.bins)
+    == pool.block.inside(offer.split).outside(@partition.detector, pool.bins)
   claim every bin: Int {
     if is_alone(old @tree, bin) { is_alone(@tree, bin) }
   }
@@ -372,9 +378,9 @@ fn Encoder.split_node(edit self, counts: [u32], at: Size, offer: Offer) -> (Size
   spec place = place_of(@order, at)
   prove 0 <= place < @order.size and @order[place] == at
   prove @tree[place] == entry_of(@nodes[at])
-  spec parts = parts_of(@search.detector, @nodes[at].region, offer)
+  spec parts = parts_of(@partition.detector, @nodes[at].region, offer)
   spec grown = @tree[..place] + parts + @tree[place + 1..]
-  proof split_fits(@search.detector, counts, @tree, place, @nodes[at].region, offer)
+  proof split_fits(@partition.detector, counts, @tree, place, @nodes[at].region, offer)
 
   // Only a pool of several bins is ever split, so a bin that's alone stays so.
   proof lone_bins_stay(@tree, place, parts)
@@ -382,7 +388,7 @@ fn Encoder.split_node(edit self, counts: [u32], at: Size, offer: Offer) -> (Size
   // The grown tree has a bin and 10 bits for each pool, which is what the nodes were sized for.
   prove @node_count + 2 <= @nodes.size
 
-  (inside, rest) = @search.divide(proof_only(counts), @nodes[at].region, offer)
+  (inside, rest) = @partition.divide(proof_only(counts), @nodes[at].region, offer)
   first = @node_count
   @nodes[first] = Node { region: inside, next: first + 1 }
   @nodes[first + 1] = Node { region: rest, next: @nodes[at].next }

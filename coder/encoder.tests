@@ -26,7 +26,7 @@ fn Trial.new(
 
 // Encodes a sweep, and checks every rule against the plain version.
 fn Trial.expect_rules_hold(edit self, counts: [u32], allowance: Size, watched: [Int] = []) {
-  detector = copy @encoder.search.detector
+  detector = copy @encoder.partition.detector
   var packet = List.filled(allowance, u8(255))
   size = @encoder.encode(counts, edit packet, watched)
   sweep = decode(detector, packet[..size], none)

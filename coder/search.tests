@@ -1,9 +1,9 @@
 import /tests/helpers/places { by_place }
 
 fn first_offer(detector: Detector, counts: [u32], room: Int = 1000) -> Offer? {
-  var search = Search(detector, 3.0)
-  (region, _) = search.start(counts)
-  search.best_offer(counts, region, room)
+  var partition = Partition(detector), search = Search(detector, 3.0)
+  (region, _) = partition.start(counts)
+  search.best_offer(partition, counts, region, room)
 }
 
 test "a step is cut at its edge, along any axis" {
@@ -60,17 +60,17 @@ test "a split is offered only if it fits" {
 
 test "each part of a split is searched by itself" {
   counts: List<u32> = [0, 0, 900, 900, 100, 100, 100, 100]
-  var search = Search(Detector(2, 2, 2), 3.0)
-  (region, _) = search.start(counts)
-  (inside, rest) = search.divide(proof_only(counts), region, Offer {
+  var partition = Partition(Detector(2, 2, 2)), search = Search(partition.detector, 3.0)
+  (region, _) = partition.start(counts)
+  (inside, rest) = partition.divide(proof_only(counts), region, Offer {
     split: :cut(0, 1),
     inside: Tally { bins: 4, count: 1800 },
     significance: 1.0,
     bits: 1,
   })
 
-  expect search.best_offer(counts, inside, 1000)?.split == :cut(1, 1)
-  expect search.best_offer(counts, rest, 1000) is none
+  expect search.best_offer(partition, counts, inside, 1000)?.split == :cut(1, 1)
+  expect search.best_offer(partition, counts, rest, 1000) is none
 }
 
 test "a window is offered down to the last bit that it needs" {

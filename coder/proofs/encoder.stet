@@ -2,22 +2,22 @@ part of encoder
 
 spec fn Encoder.message(self, counts: [u32]) -> Message {
   Message {
-    total: Count.of(sum_over(@search.detector.live_bins(), counts)) else 0,
-    dead_total: Count.of(sum_over(@search.detector.dead_bins(), counts)) else 0,
+    total: Count.of(sum_over(@partition.detector.live_bins(), counts)) else 0,
+    dead_total: Count.of(sum_over(@partition.detector.dead_bins(), counts)) else 0,
     tree: @tree,
   }
 }
 
 // What holds between one split and the next.
 spec fn Encoder.is_sound(self, counts: [u32]) -> Bool {
-  detector = @search.detector
+  detector = @partition.detector
   counts.size == detector.bins()
     and @order.size == @node_count
     and @node_count % 2 == 1
     and are_linked(@nodes, @order, @tree)
     and is_tree(detector, [whole(detector)], detector.live_bins(), @tree)
     and has_true_levels(@tree, counts)
-    and @search.has_regions((@node_count + 1) / 2)
+    and @partition.has_regions((@node_count + 1) / 2)
     and (every at in 0..@node_count { @nodes[at].is_split or @is_true_pool(@nodes[at], counts) })
     and every at in 0..@node_count {
       every other in 0..at {
@@ -29,9 +29,9 @@ spec fn Encoder.is_sound(self, counts: [u32]) -> Bool {
 }
 
 spec fn Encoder.is_true_pool(self, node: Node, counts: [u32]) -> Bool {
-  @search.has(node.region)
-    and node.region.is_true(@search.detector, counts)
-    and if node.offer is some(offer) { offer.is_for(node.region, @search.detector, counts) }
+  @partition.has(node.region)
+    and node.region.is_true(@partition.detector, counts)
+    and if node.offer is some(offer) { offer.is_for(node.region, @partition.detector, counts) }
 }
 
 spec fn Encoder.is_pool(self, at: Int) -> Bool {
