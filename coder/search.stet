@@ -2,15 +2,13 @@
 
 part proofs/search
 
-import ./cost { least_overhead, overhead }
+import ./contest { Contest, Truth, inside_is_part }
 import ./detector { Detector, max_exposure }
 import ./lists { sum_over }
 import ./losers { Losers }
-import ./noise { Sample, Tally, may_exceed, noise_limit, significance }
+import ./noise { Tally, noise_limit }
 import ./partition { Offer, Partition, Region, labeled }
-import ./queue { Priority }
-import ./scale { Count }
-import ./split { Block, Cover, Split, box_divides_bins, max_split_bits, whole }
+import ./split { Block, Cover, Split, box_divides_bins, whole }
 import ./sums { PackedTally, Row, Sums, Weights, unpack, weights_of }
 
 // The memory that a search needs. It holds nothing from one search to the next.
@@ -92,7 +90,7 @@ inline fn try_by_exposure(edit sums: Sums, edit exposures: Sums, edit contest: C
     and exposures.block == sums.block
     and exposures.row_axis() == sums.row_axis()
   proved require identical(sums.weights, contest.truth.weights)
-    and contest.has_exposures(exposures.weights)
+    and has_exposures(contest, exposures.weights)
   claim never panics
 
   sums.each_cut((axis, at, below) => {
@@ -107,7 +105,7 @@ inline fn try_by_exposure(edit sums: Sums, edit exposures: Sums, edit contest: C
 inline fn try_row_by_exposure(row: Row, edit exposures: Sums, edit contest: Contest) {
   proved require row.is_of(contest.truth.weights, contest.region.block)
   proved require exposures.is_filled() and exposures.block == contest.region.block
-  proved require exposures.row_axis() == row.axis and contest.has_exposures(exposures.weights)
+  proved require exposures.row_axis() == row.axis and has_exposures(contest, exposures.weights)
   claim never panics
   claim exposures.is_filled()
 
@@ -190,83 +188,4 @@ inline fn try_window(
   } else {
     losers.add(inside)
   }
-}
-
-type Contest {
-  region: Region,
-  exposure: Count,
-  room: Int,
-  // The most that the room can leave for the split itself, however the count is divided.
-  split_room: Int,
-  to_beat: F64,
-  best: Offer? = none,
-  truth: ProofOnly<Truth>,
-}
-  claim @truth.gives_tallies(@region)
-  claim if @best is some(offer) {
-    offer.is_for(@region, @truth.weights.detector, @truth.counts) and offer.bits <= @room
-  }
-
-fn Contest.new(
-  region: Region,
-  exposure: Count,
-  room: Int,
-  to_beat: F64,
-  truth: ProofOnly<Truth>,
-) -> Contest {
-  proved require truth.gives_tallies(region)
-
-  Contest {
-    region,
-    exposure,
-    room,
-    split_room: room - least_overhead(region.tally.count),
-    to_beat,
-    truth,
-  }
-}
-
-// False only if the window can't fit, whatever it holds. As the packet fills, most pools are
-// searched again, and a window that doesn't fit would be scored without ever raising the score to
-// beat.
-inline fn Contest.may_fit(self, row: Row, cover: Cover) -> Bool {
-  claim never panics
-
-  @split_room >= max_split_bits or @region.block.split_bits(row.window(cover)) <= @split_room
-}
-
-// Makes a split the best, if it has a better score and it fits.
-inline fn Contest.consider(edit self, split: Split, inside: PackedTally, exposure: Count) {
-  proved require @is_inside(split, inside) and @is_exposure_of(unpack(inside), exposure)
-  claim never panics
-
-  proof inside_is_part(self, split, inside)
-  if @better_score(unpack(inside), exposure) is some(score) { @enter(split, inside, score) }
-}
-
-// The significance of a split with this inside, if it's the highest so far.
-inline fn Contest.better_score(self, inside: Tally, exposure: Count) -> Priority? {
-  proved require inside.count <= @region.tally.count and @is_exposure_of(inside, exposure)
-  claim never panics
-  claim if result is not none { 0 < inside.bins < @region.tally.bins }
-
-  part = Sample { exposure, count: inside.count }
-  pool = Sample { exposure: @exposure, count: @region.tally.count }
-  if not (0 < inside.bins < @region.tally.bins and may_exceed(part, pool, @to_beat)) { return none }
-  score = significance(part, pool)
-  if score > @to_beat { score } else { none }
-}
-
-// Makes a split with a better score the best, if it fits.
-fn Contest.enter(edit self, split: Split, packed: PackedTally, score: Priority) {
-  proved require @is_inside(split, packed)
-  proved require 0 < unpack(packed).bins < @region.tally.bins
-  claim never panics
-
-  inside = unpack(packed)
-  bits = @region.block.split_bits(split) + overhead(@region.tally.count, inside.count)
-  if bits > @room { return }
-
-  @to_beat = score
-  @best = Offer { split, inside, significance: score, bits }
 }

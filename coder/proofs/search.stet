@@ -1,34 +1,5 @@
 part of search
 
-// The sweep that a contest is about, and what its table was filled from.
-spec data Truth { weights: Weights, counts: List<u32> }
-
-// Whether the table's sum for any box unpacks to the tally of the region's bins in that box.
-spec fn Truth.gives_tallies(self, region: Region) -> Bool {
-  every box: Block {
-    inside = box.within(@weights.detector, region.bins)
-    count = sum_over(inside, @counts)
-    @weights.sum(box) == inside.size * (1 << 48) + count
-      and inside.size <= region.tally.bins
-      and 0 <= count <= region.tally.count
-  }
-}
-
-spec fn Contest.is_inside(self, split: Split, tally: PackedTally) -> Bool {
-  @truth.weights.is_inside(@region.block, split, tally)
-}
-
-proof fn inside_is_part(contest: Contest, split: Split, tally: PackedTally) {
-  require contest.is_inside(split, tally)
-  claim unpack(tally).bins <= contest.region.tally.bins
-    and unpack(tally).count <= contest.region.tally.count
-}
-
-// Whether a split with bins on both sides has exposure on both sides too.
-spec fn Contest.is_exposure_of(self, inside: Tally, exposure: Int) -> Bool {
-  if 0 < inside.bins < @region.tally.bins { 0 < exposure < @exposure }
-}
-
 // Whether the table's sum for any box has the number of these bins in it, and an exposure of at
 // least 1 for each. What's left of the whole exposure has at least 1 for each of the others.
 spec fn gives_exposures(weights: Weights, bins: [Int], whole: Int) -> Bool {
@@ -40,10 +11,10 @@ spec fn gives_exposures(weights: Weights, bins: [Int], whole: Int) -> Bool {
   }
 }
 
-spec fn Contest.has_exposures(self, weights: Weights) -> Bool {
-  identical(weights.detector, @truth.weights.detector)
-    and @region.bins.size == @region.tally.bins
-    and gives_exposures(weights, @region.bins, @exposure)
+spec fn has_exposures(contest: Contest, weights: Weights) -> Bool {
+  identical(weights.detector, contest.truth.weights.detector)
+    and contest.region.bins.size == contest.region.tally.bins
+    and gives_exposures(weights, contest.region.bins, contest.exposure)
 }
 
 proof fn twin_is_exposure(
@@ -53,7 +24,7 @@ proof fn twin_is_exposure(
   tally: PackedTally,
   twin: PackedTally,
 ) {
-  require contest.has_exposures(weights)
+  require has_exposures(contest, weights)
   require contest.is_inside(split, tally), weights.is_inside(contest.region.block, split, twin)
   claim contest.is_exposure_of(unpack(tally), unpack(twin).count)
 
