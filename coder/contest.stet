@@ -1,13 +1,14 @@
 // Scores the splits of one pool, and keeps the most significant that exceeds noise and fits.
 
 import ./cost { least_overhead, overhead }
+import ./detector { Coordinate }
 import ./lists { sum_over }
 import ./noise { Sample, Tally, may_exceed, significance }
 import ./partition { Offer, Region }
 import ./queue { Priority }
 import ./scale { Count }
-import ./split { Block, Cover, Split, max_split_bits }
-import ./sums { PackedTally, Row, Weights, unpack }
+import ./split { Axis, Block, Cover, Split, max_split_bits }
+import ./sums { FlatCover, PackedTally, Row, Weights, unpack }
 
 pub type Contest {
   pub readonly region: Region,
@@ -53,17 +54,54 @@ pub inline fn Contest.may_fit(self, row: Row, cover: Cover) -> Bool {
   @split_room >= max_split_bits or @region.block.split_bits(row.window(cover)) <= @split_room
 }
 
-// Makes a split the best, if it has a better score and it fits.
-pub inline fn Contest.consider(edit self, split: Split, inside: PackedTally, exposure: Count) {
-  proved require @is_inside(split, inside) and @is_exposure_of(unpack(inside), exposure)
+// How many reaches to try along a row. Its windows that have a center all take the same bits, so
+// that's all of them or none.
+pub inline fn Contest.reaches_to_try(self, row: Row) -> Int {
+  claim never panics
+  claim result <= @region.block.reaches(row.axis)
+
+  block = @region.block
+  if @may_fit(row, :around(block.spans[row.axis].start, 0)) { block.reaches(row.axis) } else { 0 }
+}
+
+// Makes a cut the best, if it has a better score and it fits.
+pub inline fn Contest.try_cut(
+  edit self,
+  axis: Axis,
+  at: Coordinate,
+  below: PackedTally,
+  exposure: Count,
+) {
+  proved require @is_inside(:cut(axis, at), below) and @is_exposure_of(unpack(below), exposure)
   claim never panics
 
-  proof inside_is_part(self, split, inside)
-  if @better_score(unpack(inside), exposure) is some(score) { @enter(split, inside, score) }
+  proof inside_is_part(self, :cut(axis, at), below)
+  if @better_score(unpack(below), exposure) is some(score) { @enter(:cut(axis, at), below, score) }
+}
+
+// Does the same for a window, and returns whether its score was better, even if it doesn't fit.
+//
+// This is apart from `try_cut` for speed. One function that took a Split would have each window
+// built before its score is known, and nearly all of them lose.
+pub inline fn Contest.try_window(
+  edit self,
+  row: Row,
+  flat: FlatCover,
+  inside: PackedTally,
+  exposure: Count,
+) -> Bool {
+  proved require @is_inside(row.window(flat.cover()), inside)
+    and @is_exposure_of(unpack(inside), exposure)
+  claim never panics
+
+  proof inside_is_part(self, row.window(flat.cover()), inside)
+  score = @better_score(unpack(inside), exposure) else return false
+  @enter(row.window(flat.cover()), inside, score)
+  true
 }
 
 // The significance of a split with this inside, if it's the highest so far.
-pub inline fn Contest.better_score(self, inside: Tally, exposure: Count) -> Priority? {
+inline fn Contest.better_score(self, inside: Tally, exposure: Count) -> Priority? {
   proved require inside.count <= @region.tally.count and @is_exposure_of(inside, exposure)
   claim never panics
   claim if result is not none { 0 < inside.bins < @region.tally.bins }
@@ -76,7 +114,7 @@ pub inline fn Contest.better_score(self, inside: Tally, exposure: Count) -> Prio
 }
 
 // Makes a split with a better score the best, if it fits.
-pub fn Contest.enter(edit self, split: Split, packed: PackedTally, score: Priority) {
+fn Contest.enter(edit self, split: Split, packed: PackedTally, score: Priority) {
   proved require @is_inside(split, packed)
   proved require 0 < unpack(packed).bins < @region.tally.bins
   claim never panics

@@ -3,31 +3,30 @@
 part proofs/search
 
 import ./contest { Contest, Truth, inside_is_part }
-import ./detector { Detector, max_exposure }
+import ./detector { Coordinate, Detector }
+import ./exposures { Exposures, gives_exposures, is_exposure_inside }
 import ./lists { sum_over }
 import ./losers { Losers }
 import ./noise { Tally, noise_limit }
 import ./partition { Offer, Partition, Region, labeled }
-import ./split { Block, Cover, Split, box_divides_bins, whole }
-import ./sums { PackedTally, Row, Sums, Weights, unpack, weights_of }
+import ./scale { Count }
+import ./split { Axis, Block, Cover, Split, box_divides_bins }
+import ./sums { PackedTally, Row, Sums, Weights, packs_bins, row_axis_of, unpack, weights_of }
 
 // The memory that a search needs. It holds nothing from one search to the next.
 pub type Search {
   sigmas: F64,
-  // If the detector has ratios, `exposures` sums them as if they were counts.
-  sums: Sums,
-  exposures: Sums?,
+  counts: Sums,
+  // This is none if the live bins' exposures are equal.
+  exposures: Exposures?,
   losers: Losers,
 }
 
 pub spec fn Search.has_room_for(self, detector: Detector) -> Bool {
-  @sums.has_room_for(detector)
+  @counts.has_room_for(detector)
     and @losers.has_room_for(detector.bins())
-    and if @exposures is some(exposures) {
-      exposures.has_room_for(detector)
-    } else {
-      detector.ratios is none
-    }
+    and (@exposures is none) == (detector.ratios is none)
+    and if @exposures is some(exposures) { exposures.has_room_for(detector) }
 }
 
 pub fn Search.new(detector: Detector, sigmas: F64) -> Search {
@@ -35,13 +34,14 @@ pub fn Search.new(detector: Detector, sigmas: F64) -> Search {
 
   Search {
     sigmas,
-    sums: Sums(detector),
-    exposures: if detector.ratios is none { none } else { Sums(detector) },
+    counts: Sums(detector),
+    exposures: if detector.ratios is none { none } else { Exposures(detector) },
     losers: Losers(detector.bins()),
   }
 }
 
-// Returns the most significant of the region's splits that exceed noise and fit in `room` bits.
+// Returns the most significant of the region's splits that exceed noise and fit in `room` bits. Of
+// equal ones, that's the first that's tried.
 pub fn Search.best_offer(
   edit self,
   partition: Partition,
@@ -49,143 +49,110 @@ pub fn Search.best_offer(
   region: Region,
   room: Int,
 ) -> Offer? {
-  proved require @has_room_for(partition.detector) and counts.size == partition.labels.size
-  proved require partition.has(region) and region.is_true(partition.detector, counts)
+  spec detector = partition.detector
+
+  proved require @has_room_for(detector) and counts.size == detector.bins()
+  proved require partition.has(region) and region.is_true(detector, counts)
   proved require 0 <= room <= 1 << 60
   claim never panics
-  claim @has_room_for(partition.detector)
+  claim @has_room_for(detector)
   claim if result is some(offer) {
-    offer.is_for(region, partition.detector, counts) and offer.bits <= room
+    offer.is_for(region, detector, counts) and offer.bits <= room
   }
 
   if region.tally.bins < 2 or region.tally.count == 0 { return none }
 
-  @sums.fill(partition.detector, region.block, counts, partition.labels, region.label)
-  proof weights_give_tallies(partition.detector, counts, partition.labels, region)
-  limit = noise_limit(region.tally.bins, region.dead_bins, @sigmas)
-  spec truth = Truth { weights: @sums.weights, counts }
-  if partition.detector.ratios is some(ratios) and edit @exposures is some(exposures) {
-    exposures.fill(partition.detector, region.block, ratios, partition.labels, region.label)
-    proof weights_give_exposures(partition.detector, ratios, partition.labels, region)
-    var contest = Contest(region, unpack(exposures.total()).count, room, limit, proof_only(truth))
-    try_by_exposure(edit @sums, edit exposures, edit contest)
-    return contest.best
+  @counts.fill(partition.detector, region.block, counts, partition.labels, region.label)
+  proof weights_give_tallies(detector, counts, partition.labels, region)
+  exposure: Count = if edit @exposures is some(exposures) {
+    exposures.fill(partition, region)
+  } else {
+    @losers.clear(region.tally.bins)
+    region.tally.bins
   }
 
-  var contest = Contest(region, region.tally.bins, room, limit, proof_only(truth))
-  @sums.each_cut((axis, at, below) => {
-    contest.consider(:cut(axis, at), below, unpack(below).bins)
-  })
+  limit = noise_limit(region.tally.bins, region.dead_bins, @sigmas)
+  spec truth = Truth { weights: @counts.weights, counts }
+  var contest = Contest(region, exposure, room, limit, proof_only(truth))
+  if edit @exposures is some(exposures) {
+    try_by_exposure(edit @counts, edit exposures, edit contest)
+  } else {
+    try_by_bins(edit @counts, edit @losers, edit contest)
+  }
 
-  @losers.clear(region.tally.bins)
-  try_windows(edit @sums, edit @losers, edit contest)
   contest.best
+}
+
+// With equal exposures, a part's exposure is its number of bins, and a lookup rules out nearly
+// every window.
+inline fn try_by_bins(edit counts: Sums, edit losers: Losers, edit contest: Contest) {
+  // What lost in another pool could win in this one.
+  proved require losers.is_clear_for(contest.region.tally.bins)
+  proved require has_counts(contest, counts) and contest.exposure == contest.region.tally.bins
+  claim never panics
+
+  try_cuts(counts, edit contest, (_, _, below) => unpack(below).bins)
+  counts.each_row(row => try_row_by_bins(row, edit losers, edit contest))
+}
+
+inline fn try_row_by_bins(row: Row, edit losers: Losers, edit contest: Contest) {
+  proved require row.is_of(contest.truth.weights, contest.region.block)
+  proved require losers.has_room_for(contest.region.tally.bins)
+  proved require contest.exposure == contest.region.tally.bins
+  claim never panics
+
+  if not contest.may_fit(row, :all) { return }
+  row.each_window(contest.reaches_to_try(row), (flat, inside) => {
+    prove inside == row.tally(flat.cover())
+    proof inside_is_part(contest, row.window(flat.cover()), inside)
+    if losers.has(inside) { return }
+    if not contest.try_window(row, flat, inside, unpack(inside).bins) { losers.add(inside) }
+  })
 }
 
 // Tries the same splits in the same order, where the bins' exposures differ. Two windows with as
 // many bins needn't then expect as many counts, so `Losers` can't rule any out.
-inline fn try_by_exposure(edit sums: Sums, edit exposures: Sums, edit contest: Contest) {
-  proved require sums.is_filled() and sums.block == contest.region.block
-  proved require exposures.is_filled()
-    and exposures.block == sums.block
-    and exposures.row_axis() == sums.row_axis()
-  proved require identical(sums.weights, contest.truth.weights)
-    and has_exposures(contest, exposures.weights)
+//
+// This is apart from `try_by_bins` for speed, so that neither has a test for exposures in its
+// loops.
+inline fn try_by_exposure(edit counts: Sums, edit exposures: Exposures, edit contest: Contest) {
+  proved require has_counts(contest, counts) and has_exposures(contest, exposures)
   claim never panics
 
-  sums.each_cut((axis, at, below) => {
-    twin = exposures.below(axis, at)
-    proof twin_is_exposure(contest, exposures.weights, :cut(axis, at), below, twin)
-    contest.consider(:cut(axis, at), below, unpack(twin).count)
+  spec (weights, start) = (exposures.weights(), contest)
+  try_cuts(counts, edit contest, (axis, at, below) => {
+    exposure = exposures.below(axis, at)
+    proof exposure_is_part(start, weights, :cut(axis, at), below, exposure)
+    exposure
   })
 
-  sums.each_row(row => try_row_by_exposure(row, edit exposures, edit contest))
+  counts.each_row(row => try_row_by_exposure(row, edit exposures, edit contest))
 }
 
-inline fn try_row_by_exposure(row: Row, edit exposures: Sums, edit contest: Contest) {
+inline fn try_row_by_exposure(row: Row, edit exposures: Exposures, edit contest: Contest) {
   proved require row.is_of(contest.truth.weights, contest.region.block)
-  proved require exposures.is_filled() and exposures.block == contest.region.block
-  proved require exposures.row_axis() == row.axis and has_exposures(contest, exposures.weights)
+  proved require row.axis == row_axis_of(contest.region.block) and has_exposures(contest, exposures)
   claim never panics
-  claim exposures.is_filled()
+  claim has_exposures(contest, exposures)
 
   if not contest.may_fit(row, :all) { return }
-  prove contest.is_inside(row.window(:all), row.total)
-  total = exposures.fill_twin(row)
-  twin = exposures.twin_of(row, total)
-  prove twin.window(:all) == row.window(:all)
-  proof twin_is_exposure(contest, exposures.weights, row.window(:all), row.total, twin.total)
-  contest.consider(row.window(:all), row.total, unpack(twin.total).count)
-
-  block = contest.region.block
-  if not contest.may_fit(row, :around(block.spans[row.axis].start, 0)) { return }
-  for reach in 0..block.reaches(row.axis) {
-    row.each_center(reach, (center, inside) => {
-      exposed = twin.around(center, reach)
-      spec window = row.window(:around(center, reach))
-      prove inside == row.tally(:around(center, reach))
-        and twin.window(:around(center, reach)) == window
-      proof inside_is_part(contest, window, inside)
-      proof twin_is_exposure(contest, exposures.weights, window, inside, exposed)
-
-      // `consider` would build each window before its score is known, which is slow.
-      score = contest.better_score(unpack(inside), unpack(exposed).count) else return
-      contest.enter(row.window(:around(center, reach)), inside, score)
-    })
-  }
+  spec weights = exposures.weights()
+  exposures.each_window(row, contest.reaches_to_try(row), (flat, inside, exposure) => {
+    prove inside == row.tally(flat.cover())
+    prove is_exposure_inside(weights, contest.region.block, row.window(flat.cover()), exposure)
+    proof exposure_is_part(contest, weights, row.window(flat.cover()), inside, exposure)
+    _ = contest.try_window(row, flat, inside, exposure)
+  })
 }
 
-inline fn try_windows(edit sums: Sums, edit losers: Losers, edit contest: Contest) {
-  // What lost in another pool could win in this one.
-  proved require losers.is_clear_for(contest.region.tally.bins)
-  proved require contest.exposure == contest.region.tally.bins
-  proved require sums.is_filled() and sums.block == contest.region.block
-  proved require identical(sums.weights, contest.truth.weights)
-  claim never panics
-
-  sums.each_row(row => try_row(row, edit losers, edit contest))
-}
-
-inline fn try_row(row: Row, edit losers: Losers, edit contest: Contest) {
-  proved require row.is_of(contest.truth.weights, contest.region.block)
-  proved require losers.has_room_for(contest.region.tally.bins)
-  proved require contest.exposure == contest.region.tally.bins
-  claim never panics
-
-  if not contest.may_fit(row, :all) { return }
-  prove contest.is_inside(row.window(:all), row.total)
-  proof inside_is_part(contest, row.window(:all), row.total)
-  if not losers.has(row.total) { try_window(row, :all, row.total, edit losers, edit contest) }
-
-  // The row's other windows all take the same bits.
-  block = contest.region.block
-  if not contest.may_fit(row, :around(block.spans[row.axis].start, 0)) { return }
-  for reach in 0..block.reaches(row.axis) {
-    row.each_center(reach, (center, inside) => {
-      prove inside == row.tally(:around(center, reach))
-      proof inside_is_part(contest, row.window(:around(center, reach)), inside)
-      if losers.has(inside) { return }
-      try_window(row, :around(center, reach), inside, edit losers, edit contest)
-    })
-  }
-}
-
-inline fn try_window(
-  row: Row,
-  cover: Cover,
-  inside: PackedTally,
-  edit losers: Losers,
+inline fn try_cuts(
+  counts: Sums,
   edit contest: Contest,
+  exposure_below: fn(Axis, Coordinate, PackedTally) -> Count,
 ) {
-  proved require contest.is_inside(row.window(cover), inside)
-  proved require losers.has_room_for(contest.region.tally.bins)
-  proved require contest.exposure == contest.region.tally.bins
-  claim never panics
+  proved require has_counts(contest, counts)
 
-  proof inside_is_part(contest, row.window(cover), inside)
-  if contest.better_score(unpack(inside), unpack(inside).bins) is some(score) {
-    contest.enter(row.window(cover), inside, score)
-  } else {
-    losers.add(inside)
-  }
+  counts.each_cut((axis, at, below) => {
+    contest.try_cut(axis, at, below, exposure_below(axis, at, below))
+  })
 }

@@ -3,6 +3,7 @@
 part proofs/sums
 
 import ./detector { Coordinate, Detector, place_has_bin }
+import ./lists { sum_over }
 import ./noise { Tally }
 import ./split { Axis, Block, Cover, Reach, Span, Split, longest_reach, whole }
 
@@ -76,8 +77,8 @@ pub spec fn Sums.is_filled(self) -> Bool {
   @has_room_for(@weights.detector) and grid.is_valid() and grid.is_in(@cells, grid.end())
 }
 
-// Two tables of one block that have this agree on their rows.
-pub spec fn Sums.has_longest_last(self) -> Bool { @axes == longest_last(@block) }
+// Every table of a block has its rows along this axis, so two of them agree on their rows.
+pub spec fn row_axis_of(block: Block) -> Axis { longest_last(block)[2] }
 
 // The axis that the table's rows run along.
 pub spec fn Sums.row_axis(self) -> Axis { @axes[2] }
@@ -85,6 +86,7 @@ pub spec fn Sums.row_axis(self) -> Axis { @axes[2] }
 // Whether this table has a row with the same windows.
 pub spec fn Sums.has_windows_of(self, row: Row) -> Bool {
   row.axis == @row_axis()
+    and row.span == @block.spans[row.axis]
     and @block.allows_cover(@axes[0], row.covers[@axes[0]])
     and @block.allows_cover(@axes[1], row.covers[@axes[1]])
 }
@@ -125,7 +127,7 @@ pub inline fn Sums.fill(
   claim @is_filled()
     and @block == block
     and identical(@weights, weights_of(detector, counts, labels, label))
-  claim @has_longest_last()
+  claim @row_axis() == row_axis_of(block)
 
   @block = block
   @weights = proof_only(weights_of(detector, counts, labels, label))
@@ -383,17 +385,38 @@ pub spec fn Row.tally(self, cover: Cover) -> PackedTally {
   (@sums.get(at + reach + 1) else 0) -% (@sums.get(at - reach) else 0)
 }
 
-// The tally of one window.
-pub inline fn Row.around(self, center: Coordinate, reach: Reach) -> PackedTally {
-  claim result == @tally(:around(center, reach))
+// A Cover as plain numbers. Building the variant for each window would keep the search's inner loop
+// from being vectorized, which doubles its time.
+pub data FlatCover { is_all: Bool, center: Coordinate, reach: Reach }
 
-  at = longest_reach + center - @span.start
-  @sums[at + reach + 1] -% @sums[at - reach]
+pub inline fn FlatCover.cover(self) -> Cover {
+  if @is_all { :all } else { :around(@center, @reach) }
 }
 
-// Calls `visit` with the center and the tally of each window that has this reach.
-pub inline fn Row.each_center(self, reach: Reach, visit: fn(Coordinate, PackedTally)) {
-  starts = @sums[longest_reach - reach..][..@span.size()]
-  ends = @sums[longest_reach + reach + 1..][..@span.size()]
-  for at in 0..@span.size() { visit(@span.start + at, ends[at] -% starts[at]) }
+// Calls `visit` with the cover and the tally of the window that has all of the axis, and then with
+// those of each window whose reach is less than `reaches`.
+pub inline fn Row.each_window(self, reaches: Int, visit: fn(FlatCover, PackedTally)) {
+  @each_window_beside(self, reaches, (flat, inside, _) => visit(flat, inside))
+}
+
+// Does the same, and also gives each window's tally in a twin of the row.
+pub inline fn Row.each_window_beside(
+  self,
+  twin: Row,
+  reaches: Int,
+  visit: fn(FlatCover, PackedTally, PackedTally),
+) {
+  visit(FlatCover { is_all: true, center: 0, reach: 0 }, @total, twin.total)
+
+  // Slicing first leaves the inner loop with no guard, so that it can be vectorized.
+  size = @span.size()
+  for reach in 0..reaches {
+    (low, high) = (longest_reach - reach, longest_reach + reach + 1)
+    (starts, ends) = (@sums[low..][..size], @sums[high..][..size])
+    (twin_starts, twin_ends) = (twin.sums[low..][..size], twin.sums[high..][..size])
+    for at in 0..size {
+      flat = FlatCover { is_all: false, center: @span.start + at, reach }
+      visit(flat, ends[at] -% starts[at], twin_ends[at] -% twin_starts[at])
+    }
+  }
 }

@@ -25,12 +25,9 @@ fn Sums.listed(edit self) -> List<(Split, Tally)> {
   var splits = List<(Split, Tally)>()
   @each_cut((axis, at, below) => splits.push((:cut(axis, at), unpack(below))))
   @each_row(row => {
-    splits.push((row.window(:all), unpack(row.total)))
-    for reach in 0..block.reaches(row.axis) {
-      row.each_center(reach, (center, inside) => {
-        splits.push((row.window(:around(center, reach)), unpack(inside)))
-      })
-    }
+    row.each_window(block.reaches(row.axis), (flat, inside) => {
+      splits.push((row.window(flat.cover()), unpack(inside)))
+    })
   })
 
   splits.filter(((_, tally)) => tally.bins > 0)

@@ -1,65 +1,39 @@
 part of search
 
-// Whether the table's sum for any box has the number of these bins in it, and an exposure of at
-// least 1 for each. What's left of the whole exposure has at least 1 for each of the others.
-spec fn gives_exposures(weights: Weights, bins: [Int], whole: Int) -> Bool {
-  opaque
-
-  every box: Block {
-    size = box.within(weights.detector, bins).size
-    size <= weights.sum(box) - size * (1 << 48) <= whole - (bins.size - size)
-  }
+// Whether the table has the counts of the contest's region.
+spec fn has_counts(contest: Contest, counts: Sums) -> Bool {
+  counts.is_filled()
+    and counts.block == contest.region.block
+    and counts.row_axis() == row_axis_of(counts.block)
+    and identical(counts.weights, contest.truth.weights)
 }
 
-spec fn has_exposures(contest: Contest, weights: Weights) -> Bool {
+// Whether the table has the exposures of the contest's region.
+spec fn has_exposures(contest: Contest, exposures: Exposures) -> Bool {
+  exposures.is_filled(contest.region.block, row_axis_of(contest.region.block))
+    and weighs_exposures(contest, exposures.weights())
+}
+
+spec fn weighs_exposures(contest: Contest, weights: Weights) -> Bool {
   identical(weights.detector, contest.truth.weights.detector)
     and contest.region.bins.size == contest.region.tally.bins
     and gives_exposures(weights, contest.region.bins, contest.exposure)
 }
 
-proof fn twin_is_exposure(
+proof fn exposure_is_part(
   contest: Contest,
   weights: Weights,
   split: Split,
   tally: PackedTally,
-  twin: PackedTally,
+  exposure: Int,
 ) {
-  require has_exposures(contest, weights)
-  require contest.is_inside(split, tally), weights.is_inside(contest.region.block, split, twin)
-  claim contest.is_exposure_of(unpack(tally), unpack(twin).count)
+  require weighs_exposures(contest, weights), contest.is_inside(split, tally)
+  require is_exposure_inside(weights, contest.region.block, split, exposure)
+  claim contest.is_exposure_of(unpack(tally), exposure)
 
   box = contest.region.block.inside(split)
   size = box.within(weights.detector, contest.region.bins).size
-  prove unpack(twin).count == weights.sum(box) - size * (1 << 48)
-}
-
-proof fn weights_give_exposures(detector: Detector, ratios: [u32], labels: [u32], region: Region) {
-  spec weights = weights_of(detector, ratios, labels, region.label)
-  spec whole = sum_over(region.bins, ratios)
-
-  require ratios.size == detector.bins(), labels.size == detector.bins()
-  require region.bins == labeled(labels, region.label)
-  require every bin in region.bins {
-    region.block.has(detector, bin) and 0 < ratios[bin] <= max_exposure
-  }
-
-  claim gives_exposures(weights, region.bins, whole)
-  claim 0 <= whole < 1 << 48 and weights.sum(region.block) == region.bins.size * (1 << 48) + whole
-
-  prove every box: Block {
-    size = box.within(detector, region.bins).size
-    size <= weights.sum(box) - size * (1 << 48) <= whole - (region.bins.size - size)
-  } by {
-    packs_bins(detector, box, weights, ratios, labels, region.label, labels.size)
-    box_divides_bins(detector, box, region.bins, ratios)
-    prove sum_over(box.within(detector, region.bins), ratios)
-      >= box.within(detector, region.bins).size
-    prove sum_over(box.outside(detector, region.bins), ratios)
-      >= box.outside(detector, region.bins).size
-  }
-
-  packs_bins(detector, region.block, weights, ratios, labels, region.label, labels.size)
-  filter_all(region.bins, bin => region.block.has(detector, bin))
+  prove exposure == weights.sum(box) - size * (1 << 48)
 }
 
 proof fn weights_give_tallies(detector: Detector, counts: [u32], labels: [u32], region: Region) {
@@ -79,34 +53,5 @@ proof fn weights_give_tallies(detector: Detector, counts: [u32], labels: [u32], 
   } by {
     packs_bins(detector, box, truth.weights, counts, labels, region.label, labels.size)
     box_divides_bins(detector, box, region.bins, counts)
-  }
-}
-
-proof fn packs_bins(
-  detector: Detector,
-  box: Block,
-  weights: Weights,
-  counts: [u32],
-  labels: [u32],
-  label: u32,
-  end: Int,
-) {
-  spec inside = box.within(
-    detector,
-    range_list(0, end).filter(bin => labels.get(bin) is some(each) and each == label),
-  )
-
-  require 0 <= end <= labels.size, counts.size == labels.size
-  require every bin in 0..end {
-    weights.at(bin) == if labels[bin] == label { (1 << 48) + counts[bin] } else { 0 }
-  }
-
-  claim range_list(0, end).sum(bin => if box.has(detector, bin) { weights.at(bin) } else { 0 })
-    == inside.size * (1 << 48) + sum_over(inside, counts)
-
-  decreases end
-
-  if end > 0 {
-    packs_bins(detector, box, weights, counts, labels, label, end - 1)
   }
 }

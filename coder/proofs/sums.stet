@@ -414,3 +414,33 @@ proof fn row_has_windows(grid: Grid, row: Row) {
       == grid.running(outer, middle, right) - grid.running(outer, middle, left)
   }
 }
+
+// The weights of a box's first bins add up to the packed tally of those that have the label.
+pub proof fn packs_bins(
+  detector: Detector,
+  box: Block,
+  weights: Weights,
+  counts: [u32],
+  labels: [u32],
+  label: u32,
+  end: Int,
+) {
+  spec inside = box.within(
+    detector,
+    range_list(0, end).filter(bin => labels.get(bin) is some(each) and each == label),
+  )
+
+  require 0 <= end <= labels.size, counts.size == labels.size
+  require every bin in 0..end {
+    weights.at(bin) == if labels[bin] == label { (1 << 48) + counts[bin] } else { 0 }
+  }
+
+  claim range_list(0, end).sum(bin => if box.has(detector, bin) { weights.at(bin) } else { 0 })
+    == inside.size * (1 << 48) + sum_over(inside, counts)
+
+  decreases end
+
+  if end > 0 {
+    packs_bins(detector, box, weights, counts, labels, label, end - 1)
+  }
+}
