@@ -3,9 +3,18 @@
 import ./packet { number_bits }
 import ./scale { Count, level_of }
 
+// The cheapest pool is its mark and the shortest number.
+pub const min_pool_bits = 7
+
+// The cheapest split is its mark and its kind, as for a cut between two bins.
+pub const min_split_bits = 3
+
+// No buffer has more bits than this, since no Size is over 2^56. So a sum of bits fits in an Int.
+pub const max_packet_bits = 8 << 56
+
 // The bits that a pool takes: one to say that it isn't split, and its level.
 pub fn pool_bits(count: Count) -> Int {
-  claim 7 <= result <= 47
+  claim min_pool_bits <= result <= 47
 
   1 + number_bits(level_of(count))
 }

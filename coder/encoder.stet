@@ -2,7 +2,7 @@
 
 part proofs/encoder
 
-import ./cost { pool_bits }
+import ./cost { max_packet_bits, min_pool_bits, min_split_bits, pool_bits }
 import ./decoder { Sweep, agrees_with, decode }
 import ./detector { Detector }
 import ./lists { sum_over }
@@ -17,14 +17,13 @@ import ./queue { Queue }
 import ./scale { Count, level_of, rounding_is_within_noise }
 import ./search { Search }
 import ./split { Block, box_divides_bins, whole }
-import ./watched { lone_offer }
+import ./watched { lone_offer, max_watched_bits, max_watched_bytes }
 
 // The bytes that the largest totals, one pool and the checksum take, so any sweep fits in them.
 pub const min_allowance = 33
 
-// Each pool after the first comes with a split. A pool takes at least 7 bits, and a split at
-// least 3.
-const min_bits_per_pool = 10
+// Each pool after the first comes with a split.
+const min_bits_per_pool = min_pool_bits + min_split_bits
 
 pub type BadInput =
   | allowance_too_small
@@ -72,6 +71,12 @@ pub type Encoder {
   claim @search.has_room_for(@partition.detector)
 
 pub spec fn Encoder.detector(self) -> Detector { @partition.detector }
+
+// Whether the nodes are enough for any tree of this many bits. They're sized as if every pool came
+// with a split, so the first pool's has to be added to the tree.
+spec fn Encoder.has_nodes_for(self, bits: Int) -> Bool {
+  bits + min_split_bits <= 8 * @max_allowance
+}
 
 // Sets aside all the memory that's needed to encode sweeps in packets of up to `max_allowance`
 // bytes. `sigmas` is how far a difference has to stand out from counting noise to be kept.
@@ -146,11 +151,12 @@ pub fn Encoder.encode(edit self, counts: [u32], edit packet: [u8], watched: [Int
   }
 
   // A live bin that's watched arrives in a pool of its own, whatever was counted, if the allowance
-  // has 8 bytes over the least for each place in the list up to its own.
+  // has `max_watched_bytes` over the least for each place in the list up to its own.
   claim if succeeds {
     every number: Int? {
       decode(@detector(), packet[..result], number) returns sweep and every at, bin in watched {
-        if @detector().is_live(bin) and min_allowance + 8 * (at + 1) <= packet.size {
+        if @detector().is_live(bin)
+            and min_allowance + max_watched_bytes * (at + 1) <= packet.size {
           sweep.pools.any(pool => pool.bins == [bin])
         }
       }
@@ -192,7 +198,7 @@ pub fn Encoder.encode(edit self, counts: [u32], edit packet: [u8], watched: [Int
 
   prove every number: Int? {
     decode(@detector(), packet[..size], number) returns sweep and every at, bin in watched {
-      if @detector().is_live(bin) and min_allowance + 8 * (at + 1) <= packet.size {
+      if @detector().is_live(bin) and min_allowance + max_watched_bytes * (at + 1) <= packet.size {
         sweep.pools.any(pool => pool.bins == [bin])
       }
     }
@@ -234,7 +240,7 @@ fn Encoder.grow_tree(edit self, counts: [u32], watched: [Int], root: Region, bud
   proved require root.block == whole(@partition.detector)
     and root.bins == @partition.detector.live_bins()
   proved require every bin in watched { 0 <= bin < counts.size }
-  proved require 0 <= budget and allowed <= 1 << 60 and allowed + 3 <= 8 * @max_allowance
+  proved require 0 <= budget and allowed <= max_packet_bits and @has_nodes_for(allowed)
   claim never panics
   claim @is_sound(counts) and tree_code(@tree).size <= allowed
   claim keeps_apart(@partition.detector, @tree, watched, budget)
@@ -291,7 +297,7 @@ fn Encoder.set_apart(edit self, counts: [u32], watched: [Int], edit room: Int) -
   proved require @nodes[0].region.block == whole(@partition.detector)
   proved require @nodes[0].region.bins == @partition.detector.live_bins()
   proved require every bin in watched { 0 <= bin < counts.size }
-  proved require 0 <= room and allowed <= 1 << 60 and allowed + 3 <= 8 * @max_allowance
+  proved require 0 <= room and allowed <= max_packet_bits and @has_nodes_for(allowed)
   claim never panics
   claim @is_sound(counts) and @is_pool(result)
   claim 0 <= room and tree_code(@tree).size + room == allowed
@@ -301,7 +307,7 @@ fn Encoder.set_apart(edit self, counts: [u32], watched: [Int], edit room: Int) -
   for at, bin in watched {
     invariant @is_sound(counts) and @is_pool(rest)
     invariant 0 <= room and tree_code(@tree).size + room == allowed
-    invariant room >= old room - 64 * at
+    invariant room >= old room - max_watched_bits * at
 
     // A window leaves its block whole, so the next bin can be lifted from the same one.
     invariant @nodes[rest].region.block == whole(@partition.detector)
@@ -333,7 +339,7 @@ fn Encoder.set_apart(edit self, counts: [u32], watched: [Int], edit room: Int) -
 }
 
 fn Encoder.seek_offer(edit self, counts: [u32], at: Size, room: Int) {
-  proved require @is_sound(counts) and @is_pool(at) and 0 <= room <= 1 << 60
+  proved require @is_sound(counts) and @is_pool(at) and 0 <= room <= max_packet_bits
   proved require @queues_pools(@queue.items()) and not @queue.items().has(at)
   proved require 2 * @queue.items().size < @node_count
   claim never panics
@@ -357,7 +363,7 @@ fn Encoder.split_node(edit self, counts: [u32], at: Size, offer: Offer) -> (Size
   spec pool = (old @nodes)[at].region
 
   proved require @is_sound(counts) and @is_pool(at) and identical(@nodes[at].offer, some(offer))
-  proved require tree_code(@tree).size + offer.bits + 3 <= 8 * @max_allowance
+  proved require @has_nodes_for(tree_code(@tree).size + offer.bits)
   claim never panics
   claim @is_sound(counts) and tree_code(@tree).size == tree_code(old @tree).size + offer.bits
   claim result.0 == old @node_count and result.1 == result.0 + 1 and @node_count == result.0 + 2
@@ -385,7 +391,7 @@ fn Encoder.split_node(edit self, counts: [u32], at: Size, offer: Offer) -> (Size
   // Only a pool of several bins is ever split, so a bin that's alone stays so.
   proof lone_bins_stay(@tree, place, parts)
 
-  // The grown tree has a bin and 10 bits for each pool, which is what the nodes were sized for.
+  // The grown tree has a bin and `min_bits_per_pool` for each pool, as the nodes were sized for.
   prove @node_count + 2 <= @nodes.size
 
   (inside, rest) = @partition.divide(proof_only(counts), @nodes[at].region, offer)

@@ -3,6 +3,7 @@
 part proofs/search
 
 import ./contest { Contest, Truth, inside_is_part }
+import ./cost { max_packet_bits }
 import ./detector { Coordinate, Detector }
 import ./exposures { Exposures, gives_exposures, is_exposure_inside }
 import ./lists { sum_over }
@@ -53,7 +54,7 @@ pub fn Search.best_offer(
 
   proved require @has_room_for(detector) and counts.size == detector.bins()
   proved require partition.has(region) and region.is_true(detector, counts)
-  proved require 0 <= room <= 1 << 60
+  proved require 0 <= room <= max_packet_bits
   claim never panics
   claim @has_room_for(detector)
   claim if result is some(offer) {

@@ -167,11 +167,16 @@ pub inline fn Block.each_cover(self, axis: Axis, visit: fn(Cover)) {
   }
 }
 
+// The most bits that `window_on` takes. Each of its three reaches has at most 2. Its centers have
+// the 16 of a bin's number, and 2 more since each is rounded up to whole bits.
+pub const max_lone_window_bits = kind_bits + 3 * 2 + (16 + 2)
+
 // The window that has just this bin, of the detector's whole block.
 pub fn window_on(detector: Detector, bin: Size) -> Split {
   proved require bin < detector.bins()
   claim never panics
-  claim whole(detector).allows(result) and whole(detector).split_bits(result) <= 26
+  claim whole(detector).allows(result)
+    and whole(detector).split_bits(result) <= max_lone_window_bits
   claim every other in 0..detector.bins() {
     whole(detector).inside(result).has(detector, other) == (other == bin)
   }

@@ -6,7 +6,18 @@ import ./lists { filter_twice, rising_is_filter }
 import ./noise { Tally }
 import ./partition { Offer, Partition, Region, labeled }
 import ./scale { Count, level_of }
-import ./split { Block, box_divides_bins, whole, window_on }
+import ./split { Block, box_divides_bins, max_lone_window_bits, whole, window_on }
+
+// README.md promises that a watched bin adds no more than this to a packet. That covers its window,
+// and the overhead of its pool.
+pub const max_watched_bytes = 8
+pub const max_watched_bits = 8 * max_watched_bytes
+
+claim max_lone_window_bits + max_lone_overhead <= max_watched_bits
+
+// That's a bit that marks the split, and the pool of the largest count that a bin can have. The
+// pool that it leaves takes no more bits than it did before.
+const max_lone_overhead = 1 + pool_bits(u32.max_value())
 
 // Returns the split that lifts just this bin out of a region that spans the whole detector, however
 // little it stands out. There's none if the bin isn't in the region, or is already alone there.
@@ -19,7 +30,7 @@ pub fn lone_offer(partition: Partition, counts: [u32], region: Region, bin: Size
   claim if result is some(offer) {
     offer.is_for(region, partition.detector, counts)
       and offer.split is :window(_)
-      and offer.bits <= 64
+      and offer.bits <= max_watched_bits
       and region.block.inside(offer.split).within(partition.detector, region.bins) == [bin]
   }
 
@@ -54,11 +65,10 @@ proof fn box_has_one_bin(detector: Detector, box: Block, labels: [u32], label: u
   rising_is_filter([bin], labels.size, other => other == bin)
 }
 
-// One bin's pool takes at most 31 bits, and the pool that it leaves takes no more than before.
 proof fn one_bin_is_cheap(count: Count, inside: u32) {
   require inside <= count
-  claim overhead(count, inside) <= 32
+  claim overhead(count, inside) <= max_lone_overhead
 
-  prove pool_bits(inside) <= 31
+  prove 1 + pool_bits(inside) <= max_lone_overhead
   prove level_of(count - inside) <= level_of(count)
 }

@@ -143,7 +143,10 @@ proof fn split_fits(
   claim is_tree(detector, [whole(detector)], detector.live_bins(), grown)
     and has_true_levels(grown, counts)
   claim tree_code(grown).size == tree_code(tree).size + offer.bits
-  claim tree.size + 3 <= 2 * detector.bins() and 5 * tree.size + 12 <= tree_code(grown).size
+
+  // A tree of n pools has 2n - 1 entries.
+  claim grown.size + 1 <= 2 * detector.bins()
+    and (grown.size + 1) * min_bits_per_pool <= 2 * (tree_code(grown).size + min_split_bits)
 
   parts = parts_of(detector, region, offer)
   box_divides_bins(detector, region.block.inside(offer.split), region.bins, counts)
@@ -280,10 +283,10 @@ spec fn is_alone(tree: [Entry], bin: Int) -> Bool {
   any entry in tree { entry.split is none and entry.bins == [bin] }
 }
 
-// Whether the live bins are alone, as far down the list as `room` has 64 bits for each place.
+// Whether the live bins are alone, as far down the list as `room` is sure to be enough.
 spec fn keeps_apart(detector: Detector, tree: [Entry], watched: [Int], room: Int) -> Bool {
   every at, bin in watched {
-    if detector.is_live(bin) and 64 * (at + 1) <= room { is_alone(tree, bin) }
+    if detector.is_live(bin) and max_watched_bits * (at + 1) <= room { is_alone(tree, bin) }
   }
 }
 
