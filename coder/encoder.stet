@@ -11,7 +11,7 @@ import ./message {
   splitting_keeps_tree, tree_code, tree_is_small,
 }
 import ./noise { Tally }
-import ./packet { Writer, checksum_bytes }
+import ./packet { Writer, checksum_bytes, is_packet_of }
 import ./partition { Offer, Partition, Region }
 import ./queue { Queue }
 import ./scale { Count, level_of, rounding_is_within_noise }
@@ -177,37 +177,10 @@ pub fn Encoder.encode(edit self, counts: [u32], edit packet: [u8], watched: [Int
 
   room = 8 * (packet.size - checksum_bytes) - writer.position - pool_bits(root.tally.count)
   @grow_tree(counts, watched, root, room)
-  proof levels_reach_total(
-    @partition.detector,
-    [whole(@partition.detector)],
-    @partition.detector.live_bins(),
-    @tree,
-    counts,
-  )
   @write_tree(edit writer, edit packet)
   prove writer.written(packet) == @message(counts).code()
   size = writer.seal(edit packet, @partition.detector.fingerprint)
-  prove every number: Int? {
-    decode(@detector(), packet[..size], number) returns sweep
-      and is_faithful(sweep, @detector(), counts)
-  } by {
-    prove @message(counts).is_sent_as(@detector(), packet[..size])
-    sweep = decode(@detector(), packet[..size], number)
-    true_message_is_faithful(@detector(), counts, @message(counts), sweep)
-  }
-
-  prove every number: Int? {
-    decode(@detector(), packet[..size], number) returns sweep and every at, bin in watched {
-      if @detector().is_live(bin) and min_allowance + max_watched_bytes * (at + 1) <= packet.size {
-        sweep.pools.any(pool => pool.bins == [bin])
-      }
-    }
-  } by {
-    prove @message(counts).is_sent_as(@detector(), packet[..size])
-    sweep = decode(@detector(), packet[..size], number)
-    lone_bins_arrive(@message(counts), sweep)
-  }
-
+  proof true_message_arrives(@detector(), counts, @message(counts), packet[..size])
   size
 }
 

@@ -207,6 +207,27 @@ proof fn links_follow_split(
   )
 }
 
+// The ground accepts a true message, gets what was counted, and finds each lone bin alone.
+proof fn true_message_arrives(detector: Detector, counts: [u32], message: Message, packet: [u8]) {
+  require counts.size == detector.bins(), message.is_true_of(detector, counts)
+  require is_tree(detector, [whole(detector)], detector.live_bins(), message.tree)
+  require packet.size <= Size.max_items(),
+    is_packet_of(packet, message.code(), detector.fingerprint)
+  claim every number: Int? {
+    decode(detector, packet, number) returns sweep
+      and is_faithful(sweep, detector, counts)
+      and every bin: Int {
+        if is_alone(message.tree, bin) { sweep.pools.any(pool => pool.bins == [bin]) }
+      }
+  } by {
+    levels_reach_total(detector, [whole(detector)], detector.live_bins(), message.tree, counts)
+    prove message.is_sent_as(detector, packet)
+    sweep = decode(detector, packet, number)
+    true_message_is_faithful(detector, counts, message, sweep)
+    lone_bins_arrive(message, sweep)
+  }
+}
+
 proof fn true_message_is_faithful(
   detector: Detector,
   counts: [u32],
