@@ -51,14 +51,9 @@ None.
   same packet.
 - A watched bin that doesn't fit doesn't keep out a later one that does, as a fainter one may. One
   that's the last bin left is already alone, and takes no room.
-- Which of two middles a pool takes goes by the total and the pools' ranges, so the same packet always
-  gets the same one. If just a few packets recur, as for one beam and a stuck bin in an empty sky, one
-  middle can come up more often. That added about 0.5% to a beam of 18.
+- Which of two middles a pool takes goes by the total and the pools' ranges alone.
 - A decoded bin is never clipped. It can be over 2^32 - 1, if its pool's count was rounded up or it has
   more exposure than the rest of its pool.
 - A pool's leftover counts are scattered, so that each energy and angle gets its share of them within
   counting noise. With a number or with unequal exposures, each total and number gives its own random
-  choice of bins. Otherwise the bins take turns, from a place that moves only with the total. Turns can
-  still build up if the total hardly varies, as when it's under about 400 in 4,096 bins, or if the other
-  pools' counts hardly vary, as beside a stuck bin. And dead bins in a regular lattice can leave a
-  ripple in them, of up to 3 standard deviations, which very rarely shows as a faint box.
+  choice of bins. Otherwise the bins take turns, from a place that moves only with the total.

@@ -93,7 +93,7 @@ fn expect_drawn_pool_arrives_flat(seed: u32, number: Int?) {
   if rng.chance(0.5) { counts[bins[rng.below(bins.size)]] = 1_000_000 }
   sweep = sent(detector, counts, 64, sigmas: high_sigmas, number: number)
   if is_lattice {
-    // A lattice can beat against the decoder's pattern, and leave the ripple that NOTES.md allows.
+    // A lattice can beat against the decoder's pattern, and leave the ripple that README.md allows.
     for pool in sweep.pools { expect_fair_shares(detector, sweep, pool, 3.0) }
   } else {
     expect_flat(detector, sweep)
