@@ -85,8 +85,8 @@ pub fn Search.best_offer(
 }
 
 // With equal exposures, a part's exposure is its number of bins, and a lookup rules out nearly
-// every window.
-inline fn try_by_bins(edit counts: Sums, edit losers: Losers, edit contest: Contest) {
+// every window. This isn't inline, since its loops run a few percent slower in `best_offer`.
+fn try_by_bins(edit counts: Sums, edit losers: Losers, edit contest: Contest) {
   // What lost in another pool could win in this one.
   proved require losers.is_clear_for(contest.region.tally.bins)
   proved require has_counts(contest, counts) and contest.exposure == contest.region.tally.bins
