@@ -1,5 +1,6 @@
 // A pool's leftover counts don't build up in any bin, line or box when sweeps are added together.
 // Sweeps with no number or with the same one come first, and then those with their own numbers.
+// coder/spread.tests and coder/apportion.tests try the two methods by themselves.
 
 import flyby { Detector, Encoder, decode, min_allowance }
 import random { Rng }
