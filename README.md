@@ -341,7 +341,7 @@ unless it's alone in its pool. These rules are only tested:
 A change has to pass `stet prove --thorough` and `stet test --thorough --scripts`.
 
 **Also run `slow/release.sh`** after changing any code, claim or proof step in flyby.stet or coder/, an
-example above, or the version of Stet. It takes about 8 minutes. It releases the examples and the
+example above, or the version of Stet. It takes 8 to 12 minutes. It releases the examples and the
 programs in slow/importers/, each from a new project with an empty cache, and checks what they print.
 To try just one, name it, as in `slow/release.sh ground`.
 
